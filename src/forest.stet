@@ -1,0 +1,156 @@
+// Weight-balanced search trees that share one list of nodes, so that a node keeps its number as it
+// moves from tree to tree. A tree is named by its root, and a call that changes one returns its new
+// root.
+//
+// A root holds its key, and any other node holds its distance from its parent's key. Two keys can
+// be further apart than an Int can say, so distances are kept modulo 2^64, by the wrapping
+// operators. Every key fits in an Int, so the sum along a path is still exact. Only compare such
+// sums, and never the distances themselves.
+
+pub type NodeId = u32
+
+// The empty tree, and the parent of a root. Its node has size 0, and is never written.
+pub const nil: NodeId = 0
+
+// A subtree's weight is its size plus 1, and is at most this many times its sibling's.
+const max_weight_ratio = 3
+
+pub type Side = left | right
+
+pub fn Side.opposite(self) -> Side {
+  if self is :left { :right } else { :left }
+}
+
+pub data Node {
+  offset: Int = 0,
+  children: [NodeId; 2] = [nil, nil],
+  parent: NodeId = nil,
+  size: u32 = 0,
+}
+
+// A node, with the key that its path adds up to.
+pub data Position { node: NodeId, key: Int }
+
+pub type Forest { pub readonly nodes: List<Node> }
+
+pub fn Forest.new() -> Forest { Forest { nodes: [Node {}] } }
+
+// Makes a tree of one node. The caller picks its number, which mustn't be in any tree.
+pub fn Forest.plant(edit self, node: NodeId, key: Int) {
+  require node != nil
+
+  @nodes.grow_to(Int(node) + 1, Node {})
+  @nodes[node] = Node { offset: key, size: 1 }
+}
+
+pub fn Forest.size(self, tree: NodeId) -> Size { @nodes[tree].size }
+
+fn Forest.weight(self, tree: NodeId) -> Size { @size(tree) + 1 }
+
+fn Forest.child(self, node: NodeId, side: Side) -> NodeId { @nodes[node].children[Int(side)] }
+
+fn Forest.side_of(self, parent: NodeId, child: NodeId) -> Side {
+  if @child(parent, :right) == child { :right } else { :left }
+}
+
+// Returns the root of the tree that a node is in, and the node's key.
+pub fn Forest.locate(self, node: NodeId) -> (NodeId, Int) {
+  var root = node, key = @nodes[node].offset
+  while @nodes[root].parent != nil {
+    root = @nodes[root].parent
+    key = key +% @nodes[root].offset
+  }
+
+  (root, key)
+}
+
+// Returns the node that has this key, or else the one that it would hang from, which has the next
+// key below or above. An empty tree has neither.
+pub fn Forest.search(self, tree: NodeId, key: Int) -> Position? {
+  if tree == nil { return none }
+  var at = Position { node: tree, key: @nodes[tree].offset }
+  while at.key != key {
+    node = @child(at.node, if key > at.key { :right } else { :left })
+    if node == nil { break }
+    at = Position { node, key: at.key +% @nodes[node].offset }
+  }
+
+  at
+}
+
+// Adds a tree of one node to the tree in which a search for its key ended at `parent`.
+pub fn Forest.insert(edit self, parent: Position?, leaf: NodeId) -> NodeId {
+  above = parent else return leaf
+  side: Side = if @nodes[leaf].offset > above.key { :right } else { :left }
+  @hang(above.node, side, leaf, 0 -% above.key)
+  @repair_upward(above.node, side, 1)
+}
+
+// Makes `child`, which may be nil, a child of `parent`, and adds `adjustment` to its offset.
+fn Forest.hang(edit self, parent: NodeId, side: Side, child: NodeId, adjustment: Int) {
+  @nodes[parent].children[Int(side)] = child
+  @set_parent(child, parent, adjustment)
+}
+
+fn Forest.set_parent(edit self, child: NodeId, parent: NodeId, adjustment: Int) {
+  if child == nil { return }
+  edit node = @nodes[child]
+  node.parent = parent
+  node.offset = node.offset +% adjustment
+}
+
+fn outweighs(weight: Int, other: Int) -> Bool { weight > max_weight_ratio * other }
+
+fn are_balanced(a: Int, b: Int) -> Bool { not outweighs(a, b) and not outweighs(b, a) }
+
+// Restores the sizes and the balance from `start` up to the root, after the subtree on one side of
+// it has grown by `growth` nodes.
+fn Forest.repair_upward(edit self, start: NodeId, changed: Side, growth: Int) -> NodeId {
+  var node = start, side = changed
+  loop {
+    @nodes[node].size = u32(@size(node) + growth)
+
+    // Subtracting saves reading the sibling, which is seldom in the cache.
+    weight = @weight(@child(node, side))
+    sibling_weight = @weight(node) - weight
+    if not are_balanced(weight, sibling_weight) {
+      node = @rebalance(node, if weight > sibling_weight { side } else { side.opposite() })
+    }
+
+    parent = @nodes[node].parent
+    if parent == nil { return node }
+    side = @side_of(parent, node)
+    node = parent
+  }
+}
+
+// Mends a node that's too heavy on one side, and returns the node that takes its place. If one
+// rotation wouldn't balance it, two do (Blelloch, Ferizovic and Sun, "Just Join for Parallel
+// Ordered Sets").
+fn Forest.rebalance(edit self, node: NodeId, heavy: Side) -> NodeId {
+  child = @child(node, heavy)
+  light = @weight(node) - @weight(child)
+  inner = @weight(@child(child, heavy.opposite()))
+  outer = @weight(child) - inner
+  if not (are_balanced(light, inner) and are_balanced(light + inner, outer)) {
+    _ = @rotate(child, heavy.opposite())
+  }
+
+  @rotate(node, heavy)
+}
+
+// Lifts a node's child into its place, and returns that child. No key changes.
+fn Forest.rotate(edit self, node: NodeId, side: Side) -> NodeId {
+  Node { offset, parent, size, .. } = @nodes[node]
+  child = @child(node, side)
+  inner = @child(child, side.opposite())
+  distance = @nodes[child].offset
+
+  @nodes[node].size = size - @nodes[child].size + @nodes[inner].size
+  @nodes[child].size = size
+  if parent != nil { @nodes[parent].children[Int(@side_of(parent, node))] = child }
+  @set_parent(child, parent, offset)
+  @hang(child, side.opposite(), node, 0 -% offset -% distance)
+  @hang(node, side, inner, distance)
+  child
+}
