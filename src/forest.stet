@@ -70,12 +70,27 @@ pub fn Forest.search(self, tree: NodeId, key: Int) -> Position? {
   if tree == nil { return none }
   var at = Position { node: tree, key: @nodes[tree].offset }
   while at.key != key {
-    node = @child(at.node, if key > at.key { :right } else { :left })
-    if node == nil { break }
-    at = Position { node, key: at.key +% @nodes[node].offset }
+    at = @descend(at, if key > at.key { :right } else { :left }) else break
   }
 
   at
+}
+
+// Returns the first or the last node of a tree.
+pub fn Forest.end(self, tree: NodeId, side: Side) -> Position? {
+  if tree == nil { return none }
+  @outermost(Position { node: tree, key: @nodes[tree].offset }, side)
+}
+
+fn Forest.outermost(self, top: Position, side: Side) -> Position {
+  var at = top
+  while @descend(at, side) is some(child) { at = child }
+  at
+}
+
+fn Forest.descend(self, at: Position, side: Side) -> Position? {
+  node = @child(at.node, side)
+  if node == nil { none } else { Position { node, key: at.key +% @nodes[node].offset } }
 }
 
 // Adds a tree of one node to the tree in which a search for its key ended at `parent`.
@@ -84,6 +99,77 @@ pub fn Forest.insert(edit self, parent: Position?, leaf: NodeId) -> NodeId {
   side: Side = if @nodes[leaf].offset > above.key { :right } else { :left }
   @hang(above.node, side, leaf, 0 -% above.key)
   @repair_upward(above.node, side, 1)
+}
+
+// Takes a node out of its tree, and leaves it as a tree of one node with the same key.
+pub fn Forest.remove(edit self, node: NodeId) -> NodeId {
+  Node { offset, parent, .. } = @nodes[node]
+  (_, key) = @locate(node)
+  parent_key = key -% offset
+  @set_parent(node, nil, parent_key)
+  left = @detach(node, :left)
+  right = @detach(node, :right)
+  rest = @concatenate(left, right)
+  if parent == nil { return rest }
+
+  side = @side_of(parent, node)
+  @hang(parent, side, rest, 0 -% parent_key)
+  @repair_upward(parent, side, -1)
+}
+
+// Joins two trees, where every key of `left` is below every key of `right`.
+fn Forest.concatenate(edit self, left: NodeId, right: NodeId) -> NodeId {
+  if left == nil { return right }
+  pivot = @end(right, :left) else return left
+  rest = @remove(pivot.node)  // It has no left child, so this recurses no further.
+  @join(left, pivot.node, rest)
+}
+
+// Joins three trees whose keys are in order. `pivot` is a tree of one node. It takes time in the
+// logarithm of the ratio between the other two's weights.
+pub fn Forest.join(edit self, left: NodeId, pivot: NodeId, right: NodeId) -> NodeId {
+  side: Side = if @size(left) > @size(right) { :right } else { :left }
+  (heavy, light) = if side is :right { (left, right) } else { (right, left) }
+
+  // Go down the edge of the heavy tree that faces the light one, to a subtree that can balance it.
+  var parent = nil, parent_key = 0, sibling = heavy
+  while outweighs(@weight(sibling), @weight(light)) {
+    parent = sibling
+    parent_key = parent_key +% @nodes[parent].offset
+    sibling = @child(parent, side)
+  }
+
+  key = @nodes[pivot].offset
+  @nodes[pivot].size = @nodes[sibling].size + 1 + @nodes[light].size
+  @hang(pivot, side.opposite(), sibling, parent_key -% key)
+  @hang(pivot, side, light, 0 -% key)
+  if parent == nil { return pivot }
+
+  @hang(parent, side, pivot, 0 -% parent_key)
+  @repair_upward(parent, side, @weight(light))
+}
+
+// Divides a tree into the keys that are below `key`, and the rest.
+pub fn Forest.split(edit self, tree: NodeId, key: Int) -> (NodeId, NodeId) {
+  if tree == nil { return (nil, nil) }
+  left = @detach(tree, :left)
+  right = @detach(tree, :right)
+  if @nodes[tree].offset < key {
+    (below, rest) = @split(right, key)
+    (@join(left, tree, below), rest)
+  } else {
+    (below, rest) = @split(left, key)
+    (below, @join(rest, tree, right))
+  }
+}
+
+// Makes one of a root's subtrees a tree of its own, and returns it. The root isn't rebalanced.
+fn Forest.detach(edit self, root: NodeId, side: Side) -> NodeId {
+  child = @child(root, side)
+  @nodes[root].children[Int(side)] = nil
+  @nodes[root].size -= @nodes[child].size
+  @set_parent(child, nil, @nodes[root].offset)
+  child
 }
 
 // Makes `child`, which may be nil, a child of `parent`, and adds `adjustment` to its offset.

@@ -26,3 +26,39 @@ test "keys may be further apart than an Int can say" {
   root = tree_of(edit forest, keys)
   expect checked_keys(forest, root) == keys.sorted()
 }
+
+test "a join is balanced for every pair of small sizes" {
+  for left_size in 0..40 {
+    for right_size in 0..40 {
+      var forest = Forest.new()
+      left = tree_of(edit forest, consecutive(-left_size, left_size))
+      pivot = tree_of(edit forest, [0])
+      right = tree_of(edit forest, consecutive(1, right_size))
+      root = forest.join(left, pivot, right)
+      expect checked_keys(forest, root) == consecutive(-left_size, left_size + 1 + right_size)
+    }
+  }
+}
+
+test "a tree can be split at each key, and beyond both ends" {
+  keys = consecutive(0, 101)
+  for at in -1..=102 {
+    var forest = Forest.new()
+    root = tree_of(edit forest, keys.map(i => i * 37 % 101))
+    (below, rest) = forest.split(root, at)
+    expect checked_keys(forest, below) == keys.filter(key => key < at)
+    expect checked_keys(forest, rest) == keys.filter(key => key >= at)
+  }
+}
+
+test "removing a node leaves every other with its key" (keys: List<Int>) {
+  var forest = Forest.new()
+  var root = tree_of(edit forest, keys)
+  var remaining = checked_positions(forest, root)
+  for key in Set.of(keys) {
+    position = remaining.remove(try remaining.find_where(other => other.key == key))
+    root = forest.remove(position.node)
+    expect checked_positions(forest, root) == remaining
+    expect checked_positions(forest, position.node) == [position]
+  }
+}
