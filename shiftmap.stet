@@ -7,7 +7,7 @@
 pub module
 
 import idmap { IdMap }
-import ./src/forest { Forest, NodeId, nil }
+import ./src/forest { Forest, NodeId, Position, nil }
 import ./src/slots { Slots }
 
 // Follows one entry wherever it goes, and finds nothing once that's removed.
@@ -23,6 +23,9 @@ pub data Location { map: MapId, key: Int }
 
 // A map's lowest and highest keys.
 pub data Span { first: Int, last: Int }
+
+// An entry as it is now. It borrows the value, so the maps can't change while it's in use.
+pub data Entry<V: Owned> { key: Int, value: read V, handle: Handle<V> }
 
 pub data KeyTaken { key: Int }
 
@@ -47,6 +50,19 @@ pub fn ShiftMaps.new() -> ShiftMaps<V> {
 
 // Makes an empty map.
 pub fn ShiftMaps.add_map(edit self) -> MapId { MapId { id: @headers.add(Header {}) } }
+
+// Removes a map and all its entries, in O(n) time.
+pub fn ShiftMaps.remove_map(edit self, map: MapId) {
+  require @has_map(map)
+
+  var next = @forest.end(@root(map), :left)
+  while next is some(at) {
+    _ = @slots.remove(at.node)
+    next = @forest.step(at, :right)
+  }
+
+  _ = @headers.remove(map.id)
+}
 
 // Whether a map still exists. Every other call that takes a MapId requires that it does.
 pub fn ShiftMaps.has_map(self, map: MapId) -> Bool { @headers.has(map.id) }
@@ -91,6 +107,49 @@ pub fn ShiftMaps.find(self, map: MapId, key: Int) -> Handle<V>? {
 
   nearest = try @forest.search(@root(map), key)
   if nearest.key == key { @slots.handle_of(nearest.node) } else { none }
+}
+
+// Returns the first entry whose key is `key` or higher.
+pub fn ShiftMaps.at_or_after(self, map: MapId, key: Int) -> Entry<V>? {
+  require @has_map(map)
+
+  @entry_at(try @forest.nearest(@root(map), key, :right))
+}
+
+// Returns the last entry whose key is `key` or lower.
+pub fn ShiftMaps.at_or_before(self, map: MapId, key: Int) -> Entry<V>? {
+  require @has_map(map)
+
+  @entry_at(try @forest.nearest(@root(map), key, :left))
+}
+
+// Goes through a map in key order, from `first` to `last` inclusive. After O(log n) time to start,
+// an entry takes constant time on average.
+pub fn ShiftMaps.entries(
+  self,
+  map: MapId,
+  first: Int = Int.min_value(),
+  last: Int = Int.max_value(),
+) -> Entries<V> {
+  require @has_map(map)
+
+  Entries { maps: self, upcoming: @forest.nearest(@root(map), first, :right), last_key: last }
+}
+
+// The iterator that `entries` returns.
+pub type Entries<V: Owned> { maps: read ShiftMaps<V>, upcoming: Position?, last_key: Int }
+
+pub Entries<V> is Iterator {
+  fn next(edit self) -> Entry<V>? {
+    at = try @upcoming
+    if at.key > @last_key { return none }
+    @upcoming = @maps.forest.step(at, :right)
+    @maps.entry_at(at)
+  }
+}
+
+fn ShiftMaps.entry_at(self, at: Position) -> Entry<V> {
+  Entry { key: at.key, value: @slots.value(at.node), handle: @slots.handle_of(at.node) }
 }
 
 // Returns an entry's value itself, so `if edit maps.get(handle) is some(value)` can change it.

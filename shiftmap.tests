@@ -19,3 +19,41 @@ test "an insert at a key that's taken is refused" {
   expect maps.get(cue) == "lights" and maps.size(show) == 1
   expect "{KeyTaken { key: 10 }}" == "the map already has an entry at 10"
 }
+
+// Makes a map in which each value is the key that it started at.
+fn map_of(edit maps: ShiftMaps<Int>, keys: [Int]) -> MapId {
+  map = maps.add_map()
+  for key in keys { _ = maps.insert(map, key, key) }
+  map
+}
+
+fn keys_of<V: Owned>(maps: ShiftMaps<V>, map: MapId) -> List<Int> {
+  maps.entries(map).map(entry => entry.key)
+}
+
+test "entries come in key order, and a range includes both its ends" {
+  var maps = ShiftMaps<Int>.new()
+  map = map_of(edit maps, [30, -10, 20, 40])
+  expect keys_of(maps, map) == [-10, 20, 30, 40] and maps.span(map) == Span { first: -10, last: 40 }
+  expect maps.entries(map, 20, 30).map(entry => entry.value) == [20, 30]
+  expect maps.entries(map, 21, 29).count() == 0 and maps.entries(map, 30, 20).count() == 0
+}
+
+test "the nearest entry is found on either side of a key" {
+  var maps = ShiftMaps<Int>.new()
+  map = map_of(edit maps, [10, 20])
+  expect maps.at_or_after(map, 10)?.key == 10 and maps.at_or_before(map, 10)?.key == 10
+  expect maps.at_or_after(map, 15)?.key == 20 and maps.at_or_before(map, 15)?.key == 10
+  expect maps.at_or_after(map, 21) is none and maps.at_or_before(map, 9) is none
+}
+
+test "a removed map takes its entries with it, and its id isn't used again" {
+  var maps = ShiftMaps<Int>.new()
+  removed = map_of(edit maps, [1, 2, 3])
+  handles = maps.entries(removed).map(entry => entry.handle)
+  maps.remove_map(removed)
+
+  later = map_of(edit maps, [1, 2, 3])
+  expect maps.has_map(later) and not maps.has_map(removed)
+  expect handles.all(handle => maps.locate(handle) is none)
+}

@@ -76,6 +76,26 @@ pub fn Forest.search(self, tree: NodeId, key: Int) -> Position? {
   at
 }
 
+// Returns the node that has this key, or else the nearest one on the given side of it.
+pub fn Forest.nearest(self, tree: NodeId, key: Int, side: Side) -> Position? {
+  at = try @search(tree, key)
+  falls_short = if side is :right { at.key < key } else { at.key > key }
+  if falls_short { @step(at, side) } else { at }
+}
+
+// Returns the next node in key order, on the given side.
+pub fn Forest.step(self, start: Position, side: Side) -> Position? {
+  if @descend(start, side) is some(child) { return @outermost(child, side.opposite()) }
+  var at = start
+  loop {
+    Node { offset, parent, .. } = @nodes[at.node]
+    if parent == nil { return none }
+    above = Position { node: parent, key: at.key -% offset }
+    if @child(parent, side) != at.node { return above }
+    at = above
+  }
+}
+
 // Returns the first or the last node of a tree.
 pub fn Forest.end(self, tree: NodeId, side: Side) -> Position? {
   if tree == nil { return none }
