@@ -33,7 +33,14 @@ KeyTaken is Shown {
   fn text(self) -> Text { "the map already has an entry at {@key}" }
 }
 
-// The span is kept here so that it can be read without walking the tree.
+// A shift by `delta` would have taken `key` outside Int's range.
+pub data Overflow { key: Int, delta: Int }
+
+Overflow is Shown {
+  fn text(self) -> Text { "shifting the key {@key} by {@delta} would overflow" }
+}
+
+// The span is kept here so that a shift can test for overflow without walking the tree.
 type Header { root: NodeId = nil, span: Span? = none }
 
 // A family of maps from Ints to values of V.
@@ -172,6 +179,30 @@ pub fn ShiftMaps.remove(edit self, handle: Handle<V>) -> V? {
   @set_tree(@owners[old_root], root)
   @slots.remove(entry)
 }
+
+// Moves the entries at `key` and above into a new map, and returns that. They keep their keys.
+pub fn ShiftMaps.split(edit self, map: MapId, key: Int) -> MapId {
+  require @has_map(map)
+
+  (below, rest) = @forest.split(@root(map), key)
+  lifted = @add_map()
+  @set_tree(map, below)
+  @set_tree(lifted, rest)
+  lifted
+}
+
+// Adds `delta` to every key of a map, in constant time. If any key would overflow, it fails and
+// changes nothing.
+pub fn ShiftMaps.shift(edit self, map: MapId, delta: Int) fails Overflow {
+  require @has_map(map)
+
+  edit header = @headers.at(map.id)
+  Span { first, last } = header.span else return
+  header.span = Span { first: shifted(first, delta), last: shifted(last, delta) }
+  @forest.shift(header.root, delta)
+}
+
+fn shifted(key: Int, delta: Int) -> Int { key.checked_add(delta) else fail Overflow { key, delta } }
 
 fn ShiftMaps.root(self, map: MapId) -> NodeId { @headers.at(map.id).root }
 

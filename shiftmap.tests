@@ -57,3 +57,57 @@ test "a removed map takes its entries with it, and its id isn't used again" {
   expect maps.has_map(later) and not maps.has_map(removed)
   expect handles.all(handle => maps.locate(handle) is none)
 }
+
+test "a split takes the entry at its key and those above, and their handles follow" {
+  var maps = ShiftMaps<Int>.new()
+  map = map_of(edit maps, [10, 30])
+  handle = maps.insert(map, 20, 20)
+  lifted = maps.split(map, 20)
+  expect keys_of(maps, map) == [10] and keys_of(maps, lifted) == [20, 30]
+  expect maps.locate(handle) == Location { map: lifted, key: 20 }
+
+  maps.shift(lifted, -25)
+  expect keys_of(maps, map) == [10] and keys_of(maps, lifted) == [-5, 5]
+  expect maps.locate(handle) == Location { map: lifted, key: -5 }
+}
+
+const lowest = Int.min_value()
+const highest = Int.max_value()
+
+test "a shift can reach either end of Int's range, and one more changes nothing" {
+  var maps = ShiftMaps<Int>.new()
+  map = map_of(edit maps, [-2, 0, 3])
+  maps.shift(map, highest - 3)
+  expect maps.shift(map, 1) fails Overflow { key: highest, delta: 1 }
+  expect keys_of(maps, map) == [highest - 5, highest - 3, highest]
+
+  maps.shift(map, lowest)
+  maps.shift(map, lowest + 6)
+  expect maps.shift(map, -1) fails Overflow { key: lowest, delta: -1 }
+  expect keys_of(maps, map) == [lowest, lowest + 2, lowest + 5]
+  expect "{Overflow { key: 7, delta: 9 }}" == "shifting the key 7 by 9 would overflow"
+}
+
+test "only the keys that a map has now can hold back its shift" {
+  var maps = ShiftMaps<Int>.new()
+  map = map_of(edit maps, [lowest, 0, highest])
+  expect maps.shift(map, each(-1, 1)) fails Overflow { .. }
+
+  _ = maps.split(map, highest)
+  _ = maps.remove(try maps.find(map, lowest))
+  maps.shift(map, highest)
+  _ = maps.remove(try maps.find(map, highest))
+  maps.shift(map, highest)
+
+  // An empty map doesn't remember its shifts.
+  _ = maps.insert(map, 5, 5)
+  expect keys_of(maps, map) == [5]
+}
+
+test "a shift changes one node" {
+  var maps = ShiftMaps<Int>.new()
+  map = map_of(edit maps, List.filled_by(100, i => i))
+  before = maps.forest.nodes
+  maps.shift(map, 7)
+  for id, node in maps.forest.nodes { expect (node != before[id]) == (id == maps.root(map)) }
+}

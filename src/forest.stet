@@ -183,6 +183,11 @@ pub fn Forest.split(edit self, tree: NodeId, key: Int) -> (NodeId, NodeId) {
   }
 }
 
+// Adds `delta` to every key of a tree. The caller makes sure that they all still fit in an Int.
+pub fn Forest.shift(edit self, tree: NodeId, delta: Int) {
+  if tree != nil { @nodes[tree].offset += delta }
+}
+
 // Makes one of a root's subtrees a tree of its own, and returns it. The root isn't rebalanced.
 fn Forest.detach(edit self, root: NodeId, side: Side) -> NodeId {
   child = @child(root, side)
