@@ -7,6 +7,8 @@
 // operators. Every key fits in an Int, so the sum along a path is still exact. Only compare such
 // sums, and never the distances themselves.
 
+part merge
+
 pub type NodeId = u32
 
 // The empty tree, and the parent of a root. Its node has size 0, and is never written.

@@ -62,3 +62,56 @@ test "removing a node leaves every other with its key" (keys: List<Int>) {
     expect checked_positions(forest, position.node) == [position]
   }
 }
+
+// Which of two trees have a key. In a layout, the keys are the positions in the list.
+type Holder = ours | theirs | both
+
+fn keys_held(layout: [Holder], holder: Holder) -> List<Int> {
+  consecutive(0, layout.size).filter(key => layout[key] == holder or layout[key] is :both)
+}
+
+// Merges the two trees of a layout, checks the result, and returns how many nodes were changed.
+fn checked_merge(layout: [Holder]) -> Int {
+  var forest = Forest.new()
+  ours = tree_of(edit forest, keys_held(layout, :ours))
+  their_first_node = forest.nodes.size
+  theirs = tree_of(edit forest, keys_held(layout, :theirs).reversed())
+  before = forest.nodes
+
+  var settled = List<Int>()
+  (root, report) = forest.merge(ours, theirs, (key, our_node, their_node) => {
+    expect our_node < their_first_node <= their_node
+    settled.push(key)
+    if key % 2 == 0 { our_node } else { their_node }
+  })
+
+  keys = consecutive(0, layout.size)
+  runs = keys.count(key => layout[key] is not :both and layout.get(key - 1) != layout[key])
+  expect checked_keys(forest, root) == keys
+  expect settled == keys_held(layout, :both)
+  expect report == MergeReport { runs, collisions: settled.size }
+  consecutive(0, before.size).count(id => forest.nodes[id] != before[id])
+}
+
+test "a merge moves each run once, however up to seven keys are shared out" {
+  for size in 0..=7 {
+    for number in 0..3.pow(size) {
+      _ = checked_merge(List.filled_by(size, key => Holder.all[number / 3.pow(key) % 3]))
+    }
+  }
+}
+
+type Stretches = List<(Holder, u8)> where it.size <= 12
+
+test "a merge moves each run once, whatever their lengths" (stretches: Stretches) {
+  _ = checked_merge(stretches.flat_map(((holder, length)) => List.filled(length, holder)))
+}
+
+// This counts the work from outside, so it doesn't rely on the merge's own report.
+test "a merge only changes the nodes along the edges of its runs" {
+  size = 8192
+  length = each(256, 1024, 4096)
+  changed = checked_merge(List.filled_by(size, key => Holder.all[key / length % 2]))
+  runs = size / length
+  expect changed <= 3 * runs * Int(u64(length).bit_width())
+}
