@@ -1,5 +1,9 @@
 // The entries' values, and the handles that lead to them. An entry's slot has the same number as
 // its node in the forest.
+//
+// Each insert takes a slot, which its handle names for good. When entries are combined, their slots
+// form a set, as in union-find: the set's leader holds the value, and the others forward to it.
+// They are also linked in a ring, so that removing the entry can vacate them all.
 import ./forest { NodeId, nil }
 
 // A slot that reaches this generation isn't used again, since starting over would revive its old
@@ -12,8 +16,11 @@ pub type Handle<V> { slot: NodeId, generation: u32 }
 Handle is Equal
 
 type Slot<V: Owned> {
-  generation: u32 = 0,  // How many times the slot has been vacated.
-  value: V? = none,
+  generation: u32 = 0,    // How many times the slot has been vacated.
+  value: V? = none,       // Only a leader has one.
+  forward: NodeId = nil,  // The next slot on the way to the leader.
+  rank: u8 = 0,           // The length of the longest chain of forwards that ends here.
+  next_in_ring: NodeId = nil,
 }
 
 pub type Slots<V: Owned> { slots: List<Slot<V>>, vacant: List<NodeId> }
@@ -25,6 +32,7 @@ pub fn Slots.new() -> Slots<V> { Slots { slots: [Slot {}], vacant: [] } }
 pub fn Slots.add(edit self, take value: V) -> NodeId {
   entry = @vacant.pop() else { @add_slot() }
   @slots[entry].value = value
+  @slots[entry].next_in_ring = entry
   entry
 }
 
@@ -42,19 +50,60 @@ pub fn Slots.handle_of(self, entry: NodeId) -> Handle<V> {
 // Returns the entry that a handle leads to, or none if that has been removed.
 pub fn Slots.entry_of(self, handle: Handle<V>) -> NodeId? {
   slot = try @slots.get(handle.slot)
-  if slot.generation == handle.generation and slot.value is not none { handle.slot } else { none }
+  if slot.generation != handle.generation { return none }
+  leader = @leader_of(handle.slot)
+  if @slots[leader].value is none { none } else { leader }
+}
+
+fn Slots.leader_of(self, slot: NodeId) -> NodeId {
+  var at = slot
+  while @slots[at].forward != nil { at = @slots[at].forward }
+  at
 }
 
 pub fn Slots.value(self, entry: NodeId) -> edit V {
   @slots[entry].value else panic("an entry has a value")
 }
 
-// Removes an entry, so that its handle finds nothing from now on.
+// Makes two entries into one, which the handles of both lead to, and returns it. That's one of the
+// two.
+pub fn Slots.combine(
+  edit self,
+  a: NodeId,
+  b: NodeId,
+  combine_values: fn(take V, take V) -> V,
+) -> NodeId {
+  require a != b
+
+  value = combine_values(@take_value(a), @take_value(b))
+
+  // The deeper set's leader stays, so a chain is never longer than the logarithm of its set's size.
+  (leader, follower) = if @slots[a].rank >= @slots[b].rank { (a, b) } else { (b, a) }
+  @slots[follower].forward = leader
+  @slots[leader].rank = max(@slots[leader].rank, @slots[follower].rank + 1)
+  @slots[leader].value = value
+
+  // Exchanging one link from each of two rings makes them one ring.
+  @slots.edit_two(a, b, (one, other) => swap(edit one.next_in_ring, edit other.next_in_ring))
+  leader
+}
+
+// Removes an entry, so that all its handles find nothing from now on.
 pub fn Slots.remove(edit self, entry: NodeId) -> V {
-  edit slot = @slots[entry]
-  slot.generation += 1
-  if slot.generation != retired { @vacant.push(entry) }
-  @take_value(entry)
+  value = @take_value(entry)
+  var slot = entry
+  loop {
+    next = @slots[slot].next_in_ring
+    @vacate(slot)
+    if next == entry { return value }
+    slot = next
+  }
+}
+
+fn Slots.vacate(edit self, slot: NodeId) {
+  generation = @slots[slot].generation + 1
+  @slots[slot] = Slot { generation }
+  if generation != retired { @vacant.push(slot) }
 }
 
 fn Slots.take_value(edit self, entry: NodeId) -> V {
