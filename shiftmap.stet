@@ -10,7 +10,8 @@ import idmap { IdMap }
 import ./src/forest { Forest, NodeId, Position, nil }
 import ./src/slots { Slots }
 
-// Follows one entry wherever it goes, and finds nothing once that's removed.
+// Follows one entry wherever it goes, and finds nothing once that's removed. A combined entry has
+// several handles, which aren't `==`, so compare them with `is_same_entry`.
 pub type Handle<V> = slots.Handle<V>
 
 // Names one map. Like a Handle, it only has a meaning in the ShiftMaps that it came from.
@@ -26,6 +27,9 @@ pub data Span { first: Int, last: Int }
 
 // An entry as it is now. It borrows the value, so the maps can't change while it's in use.
 pub data Entry<V: Owned> { key: Int, value: read V, handle: Handle<V> }
+
+// What a merge did, as counts of `runs` and `collisions`.
+pub type MergeReport = forest.MergeReport
 
 pub data KeyTaken { key: Int }
 
@@ -171,7 +175,13 @@ pub fn ShiftMaps.locate(self, handle: Handle<V>) -> Location? {
   Location { map: @owners[root], key }
 }
 
-// Removes an entry and returns its value, or returns none if it had been removed already.
+// Whether two handles lead to one entry, as they do once their entries have collided.
+pub fn ShiftMaps.is_same_entry(self, a: Handle<V>, b: Handle<V>) -> Bool {
+  @slots.entry_of(a) is some(entry) and @slots.entry_of(b) == entry
+}
+
+// Removes an entry and returns its value, or returns none if it had been removed already. A
+// combined entry takes one more step for each of its handles.
 pub fn ShiftMaps.remove(edit self, handle: Handle<V>) -> V? {
   entry = try @slots.entry_of(handle)
   (old_root, _) = @forest.locate(entry)
@@ -203,6 +213,28 @@ pub fn ShiftMaps.shift(edit self, map: MapId, delta: Int) fails Overflow {
 }
 
 fn shifted(key: Int, delta: Int) -> Int { key.checked_add(delta) else fail Overflow { key, delta } }
+
+// Moves every entry of `source` into `target`, and removes `source`. For each key that's in both,
+// lowest first, `combine` is given the key, the target's value and the source's value, and returns
+// the combined entry's value.
+//
+// With k runs and collisions among n entries, it takes O(k + k log(n / k)) time.
+pub fn ShiftMaps.merge(
+  edit self,
+  target: MapId,
+  source: MapId,
+  combine: fn(Int, take V, take V) -> V,
+) -> MergeReport {
+  require @has_map(target), @has_map(source), target != source
+
+  (root, report) = @forest.merge(@root(target), @root(source), (key, ours, theirs) => {
+    @slots.combine(ours, theirs, (staying, arriving) => combine(key, staying, arriving))
+  })
+
+  @set_tree(target, root)
+  _ = @headers.remove(source.id)
+  report
+}
 
 fn ShiftMaps.root(self, map: MapId) -> NodeId { @headers.at(map.id).root }
 

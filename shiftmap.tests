@@ -111,3 +111,49 @@ test "a shift changes one node" {
   maps.shift(map, 7)
   for id, node in maps.forest.nodes { expect (node != before[id]) == (id == maps.root(map)) }
 }
+
+test "a merge interleaves two maps run by run, and removes the source" {
+  var maps = ShiftMaps<Int>.new()
+  target = map_of(edit maps, [1, 2, 3, 20, 21])
+  source = map_of(edit maps, [10, 11, 30])
+  handle = try maps.find(source, 11)
+  report = maps.merge(target, source, (_, _, _) => panic("no key is in both"))
+  expect report == MergeReport { runs: 4, collisions: 0 }
+  expect keys_of(maps, target) == [1, 2, 3, 10, 11, 20, 21, 30] and not maps.has_map(source)
+  expect maps.locate(handle) == Location { map: target, key: 11 }
+}
+
+test "both handles of a collision follow the combined entry until it's removed" {
+  var maps = ShiftMaps<Text>.new()
+  show = maps.add_map()
+  scene = maps.add_map()
+  lights = maps.insert(show, 10, "lights")
+  sound = maps.insert(scene, 10, "sound")
+  expect not maps.is_same_entry(lights, sound)
+
+  _ = maps.merge(show, scene, (key, staying, arriving) => "{staying} and {arriving} at {key}")
+  lifted = maps.split(show, 0)
+  maps.shift(lifted, 5)
+  expect maps.is_same_entry(lights, sound) and maps.size(lifted) == 1
+  for handle in [lights, sound] {
+    expect maps.get(handle) == "lights and sound at 10"
+    expect maps.locate(handle) == Location { map: lifted, key: 15 }
+  }
+
+  _ = maps.remove(each(lights, sound))
+  expect maps.get(lights) is none and maps.get(sound) is none
+  expect not maps.is_same_entry(lights, sound)
+}
+
+unique type Voucher { cents: Int }
+
+test "a value needn't be one that can be copied" {
+  var maps = ShiftMaps<Voucher>.new()
+  target = maps.add_map()
+  source = maps.add_map()
+  handle = maps.insert(target, 1, Voucher { cents: 5 })
+  _ = maps.insert(source, 1, Voucher { cents: 7 })
+  _ = maps.merge(target, source, (_, a, b) => Voucher { cents: a.cents + b.cents })
+  expect maps.entries(target).map(entry => entry.value.cents) == [12]
+  expect maps.remove(handle)?.cents == 12
+}
