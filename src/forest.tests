@@ -1,3 +1,4 @@
+import random
 import ./inspect { checked_keys, checked_positions, consecutive, tree_of }
 
 test "each inserted key is found from the root, and from its node" (keys: List<Int>) {
@@ -114,4 +115,18 @@ test "a merge only changes the nodes along the edges of its runs" {
   changed = checked_merge(List.filled_by(size, key => Holder.all[key / length % 2]))
   runs = size / length
   expect changed <= 3 * runs * Int(u64(length).bit_width())
+}
+
+test "a tree stays balanced as parts of it are lifted, shifted, merged and removed" (seed: Int) {
+  var forest = Forest.new(), rng = random.new(seed)
+  var root = tree_of(edit forest, List.filled_by(300, _ => rng.below(20_000)))
+  for _ in 0..20 {
+    (below, lifted) = forest.split(root, try rng.choice(checked_keys(forest, root)))
+    forest.shift(lifted, 1000 - rng.below(3000))
+    keys = Set.of(checked_keys(forest, below) + checked_keys(forest, lifted)).keys().sorted()
+    (merged, _) = forest.merge(below, lifted, (_, ours, _) => ours)
+    positions = checked_positions(forest, merged)
+    expect positions.map(position => position.key) == keys
+    root = forest.remove(try rng.choice(positions)?.node)
+  }
 }

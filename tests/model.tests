@@ -1,0 +1,182 @@
+// Runs the package beside a plain list of rows, through its public calls alone, and compares all
+// that a caller can see after every step.
+import random
+import shiftmap { Handle, KeyTaken, Location, MapId, MergeReport, Overflow, ShiftMaps }
+
+data Row { map: MapId, key: Int, value: Text, handles: List<Handle<Text>> }
+
+type World {
+  real: ShiftMaps<Text> = ShiftMaps.new(),
+  maps: List<MapId> = [],
+  rows: List<Row> = [],
+  issued: List<Handle<Text>> = [],  // Every handle so far, even of a removed entry.
+}
+
+// A u8 picks one of the maps, and a u16 one of the handles.
+type Step =
+  | insert(u8, Int)
+  | remove(u16)
+  | split(u8, Int)
+  | shift(u8, Int)
+  | merge(u8, u8)
+  | remove_map(u8)
+  | look(u8, Int, Int)
+
+fn World.apply(edit self, step: Step) {
+  while @maps.size < 2 { @maps.push(@real.add_map()) }
+  match step {
+    :insert(map, key) => @insert(@pick(map), key)
+    :remove(handle) => if not @issued.is_empty() { @remove(@issued[Int(handle) % @issued.size]) }
+    :split(map, key) => @split(@pick(map), key)
+    :shift(map, delta) => @shift(@pick(map), delta)
+    :merge(target, source) => {
+      removed = @pick_and_forget(source)
+      @merge(@pick(target), removed)
+    }
+    :remove_map(map) => {
+      removed = @pick_and_forget(map)
+      @real.remove_map(removed)
+      @rows.retain(row => row.map != removed)
+    }
+    :look(map, key, last) => @look(@pick(map), key, last)
+  }
+
+  @compare()
+}
+
+fn World.pick(self, choice: u8) -> MapId { @maps[Int(choice) % @maps.size] }
+
+fn World.pick_and_forget(edit self, choice: u8) -> MapId { @maps.remove(Int(choice) % @maps.size) }
+
+fn World.keys(self, map: MapId) -> List<Int> {
+  @rows.filter_map(row => if row.map == map { row.key } else { none }).sorted()
+}
+
+fn World.row_at(self, map: MapId, key: Int) -> Int? {
+  @rows.find_where(row => row.map == map and row.key == key)
+}
+
+fn World.insert(edit self, map: MapId, key: Int) {
+  value = "{@issued.size}"
+  if @row_at(map, key) is not none {
+    expect @real.insert(map, key, value) fails KeyTaken { .. }
+    return
+  }
+
+  handle = @real.insert(map, key, value)
+  expect not @issued.has(handle)
+  @issued.push(handle)
+  @rows.push(Row { map, key, value, handles: [handle] })
+}
+
+fn World.remove(edit self, handle: Handle<Text>) {
+  removed = @real.remove(handle)
+  expect removed == @rows.first_where(row => row.handles.has(handle))?.value
+  @rows.retain(row => not row.handles.has(handle))
+}
+
+fn World.split(edit self, map: MapId, key: Int) {
+  lifted = @real.split(map, key)
+  @maps.push(lifted)
+  for edit row in @rows {
+    if row.map == map and row.key >= key { row.map = lifted }
+  }
+}
+
+fn World.shift(edit self, map: MapId, delta: Int) {
+  if @keys(map).any(key => Int.of(i128(key) + i128(delta)) is none) {
+    expect @real.shift(map, delta) fails Overflow { .. }
+    return
+  }
+
+  @real.shift(map, delta)
+  for edit row in @rows {
+    if row.map == map { row.key += delta }
+  }
+}
+
+type Origin = target | source | both
+
+fn World.merge(edit self, target: MapId, source: MapId) {
+  var origins = List<Origin>()
+  for key in Set.of(@keys(target) + @keys(source)).keys().sorted() {
+    origins.push(@merge_key(target, source, key))
+  }
+
+  collisions = origins.count(origin => origin is :both)
+  origins.dedup()
+  runs = origins.count(origin => origin is not :both)
+  report = @real.merge(target, source, (key, a, b) => "({a} {b} at {key})")
+  expect report == MergeReport { runs, collisions } and not @real.has_map(source)
+}
+
+fn World.merge_key(edit self, target: MapId, source: MapId, key: Int) -> Origin {
+  arriving = @rows.remove(@row_at(source, key) else return :target)
+  staying = @row_at(target, key) else {
+    @rows.push(Row { ..arriving, map: target })
+    return :source
+  }
+
+  @rows[staying].value = "({@rows[staying].value} {arriving.value} at {key})"
+  @rows[staying].handles.extend(arriving.handles)
+  :both
+}
+
+fn World.look(self, map: MapId, key: Int, last: Int) {
+  keys = @keys(map)
+  expect (@real.find(map, key) is not none) == keys.has(key)
+  expect @real.at_or_after(map, key)?.key == keys.first_where(other => other >= key)
+  expect @real.at_or_before(map, key)?.key == keys.last_where(other => other <= key)
+  listed = @real.entries(map, key, last).map(entry => entry.key)
+  expect listed == keys.filter(other => key <= other <= last)
+}
+
+fn World.compare(self) {
+  for map in @maps {
+    keys = @keys(map)
+    expect @real.entries(map).map(entry => entry.key) == keys and @real.size(map) == keys.size
+    expect @real.span(map)?.first == keys.first() and @real.span(map)?.last == keys.last()
+    for entry in @real.entries(map) {
+      row = @rows[@row_at(map, entry.key) else panic("the keys have been compared")]
+      expect entry.value == row.value and row.handles.has(entry.handle)
+      expect @real.find(map, entry.key) == entry.handle
+      for handle in row.handles {
+        expect @real.locate(handle) == Location { map, key: row.key }
+        expect @real.get(handle) == row.value and @real.is_same_entry(handle, entry.handle)
+      }
+    }
+  }
+
+  live = @issued.count(handle => @real.locate(handle) is not none or @real.get(handle) is not none)
+  expect live == @rows.sum(row => row.handles.size)
+}
+
+test "any steps agree with the model" (steps: List<Step>) {
+  var world = World {}
+  for step in steps { world.apply(step) }
+}
+
+// Generated steps seldom fill a map or make keys collide, so these draw from just 64 keys.
+fn crowded_step(edit rng: random.Rng, spacing: Int) -> Step {
+  map = u8(rng.below(256))
+  key = (rng.below(64) - 32) * spacing
+  match rng.below(100) {
+    0..=49 => :insert(map, key)
+    50..=59 => :remove(u16(rng.below(65_536)))
+    60..=69 => :split(map, key)
+    70..=79 => :shift(map, (rng.below(17) - 8) * spacing)
+    80..=91 => :merge(map, u8(rng.below(256)))
+    92 => :remove_map(map)
+    else => :look(map, key, (rng.below(64) - 32) * spacing)
+  }
+}
+
+test "crowded maps agree with the model, even across all of Int's range" (
+  seed: Int,
+  is_wide: Bool,
+) {
+  var world = World {}, rng = random.new(seed)
+  for _ in 0..150 {
+    world.apply(crowded_step(edit rng, if is_wide { 1 << 58 } else { 1 }))
+  }
+}
