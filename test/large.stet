@@ -1,0 +1,94 @@
+// Runs each call on maps of a million entries, checks the answers and prints the times. The calls
+// that should be cheap are repeated so often that this would take hours if they visited every
+// entry.
+import random
+import shiftmap { Handle, Location, MapId, MergeReport, ShiftMaps }
+
+const size = 1 << 20
+const repeats = 100_000
+
+data WrongAnswer { subject: Text }
+
+fn verify(is_right: Bool, subject: Str) {
+  if not is_right { fail WrongAnswer { subject } }
+}
+
+fn timed<E>(title: Str, count: Size, work: fn(Int) fails E) fails E {
+  start = Clock.monotonic()
+  for i in 0..count { work(i) }
+  elapsed = Clock.monotonic() - start
+  Console.print(
+    "{title.pad_end(40)}{(elapsed.micros() * 1000 / count).with_commas().pad_start(12)} ns"
+  )
+}
+
+fn shuffled_keys(seed: Int) -> List<Int> {
+  var keys = List.filled_by(size, key => key), rng = random.new(seed)
+  rng.shuffle(edit keys)
+  keys
+}
+
+fn run_single_calls() {
+  var maps = ShiftMaps<Int>.new(), handles = List<Handle<Int>>()
+  map = maps.add_map()
+  inserted = shuffled_keys(1)
+  timed("insert", size, i => _ = maps.insert(map, inserted[i], inserted[i]))
+
+  // Another order, so that the calls below don't visit memory in sequence.
+  keys = shuffled_keys(2)
+  timed("find", size, i => {
+    handles.push(maps.find(map, keys[i]) else fail WrongAnswer { subject: "find" })
+  })
+
+  timed("split, and merge back", repeats, i => {
+    lifted = maps.split(map, keys[i])
+    verify(maps.size(lifted) == size - keys[i], "the size of a split")
+    verify(maps.merge(map, lifted, (_, staying, _) => staying).runs <= 2, "merging back")
+  })
+
+  timed("shift", repeats, _ => maps.shift(map, 1))
+  timed("locate", size, i => {
+    verify(maps.locate(handles[i]) == Location { map, key: keys[i] + repeats }, "locate")
+  })
+
+  timed("remove", size, i => verify(maps.remove(handles[i]) == keys[i], "remove"))
+  verify(maps.size(map) == 0, "the size after removing")
+}
+
+fn verify_keys(maps: ShiftMaps<Int>, map: MapId) {
+  verify(maps.entries(map).map(entry => entry.key) == List.filled_by(size, key => key), "the keys")
+}
+
+fn run_merge(runs: Size) {
+  var maps = ShiftMaps<Int>.new()
+  pair = [maps.add_map(), maps.add_map()]
+  for key in 0..size { _ = maps.insert(pair[key * runs / size % 2], key, key) }
+  timed("merge {runs.with_commas()} runs", 1, _ => {
+    report = maps.merge(pair[0], pair[1], (_, staying, _) => staying)
+    verify(report == MergeReport { runs }, "the runs")
+  })
+
+  verify_keys(maps, pair[0])
+}
+
+fn run_collisions() {
+  var maps = ShiftMaps<Int>.new()
+  target = maps.add_map()
+  source = maps.add_map()
+  pairs = List.filled_by(size, key => (maps.insert(target, key, 1), maps.insert(source, key, 2)))
+  timed("merge {size.with_commas()} collisions", 1, _ => {
+    report = maps.merge(target, source, (_, staying, arriving) => staying + arriving)
+    verify(report == MergeReport { collisions: size }, "the collisions")
+  })
+
+  verify_keys(maps, target)
+  verify(pairs.all(((a, b)) => maps.is_same_entry(a, b) and maps.get(b) == 3), "the handles")
+  timed("remove_map", 1, _ => maps.remove_map(target))
+  verify(pairs.all(((a, b)) => maps.get(a) is none and maps.get(b) is none), "remove_map")
+}
+
+fn main() {
+  run_single_calls()
+  for runs in [2, 32, 1024, 32_768, size] { run_merge(runs) }
+  run_collisions()
+}
