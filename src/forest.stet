@@ -131,6 +131,8 @@ pub fn Forest.remove(edit self, node: NodeId) -> NodeId {
   @set_parent(node, nil, parent_key)
   left = @detach(node, :left)
   right = @detach(node, :right)
+
+  // allow(may-not-terminate): This removes a node with no left child, which recurses no further.
   rest = @concatenate(left, right)
   if parent == nil { return rest }
 
@@ -143,7 +145,7 @@ pub fn Forest.remove(edit self, node: NodeId) -> NodeId {
 fn Forest.concatenate(edit self, left: NodeId, right: NodeId) -> NodeId {
   if left == nil { return right }
   pivot = @end(right, :left) else return left
-  rest = @remove(pivot.node)  // It has no left child, so this recurses no further.
+  rest = @remove(pivot.node)
   @join(left, pivot.node, rest)
 }
 
@@ -177,6 +179,7 @@ pub fn Forest.split(edit self, tree: NodeId, key: Int) -> (NodeId, NodeId) {
   left = @detach(tree, :left)
   right = @detach(tree, :right)
   if @nodes[tree].offset < key {
+    // allow(may-not-terminate): Each call goes down a level, and a tree has fewer than 80.
     (below, rest) = @split(right, key)
     (@join(left, tree, below), rest)
   } else {
