@@ -171,6 +171,12 @@ pub fn ShiftMaps.get(self, handle: Handle<V>) -> edit V? {
 
 // Returns the map that an entry is in now, and its key there.
 pub fn ShiftMaps.locate(self, handle: Handle<V>) -> Location? {
+  claim if @place_of(handle) is some(place) {
+    result is some(found) and @owners.get(place.root) == found.map and found.key == place.key
+  }
+
+  tested claim result is none or every id in @headers.ids() { @is_consistent(MapId { id }, handle) }
+
   (root, key) = @forest.locate(try @slots.entry_of(handle))
   Location { map: @owners[root], key }
 }
@@ -205,6 +211,12 @@ pub fn ShiftMaps.split(edit self, map: MapId, key: Int) -> MapId {
 // changes nothing.
 pub fn ShiftMaps.shift(edit self, map: MapId, delta: Int) fails Overflow {
   require @has_map(map)
+  claim fails == ((old self).span(map) is some(span) and not has_room(span, delta))
+  claim if fails { identical(self, old self) }
+
+  // Of the entries, only the root's node is touched.
+  claim identical(@slots, old @slots) and @forest.nodes.size == old @forest.nodes.size
+  claim every id, node in old @forest.nodes { id == @root(map) or @forest.nodes[id] == node }
 
   edit header = @headers.at(map.id)
   Span { first, last } = header.span else return
@@ -252,4 +264,49 @@ fn ShiftMaps.set_header(edit self, map: MapId, header: Header) {
   if header.root == nil { return }
   @owners.grow_to(Int(header.root) + 1, map)
   @owners[header.root] = map
+}
+
+// The rest of this file is only for proofs. Arithmetic is exact there, and never wraps.
+
+spec fn has_room(span: Span, delta: Int) -> Bool {
+  every key in [span.first, span.last] { Int.min_value() <= key + delta <= Int.max_value() }
+}
+
+spec fn ShiftMaps.place_of(self, handle: Handle<V>) -> forest.Place? {
+  forest.place_of(@forest.nodes, try @slots.entry_of(handle))
+}
+
+// What the law of shifting takes as given, and `locate` tests: the entry's path leads to a root,
+// that root and the map agree on whether they belong together, and if so, the entry's key is within
+// the map's span.
+spec fn ShiftMaps.is_consistent(self, map: MapId, handle: Handle<V>) -> Bool {
+  place = @place_of(handle) else return false
+  header = @headers.get(map.id) else return false
+  if @forest.nodes.get(header.root)?.parent != nil { return false }
+  if @owners.get(place.root) != map { return header.root != place.root }
+  header.root == place.root and header.span is some(span) and span.first <= place.key <= span.last
+}
+
+// A shift moves each entry of its map by exactly `delta`, and no entry of another map.
+fn follow_shift(
+  edit maps: ShiftMaps<Int>,
+  map: MapId,
+  delta: Int,
+  handle: Handle<Int>,
+) -> (Location?, Location?) {
+  require maps.has_map(map)
+  claim if succeeds and (old maps).is_consistent(map, handle) {
+    result is (some(before), some(after))
+      and after.map == before.map
+      and after.key == before.key + (if before.map == map { delta } else { 0 })
+  }
+
+  start = maps.locate(handle)
+  maps.shift(map, delta)
+  prove if (old maps).is_consistent(map, handle) {
+    maps.place_of(handle)
+      == forest.after_shift((old maps).place_of(handle), (old maps).root(map), delta)
+  }
+
+  (start, maps.locate(handle))
 }

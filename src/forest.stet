@@ -57,8 +57,18 @@ fn Forest.side_of(self, parent: NodeId, child: NodeId) -> Side {
 
 // Returns the root of the tree that a node is in, and the node's key.
 pub fn Forest.locate(self, node: NodeId) -> (NodeId, Int) {
+  claim if place_of(@nodes, node) is some(place) {
+    result.0 == place.root and result.1 == place.key
+  }
+
   var root = node, key = @nodes[node].offset
   while @nodes[root].parent != nil {
+    invariant if place_of(@nodes, node) is some(place) {
+      place_of(@nodes, root) is some(above)
+        and above.root == place.root
+        and key -% @nodes[root].offset +% above.key == place.key
+    }
+
     root = @nodes[root].parent
     key = key +% @nodes[root].offset
   }
@@ -190,7 +200,16 @@ pub fn Forest.split(edit self, tree: NodeId, key: Int) -> (NodeId, NodeId) {
 
 // Adds `delta` to every key of a tree. The caller makes sure that they all still fit in an Int.
 pub fn Forest.shift(edit self, tree: NodeId, delta: Int) {
-  if tree != nil { @nodes[tree].offset += delta }
+  require tree != nil
+  claim every node: NodeId {
+    if (old @nodes)[tree].parent == nil {
+      place_of(@nodes, node) == after_shift(place_of(old @nodes, node), tree, delta)
+    }
+  } by {
+    only_its_tree_moves(old @nodes, @nodes, tree, delta, node)
+  }
+
+  @nodes[tree].offset += delta
 }
 
 // Makes one of a root's subtrees a tree of its own, and returns it. The root isn't rebalanced.
@@ -269,4 +288,39 @@ fn Forest.rotate(edit self, node: NodeId, side: Side) -> NodeId {
   @hang(child, side.opposite(), node, 0 -% offset -% distance)
   @hang(node, side, inner, distance)
   child
+}
+
+// The claims above are written in terms of these definitions.
+
+pub data Place { root: NodeId, key: Int }
+
+// A node's tree and key. It's none unless the node's path leads through ever larger subtrees to a
+// root, as it does in a sound tree.
+pub spec fn place_of(nodes: [Node], id: NodeId) -> Place? {
+  decreases (1 << 32) - Int(nodes.get(id)?.size else 0)
+
+  node = try nodes.get(id)
+  if node.parent == nil { return Place { root: id, key: node.offset } }
+  if (try nodes.get(node.parent)).size <= node.size { return none }
+  above = try place_of(nodes, node.parent)
+  Place { root: above.root, key: above.key +% node.offset }
+}
+
+pub spec fn after_shift(place: Place?, tree: NodeId, delta: Int) -> Place? {
+  Place { root, key } = try place
+  Place { root, key: if root == tree { key +% delta } else { key } }
+}
+
+proof fn only_its_tree_moves(before: [Node], after: [Node], tree: NodeId, delta: Int, id: NodeId) {
+  require tree < before.size, after.size == before.size, before[tree].parent == nil
+  require after[tree] == Node { ..before[tree], offset: before[tree].offset +% delta }
+  require every other in 0..before.size { other == tree or after[other] == before[other] }
+  claim place_of(after, id) == after_shift(place_of(before, id), tree, delta)
+  decreases (1 << 32) - Int(before.get(id)?.size else 0)
+
+  if before.get(id) is some(node)
+      and before.get(node.parent) is some(parent)
+      and parent.size > node.size {
+    only_its_tree_moves(before, after, tree, delta, node.parent)
+  }
 }
