@@ -96,6 +96,7 @@ pub fn ShiftMaps.span(self, map: MapId) -> Span? {
 pub fn ShiftMaps.insert(edit self, map: MapId, key: Int, take value: V) -> Handle<V>
     fails KeyTaken {
   require @has_map(map)
+  claim if fails { identical(self, old self) }
 
   parent = @forest.search(@root(map), key)
   if parent?.key == key { fail KeyTaken { key } }
@@ -176,6 +177,7 @@ pub fn ShiftMaps.locate(self, handle: Handle<V>) -> Location? {
   }
 
   tested claim result is none or every id in @headers.ids() { @is_consistent(MapId { id }, handle) }
+  tested claim @slots.entry_of(handle) == @slots.destination(handle)
 
   (root, key) = @forest.locate(try @slots.entry_of(handle))
   Location { map: @owners[root], key }

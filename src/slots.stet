@@ -49,6 +49,8 @@ pub fn Slots.handle_of(self, entry: NodeId) -> Handle<V> {
 
 // Returns the entry that a handle leads to, or none if that has been removed.
 pub fn Slots.entry_of(self, handle: Handle<V>) -> NodeId? {
+  claim if @destination(handle) is some(entry) { result == entry }
+
   slot = try @slots.get(handle.slot)
   if slot.generation != handle.generation { return none }
   leader = @leader_of(handle.slot)
@@ -56,8 +58,15 @@ pub fn Slots.entry_of(self, handle: Handle<V>) -> NodeId? {
 }
 
 fn Slots.leader_of(self, slot: NodeId) -> NodeId {
+  claim if end_of_chain(@slots, slot) is some(leader) { result == leader }
+
   var at = slot
-  while @slots[at].forward != nil { at = @slots[at].forward }
+  while @slots[at].forward != nil {
+    invariant if end_of_chain(@slots, slot) is some(leader) { end_of_chain(@slots, at) == leader }
+
+    at = @slots[at].forward
+  }
+
   at
 }
 
@@ -73,7 +82,16 @@ pub fn Slots.combine(
   b: NodeId,
   combine_values: fn(take V, take V) -> V,
 ) -> NodeId {
-  require a != b
+  require a != b, @is_leader(a), @is_leader(b)
+
+  claim result == a or result == b
+  claim every handle: Handle<V> {
+    if (old self).destination(handle) is some(entry) {
+      @destination(handle) == if entry == a or entry == b { result } else { entry }
+    }
+  } by {
+    chains_extend(old @slots, @slots, result, if result == a { b } else { a }, handle.slot)
+  }
 
   value = combine_values(@take_value(a), @take_value(b))
 
@@ -87,6 +105,8 @@ pub fn Slots.combine(
   @slots.edit_two(a, b, (one, other) => swap(edit one.next_in_ring, edit other.next_in_ring))
   leader
 }
+
+fn Slots.is_leader(self, slot: NodeId) -> Bool { slot != nil and @slots.get(slot)?.forward == nil }
 
 // Removes an entry, so that all its handles find nothing from now on.
 pub fn Slots.remove(edit self, entry: NodeId) -> V {
@@ -108,4 +128,54 @@ fn Slots.vacate(edit self, slot: NodeId) {
 
 fn Slots.take_value(edit self, entry: NodeId) -> V {
   @slots[entry].value.take() else panic("an entry has a value")
+}
+
+// The claims above are written in terms of these definitions.
+
+// The entry that a handle leads to.
+pub spec fn Slots.destination(self, handle: Handle<V>) -> NodeId? {
+  if @slots.get(handle.slot)?.generation != handle.generation { return none }
+  leader = try end_of_chain(@slots, handle.slot)
+  if (try @slots.get(leader)).value is none { none } else { leader }
+}
+
+// Where a slot's forwards end. It's none unless the ranks rise along the way, as they do in a sound
+// set.
+spec fn end_of_chain<V: Owned>(slots: [Slot<V>], id: NodeId) -> NodeId? {
+  decreases 256 - Int(slots.get(id)?.rank else 0)
+
+  slot = try slots.get(id)
+  if slot.forward == nil { return id }
+  if (try slots.get(slot.forward)).rank <= slot.rank { return none }
+  end_of_chain(slots, slot.forward)
+}
+
+// Forwarding one leader to another extends the chains that ended at it, and changes no others.
+proof fn chains_extend<V: Owned>(
+  before: [Slot<V>],
+  after: [Slot<V>],
+  leader: NodeId,
+  follower: NodeId,
+  id: NodeId,
+) {
+  require after.size == before.size,
+    nil < leader < before.size,
+    follower < before.size,
+    leader != follower
+  require before[leader].forward == nil, before[follower].forward == nil
+  require after[leader].rank >= before[leader].rank, after[leader].rank > before[follower].rank
+  require every i in 0..before.size {
+    after[i].forward == (if i == follower { leader } else { before[i].forward })
+      and (i == leader or after[i].rank == before[i].rank)
+  }
+
+  claim if end_of_chain(before, id) is some(end) {
+    end_of_chain(after, id) == if end == follower { leader } else { end }
+  }
+
+  decreases 256 - Int(before.get(id)?.rank else 0)
+
+  if end_of_chain(before, id) is not none and before[id].forward != nil {
+    chains_extend(before, after, leader, follower, before[id].forward)
+  }
 }
