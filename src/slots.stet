@@ -61,11 +61,7 @@ fn Slots.leader_of(self, slot: NodeId) -> NodeId {
   claim if end_of_chain(@slots, slot) is some(leader) { result == leader }
 
   var at = slot
-  while @slots[at].forward != nil {
-    invariant if end_of_chain(@slots, slot) is some(leader) { end_of_chain(@slots, at) == leader }
-
-    at = @slots[at].forward
-  }
+  while @slots[at].forward != nil { at = @slots[at].forward }
 
   at
 }
