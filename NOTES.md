@@ -14,3 +14,9 @@ SPEC.md leaves these open. Each is followed by what the package does today.
 5. When two entries collide, my function settles it once, and the handles of both lead to the combined entry.
 6. A merge's splits and joins grow with the number of alternations between the two maps, and not with the number of entries.
 7. Every tree stays balanced, so no order of calls makes a map slow.
+
+## Other rules
+- An empty map can be shifted by any amount, and that doesn't affect what's inserted later.
+- A split always returns a new map, even an empty one.
+- `Overflow` names the map's first key if that would overflow, and otherwise its last.
+- `find` and `entries` give one of a combined entry's handles, which may be any of them.
