@@ -289,7 +289,8 @@ spec fn ShiftMaps.is_consistent(self, map: MapId, handle: Handle<V>) -> Bool {
   header.root == place.root and header.span is some(span) and span.first <= place.key <= span.last
 }
 
-// A shift moves each entry of its map by exactly `delta`, and no entry of another map.
+// A shift moves each entry of its map by exactly `delta`, which keeps every gap, and moves no entry
+// of another map. Nothing calls this. It states that law in terms of the calls that a user makes.
 fn follow_shift(
   edit maps: ShiftMaps<Int>,
   map: MapId,
