@@ -34,8 +34,8 @@ pub type Nodes<width, fanout> {
   branches: List<[Subtree; fanout]> = [],
   pub readonly leaf_links: List<Link> = [],
   pub readonly branch_links: List<Link> = [],
-  free_leaves: List<NodeId> = [],
-  free_branches: List<NodeId> = [],
+  pub readonly free_leaves: List<NodeId> = [],
+  pub readonly free_branches: List<NodeId> = [],
 
   // Each entry's cell, as `leaf * width + index`, modulo `home_period`. Every entry that changes
   // leaves writes here at random, so a larger item would slow all the merges.
@@ -178,6 +178,29 @@ fn Nodes.add_branch(edit self) -> NodeId {
 }
 
 pub fn Nodes.free_branch(edit self, branch: NodeId) { @free_branches.push(branch) }
+
+// Takes a level off the top of a tree, and returns the new root, if the root has only one child or
+// two grandchildren.
+pub fn Nodes.lower_root(edit self, root: NodeId, height: Size) -> NodeId? {
+  count = @branch_links[root].count
+  left = @child(root, 0)
+  if count == 1 {
+    @free_branch(root)
+    return left.node
+  }
+
+  right = @child(root, 1)
+  if count > 2 or height == 1 { return none }
+  if @branch_links[left.node].count > 1 or @branch_links[right.node].count > 1 { return none }
+  for index, child in [left, right] {
+    grandchild = @child(child.node, 0).node
+    @branches[root][index].node = grandchild
+    @hang(grandchild, height - 2, root, index)
+    @free_branch(child.node)
+  }
+
+  root
+}
 
 // Returns the owner of the tree that an entry is in, and the entry's offset from its first key.
 pub inline fn Nodes.locate(self, entry: EntryId) -> (u32, Int) {

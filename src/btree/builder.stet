@@ -1,0 +1,135 @@
+// Builds a tree from left to right, out of single entries and whole subtrees. Items wait here until
+// it's known how many of them there are, and are then shared out among new nodes.
+import ./nodes { EntryId, Nodes, Subtree }
+import ./tree { Tree, minimum_of, tree_of }
+
+// How many entries can be copied at once, whether or not they're all wanted.
+pub const block = 8
+
+pub type Builder<width, fanout> {
+  // The entries that aren't in a leaf yet.
+  pub keys: [Int; 7 * width + block] = [0; 7 * width + block],
+  pub entries: [EntryId; 7 * width + block] = [0; 7 * width + block],
+  pub count: Size = 0,
+
+  // The subtrees that come before those and have no parent yet, in key order. The tallest are
+  // first.
+  subtrees: List<Subtree> = [],
+  counts_by_height: List<Size> = [],
+}
+
+pub fn Builder.new() -> Builder<width, fanout> { Builder {} }
+
+pub fn Builder.is_empty(self) -> Bool { @count == 0 and @subtrees.is_empty() }
+
+// How many items a node is given when more may follow it, as they do for inserts in key order. The
+// rest is room for inserts out of order.
+fn roomy(capacity: Size) -> Size { capacity - capacity / 8 }
+
+// Makes room for two leaves' worth of entries and a block.
+pub fn Builder.make_room(edit self, edit nodes: Nodes<width, fanout>) {
+  if @count <= 5 * width { return }
+  var start = 0
+  while @count - start >= roomy(width) + minimum_of(width) {
+    @add_leaf(edit nodes, start, start + roomy(width))
+    start += roomy(width)
+  }
+
+  @count -= start
+  @keys.copy_items(start, 0, @count)
+  @entries.copy_items(start, 0, @count)
+}
+
+pub fn Builder.add_entries(
+  edit self,
+  edit nodes: Nodes<width, fanout>,
+  keys: [Int],
+  entries: [EntryId],
+) {
+  require keys.size <= width, entries.size == keys.size
+
+  @make_room(edit nodes)
+  @keys[@count..@count + keys.size].copy_from(keys)
+  @entries[@count..@count + keys.size].copy_from(entries)
+  @count += keys.size
+}
+
+fn Builder.add_leaf(edit self, edit nodes: Nodes<width, fanout>, start: Size, end: Size) {
+  @add_subtree(nodes.pack_leaf(@keys[start..end], @entries[start..end]), 0)
+}
+
+// Adds a subtree as it is. `close_below` has to have succeeded for its height.
+pub inline fn Builder.add_subtree(edit self, subtree: Subtree, height: Size) {
+  @subtrees.push(subtree)
+  @counts_by_height.grow_to(height + 1, 0)
+  @counts_by_height[height] += 1
+}
+
+// Puts all the waiting items that are lower than `height` into subtrees of that height. It returns
+// false if some are too few for a node, and then more of their kind have to be added first.
+pub fn Builder.close_below(edit self, edit nodes: Nodes<width, fanout>, height: Size) -> Bool {
+  if 0 < @count < minimum_of(width) { return false }
+  @close_entries(edit nodes, is_at_edge: false)
+  for lower in 0..height {
+    count = @counts_by_height.get(lower) else break
+    if count == 0 { continue }
+    if count < minimum_of(fanout) { return false }
+    @close_level(edit nodes, lower, is_at_edge: false)
+  }
+
+  true
+}
+
+// Returns the whole tree, whose last key the caller knows, and leaves the builder empty.
+pub fn Builder.finish(edit self, edit nodes: Nodes<width, fanout>, last: Int) -> Tree {
+  require not @is_empty()
+
+  @close_entries(edit nodes, is_at_edge: true)
+  var height = 0
+  while @subtrees.size > 1 or @counts_by_height[height] == 0 {
+    @close_level(edit nodes, height, is_at_edge: true)
+    height += 1
+  }
+
+  @counts_by_height[height] = 0
+  tree_of(edit nodes, @subtrees.remove(0), height, last)
+}
+
+// How many of the remaining items go in the next node. They're shared evenly, except at the right
+// edge, where the last node may have few.
+inline fn next_share(remaining: Size, capacity: Size, is_at_edge: Bool) -> Size {
+  if remaining <= capacity { return remaining }
+  if is_at_edge { roomy(capacity) } else { remaining / remaining.ceil_div(capacity) }
+}
+
+fn Builder.close_entries(edit self, edit nodes: Nodes<width, fanout>, is_at_edge: Bool) {
+  var start = 0
+  while start < @count {
+    end = start + next_share(@count - start, width, is_at_edge)
+    @add_leaf(edit nodes, start, end)
+    start = end
+  }
+
+  @count = 0
+}
+
+// Replaces the last subtrees, which are all those of one height, with their new parents.
+fn Builder.close_level(
+  edit self,
+  edit nodes: Nodes<width, fanout>,
+  height: Size,
+  is_at_edge: Bool,
+) {
+  first = @subtrees.size - replace(edit @counts_by_height[height], 0)
+  var start = first, parents = 0
+  while start < @subtrees.size {
+    end = start + next_share(@subtrees.size - start, fanout, is_at_edge)
+    parent = nodes.pack_branch(@subtrees[start..end], height)
+    @subtrees[first + parents] = parent
+    (start, parents) = (end, parents + 1)
+  }
+
+  @subtrees.truncate(first + parents)
+  @counts_by_height.grow_to(height + 2, 0)
+  @counts_by_height[height + 1] += parents
+}

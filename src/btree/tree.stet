@@ -1,0 +1,104 @@
+// A B-tree of entries, and the ways to read one.
+//
+// All of a tree's leaves are at one depth. Each node has at least its minimum of items, except
+// those on the tree's two edges, which need only one. So a split doesn't have to rebalance
+// anything.
+import ./nodes { NodeId, Nodes, Subtree }
+
+// `first` is the only key that the tree's nodes depend on, so a shift doesn't touch them. If the
+// size is 0, the other fields mean nothing.
+pub data Tree { root: NodeId = 0, height: u8 = 0, size: u32 = 0, first: Int = 0, last: Int = 0 }
+
+pub fn Tree.is_empty(self) -> Bool { @size == 0 }
+
+// The fewest items that a node may have away from the edges. It's well under half, so that a node
+// that has just been divided isn't about to be mended again.
+pub fn minimum_of(capacity: Size) -> Size { (3 * capacity + 7) / 8 }
+
+// Makes a tree of a subtree, without the levels at its top that have next to nothing in them.
+// What's left has a node away from the edges within two levels of its root, so its height is O(log
+// n).
+pub fn tree_of<width, fanout>(
+  edit nodes: Nodes<width, fanout>,
+  top: Subtree,
+  top_height: Size,
+  last: Int,
+) -> Tree {
+  var root = top.node, height = top_height
+  while height > 0 {
+    root = nodes.lower_root(root, height) else break
+    height -= 1
+  }
+
+  Tree { root, height: u8(height), size: top.size, first: top.key, last }
+}
+
+// A cell of a leaf, and that leaf's key.
+pub data Position { leaf: NodeId, index: Size, leaf_key: Int }
+
+pub fn Position.key<width, fanout>(self, nodes: Nodes<width, fanout>) -> Int {
+  @leaf_key +% nodes.offset(@leaf, @index)
+}
+
+// Returns the last entry whose key is `key` or lower.
+pub fn Tree.at_or_before<width, fanout>(self, nodes: Nodes<width, fanout>, key: Int) -> Position? {
+  if @is_empty() or key < @first { return none }
+  if key >= @last { return @end(nodes) }
+
+  var node = @root, node_key = @first
+  for _ in 0..Int(@height) {
+    child = nodes.child(node, nodes.search_branch(node, key -% node_key))
+    (node, node_key) = (child.node, node_key +% child.key)
+  }
+
+  Position { leaf: node, index: nodes.search_leaf(node, key -% node_key), leaf_key: node_key }
+}
+
+// Returns the first entry whose key is `key` or higher.
+pub fn Tree.at_or_after<width, fanout>(self, nodes: Nodes<width, fanout>, key: Int) -> Position? {
+  if @is_empty() { return none }
+  if key <= @first { return first_under(nodes, @root, @height, @first) }
+
+  before = try @at_or_before(nodes, key - 1)
+  if before.index + 1 == nodes.leaf_links[before.leaf].count { return before.next_leaf(nodes) }
+  Position { ..before, index: before.index + 1 }
+}
+
+// Returns the last entry of a tree that isn't empty.
+fn Tree.end<width, fanout>(self, nodes: Nodes<width, fanout>) -> Position {
+  var node = @root, node_key = @first
+  for _ in 0..Int(@height) {
+    child = nodes.child(node, Int(nodes.branch_links[node].count) - 1)
+    (node, node_key) = (child.node, node_key +% child.key)
+  }
+
+  Position { leaf: node, index: Int(nodes.leaf_links[node].count) - 1, leaf_key: node_key }
+}
+
+fn first_under<width, fanout>(
+  nodes: Nodes<width, fanout>,
+  top: NodeId,
+  height: Size,
+  key: Int,
+) -> Position {
+  var node = top
+  for _ in 0..height { node = nodes.child(node, 0).node }
+  Position { leaf: node, index: 0, leaf_key: key }
+}
+
+// Returns the first entry of the next leaf.
+pub fn Position.next_leaf<width, fanout>(self, nodes: Nodes<width, fanout>) -> Position? {
+  var link = nodes.leaf_links[@leaf], key = @leaf_key, height = 0
+  while not link.is_root {
+    key = key -% nodes.child(link.parent, link.index).key
+    above = nodes.branch_links[link.parent]
+    if link.index + 1 < above.count {
+      sibling = nodes.child(link.parent, link.index + 1)
+      return first_under(nodes, sibling.node, height, key +% sibling.key)
+    }
+
+    (link, height) = (above, height + 1)
+  }
+
+  none
+}
