@@ -142,6 +142,18 @@ pub fn Nodes.unpack_leaf(self, leaf: Subtree, edit keys: [Int], edit entries: [E
   leaf.size
 }
 
+// Moves a leaf's entries from `start` on into a new leaf, which it returns. `key` is the old
+// leaf's.
+pub fn Nodes.split_leaf(edit self, leaf: NodeId, key: Int, start: Size) -> Subtree {
+  require 0 < start < @leaf_links[leaf].count
+
+  var keys = [0; width], entries = [u32(0); width]
+  count = @leaf_links[leaf].count
+  _ = @unpack_leaf(Subtree { key, node: leaf, size: count }, edit keys, edit entries)
+  @leaf_links[leaf].count = u8(start)
+  @pack_leaf(keys[start..count], entries[start..count])
+}
+
 pub fn Nodes.free_leaf(edit self, leaf: NodeId) {
   @leaf_links[leaf].count = 0
   @free_leaves.push(leaf)
@@ -175,6 +187,31 @@ fn Nodes.add_branch(edit self) -> NodeId {
   @branches.push([Subtree {}; fanout])
   @branch_links.push(Link {})
   u32(@branches.size - 1)
+}
+
+// Moves the children after `index` into a new branch, behind `lifted`, which is what has been split
+// off the child at `index`. It returns none if that's nothing at all. `key` is the old branch's.
+pub fn Nodes.split_branch(
+  edit self,
+  branch: NodeId,
+  key: Int,
+  index: Size,
+  lifted: Subtree?,
+  child_height: Size,
+) -> Subtree? {
+  var moved = [Subtree {}; fanout], count = 0
+  if lifted is some(part) {
+    @branches[branch][index].size -= part.size
+    (moved[0], count) = (part, 1)
+  }
+
+  for child in @branches[branch][index + 1..@branch_links[branch].count] {
+    moved[count] = Subtree { ..child, key: key +% child.key }
+    count += 1
+  }
+
+  @branch_links[branch].count = u8(index + 1)
+  if count == 0 { none } else { @pack_branch(moved[..count], child_height) }
 }
 
 pub fn Nodes.free_branch(edit self, branch: NodeId) { @free_branches.push(branch) }

@@ -102,3 +102,27 @@ pub fn Position.next_leaf<width, fanout>(self, nodes: Nodes<width, fanout>) -> P
 
   none
 }
+
+// Divides a tree into the keys that are below `key`, and the rest.
+pub fn Tree.split<width, fanout>(self, edit nodes: Nodes<width, fanout>, key: Int) -> (Tree, Tree) {
+  if key <= @first { return (Tree {}, self) }
+  kept = @at_or_before(nodes, key - 1) else return (self, Tree {})
+  last_kept = kept.key(nodes)
+  if last_kept == @last { return (self, Tree {}) }
+
+  // Each node on the path from the last entry that stays gives up what's to the right of that.
+  var link = nodes.leaf_links[kept.leaf], node_key = kept.leaf_key, lifted: Subtree? = none
+  if kept.index + 1 < link.count {
+    lifted = nodes.split_leaf(kept.leaf, node_key, kept.index + 1)
+  }
+
+  for height in 0..Int(@height) {
+    node_key = node_key -% nodes.child(link.parent, link.index).key
+    lifted = nodes.split_branch(link.parent, node_key, link.index, lifted, height)
+    link = nodes.branch_links[link.parent]
+  }
+
+  above = lifted else panic("the last entry is above the split")
+  below = Subtree { key: @first, node: @root, size: @size - above.size }
+  (tree_of(edit nodes, below, @height, last_kept), tree_of(edit nodes, above, @height, @last))
+}
