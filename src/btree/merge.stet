@@ -1,0 +1,116 @@
+// Merges two trees a run at a time. A run is all the entries of one tree that come before the other
+// tree's next key. Only the nodes that hold an end of a run are taken apart, and the subtrees
+// between them move whole. So k runs among n entries cost O(k + k log(n / k)).
+import ./builder { Builder, block }
+import ./nodes { EntryId, Nodes }
+import ./reader { Reader }
+import ./tree { Tree }
+
+// A key that was in both trees. The merged tree has `ours` there, and `theirs` is in no tree.
+pub data Collision { key: Int, ours: EntryId, theirs: EntryId }
+
+pub data Merged { tree: Tree, runs: Size, collisions: List<Collision> = [] }
+
+// The space that a merge works in, which is kept from one to the next.
+pub type Merger<width, fanout> {
+  ours: Reader<width, fanout>,
+  theirs: Reader<width, fanout>,
+  output: Builder<width, fanout>,
+}
+
+pub fn Merger.new() -> Merger<width, fanout> {
+  Merger { ours: Reader.new(), theirs: Reader.new(), output: Builder.new() }
+}
+
+// Counts runs. `latest` says where the last entry came from, and is 0 if it was from both trees.
+type Tally { runs: Int = 0, latest: Int = 0 }
+
+const from_ours = 1
+const from_theirs = 2
+
+// Runs are often short and of random lengths, so this is written without a branch.
+inline fn Tally.note(edit self, origin: Int, has_moved: Bool) {
+  @runs += Int(has_moved & (@latest != origin))
+  @latest += (origin - @latest) * Int(has_moved)
+}
+
+pub fn Merger.merge(
+  edit self,
+  edit nodes: Nodes<width, fanout>,
+  our_tree: Tree,
+  their_tree: Tree,
+) -> Merged {
+  if our_tree.is_empty() {
+    return Merged { tree: their_tree, runs: Int(not their_tree.is_empty()) }
+  }
+
+  if their_tree.is_empty() { return Merged { tree: our_tree, runs: 1 } }
+
+  var tally = Tally {}, collisions = List<Collision>()
+  @ours.start(edit nodes, our_tree)
+  @theirs.start(edit nodes, their_tree)
+  while @ours.next_key() is not none and @theirs.next_key() is some(their_key) {
+    if @ours.is_drained() {
+      tally.note(from_ours, @ours.refill(edit nodes, edit @output, their_key))
+    }
+
+    if @theirs.is_drained() {
+      tally.note(from_theirs, @theirs.refill(edit nodes, edit @output, @ours.next_key()))
+    }
+
+    @output.make_room(edit nodes)
+    tally = @interleave(tally, edit collisions)
+  }
+
+  // The tree that has run out goes first, since it only has its branches to free.
+  if @ours.next_key() is none { _ = @ours.finish(edit nodes, edit @output) }
+  tally.note(from_theirs, @theirs.finish(edit nodes, edit @output))
+  tally.note(from_ours, @ours.finish(edit nodes, edit @output))
+  tree = @output.finish(edit nodes, max(our_tree.last, their_tree.last))
+  Merged { tree, runs: tally.runs, collisions }
+}
+
+// Merges the two open leaves, until either runs out.
+simd fn Merger.interleave(edit self, before: Tally, edit collisions: List<Collision>) -> Tally {
+  var tally = before, ours = @ours.at, theirs = @theirs.at, count = @output.count
+  while ours < @ours.count and theirs < @theirs.count {
+    key = @theirs.keys[theirs]
+    if @ours.keys[ours] == key {
+      collisions.push(Collision { key, ours: @ours.entries[ours], theirs: @theirs.entries[theirs] })
+      @output.keys[count] = key
+      @output.entries[count] = @ours.entries[ours]
+      (ours, theirs, count, tally.latest) = (ours + 1, theirs + 1, count + 1, 0)
+      continue
+    }
+
+    our_run = copy_run(@ours, ours, key, edit @output, count)
+    (ours, count) = (ours + our_run, count + our_run)
+    tally.note(from_ours, our_run > 0)
+    if ours == @ours.count { break }
+
+    their_run = copy_run(@theirs, theirs, @ours.keys[ours], edit @output, count)
+    (theirs, count) = (theirs + their_run, count + their_run)
+    tally.note(from_theirs, their_run > 0)
+  }
+
+  (@ours.at, @theirs.at, @output.count) = (ours, theirs, count)
+  tally
+}
+
+// Copies a whole block of entries, and returns how many of them are below `limit`. The rest will be
+// written over.
+inline fn copy_run<width, fanout>(
+  input: Reader<width, fanout>,
+  from: Size,
+  limit: Int,
+  edit output: Builder<width, fanout>,
+  to: Size,
+) -> Size {
+  require from < width, to <= 7 * width
+
+  var below = 0
+  for i in 0..block { below += Int(input.keys[from + i] < limit) }
+  for i in 0..block { output.keys[to + i] = input.keys[from + i] }
+  for i in 0..block { output.entries[to + i] = input.entries[from + i] }
+  below
+}

@@ -1,0 +1,140 @@
+// Takes a tree apart from left to right. Subtrees that a merge can leave whole go straight to a
+// builder, and the other leaves are opened, one at a time.
+import ./builder { Builder, block }
+import ./nodes { EntryId, NodeId, Nodes, Subtree }
+import ./tree { Tree }
+
+// A branch that has been opened. None of its keys is above `bound`.
+type Frame { branch: NodeId, key: Int, bound: Int, count: Size, next: Size = 0 }
+
+pub type Reader<width, fanout> {
+  // The open leaf's entries, of which those before `at` have been read. A block of the highest Int
+  // follows the keys.
+  pub readonly keys: [Int; width + block] = [0; width + block],
+  pub readonly entries: [EntryId; width + block] = [0; width + block],
+  pub readonly count: Size = 0,
+  pub at: Size = 0,
+
+  following: Int? = none,    // The first key after the open leaf.
+  frames: List<Frame> = [],  // The path to it, from the root.
+  tree: Tree = Tree {},
+}
+
+pub fn Reader.new() -> Reader<width, fanout> { Reader {} }
+
+pub fn Reader.start(edit self, edit nodes: Nodes<width, fanout>, tree: Tree) {
+  require not tree.is_empty()
+
+  (@tree, @following, @at, @count) = (tree, tree.first, 0, 0)
+  root = Subtree { key: tree.first, node: tree.root, size: tree.size }
+  @open(edit nodes, root, tree.height, tree.last)
+}
+
+// Whether all of the open leaf has been read.
+pub fn Reader.is_drained(self) -> Bool { @at == @count }
+
+pub fn Reader.next_key(self) -> Int? {
+  if @is_drained() { @following } else { @keys[@at] }
+}
+
+// Opens the next leaf that can't be moved whole, after moving the subtrees before it, and returns
+// whether there were any. `limit` is the other tree's next key, if it has one.
+pub fn Reader.refill(
+  edit self,
+  edit nodes: Nodes<width, fanout>,
+  edit output: Builder<width, fanout>,
+  limit: Int?,
+) -> Bool {
+  require @is_drained()
+
+  var has_moved = false
+  @following = none
+  while @is_drained() and @frames.last() is some(frame) {
+    height = Int(@tree.height) - @frames.size
+    var next = frame.next
+
+    // A subtree on the left edge may have thin nodes, so it can only be moved to the left edge.
+    if next < frame.count
+        and @is_before(nodes, frame, next, limit)
+        and (next > 0 or frame.key != @tree.first or output.is_empty())
+        and output.close_below(edit nodes, height) {
+      while next < frame.count and @is_before(nodes, frame, next, limit) {
+        output.add_subtree(child_of(nodes, frame, next), height)
+        next += 1
+      }
+
+      has_moved = true
+    }
+
+    if next == frame.count {
+      nodes.free_branch(frame.branch)
+      @frames.pop()
+    } else {
+      @frames[@frames.size - 1].next = next + 1
+      @open(edit nodes, child_of(nodes, frame, next), height, bound_of(nodes, frame, next))
+    }
+  }
+
+  has_moved
+}
+
+// Whether all of a child can be put before the other tree's next key. A subtree on the right edge
+// may have thin nodes, so it can't be put before anything.
+inline fn Reader.is_before(
+  self,
+  nodes: Nodes<width, fanout>,
+  frame: Frame,
+  index: Size,
+  limit: Int?,
+) -> Bool {
+  key = limit else return true
+  bound = bound_of(nodes, frame, index)
+  bound < key and bound != @tree.last
+}
+
+inline fn child_of<width, fanout>(
+  nodes: Nodes<width, fanout>,
+  frame: Frame,
+  index: Size,
+) -> Subtree {
+  child = nodes.child(frame.branch, index)
+  Subtree { ..child, key: frame.key +% child.key }
+}
+
+inline fn bound_of<width, fanout>(nodes: Nodes<width, fanout>, frame: Frame, index: Size) -> Int {
+  if index + 1 < frame.count { child_of(nodes, frame, index + 1).key - 1 } else { frame.bound }
+}
+
+fn Reader.open(
+  edit self,
+  edit nodes: Nodes<width, fanout>,
+  top: Subtree,
+  height: Size,
+  bound: Int,
+) {
+  if height > 0 {
+    count = nodes.branch_links[top.node].count
+    @frames.push(Frame { branch: top.node, key: top.key, bound, count })
+    return
+  }
+
+  (@at, @count) = (0, nodes.unpack_leaf(top, edit @keys, edit @entries))
+  @keys[@count..@count + block].fill(Int.max_value())
+  @following = if bound == @tree.last { none } else { bound + 1 }
+  nodes.free_leaf(top.node)
+}
+
+// Moves everything that's left, and returns whether there was anything.
+pub fn Reader.finish(
+  edit self,
+  edit nodes: Nodes<width, fanout>,
+  edit output: Builder<width, fanout>,
+) -> Bool {
+  has_more = @next_key() is not none
+  loop {
+    output.add_entries(edit nodes, @keys[@at..@count], @entries[@at..@count])
+    @at = @count
+    if @frames.is_empty() { return has_more }
+    _ = @refill(edit nodes, edit output, none)
+  }
+}
