@@ -142,6 +142,74 @@ pub fn Nodes.unpack_leaf(self, leaf: Subtree, edit keys: [Int], edit entries: [E
   leaf.size
 }
 
+// Whether a leaf can take another entry, and hold this offset.
+pub fn Nodes.has_room(self, leaf: NodeId, offset: Int) -> Bool {
+  link = @leaf_links[leaf]
+  link.count < width and (link.is_wide or is_narrow(offset))
+}
+
+// Adds an entry to a leaf that has room for it. The branches above aren't told.
+pub fn Nodes.insert_cell(edit self, leaf: NodeId, index: Size, offset: Int, entry: EntryId) {
+  count = Int(@leaf_links[leaf].count)
+  if index < count { @move_cells(leaf, index, index + 1, count - index) }
+  @leaves[leaf][index].entry = entry
+  @set_offset(leaf, index, offset)
+  @leaf_links[leaf].count += 1
+  @set_homes(leaf, index, count + 1)
+}
+
+// Takes an entry out of a leaf. The branches above aren't told.
+pub fn Nodes.remove_cell(edit self, leaf: NodeId, index: Size) {
+  @leaf_links[leaf].count -= 1
+  count = Int(@leaf_links[leaf].count)
+  @move_cells(leaf, index + 1, index, count - index)
+  @set_homes(leaf, index, count)
+}
+
+fn Nodes.move_cells(edit self, leaf: NodeId, from: Size, to: Size, count: Size) {
+  @leaves[leaf].copy_items(from, to, count)
+  if @leaf_links[leaf].is_wide { @highs[leaf].copy_items(from, to, count) }
+}
+
+fn Nodes.set_offset(edit self, leaf: NodeId, index: Size, offset: Int) {
+  @leaves[leaf][index].low = u32.wrap(offset)
+  if @leaf_links[leaf].is_wide { @highs[leaf][index] = u32.wrap(offset >> 32) }
+}
+
+// Puts an entry that's in no leaf in the place of one that is.
+pub fn Nodes.substitute(edit self, leaving: EntryId, arriving: EntryId) {
+  (leaf, index) = @home(leaving)
+  @leaves[leaf][index].entry = arriving
+  @homes[arriving] = @homes[leaving]
+}
+
+// Tells the branches above a leaf that it has gained or lost entries.
+pub fn Nodes.resize_path(edit self, leaf: NodeId, growth: Int) {
+  var link = @leaf_links[leaf]
+  while not link.is_root {
+    edit child = @branches[link.parent][link.index]
+    child.size = u32(Int(child.size) + growth)
+    link = @branch_links[link.parent]
+  }
+}
+
+// Adds `delta` to a leaf's key, as when it has a new first entry, and changes the offsets in and
+// above it so that no entry moves. If it's the first leaf, the tree's first key has to change too.
+pub fn Nodes.rebase(edit self, leaf: NodeId, delta: Int) {
+  var link = @leaf_links[leaf]
+  for index in 0..Int(link.count) { @set_offset(leaf, index, @offset(leaf, index) -% delta) }
+  while not link.is_root {
+    edit children = @branches[link.parent]
+    if link.index > 0 {
+      children[link.index].key = children[link.index].key +% delta
+      return
+    }
+
+    link = @branch_links[link.parent]
+    for edit sibling in children[1..link.count] { sibling.key = sibling.key -% delta }
+  }
+}
+
 // Moves a leaf's entries from `start` on into a new leaf, which it returns. `key` is the old
 // leaf's.
 pub fn Nodes.split_leaf(edit self, leaf: NodeId, key: Int, start: Size) -> Subtree {
