@@ -6,8 +6,9 @@
 
 pub module
 
-import idmap { IdMap }
-import ./src/forest { Forest, NodeId, Position, nil }
+import ./src/btree/forest { Forest }
+import ./src/btree/merge { Collision }
+import ./src/btree/tree { Position, Tree }
 import ./src/slots { Slots }
 
 // Follows one entry wherever it goes, and finds nothing once that's removed. A combined entry has
@@ -15,7 +16,7 @@ import ./src/slots { Slots }
 pub type Handle<V> = slots.Handle<V>
 
 // Names one map. Like a Handle, it only has a meaning in the ShiftMaps that it came from.
-pub type MapId { id: idmap.Id<Header> }
+pub type MapId { id: slots.Handle<Tree> }
 
 MapId is Equal
 
@@ -28,8 +29,13 @@ pub data Span { first: Int, last: Int }
 // An entry as it is now. It borrows the value, so the maps can't change while it's in use.
 pub data Entry<V: Owned> { key: Int, value: read V, handle: Handle<V> }
 
-// What a merge did, as counts of `runs` and `collisions`.
-pub type MergeReport = forest.MergeReport
+// What a merge did.
+pub data MergeReport {
+  // How many runs of entries were moved. Each took at most one split and one join.
+  runs: Size = 0,
+  // How many keys were in both maps.
+  collisions: Size = 0,
+}
 
 pub data KeyTaken { key: Int }
 
@@ -44,95 +50,85 @@ Overflow is Shown {
   fn text(self) -> Text { "shifting the key {@key} by {@delta} would overflow" }
 }
 
-// The span is kept here so that a shift can test for overflow without walking the tree.
-type Header { root: NodeId = nil, span: Span? = none }
+// How many entries a leaf can hold, and how many children a branch can. Each takes 512 bytes.
+const width = 64
+const fanout = 32
 
 // A family of maps from Ints to values of V.
 pub type ShiftMaps<V: Owned> {
-  forest: Forest,
+  forest: Forest<width, fanout>,
   slots: Slots<V>,
-  headers: IdMap<Header>,
-  owners: List<MapId>,  // The map of each node that's a root. The other items are stale.
+  trees: Slots<Tree>,  // A tree's owner in the forest is the number of its slot here.
 }
 
 pub fn ShiftMaps.new() -> ShiftMaps<V> {
-  ShiftMaps { forest: Forest.new(), slots: Slots.new(), headers: IdMap.new(), owners: [] }
+  ShiftMaps { forest: Forest.new(), slots: Slots.new(), trees: Slots.new() }
 }
 
 // Makes an empty map.
-pub fn ShiftMaps.add_map(edit self) -> MapId { MapId { id: @headers.add(Header {}) } }
+pub fn ShiftMaps.add_map(edit self) -> MapId { @map_of(@trees.add(Tree {})) }
 
 // Removes a map and all its entries, in O(n) time.
 pub fn ShiftMaps.remove_map(edit self, map: MapId) {
   require @has_map(map)
 
-  var next = @forest.end(@root(map), :left)
-  while next is some(at) {
-    _ = @slots.remove(at.node)
-    next = @forest.step(at, :right)
-  }
-
-  _ = @headers.remove(map.id)
+  @forest.clear(@trees.remove(@owner(map)), entry => _ = @slots.remove(entry))
 }
 
 // Whether a map still exists. Every other call that takes a MapId requires that it does.
-pub fn ShiftMaps.has_map(self, map: MapId) -> Bool { @headers.has(map.id) }
+pub fn ShiftMaps.has_map(self, map: MapId) -> Bool { @trees.entry_of(map.id) is not none }
 
 // Returns how many entries a map has, in constant time.
 pub fn ShiftMaps.size(self, map: MapId) -> Size {
   require @has_map(map)
 
-  @forest.size(@root(map))
+  @tree(map).size
 }
 
 // Returns a map's lowest and highest keys, in constant time, or none if it's empty.
 pub fn ShiftMaps.span(self, map: MapId) -> Span? {
   require @has_map(map)
 
-  @headers.at(map.id).span
+  tree = @tree(map)
+  if tree.is_empty() { none } else { Span { first: tree.first, last: tree.last } }
 }
 
 // Adds an entry and returns its handle. If the key is taken, it fails and changes nothing.
 pub fn ShiftMaps.insert(edit self, map: MapId, key: Int, take value: V) -> Handle<V>
     fails KeyTaken {
   require @has_map(map)
-  claim if fails { identical(self, old self) }
+  tested claim if fails { identical(self, old self) }
 
-  parent = @forest.search(@root(map), key)
-  if parent?.key == key { fail KeyTaken { key } }
+  tree = @tree(map)
+  before = tree.at_or_before(@forest.nodes, key)
+  if before?.key(@forest.nodes) == key { fail KeyTaken { key } }
 
   entry = @slots.add(value)
-  @forest.plant(entry, key)
-  root = @forest.insert(parent, entry)
-  @set_header(map, Header { root, span: widened(@span(map), key) })
+  @set_tree(@owner(map), @forest.insert(tree, before, key, entry))
   @slots.handle_of(entry)
-}
-
-fn widened(span: Span?, key: Int) -> Span {
-  Span { first, last } = span else return Span { first: key, last: key }
-  Span { first: min(first, key), last: max(last, key) }
 }
 
 // Returns a handle of the entry at a key.
 pub fn ShiftMaps.find(self, map: MapId, key: Int) -> Handle<V>? {
   require @has_map(map)
 
-  nearest = try @forest.search(@root(map), key)
-  if nearest.key == key { @slots.handle_of(nearest.node) } else { none }
+  at = try @tree(map).at_or_before(@forest.nodes, key)
+  if at.key(@forest.nodes) != key { return none }
+  @slots.handle_of(@forest.nodes.entry(at.leaf, at.index))
 }
 
 // Returns the first entry whose key is `key` or higher.
 pub fn ShiftMaps.at_or_after(self, map: MapId, key: Int) -> Entry<V>? {
   require @has_map(map)
 
-  @entry_at(try @forest.nearest(@root(map), key, :right))
+  @entry_at(try @tree(map).at_or_after(@forest.nodes, key))
 }
 
 // Returns the last entry whose key is `key` or lower.
 pub fn ShiftMaps.at_or_before(self, map: MapId, key: Int) -> Entry<V>? {
   require @has_map(map)
 
-  @entry_at(try @forest.nearest(@root(map), key, :left))
+  @entry_at(try @tree(map).at_or_before(@forest.nodes, key))
 }
 
 // Goes through a map in key order, from `first` to `last` inclusive. After O(log n) time to start,
@@ -145,23 +141,41 @@ pub fn ShiftMaps.entries(
 ) -> Entries<V> {
   require @has_map(map)
 
-  Entries { maps: self, upcoming: @forest.nearest(@root(map), first, :right), last_key: last }
+  var entries = Entries { maps: self, last_key: last }
+  if @tree(map).at_or_after(@forest.nodes, first) is some(start) { entries.enter(start) }
+  entries
 }
 
 // The iterator that `entries` returns.
-pub type Entries<V: Owned> { maps: read ShiftMaps<V>, upcoming: Position?, last_key: Int }
+pub type Entries<V: Owned> {
+  maps: read ShiftMaps<V>,
+  last_key: Int,
+  upcoming: Position = Position { leaf: 0, index: 0, leaf_key: 0 },
+  end: Size = 0,  // How many entries that leaf has, or 0 if there's nothing to read.
+}
+
+fn Entries.enter(edit self, start: Position) {
+  @upcoming = start
+  @end = @maps.forest.nodes.leaf_links[start.leaf].count
+}
 
 pub Entries<V> is Iterator {
   fn next(edit self) -> Entry<V>? {
-    at = try @upcoming
-    if at.key > @last_key { return none }
-    @upcoming = @maps.forest.step(at, :right)
+    if @upcoming.index == @end {
+      if @end == 0 { return none }
+      @enter(try @upcoming.next_leaf(@maps.forest.nodes))
+    }
+
+    at = @upcoming
+    if at.key(@maps.forest.nodes) > @last_key { return none }
+    @upcoming.index += 1
     @maps.entry_at(at)
   }
 }
 
-fn ShiftMaps.entry_at(self, at: Position) -> Entry<V> {
-  Entry { key: at.key, value: @slots.value(at.node), handle: @slots.handle_of(at.node) }
+inline fn ShiftMaps.entry_at(self, at: Position) -> Entry<V> {
+  entry = @forest.nodes.entry(at.leaf, at.index)
+  Entry { key: at.key(@forest.nodes), value: @slots.value(entry), handle: @slots.handle_of(entry) }
 }
 
 // Returns an entry's value itself, so `if edit maps.get(handle) is some(value)` can change it.
@@ -172,15 +186,10 @@ pub fn ShiftMaps.get(self, handle: Handle<V>) -> edit V? {
 
 // Returns the map that an entry is in now, and its key there.
 pub fn ShiftMaps.locate(self, handle: Handle<V>) -> Location? {
-  claim if @place_of(handle) is some(place) {
-    result is some(found) and @owners.get(place.root) == found.map and found.key == place.key
-  }
-
-  tested claim result is none or every id in @headers.ids() { @is_consistent(MapId { id }, handle) }
   tested claim @slots.entry_of(handle) == @slots.destination(handle)
 
-  (root, key) = @forest.locate(try @slots.entry_of(handle))
-  Location { map: @owners[root], key }
+  (owner, offset) = @forest.nodes.locate(try @slots.entry_of(handle))
+  Location { map: @map_of(owner), key: @trees.value(owner).first +% offset }
 }
 
 // Whether two handles lead to one entry, as they do once their entries have collided.
@@ -192,9 +201,9 @@ pub fn ShiftMaps.is_same_entry(self, a: Handle<V>, b: Handle<V>) -> Bool {
 // combined entry takes one more step for each of its handles.
 pub fn ShiftMaps.remove(edit self, handle: Handle<V>) -> V? {
   entry = try @slots.entry_of(handle)
-  (old_root, _) = @forest.locate(entry)
-  root = @forest.remove(entry)
-  @set_tree(@owners[old_root], root)
+  (owner, offset) = @forest.nodes.locate(entry)
+  tree = @trees.value(owner)
+  @set_tree(owner, @forest.remove(tree, tree.first +% offset, entry))
   @slots.remove(entry)
 }
 
@@ -202,28 +211,26 @@ pub fn ShiftMaps.remove(edit self, handle: Handle<V>) -> V? {
 pub fn ShiftMaps.split(edit self, map: MapId, key: Int) -> MapId {
   require @has_map(map)
 
-  (below, rest) = @forest.split(@root(map), key)
-  lifted = @add_map()
-  @set_tree(map, below)
-  @set_tree(lifted, rest)
-  lifted
+  (below, rest) = @forest.split(@tree(map), key)
+  lifted = @trees.add(rest)
+  @forest.set_owner(rest, lifted)
+  @set_tree(@owner(map), below)
+  @map_of(lifted)
 }
 
 // Adds `delta` to every key of a map, in constant time. If any key would overflow, it fails and
 // changes nothing.
 pub fn ShiftMaps.shift(edit self, map: MapId, delta: Int) fails Overflow {
   require @has_map(map)
-  claim fails == ((old self).span(map) is some(span) and not has_room(span, delta))
-  claim if fails { identical(self, old self) }
+  tested claim fails == ((old self).span(map) is some(span) and not has_room(span, delta))
+  tested claim if fails { identical(self, old self) }
 
-  // Of the entries, only the root's node is touched.
-  claim identical(@slots, old @slots) and @forest.nodes.size == old @forest.nodes.size
-  claim every id, node in old @forest.nodes { id == @root(map) or @forest.nodes[id] == node }
+  // No entry and no node is touched.
+  tested claim identical(@slots, old @slots) and identical(@forest, old @forest)
 
-  edit header = @headers.at(map.id)
-  Span { first, last } = header.span else return
-  header.span = Span { first: shifted(first, delta), last: shifted(last, delta) }
-  @forest.shift(header.root, delta)
+  edit tree = @trees.value(@owner(map))
+  if tree.is_empty() { return }
+  (tree.first, tree.last) = (shifted(tree.first, delta), shifted(tree.last, delta))
 }
 
 fn shifted(key: Int, delta: Int) -> Int { key.checked_add(delta) else fail Overflow { key, delta } }
@@ -241,31 +248,25 @@ pub fn ShiftMaps.merge(
 ) -> MergeReport {
   require @has_map(target), @has_map(source), target != source
 
-  (root, report) = @forest.merge(@root(target), @root(source), (key, ours, theirs) => {
-    @slots.combine(ours, theirs, (staying, arriving) => combine(key, staying, arriving))
-  })
+  merged = @forest.merge(@tree(target), @trees.remove(@owner(source)))
+  @set_tree(@owner(target), merged.tree)
+  for Collision { key, ours, theirs } in merged.collisions {
+    kept = @slots.combine(ours, theirs, (staying, arriving) => combine(key, staying, arriving))
+    if kept == theirs { @forest.substitute(ours, theirs) }
+  }
 
-  @set_tree(target, root)
-  _ = @headers.remove(source.id)
-  report
+  MergeReport { runs: merged.runs, collisions: merged.collisions.size }
 }
 
-fn ShiftMaps.root(self, map: MapId) -> NodeId { @headers.at(map.id).root }
+fn ShiftMaps.owner(self, map: MapId) -> u32 { @trees.entry_of(map.id) else panic("the map exists") }
 
-// Gives a map a new tree, and reads its span from that.
-fn ShiftMaps.set_tree(edit self, map: MapId, root: NodeId) {
-  @set_header(map, Header { root, span: span_of(@forest, root) })
-}
+fn ShiftMaps.map_of(self, owner: u32) -> MapId { MapId { id: @trees.handle_of(owner) } }
 
-fn span_of(trees: Forest, root: NodeId) -> Span? {
-  Span { first: try trees.end(root, :left)?.key, last: try trees.end(root, :right)?.key }
-}
+fn ShiftMaps.tree(self, map: MapId) -> Tree { @trees.value(@owner(map)) }
 
-fn ShiftMaps.set_header(edit self, map: MapId, header: Header) {
-  @headers.at(map.id) = header
-  if header.root == nil { return }
-  @owners.grow_to(Int(header.root) + 1, map)
-  @owners[header.root] = map
+fn ShiftMaps.set_tree(edit self, owner: u32, tree: Tree) {
+  @trees.value(owner) = tree
+  @forest.set_owner(tree, owner)
 }
 
 // The rest of this file is only for proofs. Arithmetic is exact there, and never wraps.
@@ -274,19 +275,13 @@ spec fn has_room(span: Span, delta: Int) -> Bool {
   every key in [span.first, span.last] { Int.min_value() <= key + delta <= Int.max_value() }
 }
 
-spec fn ShiftMaps.place_of(self, handle: Handle<V>) -> forest.Place? {
-  forest.place_of(@forest.nodes, try @slots.entry_of(handle))
-}
-
-// What the law of shifting takes as given, and `locate` tests: the entry's path leads to a root,
-// that root and the map agree on whether they belong together, and if so, the entry's key is within
-// the map's span.
-spec fn ShiftMaps.is_consistent(self, map: MapId, handle: Handle<V>) -> Bool {
-  place = @place_of(handle) else return false
-  header = @headers.get(map.id) else return false
-  if @forest.nodes.get(header.root)?.parent != nil { return false }
-  if @owners.get(place.root) != map { return header.root != place.root }
-  header.root == place.root and header.span is some(span) and span.first <= place.key <= span.last
+// What the law of shifting takes as given, and `locate` tests: the entry's key is within the span
+// of its map.
+spec fn ShiftMaps.is_consistent(self, handle: Handle<V>) -> Bool {
+  @locate(handle) is some(place)
+    and @has_map(place.map)
+    and @span(place.map) is some(span)
+    and span.first <= place.key <= span.last
 }
 
 // A shift moves each entry of its map by exactly `delta`, which keeps every gap, and moves no entry
@@ -298,7 +293,7 @@ fn follow_shift(
   handle: Handle<Int>,
 ) -> (Location?, Location?) {
   require maps.has_map(map)
-  claim if succeeds and (old maps).is_consistent(map, handle) {
+  tested claim if succeeds and (old maps).is_consistent(handle) {
     result is (some(before), some(after))
       and after.map == before.map
       and after.key == before.key + (if before.map == map { delta } else { 0 })
@@ -306,10 +301,5 @@ fn follow_shift(
 
   start = maps.locate(handle)
   maps.shift(map, delta)
-  prove if (old maps).is_consistent(map, handle) {
-    maps.place_of(handle)
-      == forest.after_shift((old maps).place_of(handle), (old maps).root(map), delta)
-  }
-
   (start, maps.locate(handle))
 }

@@ -104,12 +104,12 @@ test "only the keys that a map has now can hold back its shift" {
   expect keys_of(maps, map) == [5]
 }
 
-test "a shift changes one node" {
+test "a shift changes no node" {
   var maps = ShiftMaps<Int>.new()
   map = map_of(edit maps, List.filled_by(100, i => i))
   before = maps.forest.nodes
   maps.shift(map, 7)
-  for id, node in maps.forest.nodes { expect (node != before[id]) == (id == maps.root(map)) }
+  expect maps.forest.nodes == before
 }
 
 test "a merge interleaves two maps run by run, and removes the source" {

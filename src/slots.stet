@@ -1,54 +1,56 @@
-// The entries' values, and the handles that lead to them. An entry's slot has the same number as
-// its node in the forest.
+// The entries' values, and the handles that lead to them. The forest knows an entry by its slot's
+// number.
 //
 // Each insert takes a slot, which its handle names for good. When entries are combined, their slots
 // form a set, as in union-find: the set's leader holds the value, and the others forward to it.
 // They are also linked in a ring, so that removing the entry can vacate them all.
-import ./forest { NodeId, nil }
+import ./btree/nodes { EntryId }
+
+// The first slot, which is never given out.
+const nil: EntryId = 0
 
 // A slot that reaches this generation isn't used again, since starting over would revive its old
 // handles.
 const retired: u32 = 0xffff_ffff
 
 // Follows one entry wherever it goes. Use it only with the ShiftMaps that it came from.
-pub type Handle<V> { slot: NodeId, generation: u32 }
+pub type Handle<V> { slot: EntryId, generation: u32 }
 
 Handle is Equal
 
 type Slot<V: Owned> {
-  generation: u32 = 0,    // How many times the slot has been vacated.
-  value: V? = none,       // Only a leader has one.
-  forward: NodeId = nil,  // The next slot on the way to the leader.
-  rank: u8 = 0,           // The length of the longest chain of forwards that ends here.
-  next_in_ring: NodeId = nil,
+  generation: u32 = 0,     // How many times the slot has been vacated.
+  value: V? = none,        // Only a leader has one.
+  forward: EntryId = nil,  // The next slot on the way to the leader.
+  rank: u8 = 0,            // The length of the longest chain of forwards that ends here.
+  next_in_ring: EntryId = nil,
 }
 
-pub type Slots<V: Owned> { slots: List<Slot<V>>, vacant: List<NodeId> }
+pub type Slots<V: Owned> { slots: List<Slot<V>>, vacant: List<EntryId> }
 
-// The first slot has nil's number, and is never given out.
 pub fn Slots.new() -> Slots<V> { Slots { slots: [Slot {}], vacant: [] } }
 
 // Stores the value of a new entry, and returns the entry's number.
-pub fn Slots.add(edit self, take value: V) -> NodeId {
+pub fn Slots.add(edit self, take value: V) -> EntryId {
   entry = @vacant.pop() else { @add_slot() }
   @slots[entry].value = value
   @slots[entry].next_in_ring = entry
   entry
 }
 
-fn Slots.add_slot(edit self) -> NodeId {
+fn Slots.add_slot(edit self) -> EntryId {
   // That many take over 160 GiB, so this is treated as running out of memory.
   slot = u32.of(@slots.size) else panic("a ShiftMaps has room for 2^32 - 1 handles")
   @slots.push(Slot {})
   slot
 }
 
-pub fn Slots.handle_of(self, entry: NodeId) -> Handle<V> {
+pub fn Slots.handle_of(self, entry: EntryId) -> Handle<V> {
   Handle { slot: entry, generation: @slots[entry].generation }
 }
 
 // Returns the entry that a handle leads to, or none if that has been removed.
-pub fn Slots.entry_of(self, handle: Handle<V>) -> NodeId? {
+pub fn Slots.entry_of(self, handle: Handle<V>) -> EntryId? {
   claim if @destination(handle) is some(entry) { result == entry }
 
   slot = try @slots.get(handle.slot)
@@ -57,7 +59,7 @@ pub fn Slots.entry_of(self, handle: Handle<V>) -> NodeId? {
   if @slots[leader].value is none { none } else { leader }
 }
 
-fn Slots.leader_of(self, slot: NodeId) -> NodeId {
+fn Slots.leader_of(self, slot: EntryId) -> EntryId {
   claim if end_of_chain(@slots, slot) is some(leader) { result == leader }
 
   var at = slot
@@ -66,7 +68,7 @@ fn Slots.leader_of(self, slot: NodeId) -> NodeId {
   at
 }
 
-pub fn Slots.value(self, entry: NodeId) -> edit V {
+pub fn Slots.value(self, entry: EntryId) -> edit V {
   @slots[entry].value else panic("an entry has a value")
 }
 
@@ -74,10 +76,10 @@ pub fn Slots.value(self, entry: NodeId) -> edit V {
 // two.
 pub fn Slots.combine(
   edit self,
-  a: NodeId,
-  b: NodeId,
+  a: EntryId,
+  b: EntryId,
   combine_values: fn(take V, take V) -> V,
-) -> NodeId {
+) -> EntryId {
   require a != b, @is_leader(a), @is_leader(b)
 
   claim result == a or result == b
@@ -102,10 +104,10 @@ pub fn Slots.combine(
   leader
 }
 
-fn Slots.is_leader(self, slot: NodeId) -> Bool { slot != nil and @slots.get(slot)?.forward == nil }
+fn Slots.is_leader(self, slot: EntryId) -> Bool { slot != nil and @slots.get(slot)?.forward == nil }
 
 // Removes an entry, so that all its handles find nothing from now on.
-pub fn Slots.remove(edit self, entry: NodeId) -> V {
+pub fn Slots.remove(edit self, entry: EntryId) -> V {
   value = @take_value(entry)
   var slot = entry
   loop {
@@ -116,20 +118,20 @@ pub fn Slots.remove(edit self, entry: NodeId) -> V {
   }
 }
 
-fn Slots.vacate(edit self, slot: NodeId) {
+fn Slots.vacate(edit self, slot: EntryId) {
   generation = @slots[slot].generation + 1
   @slots[slot] = Slot { generation }
   if generation != retired { @vacant.push(slot) }
 }
 
-fn Slots.take_value(edit self, entry: NodeId) -> V {
+fn Slots.take_value(edit self, entry: EntryId) -> V {
   @slots[entry].value.take() else panic("an entry has a value")
 }
 
 // The claims above are written in terms of these definitions.
 
 // The entry that a handle leads to.
-pub spec fn Slots.destination(self, handle: Handle<V>) -> NodeId? {
+pub spec fn Slots.destination(self, handle: Handle<V>) -> EntryId? {
   if @slots.get(handle.slot)?.generation != handle.generation { return none }
   leader = try end_of_chain(@slots, handle.slot)
   if (try @slots.get(leader)).value is none { none } else { leader }
@@ -137,7 +139,7 @@ pub spec fn Slots.destination(self, handle: Handle<V>) -> NodeId? {
 
 // Where a slot's forwards end. It's none unless the ranks rise along the way, as they do in a sound
 // set.
-spec fn end_of_chain<V: Owned>(slots: [Slot<V>], id: NodeId) -> NodeId? {
+spec fn end_of_chain<V: Owned>(slots: [Slot<V>], id: EntryId) -> EntryId? {
   decreases 256 - Int(slots.get(id)?.rank else 0)
 
   slot = try slots.get(id)
@@ -150,9 +152,9 @@ spec fn end_of_chain<V: Owned>(slots: [Slot<V>], id: NodeId) -> NodeId? {
 proof fn chains_extend<V: Owned>(
   before: [Slot<V>],
   after: [Slot<V>],
-  leader: NodeId,
-  follower: NodeId,
-  id: NodeId,
+  leader: EntryId,
+  follower: EntryId,
+  id: EntryId,
 ) {
   require after.size == before.size,
     nil < leader < before.size,

@@ -17,14 +17,14 @@ test "a slot isn't used again once its generations have run out" {
   expect slots.add(2) != worn
 }
 
-fn Slots.chain_length(self, slot: NodeId) -> Int {
+fn Slots.chain_length(self, slot: EntryId) -> Int {
   if @slots[slot].forward == nil { 0 } else { 1 + @chain_length(@slots[slot].forward) }
 }
 
 type Pairing = into_oldest | into_newest | tournament
 
 test "combined entries share short chains, and give back every slot" {
-  var slots = Slots<Int>.new(), entries = List<NodeId>()
+  var slots = Slots<Int>.new(), entries = List<EntryId>()
   for _ in 0..64 { entries.push(slots.add(1)) }
   handles = entries.map(entry => slots.handle_of(entry))
 
