@@ -9,6 +9,7 @@ pub module
 import ./src/btree/forest { Forest }
 import ./src/btree/merge { Collision }
 import ./src/btree/tree { Position, Tree }
+import ./src/roster { Roster, number_of }
 import ./src/slots { Slots }
 
 // Follows one entry wherever it goes, and finds nothing once that's removed. A combined entry has
@@ -16,9 +17,7 @@ import ./src/slots { Slots }
 pub type Handle<V> = slots.Handle<V>
 
 // Names one map. Like a Handle, it only has a meaning in the ShiftMaps that it came from.
-pub type MapId { id: slots.Handle<Tree> }
-
-MapId is Equal
+pub type MapId = roster.MapId
 
 // Where an entry is now.
 pub data Location { map: MapId, key: Int }
@@ -55,28 +54,24 @@ const width = 64
 const fanout = 32
 
 // A family of maps from Ints to values of V.
-pub type ShiftMaps<V: Owned> {
-  forest: Forest<width, fanout>,
-  slots: Slots<V>,
-  trees: Slots<Tree>,  // A tree's owner in the forest is the number of its slot here.
-}
+pub type ShiftMaps<V: Owned> { forest: Forest<width, fanout>, slots: Slots<V>, maps: Roster }
 
 pub fn ShiftMaps.new() -> ShiftMaps<V> {
-  ShiftMaps { forest: Forest.new(), slots: Slots.new(), trees: Slots.new() }
+  ShiftMaps { forest: Forest.new(), slots: Slots.new(), maps: Roster.new() }
 }
 
 // Makes an empty map.
-pub fn ShiftMaps.add_map(edit self) -> MapId { @map_of(@trees.add(Tree {})) }
+pub fn ShiftMaps.add_map(edit self) -> MapId { @maps.id_of(@maps.add()) }
 
 // Removes a map and all its entries, in O(n) time.
 pub fn ShiftMaps.remove_map(edit self, map: MapId) {
   require @has_map(map)
 
-  @forest.clear(@trees.remove(@owner(map)), entry => _ = @slots.remove(entry))
+  @forest.clear(@maps.remove(number_of(map)), entry => _ = @slots.remove(entry))
 }
 
 // Whether a map still exists. Every other call that takes a MapId requires that it does.
-pub fn ShiftMaps.has_map(self, map: MapId) -> Bool { @trees.entry_of(map.id) is not none }
+pub fn ShiftMaps.has_map(self, map: MapId) -> Bool { @maps.has(map) }
 
 // Returns how many entries a map has, in constant time.
 pub fn ShiftMaps.size(self, map: MapId) -> Size {
@@ -104,7 +99,7 @@ pub fn ShiftMaps.insert(edit self, map: MapId, key: Int, take value: V) -> Handl
   if before?.key(@forest.nodes) == key { fail KeyTaken { key } }
 
   entry = @slots.add(value)
-  @set_tree(@owner(map), @forest.insert(tree, before, key, entry))
+  @set_tree(number_of(map), @forest.insert(tree, before, key, entry))
   @slots.handle_of(entry)
 }
 
@@ -189,7 +184,7 @@ pub fn ShiftMaps.locate(self, handle: Handle<V>) -> Location? {
   tested claim @slots.entry_of(handle) == @slots.destination(handle)
 
   (owner, offset) = @forest.nodes.locate(try @slots.entry_of(handle))
-  Location { map: @map_of(owner), key: @trees.value(owner).first +% offset }
+  Location { map: @maps.id_of(owner), key: @maps.tree(owner).first +% offset }
 }
 
 // Whether two handles lead to one entry, as they do once their entries have collided.
@@ -202,7 +197,7 @@ pub fn ShiftMaps.is_same_entry(self, a: Handle<V>, b: Handle<V>) -> Bool {
 pub fn ShiftMaps.remove(edit self, handle: Handle<V>) -> V? {
   entry = try @slots.entry_of(handle)
   (owner, offset) = @forest.nodes.locate(entry)
-  tree = @trees.value(owner)
+  tree = @maps.tree(owner)
   @set_tree(owner, @forest.remove(tree, tree.first +% offset, entry))
   @slots.remove(entry)
 }
@@ -212,10 +207,10 @@ pub fn ShiftMaps.split(edit self, map: MapId, key: Int) -> MapId {
   require @has_map(map)
 
   (below, rest) = @forest.split(@tree(map), key)
-  lifted = @trees.add(rest)
-  @forest.set_owner(rest, lifted)
-  @set_tree(@owner(map), below)
-  @map_of(lifted)
+  lifted = @maps.add()
+  @set_tree(lifted, rest)
+  @set_tree(number_of(map), below)
+  @maps.id_of(lifted)
 }
 
 // Adds `delta` to every key of a map, in constant time. If any key would overflow, it fails and
@@ -228,7 +223,7 @@ pub fn ShiftMaps.shift(edit self, map: MapId, delta: Int) fails Overflow {
   // No entry and no node is touched.
   tested claim identical(@slots, old @slots) and identical(@forest, old @forest)
 
-  edit tree = @trees.value(@owner(map))
+  edit tree = @maps.tree(number_of(map))
   if tree.is_empty() { return }
   (tree.first, tree.last) = (shifted(tree.first, delta), shifted(tree.last, delta))
 }
@@ -248,8 +243,8 @@ pub fn ShiftMaps.merge(
 ) -> MergeReport {
   require @has_map(target), @has_map(source), target != source
 
-  merged = @forest.merge(@tree(target), @trees.remove(@owner(source)))
-  @set_tree(@owner(target), merged.tree)
+  merged = @forest.merge(@tree(target), @maps.remove(number_of(source)))
+  @set_tree(number_of(target), merged.tree)
   for Collision { key, ours, theirs } in merged.collisions {
     kept = @slots.combine(ours, theirs, (staying, arriving) => combine(key, staying, arriving))
     if kept == theirs { @forest.substitute(ours, theirs) }
@@ -258,14 +253,10 @@ pub fn ShiftMaps.merge(
   MergeReport { runs: merged.runs, collisions: merged.collisions.size }
 }
 
-fn ShiftMaps.owner(self, map: MapId) -> u32 { @trees.entry_of(map.id) else panic("the map exists") }
-
-fn ShiftMaps.map_of(self, owner: u32) -> MapId { MapId { id: @trees.handle_of(owner) } }
-
-fn ShiftMaps.tree(self, map: MapId) -> Tree { @trees.value(@owner(map)) }
+fn ShiftMaps.tree(self, map: MapId) -> Tree { @maps.tree(number_of(map)) }
 
 fn ShiftMaps.set_tree(edit self, owner: u32, tree: Tree) {
-  @trees.value(owner) = tree
+  @maps.tree(owner) = tree
   @forest.set_owner(tree, owner)
 }
 
