@@ -7,10 +7,9 @@
 pub module
 
 import ./src/btree/forest { Forest }
-import ./src/btree/merge { Collision }
 import ./src/btree/tree { Position, Tree }
 import ./src/roster { Roster, number_of }
-import ./src/slots { Slots }
+import ./src/slots
 
 // Follows one entry wherever it goes, and finds nothing once that's removed. A combined entry has
 // several handles, which aren't `==`, so compare them with `is_same_entry`.
@@ -54,11 +53,9 @@ const width = 64
 const fanout = 32
 
 // A family of maps from Ints to values of V.
-pub type ShiftMaps<V: Owned> { forest: Forest<width, fanout>, slots: Slots<V>, maps: Roster }
+pub type ShiftMaps<V: Owned> { forest: Forest<V, width, fanout>, maps: Roster }
 
-pub fn ShiftMaps.new() -> ShiftMaps<V> {
-  ShiftMaps { forest: Forest.new(), slots: Slots.new(), maps: Roster.new() }
-}
+pub fn ShiftMaps.new() -> ShiftMaps<V> { ShiftMaps { forest: Forest.new(), maps: Roster.new() } }
 
 // Makes an empty map.
 pub fn ShiftMaps.add_map(edit self) -> MapId { @maps.id_of(@maps.add()) }
@@ -67,7 +64,7 @@ pub fn ShiftMaps.add_map(edit self) -> MapId { @maps.id_of(@maps.add()) }
 pub fn ShiftMaps.remove_map(edit self, map: MapId) {
   require @has_map(map)
 
-  @forest.clear(@maps.remove(number_of(map)), entry => _ = @slots.remove(entry))
+  @forest.clear(@maps.remove(number_of(map)))
 }
 
 // Whether a map still exists. Every other call that takes a MapId requires that it does.
@@ -98,9 +95,9 @@ pub fn ShiftMaps.insert(edit self, map: MapId, key: Int, take value: V) -> Handl
   before = tree.at_or_before(@forest.nodes, key)
   if before?.key(@forest.nodes) == key { fail KeyTaken { key } }
 
-  entry = @slots.add(value)
-  @set_tree(number_of(map), @forest.insert(tree, before, key, entry))
-  @slots.handle_of(entry)
+  entry = @forest.nodes.slots.add()
+  @set_tree(number_of(map), @forest.insert(tree, before, key, entry, value))
+  @forest.nodes.slots.handle_of(entry)
 }
 
 // Returns a handle of the entry at a key.
@@ -109,7 +106,7 @@ pub fn ShiftMaps.find(self, map: MapId, key: Int) -> Handle<V>? {
 
   at = try @tree(map).at_or_before(@forest.nodes, key)
   if at.key(@forest.nodes) != key { return none }
-  @slots.handle_of(@forest.nodes.entry(at.leaf, at.index))
+  @forest.nodes.slots.handle_of(@forest.nodes.entries[at.cell])
 }
 
 // Returns the first entry whose key is `key` or higher.
@@ -145,61 +142,69 @@ pub fn ShiftMaps.entries(
 pub type Entries<V: Owned> {
   maps: read ShiftMaps<V>,
   last_key: Int,
-  upcoming: Position = Position { leaf: 0, index: 0, leaf_key: 0 },
-  end: Size = 0,  // How many entries that leaf has, or 0 if there's nothing to read.
+  upcoming: Position = Position { cell: 0, leaf_key: 0 },
+  end: Size = 0,  // The cell after that leaf's last entry, or 0 if there's nothing to read.
 }
 
 fn Entries.enter(edit self, start: Position) {
   @upcoming = start
-  @end = @maps.forest.nodes.leaf_links[start.leaf].count
+  @end = @maps.forest.nodes.end_cell(@maps.forest.nodes.leaf_of(start.cell))
 }
 
 pub Entries<V> is Iterator {
   fn next(edit self) -> Entry<V>? {
-    if @upcoming.index == @end {
+    if @upcoming.cell == @end {
       if @end == 0 { return none }
-      @enter(try @upcoming.next_leaf(@maps.forest.nodes))
+      @enter(try Position { ..@upcoming, cell: @end - 1 }.next_leaf(@maps.forest.nodes))
     }
 
     at = @upcoming
     if at.key(@maps.forest.nodes) > @last_key { return none }
-    @upcoming.index += 1
+    @upcoming.cell += 1
     @maps.entry_at(at)
   }
 }
 
 inline fn ShiftMaps.entry_at(self, at: Position) -> Entry<V> {
-  entry = @forest.nodes.entry(at.leaf, at.index)
-  Entry { key: at.key(@forest.nodes), value: @slots.value(entry), handle: @slots.handle_of(entry) }
+  entry = @forest.nodes.entries[at.cell]
+  Entry {
+    key: at.key(@forest.nodes),
+    value: @forest.nodes.value(at.cell),
+    handle: @forest.nodes.slots.handle_of(entry),
+  }
 }
 
 // Returns an entry's value itself, so `if edit maps.get(handle) is some(value)` can change it.
 pub fn ShiftMaps.get(self, handle: Handle<V>) -> edit V? {
-  entry = try @slots.entry_of(handle)
-  @slots.value(entry)
+  entry = try @forest.nodes.slots.entry_of(handle)
+  @forest.nodes.value(@forest.nodes.cell_of(entry))
 }
 
 // Returns the map that an entry is in now, and its key there.
 pub fn ShiftMaps.locate(self, handle: Handle<V>) -> Location? {
-  tested claim @slots.entry_of(handle) == @slots.destination(handle)
+  tested claim @forest.nodes.slots.entry_of(handle) == @forest.nodes.slots.destination(handle)
 
-  (owner, offset) = @forest.nodes.locate(try @slots.entry_of(handle))
+  (owner, offset) =
+    @forest.nodes.locate(@forest.nodes.cell_of(try @forest.nodes.slots.entry_of(handle)))
   Location { map: @maps.id_of(owner), key: @maps.tree(owner).first +% offset }
 }
 
 // Whether two handles lead to one entry, as they do once their entries have collided.
 pub fn ShiftMaps.is_same_entry(self, a: Handle<V>, b: Handle<V>) -> Bool {
-  @slots.entry_of(a) is some(entry) and @slots.entry_of(b) == entry
+  @forest.nodes.slots.entry_of(a) is some(entry) and @forest.nodes.slots.entry_of(b) == entry
 }
 
 // Removes an entry and returns its value, or returns none if it had been removed already. A
 // combined entry takes one more step for each of its handles.
 pub fn ShiftMaps.remove(edit self, handle: Handle<V>) -> V? {
-  entry = try @slots.entry_of(handle)
-  (owner, offset) = @forest.nodes.locate(entry)
+  entry = try @forest.nodes.slots.entry_of(handle)
+  cell = @forest.nodes.cell_of(entry)
+  (owner, offset) = @forest.nodes.locate(cell)
   tree = @maps.tree(owner)
-  @set_tree(owner, @forest.remove(tree, tree.first +% offset, entry))
-  @slots.remove(entry)
+  (rest, value) = @forest.remove(tree, tree.first +% offset, cell)
+  @set_tree(owner, rest)
+  @forest.nodes.slots.remove(entry)
+  value
 }
 
 // Moves the entries at `key` and above into a new map, and returns that. They keep their keys.
@@ -221,7 +226,7 @@ pub fn ShiftMaps.shift(edit self, map: MapId, delta: Int) fails Overflow {
   tested claim if fails { identical(self, old self) }
 
   // No entry and no node is touched.
-  tested claim identical(@slots, old @slots) and identical(@forest, old @forest)
+  tested claim identical(@forest, old @forest)
 
   edit tree = @maps.tree(number_of(map))
   if tree.is_empty() { return }
@@ -245,12 +250,9 @@ pub fn ShiftMaps.merge(
 
   merged = @forest.merge(@tree(target), @maps.remove(number_of(source)))
   @set_tree(number_of(target), merged.tree)
-  for Collision { key, ours, theirs } in merged.collisions {
-    kept = @slots.combine(ours, theirs, (staying, arriving) => combine(key, staying, arriving))
-    if kept == theirs { @forest.substitute(ours, theirs) }
-  }
-
-  MergeReport { runs: merged.runs, collisions: merged.collisions.size }
+  report = MergeReport { runs: merged.runs, collisions: merged.collisions.size }
+  for collision in take merged.collisions { @forest.settle(collision, combine) }
+  report
 }
 
 fn ShiftMaps.tree(self, map: MapId) -> Tree { @maps.tree(number_of(map)) }

@@ -1,179 +1,150 @@
-// The entries' values, and the handles that lead to them. The forest knows an entry by its slot's
-// number.
+// What handles lead to. Each insert takes a slot, which its handle names for good, and an entry is
+// known by its slot's number. The slot records where the entry is, as its *home*.
 //
-// Each insert takes a slot, which its handle names for good. When entries are combined, their slots
-// form a set, as in union-find: the set's leader holds the value, and the others forward to it.
-// They are also linked in a ring, so that removing the entry can vacate them all.
-import ./btree/nodes { EntryId }
+// When entries are combined, their slots form a set, as in union-find: the set's leader has the
+// home, and the others forward to it. They are also linked in a ring, so that removing the entry
+// can vacate them all.
+
+pub type EntryId = u32
 
 // The first slot, which is never given out.
 const nil: EntryId = 0
 
-// A slot that reaches this generation isn't used again, since starting over would revive its old
-// handles.
-const retired: u32 = 0xffff_ffff
-
 // Follows one entry wherever it goes. Use it only with the ShiftMaps that it came from.
-pub type Handle<V> { slot: EntryId, generation: u32 }
+pub type Handle<V> { slot: EntryId, stamp: u32 }
 
 Handle is Equal
 
-type Slot<V: Owned> {
-  generation: u32 = 0,     // How many times the slot has been vacated.
-  value: V? = none,        // Only a leader has one.
-  forward: EntryId = nil,  // The next slot on the way to the leader.
-  rank: u8 = 0,            // The length of the longest chain of forwards that ends here.
-  next_in_ring: EntryId = nil,
+// A slot is kept to 8 bytes, since locating and merging both reach slots at random. So its stamp is
+// four times the number of its earlier uses, plus one of these roles. A handle has a leader's
+// stamp.
+const leading: u32 = 0    // The link is the entry's home.
+const following: u32 = 1  // The link is the next slot on the way to the leader.
+const vacant: u32 = 2     // The link is the next vacant slot, or nil.
+
+type Slot { stamp: u32, link: u32 }
+
+fn Slot.role(self) -> u32 { @stamp % 4 }
+
+// A slot that's vacated with this stamp isn't used again, since starting over would revive its old
+// handles.
+const retired: u32 = 0xffff_fffe
+
+pub type Slots {
+  slots: List<Slot>,
+  first_vacant: EntryId = nil,
+
+  // Only combining and removing need these, so they're kept out of the slots' cache lines.
+  next_in_ring: List<EntryId>,
+  ranks: List<u8>,  // The length of the longest chain of forwards that ends at each slot.
 }
 
-pub type Slots<V: Owned> { slots: List<Slot<V>>, vacant: List<EntryId> }
+pub fn Slots.new() -> Slots {
+  Slots { slots: [Slot { stamp: retired, link: nil }], next_in_ring: [nil], ranks: [0] }
+}
 
-pub fn Slots.new() -> Slots<V> { Slots { slots: [Slot {}], vacant: [] } }
-
-// Stores the value of a new entry, and returns the entry's number.
-pub fn Slots.add(edit self, take value: V) -> EntryId {
-  entry = @vacant.pop() else { @add_slot() }
-  @slots[entry].value = value
-  @slots[entry].next_in_ring = entry
+// Returns the number for a new entry, which has yet to be given its home.
+pub fn Slots.add(edit self) -> EntryId {
+  entry = @first_vacant
+  if entry == nil { return @add_slot() }
+  @first_vacant = @slots[entry].link
+  @slots[entry].stamp += 4 - vacant
   entry
 }
 
 fn Slots.add_slot(edit self) -> EntryId {
-  // That many take over 160 GiB, so this is treated as running out of memory.
+  // That many take over 80 GiB, so this is treated as running out of memory.
   slot = u32.of(@slots.size) else panic("a ShiftMaps has room for 2^32 - 1 handles")
-  @slots.push(Slot {})
+  @slots.push(Slot { stamp: leading, link: 0 })
+  @next_in_ring.push(slot)
+  @ranks.push(0)
   slot
 }
 
-pub fn Slots.handle_of(self, entry: EntryId) -> Handle<V> {
-  Handle { slot: entry, generation: @slots[entry].generation }
+pub fn Slots.home(self, entry: EntryId) -> u32 { @slots[entry].link }
+
+pub fn Slots.set_home(edit self, entry: EntryId, home: u32) { @slots[entry].link = home }
+
+pub fn Slots.handle_of<V>(self, entry: EntryId) -> Handle<V> {
+  Handle { slot: entry, stamp: @slots[entry].stamp }
 }
 
 // Returns the entry that a handle leads to, or none if that has been removed.
-pub fn Slots.entry_of(self, handle: Handle<V>) -> EntryId? {
-  claim if @destination(handle) is some(entry) { result == entry }
+pub inline fn Slots.entry_of<V>(self, handle: Handle<V>) -> EntryId? {
+  tested claim if @destination(handle) is some(entry) { result == entry }
 
   slot = try @slots.get(handle.slot)
-  if slot.generation != handle.generation { return none }
-  leader = @leader_of(handle.slot)
-  if @slots[leader].value is none { none } else { leader }
-}
-
-fn Slots.leader_of(self, slot: EntryId) -> EntryId {
-  claim if end_of_chain(@slots, slot) is some(leader) { result == leader }
-
-  var at = slot
-  while @slots[at].forward != nil { at = @slots[at].forward }
+  if slot.stamp == handle.stamp { return handle.slot }
+  if Int(slot.stamp) != Int(handle.stamp) + following { return none }
+  var at = slot.link
+  while @slots[at].role() == following { at = @slots[at].link }
 
   at
 }
 
-pub fn Slots.value(self, entry: EntryId) -> edit V {
-  @slots[entry].value else panic("an entry has a value")
+// Starts to load what `combine` will need.
+pub fn Slots.prefetch(self, entry: EntryId) {
+  @slots.prefetch(entry)
+  @next_in_ring.prefetch(entry)
+  @ranks.prefetch(entry)
 }
 
 // Makes two entries into one, which the handles of both lead to, and returns it. That's one of the
-// two.
-pub fn Slots.combine(
-  edit self,
-  a: EntryId,
-  b: EntryId,
-  combine_values: fn(take V, take V) -> V,
-) -> EntryId {
-  require a != b, @is_leader(a), @is_leader(b)
+// two, and it keeps its home.
+pub fn Slots.combine(edit self, a: EntryId, b: EntryId) -> EntryId {
+  require a != b, @slots[a].role() == leading, @slots[b].role() == leading
 
-  claim result == a or result == b
-  claim every handle: Handle<V> {
+  tested claim result == a or result == b
+  tested claim every handle: Handle<Int> {
     if (old self).destination(handle) is some(entry) {
       @destination(handle) == if entry == a or entry == b { result } else { entry }
     }
-  } by {
-    chains_extend(old @slots, @slots, result, if result == a { b } else { a }, handle.slot)
   }
 
-  value = combine_values(@take_value(a), @take_value(b))
-
   // The deeper set's leader stays, so a chain is never longer than the logarithm of its set's size.
-  (leader, follower) = if @slots[a].rank >= @slots[b].rank { (a, b) } else { (b, a) }
-  @slots[follower].forward = leader
-  @slots[leader].rank = max(@slots[leader].rank, @slots[follower].rank + 1)
-  @slots[leader].value = value
+  (leader, follower) = if @ranks[a] >= @ranks[b] { (a, b) } else { (b, a) }
+  @slots[follower] = Slot { stamp: @slots[follower].stamp + following, link: leader }
+  @ranks[leader] = max(@ranks[leader], @ranks[follower] + 1)
 
   // Exchanging one link from each of two rings makes them one ring.
-  @slots.edit_two(a, b, (one, other) => swap(edit one.next_in_ring, edit other.next_in_ring))
+  @next_in_ring.swap(a, b)
   leader
 }
 
-fn Slots.is_leader(self, slot: EntryId) -> Bool { slot != nil and @slots.get(slot)?.forward == nil }
-
 // Removes an entry, so that all its handles find nothing from now on.
-pub fn Slots.remove(edit self, entry: EntryId) -> V {
-  value = @take_value(entry)
+pub fn Slots.remove(edit self, entry: EntryId) {
   var slot = entry
   loop {
-    next = @slots[slot].next_in_ring
+    next = replace(edit @next_in_ring[slot], slot)
     @vacate(slot)
-    if next == entry { return value }
+    if next == entry { return }
     slot = next
   }
 }
 
 fn Slots.vacate(edit self, slot: EntryId) {
-  generation = @slots[slot].generation + 1
-  @slots[slot] = Slot { generation }
-  if generation != retired { @vacant.push(slot) }
-}
-
-fn Slots.take_value(edit self, entry: EntryId) -> V {
-  @slots[entry].value.take() else panic("an entry has a value")
+  stamp = @slots[slot].stamp - @slots[slot].role() + vacant
+  @slots[slot] = Slot { stamp, link: @first_vacant }
+  @ranks[slot] = 0
+  if stamp != retired { @first_vacant = slot }
 }
 
 // The claims above are written in terms of these definitions.
 
 // The entry that a handle leads to.
-pub spec fn Slots.destination(self, handle: Handle<V>) -> EntryId? {
-  if @slots.get(handle.slot)?.generation != handle.generation { return none }
-  leader = try end_of_chain(@slots, handle.slot)
-  if (try @slots.get(leader)).value is none { none } else { leader }
+pub spec fn Slots.destination<V>(self, handle: Handle<V>) -> EntryId? {
+  slot = try @slots.get(handle.slot)
+  if slot.stamp - slot.role() != handle.stamp { return none }
+  end_of_chain(@slots, @ranks, handle.slot)
 }
 
 // Where a slot's forwards end. It's none unless the ranks rise along the way, as they do in a sound
 // set.
-spec fn end_of_chain<V: Owned>(slots: [Slot<V>], id: EntryId) -> EntryId? {
-  decreases 256 - Int(slots.get(id)?.rank else 0)
+spec fn end_of_chain(slots: [Slot], ranks: [u8], id: EntryId) -> EntryId? {
+  decreases 256 - Int(ranks.get(id) else 0)
 
   slot = try slots.get(id)
-  if slot.forward == nil { return id }
-  if (try slots.get(slot.forward)).rank <= slot.rank { return none }
-  end_of_chain(slots, slot.forward)
-}
-
-// Forwarding one leader to another extends the chains that ended at it, and changes no others.
-proof fn chains_extend<V: Owned>(
-  before: [Slot<V>],
-  after: [Slot<V>],
-  leader: EntryId,
-  follower: EntryId,
-  id: EntryId,
-) {
-  require after.size == before.size,
-    nil < leader < before.size,
-    follower < before.size,
-    leader != follower
-  require before[leader].forward == nil, before[follower].forward == nil
-  require after[leader].rank >= before[leader].rank, after[leader].rank > before[follower].rank
-  require every i in 0..before.size {
-    after[i].forward == (if i == follower { leader } else { before[i].forward })
-      and (i == leader or after[i].rank == before[i].rank)
-  }
-
-  claim if end_of_chain(before, id) is some(end) {
-    end_of_chain(after, id) == if end == follower { leader } else { end }
-  }
-
-  decreases 256 - Int(before.get(id)?.rank else 0)
-
-  if end_of_chain(before, id) is not none and before[id].forward != nil {
-    chains_extend(before, after, leader, follower, before[id].forward)
-  }
+  if slot.role() == leading { return id }
+  if slot.role() != following or (try ranks.get(slot.link)) <= (try ranks.get(id)) { return none }
+  end_of_chain(slots, ranks, slot.link)
 }

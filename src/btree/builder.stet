@@ -1,24 +1,29 @@
 // Builds a tree from left to right, out of single entries and whole subtrees. Items wait here until
 // it's known how many of them there are, and are then shared out among new nodes.
-import ./nodes { EntryId, Nodes, Subtree }
+import ./nodes { NodeId, Nodes, Subtree }
 import ./tree { Tree, minimum_of, tree_of }
 
 // How many entries can be copied at once, whether or not they're all wanted.
 pub const block = 8
 
-pub type Builder<width, fanout> {
-  // The entries that aren't in a leaf yet.
+// An old leaf, which can be freed once the waiting entries before `end` have been taken.
+type SpentLeaf { leaf: NodeId, end: Int }
+
+pub type Builder<V: Owned, width, fanout> {
+  // The entries that aren't in a new leaf yet. Each is still in the cell that `sources` gives.
   pub keys: [Int; 7 * width + block] = [0; 7 * width + block],
-  pub entries: [EntryId; 7 * width + block] = [0; 7 * width + block],
+  pub sources: [Int; 7 * width + block] = [0; 7 * width + block],
   pub count: Size = 0,
 
   // The subtrees that come before those and have no parent yet, in key order. The tallest are
   // first.
   subtrees: List<Subtree> = [],
   counts_by_height: List<Size> = [],
+
+  spent_leaves: List<SpentLeaf> = [],
 }
 
-pub fn Builder.new() -> Builder<width, fanout> { Builder {} }
+pub fn Builder.new() -> Builder<V, width, fanout> { Builder {} }
 
 pub fn Builder.is_empty(self) -> Bool { @count == 0 and @subtrees.is_empty() }
 
@@ -27,7 +32,7 @@ pub fn Builder.is_empty(self) -> Bool { @count == 0 and @subtrees.is_empty() }
 fn roomy(capacity: Size) -> Size { capacity - capacity / 8 }
 
 // Makes room for two leaves' worth of entries and a block.
-pub fn Builder.make_room(edit self, edit nodes: Nodes<width, fanout>) {
+pub fn Builder.make_room(edit self, edit nodes: Nodes<V, width, fanout>) {
   if @count <= 5 * width { return }
   var start = 0
   while @count - start >= roomy(width) + minimum_of(width) {
@@ -37,25 +42,39 @@ pub fn Builder.make_room(edit self, edit nodes: Nodes<width, fanout>) {
 
   @count -= start
   @keys.copy_items(start, 0, @count)
-  @entries.copy_items(start, 0, @count)
+  @sources.copy_items(start, 0, @count)
+  for edit spent in @spent_leaves {
+    spent.end -= start
+    if spent.end <= 0 { nodes.free_leaf(spent.leaf) }
+  }
+
+  @spent_leaves.retain(spent => spent.end > 0)
 }
 
-pub fn Builder.add_entries(
+// Adds the entries of neighboring cells, from `first_cell` on.
+pub simd fn Builder.add_entries(
   edit self,
-  edit nodes: Nodes<width, fanout>,
+  edit nodes: Nodes<V, width, fanout>,
   keys: [Int],
-  entries: [EntryId],
+  first_cell: Size,
 ) {
-  require keys.size <= width, entries.size == keys.size
+  require keys.size <= width
 
   @make_room(edit nodes)
-  @keys[@count..@count + keys.size].copy_from(keys)
-  @entries[@count..@count + keys.size].copy_from(entries)
+  for i, key in keys {
+    (@keys[@count + i], @sources[@count + i]) = (key, first_cell +% i)
+  }
+
   @count += keys.size
 }
 
-fn Builder.add_leaf(edit self, edit nodes: Nodes<width, fanout>, start: Size, end: Size) {
-  @add_subtree(nodes.pack_leaf(@keys[start..end], @entries[start..end]), 0)
+// Notes that all of a leaf's entries have been added, so that it's freed when they've left it.
+pub fn Builder.retire(edit self, leaf: NodeId) {
+  @spent_leaves.push(SpentLeaf { leaf, end: @count })
+}
+
+fn Builder.add_leaf(edit self, edit nodes: Nodes<V, width, fanout>, start: Size, end: Size) {
+  @add_subtree(nodes.pack_leaf(@keys[start..end], @sources[start..end]), 0)
 }
 
 // Adds a subtree as it is. `close_below` has to have succeeded for its height.
@@ -67,7 +86,7 @@ pub inline fn Builder.add_subtree(edit self, subtree: Subtree, height: Size) {
 
 // Puts all the waiting items that are lower than `height` into subtrees of that height. It returns
 // false if some are too few for a node, and then more of their kind have to be added first.
-pub fn Builder.close_below(edit self, edit nodes: Nodes<width, fanout>, height: Size) -> Bool {
+pub fn Builder.close_below(edit self, edit nodes: Nodes<V, width, fanout>, height: Size) -> Bool {
   if 0 < @count < minimum_of(width) { return false }
   @close_entries(edit nodes, is_at_edge: false)
   for lower in 0..height {
@@ -81,7 +100,7 @@ pub fn Builder.close_below(edit self, edit nodes: Nodes<width, fanout>, height: 
 }
 
 // Returns the whole tree, whose last key the caller knows, and leaves the builder empty.
-pub fn Builder.finish(edit self, edit nodes: Nodes<width, fanout>, last: Int) -> Tree {
+pub fn Builder.finish(edit self, edit nodes: Nodes<V, width, fanout>, last: Int) -> Tree {
   require not @is_empty()
 
   @close_entries(edit nodes, is_at_edge: true)
@@ -102,7 +121,7 @@ inline fn next_share(remaining: Size, capacity: Size, is_at_edge: Bool) -> Size 
   if is_at_edge { roomy(capacity) } else { remaining / remaining.ceil_div(capacity) }
 }
 
-fn Builder.close_entries(edit self, edit nodes: Nodes<width, fanout>, is_at_edge: Bool) {
+fn Builder.close_entries(edit self, edit nodes: Nodes<V, width, fanout>, is_at_edge: Bool) {
   var start = 0
   while start < @count {
     end = start + next_share(@count - start, width, is_at_edge)
@@ -111,12 +130,13 @@ fn Builder.close_entries(edit self, edit nodes: Nodes<width, fanout>, is_at_edge
   }
 
   @count = 0
+  while @spent_leaves.pop() is some(spent) { nodes.free_leaf(spent.leaf) }
 }
 
 // Replaces the last subtrees, which are all those of one height, with their new parents.
 fn Builder.close_level(
   edit self,
-  edit nodes: Nodes<width, fanout>,
+  edit nodes: Nodes<V, width, fanout>,
   height: Size,
   is_at_edge: Bool,
 ) {

@@ -1,4 +1,6 @@
-import ./inspect { SmallNodes, built, checked_rows, consecutive, expect_no_leaks, rows_of }
+import ./inspect {
+  Row, SmallNodes, add_row, built, checked_rows, consecutive, expect_no_leaks, rows_of,
+}
 
 test "a tree of any size is built soundly" {
   for size in 0..200 {
@@ -11,10 +13,9 @@ test "a tree of any size is built soundly" {
 }
 
 test "items that are too few for a node are left waiting" {
-  var nodes = SmallNodes.new(), builder = Builder<8, 4>.new()
+  var nodes = SmallNodes.new(), builder = Builder<Int, 8, 4>.new()
   for key in 0..6 {
-    nodes.admit(u32(key))
-    builder.add_entries(edit nodes, [key], [u32(key)])
+    add_row(edit nodes, edit builder, Row { key, entry: u32(key) })
     expect builder.close_below(edit nodes, 1) == (key == 5)
   }
 

@@ -2,12 +2,7 @@ import random
 import ./inspect { Row, checked_keys, checked_rows, consecutive, expect_no_leaks }
 
 // One tree, beside a plain list of its rows.
-type Trial {
-  forest: Forest<8, 4> = Forest.new(),
-  tree: Tree = Tree {},
-  rows: List<Row> = [],
-  issued: u32 = 0,
-}
+type Trial { forest: Forest<Int, 8, 4> = Forest.new(), tree: Tree = Tree {}, rows: List<Row> = [] }
 
 fn Trial.set_tree(edit self, tree: Tree) {
   @tree = tree
@@ -17,14 +12,16 @@ fn Trial.set_tree(edit self, tree: Tree) {
 fn Trial.insert(edit self, key: Int) {
   if @rows.any(row => row.key == key) { return }
   before = @tree.at_or_before(@forest.nodes, key)
-  @set_tree(@forest.insert(@tree, before, key, @issued))
-  @rows.insert(@rows.partition_point(row => row.key < key), Row { key, entry: @issued })
-  @issued += 1
+  entry = @forest.nodes.slots.add()
+  @set_tree(@forest.insert(@tree, before, key, entry, Int(entry)))
+  @rows.insert(@rows.partition_point(row => row.key < key), Row { key, entry })
 }
 
 fn Trial.remove(edit self, position: Size) {
   Row { key, entry } = @rows.remove(position)
-  @set_tree(@forest.remove(@tree, key, entry))
+  (rest, value) = @forest.remove(@tree, key, @forest.nodes.cell_of(entry))
+  expect value == entry
+  @set_tree(rest)
 }
 
 // Lifts the keys from one row on, shifts them and merges them back.
@@ -41,7 +38,7 @@ fn Trial.compare(self) {
   expect checked_rows(@forest.nodes, @tree) == @rows
   expect_no_leaks(@forest.nodes, [@tree])
   for row in @rows {
-    expect @forest.nodes.locate(row.entry) == (9, row.key -% @tree.first)
+    expect @forest.nodes.locate(@forest.nodes.cell_of(row.entry)) == (9, row.key -% @tree.first)
   }
 }
 
@@ -99,10 +96,11 @@ test "a tree stays balanced as parts of it are lifted, shifted, merged and remov
   }
 }
 
-test "clearing a tree visits its entries in order, and frees all its nodes" {
-  var trial = Trial {}, visited = List<EntryId>()
+test "clearing a tree frees all its nodes, values and slots" {
+  var trial = Trial {}
   for key in 0..each(0, 1, 200) { trial.insert(-key) }
-  trial.forest.clear(trial.tree, entry => visited.push(entry))
-  expect visited == trial.rows.map(row => row.entry)
+  handles = trial.rows.map(row => trial.forest.nodes.slots.handle_of<Int>(row.entry))
+  trial.forest.clear(trial.tree)
+  expect handles.all(handle => trial.forest.nodes.slots.entry_of(handle) is none)
   expect_no_leaks(trial.forest.nodes, [])
 }

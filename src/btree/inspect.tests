@@ -1,14 +1,16 @@
 // Helpers for the tests that look inside trees. The nodes are small, so that a few hundred entries
 // make a tree of several levels.
 import ./builder { Builder }
-import ./nodes { EntryId, Nodes, Subtree }
+import ../slots { EntryId }
+import ./nodes { Nodes, Subtree }
 import ./tree { Tree }
 
-pub type SmallNodes = Nodes<8, 4>
+pub type SmallNodes = Nodes<Int, 8, 4>
 
 const min_entries = 3
 const min_children = 2
 
+// In these tests, an entry's value is its number.
 pub data Row { key: Int, entry: EntryId }
 
 // Lists a tree's entries from left to right, and expects its links, sizes, balance and order to be
@@ -38,9 +40,10 @@ fn collect(nodes: SmallNodes, tree: Tree, top: Subtree, height: Int, edit rows: 
   count = Int((if height == 0 { nodes.leaf_links } else { nodes.branch_links })[top.node].count)
   for index in 0..count {
     if height == 0 {
-      entry = nodes.entry(top.node, index)
-      expect nodes.home(entry) == (top.node, index)
-      rows.push(Row { key: top.key +% nodes.offset(top.node, index), entry })
+      cell = 8 * Int(top.node) + index
+      entry = nodes.entries[cell]
+      expect nodes.cell_of(entry) == cell and nodes.values[cell] == Int(entry)
+      rows.push(Row { key: top.key +% nodes.offset(cell), entry })
     } else {
       child = nodes.child(top.node, index)
       link = (if height == 1 { nodes.leaf_links } else { nodes.branch_links })[child.node]
@@ -54,7 +57,8 @@ fn collect(nodes: SmallNodes, tree: Tree, top: Subtree, height: Int, edit rows: 
   expect rows[start].key == top.key and rows.size - start == top.size
 }
 
-// Expects every node to be either free or in one of these trees, and not both.
+// Expects every node to be either free or in one of these trees, and not both, and no value to be
+// left behind.
 pub fn expect_no_leaks(nodes: SmallNodes, trees: [Tree]) {
   var leaves = copy nodes.free_leaves, branches = copy nodes.free_branches
   for tree in trees.filter(tree => tree.size > 0) {
@@ -69,6 +73,7 @@ pub fn expect_no_leaks(nodes: SmallNodes, trees: [Tree]) {
     leaves.extend(level)
   }
 
+  expect nodes.values.count(value => value is not none) == trees.sum(tree => Int(tree.size))
   expect leaves.sorted() == List.filled_by(nodes.leaf_links.size, i => u32(i))
   expect branches.sorted() == List.filled_by(nodes.branch_links.size, i => u32(i))
 }
@@ -77,13 +82,23 @@ pub fn rows_of(keys: [Int], first_entry: Size = 0) -> List<Row> {
   List.filled_by(keys.size, i => Row { key: keys[i], entry: u32(first_entry + i) })
 }
 
+// Makes a leaf of one row.
+pub fn planted(edit nodes: SmallNodes, row: Row) -> Subtree {
+  while nodes.slots.add() < row.entry {}
+  nodes.plant(row.key, row.entry, Int(row.entry))
+}
+
+pub fn add_row(edit nodes: SmallNodes, edit output: Builder<Int, 8, 4>, row: Row) {
+  leaf = planted(edit nodes, row).node
+  cell = nodes.first_cell(leaf)
+  output.add_entries(edit nodes, [row.key], cell)
+  output.retire(leaf)
+}
+
 pub fn built(edit nodes: SmallNodes, rows: [Row]) -> Tree {
   last = rows.last() else return Tree {}
-  var builder = Builder<8, 4>.new()
-  for row in rows {
-    nodes.admit(row.entry)
-    builder.add_entries(edit nodes, [row.key], [row.entry])
-  }
+  var builder = Builder<Int, 8, 4>.new()
+  for row in rows { add_row(edit nodes, edit builder, row) }
 
   owned(edit nodes, builder.finish(edit nodes, last.key))
 }

@@ -2,23 +2,25 @@
 // tree's next key. Only the nodes that hold an end of a run are taken apart, and the subtrees
 // between them move whole. So k runs among n entries cost O(k + k log(n / k)).
 import ./builder { Builder, block }
-import ./nodes { EntryId, Nodes }
+import ../slots { EntryId }
+import ./nodes { Nodes }
 import ./reader { Reader }
 import ./tree { Tree }
 
-// A key that was in both trees. The merged tree has `ours` there, and `theirs` is in no tree.
-pub data Collision { key: Int, ours: EntryId, theirs: EntryId }
+// A key that was in both trees. The merged tree has `ours` there. `theirs` is in no tree, and its
+// value is `arriving`.
+pub data Collision<V: Owned> { key: Int, ours: EntryId, theirs: EntryId, arriving: V }
 
-pub data Merged { tree: Tree, runs: Size, collisions: List<Collision> = [] }
+pub data Merged<V: Owned> { tree: Tree, runs: Size, collisions: List<Collision<V>> = [] }
 
 // The space that a merge works in, which is kept from one to the next.
-pub type Merger<width, fanout> {
-  ours: Reader<width, fanout>,
-  theirs: Reader<width, fanout>,
-  output: Builder<width, fanout>,
+pub type Merger<V: Owned, width, fanout> {
+  ours: Reader<V, width, fanout>,
+  theirs: Reader<V, width, fanout>,
+  output: Builder<V, width, fanout>,
 }
 
-pub fn Merger.new() -> Merger<width, fanout> {
+pub fn Merger.new() -> Merger<V, width, fanout> {
   Merger { ours: Reader.new(), theirs: Reader.new(), output: Builder.new() }
 }
 
@@ -36,17 +38,17 @@ inline fn Tally.note(edit self, origin: Int, has_moved: Bool) {
 
 pub fn Merger.merge(
   edit self,
-  edit nodes: Nodes<width, fanout>,
+  edit nodes: Nodes<V, width, fanout>,
   our_tree: Tree,
   their_tree: Tree,
-) -> Merged {
+) -> Merged<V> {
   if our_tree.is_empty() {
     return Merged { tree: their_tree, runs: Int(not their_tree.is_empty()) }
   }
 
   if their_tree.is_empty() { return Merged { tree: our_tree, runs: 1 } }
 
-  var tally = Tally {}, collisions = List<Collision>()
+  var tally = Tally {}, collisions = List<Collision<V>>()
   @ours.start(edit nodes, our_tree)
   @theirs.start(edit nodes, their_tree)
   while @ours.next_key() is not none and @theirs.next_key() is some(their_key) {
@@ -59,7 +61,11 @@ pub fn Merger.merge(
     }
 
     @output.make_room(edit nodes)
-    tally = @interleave(tally, edit collisions)
+    tally = @interleave(tally)
+    while not @ours.is_drained() and not @theirs.is_drained() {
+      collisions.push(@collide(edit nodes))
+      tally = @interleave(Tally { ..tally, latest: 0 })
+    }
   }
 
   // The tree that has run out goes first, since it only has its branches to free.
@@ -70,18 +76,25 @@ pub fn Merger.merge(
   Merged { tree, runs: tally.runs, collisions }
 }
 
-// Merges the two open leaves, until either runs out.
-simd fn Merger.interleave(edit self, before: Tally, edit collisions: List<Collision>) -> Tally {
+// Moves our next entry, and takes theirs, which has the same key.
+fn Merger.collide(edit self, edit nodes: Nodes<V, width, fanout>) -> Collision<V> {
+  key = @ours.keys[@ours.at]
+  (our_cell, their_cell) = (@ours.cell(@ours.at), @theirs.cell(@theirs.at))
+  (@output.keys[@output.count], @output.sources[@output.count]) = (key, our_cell)
+  (@ours.at, @theirs.at, @output.count) = (@ours.at + 1, @theirs.at + 1, @output.count + 1)
+
+  (ours, theirs) = (nodes.entries[our_cell], nodes.entries[their_cell])
+  nodes.slots.prefetch(ours)
+  nodes.slots.prefetch(theirs)
+  Collision { key, ours, theirs, arriving: nodes.take_value(their_cell) }
+}
+
+// Merges the two open leaves, until either runs out or their next keys are equal.
+simd fn Merger.interleave(edit self, before: Tally) -> Tally {
   var tally = before, ours = @ours.at, theirs = @theirs.at, count = @output.count
   while ours < @ours.count and theirs < @theirs.count {
     key = @theirs.keys[theirs]
-    if @ours.keys[ours] == key {
-      collisions.push(Collision { key, ours: @ours.entries[ours], theirs: @theirs.entries[theirs] })
-      @output.keys[count] = key
-      @output.entries[count] = @ours.entries[ours]
-      (ours, theirs, count, tally.latest) = (ours + 1, theirs + 1, count + 1, 0)
-      continue
-    }
+    if @ours.keys[ours] == key { break }
 
     our_run = copy_run(@ours, ours, key, edit @output, count)
     (ours, count) = (ours + our_run, count + our_run)
@@ -99,11 +112,11 @@ simd fn Merger.interleave(edit self, before: Tally, edit collisions: List<Collis
 
 // Copies a whole block of entries, and returns how many of them are below `limit`. The rest will be
 // written over.
-inline fn copy_run<width, fanout>(
-  input: Reader<width, fanout>,
+inline fn copy_run<V: Owned, width, fanout>(
+  input: Reader<V, width, fanout>,
   from: Size,
   limit: Int,
-  edit output: Builder<width, fanout>,
+  edit output: Builder<V, width, fanout>,
   to: Size,
 ) -> Size {
   require from < width, to <= 7 * width
@@ -111,6 +124,6 @@ inline fn copy_run<width, fanout>(
   var below = 0
   for i in 0..block { below += Int(input.keys[from + i] < limit) }
   for i in 0..block { output.keys[to + i] = input.keys[from + i] }
-  for i in 0..block { output.entries[to + i] = input.entries[from + i] }
+  for i in 0..block { output.sources[to + i] = input.cell(from) + i }
   below
 }

@@ -11,7 +11,7 @@ fn keys_held(layout: [Holder], holder: Holder) -> List<Int> {
 
 // Merges the two trees of a layout, checks the result, and returns how many nodes were changed.
 fn checked_merge(layout: [Holder]) -> Int {
-  var nodes = SmallNodes.new(), merger = Merger<8, 4>.new()
+  var nodes = SmallNodes.new(), merger = Merger<Int, 8, 4>.new()
   size = layout.size
   ours = built(edit nodes, keys_held(layout, :ours).map(key => Row { key, entry: u32(key) }))
   their_rows = keys_held(layout, :theirs).map(key => Row { key, entry: u32(size + key) })
@@ -30,8 +30,9 @@ fn checked_merge(layout: [Holder]) -> Int {
     layout[key] is not :both and layout.get(key - 1) != layout[key]
   })
 
-  expect merged.collisions == keys_held(layout, :both)
-    .map(key => { Collision { key, ours: u32(key), theirs: u32(size + key) } })
+  expect merged.collisions == keys_held(layout, :both).map(key => {
+    Collision { key, ours: u32(key), theirs: u32(size + key), arriving: size + key }
+  })
 
   changed_nodes(before, nodes)
 }
@@ -39,8 +40,7 @@ fn checked_merge(layout: [Holder]) -> Int {
 // Counts the nodes that are new, or whose items aren't as they were.
 fn changed_nodes(before: SmallNodes, after: SmallNodes) -> Int {
   leaves = consecutive(0, after.leaf_links.size).count(leaf => {
-    leaf >= before.leaf_links.size
-      or consecutive(0, 8).any(i => before.entry(u32(leaf), i) != after.entry(u32(leaf), i))
+    leaf >= before.leaf_links.size or before.entries.chunk(leaf, 8) != after.entries.chunk(leaf, 8)
   })
 
   branches = consecutive(0, after.branch_links.size).count(branch => {
@@ -85,7 +85,7 @@ test "a merge only changes the nodes along the edges of its runs" {
 }
 
 test "the highest key is merged like any other" {
-  var nodes = SmallNodes.new(), merger = Merger<8, 4>.new()
+  var nodes = SmallNodes.new(), merger = Merger<Int, 8, 4>.new()
   ours = built(edit nodes, rows_of([Int.min_value(), 5, Int.max_value()]))
   theirs = built(edit nodes, rows_of([Int.max_value() - 1, Int.max_value()], 3))
   merged = merger.merge(edit nodes, ours, theirs)

@@ -1,26 +1,28 @@
-type SmallNodes = Nodes<8, 4>
+import ./inspect { SmallNodes, planted, rows_of }
 
 // Makes a leaf whose entries are numbered from `first_entry`.
 fn leaf_of(edit nodes: SmallNodes, keys: [Int], first_entry: Size = 0) -> Subtree {
-  entries = List.filled_by(keys.size, i => u32(first_entry + i))
-  for entry in entries { nodes.admit(entry) }
-  nodes.pack_leaf(keys, entries)
+  singles = rows_of(keys, first_entry).map(row => planted(edit nodes, row).node)
+  leaf = nodes.pack_leaf(keys, singles.map(single => 8 * Int(single)))
+  for single in singles { nodes.free_leaf(single) }
+  leaf
 }
 
 fn expect_keys(nodes: SmallNodes, leaf: Subtree, keys: [Int]) {
-  var unpacked = [0; 8], entries = [u32(0); 8]
-  count = nodes.unpack_leaf(leaf, edit unpacked, edit entries)
-  expect unpacked[..count] == keys
+  var unpacked = [0; 8]
+  nodes.unpack_keys(leaf.node, leaf.key, edit unpacked)
+  expect unpacked[..leaf.size] == keys
   for index, key in keys {
-    expect nodes.home(entries[index]) == (leaf.node, index)
-    expect leaf.key +% nodes.offset(leaf.node, index) == key
-    expect nodes.search_leaf(leaf.node, key -% leaf.key) == index
+    cell = nodes.first_cell(leaf.node) + index
+    expect nodes.cell_of(u32(index)) == cell and nodes.value(cell) == index
+    expect leaf.key +% nodes.offset(cell) == key
+    expect nodes.search_leaf(leaf.node, key -% leaf.key) == cell
     if index > 0 {
-      expect nodes.search_leaf(leaf.node, key -% leaf.key -% 1) == index - 1
+      expect nodes.search_leaf(leaf.node, key -% leaf.key -% 1) == cell - 1
     }
   }
 
-  expect nodes.search_leaf(leaf.node, Int.max_value() -% leaf.key) == keys.size - 1
+  expect nodes.search_leaf(leaf.node, Int.max_value() -% leaf.key) == nodes.end_cell(leaf.node) - 1
 }
 
 test "a leaf gives back the keys that it was made of" (first: Int, others: List<Int>) {
@@ -47,20 +49,20 @@ test "an entry is located through the branches above it" {
   nodes.make_root(root.node, 1, 77)
   expect root.key == keys[0] and root.size == 6
   for entry, key in keys {
-    expect nodes.locate(u32(entry)) == (77, key -% root.key)
+    expect nodes.locate(nodes.cell_of(u32(entry))) == (77, key -% root.key)
     expect nodes.search_branch(root.node, key -% root.key) == entry / 2
   }
 }
 
-// The real period would take 32 GiB of leaves to reach.
+// The real period would take 68 GiB of leaves to reach. With a period of one leaf, the search
+// passes the cells that the entries have left.
 test "an entry is found when there are more cells than a home can name" {
   var nodes = SmallNodes.new()
   for leaf in 0..6 { _ = leaf_of(edit nodes, [1, 2, 3], 3 * leaf) }
-
-  // The first leaf's entries move to the same indexes a period later, and leave stale cells.
-  _ = leaf_of(edit nodes, [1, 2, 3])
-  nodes.free_leaf(0)
-  homes = List.filled_by(18, entry => nodes.home(u32(entry)))
-  for edit home in nodes.homes { home %= 16 }
-  for entry, home in homes { expect nodes.search_homes(u32(entry), 16) == home }
+  period = each(8, 16)
+  for entry in u32(0)..18 {
+    cell = nodes.cell_of(entry)
+    nodes.slots.set_home(entry, u32(cell % period))
+    expect nodes.search_homes(entry, period) == cell
+  }
 }

@@ -1,28 +1,28 @@
 // Takes a tree apart from left to right. Subtrees that a merge can leave whole go straight to a
 // builder, and the other leaves are opened, one at a time.
 import ./builder { Builder, block }
-import ./nodes { EntryId, NodeId, Nodes, Subtree }
+import ./nodes { NodeId, Nodes, Subtree }
 import ./tree { Tree }
 
 // A branch that has been opened. None of its keys is above `bound`.
 type Frame { branch: NodeId, key: Int, bound: Int, count: Size, next: Size = 0 }
 
-pub type Reader<width, fanout> {
-  // The open leaf's entries, of which those before `at` have been read. A block of the highest Int
-  // follows the keys.
+pub type Reader<V: Owned, width, fanout> {
+  // The open leaf's keys, of which those before `at` have been read. A block of the highest Int
+  // follows them.
   pub readonly keys: [Int; width + block] = [0; width + block],
-  pub readonly entries: [EntryId; width + block] = [0; width + block],
   pub readonly count: Size = 0,
   pub at: Size = 0,
 
+  first_cell: Size = 0,
   following: Int? = none,    // The first key after the open leaf.
   frames: List<Frame> = [],  // The path to it, from the root.
   tree: Tree = Tree {},
 }
 
-pub fn Reader.new() -> Reader<width, fanout> { Reader {} }
+pub fn Reader.new() -> Reader<V, width, fanout> { Reader {} }
 
-pub fn Reader.start(edit self, edit nodes: Nodes<width, fanout>, tree: Tree) {
+pub fn Reader.start(edit self, edit nodes: Nodes<V, width, fanout>, tree: Tree) {
   require not tree.is_empty()
 
   (@tree, @following, @at, @count) = (tree, tree.first, 0, 0)
@@ -33,6 +33,9 @@ pub fn Reader.start(edit self, edit nodes: Nodes<width, fanout>, tree: Tree) {
 // Whether all of the open leaf has been read.
 pub fn Reader.is_drained(self) -> Bool { @at == @count }
 
+// Returns the cell of one of the open leaf's entries.
+pub fn Reader.cell(self, index: Size) -> Size { @first_cell + index }
+
 pub fn Reader.next_key(self) -> Int? {
   if @is_drained() { @following } else { @keys[@at] }
 }
@@ -41,14 +44,15 @@ pub fn Reader.next_key(self) -> Int? {
 // whether there were any. `limit` is the other tree's next key, if it has one.
 pub fn Reader.refill(
   edit self,
-  edit nodes: Nodes<width, fanout>,
-  edit output: Builder<width, fanout>,
+  edit nodes: Nodes<V, width, fanout>,
+  edit output: Builder<V, width, fanout>,
   limit: Int?,
 ) -> Bool {
   require @is_drained()
 
   var has_moved = false
   @following = none
+  @retire_leaf(edit output)
   while @is_drained() and @frames.last() is some(frame) {
     height = Int(@tree.height) - @frames.size
     var next = frame.next
@@ -82,7 +86,7 @@ pub fn Reader.refill(
 // may have thin nodes, so it can't be put before anything.
 inline fn Reader.is_before(
   self,
-  nodes: Nodes<width, fanout>,
+  nodes: Nodes<V, width, fanout>,
   frame: Frame,
   index: Size,
   limit: Int?,
@@ -92,8 +96,8 @@ inline fn Reader.is_before(
   bound < key and bound != @tree.last
 }
 
-inline fn child_of<width, fanout>(
-  nodes: Nodes<width, fanout>,
+inline fn child_of<V: Owned, width, fanout>(
+  nodes: Nodes<V, width, fanout>,
   frame: Frame,
   index: Size,
 ) -> Subtree {
@@ -101,13 +105,17 @@ inline fn child_of<width, fanout>(
   Subtree { ..child, key: frame.key +% child.key }
 }
 
-inline fn bound_of<width, fanout>(nodes: Nodes<width, fanout>, frame: Frame, index: Size) -> Int {
+inline fn bound_of<V: Owned, width, fanout>(
+  nodes: Nodes<V, width, fanout>,
+  frame: Frame,
+  index: Size,
+) -> Int {
   if index + 1 < frame.count { child_of(nodes, frame, index + 1).key - 1 } else { frame.bound }
 }
 
 fn Reader.open(
   edit self,
-  edit nodes: Nodes<width, fanout>,
+  edit nodes: Nodes<V, width, fanout>,
   top: Subtree,
   height: Size,
   bound: Int,
@@ -118,23 +126,30 @@ fn Reader.open(
     return
   }
 
-  (@at, @count) = (0, nodes.unpack_leaf(top, edit @keys, edit @entries))
+  nodes.prefetch_leaf(top.node)
+  nodes.unpack_keys(top.node, top.key, edit @keys)
+  (@first_cell, @at, @count) = (nodes.first_cell(top.node), 0, top.size)
   @keys[@count..@count + block].fill(Int.max_value())
   @following = if bound == @tree.last { none } else { bound + 1 }
-  nodes.free_leaf(top.node)
+}
+
+fn Reader.retire_leaf(edit self, edit output: Builder<V, width, fanout>) {
+  if @count > 0 { output.retire(u32(@first_cell / width)) }
+  (@at, @count) = (0, 0)
 }
 
 // Moves everything that's left, and returns whether there was anything.
 pub fn Reader.finish(
   edit self,
-  edit nodes: Nodes<width, fanout>,
-  edit output: Builder<width, fanout>,
+  edit nodes: Nodes<V, width, fanout>,
+  edit output: Builder<V, width, fanout>,
 ) -> Bool {
   has_more = @next_key() is not none
-  loop {
-    output.add_entries(edit nodes, @keys[@at..@count], @entries[@at..@count])
+  while @count > 0 or not @frames.is_empty() {
+    output.add_entries(edit nodes, @keys[@at..@count], @cell(@at))
     @at = @count
-    if @frames.is_empty() { return has_more }
     _ = @refill(edit nodes, edit output, none)
   }
+
+  has_more
 }

@@ -18,8 +18,8 @@ pub fn minimum_of(capacity: Size) -> Size { (3 * capacity + 7) / 8 }
 // Makes a tree of a subtree, without the levels at its top that have next to nothing in them.
 // What's left has a node away from the edges within two levels of its root, so its height is O(log
 // n).
-pub fn tree_of<width, fanout>(
-  edit nodes: Nodes<width, fanout>,
+pub fn tree_of<V: Owned, width, fanout>(
+  edit nodes: Nodes<V, width, fanout>,
   top: Subtree,
   top_height: Size,
   last: Int,
@@ -33,15 +33,19 @@ pub fn tree_of<width, fanout>(
   Tree { root, height: u8(height), size: top.size, first: top.key, last }
 }
 
-// A cell of a leaf, and that leaf's key.
-pub data Position { leaf: NodeId, index: Size, leaf_key: Int }
+// An entry's cell, and the key of its leaf.
+pub data Position { cell: Size, leaf_key: Int }
 
-pub fn Position.key<width, fanout>(self, nodes: Nodes<width, fanout>) -> Int {
-  @leaf_key +% nodes.offset(@leaf, @index)
+pub fn Position.key<V: Owned, width, fanout>(self, nodes: Nodes<V, width, fanout>) -> Int {
+  @leaf_key +% nodes.offset(@cell)
 }
 
 // Returns the last entry whose key is `key` or lower.
-pub fn Tree.at_or_before<width, fanout>(self, nodes: Nodes<width, fanout>, key: Int) -> Position? {
+pub fn Tree.at_or_before<V: Owned, width, fanout>(
+  self,
+  nodes: Nodes<V, width, fanout>,
+  key: Int,
+) -> Position? {
   if @is_empty() or key < @first { return none }
   if key >= @last { return @end(nodes) }
 
@@ -51,44 +55,55 @@ pub fn Tree.at_or_before<width, fanout>(self, nodes: Nodes<width, fanout>, key: 
     (node, node_key) = (child.node, node_key +% child.key)
   }
 
-  Position { leaf: node, index: nodes.search_leaf(node, key -% node_key), leaf_key: node_key }
+  nodes.prefetch_leaf(node)
+  Position { cell: nodes.search_leaf(node, key -% node_key), leaf_key: node_key }
 }
 
 // Returns the first entry whose key is `key` or higher.
-pub fn Tree.at_or_after<width, fanout>(self, nodes: Nodes<width, fanout>, key: Int) -> Position? {
+pub fn Tree.at_or_after<V: Owned, width, fanout>(
+  self,
+  nodes: Nodes<V, width, fanout>,
+  key: Int,
+) -> Position? {
   if @is_empty() { return none }
   if key <= @first { return first_under(nodes, @root, @height, @first) }
 
   before = try @at_or_before(nodes, key - 1)
-  if before.index + 1 == nodes.leaf_links[before.leaf].count { return before.next_leaf(nodes) }
-  Position { ..before, index: before.index + 1 }
+  if before.cell + 1 == nodes.end_cell(nodes.leaf_of(before.cell)) {
+    return before.next_leaf(nodes)
+  }
+
+  Position { ..before, cell: before.cell + 1 }
 }
 
 // Returns the last entry of a tree that isn't empty.
-fn Tree.end<width, fanout>(self, nodes: Nodes<width, fanout>) -> Position {
+fn Tree.end<V: Owned, width, fanout>(self, nodes: Nodes<V, width, fanout>) -> Position {
   var node = @root, node_key = @first
   for _ in 0..Int(@height) {
     child = nodes.child(node, Int(nodes.branch_links[node].count) - 1)
     (node, node_key) = (child.node, node_key +% child.key)
   }
 
-  Position { leaf: node, index: Int(nodes.leaf_links[node].count) - 1, leaf_key: node_key }
+  Position { cell: nodes.end_cell(node) - 1, leaf_key: node_key }
 }
 
-fn first_under<width, fanout>(
-  nodes: Nodes<width, fanout>,
+fn first_under<V: Owned, width, fanout>(
+  nodes: Nodes<V, width, fanout>,
   top: NodeId,
   height: Size,
   key: Int,
 ) -> Position {
   var node = top
   for _ in 0..height { node = nodes.child(node, 0).node }
-  Position { leaf: node, index: 0, leaf_key: key }
+  Position { cell: nodes.first_cell(node), leaf_key: key }
 }
 
 // Returns the first entry of the next leaf.
-pub fn Position.next_leaf<width, fanout>(self, nodes: Nodes<width, fanout>) -> Position? {
-  var link = nodes.leaf_links[@leaf], key = @leaf_key, height = 0
+pub fn Position.next_leaf<V: Owned, width, fanout>(
+  self,
+  nodes: Nodes<V, width, fanout>,
+) -> Position? {
+  var link = nodes.leaf_links[nodes.leaf_of(@cell)], key = @leaf_key, height = 0
   while not link.is_root {
     key = key -% nodes.child(link.parent, link.index).key
     above = nodes.branch_links[link.parent]
@@ -104,18 +119,20 @@ pub fn Position.next_leaf<width, fanout>(self, nodes: Nodes<width, fanout>) -> P
 }
 
 // Divides a tree into the keys that are below `key`, and the rest.
-pub fn Tree.split<width, fanout>(self, edit nodes: Nodes<width, fanout>, key: Int) -> (Tree, Tree) {
+pub fn Tree.split<V: Owned, width, fanout>(
+  self,
+  edit nodes: Nodes<V, width, fanout>,
+  key: Int,
+) -> (Tree, Tree) {
   if key <= @first { return (Tree {}, self) }
   kept = @at_or_before(nodes, key - 1) else return (self, Tree {})
   last_kept = kept.key(nodes)
   if last_kept == @last { return (self, Tree {}) }
 
   // Each node on the path from the last entry that stays gives up what's to the right of that.
-  var link = nodes.leaf_links[kept.leaf], node_key = kept.leaf_key, lifted: Subtree? = none
-  if kept.index + 1 < link.count {
-    lifted = nodes.split_leaf(kept.leaf, node_key, kept.index + 1)
-  }
-
+  leaf = nodes.leaf_of(kept.cell)
+  var link = nodes.leaf_links[leaf], node_key = kept.leaf_key, lifted: Subtree? = none
+  if kept.cell + 1 < nodes.end_cell(leaf) { lifted = nodes.split_leaf(kept.cell + 1, node_key) }
   for height in 0..Int(@height) {
     node_key = node_key -% nodes.child(link.parent, link.index).key
     lifted = nodes.split_branch(link.parent, node_key, link.index, lifted, height)

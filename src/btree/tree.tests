@@ -11,7 +11,9 @@ fn expect_searches(keys: [Int], sought: [Int]) {
     expect tree.at_or_after(nodes, key)?.key(nodes) == keys.first_where(other => other >= key)
   }
 
-  for entry, key in keys { expect nodes.locate(u32(entry)) == (0, key -% tree.first) }
+  for entry, key in keys {
+    expect nodes.locate(nodes.cell_of(u32(entry))) == (0, key -% tree.first)
+  }
 }
 
 test "the nearest entry is found on either side of every key" {

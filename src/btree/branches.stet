@@ -1,0 +1,121 @@
+// Reading, making and changing branches.
+
+part of nodes
+
+pub fn Nodes.child(self, branch: NodeId, index: Size) -> Subtree { @branches[branch][index] }
+
+// Returns the index of a branch's last child whose offset is at most this one.
+pub fn Nodes.search_branch(self, branch: NodeId, offset: Int) -> Size {
+  @branches.prefetch(branch)
+  children = @branches[branch]
+  last_where<fanout>(@branch_links[branch].count, i => {
+    u64.wrap(children[i].key) <= u64.wrap(offset)
+  })
+}
+
+// Makes a branch over some subtrees of one height, whose keys are in order.
+pub fn Nodes.pack_branch(edit self, children: [Subtree], height: Size) -> Subtree {
+  require 0 < children.size <= fanout
+
+  branch = @free_branches.pop() else { @add_branch() }
+  @branch_links[branch] = Link { count: u8(children.size) }
+  first = children[0].key
+  var size: u32 = 0
+  for i, child in children {
+    @branches[branch][i] = Subtree { ..child, key: child.key -% first }
+    @hang(child.node, height, branch, i)
+    size += child.size
+  }
+
+  Subtree { key: first, node: branch, size }
+}
+
+fn Nodes.hang(edit self, node: NodeId, height: Size, parent: NodeId, index: Size) {
+  edit link = @link(node, height)
+  link.parent = parent
+  link.index = u8(index)
+  link.is_root = false
+}
+
+fn Nodes.add_branch(edit self) -> NodeId {
+  @branches.push([Subtree {}; fanout])
+  @branch_links.push(Link {})
+  u32(@branches.size - 1)
+}
+
+pub fn Nodes.free_branch(edit self, branch: NodeId) { @free_branches.push(branch) }
+
+// Moves the children after `index` into a new branch, behind `lifted`, which is what has been split
+// off the child at `index`. It returns none if that's nothing at all. `key` is the old branch's.
+pub fn Nodes.split_branch(
+  edit self,
+  branch: NodeId,
+  key: Int,
+  index: Size,
+  lifted: Subtree?,
+  child_height: Size,
+) -> Subtree? {
+  var moved = [Subtree {}; fanout], count = 0
+  if lifted is some(part) {
+    @branches[branch][index].size -= part.size
+    (moved[0], count) = (part, 1)
+  }
+
+  for child in @branches[branch][index + 1..@branch_links[branch].count] {
+    moved[count] = Subtree { ..child, key: key +% child.key }
+    count += 1
+  }
+
+  @branch_links[branch].count = u8(index + 1)
+  if count == 0 { none } else { @pack_branch(moved[..count], child_height) }
+}
+
+// Takes a level off the top of a tree, and returns the new root, if the root has only one child or
+// two grandchildren.
+pub fn Nodes.lower_root(edit self, root: NodeId, height: Size) -> NodeId? {
+  count = @branch_links[root].count
+  left = @child(root, 0)
+  if count == 1 {
+    @free_branch(root)
+    return left.node
+  }
+
+  right = @child(root, 1)
+  if count > 2 or height == 1 { return none }
+  if @branch_links[left.node].count > 1 or @branch_links[right.node].count > 1 { return none }
+  for index, child in [left, right] {
+    grandchild = @child(child.node, 0).node
+    @branches[root][index].node = grandchild
+    @hang(grandchild, height - 2, root, index)
+    @free_branch(child.node)
+  }
+
+  root
+}
+
+// Tells the branches above a leaf that it has gained or lost entries.
+pub fn Nodes.resize_path(edit self, leaf: NodeId, growth: Int) {
+  var link = @leaf_links[leaf]
+  while not link.is_root {
+    edit child = @branches[link.parent][link.index]
+    child.size = u32(Int(child.size) + growth)
+    link = @branch_links[link.parent]
+  }
+}
+
+// Adds `delta` to a leaf's key, as when it has a new first entry, and changes the offsets in and
+// above it so that no entry moves. If it's the first leaf, the tree's first key has to change too.
+pub fn Nodes.rebase(edit self, leaf: NodeId, delta: Int) {
+  var link = @leaf_links[leaf]
+  for cell in @first_cell(leaf)..@end_cell(leaf) { @set_offset(cell, @offset(cell) -% delta) }
+  while not link.is_root {
+    edit children = @branches[link.parent]
+    if link.index > 0 {
+      children[link.index].key = children[link.index].key +% delta
+      return
+    }
+
+    link = @branch_links[link.parent]
+    for edit sibling in children[1..link.count] { sibling.key = sibling.key -% delta }
+  }
+}

@@ -1,0 +1,170 @@
+// Reading, making and changing leaves. Nothing here tells the branches above a leaf.
+
+part of nodes
+
+// Returns a cell's offset from its leaf's key.
+pub fn Nodes.offset(self, cell: Size) -> Int {
+  low = Int(@lows[cell])
+  if @leaf_links[cell / width].is_wide { low | (Int(@highs[cell]) <<% 32) } else { low }
+}
+
+fn Nodes.set_offset(edit self, cell: Size, offset: Int) {
+  @lows[cell] = u32.wrap(offset)
+  if @leaf_links[cell / width].is_wide { @highs[cell] = u32.wrap(offset >> 32) }
+}
+
+fn is_narrow(offset: Int) -> Bool { 0 <= offset < 1 << 32 }
+
+pub fn Nodes.first_cell(self, leaf: NodeId) -> Size { Int(leaf) * width }
+
+// Returns the cell after a leaf's last entry.
+pub fn Nodes.end_cell(self, leaf: NodeId) -> Size { @first_cell(leaf) + @leaf_links[leaf].count }
+
+pub fn Nodes.leaf_of(self, cell: Size) -> NodeId { u32(cell / width) }
+
+// Starts to load a leaf into the cache. The lists' items are taken to be 4 and 8 bytes.
+pub inline fn Nodes.prefetch_leaf(self, leaf: NodeId) {
+  start = @first_cell(leaf)
+  for index in 0..width by 16 { @lows.prefetch(start + index) }
+  for index in 0..width by 16 { @entries.prefetch(start + index) }
+  for index in 0..width by 8 { @values.prefetch(start + index) }
+}
+
+// Returns the cell of a leaf's last entry whose offset is at most this one.
+pub fn Nodes.search_leaf(self, leaf: NodeId, offset: Int) -> Size {
+  link = @leaf_links[leaf]
+  start = @first_cell(leaf)
+  sought = u64.wrap(offset)
+  if link.is_wide {
+    return start + last_where<width>(link.count, i => u64.wrap(@offset(start + i)) <= sought)
+  }
+
+  lows = @lows[start..start + width]
+  start + last_where<width>(link.count, i => u64(lows[i]) <= sought)
+}
+
+// Writes a leaf's keys at the start of a slice.
+pub simd fn Nodes.unpack_keys(self, leaf: NodeId, leaf_key: Int, edit keys: [Int]) {
+  require keys.size >= width
+
+  start = @first_cell(leaf)
+  lows = @lows[start..start + width]
+  for i in 0..width { keys[i] = leaf_key +% Int(lows[i]) }
+  if @leaf_links[leaf].is_wide {
+    for i, high in @highs[start..start + width] { keys[i] = keys[i] +% (Int(high) <<% 32) }
+  }
+}
+
+// Makes a leaf with these keys, which are in order. Its cells still have to be filled.
+inline fn Nodes.new_leaf(edit self, keys: [Int]) -> Subtree {
+  require 0 < keys.size <= width
+
+  leaf = @free_leaves.pop() else { @add_leaf() }
+  start = @first_cell(leaf)
+  first = keys[0]
+  is_wide = not is_narrow(keys[keys.size - 1] -% first)
+  @leaf_links[leaf] = Link { count: u8(keys.size), is_wide }
+  edit lows = @lows[start..start + keys.size]
+  for i, key in keys { lows[i] = u32.wrap(key -% first) }
+
+  if is_wide {
+    @highs.grow_to(start + width, 0)
+    for i, key in keys { @highs[start + i] = u32.wrap((key -% first) >> 32) }
+  }
+
+  Subtree { key: first, node: leaf, size: u32(keys.size) }
+}
+
+fn Nodes.add_leaf(edit self) -> NodeId {
+  @lows.grow_by(width, 0)
+  @entries.grow_by(width, 0)
+  for _ in 0..width { @values.push(none) }
+  @leaf_links.push(Link {})
+  u32(@leaf_links.size - 1)
+}
+
+// Gives back a leaf whose values have all been taken.
+pub fn Nodes.free_leaf(edit self, leaf: NodeId) { @free_leaves.push(leaf) }
+
+// Makes a leaf of one new entry.
+pub fn Nodes.plant(edit self, key: Int, entry: EntryId, take value: V) -> Subtree {
+  leaf = @new_leaf([key])
+  @fill(@first_cell(leaf.node), entry, value)
+  leaf
+}
+
+// Makes a leaf of the entries that it takes from some cells, and gives them these keys.
+pub simd fn Nodes.pack_leaf(edit self, keys: [Int], sources: [Int]) -> Subtree {
+  require 0 < keys.size <= width, sources.size == keys.size
+
+  leaf = @new_leaf(keys)
+  start = @first_cell(leaf.node)
+  for i, source in sources { @move_entry(source, start + i) }
+  leaf
+}
+
+inline fn Nodes.fill(edit self, cell: Size, entry: EntryId, take value: V) {
+  @values[cell] = value
+  @set_entry(cell, entry)
+}
+
+pub inline fn Nodes.set_entry(edit self, cell: Size, entry: EntryId) {
+  @entries[cell] = entry
+  @slots.set_home(entry, u32.wrap(cell))
+}
+
+// Moves all but the offset, to a cell that's vacant.
+inline fn Nodes.move_entry(edit self, from: Int, to: Int) {
+  @values[to] = @values[from].take()
+  @set_entry(to, @entries[from])
+}
+
+pub fn Nodes.value(self, cell: Size) -> edit V { @values[cell] else panic("an entry has a value") }
+
+pub fn Nodes.take_value(edit self, cell: Size) -> V {
+  @values[cell].take() else panic("an entry has a value")
+}
+
+// Whether a leaf can take another entry, and hold this offset.
+pub fn Nodes.has_room(self, leaf: NodeId, offset: Int) -> Bool {
+  link = @leaf_links[leaf]
+  link.count < width and (link.is_wide or is_narrow(offset))
+}
+
+// Adds an entry to a leaf that has room for it, and moves up those from `cell` on.
+pub fn Nodes.insert_cell(edit self, cell: Size, offset: Int, entry: EntryId, take value: V) {
+  leaf = @leaf_of(cell)
+  end = @end_cell(leaf)
+  if cell < end { @move_offsets(cell, cell + 1, end - cell) }
+  for from in reverse cell..end { @move_entry(from, from + 1) }
+  @set_offset(cell, offset)
+  @fill(cell, entry, value)
+  @leaf_links[leaf].count += 1
+}
+
+// Closes the gap at a cell whose value has been taken.
+pub fn Nodes.remove_cell(edit self, cell: Size) {
+  leaf = @leaf_of(cell)
+  end = @end_cell(leaf)
+  @move_offsets(cell + 1, cell, end - cell - 1)
+  for from in cell + 1..end { @move_entry(from, from - 1) }
+  @leaf_links[leaf].count -= 1
+}
+
+fn Nodes.move_offsets(edit self, from: Size, to: Size, count: Size) {
+  @lows.copy_items(from, to, count)
+  if @leaf_links[to / width].is_wide { @highs.copy_items(from, to, count) }
+}
+
+// Moves a leaf's entries from `cell` on into a new leaf, which it returns.
+pub fn Nodes.split_leaf(edit self, cell: Size, leaf_key: Int) -> Subtree {
+  leaf = @leaf_of(cell)
+  kept = cell % width
+  var keys = [0; width]
+  @unpack_keys(leaf, leaf_key, edit keys)
+  lifted = @new_leaf(keys[kept..@leaf_links[leaf].count])
+  start = @first_cell(lifted.node)
+  for i in 0..Int(lifted.size) { @move_entry(cell + i, start + i) }
+  @leaf_links[leaf].count = u8(kept)
+  lifted
+}
