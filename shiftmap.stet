@@ -133,45 +133,45 @@ pub fn ShiftMaps.entries(
 ) -> Entries<V> {
   require @has_map(map)
 
-  var entries = Entries { maps: self, last_key: last }
-  if @tree(map).at_or_after(@forest.nodes, first) is some(start) { entries.enter(start) }
-  entries
+  Entries { maps: self, last_key: last, next_leaf: @tree(map).at_or_after(@forest.nodes, first) }
 }
 
 // The iterator that `entries` returns.
 pub type Entries<V: Owned> {
   maps: read ShiftMaps<V>,
   last_key: Int,
-  upcoming: Position = Position { cell: 0, leaf_key: 0 },
-  end: Size = 0,  // The cell after that leaf's last entry, or 0 if there's nothing to read.
-}
 
-fn Entries.enter(edit self, start: Position) {
-  @upcoming = start
-  @end = @maps.forest.nodes.end_cell(@maps.forest.nodes.leaf_of(start.cell))
+  // What's left to read of the current leaf.
+  cell: Size = 0,
+  end: Size = 0,
+  leaf_key: Int = 0,
+  is_wide: Bool = false,
+
+  next_leaf: Position?,
 }
 
 pub Entries<V> is Iterator {
-  fn next(edit self) -> Entry<V>? {
-    if @upcoming.cell == @end {
-      if @end == 0 { return none }
-      @enter(try Position { ..@upcoming, cell: @end - 1 }.next_leaf(@maps.forest.nodes))
+  inline fn next(edit self) -> Entry<V>? {
+    nodes = @maps.forest.nodes
+    if @cell == @end {
+      start = try @next_leaf
+      (@end, @next_leaf) = start.read_ahead(nodes, @last_key)
+      (@cell, @leaf_key) = (start.cell, start.leaf_key)
+      @is_wide = nodes.leaf_links[nodes.leaf_of(start.cell)].is_wide
+      if @cell == @end { return none }
     }
 
-    at = @upcoming
-    if at.key(@maps.forest.nodes) > @last_key { return none }
-    @upcoming.cell += 1
-    @maps.entry_at(at)
+    cell = @cell
+    @cell += 1
+    @maps.entry_in(cell, @leaf_key +% nodes.offset_in(cell, @is_wide))
   }
 }
 
-inline fn ShiftMaps.entry_at(self, at: Position) -> Entry<V> {
-  entry = @forest.nodes.entries[at.cell]
-  Entry {
-    key: at.key(@forest.nodes),
-    value: @forest.nodes.value(at.cell),
-    handle: @forest.nodes.slots.handle_of(entry),
-  }
+fn ShiftMaps.entry_at(self, at: Position) -> Entry<V> { @entry_in(at.cell, at.key(@forest.nodes)) }
+
+inline fn ShiftMaps.entry_in(self, cell: Size, key: Int) -> Entry<V> {
+  handle = @forest.nodes.slots.handle_of<V>(@forest.nodes.entries[cell])
+  Entry { key, value: @forest.nodes.value(cell), handle }
 }
 
 // Returns an entry's value itself, so `if edit maps.get(handle) is some(value)` can change it.

@@ -3,9 +3,11 @@
 part of nodes
 
 // Returns a cell's offset from its leaf's key.
-pub fn Nodes.offset(self, cell: Size) -> Int {
+pub fn Nodes.offset(self, cell: Size) -> Int { @offset_in(cell, @leaf_links[cell / width].is_wide) }
+
+pub inline fn Nodes.offset_in(self, cell: Size, is_wide: Bool) -> Int {
   low = Int(@lows[cell])
-  if @leaf_links[cell / width].is_wide { low | (Int(@highs[cell]) <<% 32) } else { low }
+  if is_wide { low | (Int(@highs[cell]) <<% 32) } else { low }
 }
 
 fn Nodes.set_offset(edit self, cell: Size, offset: Int) {

@@ -118,6 +118,23 @@ pub fn Position.next_leaf<V: Owned, width, fanout>(
   none
 }
 
+// Plans a reading from here up to `last_key`. It returns the cell at which to stop in this leaf,
+// and where to go on, which it starts to load.
+pub fn Position.read_ahead<V: Owned, width, fanout>(
+  self,
+  nodes: Nodes<V, width, fanout>,
+  last_key: Int,
+) -> (Size, Position?) {
+  leaf = nodes.leaf_of(@cell)
+  if @next_leaf(nodes) is some(next) and next.leaf_key <= last_key {
+    nodes.prefetch_leaf(nodes.leaf_of(next.cell))
+    return (nodes.end_cell(leaf), next)
+  }
+
+  if @key(nodes) > last_key { return (@cell, none) }
+  (nodes.search_leaf(leaf, last_key -% @leaf_key) + 1, none)
+}
+
 // Divides a tree into the keys that are below `key`, and the rest.
 pub fn Tree.split<V: Owned, width, fanout>(
   self,
