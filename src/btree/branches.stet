@@ -22,16 +22,17 @@ pub fn Nodes.pack_branch(edit self, children: [Subtree], height: Size) -> Subtre
   first = children[0].key
   var size: u32 = 0
   for i, child in children {
-    @branches[branch][i] = Subtree { ..child, key: child.key -% first }
-    @hang(child.node, height, branch, i)
+    @hang(Subtree { ..child, key: child.key -% first }, height, branch, i)
     size += child.size
   }
 
   Subtree { key: first, node: branch, size }
 }
 
-fn Nodes.hang(edit self, node: NodeId, height: Size, parent: NodeId, index: Size) {
-  edit link = @link(node, height)
+inline fn Nodes.hang(edit self, child: Subtree, height: Size, parent: NodeId, index: Size) {
+  @branches[parent][index] = child
+  edit link = @link(child.node, height)
+  link.offset = child.key
   link.parent = parent
   link.index = u8(index)
   link.is_root = false
@@ -84,9 +85,7 @@ pub fn Nodes.lower_root(edit self, root: NodeId, height: Size) -> NodeId? {
   if count > 2 or height == 1 { return none }
   if @branch_links[left.node].count > 1 or @branch_links[right.node].count > 1 { return none }
   for index, child in [left, right] {
-    grandchild = @child(child.node, 0).node
-    @branches[root][index].node = grandchild
-    @hang(grandchild, height - 2, root, index)
+    @hang(Subtree { ..child, node: @child(child.node, 0).node }, height - 2, root, index)
     @free_branch(child.node)
   }
 
@@ -106,16 +105,19 @@ pub fn Nodes.resize_path(edit self, leaf: NodeId, growth: Int) {
 // Adds `delta` to a leaf's key, as when it has a new first entry, and changes the offsets in and
 // above it so that no entry moves. If it's the first leaf, the tree's first key has to change too.
 pub fn Nodes.rebase(edit self, leaf: NodeId, delta: Int) {
-  var link = @leaf_links[leaf]
   for cell in @first_cell(leaf)..@end_cell(leaf) { @set_offset(cell, @offset(cell) -% delta) }
+  var link = @leaf_links[leaf], height = 0
   while not link.is_root {
-    edit children = @branches[link.parent]
-    if link.index > 0 {
-      children[link.index].key = children[link.index].key +% delta
-      return
+    if link.index > 0 { return @nudge(link.parent, link.index, height, delta) }
+    for index in 1..Int(@branch_links[link.parent].count) {
+      @nudge(link.parent, index, height, 0 -% delta)
     }
 
-    link = @branch_links[link.parent]
-    for edit sibling in children[1..link.count] { sibling.key = sibling.key -% delta }
+    (link, height) = (@branch_links[link.parent], height + 1)
   }
+}
+
+fn Nodes.nudge(edit self, parent: NodeId, index: Size, height: Size, delta: Int) {
+  child = @child(parent, index)
+  @hang(Subtree { ..child, key: child.key +% delta }, height, parent, index)
 }

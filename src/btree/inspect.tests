@@ -48,6 +48,7 @@ fn collect(nodes: SmallNodes, tree: Tree, top: Subtree, height: Int, edit rows: 
       child = nodes.child(top.node, index)
       link = (if height == 1 { nodes.leaf_links } else { nodes.branch_links })[child.node]
       expect link.parent == top.node and link.index == index and not link.is_root
+      expect link.offset == child.key
       collect(nodes, tree, Subtree { ..child, key: top.key +% child.key }, height - 1, edit rows)
     }
   }

@@ -19,6 +19,7 @@ pub data Subtree { key: Int = 0, node: NodeId = 0, size: u32 = 0 }
 // Where a node hangs, and how full it is. Links are kept apart from their nodes, where they're
 // small enough to stay in the cache.
 pub data Link {
+  offset: Int = 0,  // The parent has this too, but a walk up the tree needn't load the parent.
   parent: u32 = 0,  // For a root, this is the number of the tree's owner.
   index: u8 = 0,
   count: u8 = 0,
@@ -64,7 +65,7 @@ fn Nodes.search_homes(self, entry: EntryId, period: Size) -> Size {
 pub inline fn Nodes.locate(self, cell: Size) -> (u32, Int) {
   var link = @leaf_links[cell / width], offset = @offset(cell)
   while not link.is_root {
-    offset = offset +% @branches[link.parent][link.index].key
+    offset = offset +% link.offset
     link = @branch_links[link.parent]
   }
 

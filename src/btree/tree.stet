@@ -105,7 +105,7 @@ pub fn Position.next_leaf<V: Owned, width, fanout>(
 ) -> Position? {
   var link = nodes.leaf_links[nodes.leaf_of(@cell)], key = @leaf_key, height = 0
   while not link.is_root {
-    key = key -% nodes.child(link.parent, link.index).key
+    key = key -% link.offset
     above = nodes.branch_links[link.parent]
     if link.index + 1 < above.count {
       sibling = nodes.child(link.parent, link.index + 1)
@@ -151,7 +151,7 @@ pub fn Tree.split<V: Owned, width, fanout>(
   var link = nodes.leaf_links[leaf], node_key = kept.leaf_key, lifted: Subtree? = none
   if kept.cell + 1 < nodes.end_cell(leaf) { lifted = nodes.split_leaf(kept.cell + 1, node_key) }
   for height in 0..Int(@height) {
-    node_key = node_key -% nodes.child(link.parent, link.index).key
+    node_key = node_key -% link.offset
     lifted = nodes.split_branch(link.parent, node_key, link.index, lifted, height)
     link = nodes.branch_links[link.parent]
   }
