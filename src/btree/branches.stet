@@ -4,9 +4,14 @@ part of nodes
 
 pub fn Nodes.child(self, branch: NodeId, index: Size) -> Subtree { @branches[branch][index] }
 
+pub fn Nodes.children(self, branch: NodeId) -> [Subtree] {
+  @branches[branch][..@branch_links[branch].count]
+}
+
+pub fn Nodes.prefetch_branch(self, branch: NodeId) { @branches.prefetch(branch) }
+
 // Returns the index of a branch's last child whose offset is at most this one.
 pub fn Nodes.search_branch(self, branch: NodeId, offset: Int) -> Size {
-  @branches.prefetch(branch)
   children = @branches[branch]
   last_where<fanout>(@branch_links[branch].count, i => {
     u64.wrap(children[i].key) <= u64.wrap(offset)
@@ -20,22 +25,26 @@ pub fn Nodes.pack_branch(edit self, children: [Subtree], height: Size) -> Subtre
   branch = @free_branches.pop() else { @add_branch() }
   @branch_links[branch] = Link { count: u8(children.size) }
   first = children[0].key
-  var size: u32 = 0
+  edit links = if height == 0 { @leaf_links[..] } else { @branch_links[..] }
+  edit places = @branches[branch]
+  var size = 0
   for i, child in children {
-    @hang(Subtree { ..child, key: child.key -% first }, height, branch, i)
+    offset = child.key -% first
+    places[i] = Subtree { ..child, key: offset }
+    links[child.node].hang(branch, i, offset)
     size += child.size
   }
 
-  Subtree { key: first, node: branch, size }
+  Subtree { key: first, node: branch, size: u32(size) }
 }
 
-inline fn Nodes.hang(edit self, child: Subtree, height: Size, parent: NodeId, index: Size) {
+fn Nodes.hang(edit self, child: Subtree, height: Size, parent: NodeId, index: Size) {
   @branches[parent][index] = child
-  edit link = @link(child.node, height)
-  link.offset = child.key
-  link.parent = parent
-  link.index = u8(index)
-  link.is_root = false
+  @link(child.node, height).hang(parent, index, child.key)
+}
+
+inline fn Link.hang(edit self, parent: NodeId, index: Size, offset: Int) {
+  (@offset, @parent, @index, @is_root) = (offset, parent, u8(index), false)
 }
 
 fn Nodes.add_branch(edit self) -> NodeId {

@@ -6,6 +6,9 @@ import ./tree { Tree, minimum_of, tree_of }
 // How many entries can be copied at once, whether or not they're all wanted.
 pub const block = 8
 
+// Even with two children to a branch, 2^32 entries need no more levels than this.
+const max_height = 34
+
 // An old leaf, which can be freed once the waiting entries before `end` have been taken.
 type SpentLeaf { leaf: NodeId, end: Int }
 
@@ -18,7 +21,7 @@ pub type Builder<V: Owned, width, fanout> {
   // The subtrees that come before those and have no parent yet, in key order. The tallest are
   // first.
   subtrees: List<Subtree> = [],
-  counts_by_height: List<Size> = [],
+  counts_by_height: [Size; max_height + 1] = [0; max_height + 1],
 
   spent_leaves: List<SpentLeaf> = [],
 }
@@ -74,14 +77,16 @@ pub fn Builder.retire(edit self, leaf: NodeId) {
 }
 
 fn Builder.add_leaf(edit self, edit nodes: Nodes<V, width, fanout>, start: Size, end: Size) {
-  @add_subtree(nodes.pack_leaf(@keys[start..end], @sources[start..end]), 0)
+  @subtrees.push(nodes.pack_leaf(@keys[start..end], @sources[start..end]))
+  @counts_by_height[0] += 1
 }
 
-// Adds a subtree as it is. `close_below` has to have succeeded for its height.
-pub inline fn Builder.add_subtree(edit self, subtree: Subtree, height: Size) {
-  @subtrees.push(subtree)
-  @counts_by_height.grow_to(height + 1, 0)
-  @counts_by_height[height] += 1
+// Adds some children of a branch as they are. `close_below` has to have succeeded for their height.
+pub fn Builder.add_subtrees(edit self, children: [Subtree], branch_key: Int, height: Size) {
+  start = @subtrees.size
+  @subtrees.extend(children)
+  for edit subtree in @subtrees[start..] { subtree.key = subtree.key +% branch_key }
+  @counts_by_height[height] += children.size
 }
 
 // Puts all the waiting items that are lower than `height` into subtrees of that height. It returns
@@ -90,7 +95,7 @@ pub fn Builder.close_below(edit self, edit nodes: Nodes<V, width, fanout>, heigh
   if 0 < @count < minimum_of(width) { return false }
   @close_entries(edit nodes, is_at_edge: false)
   for lower in 0..height {
-    count = @counts_by_height.get(lower) else break
+    count = @counts_by_height[lower]
     if count == 0 { continue }
     if count < minimum_of(fanout) { return false }
     @close_level(edit nodes, lower, is_at_edge: false)
@@ -150,6 +155,5 @@ fn Builder.close_level(
   }
 
   @subtrees.truncate(first + parents)
-  @counts_by_height.grow_to(height + 2, 0)
   @counts_by_height[height + 1] += parents
 }

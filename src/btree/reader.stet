@@ -56,18 +56,14 @@ pub fn Reader.refill(
   while @is_drained() and @frames.last() is some(frame) {
     height = Int(@tree.height) - @frames.size
     var next = frame.next
+    end = @movable_end(nodes, frame, limit)
 
     // A subtree on the left edge may have thin nodes, so it can only be moved to the left edge.
-    if next < frame.count
-        and @is_before(nodes, frame, next, limit)
+    if next < end
         and (next > 0 or frame.key != @tree.first or output.is_empty())
         and output.close_below(edit nodes, height) {
-      while next < frame.count and @is_before(nodes, frame, next, limit) {
-        output.add_subtree(child_of(nodes, frame, next), height)
-        next += 1
-      }
-
-      has_moved = true
+      output.add_subtrees(nodes.children(frame.branch)[next..end], frame.key, height)
+      (next, has_moved) = (end, true)
     }
 
     if next == frame.count {
@@ -82,18 +78,22 @@ pub fn Reader.refill(
   has_moved
 }
 
-// Whether all of a child can be put before the other tree's next key. A subtree on the right edge
-// may have thin nodes, so it can't be put before anything.
-inline fn Reader.is_before(
+// Returns the index of the first child that can't be put whole before the other tree's next key.
+// One on the right edge may have thin nodes, so it can't be put before anything.
+inline fn Reader.movable_end(
   self,
   nodes: Nodes<V, width, fanout>,
   frame: Frame,
-  index: Size,
   limit: Int?,
-) -> Bool {
-  key = limit else return true
-  bound = bound_of(nodes, frame, index)
-  bound < key and bound != @tree.last
+) -> Size {
+  key = limit else return frame.count
+  if key > frame.bound { return frame.count - Int(frame.bound == @tree.last) }
+  if key <= frame.key { return 0 }
+
+  // In a close interleaving, the answer is nearly always the next child.
+  is_last = frame.next + 1 >= frame.count
+  if is_last or child_of(nodes, frame, frame.next + 1).key > key { return frame.next }
+  nodes.search_branch(frame.branch, key -% frame.key)
 }
 
 inline fn child_of<V: Owned, width, fanout>(

@@ -51,6 +51,7 @@ pub fn Tree.at_or_before<V: Owned, width, fanout>(
 
   var node = @root, node_key = @first
   for _ in 0..Int(@height) {
+    nodes.prefetch_branch(node)
     child = nodes.child(node, nodes.search_branch(node, key -% node_key))
     (node, node_key) = (child.node, node_key +% child.key)
   }
