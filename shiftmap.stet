@@ -7,6 +7,7 @@
 pub module
 
 import ./src/btree/forest { Forest }
+import ./src/btree/nodes { Item, Stretch }
 import ./src/btree/tree { Position, Tree }
 import ./src/roster { Roster, number_of }
 import ./src/slots
@@ -96,7 +97,7 @@ pub fn ShiftMaps.insert(edit self, map: MapId, key: Int, take value: V) -> Handl
   if before?.key(@forest.nodes) == key { fail KeyTaken { key } }
 
   entry = @forest.nodes.slots.add()
-  @set_tree(number_of(map), @forest.insert(tree, before, key, entry, value))
+  @set_tree(number_of(map), @forest.insert(tree, before, key, Item { entry, value }))
   @forest.nodes.slots.handle_of(entry)
 }
 
@@ -106,7 +107,7 @@ pub fn ShiftMaps.find(self, map: MapId, key: Int) -> Handle<V>? {
 
   at = try @tree(map).at_or_before(@forest.nodes, key)
   if at.key(@forest.nodes) != key { return none }
-  @forest.nodes.slots.handle_of(@forest.nodes.entries[at.cell])
+  @forest.nodes.slots.handle_of(@forest.nodes.item(at.cell).entry)
 }
 
 // Returns the first entry whose key is `key` or higher.
@@ -133,7 +134,8 @@ pub fn ShiftMaps.entries(
 ) -> Entries<V> {
   require @has_map(map)
 
-  Entries { maps: self, last_key: last, next_leaf: @tree(map).at_or_after(@forest.nodes, first) }
+  next_leaf = @tree(map).at_or_after(@forest.nodes, first)
+  Entries { maps: self, last_key: last, stretch: Stretch.empty(), next_leaf }
 }
 
 // The iterator that `entries` returns.
@@ -141,49 +143,45 @@ pub type Entries<V: Owned> {
   maps: read ShiftMaps<V>,
   last_key: Int,
 
-  // What's left to read of the current leaf.
-  cell: Size = 0,
-  end: Size = 0,
-  leaf_key: Int = 0,
-  is_wide: Bool = false,
+  // The part of the current leaf that's wanted, and how much of that has been read.
+  stretch: Stretch<V>,
+  read_count: Size = 0,
 
   next_leaf: Position?,
 }
 
 pub Entries<V> is Iterator {
   inline fn next(edit self) -> Entry<V>? {
-    nodes = @maps.forest.nodes
-    if @cell == @end {
+    if @read_count >= @stretch.size() {
       start = try @next_leaf
-      (@end, @next_leaf) = start.read_ahead(nodes, @last_key)
-      (@cell, @leaf_key) = (start.cell, start.leaf_key)
-      @is_wide = nodes.leaf_links[nodes.leaf_of(start.cell)].is_wide
-      if @cell == @end { return none }
+      (end, next_leaf) = start.read_ahead(@maps.forest.nodes, @last_key)
+      @stretch = @maps.forest.nodes.stretch(start.cell, end, start.leaf_key)
+      (@read_count, @next_leaf) = (0, next_leaf)
+      if @stretch.size() == 0 { return none }
     }
 
-    cell = @cell
-    @cell += 1
-    @maps.entry_in(cell, @leaf_key +% nodes.offset_in(cell, @is_wide))
+    index = @read_count
+    @read_count += 1
+    @maps.entry_of(@stretch.key(index), @stretch.item(index))
   }
 }
 
-fn ShiftMaps.entry_at(self, at: Position) -> Entry<V> { @entry_in(at.cell, at.key(@forest.nodes)) }
+fn ShiftMaps.entry_at(self, at: Position) -> Entry<V> {
+  @entry_of(at.key(@forest.nodes), @forest.nodes.item(at.cell))
+}
 
-inline fn ShiftMaps.entry_in(self, cell: Size, key: Int) -> Entry<V> {
-  handle = @forest.nodes.slots.handle_of<V>(@forest.nodes.entries[cell])
-  Entry { key, value: @forest.nodes.value(cell), handle }
+inline fn ShiftMaps.entry_of(self, key: Int, item: read Item<V>) -> Entry<V> {
+  Entry { key, value: item.value, handle: @forest.nodes.slots.handle_of(item.entry) }
 }
 
 // Returns an entry's value itself, so `if edit maps.get(handle) is some(value)` can change it.
 pub fn ShiftMaps.get(self, handle: Handle<V>) -> edit V? {
   entry = try @forest.nodes.slots.entry_of(handle)
-  @forest.nodes.value(@forest.nodes.cell_of(entry))
+  @forest.nodes.item(@forest.nodes.cell_of(entry)).value
 }
 
 // Returns the map that an entry is in now, and its key there.
 pub fn ShiftMaps.locate(self, handle: Handle<V>) -> Location? {
-  tested claim @forest.nodes.slots.entry_of(handle) == @forest.nodes.slots.destination(handle)
-
   (owner, offset) =
     @forest.nodes.locate(@forest.nodes.cell_of(try @forest.nodes.slots.entry_of(handle)))
   Location { map: @maps.id_of(owner), key: @maps.tree(owner).first +% offset }

@@ -18,8 +18,11 @@ test "a slot isn't used again once its stamps have run out" {
   expect slots.add() != worn
 }
 
+// This also expects the ranks to rise along the chain, which the claims take as given.
 fn Slots.chain_length(self, slot: EntryId) -> Int {
-  if @slots[slot].role() == leading { 0 } else { 1 + @chain_length(@slots[slot].link) }
+  if @slots[slot].role() == leading { return 0 }
+  expect @ranks[@slots[slot].link] > @ranks[slot]
+  1 + @chain_length(@slots[slot].link)
 }
 
 type Pairing = into_oldest | into_newest | tournament
@@ -45,4 +48,36 @@ test "combined entries share short chains, and give back every slot" {
   slots.remove(entries[0])
   expect List.filled_by(64, _ => slots.add()).sorted() == handles.map(handle => handle.slot)
   expect handles.all(handle => slots.entry_of(handle) is none)
+}
+
+// A step with no second entry adds two, and a step that picks one entry twice removes it.
+test "each handle leads to its entry by rising ranks, whatever is combined" (
+  steps: List<(u8, u8?)>,
+) {
+  var slots = Slots.new(), groups = List<List<Handle<Int>>>(), removed = List<Handle<Int>>()
+  for (first, second) in steps {
+    if second is some(other) and groups.size > 1 {
+      (a, b) = (Int(first) % groups.size, Int(other) % groups.size)
+      entries = (try slots.entry_of(groups[a][0]), try slots.entry_of(groups[b][0]))
+      if a == b { slots.remove(entries.0) } else { _ = slots.combine(entries.0, entries.1) }
+      moved = groups[b].take()
+      if a == b { removed.append(moved) } else { groups[a].append(moved) }
+      groups.remove(b)
+    } else {
+      for _ in 0..2 {
+        entry = slots.add()
+        groups.push([slots.handle_of<Int>(entry)])
+      }
+    }
+
+    expect removed.all(handle => slots.entry_of(handle) is none)
+    for group in groups {
+      entry = try slots.entry_of(group[0])
+      expect group.any(handle => handle.slot == entry)
+      for handle in group {
+        expect slots.entry_of(handle) == entry
+          and 1 << slots.chain_length(handle.slot) <= group.size
+      }
+    }
+  }
 }

@@ -65,7 +65,7 @@ pub simd fn Builder.add_entries(
 
   @make_room(edit nodes)
   for i, key in keys {
-    (@keys[@count + i], @sources[@count + i]) = (key, first_cell +% i)
+    (@keys[@count + i], @sources[@count + i]) = (key, first_cell + i)
   }
 
   @count += keys.size

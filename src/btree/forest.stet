@@ -4,8 +4,7 @@
 // An insert or a removal usually changes one leaf. If that would leave it too full or too thin, the
 // job is done by splits and merges, so only the builder ever has to balance anything.
 import ./merge { Collision, Merged, Merger }
-import ../slots { EntryId }
-import ./nodes { Nodes }
+import ./nodes { Item, Nodes }
 import ./tree { Position, Tree, minimum_of, tree_of }
 
 // `width` and `fanout` are the capacities of a leaf and a branch, and are powers of two.
@@ -29,11 +28,10 @@ pub fn Forest.insert(
   tree: Tree,
   before: Position?,
   key: Int,
-  entry: EntryId,
-  take value: V,
+  take item: Item<V>,
 ) -> Tree {
   if before is some(at) and @nodes.has_room(@nodes.leaf_of(at.cell), key -% at.leaf_key) {
-    @nodes.insert_cell(at.cell + 1, key -% at.leaf_key, entry, value)
+    @nodes.insert_cell(at.cell + 1, key -% at.leaf_key, item)
     @nodes.resize_path(@nodes.leaf_of(at.cell), 1)
     return Tree { ..tree, size: tree.size + 1, last: max(tree.last, key) }
   }
@@ -43,13 +41,13 @@ pub fn Forest.insert(
     last = Position { ..first, cell: @nodes.end_cell(leaf) - 1 }
     if @nodes.has_room(leaf, last.key(@nodes) -% key) {
       @nodes.rebase(leaf, key -% tree.first)
-      @nodes.insert_cell(first.cell, 0, entry, value)
+      @nodes.insert_cell(first.cell, 0, item)
       @nodes.resize_path(leaf, 1)
       return Tree { ..tree, size: tree.size + 1, first: key }
     }
   }
 
-  leaf = @nodes.plant(key, entry, value)
+  leaf = @nodes.plant(key, item)
   single = tree_of(edit @nodes, leaf, 0, key)
   @merge(tree, single).tree
 }
@@ -65,7 +63,7 @@ pub fn Forest.remove(edit self, tree: Tree, key: Int, cell: Size) -> (Tree, V) {
   }
 
   var rest = Tree { ..tree, size: tree.size - 1 }
-  value = @nodes.take_value(cell)
+  Item { value, .. } = @nodes.take_item(cell)
   @nodes.remove_cell(cell)
   @nodes.resize_path(leaf, -1)
   if key == tree.last { rest.last = leaf_key +% @nodes.offset(cell - 1) }
@@ -77,7 +75,7 @@ pub fn Forest.remove(edit self, tree: Tree, key: Int, cell: Size) -> (Tree, V) {
 fn Forest.cut_out(edit self, tree: Tree, key: Int) -> (Tree, V) {
   (below, rest) = @split(tree, key)
   (single, above) = if key == rest.last { (rest, Tree {}) } else { @split(rest, key + 1) }
-  value = @nodes.take_value(@nodes.first_cell(single.root))
+  Item { value, .. } = @nodes.take_item(@nodes.first_cell(single.root))
   @nodes.free_leaf(single.root)
   (@merge(below, above).tree, value)
 }
@@ -101,8 +99,8 @@ pub fn Forest.clear(edit self, tree: Tree) {
 
   for leaf in level {
     for cell in @nodes.first_cell(leaf)..@nodes.end_cell(leaf) {
-      @nodes.values[cell] = none
-      @nodes.slots.remove(@nodes.entries[cell])
+      entry = @nodes.take_item(cell).entry
+      @nodes.slots.remove(entry)
     }
 
     @nodes.free_leaf(leaf)
@@ -124,10 +122,9 @@ pub fn Forest.settle(
   take collision: Collision<V>,
   combine: fn(Int, take V, take V) -> V,
 ) {
-  Collision { key, ours, theirs, arriving } = take collision
+  Collision { key, ours, theirs } = take collision
   cell = @nodes.cell_of(ours)
-  staying = @nodes.take_value(cell)
-  @nodes.values[cell] = combine(key, staying, arriving)
-  leader = @nodes.slots.combine(ours, theirs)
-  @nodes.set_entry(cell, leader)
+  entry = @nodes.slots.combine(ours, theirs.entry)
+  staying = @nodes.take_item(cell)
+  @nodes.fill(cell, Item { entry, value: combine(key, staying.value, theirs.value) })
 }

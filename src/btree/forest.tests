@@ -13,7 +13,7 @@ fn Trial.insert(edit self, key: Int) {
   if @rows.any(row => row.key == key) { return }
   before = @tree.at_or_before(@forest.nodes, key)
   entry = @forest.nodes.slots.add()
-  @set_tree(@forest.insert(@tree, before, key, entry, Int(entry)))
+  @set_tree(@forest.insert(@tree, before, key, Item { entry, value: Int(entry) }))
   @rows.insert(@rows.partition_point(row => row.key < key), Row { key, entry })
 }
 

@@ -2,7 +2,7 @@
 // make a tree of several levels.
 import ./builder { Builder }
 import ../slots { EntryId }
-import ./nodes { Nodes, Subtree }
+import ./nodes { Item, Nodes, Subtree }
 import ./tree { Tree }
 
 pub type SmallNodes = Nodes<Int, 8, 4>
@@ -41,8 +41,8 @@ fn collect(nodes: SmallNodes, tree: Tree, top: Subtree, height: Int, edit rows: 
   for index in 0..count {
     if height == 0 {
       cell = 8 * Int(top.node) + index
-      entry = nodes.entries[cell]
-      expect nodes.cell_of(entry) == cell and nodes.values[cell] == Int(entry)
+      entry = nodes.item(cell).entry
+      expect nodes.cell_of(entry) == cell and nodes.item(cell).value == Int(entry)
       rows.push(Row { key: top.key +% nodes.offset(cell), entry })
     } else {
       child = nodes.child(top.node, index)
@@ -74,7 +74,7 @@ pub fn expect_no_leaks(nodes: SmallNodes, trees: [Tree]) {
     leaves.extend(level)
   }
 
-  expect nodes.values.count(value => value is not none) == trees.sum(tree => Int(tree.size))
+  expect nodes.items.count(item => item is not none) == trees.sum(tree => Int(tree.size))
   expect leaves.sorted() == List.filled_by(nodes.leaf_links.size, i => u32(i))
   expect branches.sorted() == List.filled_by(nodes.branch_links.size, i => u32(i))
 }
@@ -86,7 +86,7 @@ pub fn rows_of(keys: [Int], first_entry: Size = 0) -> List<Row> {
 // Makes a leaf of one row.
 pub fn planted(edit nodes: SmallNodes, row: Row) -> Subtree {
   while nodes.slots.add() < row.entry {}
-  nodes.plant(row.key, row.entry, Int(row.entry))
+  nodes.plant(row.key, Item { entry: row.entry, value: Int(row.entry) })
 }
 
 pub fn add_row(edit nodes: SmallNodes, edit output: Builder<Int, 8, 4>, row: Row) {

@@ -3,11 +3,9 @@
 part of nodes
 
 // Returns a cell's offset from its leaf's key.
-pub fn Nodes.offset(self, cell: Size) -> Int { @offset_in(cell, @leaf_links[cell / width].is_wide) }
-
-pub inline fn Nodes.offset_in(self, cell: Size, is_wide: Bool) -> Int {
+pub fn Nodes.offset(self, cell: Size) -> Int {
   low = Int(@lows[cell])
-  if is_wide { low | (Int(@highs[cell]) <<% 32) } else { low }
+  if @leaf_links[cell / width].is_wide { low | (Int(@highs[cell]) <<% 32) } else { low }
 }
 
 fn Nodes.set_offset(edit self, cell: Size, offset: Int) {
@@ -24,12 +22,11 @@ pub fn Nodes.end_cell(self, leaf: NodeId) -> Size { @first_cell(leaf) + @leaf_li
 
 pub fn Nodes.leaf_of(self, cell: Size) -> NodeId { u32(cell / width) }
 
-// Starts to load a leaf into the cache. The lists' items are taken to be 4 and 8 bytes.
+// Starts to load a leaf into the cache. Its values are taken to be small.
 pub inline fn Nodes.prefetch_leaf(self, leaf: NodeId) {
   start = @first_cell(leaf)
   for index in 0..width by 16 { @lows.prefetch(start + index) }
-  for index in 0..width by 16 { @entries.prefetch(start + index) }
-  for index in 0..width by 8 { @values.prefetch(start + index) }
+  for index in 0..width by 5 { @items.prefetch(start + index) }
 }
 
 // Returns the cell of a leaf's last entry whose offset is at most this one.
@@ -43,6 +40,29 @@ pub fn Nodes.search_leaf(self, leaf: NodeId, offset: Int) -> Size {
 
   lows = @lows[start..start + width]
   start + last_where<width>(link.count, i => u64(lows[i]) <= sought)
+}
+
+// Some neighboring entries of one leaf, borrowed so that a loop over them is short. `highs` is
+// empty unless the leaf is wide.
+pub type Stretch<V: Owned> { leaf_key: Int, lows: [u32], highs: [u32], items: [Item<V>?] }
+  where items.size == lows.size
+
+pub fn Stretch.empty() -> Stretch<V> { Stretch { leaf_key: 0, lows: [], highs: [], items: [] } }
+
+pub inline fn Nodes.stretch(self, start: Size, end: Size, leaf_key: Int) -> Stretch<V> {
+  highs = if @leaf_links[start / width].is_wide { @highs[start..end] } else { @highs[..0] }
+  Stretch { leaf_key, lows: @lows[start..end], highs, items: @items[start..end] }
+}
+
+pub fn Stretch.size(self) -> Size { @lows.size }
+
+pub inline fn Stretch.key(self, index: Size) -> Int {
+  key = @leaf_key +% Int(@lows[index])
+  if index < @highs.size { key +% (Int(@highs[index]) <<% 32) } else { key }
+}
+
+pub inline fn Stretch.item(self, index: Size) -> read Item<V> {
+  @items[index] else panic("the cell is in use")
 }
 
 // Writes a leaf's keys at the start of a slice.
@@ -79,19 +99,18 @@ inline fn Nodes.new_leaf(edit self, keys: [Int]) -> Subtree {
 
 fn Nodes.add_leaf(edit self) -> NodeId {
   @lows.grow_by(width, 0)
-  @entries.grow_by(width, 0)
-  for _ in 0..width { @values.push(none) }
+  for _ in 0..width { @items.push(none) }
   @leaf_links.push(Link {})
   u32(@leaf_links.size - 1)
 }
 
-// Gives back a leaf whose values have all been taken.
+// Gives back a leaf whose items have all been taken.
 pub fn Nodes.free_leaf(edit self, leaf: NodeId) { @free_leaves.push(leaf) }
 
 // Makes a leaf of one new entry.
-pub fn Nodes.plant(edit self, key: Int, entry: EntryId, take value: V) -> Subtree {
+pub fn Nodes.plant(edit self, key: Int, take item: Item<V>) -> Subtree {
   leaf = @new_leaf([key])
-  @fill(@first_cell(leaf.node), entry, value)
+  @fill(@first_cell(leaf.node), item)
   leaf
 }
 
@@ -105,26 +124,20 @@ pub simd fn Nodes.pack_leaf(edit self, keys: [Int], sources: [Int]) -> Subtree {
   leaf
 }
 
-inline fn Nodes.fill(edit self, cell: Size, entry: EntryId, take value: V) {
-  @values[cell] = value
-  @set_entry(cell, entry)
-}
-
-pub inline fn Nodes.set_entry(edit self, cell: Size, entry: EntryId) {
-  @entries[cell] = entry
-  @slots.set_home(entry, u32.wrap(cell))
+pub inline fn Nodes.fill(edit self, cell: Int, take item: Item<V>) {
+  @slots.set_home(item.entry, u32.wrap(cell))
+  @items[cell] = item
 }
 
 // Moves all but the offset, to a cell that's vacant.
-inline fn Nodes.move_entry(edit self, from: Int, to: Int) {
-  @values[to] = @values[from].take()
-  @set_entry(to, @entries[from])
+inline fn Nodes.move_entry(edit self, from: Int, to: Int) { @fill(to, @take_item(from)) }
+
+pub fn Nodes.item(self, cell: Size) -> edit Item<V> {
+  @items[cell] else panic("the cell is in use")
 }
 
-pub fn Nodes.value(self, cell: Size) -> edit V { @values[cell] else panic("an entry has a value") }
-
-pub fn Nodes.take_value(edit self, cell: Size) -> V {
-  @values[cell].take() else panic("an entry has a value")
+pub inline fn Nodes.take_item(edit self, cell: Int) -> Item<V> {
+  @items[cell].take() else panic("the cell is in use")
 }
 
 // Whether a leaf can take another entry, and hold this offset.
@@ -134,17 +147,17 @@ pub fn Nodes.has_room(self, leaf: NodeId, offset: Int) -> Bool {
 }
 
 // Adds an entry to a leaf that has room for it, and moves up those from `cell` on.
-pub fn Nodes.insert_cell(edit self, cell: Size, offset: Int, entry: EntryId, take value: V) {
+pub fn Nodes.insert_cell(edit self, cell: Size, offset: Int, take item: Item<V>) {
   leaf = @leaf_of(cell)
   end = @end_cell(leaf)
   if cell < end { @move_offsets(cell, cell + 1, end - cell) }
   for from in reverse cell..end { @move_entry(from, from + 1) }
   @set_offset(cell, offset)
-  @fill(cell, entry, value)
+  @fill(cell, item)
   @leaf_links[leaf].count += 1
 }
 
-// Closes the gap at a cell whose value has been taken.
+// Closes the gap at a cell whose item has been taken.
 pub fn Nodes.remove_cell(edit self, cell: Size) {
   leaf = @leaf_of(cell)
   end = @end_cell(leaf)

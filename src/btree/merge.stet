@@ -3,13 +3,12 @@
 // between them move whole. So k runs among n entries cost O(k + k log(n / k)).
 import ./builder { Builder, block }
 import ../slots { EntryId }
-import ./nodes { Nodes }
+import ./nodes { Item, Nodes }
 import ./reader { Reader }
 import ./tree { Tree }
 
-// A key that was in both trees. The merged tree has `ours` there. `theirs` is in no tree, and its
-// value is `arriving`.
-pub data Collision<V: Owned> { key: Int, ours: EntryId, theirs: EntryId, arriving: V }
+// A key that was in both trees. The merged tree has `ours` there, and `theirs` is in no tree.
+pub data Collision<V: Owned> { key: Int, ours: EntryId, theirs: Item<V> }
 
 pub data Merged<V: Owned> { tree: Tree, runs: Size, collisions: List<Collision<V>> = [] }
 
@@ -83,10 +82,11 @@ fn Merger.collide(edit self, edit nodes: Nodes<V, width, fanout>) -> Collision<V
   (@output.keys[@output.count], @output.sources[@output.count]) = (key, our_cell)
   (@ours.at, @theirs.at, @output.count) = (@ours.at + 1, @theirs.at + 1, @output.count + 1)
 
-  (ours, theirs) = (nodes.entries[our_cell], nodes.entries[their_cell])
+  ours = nodes.item(our_cell).entry
+  theirs = nodes.take_item(their_cell)
   nodes.slots.prefetch(ours)
-  nodes.slots.prefetch(theirs)
-  Collision { key, ours, theirs, arriving: nodes.take_value(their_cell) }
+  nodes.slots.prefetch(theirs.entry)
+  Collision { key, ours, theirs }
 }
 
 // Merges the two open leaves, until either runs out or their next keys are equal.

@@ -31,7 +31,7 @@ fn checked_merge(layout: [Holder]) -> Int {
   })
 
   expect merged.collisions == keys_held(layout, :both).map(key => {
-    Collision { key, ours: u32(key), theirs: u32(size + key), arriving: size + key }
+    Collision { key, ours: u32(key), theirs: Item { entry: u32(size + key), value: size + key } }
   })
 
   changed_nodes(before, nodes)
@@ -40,7 +40,7 @@ fn checked_merge(layout: [Holder]) -> Int {
 // Counts the nodes that are new, or whose items aren't as they were.
 fn changed_nodes(before: SmallNodes, after: SmallNodes) -> Int {
   leaves = consecutive(0, after.leaf_links.size).count(leaf => {
-    leaf >= before.leaf_links.size or before.entries.chunk(leaf, 8) != after.entries.chunk(leaf, 8)
+    leaf >= before.leaf_links.size or before.items.chunk(leaf, 8) != after.items.chunk(leaf, 8)
   })
 
   branches = consecutive(0, after.branch_links.size).count(branch => {

@@ -27,12 +27,14 @@ pub data Link {
   is_wide: Bool = false,  // Whether this is a leaf whose offsets need more than 32 bits.
 }
 
+// What moves with an entry from cell to cell.
+pub data Item<V: Owned> { entry: EntryId, value: V }
+
 pub type Nodes<V: Owned, width, fanout> {
   // These have an item for each cell, except that `highs` only reaches the last wide leaf.
   pub readonly lows: List<u32> = [],  // The low 32 bits of the offset.
   highs: List<u32> = [],
-  pub readonly entries: List<EntryId> = [],
-  pub values: List<V?> = [],
+  pub readonly items: List<Item<V>?> = [],
 
   branches: List<[Subtree; fanout]> = [],
   pub readonly leaf_links: List<Link> = [],
@@ -56,7 +58,7 @@ pub inline fn Nodes.cell_of(self, entry: EntryId) -> Size {
 fn Nodes.search_homes(self, entry: EntryId, period: Size) -> Size {
   hint.no_inline()
   var cell = Int(@slots.home(entry))
-  while @values[cell] is none or @entries[cell] != entry { cell += period }
+  while @items[cell]?.entry != entry { cell += period }
 
   cell
 }

@@ -14,7 +14,7 @@ fn expect_keys(nodes: SmallNodes, leaf: Subtree, keys: [Int]) {
   expect unpacked[..leaf.size] == keys
   for index, key in keys {
     cell = nodes.first_cell(leaf.node) + index
-    expect nodes.cell_of(u32(index)) == cell and nodes.value(cell) == index
+    expect nodes.cell_of(u32(index)) == cell and nodes.item(cell).value == index
     expect leaf.key +% nodes.offset(cell) == key
     expect nodes.search_leaf(leaf.node, key -% leaf.key) == cell
     if index > 0 {
