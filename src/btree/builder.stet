@@ -77,8 +77,16 @@ pub fn Builder.retire(edit self, leaf: NodeId) {
 }
 
 fn Builder.add_leaf(edit self, edit nodes: Nodes<V, width, fanout>, start: Size, end: Size) {
-  @subtrees.push(nodes.pack_leaf(@keys[start..end], @sources[start..end]))
+  leaf = @reusable_leaf(start, end) else nodes.new_leaf()
+  @subtrees.push(nodes.pack_leaf(leaf, @keys[start..end], @sources[start..end]))
   @counts_by_height[0] += 1
+}
+
+// Takes back the old leaf that starts with the same entry as a new one, if the new one has all the
+// rest of it too. At a seam that's usual, and then most of its entries needn't move.
+fn Builder.reusable_leaf(edit self, start: Size, end: Size) -> NodeId? {
+  position = try @spent_leaves.find_where(spent => Int(spent.leaf) * width == @sources[start])
+  if @spent_leaves[position].end > end { none } else { @spent_leaves.swap_remove(position).leaf }
 }
 
 // Adds some children of a branch as they are. `close_below` has to have succeeded for their height.

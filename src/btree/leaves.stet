@@ -77,11 +77,10 @@ pub simd fn Nodes.unpack_keys(self, leaf: NodeId, leaf_key: Int, edit keys: [Int
   }
 }
 
-// Makes a leaf with these keys, which are in order. Its cells still have to be filled.
-inline fn Nodes.new_leaf(edit self, keys: [Int]) -> Subtree {
+// Gives a leaf these keys, which are in order. Its cells still have to be filled.
+inline fn Nodes.set_keys(edit self, leaf: NodeId, keys: [Int]) -> Subtree {
   require 0 < keys.size <= width
 
-  leaf = @free_leaves.pop() else { @add_leaf() }
   start = @first_cell(leaf)
   first = keys[0]
   is_wide = not is_narrow(keys[keys.size - 1] -% first)
@@ -97,7 +96,9 @@ inline fn Nodes.new_leaf(edit self, keys: [Int]) -> Subtree {
   Subtree { key: first, node: leaf, size: u32(keys.size) }
 }
 
-fn Nodes.add_leaf(edit self) -> NodeId {
+// Returns a leaf with nothing in it.
+pub fn Nodes.new_leaf(edit self) -> NodeId {
+  if @free_leaves.pop() is some(leaf) { return leaf }
   @lows.grow_by(width, 0)
   for _ in 0..width { @items.push(none) }
   @leaf_links.push(Link {})
@@ -109,19 +110,22 @@ pub fn Nodes.free_leaf(edit self, leaf: NodeId) { @free_leaves.push(leaf) }
 
 // Makes a leaf of one new entry.
 pub fn Nodes.plant(edit self, key: Int, take item: Item<V>) -> Subtree {
-  leaf = @new_leaf([key])
+  leaf = @set_keys(@new_leaf(), [key])
   @fill(@first_cell(leaf.node), item)
   leaf
 }
 
-// Makes a leaf of the entries that it takes from some cells, and gives them these keys.
-pub simd fn Nodes.pack_leaf(edit self, keys: [Int], sources: [Int]) -> Subtree {
+// Fills a leaf with the entries that it takes from some cells, and gives them these keys. Any
+// entries that it has already must be among those, and none may go to a lower cell.
+pub simd fn Nodes.pack_leaf(edit self, leaf: NodeId, keys: [Int], sources: [Int]) -> Subtree {
   require 0 < keys.size <= width, sources.size == keys.size
 
-  leaf = @new_leaf(keys)
-  start = @first_cell(leaf.node)
-  for i, source in sources { @move_entry(source, start + i) }
-  leaf
+  start = @first_cell(leaf)
+  for i, source in reverse sources {
+    if source != start + i { @move_entry(source, start + i) }
+  }
+
+  @set_keys(leaf, keys)
 }
 
 pub inline fn Nodes.fill(edit self, cell: Int, take item: Item<V>) {
@@ -177,7 +181,7 @@ pub fn Nodes.split_leaf(edit self, cell: Size, leaf_key: Int) -> Subtree {
   kept = cell % width
   var keys = [0; width]
   @unpack_keys(leaf, leaf_key, edit keys)
-  lifted = @new_leaf(keys[kept..@leaf_links[leaf].count])
+  lifted = @set_keys(@new_leaf(), keys[kept..@leaf_links[leaf].count])
   start = @first_cell(lifted.node)
   for i in 0..Int(lifted.size) { @move_entry(cell + i, start + i) }
   @leaf_links[leaf].count = u8(kept)

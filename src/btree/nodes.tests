@@ -3,7 +3,7 @@ import ./inspect { SmallNodes, planted, rows_of }
 // Makes a leaf whose entries are numbered from `first_entry`.
 fn leaf_of(edit nodes: SmallNodes, keys: [Int], first_entry: Size = 0) -> Subtree {
   singles = rows_of(keys, first_entry).map(row => planted(edit nodes, row).node)
-  leaf = nodes.pack_leaf(keys, singles.map(single => 8 * Int(single)))
+  leaf = nodes.pack_leaf(nodes.new_leaf(), keys, singles.map(single => 8 * Int(single)))
   for single in singles { nodes.free_leaf(single) }
   leaf
 }

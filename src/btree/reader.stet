@@ -14,7 +14,7 @@ pub type Reader<V: Owned, width, fanout> {
   pub readonly count: Size = 0,
   pub at: Size = 0,
 
-  first_cell: Size = 0,
+  leaf: NodeId = 0,
   following: Int? = none,    // The first key after the open leaf.
   frames: List<Frame> = [],  // The path to it, from the root.
   tree: Tree = Tree {},
@@ -34,7 +34,7 @@ pub fn Reader.start(edit self, edit nodes: Nodes<V, width, fanout>, tree: Tree) 
 pub fn Reader.is_drained(self) -> Bool { @at == @count }
 
 // Returns the cell of one of the open leaf's entries.
-pub fn Reader.cell(self, index: Size) -> Size { @first_cell + index }
+pub fn Reader.cell(self, index: Size) -> Size { Int(@leaf) * width + index }
 
 pub fn Reader.next_key(self) -> Int? {
   if @is_drained() { @following } else { @keys[@at] }
@@ -128,13 +128,13 @@ fn Reader.open(
 
   nodes.prefetch_leaf(top.node)
   nodes.unpack_keys(top.node, top.key, edit @keys)
-  (@first_cell, @at, @count) = (nodes.first_cell(top.node), 0, top.size)
+  (@leaf, @at, @count) = (top.node, 0, top.size)
   @keys[@count..@count + block].fill(Int.max_value())
   @following = if bound == @tree.last { none } else { bound + 1 }
 }
 
 fn Reader.retire_leaf(edit self, edit output: Builder<V, width, fanout>) {
-  if @count > 0 { output.retire(u32(@first_cell / width)) }
+  if @count > 0 { output.retire(@leaf) }
   (@at, @count) = (0, 0)
 }
 
