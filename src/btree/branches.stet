@@ -114,19 +114,23 @@ pub fn Nodes.resize_path(edit self, leaf: NodeId, growth: Int) {
 // Adds `delta` to a leaf's key, as when it has a new first entry, and changes the offsets in and
 // above it so that no entry moves. If it's the first leaf, the tree's first key has to change too.
 pub fn Nodes.rebase(edit self, leaf: NodeId, delta: Int) {
-  for cell in @first_cell(leaf)..@end_cell(leaf) { @set_offset(cell, @offset(cell) -% delta) }
+  @add_to_offsets(leaf, 0 -% delta)
   var link = @leaf_links[leaf], height = 0
   while not link.is_root {
-    if link.index > 0 { return @nudge(link.parent, link.index, height, delta) }
-    for index in 1..Int(@branch_links[link.parent].count) {
-      @nudge(link.parent, index, height, 0 -% delta)
+    if link.index > 0 {
+      return @nudge(link.parent, link.index, link.index + 1, height, delta)
     }
 
+    @nudge(link.parent, 1, @branch_links[link.parent].count, height, 0 -% delta)
     (link, height) = (@branch_links[link.parent], height + 1)
   }
 }
 
-fn Nodes.nudge(edit self, parent: NodeId, index: Size, height: Size, delta: Int) {
-  child = @child(parent, index)
-  @hang(Subtree { ..child, key: child.key +% delta }, height, parent, index)
+// Adds `delta` to the offsets of some of a branch's children.
+fn Nodes.nudge(edit self, branch: NodeId, start: Size, end: Size, height: Size, delta: Int) {
+  edit links = if height == 0 { @leaf_links[..] } else { @branch_links[..] }
+  for edit child in @branches[branch][start..end] {
+    child.key = child.key +% delta
+    links[child.node].offset = child.key
+  }
 }

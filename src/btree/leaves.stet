@@ -13,6 +13,15 @@ fn Nodes.set_offset(edit self, cell: Size, offset: Int) {
   if @leaf_links[cell / width].is_wide { @highs[cell] = u32.wrap(offset >> 32) }
 }
 
+fn Nodes.add_to_offsets(edit self, leaf: NodeId, delta: Int) {
+  (start, end) = (@first_cell(leaf), @end_cell(leaf))
+  if @leaf_links[leaf].is_wide {
+    for cell in start..end { @set_offset(cell, @offset(cell) +% delta) }
+  } else {
+    for edit low in @lows[start..end] { low = low +% u32.wrap(delta) }
+  }
+}
+
 fn is_narrow(offset: Int) -> Bool { 0 <= offset < 1 << 32 }
 
 pub fn Nodes.first_cell(self, leaf: NodeId) -> Size { Int(leaf) * width }
@@ -35,6 +44,7 @@ pub fn Nodes.search_leaf(self, leaf: NodeId, offset: Int) -> Size {
   start = @first_cell(leaf)
   sought = u64.wrap(offset)
   if link.is_wide {
+    for index in 0..width by 16 { @highs.prefetch(start + index) }
     return start + last_where<width>(link.count, i => u64.wrap(@offset(start + i)) <= sought)
   }
 
