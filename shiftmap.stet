@@ -49,7 +49,8 @@ Overflow is Shown {
   fn text(self) -> Text { "shifting the key {@key} by {@delta} would overflow" }
 }
 
-// How many entries a leaf can hold, and how many children a branch can. Each takes 512 bytes.
+// How many entries a leaf can hold, and how many children a branch can. Halving or doubling either
+// made test/session.stet slower.
 const width = 64
 const fanout = 32
 
@@ -90,7 +91,7 @@ pub fn ShiftMaps.span(self, map: MapId) -> Span? {
 pub fn ShiftMaps.insert(edit self, map: MapId, key: Int, take value: V) -> Handle<V>
     fails KeyTaken {
   require @has_map(map)
-  tested claim if fails { identical(self, old self) }
+  claim if fails { identical(self, old self) }
 
   tree = @tree(map)
   before = tree.at_or_before(@forest.nodes, key)
@@ -220,11 +221,11 @@ pub fn ShiftMaps.split(edit self, map: MapId, key: Int) -> MapId {
 // changes nothing.
 pub fn ShiftMaps.shift(edit self, map: MapId, delta: Int) fails Overflow {
   require @has_map(map)
-  tested claim fails == ((old self).span(map) is some(span) and not has_room(span, delta))
-  tested claim if fails { identical(self, old self) }
+  claim fails == ((old self).span(map) is some(span) and not has_room(span, delta))
+  claim if fails { identical(self, old self) }
 
   // No entry and no node is touched.
-  tested claim identical(@forest, old @forest)
+  claim identical(@forest, old @forest)
 
   edit tree = @maps.tree(number_of(map))
   if tree.is_empty() { return }
@@ -266,11 +267,10 @@ spec fn has_room(span: Span, delta: Int) -> Bool {
   every key in [span.first, span.last] { Int.min_value() <= key + delta <= Int.max_value() }
 }
 
-// What the law of shifting takes as given, and `locate` tests: the entry's key is within the span
-// of its map.
+// What the law of shifting takes as given, and the model's tests check: the entry's key is within
+// the span of its map.
 spec fn ShiftMaps.is_consistent(self, handle: Handle<V>) -> Bool {
   @locate(handle) is some(place)
-    and @has_map(place.map)
     and @span(place.map) is some(span)
     and span.first <= place.key <= span.last
 }
@@ -284,7 +284,7 @@ fn follow_shift(
   handle: Handle<Int>,
 ) -> (Location?, Location?) {
   require maps.has_map(map)
-  tested claim if succeeds and (old maps).is_consistent(handle) {
+  claim if succeeds and (old maps).is_consistent(handle) {
     result is (some(before), some(after))
       and after.map == before.map
       and after.key == before.key + (if before.map == map { delta } else { 0 })

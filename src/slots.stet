@@ -71,7 +71,7 @@ pub fn Slots.handle_of<V>(self, entry: EntryId) -> Handle<V> {
 
 // Returns the entry that a handle leads to, or none if that has been removed.
 pub inline fn Slots.entry_of<V>(self, handle: Handle<V>) -> EntryId? {
-  tested claim if @destination(handle) is some(entry) { result == entry }
+  claim if @destination(handle) is some(entry) { result == entry }
 
   slot = try @slots.get(handle.slot)
   if slot.stamp == handle.stamp { return handle.slot }
@@ -94,11 +94,13 @@ pub fn Slots.prefetch(self, entry: EntryId) {
 pub fn Slots.combine(edit self, a: EntryId, b: EntryId) -> EntryId {
   require a != b, @slots[a].role() == leading, @slots[b].role() == leading
 
-  tested claim result == a or result == b
-  tested claim every handle: Handle<Int> {
+  claim result == a or result == b
+  claim every handle: Handle<Int> {
     if (old self).destination(handle) is some(entry) {
       @destination(handle) == if entry == a or entry == b { result } else { entry }
     }
+  } by {
+    chains_extend(old self, self, result, if result == a { b } else { a }, handle.slot)
   }
 
   // The deeper set's leader stays, so a chain is never longer than the logarithm of its set's size.
@@ -147,4 +149,32 @@ spec fn end_of_chain(slots: [Slot], ranks: [u8], id: EntryId) -> EntryId? {
   if slot.role() == leading { return id }
   if slot.role() != following or (try ranks.get(slot.link)) <= (try ranks.get(id)) { return none }
   end_of_chain(slots, ranks, slot.link)
+}
+
+// Forwarding one leader to another extends the chains that ended at it, and changes no others.
+proof fn chains_extend(
+  before: Slots,
+  after: Slots,
+  leader: EntryId,
+  follower: EntryId,
+  id: EntryId,
+) {
+  require after.slots.size == before.slots.size, after.ranks.size == before.ranks.size
+  require leader < before.slots.size, follower < before.slots.size, leader != follower
+  require leader < before.ranks.size, follower < before.ranks.size
+  require before.slots[leader].role() == leading, before.slots[follower].role() == leading
+  require after.slots[follower].role() == following, after.slots[follower].link == leader
+  require after.ranks[leader] >= before.ranks[leader], after.ranks[leader] > before.ranks[follower]
+  require every i in 0..before.slots.size { i == follower or after.slots[i] == before.slots[i] }
+  require every i in 0..before.ranks.size { i == leader or after.ranks[i] == before.ranks[i] }
+  claim if end_of_chain(before.slots, before.ranks, id) is some(end) {
+    end_of_chain(after.slots, after.ranks, id) == if end == follower { leader } else { end }
+  }
+
+  decreases 256 - Int(before.ranks.get(id) else 0)
+
+  if end_of_chain(before.slots, before.ranks, id) is not none
+      and before.slots[id].role() == following {
+    chains_extend(before, after, leader, follower, before.slots[id].link)
+  }
 }
