@@ -10,12 +10,10 @@ import ./tree { Position, Tree, minimum_of, tree_of }
 // `width` and `fanout` are the capacities of a leaf and a branch, and are powers of two.
 pub type Forest<V: Owned, width, fanout> {
   pub nodes: Nodes<V, width, fanout>,
-  merger: Merger<V, width, fanout>,
+  merger: Box<Merger<V, width, fanout>>? = none,  // It takes 9 KB, so it's made on first use.
 }
 
-pub fn Forest.new() -> Forest<V, width, fanout> {
-  Forest { nodes: Nodes.new(), merger: Merger.new() }
-}
+pub fn Forest.new() -> Forest<V, width, fanout> { Forest { nodes: Nodes.new() } }
 
 // Records who owns a tree. That's needed whenever a call has returned a tree with a new root.
 pub fn Forest.set_owner(edit self, tree: Tree, owner: u32) {
@@ -113,7 +111,9 @@ pub fn Forest.split(edit self, tree: Tree, key: Int) -> (Tree, Tree) {
 }
 
 pub fn Forest.merge(edit self, ours: Tree, theirs: Tree) -> Merged<V> {
-  @merger.merge(edit @nodes, ours, theirs)
+  if @merger is none { @merger = Box.of(Merger.new()) }
+  edit merger = @merger else panic("it has just been made")
+  merger.merge(edit @nodes, ours, theirs)
 }
 
 // Makes one entry of the two that have collided, which the handles of both lead to.
