@@ -53,7 +53,7 @@ pub fn Slots.add(edit self) -> EntryId {
 }
 
 fn Slots.add_slot(edit self) -> EntryId {
-  // That many take over 80 GiB, so this is treated as running out of memory.
+  // That many take over 50 GiB, so this is treated as running out of memory.
   slot = u32.of(@slots.size) else panic("a ShiftMaps has room for 2^32 - 1 handles")
   @slots.push(Slot { stamp: leading, link: 0 })
   @next_in_ring.push(slot)
