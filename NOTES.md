@@ -8,12 +8,12 @@ SPEC.md leaves these open. Each is followed by what the package does today.
 
 ## Rules that must always hold
 1. No entry is lost, doubled or put out of order by a split, a shift or a merge.
-2. A shift moves every key of its map by the same amount, so every gap stays as it was. It touches only the root of the tree, and no other map.
+2. A shift moves every key of its map by the same amount, so every gap stays as it was. It touches only the map's record of its tree's root, and no node or other map.
 3. A shift that would push a key out of Int's range changes nothing, and no other shift is refused.
 4. A handle reports its entry's current map and key until the entry is removed, and finds nothing after that.
 5. When two entries collide, my function settles it once, and the handles of both lead to the combined entry.
 6. A merge's splits and joins grow with the number of alternations between the two maps, and not with the number of entries.
-7. Every tree stays balanced, so no order of calls makes a map slow.
+7. Every tree stays balanced, so no order of calls makes a map slow. Only the nodes on a tree's two edges may be nearly empty.
 
 ## Other rules
 - An empty map can be shifted by any amount, and that doesn't affect what's inserted later.

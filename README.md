@@ -50,20 +50,25 @@ A merge moves whole *runs*: the entries of one map that fall between two neighbo
 - Passing a map that has been removed or merged away, or merging a map with itself, is a caller's mistake, and panics.
 - Use a handle or a MapId only with the ShiftMaps that it came from, or a later copy of that. In another it may name something else.
 - An entry that was combined from h inserts keeps the memory of all h until it's removed. Following its handles takes O(log h) more, and removing it O(h) more.
-- An insert takes about 48 bytes and an optional V. Memory is reused, but not given back until the ShiftMaps is dropped. One ShiftMaps has room for 2^32 - 1 live handles, and panics beyond that.
+- With Int values, an entry takes about 37 bytes. Memory is reused, but not given back until the ShiftMaps is dropped. One ShiftMaps has room for 2^32 - 1 live handles, and panics beyond that.
+- Entries are stored in leaves with room for 64, so even a map of one entry takes a leaf, which is 1.1 KB with Int values.
+- An edit moves the values in the leaves that it changes. If yours take more than a few words, put each in a Box.
 
-test/large.stet times the calls on a million entries. On one machine, an insert at a random key took 1 µs, a `locate` 0.5 µs, a shift about 1 ns, and a split with the merge that undoes it 4 µs. Merging took 0.1 ms for 32 runs, and 23 ms when every key alternated.
+## Speed
+test/session.stet is a long session in an editor of a million cues, with 200,000 edits and the reads that follow each. On one machine it took 1.5 s and 48 MB, where this package's first version, a binary tree, took 8.4 s and 68 MB. Most of what's left is waiting for memory.
+
+test/large.stet times single calls on a million entries. On the same machine, an insert at a random key took 0.35 µs, a `locate` under 0.1 µs, a shift about 1 ns, and a split with the merge that undoes it 2 µs. Merging took 0.1 ms for 32 runs, and 10 ms when every key alternated.
 
 ## What's proved, and what's tested
 Proved, for calls that return, and for the types of value that this package's own code uses:
 - A shift is refused exactly when the first or last key that `span` reports would overflow. A refused shift or insert changes nothing.
-- A shift changes no value, and no node of a tree but its map's root.
-- A shift moves each of its map's entries by exactly `delta`, so every gap is kept, and it moves no entry of another map. This takes as given that the entry is soundly linked to its own map's root and lies within that map's span, which is only tested.
-- The step that combines two entries leads all the handles of both to the combined one, and leaves every other live handle with its entry. That a merge takes this step for just the right pairs, and that inserts and removals leave other handles sound, is only tested.
+- A shift changes no value, and no node of any tree.
+- A shift moves each of its map's entries by exactly `delta`, so every gap is kept, and it moves no entry of another map. This takes as given that the key which `locate` reports for the entry is within its map's span, which is only tested.
+- The step that combines two entries leads all the handles of both to the combined one, and leaves every other live handle with its entry. That a merge takes this step for just the right pairs, that it stores the combined value, and that the other calls leave handles sound, is only tested.
 
 Only tested:
-- Inserts, removals, lookups, splits and merges give the right entries, values and locations, and a removed entry's handles find nothing. tests/model.tests compares them with a plain list of rows after every step.
-- The trees stay balanced.
+- Inserts, removals, lookups, splits and merges give the right entries, values and locations, and a removed entry's handles find nothing. tests/model.tests compares them with a plain list of rows after every step, and tests/long_maps.tests with sorted lists of a few thousand entries. The trees' own tests use small nodes, to reach many levels. test/session.stet checks a digest of its answers against the first version's.
+- The trees stay balanced, and lose no node.
 - A merge moves each run once, and only changes the nodes along the edges of its runs. None of the times in the table is proved.
 
 Checked at run time: that a MapId names a map, that a merge's two maps differ, and the indexes and counts inside the trees.
@@ -71,7 +76,10 @@ Checked at run time: that a MapId names a map, that a merge's two maps differ, a
 ## The code
 | File | What it holds |
 |-|-|
-| shiftmap.stet | The public calls, and each map's root and span |
-| src/forest.stet | Weight-balanced trees whose nodes hold their distance from their parent's key |
-| src/merge.stet | Merging two trees a run at a time |
-| src/slots.stet | Values and handles, with union-find for combined entries |
+| shiftmap.stet | The public calls |
+| src/roster.stet | The maps that exist, and the tree of each |
+| src/slots.stet | What handles lead to, with union-find for combined entries |
+| src/btree/nodes.stet, leaves.stet, branches.stet | B-tree nodes, which hold offsets from their first keys, and the values |
+| src/btree/tree.stet | A tree's root, span and size, with searching and splitting |
+| src/btree/merge.stet, reader.stet, builder.stet | Merging a run at a time: two readers take trees apart, and a builder makes the new one |
+| src/btree/forest.stet | Inserting and removing, and settling collisions |
