@@ -6,7 +6,6 @@
 // offset from that. Two keys can be further apart than an Int can say, so offsets are kept modulo
 // 2^64, by the wrapping operators. Every key fits in an Int, so the sum along a path is still
 // exact.
-import hint
 import ../slots { EntryId, Slots }
 
 part leaves, branches
@@ -56,7 +55,6 @@ pub inline fn Nodes.cell_of(self, entry: EntryId) -> Size {
 
 // With more cells than a home can name, this tries each of the few that it could mean.
 fn Nodes.search_homes(self, entry: EntryId, period: Size) -> Size {
-  hint.no_inline()
   var cell = Int(@slots.home(entry))
   while @items[cell]?.entry != entry { cell += period }
 
