@@ -1,0 +1,76 @@
+// A caller's mistake has to panic, and not reach whichever map has since taken a removed one's
+// place.
+import runtime
+import shiftmap { MapId, ShiftMaps }
+import sim
+import tasks
+
+type Call =
+  | remove_map
+  | size
+  | span
+  | insert
+  | find
+  | at_or_after
+  | at_or_before
+  | entries
+  | split
+  | shift
+  | merge_into
+  | merge_from
+
+fn make_call(call: Call, edit maps: ShiftMaps<Int>, map: MapId, other: MapId) {
+  match call {
+    :remove_map => maps.remove_map(map)
+    :size => _ = maps.size(map)
+    :span => _ = maps.span(map)
+    :insert => _ = maps.insert(map, 7, 7) catch _ { return }
+    :find => _ = maps.find(map, 1)
+    :at_or_after => _ = maps.at_or_after(map, 1)
+    :at_or_before => _ = maps.at_or_before(map, 1)
+    :entries => _ = maps.entries(map)
+    :split => _ = maps.split(map, 1)
+    :shift => maps.shift(map, 1) catch _ {}
+    :merge_into => _ = maps.merge(map, other, (_, staying, _) => staying)
+    :merge_from => _ = maps.merge(other, map, (_, staying, _) => staying)
+  }
+}
+
+// Makes a call on a copy of the maps, and returns whether its `require` stopped it. A panic from
+// further in, after it has started to change something, doesn't count.
+fn is_refused(call: Call, maps: ShiftMaps<Int>, map: MapId, other: MapId) -> Bool {
+  sim.allow_panics(1)
+  tasks.isolated(() => {
+    var scratch = copy maps
+    make_call(call, edit scratch, map, other)
+  }) catch _ {
+    stop = runtime.last_stop() else return false
+    return stop.kind == "Requires" and stop.file.ends_with("mistakes.tests")
+  }
+
+  false
+}
+
+fn add_map_of(edit maps: ShiftMaps<Int>, size: Size) -> MapId {
+  map = maps.add_map()
+  for key in 0..size { _ = maps.insert(map, key, key) }
+  map
+}
+
+test "every call panics for a map that's gone, even if another has its place" {
+  var maps = ShiftMaps<Int>.new()
+  other = add_map_of(edit maps, 3)
+  gone = add_map_of(edit maps, 3)
+  call = each(Call.all)
+  expect not is_refused(call, maps, gone, other)
+
+  make_call(each(Call.remove_map, :merge_from), edit maps, gone, other)
+  if each(false, true) { _ = add_map_of(edit maps, 3) }
+  expect is_refused(call, maps, gone, other)
+}
+
+test "merging a map with itself panics, even if it's empty" {
+  var maps = ShiftMaps<Int>.new()
+  map = add_map_of(edit maps, each(0, 1, 200))
+  expect is_refused(:merge_into, maps, map, map)
+}
