@@ -1,7 +1,7 @@
 // Runs the package beside plain sorted lists, on maps that are long enough to need several levels
 // of nodes. model.tests checks more after each step, but its maps are short.
 import random
-import shiftmap { Handle, Location, MapId, MergeReport, ShiftMaps }
+import shiftmap { Entry, Handle, Location, MapId, MergeReport, ShiftMaps }
 
 data Cue { key: Int, value: Int, handles: List<Handle<Int>> }
 data Track { map: MapId, cues: List<Cue> = [] }
@@ -55,11 +55,18 @@ fn Track.merge(edit self, edit real: ShiftMaps<Int>, take source: Track) {
     == MergeReport { runs, collisions }
 }
 
+// Expects an entry to be the cue at a position, or to be none if that's past either end.
+fn Track.expect_entry(self, found: Entry<Int>?, at: Int) {
+  expect found?.key == @cues.get(at)?.key
+  entry = found else return
+  expect entry.value == @cues[at].value and @cues[at].handles.has(entry.handle)
+}
+
 fn Track.compare(self, real: ShiftMaps<Int>, key: Int) {
   expect real.size(@map) == @cues.size
   expect real.span(@map)?.first == @cues.first()?.key and real.span(@map)?.last == @cues.last()?.key
-  expect real.at_or_after(@map, key)?.key == @cues.get(@position(key))?.key
-  expect real.at_or_before(@map, key)?.key == @cues.get(@position(key + 1) - 1)?.key
+  @expect_entry(real.at_or_after(@map, key), @position(key))
+  @expect_entry(real.at_or_before(@map, key), @position(key + 1) - 1)
   listed = real.entries(@map).map(entry => (entry.key, Int(entry.value)))
   expect listed == @cues.map(cue => (cue.key, cue.value))
   expect real.entries(@map, key).count() == @cues.size - @position(key)
@@ -93,9 +100,14 @@ test "long maps agree with sorted lists" (seed: Int, scale: u8) {
     for track in tracks { track.compare(real, key) }
   }
 
-  for Track { map, cues } in tracks {
-    for Cue { key, handles, .. } in cues {
+  // Looking from beside every key crosses every seam between leaves.
+  for track in tracks {
+    map = track.map
+    for at, Cue { key, handles, .. } in track.cues {
+      track.expect_entry(real.at_or_after(map, key + 1), at + 1)
+      track.expect_entry(real.at_or_before(map, key - 1), at - 1)
       expect handles.all(handle => real.locate(handle) == Location { map, key })
+      expect handles.has(try real.find(map, key))
     }
   }
 }

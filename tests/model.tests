@@ -1,7 +1,7 @@
 // Runs the package beside a plain list of rows, through its public calls alone, and compares all
 // that a caller can see after every step.
 import random
-import shiftmap { Handle, KeyTaken, Location, MapId, MergeReport, Overflow, ShiftMaps }
+import shiftmap { Entry, Handle, KeyTaken, Location, MapId, MergeReport, Overflow, ShiftMaps }
 
 data Row { map: MapId, key: Int, value: Text, handles: List<Handle<Text>> }
 
@@ -59,7 +59,7 @@ fn World.row_at(self, map: MapId, key: Int) -> Int? {
 fn World.insert(edit self, map: MapId, key: Int) {
   value = "{@issued.size}"
   if @row_at(map, key) is not none {
-    expect @real.insert(map, key, value) fails KeyTaken { .. }
+    expect @real.insert(map, key, value) fails KeyTaken(taken) and taken.key == key
     return
   }
 
@@ -84,8 +84,11 @@ fn World.split(edit self, map: MapId, key: Int) {
 }
 
 fn World.shift(edit self, map: MapId, delta: Int) {
-  if @keys(map).any(key => Int.of(i128(key) + i128(delta)) is none) {
-    expect @real.shift(map, delta) fails Overflow { .. }
+  keys = @keys(map)
+  lost = keys.filter(key => Int.of(i128(key) + i128(delta)) is none)
+  if not lost.is_empty() {
+    named = if lost[0] == keys[0] { keys[0] } else { keys[keys.size - 1] }
+    expect @real.shift(map, delta) fails Overflow(error) and error == Overflow { key: named, delta }
     return
   }
 
@@ -125,10 +128,19 @@ fn World.merge_key(edit self, target: MapId, source: MapId, key: Int) -> Origin 
 fn World.look(self, map: MapId, key: Int, last: Int) {
   keys = @keys(map)
   expect (@real.find(map, key) is not none) == keys.has(key)
-  expect @real.at_or_after(map, key)?.key == keys.first_where(other => other >= key)
-  expect @real.at_or_before(map, key)?.key == keys.last_where(other => other <= key)
-  listed = @real.entries(map, key, last).map(entry => entry.key)
-  expect listed == keys.filter(other => key <= other <= last)
+  @expect_entry(@real.at_or_after(map, key), map, keys.first_where(other => other >= key))
+  @expect_entry(@real.at_or_before(map, key), map, keys.last_where(other => other <= key))
+  listed = @real.entries(map, key, last).list()
+  expect listed.map(entry => entry.key) == keys.filter(other => key <= other <= last)
+  for entry in listed { @expect_entry(entry, map, entry.key) }
+}
+
+// Expects an entry to have this key, and the value and a handle of the row there.
+fn World.expect_entry(self, found: Entry<Text>?, map: MapId, key: Int?) {
+  expect found?.key == key
+  entry = found else return
+  row = @rows[@row_at(map, entry.key) else panic("the key is one of the map's")]
+  expect entry.value == row.value and row.handles.has(entry.handle)
 }
 
 fn World.compare(self) {
@@ -179,4 +191,11 @@ test "crowded maps agree with the model, even across all of Int's range" (
   for _ in 0..150 {
     world.apply(crowded_step(edit rng, if is_wide { 1 << 58 } else { 1 }))
   }
+}
+
+test "an overflow names the first key if that would overflow, and otherwise the last" {
+  var world = World {}
+  sign = each(1, -1)
+  for key in [10, 20, 30] { world.apply(:insert(0, sign * key)) }
+  world.apply(:shift(0, sign * (Int.max_value() - each(5, 15, 25, 35))))
 }
