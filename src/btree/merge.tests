@@ -1,3 +1,4 @@
+import /tests/meter { cost_of }
 import ./inspect {
   Row, SmallNodes, built, checked_rows, consecutive, expect_no_leaks, owned, rows_of,
 }
@@ -91,4 +92,61 @@ test "the highest key is merged like any other" {
   merged = merger.merge(edit nodes, ours, theirs)
   tree = owned(edit nodes, merged.tree)
   expect checked_rows(nodes, tree).map(row => row.entry) == [0, 1, 3, 2] and merged.runs == 2
+}
+
+type Pair { nodes: SmallNodes, merger: Merger<Int, 8, 4>, ours: Tree, theirs: Tree }
+
+// Makes two trees that take turns to have runs of these lengths.
+fn pair_of(lengths: [Int]) -> Pair {
+  var rows = [List<Row>(), List<Row>()], key = 0, nodes = SmallNodes.new()
+  for turn, length in lengths {
+    for _ in 0..length {
+      rows[turn % 2].push(Row { key, entry: u32(key) })
+      key += 1
+    }
+  }
+
+  ours = built(edit nodes, rows[0])
+  theirs = built(edit nodes, rows[1])
+  Pair { nodes, merger: Merger.new(), ours, theirs }
+}
+
+// The most that merging these runs may cost, which for k runs of n entries is O(k + k log(n / k)).
+// Short runs take about three quarters of it, and long ones a third.
+fn allowance(lengths: [Int]) -> Int { 1 + lengths.sum(length => Int(u64(length).bit_width())) / 2 }
+
+fn merge_cost(pair: Pair) -> Int {
+  cost_of(pair, (edit it) => _ = it.merger.merge(edit it.nodes, it.ours, it.theirs))
+}
+
+// This counts what's read as well as what's changed, and takes the runs from the layout.
+test "a merge's work grows with its runs, and only with the logarithms of their lengths" {
+  lengths: List<Int> = match each(0..8) {
+    0 => [60_000, 1]
+    1 => [1, 60_000]
+    2 => [1, 60_000, 1]
+    3 => [30_000, 1, 30_000]
+    4 => [30_000, 30_000]
+    5 => List.filled_by(16, i => 1 << i)
+    6 => List.filled(20, 1) + [60_000] + List.filled(20, 2)
+    else => List.filled(200, each(1, 9, 100))
+  }
+
+  expect merge_cost(pair_of(lengths)) <= allowance(lengths)
+}
+
+type Scales = List<u8> where 2 <= it.size <= 8
+
+test "a merge's work is within its allowance, whatever its runs' lengths" (scales: Scales) {
+  lengths = scales.map(scale => (1 + Int(scale) % 7) << (scale % 11))
+  expect merge_cost(pair_of(lengths)) <= allowance(lengths)
+}
+
+test "one pass over the branches alone would be more than a few long runs are allowed" {
+  lengths = [30_000, 1, 30_000]
+  pass = cost_of(pair_of(lengths), (edit it) => {
+    _ = it.nodes.branch_links.count(link => link.count == 0)
+  })
+
+  expect pass > allowance(lengths)
 }
