@@ -109,7 +109,10 @@ test "a shift changes no node" {
   map = map_of(edit maps, List.filled_by(100, i => i))
   before = maps.forest.nodes
   maps.shift(map, 7)
-  expect maps.forest.nodes == before
+  after = maps.forest.nodes
+  expect after.lows == before.lows and after.items == before.items
+  expect after.leaf_links == before.leaf_links and after.branch_links == before.branch_links
+  expect after.children(0) == before.children(0) and after.branch_links.size == 1
 }
 
 test "a merge interleaves two maps run by run, and removes the source" {

@@ -5,13 +5,15 @@
 // home, and the others forward to it. They are also linked in a ring, so that removing the entry
 // can vacate them all.
 
+part proofs/ledger
+
 pub type EntryId = u32
 
 // The first slot, which is never given out.
 const nil: EntryId = 0
 
 // Follows one entry wherever it goes. Use it only with the ShiftMaps that it came from.
-pub type Handle<V> { slot: EntryId, stamp: u32 }
+pub type Handle<V> { slot: EntryId, stamp: u32 } where stamp % 4 == leading
 
 Handle is Equal
 
@@ -37,18 +39,39 @@ pub type Slots {
   // Only combining and removing need these, so they're kept out of the slots' cache lines.
   next_in_ring: List<EntryId>,
   ranks: List<u8>,  // The length of the longest chain of forwards that ends at each slot.
+
+  ledger: ProofOnly<Ledger> = proof_only(Ledger {}),
 }
 
 pub fn Slots.new() -> Slots {
+  claim result.is_sound()
+  claim every entry: EntryId { not result.is_live(entry) }
+
   Slots { slots: [Slot { stamp: retired, link: nil }], next_in_ring: [nil], ranks: [0] }
 }
 
 // Returns the number for a new entry, which has yet to be given its home.
 pub fn Slots.add(edit self) -> EntryId {
+  // The entry has a handle that was never given out before, and no other handle is affected.
+  claim if (old self).is_sound() {
+    @is_sound()
+      and @has_homes_of(old self)
+      and not (old self).is_live(result)
+      and (every other: EntryId {
+        @is_live(other) == (other == result or (old self).is_live(other))
+      })
+      and (old self).fate(@ticket(result)) is :unissued
+      and every ticket: Ticket {
+        @fate(ticket)
+          == if ticket == @ticket(result) { :leads_to(result) } else { (old self).fate(ticket) }
+      }
+  }
+
   entry = @first_vacant
   if entry == nil { return @add_slot() }
   @first_vacant = @slots[entry].link
   @slots[entry].stamp += 4 - vacant
+  @ledger = proof_only(@ledger.without_vacancy())
   entry
 }
 
@@ -58,26 +81,49 @@ fn Slots.add_slot(edit self) -> EntryId {
   @slots.push(Slot { stamp: leading, link: 0 })
   @next_in_ring.push(slot)
   @ranks.push(0)
+  @ledger = proof_only(@ledger.with_new_slot())
   slot
 }
 
 pub fn Slots.home(self, entry: EntryId) -> u32 { @slots[entry].link }
 
-pub fn Slots.set_home(edit self, entry: EntryId, home: u32) { @slots[entry].link = home }
+pub fn Slots.set_home(edit self, entry: EntryId, home: u32) {
+  claim if (old self).is_sound() and (old self).is_live(entry) { @is_sound() }
+  claim @has_handles_of(old self)
+  claim every other: EntryId {
+    @home_of(other) == if other == entry { home } else { (old self).home_of(other) }
+  }
+
+  @slots[entry].link = home
+}
 
 pub fn Slots.handle_of<V>(self, entry: EntryId) -> Handle<V> {
-  Handle { slot: entry, stamp: @slots[entry].stamp }
+  claim ticket_of(result) == @ticket(entry)
+  claim if @is_sound() and @is_live(entry) { @fate(ticket_of(result)) == :leads_to(entry) }
+
+  Handle { slot: entry, stamp: @slots[entry].stamp / 4 * 4 }
 }
 
 // Returns the entry that a handle leads to, or none if that has been removed.
 pub inline fn Slots.entry_of<V>(self, handle: Handle<V>) -> EntryId? {
-  claim if @destination(handle) is some(entry) { result == entry }
+  claim if @is_sound() {
+    match @fate(ticket_of(handle)) {
+      :leads_to(entry) => result == entry and @is_live(entry)
+      :unissued | :expired => result is none
+    }
+  }
 
   slot = try @slots.get(handle.slot)
   if slot.stamp == handle.stamp { return handle.slot }
   if Int(slot.stamp) != Int(handle.stamp) + following { return none }
   var at = slot.link
-  while @slots[at].role() == following { at = @slots[at].link }
+  while @slots[at].role() == following {
+    invariant if @is_sound() {
+      at < @slots.size and @seat(at).leader == @seat(handle.slot).leader
+    }
+
+    at = @slots[at].link
+  }
 
   at
 }
@@ -95,12 +141,17 @@ pub fn Slots.combine(edit self, a: EntryId, b: EntryId) -> EntryId {
   require a != b, @slots[a].role() == leading, @slots[b].role() == leading
 
   claim result == a or result == b
-  claim every handle: Handle<Int> {
-    if (old self).destination(handle) is some(entry) {
-      @destination(handle) == if entry == a or entry == b { result } else { entry }
-    }
-  } by {
-    chains_extend(old self, self, result, if result == a { b } else { a }, handle.slot)
+  claim if (old self).is_sound() {
+    gone = if result == a { b } else { a }
+    @is_sound()
+      and @has_homes_of(old self)
+      and (every other: EntryId {
+        @is_live(other) == (other != gone and (old self).is_live(other))
+      })
+      and every ticket: Ticket {
+        fate = (old self).fate(ticket)
+        @fate(ticket) == if fate == :leads_to(gone) { :leads_to(result) } else { fate }
+      }
   }
 
   // The deeper set's leader stays, so a chain is never longer than the logarithm of its set's size.
@@ -110,15 +161,45 @@ pub fn Slots.combine(edit self, a: EntryId, b: EntryId) -> EntryId {
 
   // Exchanging one link from each of two rings makes them one ring.
   @next_in_ring.swap(a, b)
+  @ledger = proof_only(@ledger.joined(leader, follower))
   leader
 }
 
 // Removes an entry, so that all its handles find nothing from now on.
 pub fn Slots.remove(edit self, entry: EntryId) {
+  spec is_valid = (old self).is_sound() and (old self).is_live(entry)
+
+  claim if is_valid {
+    @is_sound()
+      and @has_homes_of(old self)
+      and (every other: EntryId {
+        @is_live(other) == (other != entry and (old self).is_live(other))
+      })
+      and every ticket: Ticket {
+        fate = (old self).fate(ticket)
+        @fate(ticket) == if fate == :leads_to(entry) { :expired } else { fate }
+      }
+  }
+
   var slot = entry
   loop {
+    invariant if is_valid {
+      slot < @slots.size
+        and (old self).seat(slot).leader == entry
+        and @is_vacated_up_to(
+          old self,
+          entry,
+          if slot == entry { 0 } else { (old self).seat(slot).turn },
+        )
+        and @has_sound_vacancies()
+    }
+
     next = replace(edit @next_in_ring[slot], slot)
     @vacate(slot)
+    prove if is_valid and next == entry {
+      @is_vacated_up_to(old self, entry, (old self).seat(entry).turn + 1)
+    }
+
     if next == entry { return }
     slot = next
   }
@@ -129,52 +210,5 @@ fn Slots.vacate(edit self, slot: EntryId) {
   @slots[slot] = Slot { stamp, link: @first_vacant }
   @ranks[slot] = 0
   if stamp != retired { @first_vacant = slot }
-}
-
-// The claims above are written in terms of these definitions.
-
-// The entry that a handle leads to.
-pub spec fn Slots.destination<V>(self, handle: Handle<V>) -> EntryId? {
-  slot = try @slots.get(handle.slot)
-  if slot.stamp - slot.role() != handle.stamp { return none }
-  end_of_chain(@slots, @ranks, handle.slot)
-}
-
-// Where a slot's forwards end. It's none unless the ranks rise along the way, as they do in a sound
-// set.
-spec fn end_of_chain(slots: [Slot], ranks: [u8], id: EntryId) -> EntryId? {
-  decreases 256 - Int(ranks.get(id) else 0)
-
-  slot = try slots.get(id)
-  if slot.role() == leading { return id }
-  if slot.role() != following or (try ranks.get(slot.link)) <= (try ranks.get(id)) { return none }
-  end_of_chain(slots, ranks, slot.link)
-}
-
-// Forwarding one leader to another extends the chains that ended at it, and changes no others.
-proof fn chains_extend(
-  before: Slots,
-  after: Slots,
-  leader: EntryId,
-  follower: EntryId,
-  id: EntryId,
-) {
-  require after.slots.size == before.slots.size, after.ranks.size == before.ranks.size
-  require leader < before.slots.size, follower < before.slots.size, leader != follower
-  require leader < before.ranks.size, follower < before.ranks.size
-  require before.slots[leader].role() == leading, before.slots[follower].role() == leading
-  require after.slots[follower].role() == following, after.slots[follower].link == leader
-  require after.ranks[leader] >= before.ranks[leader], after.ranks[leader] > before.ranks[follower]
-  require every i in 0..before.slots.size { i == follower or after.slots[i] == before.slots[i] }
-  require every i in 0..before.ranks.size { i == leader or after.ranks[i] == before.ranks[i] }
-  claim if end_of_chain(before.slots, before.ranks, id) is some(end) {
-    end_of_chain(after.slots, after.ranks, id) == if end == follower { leader } else { end }
-  }
-
-  decreases 256 - Int(before.ranks.get(id) else 0)
-
-  if end_of_chain(before.slots, before.ranks, id) is not none
-      and before.slots[id].role() == following {
-    chains_extend(before, after, leader, follower, before.slots[id].link)
-  }
+  @ledger = proof_only(@ledger.vacated(slot, stamp != retired))
 }

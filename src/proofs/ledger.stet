@@ -1,0 +1,156 @@
+// What the claims about slots are written in terms of. None of this is compiled.
+
+part of slots
+
+// A handle without its type: a slot, and how often that had been used before.
+pub data Ticket { slot: EntryId, uses: u32 }
+
+pub spec fn ticket_of<V>(handle: Handle<V>) -> Ticket {
+  Ticket { slot: handle.slot, uses: handle.stamp / 4 }
+}
+
+// What has become of a handle.
+pub spec type Fate = unissued | leads_to(Int) | expired
+
+pub spec fn Slots.fate(self, ticket: Ticket) -> Fate {
+  slot = @slots.get(ticket.slot) else return :unissued
+  if ticket.uses > slot.stamp / 4 { return :unissued }
+  if ticket.uses < slot.stamp / 4 or slot.role() == vacant { return :expired }
+  :leads_to(@seat(ticket.slot).leader)
+}
+
+// The ticket of a slot's latest use.
+pub spec fn Slots.ticket(self, slot: EntryId) -> Ticket {
+  Ticket { slot, uses: (@slots.get(slot)?.stamp else 0) / 4 }
+}
+
+pub spec fn Slots.is_live(self, entry: Int) -> Bool {
+  0 <= entry < @slots.size and @slots[entry].role() == leading
+}
+
+pub spec fn Slots.home_of(self, entry: Int) -> Int { @slots.get(entry)?.link else 0 }
+
+// A slot's set, and its turn in the ring. Turns count from 1, and the leader's is the last.
+spec data Seat { leader: Int, turn: Int }
+
+// What the links and the rings stand for. The next slot to be used is the last of the vacancies.
+spec data Ledger { seats: List<Seat> = [Seat { leader: 0, turn: 1 }], vacancies: List<Int> = [] }
+
+spec fn Slots.seat(self, slot: Int) -> Seat {
+  @ledger.seats.get(slot) else Seat { leader: 0, turn: 0 }
+}
+
+pub spec fn Slots.is_sound(self) -> Bool {
+  opaque
+  @has_sound_chains() and @has_sound_rings() and @has_sound_vacancies()
+}
+
+// A follower forwards to a slot of its own set, with a higher rank.
+spec fn Slots.has_sound_chains(self) -> Bool {
+  0 < @slots.size <= 1 << 32
+    and @slots[nil].stamp == retired
+    and @ranks.size == @slots.size
+    and @ledger.seats.size == @slots.size
+    and every i, slot in @slots {
+      if slot.role() == following {
+        slot.link < @slots.size
+          and @ranks[slot.link] > @ranks[i]
+          and @seat(slot.link).leader == @seat(i).leader
+          and @is_live(@seat(i).leader)
+      } else {
+        slot.role() <= vacant and @seat(i).leader == i
+      }
+    }
+}
+
+// Each set is one ring, which goes through all its slots in turn.
+spec fn Slots.has_sound_rings(self) -> Bool {
+  @next_in_ring.size == @slots.size
+    and (every i, next in @next_in_ring {
+      seat = @seat(i)
+      next < @slots.size
+        and 1 <= seat.turn <= @seat(seat.leader).turn
+        and @seat(next) == Seat { ..seat, turn: if seat.leader == i { 1 } else { seat.turn + 1 } }
+        and (@slots[i].role() != vacant or seat.turn == 1)
+    })
+    and every i in 0..@slots.size {
+      every j in 0..@slots.size { @seat(i) != @seat(j) or i == j }
+    }
+}
+
+// The list of vacancies has only slots that can be used again, and has none twice.
+spec fn Slots.has_sound_vacancies(self) -> Bool {
+  list = @ledger.vacancies
+  @first_vacant == (list.last() else 0)
+    and (every i, slot in list {
+      0 < slot < @slots.size
+        and @slots[slot].role() == vacant
+        and @slots[slot].stamp != retired
+        and @slots[slot].link == (list.get(i - 1) else 0)
+    })
+    and every j in 0..list.size {
+      every i in 0..j { list[i] != list[j] }
+    }
+}
+
+// Whether every handle and every entry is as it was, wherever the entries' homes are now.
+pub spec fn Slots.has_handles_of(self, before: Slots) -> Bool {
+  (every ticket: Ticket { @fate(ticket) == before.fate(ticket) })
+    and every entry: EntryId { @is_live(entry) == before.is_live(entry) }
+}
+
+// Whether each entry that was live and still is has the same home.
+pub spec fn Slots.has_homes_of(self, before: Slots) -> Bool {
+  every entry: EntryId {
+    if @is_live(entry) and before.is_live(entry) { @home_of(entry) == before.home_of(entry) }
+  }
+}
+
+// Whether `remove` has vacated just the slots of an entry's ring that come before a turn. It starts
+// with the leader, at turn 0.
+spec fn Slots.is_vacated_up_to(self, start: Slots, entry: Int, turn: Int) -> Bool {
+  size = start.slots.size
+  [@slots.size, @ranks.size, @next_in_ring.size, @ledger.seats.size] == [size, size, size, size]
+    and start.ranks.size == size
+    and start.next_in_ring.size == size
+    and every i in 0..size {
+      is_early = i == entry or start.seat(i).turn < turn
+      if turn > 0 and start.seat(i).leader == entry and is_early {
+        @slots[i].stamp == start.slots[i].stamp - start.slots[i].role() + vacant
+          and @next_in_ring[i] == i
+          and @seat(i) == Seat { leader: i, turn: 1 }
+      } else {
+        @slots[i] == start.slots[i]
+          and @next_in_ring[i] == start.next_in_ring[i]
+          and @ranks[i] == start.ranks[i]
+          and @seat(i) == start.seat(i)
+      }
+    }
+}
+
+spec fn Ledger.with_new_slot(self) -> Ledger {
+  Ledger { ..self, seats: @seats + [Seat { leader: @seats.size, turn: 1 }] }
+}
+
+spec fn Ledger.without_vacancy(self) -> Ledger {
+  Ledger { ..self, vacancies: @vacancies[..max(@vacancies.size - 1, 0)] }
+}
+
+// The follower's ring comes first in the joined one.
+spec fn Ledger.joined(self, leader: Int, follower: Int) -> Ledger {
+  delay = @seats.get(follower)?.turn else 0
+  seats = @seats.map(seat => {
+    if seat.leader == leader { return Seat { leader, turn: seat.turn + delay } }
+    if seat.leader == follower { Seat { ..seat, leader } } else { seat }
+  })
+
+  Ledger { ..self, seats }
+}
+
+spec fn Ledger.vacated(self, slot: Int, is_reusable: Bool) -> Ledger {
+  if not (0 <= slot < @seats.size) { return self }
+  Ledger {
+    seats: @seats.with_item_at(slot, Seat { leader: slot, turn: 1 }),
+    vacancies: if is_reusable { @vacancies + [slot] } else { @vacancies },
+  }
+}
