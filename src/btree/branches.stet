@@ -12,6 +12,14 @@ pub fn Nodes.prefetch_branch(self, branch: NodeId) { @branches.prefetch(branch) 
 
 // Returns the index of a branch's last child whose offset is at most this one.
 pub fn Nodes.search_branch(self, branch: NodeId, offset: Int) -> Size {
+  spec node = Node { height: 1, id: branch }
+
+  claim if 0 < @count(node) <= fanout {
+    result < @count(node)
+      and (result == 0 or unsigned(@record(node, result).key) <= unsigned(offset))
+      and (result + 1 == @count(node) or unsigned(@record(node, result + 1).key) > unsigned(offset))
+  }
+
   children = @branches[branch]
   last_where<fanout>(@branch_links[branch].count, i => {
     u64.wrap(children[i].key) <= u64.wrap(offset)

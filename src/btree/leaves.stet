@@ -4,6 +4,8 @@ part of nodes
 
 // Returns a cell's offset from its leaf's key.
 pub fn Nodes.offset(self, cell: Size) -> Int {
+  claim unsigned(result) == @distance(cell)
+
   low = Int(@lows[cell])
   if @leaf_links[cell / width].is_wide { low | (Int(@highs[cell]) <<% 32) } else { low }
 }
@@ -40,6 +42,13 @@ pub inline fn Nodes.prefetch_leaf(self, leaf: NodeId) {
 
 // Returns the cell of a leaf's last entry whose offset is at most this one.
 pub fn Nodes.search_leaf(self, leaf: NodeId, offset: Int) -> Size {
+  claim if @is_sound() and @mark(leaf_node(leaf)).is_whole() {
+    end = leaf * width + @count(leaf_node(leaf))
+    leaf * width <= result < end
+      and @distance(result) <= unsigned(offset)
+      and (result + 1 == end or @distance(result + 1) > unsigned(offset))
+  }
+
   link = @leaf_links[leaf]
   start = @first_cell(leaf)
   sought = u64.wrap(offset)

@@ -8,7 +8,7 @@
 // exact.
 import ../slots { EntryId, Slots }
 
-part leaves, branches
+part leaves, branches, proofs/chart, proofs/soundness, proofs/nesting
 
 pub type NodeId = u32
 
@@ -43,18 +43,33 @@ pub type Nodes<V: Owned, width, fanout> {
 
   // An entry's slot has its *home*, which is its cell modulo `home_period`.
   pub slots: Slots = Slots.new(),
+
+  // The chart, which only proofs read.
+  pub readonly marks: ProofOnly<Marks> = proof_only(Marks {}),
+  pub readonly labels: ProofOnly<Labels> = proof_only(Labels {}),
+  cells: ProofOnly<SpecMap<EntryId, Int>> = proof_only(SpecMap<EntryId, Int>()),
 }
 
 const home_period = 1 << 32
 
-pub fn Nodes.new() -> Nodes<V, width, fanout> { Nodes {} }
+pub fn Nodes.new() -> Nodes<V, width, fanout> {
+  claim result.is_sound()
+  claim every node: Node { result.mark(node).role == :free }
+  claim every entry: EntryId { not result.slots.is_live(entry) }
+
+  Nodes {}
+}
 
 pub inline fn Nodes.cell_of(self, entry: EntryId) -> Size {
+  claim if @is_sound() and @is_placed(entry) { result == @cell(entry) }
+
   if @lows.size > home_period { @search_homes(entry, home_period) } else { @slots.home(entry) }
 }
 
 // With more cells than a home can name, this tries each of the few that it could mean.
 fn Nodes.search_homes(self, entry: EntryId, period: Size) -> Size {
+  claim @entry_at(result) == entry
+
   var cell = Int(@slots.home(entry))
   while @items[cell]?.entry != entry { cell += period }
 
@@ -63,8 +78,33 @@ fn Nodes.search_homes(self, entry: EntryId, period: Size) -> Size {
 
 // Returns the owner of the tree that a cell is in, and the cell's offset from its first key.
 pub inline fn Nodes.locate(self, cell: Size) -> (u32, Int) {
+  spec label = @label(@entry_at(cell) else 0)
+  spec is_valid = @is_settled() and @entry_at(cell) is not none
+
+  // The walk ends at a root of the entry's own tree, and its offsets add up to the entry's key.
+  claim if is_valid {
+    result.0 == label.owner and any root: Node {
+      mark = @mark(root)
+      mark.is_loose()
+        and mark.owner == label.owner
+        and label.key == mark.first + unsigned(result.1)
+        and label.key <= mark.last
+    }
+  }
+
   var link = @leaf_links[cell / width], offset = @offset(cell)
+  spec var node = @leaf_at(cell)
   while not link.is_root {
+    invariant if is_valid {
+      mark = @mark(node)
+      mark.is_whole()
+        and link == @link_of(node)
+        and mark.owner == label.owner
+        and label.key == mark.first + unsigned(offset)
+        and label.key <= mark.last
+    }
+
+    spec node = @parent_of(node)
     offset = offset +% link.offset
     link = @branch_links[link.parent]
   }
@@ -84,10 +124,23 @@ pub fn Nodes.make_root(edit self, node: NodeId, height: Size, owner: u32) {
 }
 
 // Returns the last index below `count` that passes a test, which 0 does. It's a binary search with
-// no branch that depends on the data. The capacity is a power of two.
+// no branch that depends on the data.
 inline fn last_where<capacity>(count: Size, passes: fn(Int) -> Bool) -> Size {
+  require (capacity & (capacity - 1)) == 0
+  claim if 0 < count <= capacity {
+    result < count
+      and (result == 0 or passes(result))
+      and (result + 1 == count or not passes(result + 1))
+  }
+
   var found = 0, stride = capacity / 2
   while stride > 0 {
+    invariant [0, 1, 2, 4, 8, 16, 32].has(stride) and 0 <= found <= capacity - max(2 * stride, 1)
+    invariant found == 0 or (found < count and passes(found))
+    invariant count > capacity
+      or found + max(2 * stride, 1) >= count
+      or not passes(found + max(2 * stride, 1))
+
     probe = found + stride
     found += stride * Int((probe < count) & passes(probe))
     stride /= 2
