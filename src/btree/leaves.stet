@@ -87,6 +87,11 @@ pub inline fn Stretch.item(self, index: Size) -> read Item<V> {
 // Writes a leaf's keys at the start of a slice.
 pub simd fn Nodes.unpack_keys(self, leaf: NodeId, leaf_key: Int, edit keys: [Int]) {
   require keys.size >= width
+  spec node = leaf_node(leaf)
+
+  claim if @is_sound() and @mark(node).is_whole() and @mark(node).first == leaf_key {
+    every i in 0..min(@count(node), width) { keys[i] == @key_at(leaf * width + i) }
+  }
 
   start = @first_cell(leaf)
   lows = @lows[start..start + width]
@@ -99,6 +104,22 @@ pub simd fn Nodes.unpack_keys(self, leaf: NodeId, leaf_key: Int, edit keys: [Int
 // Gives a leaf these keys, which are in order. Its cells still have to be filled.
 inline fn Nodes.set_keys(edit self, leaf: NodeId, keys: [Int]) -> Subtree {
   require 0 < keys.size <= width
+  spec node = leaf_node(leaf)
+
+  claim result == Subtree { key: keys[0], node: leaf, size: u32(keys.size) }
+    and @count(node) == keys.size
+  claim if are_rising(keys) {
+    every cell in leaf * width..leaf * width + keys.size {
+      @distance(cell) == keys[cell - leaf * width] - keys[0]
+    }
+  }
+
+  claim every cell: Int {
+    cell / width == leaf or cell < 0 or @distance(cell) == (old self).distance(cell)
+  }
+
+  claim @changes_only(old self, node)
+  claim if (old self).is_sound() and (old self).is_being_edited(node) { @is_sound() }
 
   start = @first_cell(leaf)
   first = keys[0]
@@ -117,7 +138,22 @@ inline fn Nodes.set_keys(edit self, leaf: NodeId, keys: [Int]) -> Subtree {
 
 // Returns a leaf with nothing in it.
 pub fn Nodes.new_leaf(edit self) -> NodeId {
-  if @free_leaves.pop() is some(leaf) { return leaf }
+  claim if (old self).is_sound() {
+    @is_sound()
+      and (old self).mark(leaf_node(result)).role == :free
+      and @is_being_edited(leaf_node(result))
+      and @is_emptied(result)
+      and @changes_only(old self, leaf_node(result))
+      and @keeps_cells(old self)
+      and every cell: Int { @distance(cell) == (old self).distance(cell) }
+  }
+
+  leaf = @free_leaves.pop() else { @add_leaf() }
+  @marks = proof_only(@marks.with_mark(leaf_node(leaf), Mark { role: :built, is_open: true }))
+  leaf
+}
+
+fn Nodes.add_leaf(edit self) -> NodeId {
   @lows.grow_by(width, 0)
   for _ in 0..width { @items.push(none) }
   @leaf_links.push(Link {})
@@ -125,12 +161,40 @@ pub fn Nodes.new_leaf(edit self) -> NodeId {
 }
 
 // Gives back a leaf whose items have all been taken.
-pub fn Nodes.free_leaf(edit self, leaf: NodeId) { @free_leaves.push(leaf) }
+pub fn Nodes.free_leaf(edit self, leaf: NodeId) {
+  spec node = leaf_node(leaf)
+
+  claim if (old self).is_sound()
+      and (old self).mark(node).is_loose()
+      and (old self).is_emptied(leaf) {
+    @is_sound()
+  }
+
+  claim @changes_only(old self, node) and @mark(node).role == :free
+
+  @free_leaves.push(leaf)
+  @marks = proof_only(@marks.with_mark(node, Mark {}))
+}
 
 // Makes a leaf of one new entry.
 pub fn Nodes.plant(edit self, key: Int, take item: Item<V>) -> Subtree {
+  spec label = (old self).label(old item.entry)
+  spec mark = new_leaf_mark<width>(key, key, 1, label.owner)
+
+  claim if (old self).is_sound() and (old self).can_place(item.entry) and label.key == key {
+    node = leaf_node(result.node)
+    @is_sound()
+      and @holds(item)
+      and @keeps_others(old self, item.entry)
+      and @changes_only(old self, node)
+      and (old self).mark(node).role == :free
+      and @mark(node) == mark
+      and @has_subtree(result, 0)
+  }
+
   leaf = @set_keys(@new_leaf(), [key])
   @fill(@first_cell(leaf.node), item)
+  @note_leaf(leaf.node, proof_only(mark))
   leaf
 }
 
@@ -138,28 +202,113 @@ pub fn Nodes.plant(edit self, key: Int, take item: Item<V>) -> Subtree {
 // entries that it has already must be among those, and none may go to a lower cell.
 pub simd fn Nodes.pack_leaf(edit self, leaf: NodeId, keys: [Int], sources: [Int]) -> Subtree {
   require 0 < keys.size <= width, sources.size == keys.size
+  spec is_valid = (old self).is_sound() and (old self).can_pack(leaf, keys, sources)
+  spec mark =
+    new_leaf_mark<width>(keys[0], keys[keys.size - 1], keys.size, (old self).owner_at(sources[0]))
+
+  claim result.node == leaf
+  claim if is_valid {
+    @is_sound()
+      and @keeps_entries(old self)
+      and @changes_only(old self, leaf_node(leaf))
+      and @mark(leaf_node(leaf)) == mark
+      and @has_subtree(result, 0)
+      and every cell: Int {
+        cell / width == leaf
+          or @entry_at(cell) == if sources.has(cell) { none } else { (old self).entry_at(cell) }
+      }
+  }
 
   start = @first_cell(leaf)
   for i, source in reverse sources {
+    invariant if is_valid {
+      (low, high) = (start + i, start + sources.size)
+      @is_sound()
+        and @keeps_entries(old self)
+        and (every j in 0..i { @entry_at(sources[j]) == (old self).entry_at(sources[j]) })
+        and (every j in i..sources.size {
+          low <= sources[j] < high or @entry_at(sources[j]) is none
+        })
+        and (every cell in low..high {
+          @entry_at(cell) == (old self).entry_at(sources[cell - start])
+        })
+        and every cell: Int {
+          low <= cell < high
+            or @entry_at(cell) == (old self).entry_at(cell)
+            or (@entry_at(cell) is none and sources.has(cell))
+        }
+    }
+
     if source != start + i { @move_entry(source, start + i) }
   }
 
-  @set_keys(leaf, keys)
+  packed = @set_keys(leaf, keys)
+  @note_leaf(leaf, proof_only(mark))
+  packed
 }
 
 pub inline fn Nodes.fill(edit self, cell: Int, take item: Item<V>) {
+  spec is_valid = (old self).has_sound_homes()
+    and (old self).can_place(old item.entry)
+    and (old self).entry_at(cell) is none
+
+  claim if is_valid { @has_sound_homes() and @keeps_others(old self, item.entry) }
+  claim if is_valid and (old self).is_sound() and @is_being_edited(@leaf_at(cell)) { @is_sound() }
+  claim @holds(item) and @items.size == old @items.size
+  claim every other: Int {
+    @entry_at(other) == if other == cell { item.entry } else { (old self).entry_at(other) }
+  }
+
   @slots.set_home(item.entry, u32.wrap(cell))
+  @cells = proof_only(@cells.with_entry(item.entry, cell))
   @items[cell] = item
 }
 
 // Moves all but the offset, to a cell that's vacant.
-inline fn Nodes.move_entry(edit self, from: Int, to: Int) { @fill(to, @take_item(from)) }
+inline fn Nodes.move_entry(edit self, from: Int, to: Int) {
+  spec is_valid = (old self).has_sound_homes() and (old self).entry_at(to) is none
+
+  claim if is_valid { @has_sound_homes() and @keeps_entries(old self) }
+  claim if is_valid
+      and (old self).is_sound()
+      and @mark(@leaf_at(from)).is_open
+      and @is_being_edited(@leaf_at(to)) {
+    @is_sound()
+  }
+
+  claim @items.size == old @items.size
+  claim every cell: Int {
+    @entry_at(cell)
+      == if cell == to {
+        (old self).entry_at(from)
+      } else if cell == from {
+        none
+      } else {
+        (old self).entry_at(cell)
+      }
+  }
+
+  @fill(to, @take_item(from))
+}
 
 pub fn Nodes.item(self, cell: Size) -> edit Item<V> {
   @items[cell] else panic("the cell is in use")
 }
 
 pub inline fn Nodes.take_item(edit self, cell: Int) -> Item<V> {
+  claim if (old self).has_sound_homes() {
+    @has_sound_homes()
+      and (old self).holds(result)
+      and @can_place(result.entry)
+      and @keeps_others(old self, result.entry)
+  }
+
+  claim if (old self).is_sound() and @mark(@leaf_at(cell)).is_open { @is_sound() }
+  claim (old self).entry_at(cell) == result.entry and @items.size == old @items.size
+  claim every other: Int {
+    @entry_at(other) == if other == cell { none } else { (old self).entry_at(other) }
+  }
+
   @items[cell].take() else panic("the cell is in use")
 }
 
@@ -196,13 +345,88 @@ fn Nodes.move_offsets(edit self, from: Size, to: Size, count: Size) {
 
 // Moves a leaf's entries from `cell` on into a new leaf, which it returns.
 pub fn Nodes.split_leaf(edit self, cell: Size, leaf_key: Int) -> Subtree {
+  spec node = (old self).leaf_at(cell)
+  spec was = (old self).mark(node)
+  spec is_valid = (old self).is_sound()
+    and was.is_loose()
+    and not was.is_open
+    and was.first == leaf_key
+    and cell % width > 0
+    and (old self).entry_at(cell) is not none
+  spec below = Mark { ..was, last: (old self).key_at(cell - 1), size: cell % width, is_right: true }
+  spec above = Mark {
+    ..was,
+    first: (old self).key_at(cell),
+    size: was.size - cell % width,
+    is_left: true,
+  }
+
+  claim if is_valid {
+    added = leaf_node(result.node)
+    @is_sound()
+      and @keeps_entries(old self)
+      and (old self).mark(added).role == :free
+      and @mark(node) == below
+      and @mark(added) == above
+      and below.last < above.first
+      and @has_subtree(result, 0)
+      and @link_of(node) == Link { ..(old self).link_of(node), count: u8(cell % width) }
+      and every other: Node {
+        other == node or other == added or @keeps_node(old self, other)
+      }
+  }
+
   leaf = @leaf_of(cell)
   kept = cell % width
   var keys = [0; width]
+  proof if is_valid { @look_at_leaf(node, -1) }
   @unpack_keys(leaf, leaf_key, edit keys)
+  prove if is_valid { are_rising(keys[kept..@count(node)]) }
+  @note_open(leaf, 0, proof_only(was.role))
   lifted = @set_keys(@new_leaf(), keys[kept..@leaf_links[leaf].count])
   start = @first_cell(lifted.node)
-  for i in 0..Int(lifted.size) { @move_entry(cell + i, start + i) }
-  @leaf_links[leaf].count = u8(kept)
+  prove if is_valid {
+    lifted.size == above.size
+      and lifted.key == above.first
+      and lifted.node != leaf
+      and (every at in start..start + lifted.size {
+        @distance(at) == (old self).key_at(at - start + cell) - above.first
+      })
+      and every at in cell - kept..cell { @distance(at) == (old self).distance(at) }
+  }
+
+  for i in 0..Int(lifted.size) {
+    invariant if is_valid {
+      @is_sound() and @keeps_entries(old self) and every other: Int {
+        @entry_at(other)
+          == if start <= other < start + i {
+            (old self).entry_at(other - start + cell)
+          } else if cell <= other < cell + i {
+            none
+          } else {
+            (old self).entry_at(other)
+          }
+      }
+    }
+
+    @move_entry(cell + i, start + i)
+  }
+
+  prove if is_valid { @suits_leaf(leaf_node(lifted.node), above) }
+  @note_leaf(lifted.node, proof_only(above))
+  @set_count(leaf, kept)
+  prove if is_valid { @suits_leaf(node, below) }
+  @note_leaf(leaf, proof_only(below))
   lifted
+}
+
+inline fn Nodes.set_count(edit self, leaf: NodeId, count: Size) {
+  spec node = leaf_node(leaf)
+
+  claim @link_of(node) == Link { ..(old self).link_of(node), count: u8(count) }
+    and @changes_only(old self, node)
+  claim every cell: Int { @distance(cell) == (old self).distance(cell) }
+  claim if (old self).is_sound() and @is_being_edited(node) { @is_sound() }
+
+  @leaf_links[leaf].count = u8(count)
 }

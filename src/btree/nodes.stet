@@ -8,7 +8,7 @@
 // exact.
 import ../slots { EntryId, Slots }
 
-part leaves, branches, proofs/chart, proofs/soundness, proofs/nesting
+part leaves, branches, proofs/chart, proofs/soundness, proofs/nesting, proofs/edits
 
 pub type NodeId = u32
 

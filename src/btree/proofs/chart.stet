@@ -9,7 +9,7 @@ pub spec data Node { height: Int, id: Int }
 // What holds a node. It's *loose* if it's in use and doesn't hang from a branch.
 pub type Role = free | hung | root | cut | ours | theirs | built
 
-pub data Mark {
+pub spec data Mark {
   role: Role = :free,
 
   // Nothing is promised of what's inside an open node, and nothing hangs from it.
@@ -17,7 +17,7 @@ pub data Mark {
 
   first: Int = 0,
   last: Int = 0,
-  size: u32 = 1,
+  size: Int = 0,
   owner: u32 = 0,
 
   // Whether everything under it came from the source of the latest merge.

@@ -28,7 +28,7 @@ spec fn Nodes.has_sound_lists(self) -> Bool {
     and @branch_links.size <= 1 << 32
     and (every node: Node {
       size = if node.height == 0 { @leaf_links.size } else { @branches.size }
-      if @mark(node).role != :free { node.id < size and @mark(node).size > 0 }
+      if @mark(node).role != :free { node.id < size }
     })
     and (every a: Node {
       every b: Node {
@@ -148,7 +148,8 @@ spec fn Nodes.has_sound_links(self) -> Bool {
 spec fn Nodes.has_sound_order(self) -> Bool {
   opaque
   (every node: Node {
-    @mark(node).role == :free or @mark(node).first <= @mark(node).last
+    @mark(node).role == :free
+      or Int.min_value() <= @mark(node).first <= @mark(node).last <= Int.max_value()
   })
     and every node: Node {
       if node.height > 0 and @mark(node).is_whole() {
