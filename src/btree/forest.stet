@@ -82,14 +82,14 @@ fn Forest.cut_out(edit self, tree: Tree, key: Int) -> (Tree, V) {
 pub fn Forest.clear(edit self, tree: Tree) {
   if tree.is_empty() { return }
   var level = [tree.root].list()
-  for _ in 0..tree.height {
+  for height in reverse 1..=Int(tree.height) {
     var below = List<u32>()
     for branch in level {
       for index in 0..@nodes.branch_links[branch].count {
         below.push(@nodes.child(branch, index).node)
       }
 
-      @nodes.free_branch(branch)
+      @nodes.free_branch(branch, height)
     }
 
     level = below

@@ -67,7 +67,7 @@ pub fn Reader.refill(
     }
 
     if next == frame.count {
-      nodes.free_branch(frame.branch)
+      nodes.free_branch(frame.branch, height + 1)
       @frames.pop()
     } else {
       @frames[@frames.size - 1].next = next + 1

@@ -132,22 +132,28 @@ pub spec fn Nodes.hangs_from(self, node: Node, branch: Node) -> Bool {
 
 // Whether a child is loose, but is still linked and placed as it has to be under this mark.
 pub spec fn Nodes.suits_child(self, branch: Node, mark: Mark, index: Int) -> Bool {
+  inner = @mark(@child_of(branch, index))
+  is_last = index == @count(branch) - 1
+  @starts_well(branch, mark, index)
+    and inner.size == @record(branch, index).size
+    and (not is_last or inner.last == mark.last)
+    and (not inner.is_right or (mark.is_right and is_last))
+}
+
+// The part of that which is still true once the end of the child has been split off.
+spec fn Nodes.starts_well(self, branch: Node, mark: Mark, index: Int) -> Bool {
   child = @child_of(branch, index)
   inner = @mark(child)
   link = @link_of(child)
-  is_last = index == @count(branch) - 1
   inner.is_loose()
     and link.parent == branch.id
     and link.index == index
     and not link.is_root
     and link.offset == @record(branch, index).key
     and unsigned(link.offset) == inner.first - mark.first
-    and inner.size == @record(branch, index).size
     and is_within(inner, mark)
     and (index > 0 or inner.first == mark.first)
-    and (not is_last or inner.last == mark.last)
     and (not inner.is_left or (mark.is_left and index == 0))
-    and (not inner.is_right or (mark.is_right and is_last))
 }
 
 // The same, for all of a branch's children from `start` on, which are also in order.
@@ -187,4 +193,244 @@ pub spec fn Nodes.opened(self, other: Node, mark: Mark, node: Node, role: Role) 
   }
 
   if @hangs_from(other, node) { Mark { ..mark, role } } else { mark }
+}
+
+// Notes that an open branch is finished, so that its children hang from it. It may be new, or have
+// had another height.
+fn Nodes.note_branch(edit self, id: NodeId, height: Size, mark: ProofOnly<Mark>) {
+  spec node = Node { height, id }
+  spec is_valid = (old self).is_sound()
+    and (old self).is_spare(id)
+    and (old self).suits_children(node, mark, 0)
+    and mark.is_loose()
+    and not mark.is_open
+    and (mark.is_left or mark.is_right or not (old self).is_thin(node))
+    and every i in 0..(old self).count(node) {
+      height == 1 or (old self).record(node, i).node != id
+    }
+
+  claim if is_valid { @is_sound() }
+  claim every other: Node {
+    @mark(other)
+      == if other == node { mark } else { (old self).adopted(other, (old self).mark(other), node) }
+  }
+
+  prove if is_valid {
+    @suits_child(node, mark, 0) and @suits_child(node, mark, @count(node) - 1)
+  }
+
+  @marks =
+    proof_only(@marks.changed((other, was) => @adopted(other, was, node)).with_mark(node, mark))
+  prove if is_valid {
+    every i in 0..@count(node) {
+      @mark(@child_of(node, i)) == Mark { ..(old self).mark(@child_of(node, i)), role: :hung }
+    }
+  }
+
+  prove if is_valid {
+    every other: Node {
+      if other != node and other.height > 0 and @mark(other).is_whole() {
+        (old self).mark(other).is_whole() and every i in 0..@count(other) {
+          @mark(@child_of(other, i)) == (old self).mark(@child_of(other, i))
+        }
+      }
+    }
+  }
+}
+
+spec fn Nodes.adopted(self, other: Node, mark: Mark, branch: Node) -> Mark {
+  if mark.role == :free { return mark }
+  if other.height > 0 and other.id == branch.id { return Mark {} }
+  if @is_child(other, branch) { Mark { ..mark, role: :hung } } else { mark }
+}
+
+// Whether a node's link and a branch's record point at each other, whatever the chart says.
+pub spec fn Nodes.is_child(self, node: Node, branch: Node) -> Bool {
+  index = @link_of(node).index
+  index < @count(branch) and @child_of(branch, index) == node
+}
+
+// Whether a branch can be written over: it isn't free, and it's in no tree.
+spec fn Nodes.is_spare(self, id: NodeId) -> Bool {
+  id < @branches.size and (every free in @free_branches { free != id }) and every node: Node {
+    if node.height > 0 and node.id == id { @mark(node).role == :free or @is_being_edited(node) }
+  }
+}
+
+// Whether some loose subtrees could be the children of one branch.
+pub spec fn Nodes.can_adopt(self, children: [Subtree], height: Int) -> Bool {
+  children.size > 0
+    and (every i, child in children {
+      mark = @mark(Node { height, id: child.node })
+      @has_subtree(child, height)
+        and mark.owner == @mark(Node { height, id: children[0].node }).owner
+        and (not mark.is_left or i == 0)
+        and (not mark.is_right or i == children.size - 1)
+    })
+    and every j in 0..children.size {
+      every i in 0..j {
+        @mark(Node { height, id: children[i].node }).last < children[j].key
+      }
+    }
+}
+
+// The mark of a branch that has just been made over some children.
+pub spec fn Nodes.new_branch_mark(self, children: [Subtree], height: Int) -> Mark {
+  first = @mark(Node { height, id: children.first()?.node else 0 })
+  last = @mark(Node { height, id: children.last()?.node else 0 })
+  Mark {
+    ..first,
+    last: last.last,
+    size: children.sum(child => Int(child.size)),
+    is_guest: false,
+    is_right: last.is_right or 8 * children.size < 3 * fanout,
+  }
+}
+
+// Whether a node is out of the trees, or is being taken apart.
+pub spec fn Mark.is_held(self) -> Bool { @role != :free and (@role != :hung or @is_open) }
+
+// Whether a node is as it was, if it's held now or was before.
+pub spec fn Nodes.keeps_if_held(self, before: Nodes<V, width, fanout>, node: Node) -> Bool {
+  if @mark(node).is_held() or before.mark(node).is_held() { @keeps_node(before, node) }
+}
+
+pub spec fn Nodes.has_no_open_nodes(self) -> Bool {
+  every node: Node { @mark(node).role == :free or not @mark(node).is_open }
+}
+
+// Whether a loose node has taken another's place, with all that was under it.
+pub spec fn Nodes.replaces(self, before: Nodes<V, width, fanout>, gone: Node, node: Node) -> Bool {
+  (was, mark) = (before.mark(gone), @mark(node))
+  mark.is_loose()
+    and not mark.is_open
+    and mark.first == was.first
+    and mark.last == was.last
+    and mark.size == was.size
+    and mark.owner == was.owner
+    and (node == gone or not (@mark(gone).is_held() or before.mark(node).is_held()))
+    and every other: Node {
+      other == gone or other == node or @keeps_if_held(before, other)
+    }
+}
+
+// Gives a loose node another role, or says that it's on other edges.
+pub fn Nodes.note_role(edit self, id: NodeId, height: Size, mark: ProofOnly<Mark>) {
+  spec node = Node { height, id }
+  spec was = (old self).mark(node)
+  spec is_valid = (old self).is_sound()
+    and was.is_loose()
+    and mark.is_loose()
+    and mark == Mark {
+      ..was,
+      role: mark.role,
+      is_left: mark.is_left or was.is_left,
+      is_right: mark.is_right,
+    }
+    and (mark.is_right
+      or not was.is_right
+      or (height > 0
+        and mark.is_left
+        and not (old self).mark((old self).child_of(node, (old self).count(node) - 1)).is_right))
+
+  claim if is_valid { @is_sound() }
+  claim @changes_only(old self, node) and @mark(node) == mark
+
+  @marks = proof_only(@marks.with_mark(node, mark))
+}
+
+// A node has at least one entry under it.
+pub proof fn Nodes.size_is_positive(self, node: Node) {
+  require @is_sound(), @has_no_open_nodes(), @mark(node).role != :free
+  decreases node.height
+  claim @mark(node).size > 0
+
+  if node.height > 0 { @size_is_positive(@child_of(node, 0)) }
+}
+
+// Whether a branch and its first few children point at each other, and no other node has changed.
+spec fn Nodes.has_adopted(
+  self,
+  before: Nodes<V, width, fanout>,
+  branch: Node,
+  children: [Subtree],
+  count: Int,
+) -> Bool {
+  (every i, child in children {
+    node = Node { height: branch.height - 1, id: child.node }
+    offset = child.key -% children[0].key
+    if i < count {
+      @record(branch, i) == Subtree { ..child, key: offset }
+        and @link_of(node).offset == offset
+        and @link_of(node).parent == branch.id
+        and @link_of(node).index == i
+        and not @link_of(node).is_root
+    }
+  })
+    and every other: Node {
+      other == branch
+        or @keeps_node(before, other)
+        or (other.height == branch.height - 1 and any child in children { child.node == other.id })
+    }
+}
+
+// Whether a branch is open, and would be sound if it ended at a child that has lost this many
+// entries.
+spec fn Nodes.can_end_at(self, branch: Node, index: Int, loss: Int) -> Bool {
+  mark = @mark(branch)
+  @is_being_edited(branch)
+    and branch.height > 0
+    and 0 <= index < @count(branch) <= fanout
+    and mark.size == @total(branch)
+    and (every i in 0..@count(branch) { i == index or @suits_child(branch, mark, i) })
+    and @starts_well(branch, mark, index)
+    and @mark(@child_of(branch, index)).size + loss == @record(branch, index).size
+    and every j in 0..@count(branch) {
+      every i in 0..j {
+        @mark(@child_of(branch, i)).last < @mark(@child_of(branch, j)).first
+      }
+    }
+}
+
+// Whether a node that had this mark has been split into itself and what's lifted, if that's
+// anything.
+pub spec fn Nodes.is_split(self, was: Mark, node: Node, lifted: Subtree?) -> Bool {
+  kept = @mark(node)
+  part = lifted else return kept.last == was.last
+  mark = @mark(Node { ..node, id: part.node })
+  @has_subtree(part, node.height)
+    and mark.role == kept.role
+    and mark.owner == was.owner
+    and kept.last < mark.first
+    and mark.last == was.last
+    and mark.is_right == was.is_right
+}
+
+// Whether a split has come up as far as an open branch, by way of one of its children.
+pub spec fn Nodes.is_torn(self, branch: Node, index: Int, lifted: Subtree?) -> Bool {
+  mark = @mark(branch)
+  child = @child_of(branch, index)
+  is_last = index == @count(branch) - 1
+  end = @mark(Node { ..child, id: lifted?.node else child.id })
+  @can_end_at(branch, index, lifted?.size else 0)
+    and (every i in 0..@count(branch) {
+      @mark(@child_of(branch, i)).role == mark.role and not @mark(@child_of(branch, i)).is_open
+    })
+    and (if is_last {
+      end.last == mark.last
+    } else {
+      end.last < @mark(@child_of(branch, index + 1)).first
+    })
+    and if lifted is some(part) {
+      @has_subtree(part, child.height)
+        and end.role == mark.role
+        and end.owner == mark.owner
+        and @mark(child).last < end.first
+        and (not end.is_right or (mark.is_right and is_last))
+    }
+}
+
+// Whether a node is one of a torn branch's children, or has been split off one.
+pub spec fn Nodes.is_in_tear(self, node: Node, branch: Node, lifted: Subtree?) -> Bool {
+  @is_child(node, branch) or (node.height == branch.height - 1 and node.id == lifted?.node)
 }
