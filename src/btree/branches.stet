@@ -174,8 +174,10 @@ pub fn Nodes.split_branch(
   spec node = Node { height: child_height + 1, id: branch }
   spec was = (old self).mark(node)
   spec kept = (old self).mark((old self).child_of(node, index))
-  spec is_valid =
-    (old self).is_sound() and was.first == key and (old self).is_torn(node, index, lifted)
+  spec is_valid = (old self).is_sound()
+    and was.role == :cut
+    and was.first == key
+    and (old self).is_torn(node, index, lifted)
 
   claim if is_valid {
     @is_sound()
@@ -251,7 +253,9 @@ inline fn Nodes.shorten(edit self, branch: NodeId, height: Size, index: Size, lo
     is_right: true,
   }
 
-  spec is_valid = (old self).is_sound() and (old self).can_end_at(node, index, loss)
+  spec is_valid = (old self).is_sound()
+    and (old self).is_being_edited(node)
+    and (old self).can_end_at(node, index, loss)
 
   claim if is_valid {
     @is_sound()

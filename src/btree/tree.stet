@@ -3,7 +3,7 @@
 // All of a tree's leaves are at one depth. Each node has at least its minimum of items, except
 // those on the tree's two edges, which need only one. So a split doesn't have to rebalance
 // anything.
-import ./nodes { Mark, Node, NodeId, Nodes, Subtree, leaf_node, unsigned }
+import ./nodes { Link, Mark, Node, NodeId, Nodes, Subtree, leaf_node, overlap }
 
 part proofs/trees
 
@@ -26,12 +26,39 @@ pub fn tree_of<V: Owned, width, fanout>(
   top_height: Size,
   last: Int,
 ) -> Tree {
+  spec start = Node { height: top_height, id: top.node }
+  spec is_valid = (old nodes).is_sound()
+    and (old nodes).has_no_open_nodes()
+    and (old nodes).has_subtree(top, top_height)
+    and (old nodes).mark(start).last == last
+
+  claim result.first == top.key and result.last == last and result.size == top.size
+  claim if is_valid {
+    nodes.is_sound()
+      and nodes.has_no_open_nodes()
+      and nodes.replaces(old nodes, start, result.top())
+      and result.size > 0
+      and result.is_in(nodes)
+  }
+
   var root = top.node, height = top_height
   while height > 0 {
+    invariant if is_valid {
+      nodes.is_sound()
+        and nodes.has_no_open_nodes()
+        and nodes.replaces(old nodes, start, Node { height, id: root })
+    }
+
     root = nodes.lower_root(root, height) else break
     height -= 1
   }
 
+  proof if is_valid { nodes.size_is_positive(Node { height, id: root }) }
+  nodes.note_role(
+    root,
+    height,
+    proof_only(Mark { ..nodes.mark(Node { height, id: root }), role: :root }),
+  )
   Tree { root, height: u8(height), size: top.size, first: top.key, last }
 }
 
@@ -244,6 +271,10 @@ pub fn Tree.split<V: Owned, width, fanout>(
   edit nodes: Nodes<V, width, fanout>,
   key: Int,
 ) -> (Tree, Tree) {
+  spec is_valid = (old nodes).is_sound() and (old nodes).is_at_rest() and @is_in(old nodes)
+
+  claim if is_valid { @is_divided(old nodes, key, nodes, result) }
+
   if key <= @first { return (Tree {}, self) }
   kept = @at_or_before(nodes, key - 1) else return (self, Tree {})
   last_kept = kept.key(nodes)
@@ -251,15 +282,185 @@ pub fn Tree.split<V: Owned, width, fanout>(
 
   // Each node on the path from the last entry that stays gives up what's to the right of that.
   leaf = nodes.leaf_of(kept.cell)
-  var link = nodes.leaf_links[leaf], node_key = kept.leaf_key, lifted: Subtree? = none
-  if kept.cell + 1 < nodes.end_cell(leaf) { lifted = nodes.split_leaf(kept.cell + 1, node_key) }
+  var link = nodes.leaf_links[leaf], node_key = kept.leaf_key
+  var lifted = @cut_leaf(edit nodes, kept)
+  spec var node = leaf_node(leaf)
   for height in 0..Int(@height) {
+    invariant if is_valid {
+      mark = nodes.mark(node)
+      node.height == height
+        and nodes.is_split_up_to(old nodes, @top(), node, lifted)
+        and nodes.keeps_entries(old nodes)
+        and @covers(old nodes, (old nodes).mark(node))
+        and mark.first == node_key
+        and mark.last == last_kept
+        and link == Link { ..nodes.link_of(node), count: link.count }
+    }
+
     node_key = node_key -% link.offset
-    lifted = nodes.split_branch(link.parent, node_key, link.index, lifted, height)
+    lifted = @cut_branch(
+      edit nodes,
+      link,
+      node_key,
+      lifted,
+      height,
+      proof_only(node),
+      proof_only(old nodes),
+    )
+    spec node = Node { height: height + 1, id: link.parent }
     link = nodes.branch_links[link.parent]
   }
 
   above = lifted else panic("the last entry is above the split")
   below = Subtree { key: @first, node: @root, size: @size - above.size }
-  (tree_of(edit nodes, below, @height, last_kept), tree_of(edit nodes, above, @height, @last))
+  prove if is_valid { nodes.has_no_open_nodes() }
+  parts =
+    (tree_of(edit nodes, below, @height, last_kept), tree_of(edit nodes, above, @height, @last))
+  prove if is_valid { exchanges(old nodes, (self, Tree {}), nodes, parts) }
+  prove if is_valid {
+    parts.0.is_in(nodes) and parts.1.is_in(nodes) and parts.0.last < parts.1.first
+  }
+
+  prove if is_valid {
+    whole = (old nodes).mark(@top())
+    (left, right) = (nodes.mark(parts.0.top()), nodes.mark(parts.1.top()))
+    left.owner == whole.owner
+      and right.owner == whole.owner
+      and left.first == whole.first
+      and whole.first <= left.last < right.first <= right.last == whole.last
+  }
+
+  prove if is_valid {
+    every other: Node {
+      if nodes.mark(other).is_loose() and other != parts.0.top() and other != parts.1.top() {
+        nodes.mark(other) == (old nodes).mark(other)
+          and not overlap(nodes.mark(other), (old nodes).mark(@top()))
+      }
+    }
+  }
+
+  prove if is_valid { nodes.is_at_rest() }
+  proof if is_valid { nodes.ends_are_keys(parts.1.top()) }
+  parts
+}
+
+// Splits a leaf after an entry, and returns the rest of it, if there is any.
+inline fn Tree.cut_leaf<V: Owned, width, fanout>(
+  self,
+  edit nodes: Nodes<V, width, fanout>,
+  kept: Position,
+) -> Subtree? {
+  spec node = (old nodes).leaf_at(kept.cell)
+  spec is_valid = (old nodes).is_sound()
+    and (old nodes).is_at_rest()
+    and @is_in(old nodes)
+    and not @is_empty()
+    and kept.is_under(old nodes, self)
+
+  claim if is_valid {
+    nodes.is_split_up_to(old nodes, @top(), node, result)
+      and nodes.keeps_entries(old nodes)
+      and nodes.mark(node).last == (old nodes).key_at(kept.cell)
+      and nodes.link_of(node)
+        == Link { ..(old nodes).link_of(node), count: nodes.link_of(node).count }
+  }
+
+  proof if is_valid {
+    nodes.nodes_nest()
+    nodes.look_at_leaf(node, -1)
+  }
+
+  nodes.note_role(@root, @height, proof_only(Mark { ..nodes.mark(@top()), role: :cut }))
+  nodes.note_parent_open(proof_only(node))
+  spec before = nodes
+  var lifted: Subtree? = none
+  if kept.cell + 1 < nodes.end_cell(nodes.leaf_of(kept.cell)) {
+    lifted = nodes.split_leaf(kept.cell + 1, kept.leaf_key)
+  }
+
+  proof if is_valid and @height > 0 { nodes.tear_moves_up(before, node, lifted) }
+  lifted
+}
+
+inline fn Tree.cut_branch<V: Owned, width, fanout>(
+  self,
+  edit nodes: Nodes<V, width, fanout>,
+  link: Link,
+  key: Int,
+  lifted: Subtree?,
+  height: Size,
+  child: ProofOnly<Node>,
+  start: ProofOnly<Nodes<V, width, fanout>>,
+) -> Subtree? {
+  spec node = Node { height: height + 1, id: link.parent }
+  spec is_valid = start.is_sound()
+    and start.is_at_rest()
+    and @is_in(start)
+    and not @is_empty()
+    and height < @height
+    and child.height == height
+    and (old nodes).is_split_up_to(start, @top(), child, lifted)
+    and @covers(start, start.mark(child))
+    and link == Link { ..(old nodes).link_of(child), count: link.count }
+    and key == (old nodes).mark(node).first
+
+  claim if is_valid {
+    nodes.is_split_up_to(start, @top(), node, result)
+      and @covers(start, start.mark(node))
+      and nodes.mark(node).last == (old nodes).mark(child).last
+  }
+
+  proof if is_valid {
+    start.nodes_nest()
+    start.hangs_within(child)
+    prove overlap(start.mark(node), start.mark(@top()))
+    if height + 1 < @height { start.hangs_within(node) } else { prove node == @top() }
+  }
+
+  nodes.note_parent_open(proof_only(node))
+  spec before = nodes
+  prove if is_valid {
+    nodes.mark(node).role == :cut and nodes.is_torn(node, link.index, lifted)
+  }
+
+  spec parent = start.parent_of(node)
+  prove if is_valid {
+    nodes.link_of(node) == start.link_of(node) and nodes.is_open_above(start, @top(), node)
+  }
+
+  prove if is_valid {
+    every other: Node {
+      if nodes.mark(other).is_held() and nodes.mark(other).role != :root {
+        other == @top()
+          or other == node
+          or nodes.is_in_tear(other, node, lifted)
+          or (node != @top() and (other == parent or nodes.is_child(other, parent)))
+      }
+    }
+  }
+
+  above = nodes.split_branch(link.parent, key, link.index, lifted, height)
+  prove if is_valid {
+    every other: Node {
+      if other.height > node.height { nodes.keeps_node(before, other) }
+    }
+  }
+
+  prove if is_valid { nodes.is_open_above(start, @top(), node) }
+  proof if is_valid and height + 1 < @height { nodes.tear_moves_up(before, node, above) }
+  prove if is_valid and height + 1 < @height {
+    nodes.parent_of(node) == parent
+      and nodes.is_child(node, parent)
+      and nodes.is_torn(parent, nodes.link_of(node).index, above)
+  }
+
+  prove if is_valid and height + 1 < @height {
+    every other: Node {
+      if before.mark(other).role != :free and before.is_child(other, parent) {
+        nodes.is_child(other, parent)
+      }
+    }
+  }
+
+  above
 }

@@ -374,12 +374,11 @@ spec fn Nodes.has_adopted(
     }
 }
 
-// Whether a branch is open, and would be sound if it ended at a child that has lost this many
+// Whether an open branch would be sound if it ended at a child that has lost this many
 // entries.
 spec fn Nodes.can_end_at(self, branch: Node, index: Int, loss: Int) -> Bool {
   mark = @mark(branch)
-  @is_being_edited(branch)
-    and branch.height > 0
+  branch.height > 0
     and 0 <= index < @count(branch) <= fanout
     and mark.size == @total(branch)
     and (every i in 0..@count(branch) { i == index or @suits_child(branch, mark, i) })
@@ -412,9 +411,11 @@ pub spec fn Nodes.is_torn(self, branch: Node, index: Int, lifted: Subtree?) -> B
   child = @child_of(branch, index)
   is_last = index == @count(branch) - 1
   end = @mark(Node { ..child, id: lifted?.node else child.id })
-  @can_end_at(branch, index, lifted?.size else 0)
+  mark.is_open
+    and mark.role != :free
+    and @can_end_at(branch, index, lifted?.size else 0)
     and (every i in 0..@count(branch) {
-      @mark(@child_of(branch, i)).role == mark.role and not @mark(@child_of(branch, i)).is_open
+      @mark(@child_of(branch, i)).role == :cut and not @mark(@child_of(branch, i)).is_open
     })
     and (if is_last {
       end.last == mark.last
@@ -423,7 +424,7 @@ pub spec fn Nodes.is_torn(self, branch: Node, index: Int, lifted: Subtree?) -> B
     })
     and if lifted is some(part) {
       @has_subtree(part, child.height)
-        and end.role == mark.role
+        and end.role == :cut
         and end.owner == mark.owner
         and @mark(child).last < end.first
         and (not end.is_right or (mark.is_right and is_last))
@@ -433,4 +434,128 @@ pub spec fn Nodes.is_torn(self, branch: Node, index: Int, lifted: Subtree?) -> B
 // Whether a node is one of a torn branch's children, or has been split off one.
 pub spec fn Nodes.is_in_tear(self, node: Node, branch: Node, lifted: Subtree?) -> Bool {
   @is_child(node, branch) or (node.height == branch.height - 1 and node.id == lifted?.node)
+}
+
+// Opens a node's parent, if it has one, so that the node can be split.
+pub fn Nodes.note_parent_open(edit self, node: ProofOnly<Node>) {
+  spec parent = (old self).parent_of(node)
+  spec is_hung = (old self).mark(node).role == :hung
+
+  claim if (old self).is_sound() {
+    @is_sound()
+      and (not is_hung or (@suits_children(parent, @mark(parent), 0) and @is_child(node, parent)))
+      and every other: Node {
+        was = (old self).mark(other)
+        @mark(other) == if is_hung { (old self).opened(other, was, parent, :cut) } else { was }
+      }
+  }
+
+  claim if (old self).is_sound() and is_hung {
+    every i in 0..@count(parent) { (old self).hangs_from(@child_of(parent, i), parent) }
+  }
+
+  @marks = proof_only(
+    if is_hung {
+      @marks.changed((other, mark) => @opened(other, mark, parent, :cut))
+    } else {
+      @marks
+    }
+  )
+}
+
+// Splitting a child of an open branch tears that branch.
+pub proof fn Nodes.tear_moves_up(
+  self,
+  before: Nodes<V, width, fanout>,
+  node: Node,
+  lifted: Subtree?,
+) {
+  spec branch = before.parent_of(node)
+  spec was = before.mark(node)
+  spec mark = @mark(node)
+
+  require before.mark(branch).is_open,
+    before.mark(branch).role != :free,
+    @keeps_node(before, branch)
+  require before.suits_children(branch, before.mark(branch), 0), before.is_child(node, branch)
+  require every i in 0..before.count(branch) {
+    child = before.child_of(branch, i)
+    child == node
+      or (@keeps_node(before, child) and @mark(child).role == :cut and not @mark(child).is_open)
+  }
+
+  require @link_of(node) == Link { ..before.link_of(node), count: @link_of(node).count }
+  require mark == Mark {
+    ..was,
+    is_open: false,
+    last: mark.last,
+    size: was.size - (lifted?.size else 0),
+    is_right: mark.is_right,
+  }
+
+  require mark.role == :cut, mark.last <= was.last, @is_split(was, node, lifted)
+
+  claim @is_torn(branch, before.link_of(node).index, lifted)
+}
+
+// Whether a split of the tree under `top` has got as far up as `node`, and has touched no other
+// tree.
+pub spec fn Nodes.is_split_up_to(
+  self,
+  start: Nodes<V, width, fanout>,
+  top: Node,
+  node: Node,
+  lifted: Subtree?,
+) -> Bool {
+  parent = @parent_of(node)
+  is_done = node.height == top.height
+  was = start.mark(node)
+  mark = @mark(node)
+  @is_sound()
+    and mark.role == :cut
+    and not mark.is_open
+    and mark.first == was.first
+    and mark.owner == was.owner
+    and mark.size + (lifted?.size else 0) == was.size
+    and @is_split(was, node, lifted)
+    and (if is_done {
+      node == top
+    } else {
+      was.role == :hung
+        and parent == start.parent_of(node)
+        and @is_torn(parent, @link_of(node).index, lifted)
+        and @is_child(node, parent)
+    })
+    and @is_open_above(start, top, node)
+    and (every other: Node {
+      if other != top and (@mark(other).role == :root or start.mark(other).role == :root) {
+        @keeps_node(start, other)
+      }
+    })
+    and every other: Node {
+      if @mark(other).is_held() and @mark(other).role != :root {
+        other == top
+          or other == node
+          or (other.height == node.height and other.id == lifted?.node)
+          or (not is_done and (other == parent or @is_child(other, parent)))
+      }
+    }
+}
+
+// Whether what's higher than a node is as it was, except that its parent is open and the root is
+// cut.
+pub spec fn Nodes.is_open_above(
+  self,
+  start: Nodes<V, width, fanout>,
+  top: Node,
+  node: Node,
+) -> Bool {
+  every other: Node {
+    was = start.mark(other)
+    if other.height > node.height and was.role != :free {
+      role: Role = if other == top { :cut } else { was.role }
+      is_open = node != top and other == start.parent_of(node)
+      @mark(other) == Mark { ..was, role, is_open } and @link_of(other) == start.link_of(other)
+    }
+  }
 }

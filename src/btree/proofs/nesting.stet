@@ -4,11 +4,13 @@ part of nodes
 
 // Whether every node is in a finished tree, and the trees of one owner don't overlap.
 pub spec fn Nodes.is_at_rest(self) -> Bool {
-  (every node: Node { @mark(node).role == :free or not @mark(node).is_open }) and every a: Node {
-    every b: Node {
-      if @mark(a).is_loose() and @mark(b).is_loose() and overlap(@mark(a), @mark(b)) { a == b }
+  @has_no_open_nodes()
+    and (every node: Node { @mark(node).role == :root or not @mark(node).is_loose() })
+    and every a: Node {
+      every b: Node {
+        if @mark(a).is_loose() and @mark(b).is_loose() and overlap(@mark(a), @mark(b)) { a == b }
+      }
     }
-  }
 }
 
 // Whether each owner has just one tree, whose root says so. That's how things are between calls.
@@ -122,7 +124,7 @@ pub proof fn Nodes.entries_are_in_leaves(self) {
 
 // Each node and each entry is within the span of one of its owner's trees.
 pub proof fn Nodes.all_are_under_tops(self) {
-  require @is_sound(), every node: Node { @mark(node).role == :free or not @mark(node).is_open }
+  require @is_sound(), @has_no_open_nodes()
   claim every node: Node {
     if @mark(node).role != :free {
       @mark(@top_of(node)).is_loose() and is_within(@mark(node), @mark(@top_of(node)))
@@ -139,6 +141,27 @@ pub proof fn Nodes.all_are_under_tops(self) {
   }
 
   @entries_are_in_leaves()
+}
+
+// A node's first and last keys are those of entries.
+pub proof fn Nodes.ends_are_keys(self, node: Node) {
+  require @is_sound(), @is_at_rest(), @mark(node).role != :free
+  decreases node.height
+  claim @has_key(@mark(node).owner, @mark(node).first)
+    and @has_key(@mark(node).owner, @mark(node).last)
+
+  if node.height > 0 {
+    @ends_are_keys(@child_of(node, 0))
+    @ends_are_keys(@child_of(node, @count(node) - 1))
+  } else {
+    start = node.id * width
+    prove @entry_at(start) is some(entry)
+      and @is_placed(entry)
+      and @label(entry).key == @mark(node).first
+    prove @entry_at(start + @count(node) - 1) is some(entry)
+      and @is_placed(entry)
+      and @label(entry).key == @mark(node).last
+  }
 }
 
 // No key falls between a child and the next.

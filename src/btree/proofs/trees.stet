@@ -53,3 +53,52 @@ pub spec fn Position.is_under<V: Owned, width, fanout>(
 ) -> Bool {
   @is_in(nodes) and tree.covers(nodes, nodes.mark(nodes.leaf_at(@cell)))
 }
+
+pub spec fn Tree.has_root(self, node: Node) -> Bool { @size > 0 and node == @top() }
+
+// Whether up to two trees have given way to up to two others, and the rest are as they were.
+pub spec fn exchanges<V: Owned, width, fanout>(
+  before: Nodes<V, width, fanout>,
+  gone: (Tree, Tree),
+  after: Nodes<V, width, fanout>,
+  made: (Tree, Tree),
+) -> Bool {
+  every node: Node {
+    is_gone = gone.0.has_root(node) or gone.1.has_root(node)
+    is_made = made.0.has_root(node) or made.1.has_root(node)
+    (is_gone or not is_made or not before.mark(node).is_held())
+      and (is_made or not is_gone or not after.mark(node).is_held())
+      and (is_gone or is_made or after.keeps_if_held(before, node))
+  }
+}
+
+// Whether two trees have the entries of one that are below a key, and the rest.
+pub spec fn Tree.is_divided<V: Owned, width, fanout>(
+  self,
+  before: Nodes<V, width, fanout>,
+  key: Int,
+  after: Nodes<V, width, fanout>,
+  parts: (Tree, Tree),
+) -> Bool {
+  (below, above) = parts
+  owner = @owner(before)
+  after.is_sound()
+    and after.is_at_rest()
+    and after.keeps_entries(before)
+    and exchanges(before, (self, Tree {}), after, parts)
+    and below.is_in(after)
+    and above.is_in(after)
+    and below.size + above.size == @size
+    and (below.size == 0
+      or (below.owner(after) == owner
+        and below.first == @first
+        and below.last < key
+        and below.last <= @last))
+    and (above.size == 0
+      or (above.owner(after) == owner
+        and above.last == @last
+        and above.first >= key
+        and above.first >= @first))
+    and (below.size > 0 or above.size == 0 or above.first == @first)
+    and (above.size > 0 or below.size == 0 or below.last == @last)
+}
