@@ -388,34 +388,118 @@ fn Nodes.skip_child(edit self, branch: NodeId, height: Size, index: Size) {
 
 // Tells the branches above a leaf that it has gained or lost entries.
 pub fn Nodes.resize_path(edit self, leaf: NodeId, growth: Int) {
+  spec was = (old self).mark(leaf_node(leaf))
+  spec is_valid = (old self).is_editing(leaf)
+
+  claim if is_valid { @is_editing(leaf) and @keeps_shape(old self, leaf) }
+  claim every node: Node {
+    @mark(node) == with_growth((old self).mark(node), was, growth)
+  }
+
   var link = @leaf_links[leaf]
+  spec var node = leaf_node(leaf)
   while not link.is_root {
+    invariant if is_valid {
+      link == @link_of(node)
+        and overlap(@mark(node), was)
+        and @is_resized_up_to(old self, was, node.height, growth)
+    }
+
+    proof if is_valid { (old self).path_goes_up(node, leaf) }
+    spec node = @parent_of(node)
     edit child = @branches[link.parent][link.index]
     child.size = u32(Int(child.size) + growth)
     link = @branch_links[link.parent]
   }
+
+  @marks = proof_only(@marks.changed((_, mark) => with_growth(mark, was, growth)))
+  proof if is_valid { @path_was_resized(old self, leaf, node, growth) }
 }
 
 // Adds `delta` to a leaf's key, as when it has a new first entry, and changes the offsets in and
 // above it so that no entry moves. If it's the first leaf, the tree's first key has to change too.
 pub fn Nodes.rebase(edit self, leaf: NodeId, delta: Int) {
+  spec was = (old self).mark(leaf_node(leaf))
+  spec first = wrapped(was.first + delta)
+  spec is_valid = (old self).is_editing(leaf) and (old self).can_rebase(leaf, first)
+
+  claim if is_valid {
+    @is_editing(leaf)
+      and @keeps_shape(old self, leaf)
+      and @link_of(leaf_node(leaf))
+        == Link { ..(old self).link_of(leaf_node(leaf)), offset: @link_of(leaf_node(leaf)).offset }
+      and every cell in leaf * width..leaf * width + @count(leaf_node(leaf)) {
+        @distance(cell) == (old self).distance(cell) + was.first - first
+      }
+  }
+
+  claim every node: Node { @mark(node) == with_first((old self).mark(node), was, first) }
+
   @add_to_offsets(leaf, 0 -% delta)
+  spec moved = self
+  proof if is_valid { (old self).nodes_nest() }
+  prove if is_valid {
+    every cell in 0..@lows.size {
+      is_moved = leaf * width <= cell < leaf * width + @count(leaf_node(leaf))
+      @distance(cell) == (old self).distance(cell) + if is_moved { was.first - first } else { 0 }
+    }
+  }
+
   var link = @leaf_links[leaf], height = 0
+  spec var node = leaf_node(leaf)
   while not link.is_root {
+    invariant if is_valid {
+      node.height == height
+        and link == Link { ..(old self).link_of(node), offset: link.offset }
+        and overlap(@mark(node), was)
+        and @mark(node).first == was.first
+        and @is_rebased_up_to(old self, was, height, first)
+    }
+
+    proof if is_valid { (old self).path_goes_up(node, leaf) }
+    spec middle = self
+    spec child = node
+    spec node = (old self).parent_of(node)
     if link.index > 0 {
-      return @nudge(link.parent, link.index, link.index + 1, height, delta)
+      @nudge(link.parent, link.index, link.index + 1, height, delta)
+      proof if is_valid { @nudge_rebases(middle, old self, leaf, child, first, delta) }
+      break
     }
 
     @nudge(link.parent, 1, @branch_links[link.parent].count, height, 0 -% delta)
+    proof if is_valid { @nudge_rebases(middle, old self, leaf, child, first, delta) }
     (link, height) = (@branch_links[link.parent], height + 1)
   }
+
+  prove if is_valid {
+    overlap(@mark(node), was) and (@mark(node).is_loose() or @mark(node).first < was.first)
+  }
+
+  prove if is_valid {
+    every cell: Int { @distance(cell) == moved.distance(cell) }
+  }
+
+  @marks = proof_only(@marks.changed((_, mark) => with_first(mark, was, first)))
+  proof if is_valid { @path_was_rebased(old self, leaf, node.height, first) }
 }
 
 // Adds `delta` to the offsets of some of a branch's children.
 fn Nodes.nudge(edit self, branch: NodeId, start: Size, end: Size, height: Size, delta: Int) {
-  edit links = if height == 0 { @leaf_links[..] } else { @branch_links[..] }
-  for edit child in @branches[branch][start..end] {
+  spec node = Node { height: height + 1, id: branch }
+  spec is_valid = end <= (old self).count(node) and every i in start..end {
+    link = (old self).link_of((old self).child_of(node, i))
+    link.parent == branch
+      and link.index == i
+      and (old self).mark((old self).child_of(node, i)).role == :hung
+  }
+
+  claim if is_valid { @is_nudged(old self, node, start, end, delta) }
+
+  for index in start..end {
+    invariant if is_valid { @is_nudged(old self, node, start, index, delta) }
+
+    edit child = @branches[branch][index]
     child.key = child.key +% delta
-    links[child.node].offset = child.key
+    @link(child.node, height).offset = child.key
   }
 }

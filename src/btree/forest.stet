@@ -61,8 +61,7 @@ pub fn Forest.remove(edit self, tree: Tree, key: Int, cell: Size) -> (Tree, V) {
   }
 
   var rest = Tree { ..tree, size: tree.size - 1 }
-  Item { value, .. } = @nodes.take_item(cell)
-  @nodes.remove_cell(cell)
+  Item { value, .. } = @nodes.remove_cell(cell)
   @nodes.resize_path(leaf, -1)
   if key == tree.last { rest.last = leaf_key +% @nodes.offset(cell - 1) }
   if key == tree.first { rest.first = key +% @nodes.offset(cell) }

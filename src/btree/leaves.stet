@@ -11,14 +11,50 @@ pub fn Nodes.offset(self, cell: Size) -> Int {
 }
 
 fn Nodes.set_offset(edit self, cell: Size, offset: Int) {
+  claim if @link_of(@leaf_at(cell)).is_wide or is_narrow(offset) {
+    @distance(cell) == unsigned(offset)
+  }
+
+  claim every other in 0..@lows.size {
+    other == cell or @distance(other) == (old self).distance(other)
+  }
+
+  claim @lows.size == old @lows.size
+
   @lows[cell] = u32.wrap(offset)
   if @leaf_links[cell / width].is_wide { @highs[cell] = u32.wrap(offset >> 32) }
 }
 
 fn Nodes.add_to_offsets(edit self, leaf: NodeId, delta: Int) {
+  spec reach = if (old self).link_of(leaf_node(leaf)).is_wide { 1 << 64 } else { 1 << 32 }
+
+  claim @lows.size == old @lows.size
+  claim if (old self).count(leaf_node(leaf)) <= width {
+    every cell in 0..@lows.size {
+      was = (old self).distance(cell)
+      @distance(cell)
+        == if leaf * width <= cell < leaf * width + @count(leaf_node(leaf)) {
+          (was + unsigned(delta)) % reach
+        } else {
+          was
+        }
+    }
+  }
+
   (start, end) = (@first_cell(leaf), @end_cell(leaf))
   if @leaf_links[leaf].is_wide {
-    for cell in start..end { @set_offset(cell, @offset(cell) +% delta) }
+    for cell in start..end {
+      invariant @lows.size == old @lows.size
+      invariant if end <= start + width {
+        every other in 0..@lows.size {
+          was = (old self).distance(other)
+          @distance(other)
+            == if start <= other < cell { (was + unsigned(delta)) % reach } else { was }
+        }
+      }
+
+      @set_offset(cell, @offset(cell) +% delta)
+    }
   } else {
     for edit low in @lows[start..end] { low = low +% u32.wrap(delta) }
   }
@@ -320,25 +356,115 @@ pub fn Nodes.has_room(self, leaf: NodeId, offset: Int) -> Bool {
 
 // Adds an entry to a leaf that has room for it, and moves up those from `cell` on.
 pub fn Nodes.insert_cell(edit self, cell: Size, offset: Int, take item: Item<V>) {
+  spec id = cell / width
+  spec last = id * width + (old self).count(leaf_node(id))
+  spec is_valid = (old self).is_editing(id)
+    and (old self).can_place(old item.entry)
+    and (old self).can_insert(cell, offset, (old self).label(old item.entry))
+
+  claim if is_valid {
+    @is_editing(id)
+      and @holds(item)
+      and @keeps_others(old self, item.entry)
+      and @recounts(old self, id, 1)
+      and @keeps_shape(old self, id)
+      and every at in id * width..last + 1 {
+        @distance(at)
+          == if at == cell { unsigned(offset) } else { (old self).distance(at - Int(at > cell)) }
+      }
+  }
+
   leaf = @leaf_of(cell)
   end = @end_cell(leaf)
+  proof if is_valid { @look_at_leaf(leaf_node(id), id) }
   if cell < end { @move_offsets(cell, cell + 1, end - cell) }
-  for from in reverse cell..end { @move_entry(from, from + 1) }
+  for from in reverse cell..end {
+    invariant @items.size == old @items.size
+    invariant if is_valid {
+      @has_sound_homes() and @keeps_entries(old self) and every at: Int {
+        @entry_at(at)
+          == if at == from { none } else { (old self).entry_at(at - Int(from < at <= end)) }
+      }
+    }
+
+    @move_entry(from, from + 1)
+  }
+
   @set_offset(cell, offset)
   @fill(cell, item)
-  @leaf_links[leaf].count += 1
+  @set_count(leaf, end % width + 1)
+  prove if is_valid {
+    every at in 0..@items.size {
+      at == cell
+        or (@distance(at) == (old self).distance(at - Int(cell < at <= end))
+          and @entry_at(at) == (old self).entry_at(at - Int(cell < at <= end)))
+    }
+  }
+
+  prove if is_valid { @has_cells_for(leaf_node(id), @mark(leaf_node(id))) }
+  proof if is_valid { @leaf_was_edited(old self, id) }
 }
 
-// Closes the gap at a cell whose item has been taken.
-pub fn Nodes.remove_cell(edit self, cell: Size) {
+// Takes an item from a leaf that has others, and closes the gap.
+pub fn Nodes.remove_cell(edit self, cell: Size) -> Item<V> {
+  spec id = cell / width
+  spec last = id * width + (old self).count(leaf_node(id)) - 1
+  spec is_valid = (old self).is_editing(id) and (old self).count(leaf_node(id)) > 1
+
+  claim (old self).entry_at(cell) == result.entry
+  claim if is_valid {
+    @is_editing(id)
+      and (old self).holds(result)
+      and @can_place(result.entry)
+      and @keeps_others(old self, result.entry)
+      and @recounts(old self, id, -1)
+      and @keeps_shape(old self, id)
+      and every at in id * width..last {
+        @distance(at) == (old self).distance(at + Int(at >= cell))
+      }
+  }
+
   leaf = @leaf_of(cell)
   end = @end_cell(leaf)
+  proof if is_valid { @look_at_leaf(leaf_node(id), id) }
+  item = @take_item(cell)
+  spec taken = self
   @move_offsets(cell + 1, cell, end - cell - 1)
-  for from in cell + 1..end { @move_entry(from, from - 1) }
-  @leaf_links[leaf].count -= 1
+  for from in cell + 1..end {
+    invariant @items.size == old @items.size
+    invariant if is_valid {
+      @has_sound_homes() and @keeps_entries(taken) and every at: Int {
+        @entry_at(at)
+          == if at == from - 1 { none } else { (old self).entry_at(at + Int(cell <= at < from)) }
+      }
+    }
+
+    @move_entry(from, from - 1)
+  }
+
+  @set_count(leaf, @leaf_links[leaf].count - 1)
+  prove if is_valid {
+    every at in 0..@items.size {
+      at == last
+        or (@distance(at) == (old self).distance(at + Int(cell <= at < last))
+          and @entry_at(at) == (old self).entry_at(at + Int(cell <= at < last)))
+    }
+  }
+
+  prove if is_valid { @has_cells_for(leaf_node(id), @mark(leaf_node(id))) }
+  proof if is_valid { @leaf_was_edited(old self, id) }
+  item
 }
 
 fn Nodes.move_offsets(edit self, from: Size, to: Size, count: Size) {
+  claim @lows.size == old @lows.size
+  claim if to / width * width <= from and max(from, to) + count <= (to / width + 1) * width {
+    every cell in 0..@lows.size {
+      @distance(cell)
+        == (old self).distance(if to <= cell < to + count { cell - to + from } else { cell })
+    }
+  }
+
   @lows.copy_items(from, to, count)
   if @leaf_links[to / width].is_wide { @highs.copy_items(from, to, count) }
 }
@@ -426,6 +552,8 @@ inline fn Nodes.set_count(edit self, leaf: NodeId, count: Size) {
   claim @link_of(node) == Link { ..(old self).link_of(node), count: u8(count) }
     and @changes_only(old self, node)
   claim every cell: Int { @distance(cell) == (old self).distance(cell) }
+  claim @recounts(old self, leaf, count - (old self).count(node))
+    and @leaf_links.size == old @leaf_links.size
   claim if (old self).is_sound() and @is_being_edited(node) { @is_sound() }
 
   @leaf_links[leaf].count = u8(count)

@@ -8,7 +8,7 @@
 // exact.
 import ../slots { EntryId, Slots }
 
-part leaves, branches, proofs/chart, proofs/soundness, proofs/nesting, proofs/edits
+part leaves, branches, proofs/chart, proofs/soundness, proofs/nesting, proofs/edits, proofs/in_place
 
 pub type NodeId = u32
 

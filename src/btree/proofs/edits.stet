@@ -299,6 +299,18 @@ pub spec fn Nodes.has_no_open_nodes(self) -> Bool {
   every node: Node { @mark(node).role == :free or not @mark(node).is_open }
 }
 
+// Whether each loose node is a root or has this role, and neither a root nor what hangs is open.
+pub spec fn Nodes.has_only_roles(self, role: Role) -> Bool {
+  every node: Node {
+    mark = @mark(node)
+    if mark.role == :root or mark.role == :hung {
+      not mark.is_open
+    } else {
+      mark.role == :free or mark.role == role
+    }
+  }
+}
+
 // Whether a loose node has taken another's place, with all that was under it.
 pub spec fn Nodes.replaces(self, before: Nodes<V, width, fanout>, gone: Node, node: Node) -> Bool {
   (was, mark) = (before.mark(gone), @mark(node))

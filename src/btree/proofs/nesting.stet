@@ -13,9 +13,12 @@ pub spec fn Nodes.is_at_rest(self) -> Bool {
     }
 }
 
-// Whether each owner has just one tree, whose root says so. That's how things are between calls.
-pub spec fn Nodes.is_settled(self) -> Bool {
-  @is_sound() and @is_at_rest() and every a: Node {
+// How things are between calls.
+pub spec fn Nodes.is_settled(self) -> Bool { @is_sound() and @is_rooted() }
+
+// Whether each owner has just one tree, whose root says so.
+pub spec fn Nodes.is_rooted(self) -> Bool {
+  @is_at_rest() and every a: Node {
     mark = @mark(a)
     if mark.is_loose() {
       @link_of(a).is_root and @link_of(a).parent == mark.owner and every b: Node {
