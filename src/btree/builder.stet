@@ -1,6 +1,6 @@
 // Builds a tree from left to right, out of single entries and whole subtrees. Items wait here until
 // it's known how many of them there are, and are then shared out among new nodes.
-import ./nodes { Mark, Node, NodeId, Nodes, Role, Subtree, leaf_node }
+import ./nodes { Mark, Node, NodeId, Nodes, Role, Subtree, are_rising, leaf_node, wrapped }
 import ./tree { Tree, minimum_of, tree_of }
 
 part proofs/building
@@ -119,16 +119,11 @@ inline fn Builder.drop_packed(edit self, nodes: ProofOnly<Nodes<V, width, fanout
   }
 }
 
-// Adds the entries of neighboring cells, from `first_cell` on.
-pub simd fn Builder.add_entries(
-  edit self,
-  edit nodes: Nodes<V, width, fanout>,
-  keys: [Int],
-  first_cell: Size,
-) {
+// Adds the entries of neighboring cells, from `first_cell` on. `make_room` has to be called first.
+pub simd fn Builder.add_entries(edit self, keys: [Int], first_cell: Size) {
   require keys.size <= width
+  claim if old @count <= @keys.size { @has_appended(old self, keys, first_cell) }
 
-  @make_room(edit nodes)
   for i, key in keys {
     (@keys[@count + i], @sources[@count + i]) = (key, first_cell + i)
   }
@@ -138,6 +133,8 @@ pub simd fn Builder.add_entries(
 
 // Notes that all of a leaf's entries have been added, so that it's freed when they've left it.
 pub fn Builder.retire(edit self, leaf: NodeId) {
+  claim @has_retired(old self, leaf)
+
   @spent_leaves.push(SpentLeaf { leaf, end: @count })
 }
 
@@ -238,10 +235,13 @@ fn Builder.reusable_leaf(edit self, start: Size, end: Size) -> NodeId? {
 
 // Adds some children of a branch as they are. `close_below` has to have succeeded for their height.
 pub fn Builder.add_subtrees(edit self, children: [Subtree], branch_key: Int, height: Size) {
+  claim @has_gained(old self, children, branch_key, height)
+
   start = @subtrees.size
   @subtrees.extend(children)
   for edit subtree in @subtrees[start..] { subtree.key = subtree.key +% branch_key }
   @counts_by_height[height] += children.size
+  @heights = proof_only(@heights + children.map(_ => height))
 }
 
 // Puts all the waiting items that are lower than `height` into subtrees of that height. It returns

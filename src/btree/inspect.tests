@@ -92,7 +92,8 @@ pub fn planted(edit nodes: SmallNodes, row: Row) -> Subtree {
 pub fn add_row(edit nodes: SmallNodes, edit output: Builder<Int, 8, 4>, row: Row) {
   leaf = planted(edit nodes, row).node
   cell = nodes.first_cell(leaf)
-  output.add_entries(edit nodes, [row.key], cell)
+  output.make_room(edit nodes)
+  output.add_entries([row.key], cell)
   output.retire(leaf)
 }
 

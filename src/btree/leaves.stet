@@ -123,11 +123,7 @@ pub inline fn Stretch.item(self, index: Size) -> read Item<V> {
 // Writes a leaf's keys at the start of a slice.
 pub simd fn Nodes.unpack_keys(self, leaf: NodeId, leaf_key: Int, edit keys: [Int]) {
   require keys.size >= width
-  spec node = leaf_node(leaf)
-
-  claim if @is_sound() and @mark(node).is_whole() and @mark(node).first == leaf_key {
-    every i in 0..min(@count(node), width) { keys[i] == @key_at(leaf * width + i) }
-  }
+  claim every i in 0..width { keys[i] == wrapped(leaf_key + @distance(leaf * width + i)) }
 
   start = @first_cell(leaf)
   lows = @lows[start..start + width]

@@ -48,8 +48,8 @@ pub fn Merger.merge(
   if their_tree.is_empty() { return Merged { tree: our_tree, runs: 1 } }
 
   var tally = Tally {}, collisions = List<Collision<V>>()
-  @ours.start(edit nodes, our_tree)
-  @theirs.start(edit nodes, their_tree)
+  @ours.start(edit nodes, our_tree, proof_only(:ours), proof_only(@output))
+  @theirs.start(edit nodes, their_tree, proof_only(:theirs), proof_only(@output))
   while @ours.next_key() is not none and @theirs.next_key() is some(their_key) {
     if @ours.is_drained() {
       tally.note(from_ours, @ours.refill(edit nodes, edit @output, their_key))

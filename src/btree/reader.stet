@@ -1,8 +1,10 @@
 // Takes a tree apart from left to right. Subtrees that a merge can leave whole go straight to a
 // builder, and the other leaves are opened, one at a time.
-import ./builder { Builder, block }
-import ./nodes { NodeId, Nodes, Subtree }
+import ./builder { Builder, Cursor, block }
+import ./nodes { Label, Mark, Node, NodeId, Nodes, Role, Subtree, are_rising, is_within, leaf_node }
 import ./tree { Tree }
+
+part proofs/reading
 
 // A branch that has been opened. None of its keys is above `bound`.
 type Frame { branch: NodeId, key: Int, bound: Int, count: Size, next: Size = 0 }
@@ -18,16 +20,57 @@ pub type Reader<V: Owned, width, fanout> {
   following: Int? = none,    // The first key after the open leaf.
   frames: List<Frame> = [],  // The path to it, from the root.
   tree: Tree = Tree {},
+
+  // For proofs: the mark of the tree's root, with the role of the nodes that this holds.
+  pub readonly whole: ProofOnly<Mark> = proof_only(Mark {}),
 }
 
-pub fn Reader.new() -> Reader<V, width, fanout> { Reader {} }
+pub fn Reader.new() -> Reader<V, width, fanout> {
+  claim result.is_idle()
 
-pub fn Reader.start(edit self, edit nodes: Nodes<V, width, fanout>, tree: Tree) {
+  Reader {}
+}
+
+pub fn Reader.start(
+  edit self,
+  edit nodes: Nodes<V, width, fanout>,
+  tree: Tree,
+  role: ProofOnly<Role>,
+  output: ProofOnly<Builder<V, width, fanout>>,
+) {
   require not tree.is_empty()
+  spec was = (old nodes).mark(tree.top())
+  spec is_valid = (old self).is_idle()
+    and output.is_ready(old nodes)
+    and output.admits(old nodes, Int.min_value())
+    and tree.is_in(old nodes)
+    and was.owner == output.owner
+    and (role == :ours or role == :theirs)
+    and every node: Node { (old nodes).mark(node).role != role }
+
+  claim @whole == Mark { ..was, role } and @last_key() == tree.last
+  claim if is_valid {
+    @is_ready(nodes, output)
+      and output.is_ready(nodes)
+      and output.admits(nodes, Int.min_value())
+      and nodes.keeps_cells(old nodes)
+      and nodes.mark(tree.top()).role == role
+      and (every cursor: Cursor {
+        if output.has_read(old nodes, cursor) { output.has_read(nodes, cursor) }
+      })
+      and every node: Node {
+        nodes.keeps_node(old nodes, node)
+          or (nodes.mark(node).role == role
+            and (node == tree.top() or (old nodes).mark(node).role == :hung))
+      }
+  }
 
   (@tree, @following, @at, @count) = (tree, tree.first, 0, 0)
+  @whole = proof_only(Mark { ..was, role })
+  nodes.note_role(tree.root, tree.height, @whole)
+  proof if is_valid { output.is_undisturbed(nodes, old nodes) }
   root = Subtree { key: tree.first, node: tree.root, size: tree.size }
-  @open(edit nodes, root, tree.height, tree.last)
+  @open(edit nodes, root, tree.height, tree.last, output)
 }
 
 // Whether all of the open leaf has been read.
@@ -49,33 +92,181 @@ pub fn Reader.refill(
   limit: Int?,
 ) -> Bool {
   require @is_drained()
+  spec is_valid = (old self).is_ready(old nodes, old output)
+    and (old output).is_ready(old nodes)
+    and (limit is none or (old output).admits(old nodes, limit else 0))
+
+  claim @whole == old @whole and @last_key() == (old self).last_key()
+  claim if is_valid {
+    @is_ready(nodes, output)
+      and @has_fed(nodes, output, old nodes, old output, limit)
+      and ((old self).next_key() is not none
+        or (@next_key() is none and output.is_like(nodes, old output, old nodes)))
+  }
 
   var has_moved = false
   @following = none
-  @retire_leaf(edit output)
-  while @is_drained() and @frames.last() is some(frame) {
-    height = Int(@tree.height) - @frames.size
-    var next = frame.next
-    end = @movable_end(nodes, frame, limit)
-
-    // A subtree on the left edge may have thin nodes, so it can only be moved to the left edge.
-    if next < end
-        and (next > 0 or frame.key != @tree.first or output.is_empty())
-        and output.close_below(edit nodes, height) {
-      output.add_subtrees(nodes.children(frame.branch)[next..end], frame.key, height)
-      (next, has_moved) = (end, true)
+  @retire_leaf(edit nodes, edit output)
+  while @is_drained() and not @frames.is_empty() {
+    invariant if is_valid {
+      @is_sound(nodes, output, no_node())
+        and @is_ahead_of(nodes, output)
+        and @has_fed(nodes, output, old nodes, old output, limit)
+        and (if @count == 0 {
+          @following is none
+        } else {
+          @at == 0 and (@following else never_key()) == @key_after(nodes, @frames.size - 1)
+        })
+        and ((old self).next_key() is not none
+          or (@upcoming(nodes) == never_key() and output.is_like(nodes, old output, old nodes)))
     }
 
-    if next == frame.count {
-      nodes.free_branch(frame.branch, height + 1)
-      @frames.pop()
+    if @move_children(edit nodes, edit output, limit) { has_moved = true }
+    if @frames[@frames.size - 1].is_spent() {
+      @close_frame(edit nodes, proof_only(output))
     } else {
-      @frames[@frames.size - 1].next = next + 1
-      @open(edit nodes, child_of(nodes, frame, next), height, bound_of(nodes, frame, next))
+      @open_child(edit nodes, proof_only(output))
     }
   }
 
   has_moved
+}
+
+fn Frame.is_spent(self) -> Bool { @next == @count }
+
+// Moves as many of the last frame's children as can go whole, and returns whether there were any.
+inline fn Reader.move_children(
+  edit self,
+  edit nodes: Nodes<V, width, fanout>,
+  edit output: Builder<V, width, fanout>,
+  limit: Int?,
+) -> Bool {
+  spec depth = old @frames.size - 1
+  spec branch = (old self).branch(depth)
+  spec is_valid = (old self).is_between_leaves(old nodes, old output)
+    and (limit is none or (old output).admits(old nodes, limit else 0))
+
+  claim if is_valid {
+    @is_between_leaves(nodes, output)
+      and @has_fed(nodes, output, old nodes, old output, limit)
+      and ((old self).upcoming(old nodes) < never_key()
+        or (@upcoming(nodes) == never_key() and output.is_like(nodes, old output, old nodes)))
+  }
+
+  frame = @frames[@frames.size - 1]
+  height = Int(@tree.height) - @frames.size
+  prove if is_valid { @has_sound_frame(nodes, depth) }
+  end = @movable_end(nodes, frame, limit)
+  if frame.next >= end { return false }
+
+  // A subtree on the left edge may have thin nodes, so it can only be moved to the left edge.
+  if frame.next == 0 and frame.key == @tree.first and not output.is_empty() { return false }
+  proof if is_valid { output.reach_tells_emptiness(nodes) }
+  is_closed = output.close_below(edit nodes, height)
+  proof if is_valid { @stays_sound(nodes, output, old nodes, old output, :built) }
+  if not is_closed { return false }
+
+  spec (reader, before, start) = (self, output, nodes)
+  prove if is_valid {
+    @has_sound_frame(nodes, depth) and nodes.keeps_node(old nodes, branch)
+  }
+
+  prove if is_valid {
+    every i in frame.next..frame.count {
+      nodes.child_of(branch, i) == (old nodes).child_of(branch, i)
+        and nodes.keeps_node(old nodes, nodes.child_of(branch, i))
+    }
+  }
+
+  spec children = range_list(frame.next, end).map(i => nodes.record(branch, i))
+  output.add_subtrees(nodes.children(frame.branch)[frame.next..end], frame.key, height)
+  prove if is_valid { output.has_gained(before, children, frame.key, height) }
+  nodes.note_handed_over(proof_only(branch), frame.next, end)
+  @frames[@frames.size - 1].next = end
+  proof if is_valid {
+    output.subtrees_were_added(before, nodes, start, branch, frame.next, children, @whole.role)
+    @frame_has_advanced(reader, nodes, start)
+  }
+
+  prove if is_valid {
+    start.suits_child(branch, start.mark(branch), frame.next)
+      and start.suits_child(branch, start.mark(branch), end - 1)
+  }
+
+  prove if is_valid {
+    start.mark(start.child_of(branch, frame.next)).first <= output.reach(nodes) <= frame.bound
+  }
+
+  prove if is_valid { @is_sound(nodes, output, no_node()) }
+  prove if is_valid { @is_ahead_of(nodes, output) }
+  true
+}
+
+inline fn Reader.close_frame(
+  edit self,
+  edit nodes: Nodes<V, width, fanout>,
+  output: ProofOnly<Builder<V, width, fanout>>,
+) {
+  spec depth = old @frames.size - 1
+  spec is_valid =
+    (old self).is_between_leaves(old nodes, output) and (old self).frame(depth).is_spent()
+
+  claim if is_valid {
+    @is_sound(nodes, output, no_node()) and @has_only_stepped(old self, nodes, old nodes, output)
+  }
+
+  prove if is_valid { @has_sound_frame(nodes, depth) }
+  nodes.free_branch(@frames[@frames.size - 1].branch, Int(@tree.height) - @frames.size + 1)
+  proof if is_valid {
+    output.is_undisturbed(nodes, old nodes)
+    @frames_are_kept(nodes, old nodes, depth)
+  }
+
+  @frames.pop()
+  prove if is_valid {
+    every each in -1..depth {
+      @frame(each) == (old self).frame(each)
+        and @key_after(nodes, each) == (old self).key_after(nodes, each)
+    }
+  }
+}
+
+inline fn Reader.open_child(
+  edit self,
+  edit nodes: Nodes<V, width, fanout>,
+  output: ProofOnly<Builder<V, width, fanout>>,
+) {
+  spec depth = old @frames.size - 1
+  spec is_valid =
+    (old self).is_between_leaves(old nodes, output) and not (old self).frame(depth).is_spent()
+
+  claim if is_valid {
+    @is_sound(nodes, output, no_node())
+      and @has_only_stepped(old self, nodes, old nodes, output)
+      and if @count == 0 {
+        @following == old @following
+      } else {
+        @at == 0 and (@following else never_key()) == @key_after(nodes, @frames.size - 1)
+      }
+  }
+
+  frame = @frames[@frames.size - 1]
+  height = Int(@tree.height) - @frames.size
+  prove if is_valid {
+    @has_sound_frame(nodes, depth)
+      and nodes.suits_child(@branch(depth), nodes.mark(@branch(depth)), frame.next)
+  }
+
+  @frames[@frames.size - 1].next += 1
+  proof if is_valid { @frame_has_advanced(old self, nodes, nodes) }
+  (child, bound) = (child_of(nodes, frame, frame.next), bound_of(nodes, frame, frame.next))
+  prove if is_valid { @is_sound(nodes, output, Node { height, id: child.node }) }
+  prove if is_valid {
+    @can_open(nodes.mark(Node { height, id: child.node }), child.key, bound)
+      and @beyond(bound) == @key_after(nodes, depth)
+  }
+
+  @open(edit nodes, child, height, bound, output)
 }
 
 // Returns the index of the first child that can't be put whole before the other tree's next key.
@@ -86,6 +277,17 @@ inline fn Reader.movable_end(
   frame: Frame,
   limit: Int?,
 ) -> Size {
+  spec branch = @branch(@frames.size - 1)
+
+  claim if nodes.is_sound()
+      and @frames.size > 0
+      and frame == @frame(@frames.size - 1)
+      and @has_sound_frame(nodes, @frames.size - 1) {
+    last = nodes.mark(nodes.child_of(branch, result - 1))
+    result <= frame.count
+      and if result > frame.next and limit is some(key) { last.last < key and not last.is_right }
+  }
+
   key = limit else return frame.count
   if key > frame.bound { return frame.count - Int(frame.bound == @tree.last) }
   if key <= frame.key { return 0 }
@@ -119,10 +321,68 @@ fn Reader.open(
   top: Subtree,
   height: Size,
   bound: Int,
+  output: ProofOnly<Builder<V, width, fanout>>,
 ) {
+  spec node = Node { height, id: top.node }
+  spec was = (old nodes).mark(node)
+  spec is_valid = output.is_ready(old nodes)
+    and (old self).is_sound(old nodes, output, node)
+    and old @count == 0
+    and height == old @tree.height - old @frames.size
+    and (old nodes).has_subtree(top, height)
+    and (old self).can_open(was, top.key, bound)
+    and (old self).beyond(bound) == (old self).key_after(old nodes, old @frames.size - 1)
+    and not (old self).knows_of(old nodes, node)
+
+  claim if is_valid {
+    @is_sound(nodes, output, no_node())
+      and @upcoming(nodes) == top.key
+      and (if @count == 0 {
+        @following == old @following
+      } else {
+        @at == 0 and (@following else never_key()) == @key_after(nodes, @frames.size - 1)
+      })
+      and output.is_ready(nodes)
+      and output.is_like(nodes, output, old nodes)
+      and (every cursor: Cursor {
+        if output.has_read(old nodes, cursor) { output.has_read(nodes, cursor) }
+      })
+      and every other: Node {
+        nodes.mark(other) == (old nodes).opened(other, (old nodes).mark(other), node, was.role)
+      }
+  }
+
+  nodes.note_open(top.node, height, proof_only(was.role))
+  proof if is_valid {
+    output.is_undisturbed(nodes, old nodes)
+    @frames_are_kept(nodes, old nodes, @frames.size)
+  }
+
   if height > 0 {
     count = nodes.branch_links[top.node].count
     @frames.push(Frame { branch: top.node, key: top.key, bound, count })
+    spec depth = @frames.size - 1
+    prove if is_valid {
+      every each in -1..depth {
+        @frame(each) == (old self).frame(each)
+          and @key_after(nodes, each) == (old self).key_after(nodes, each)
+      }
+    }
+
+    prove if is_valid {
+      every i in 0..count { (old nodes).hangs_from(nodes.child_of(node, i), node) }
+    }
+
+    prove if is_valid {
+      @has_sound_frame(nodes, depth) and nodes.suits_child(node, was, 0)
+    }
+
+    prove if is_valid {
+      every other: Node {
+        if (old nodes).hangs_from(other, node) { nodes.is_child(other, node) }
+      }
+    }
+
     return
   }
 
@@ -131,10 +391,48 @@ fn Reader.open(
   (@leaf, @at, @count) = (top.node, 0, top.size)
   @keys[@count..@count + block].fill(Int.max_value())
   @following = if bound == @tree.last { none } else { bound + 1 }
+  proof if is_valid {
+    (old nodes).look_at_leaf(node, -1)
+    output.has_read_none(nodes, old nodes, top.node)
+  }
+
+  prove if is_valid {
+    every i in 0..@count {
+      @keys[i] == top.key + (old nodes).distance(@leaf * width + i)
+    }
+  }
+
+  prove if is_valid { @has_sound_leaf(nodes) }
 }
 
-fn Reader.retire_leaf(edit self, edit output: Builder<V, width, fanout>) {
-  if @count > 0 { output.retire(@leaf) }
+fn Reader.retire_leaf(
+  edit self,
+  edit nodes: Nodes<V, width, fanout>,
+  edit output: Builder<V, width, fanout>,
+) {
+  spec is_valid = (old self).is_sound(old nodes, old output, no_node())
+    and (old output).is_ready(old nodes)
+    and (old self).is_drained()
+
+  claim @at == 0 and @count == 0
+  claim if is_valid {
+    @is_sound(nodes, output, no_node())
+      and @upcoming(nodes) == (old self).upcoming(old nodes)
+      and output.is_ready(nodes)
+      and output.spares(nodes, old output, old nodes, @whole.role)
+      and output.is_like(nodes, old output, old nodes)
+  }
+
+  if @count > 0 {
+    prove if is_valid { @has_sound_leaf(nodes) }
+    output.retire(@leaf)
+    nodes.note_role(@leaf, 0, proof_only(Mark { ..nodes.mark(leaf_node(@leaf)), role: :built }))
+    proof if is_valid {
+      output.leaf_was_retired(old output, nodes, old nodes, @leaf, @count)
+      @frames_are_kept(nodes, old nodes, @frames.size)
+    }
+  }
+
   (@at, @count) = (0, 0)
 }
 
@@ -144,12 +442,52 @@ pub fn Reader.finish(
   edit nodes: Nodes<V, width, fanout>,
   edit output: Builder<V, width, fanout>,
 ) -> Bool {
+  spec is_valid = (old self).is_ready(old nodes, old output) and (old output).is_ready(old nodes)
+
+  claim @is_idle() and @whole == old @whole and @last_key() == (old self).last_key()
+  claim if is_valid {
+    @is_ready(nodes, output)
+      and @next_key() is none
+      and @has_fed(nodes, output, old nodes, old output, none)
+      and ((old self).next_key() is not none or output.is_like(nodes, old output, old nodes))
+      and every node: Node { nodes.mark(node).role != @whole.role }
+  }
+
   has_more = @next_key() is not none
   while @count > 0 or not @frames.is_empty() {
-    output.add_entries(edit nodes, @keys[@at..@count], @cell(@at))
-    @at = @count
+    invariant @whole == old @whole and @last_key() == (old self).last_key()
+    invariant if is_valid {
+      @is_ready(nodes, output)
+        and @has_fed(nodes, output, old nodes, old output, none)
+        and (has_more or (@next_key() is none and output.is_like(nodes, old output, old nodes)))
+    }
+
+    if not @is_drained() { @drain(edit nodes, edit output) }
     _ = @refill(edit nodes, edit output, none)
   }
 
   has_more
+}
+
+// Moves the rest of the open leaf.
+inline fn Reader.drain(
+  edit self,
+  edit nodes: Nodes<V, width, fanout>,
+  edit output: Builder<V, width, fanout>,
+) {
+  spec is_valid = (old self).is_ready(old nodes, old output)
+    and (old output).is_ready(old nodes)
+    and not (old self).is_drained()
+
+  claim if is_valid {
+    @is_ready(nodes, output) and @has_fed(nodes, output, old nodes, old output, none)
+  }
+
+  proof if is_valid { @look_ahead(nodes, output) }
+  output.make_room(edit nodes)
+  proof if is_valid { @stays_ready(nodes, output, old nodes, old output, :built) }
+  spec before = output
+  output.add_entries(@keys[@at..@count], @cell(@at))
+  proof if is_valid { @entries_were_read(nodes, output, before, @count) }
+  @at = @count
 }

@@ -22,6 +22,7 @@ pub spec fn Builder.is_ready(self, nodes: Nodes<V, width, fanout>) -> Bool {
 
 spec fn Builder.is_sound(self, nodes: Nodes<V, width, fanout>) -> Bool {
   nodes.is_sound()
+    and @count <= @keys.size
     and (every node: Node {
       nodes.mark(node).role != :hung or not nodes.mark(node).is_open
     })
@@ -209,6 +210,16 @@ pub spec fn Builder.rearranges(
     and @reach(nodes) == before.reach(start)
 }
 
+// Whether it ends as it did.
+pub spec fn Builder.is_like(
+  self,
+  nodes: Nodes<V, width, fanout>,
+  before: Builder<V, width, fanout>,
+  start: Nodes<V, width, fanout>,
+) -> Bool {
+  @reach(nodes) == before.reach(start) and @is_sealed(nodes) == before.is_sealed(start)
+}
+
 // The same, where nothing thin has been made, so that more can still follow.
 pub spec fn Builder.tidies(
   self,
@@ -298,4 +309,272 @@ spec fn Builder.is_closing(
         or (mark.role != :free and mark.is_open)
       if is_bound { nodes.keeps_node(origin, node) }
     }
+}
+
+// A builder stays sound while others change what it doesn't hold.
+pub proof fn Builder.is_undisturbed(
+  self,
+  nodes: Nodes<V, width, fanout>,
+  start: Nodes<V, width, fanout>,
+) {
+  require @is_ready(start), nodes.is_sound(), nodes.labels == start.labels
+  require every node: Node {
+    (was, mark) = (start.mark(node), nodes.mark(node))
+    (mark.role != :hung or not mark.is_open)
+      and (mark == was or (mark.role != :built and was.role != :built))
+      and (node.height != 0 or not start.is_being_edited(node) or nodes.is_being_edited(node))
+  }
+
+  require every cell: Int {
+    nodes.entry_at(cell) == start.entry_at(cell)
+      or (nodes.entry_at(cell) is none and start.key_at(cell) > @reach(start))
+  }
+
+  claim @is_ready(nodes)
+    and @reach(nodes) == @reach(start)
+    and @is_sealed(nodes) == @is_sealed(start)
+  claim every cursor: Cursor {
+    if @has_read(start, cursor) { @has_read(nodes, cursor) }
+  }
+
+  prove every i in 0..@subtrees.size { nodes.mark(@node(i)) == start.mark(@node(i)) }
+  prove every i in 0..@count { @keys[i] <= @reach(start) }
+  prove @has_sound_subtrees(nodes, 0, 0)
+  prove @has_sound_entries(nodes)
+  prove @has_sound_spent_leaves(nodes)
+}
+
+// A leaf that has only just been opened has no entries waiting.
+pub proof fn Builder.has_read_none(
+  self,
+  nodes: Nodes<V, width, fanout>,
+  start: Nodes<V, width, fanout>,
+  leaf: Int,
+) {
+  require @is_ready(start), not start.mark(leaf_node(leaf)).is_open
+  claim @has_read(nodes, Cursor { leaf, at: 0 })
+}
+
+pub proof fn Builder.is_empty_when_idle(self, nodes: Nodes<V, width, fanout>) {
+  require @is_idle(), nodes.is_sound(), nodes.has_only_roles(:root)
+  claim @is_ready(nodes) and @reach(nodes) < Int.min_value() and not @is_sealed(nodes)
+}
+
+pub spec fn Builder.with_count(self, count: Size) -> Builder<V, width, fanout> {
+  Builder { ..self, count }
+}
+
+// Whether the entries of some neighboring cells have been added, and that's all.
+pub spec fn Builder.has_appended(
+  self,
+  before: Builder<V, width, fanout>,
+  keys: [Int],
+  first_cell: Int,
+) -> Bool {
+  identical(self, Builder { ..before, keys: @keys, sources: @sources, count: @count })
+    and @count == before.count + keys.size
+    and @count <= @keys.size
+    and (every i in 0..before.count {
+      @keys[i] == before.keys[i] and @sources[i] == before.sources[i]
+    })
+    and every i in before.count..@count {
+      @keys[i] == keys[i - before.count] and @sources[i] == first_cell + i - before.count
+    }
+}
+
+pub proof fn Builder.entries_were_added(
+  self,
+  before: Builder<V, width, fanout>,
+  nodes: Nodes<V, width, fanout>,
+  cursor: Cursor,
+  keys: [Int],
+) {
+  spec first_cell = cursor.leaf * width + cursor.at
+  spec leaf = nodes.mark(leaf_node(cursor.leaf))
+
+  require before.is_ready(nodes),
+    before.has_read(nodes, cursor),
+    @has_appended(before, keys, first_cell)
+  require is_bystander(leaf, :built), leaf.is_open, 0 <= cursor.at <= width - keys.size
+  require are_rising(keys), keys.size == 0 or before.admits(nodes, keys[0])
+  require every cell in first_cell..first_cell + keys.size {
+    nodes.entry_at(cell) is not none
+      and nodes.key_at(cell) == keys[cell - first_cell]
+      and nodes.owner_at(cell) == before.owner
+  }
+
+  claim @is_ready(nodes) and @spares(nodes, before, nodes, leaf.role)
+  claim @has_read(nodes, Cursor { ..cursor, at: cursor.at + keys.size })
+  claim @is_sealed(nodes) == before.is_sealed(nodes)
+    and @reach(nodes) == (keys.last() else before.reach(nodes))
+
+  prove every i in 0..before.count { before.keys[i] <= before.reach(nodes) }
+  prove every i in before.count..@count { @sources[i] / width == cursor.leaf }
+  prove every cell: Int {
+    if before.is_waiting(cell) { @is_waiting(cell) }
+  }
+
+  prove every cell in first_cell..first_cell + keys.size {
+    @sources[before.count + cell - first_cell] == cell
+  }
+
+  prove every cell in first_cell..first_cell + keys.size { @is_waiting(cell) }
+  prove @has_sound_subtrees(nodes, 0, 0) and @has_sound_heights()
+  prove @has_sound_entries(nodes)
+  prove @has_sound_spent_leaves(nodes)
+}
+
+// Where one more entry has been added, the cursor of any other leaf can skip a cell that's been
+// emptied.
+pub proof fn Builder.cell_was_skipped(
+  self,
+  before: Builder<V, width, fanout>,
+  nodes: Nodes<V, width, fanout>,
+  cursor: Cursor,
+  key: Int,
+  source: Int,
+) {
+  require before.is_ready(nodes),
+    before.has_read(nodes, cursor),
+    @has_appended(before, [key], source),
+    source / width != cursor.leaf
+  require nodes.entry_at(cursor.leaf * width + cursor.at) is none
+  claim @has_read(nodes, Cursor { ..cursor, at: cursor.at + 1 })
+
+  prove every cell: Int {
+    if before.is_waiting(cell) { @is_waiting(cell) }
+  }
+}
+
+pub spec fn Builder.has_retired(self, before: Builder<V, width, fanout>, leaf: NodeId) -> Bool {
+  identical(self, Builder { ..before, spent_leaves: @spent_leaves })
+    and @spent_leaves == before.spent_leaves + [SpentLeaf { leaf, end: before.count }]
+}
+
+pub proof fn Builder.leaf_was_retired(
+  self,
+  before: Builder<V, width, fanout>,
+  nodes: Nodes<V, width, fanout>,
+  start: Nodes<V, width, fanout>,
+  leaf: NodeId,
+  count: Int,
+) {
+  spec was = start.mark(leaf_node(leaf))
+
+  require before.is_ready(start),
+    before.has_read(start, Cursor { leaf, at: count }),
+    @has_retired(before, leaf)
+  require is_bystander(was, :built),
+    was.is_open,
+    nodes.mark(leaf_node(leaf)) == Mark { ..was, role: :built }
+  require nodes.is_sound(), nodes.changes_only(start, leaf_node(leaf)), nodes.keeps_cells(start)
+  require every cell in leaf * width + count..(leaf + 1) * width { start.entry_at(cell) is none }
+
+  claim @is_ready(nodes) and @spares(nodes, before, start, was.role)
+  claim @is_sealed(nodes) == before.is_sealed(start) and @reach(nodes) == before.reach(start)
+
+  prove every i in 0..@subtrees.size { nodes.mark(@node(i)) == start.mark(@node(i)) }
+  prove @has_sound_subtrees(nodes, 0, 0) and @has_sound_heights()
+  prove @has_sound_entries(nodes)
+  prove @spent_leaves[@spent_leaves.size - 1].leaf == leaf
+  prove every i, spent in before.spent_leaves { @spent_leaves[i] == spent }
+  prove @has_sound_spent_leaves(nodes)
+}
+
+pub spec fn Builder.has_gained(
+  self,
+  before: Builder<V, width, fanout>,
+  children: [Subtree],
+  branch_key: Int,
+  height: Int,
+) -> Bool {
+  start = before.subtrees.size
+  identical(self, Builder {
+    ..before,
+    subtrees: @subtrees,
+    counts_by_height: @counts_by_height,
+    heights: @heights,
+  })
+    and 0 <= height <= max_height
+    and @subtrees.size == start + children.size
+    and @heights == before.heights + children.map(_ => height)
+    and (every i in 0..start { @subtrees[i] == before.subtrees[i] })
+    and (every i in start..@subtrees.size {
+      child = children[i - start]
+      @subtrees[i] == Subtree { ..child, key: wrapped(child.key + branch_key) }
+    })
+    and every each, count in @counts_by_height {
+      count == before.counts_by_height[each] + if each == height { children.size } else { 0 }
+    }
+}
+
+pub proof fn Builder.subtrees_were_added(
+  self,
+  before: Builder<V, width, fanout>,
+  nodes: Nodes<V, width, fanout>,
+  start: Nodes<V, width, fanout>,
+  branch: Node,
+  from: Int,
+  children: [Subtree],
+  role: Role,
+) {
+  spec to = from + children.size
+  spec parent = start.mark(branch)
+
+  require before.is_ready(start),
+    before.has_nothing_below(branch.height - 1),
+    @has_gained(before, children, parent.first, branch.height - 1)
+  require 0 <= from < to <= start.count(branch),
+    start.suits_children(branch, parent, from),
+    parent.owner == before.owner,
+    role != :built,
+    parent.role != :free
+  require every i, child in children { child == start.record(branch, from + i) }
+  require every i in from..to {
+    start.mark(start.child_of(branch, i)).role == role
+      and not start.mark(start.child_of(branch, i)).is_open
+  }
+
+  require before.admits(start, start.mark(start.child_of(branch, from)).first)
+  require before.reach(start) < Int.min_value()
+    or not start.mark(start.child_of(branch, from)).is_left
+  require nodes.is_sound(), nodes.has_handed_over(start, branch, from, to), nodes.keeps_cells(start)
+
+  claim @is_ready(nodes) and @spares(nodes, before, start, role)
+  claim @reach(nodes) == start.mark(start.child_of(branch, to - 1)).last
+  claim @is_sealed(nodes) == start.mark(start.child_of(branch, to - 1)).is_right
+
+  spec size = before.subtrees.size
+  prove before.heights.size == size
+  prove every i in 0..size {
+    @node(i) == before.node(i) and nodes.mark(@node(i)) == start.mark(@node(i))
+  }
+
+  prove every i in 0..size {
+    mark = start.mark(@node(i))
+    Int.min_value() <= mark.last <= before.reach(start) and not mark.is_right
+  }
+
+  prove every i in size..@subtrees.size {
+    child = start.child_of(branch, from + i - size)
+    @node(i) == child
+      and nodes.mark(child) == Mark { ..start.mark(child), role: :built }
+      and nodes.has_subtree(@subtrees[i], child.height)
+  }
+
+  prove every i in from..to { @node(size + i - from) == start.child_of(branch, i) }
+  prove @has_sound_subtrees(nodes, 0, 0)
+  prove every each: Int {
+    children.map(_ => branch.height - 1).count_of(each)
+      == if each == branch.height - 1 { children.size } else { 0 }
+  }
+
+  prove @has_sound_heights()
+  prove @has_sound_entries(nodes)
+  prove @has_sound_spent_leaves(nodes)
+}
+
+pub proof fn Builder.reach_tells_emptiness(self, nodes: Nodes<V, width, fanout>) {
+  require @is_ready(nodes)
+  claim @is_empty() == (@reach(nodes) < Int.min_value())
 }

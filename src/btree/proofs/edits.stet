@@ -571,3 +571,39 @@ pub spec fn Nodes.is_open_above(
     }
   }
 }
+
+// Whether some of an open branch's children have gone to the builder, and no other node has
+// changed.
+pub spec fn Nodes.has_handed_over(
+  self,
+  before: Nodes<V, width, fanout>,
+  branch: Node,
+  start: Int,
+  end: Int,
+) -> Bool {
+  @leaf_links == before.leaf_links
+    and @branch_links == before.branch_links
+    and @branches == before.branches
+    and every node: Node {
+      @mark(node) == before.handed_over(node, before.mark(node), branch, start, end)
+    }
+}
+
+spec fn Nodes.handed_over(
+  self,
+  node: Node,
+  mark: Mark,
+  branch: Node,
+  start: Int,
+  end: Int,
+) -> Mark {
+  is_moved = mark.is_loose() and @is_child(node, branch) and start <= @link_of(node).index < end
+  if is_moved { Mark { ..mark, role: :built } } else { mark }
+}
+
+pub fn Nodes.note_handed_over(edit self, branch: ProofOnly<Node>, start: Size, end: Size) {
+  claim @has_handed_over(old self, branch, start, end)
+  claim if (old self).is_sound() { @is_sound() }
+
+  @marks = proof_only(@marks.changed((node, mark) => @handed_over(node, mark, branch, start, end)))
+}
