@@ -35,7 +35,6 @@ pub fn Reader.start(
   edit self,
   edit nodes: Nodes<V, width, fanout>,
   tree: Tree,
-  role: ProofOnly<Role>,
   output: ProofOnly<Builder<V, width, fanout>>,
 ) {
   require not tree.is_empty()
@@ -43,32 +42,26 @@ pub fn Reader.start(
   spec is_valid = (old self).is_idle()
     and output.is_ready(old nodes)
     and output.admits(old nodes, Int.min_value())
-    and tree.is_in(old nodes)
+    and (was.role == :ours or was.role == :theirs)
+    and not was.is_open
+    and was.first == tree.first
+    and was.last == tree.last
+    and was.size == tree.size
     and was.owner == output.owner
-    and (role == :ours or role == :theirs)
-    and every node: Node { (old nodes).mark(node).role != role }
+    and every node: Node {
+      node == tree.top() or (old nodes).mark(node).role != was.role
+    }
 
-  claim @whole == Mark { ..was, role } and @last_key() == tree.last
+  claim @whole == was and @last_key() == tree.last
   claim if is_valid {
     @is_ready(nodes, output)
       and output.is_ready(nodes)
-      and output.admits(nodes, Int.min_value())
-      and nodes.keeps_cells(old nodes)
-      and nodes.mark(tree.top()).role == role
-      and (every cursor: Cursor {
-        if output.has_read(old nodes, cursor) { output.has_read(nodes, cursor) }
-      })
-      and every node: Node {
-        nodes.keeps_node(old nodes, node)
-          or (nodes.mark(node).role == role
-            and (node == tree.top() or (old nodes).mark(node).role == :hung))
-      }
+      and output.is_like(nodes, output, old nodes)
+      and output.spares(nodes, output, old nodes, was.role)
   }
 
   (@tree, @following, @at, @count) = (tree, tree.first, 0, 0)
-  @whole = proof_only(Mark { ..was, role })
-  nodes.note_role(tree.root, tree.height, @whole)
-  proof if is_valid { output.is_undisturbed(nodes, old nodes) }
+  @whole = proof_only(was)
   root = Subtree { key: tree.first, node: tree.root, size: tree.size }
   @open(edit nodes, root, tree.height, tree.last, output)
 }
@@ -198,7 +191,35 @@ inline fn Reader.move_children(
   }
 
   prove if is_valid { @is_sound(nodes, output, no_node()) }
+  spec last = start.mark(start.child_of(branch, end - 1))
+  prove if is_valid {
+    @upcoming(nodes) == @key_after(nodes, depth)
+      and @frame(depth) == Frame { ..frame, next: end }
+      and @branch(depth) == branch
+  }
+
+  prove if is_valid and end < frame.count {
+    nodes.child_of(branch, end) == start.child_of(branch, end)
+      and nodes.mark(start.child_of(branch, end)) == start.mark(start.child_of(branch, end))
+  }
+
+  prove if is_valid and end < frame.count {
+    start.suits_child(branch, start.mark(branch), end)
+      and last.last < @upcoming(nodes) < never_key()
+  }
+
+  prove if is_valid and end == frame.count {
+    last.last == start.mark(branch).last and @upcoming(nodes) == @beyond(frame.bound)
+  }
+
   prove if is_valid { @is_ahead_of(nodes, output) }
+  prove if is_valid {
+    before.reach(start) == (old output).reach(old nodes)
+      and (old output).reach(old nodes) <= last.last <= @tree.last
+  }
+
+  prove if is_valid and limit is some(key) { output.admits(nodes, key) }
+  prove if is_valid { output.spares(nodes, old output, old nodes, @whole.role) }
   true
 }
 
@@ -436,20 +457,26 @@ fn Reader.retire_leaf(
   (@at, @count) = (0, 0)
 }
 
-// Moves everything that's left, and returns whether there was anything.
+// Moves everything that's left, and returns whether there was anything. Unless there isn't, the
+// other reader has to have run out.
 pub fn Reader.finish(
   edit self,
   edit nodes: Nodes<V, width, fanout>,
   edit output: Builder<V, width, fanout>,
+  other: ProofOnly<Reader<V, width, fanout>>,
 ) -> Bool {
-  spec is_valid = (old self).is_ready(old nodes, old output) and (old output).is_ready(old nodes)
+  spec is_valid = (old self).is_ready(old nodes, old output)
+    and (old output).is_ready(old nodes)
+    and other.is_ready(old nodes, old output)
+    and other.whole.role != old @whole.role
+    and ((old self).next_key() is none or other.next_key() is none)
 
   claim @is_idle() and @whole == old @whole and @last_key() == (old self).last_key()
   claim if is_valid {
     @is_ready(nodes, output)
       and @next_key() is none
       and @has_fed(nodes, output, old nodes, old output, none)
-      and ((old self).next_key() is not none or output.is_like(nodes, old output, old nodes))
+      and other.is_ready(nodes, output)
       and every node: Node { nodes.mark(node).role != @whole.role }
   }
 
@@ -464,6 +491,11 @@ pub fn Reader.finish(
 
     if not @is_drained() { @drain(edit nodes, edit output) }
     _ = @refill(edit nodes, edit output, none)
+  }
+
+  proof if is_valid {
+    other.look_ahead(old nodes, old output)
+    other.stays_ready(nodes, output, old nodes, old output, @whole.role)
   }
 
   has_more

@@ -356,7 +356,10 @@ pub proof fn Builder.has_read_none(
 }
 
 pub proof fn Builder.is_empty_when_idle(self, nodes: Nodes<V, width, fanout>) {
-  require @is_idle(), nodes.is_sound(), nodes.has_only_roles(:root)
+  require @is_idle(),
+    nodes.is_sound(),
+    nodes.has_no_open_nodes(),
+    every node: Node { nodes.mark(node).role != :built }
   claim @is_ready(nodes) and @reach(nodes) < Int.min_value() and not @is_sealed(nodes)
 }
 
