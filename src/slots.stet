@@ -169,17 +169,7 @@ pub fn Slots.combine(edit self, a: EntryId, b: EntryId) -> EntryId {
 pub fn Slots.remove(edit self, entry: EntryId) {
   spec is_valid = (old self).is_sound() and (old self).is_live(entry)
 
-  claim if is_valid {
-    @is_sound()
-      and @has_homes_of(old self)
-      and (every other: EntryId {
-        @is_live(other) == (other != entry and (old self).is_live(other))
-      })
-      and every ticket: Ticket {
-        fate = (old self).fate(ticket)
-        @fate(ticket) == if fate == :leads_to(entry) { :expired } else { fate }
-      }
-  }
+  claim if is_valid { @has_removed(old self, entry) }
 
   var slot = entry
   loop {

@@ -60,6 +60,15 @@ pub fn Nodes.new() -> Nodes<V, width, fanout> {
   Nodes {}
 }
 
+// Removes an entry that's in no cell, so that its handles find nothing.
+pub inline fn Nodes.remove_entry(edit self, entry: EntryId) {
+  claim if (old self).is_sound() and (old self).can_place(entry) {
+    @is_sound() and @slots.has_removed(old @slots, entry)
+  }
+
+  @slots.remove(entry)
+}
+
 pub inline fn Nodes.cell_of(self, entry: EntryId) -> Size {
   claim if @is_sound() and @is_placed(entry) { result == @cell(entry) }
 
@@ -118,6 +127,14 @@ fn Nodes.link(self, node: NodeId, height: Size) -> edit Link {
 }
 
 pub fn Nodes.make_root(edit self, node: NodeId, height: Size, owner: u32) {
+  spec root = Node { height, id: node }
+
+  claim if (old self).is_sound() and @mark(root).is_loose() {
+    @is_sound()
+      and @changes_only(old self, root)
+      and @link_of(root) == Link { ..(old self).link_of(root), parent: owner, is_root: true }
+  }
+
   edit link = @link(node, height)
   link.parent = owner
   link.is_root = true

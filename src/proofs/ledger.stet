@@ -13,6 +13,10 @@ pub spec fn ticket_of<V>(handle: Handle<V>) -> Ticket {
 pub spec type Fate = unissued | leads_to(Int) | expired
 
 pub spec fn Slots.fate(self, ticket: Ticket) -> Fate {
+  opaque
+
+  claim if @is_sound() and result is :leads_to(entry) { @is_live(entry) and entry < 1 << 32 }
+
   slot = @slots.get(ticket.slot) else return :unissued
   if ticket.uses > slot.stamp / 4 { return :unissued }
   if ticket.uses < slot.stamp / 4 or slot.role() == vacant { return :expired }
@@ -104,6 +108,19 @@ pub spec fn Slots.has_homes_of(self, before: Slots) -> Bool {
   every entry: EntryId {
     if @is_live(entry) and before.is_live(entry) { @home_of(entry) == before.home_of(entry) }
   }
+}
+
+// Whether an entry's handles have all expired, and nothing has happened to any others.
+pub spec fn Slots.has_removed(self, before: Slots, entry: EntryId) -> Bool {
+  @is_sound()
+    and @has_homes_of(before)
+    and (every other: EntryId {
+      @is_live(other) == (other != entry and before.is_live(other))
+    })
+    and every ticket: Ticket {
+      fate = before.fate(ticket)
+      @fate(ticket) == if fate == :leads_to(entry) { :expired } else { fate }
+    }
 }
 
 // Whether `remove` has vacated just the slots of an entry's ring that come before a turn. It starts

@@ -155,3 +155,7 @@ pub spec fn Nodes.distance(self, cell: Int) -> Int {
 pub spec fn Nodes.cell(self, entry: EntryId) -> Int { @cells.get(entry) else 0 }
 
 pub spec fn Nodes.is_placed(self, entry: EntryId) -> Bool { @entry_at(@cell(entry)) == entry }
+
+pub spec fn Nodes.value_of(self, entry: EntryId) -> V? {
+  if @is_placed(entry) { (try @items.get(@cell(entry)))?.value } else { none }
+}

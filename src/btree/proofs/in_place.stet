@@ -371,7 +371,7 @@ proof fn Nodes.path_was_rebased(
 }
 
 // Whether a leaf's key can become `first`, with no entry or other leaf in the way.
-spec fn Nodes.can_rebase(self, leaf: Int, first: Int) -> Bool {
+pub spec fn Nodes.can_rebase(self, leaf: Int, first: Int) -> Bool {
   node = leaf_node(leaf)
   mark = @mark(node)
   reach = if @link_of(node).is_wide { 1 << 64 } else { 1 << 32 }
@@ -386,6 +386,11 @@ spec fn Nodes.can_rebase(self, leaf: Int, first: Int) -> Bool {
     })
 }
 
+// Whether a leaf has a vacant cell, and could hold a key this far above its own.
+pub spec fn Nodes.can_hold(self, leaf: Node, distance: Int) -> Bool {
+  @count(leaf) < width and (@link_of(leaf).is_wide or distance < 1 << 32)
+}
+
 // Whether a leaf can take an entry with this label and offset, in this cell.
 pub spec fn Nodes.can_insert(self, cell: Int, offset: Int, label: Label) -> Bool {
   leaf = @leaf_at(cell)
@@ -398,7 +403,7 @@ pub spec fn Nodes.can_insert(self, cell: Int, offset: Int, label: Label) -> Bool
 }
 
 // Changing one leaf's cells does no harm, if they still agree with its mark.
-proof fn Nodes.leaf_was_edited(self, before: Nodes<V, width, fanout>, leaf: Int) {
+pub proof fn Nodes.leaf_was_edited(self, before: Nodes<V, width, fanout>, leaf: Int) {
   require before.is_editing(leaf),
     @has_sound_homes(),
     @has_cells_for(leaf_node(leaf), @mark(leaf_node(leaf)))

@@ -224,3 +224,28 @@ pub proof fn Nodes.leaf_has_its_span(self, cell: Int) {
   @entries_are_in_leaves()
   @nodes_nest()
 }
+
+// No two of an owner's entries have the same key.
+pub spec fn Nodes.has_unique_keys(self) -> Bool {
+  every a: EntryId {
+    every b: EntryId {
+      is_tie = @label(a).owner == @label(b).owner and @label(a).key == @label(b).key
+      if @is_placed(a) and @is_placed(b) and is_tie { a == b }
+    }
+  }
+}
+
+pub proof fn Nodes.keys_are_unique(self) {
+  require @is_sound(), @is_at_rest()
+  claim @has_unique_keys()
+
+  @entries_are_in_leaves()
+  prove every a: EntryId {
+    every b: EntryId {
+      is_tie = @label(a).owner == @label(b).owner and @label(a).key == @label(b).key
+      if @is_placed(a) and @is_placed(b) and is_tie { a == b }
+    }
+  } by {
+    @leaf_has_its_span(@cell(a))
+  }
+}

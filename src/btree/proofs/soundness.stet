@@ -55,7 +55,7 @@ spec fn has_no_repeats(ids: [NodeId]) -> Bool {
 }
 
 // An entry that's in a cell is live, is in no other, and has that cell as its home.
-spec fn Nodes.has_sound_homes(self) -> Bool {
+pub spec fn Nodes.has_sound_homes(self) -> Bool {
   opaque
   @slots.is_sound() and every cell: Int {
     if @entry_at(cell) is some(entry) {
