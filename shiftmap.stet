@@ -6,11 +6,14 @@
 
 pub module
 
-import ./src/btree/forest { Forest }
-import ./src/btree/nodes { Item, Stretch }
+import ./src/btree/forest { Forest, is_all_of, precedes, span_is_exact }
+import ./src/btree/merge { Collision, Merged, can_merge }
+import ./src/btree/nodes { Item, Label, Mark, Node, Stretch, Transfer }
 import ./src/btree/tree { Position, Tree }
 import ./src/roster { Roster, number_of }
-import ./src/slots
+import ./src/slots { EntryId, Fate, Ticket, ticket_of }
+
+part src/proofs/maps
 
 // Follows one entry wherever it goes, and finds nothing once that's removed. A combined entry has
 // several handles, which aren't `==`, so compare them with `is_same_entry`.
@@ -55,18 +58,59 @@ const width = 64
 const fanout = 32
 
 // A family of maps from Ints to values of V.
+//
+// The claims take it as given that it's sound. A new one is, and every call keeps it so.
 pub type ShiftMaps<V: Owned> { forest: Forest<V, width, fanout>, maps: Roster }
+  claim every pub method except [get] {
+    if (old self).is_sound() { @is_sound() }
+  }
 
-pub fn ShiftMaps.new() -> ShiftMaps<V> { ShiftMaps { forest: Forest.new(), maps: Roster.new() } }
+  // Once an entry has been removed, its handles never find anything again.
+  claim every pub method except [get] {
+    if (old self).is_sound() {
+      every ticket: Ticket { not (old self).has_expired(ticket) or @has_expired(ticket) }
+    }
+  }
+
+pub fn ShiftMaps.new() -> ShiftMaps<V> {
+  claim result.is_sound()
+  claim every handle: Handle<V> { result.place(handle) is none }
+  claim every map: MapId { not result.has_map(map) }
+
+  ShiftMaps { forest: Forest.new(), maps: Roster.new() }
+}
 
 // Makes an empty map.
-pub fn ShiftMaps.add_map(edit self) -> MapId { @maps.id_of(@maps.add()) }
+pub fn ShiftMaps.add_map(edit self) -> MapId {
+  claim if (old self).is_sound() {
+    @has_added_map(old self, result)
+      and every handle: Handle<V> { @keeps(old self, handle) and @place(handle)?.map != result }
+  }
+
+  proof if @is_sound() { @look_at_entries() }
+  @maps.id_of(@maps.add())
+}
 
 // Removes a map and all its entries, in O(n) time.
 pub fn ShiftMaps.remove_map(edit self, map: MapId) {
   require @has_map(map)
+  claim if (old self).is_sound() {
+    @has_removed_map(old self, map) and every handle: Handle<V> {
+      if (old self).place(handle)?.map == map {
+        @fate(handle) is :expired
+      } else {
+        @keeps(old self, handle)
+      }
+    }
+  }
 
+  proof if @is_sound() { @look_at_entries() }
   @forest.clear(@maps.remove(number_of(map)))
+  proof if (old self).is_sound() {
+    @others_are_kept(old self, number_of(map), number_of(map))
+    prove @has_sound_trees()
+    span_is_exact(Tree {}, @forest.nodes, number_of(map))
+  }
 }
 
 // Whether a map still exists. Every other call that takes a MapId requires that it does.
@@ -83,6 +127,20 @@ pub fn ShiftMaps.size(self, map: MapId) -> Size {
 pub fn ShiftMaps.span(self, map: MapId) -> Span? {
   require @has_map(map)
 
+  // Every key of the map is within the span, and both its ends are keys.
+  claim if @is_sound() {
+    every handle: Handle<V> {
+      if @place(handle) is some(place) and place.map == map {
+        result is some(span) and span.first <= place.key <= span.last
+      }
+    }
+  }
+
+  claim if @is_sound() and result is some(span) {
+    @has_key(map, span.first) and @has_key(map, span.last)
+  }
+
+  proof if @is_sound() { span_is_exact(@tree(map), @forest.nodes, number_of(map)) }
   tree = @tree(map)
   if tree.is_empty() { none } else { Span { first: tree.first, last: tree.last } }
 }
@@ -92,20 +150,50 @@ pub fn ShiftMaps.insert(edit self, map: MapId, key: Int, take value: V) -> Handl
     fails KeyTaken {
   require @has_map(map)
   claim if fails { identical(self, old self) }
+  claim if (old self).is_sound() { fails == (old self).has_key(map, key) }
+  claim if (old self).is_sound() and succeeds {
+    (old self).fate(result) is :unissued
+      and @place(result) == Location { map, key }
+      and identical(@value(result), some(value))
+      and @keeps_maps(old self)
+      and every other: Handle<V> { other == result or @keeps(old self, other) }
+  }
 
+  spec owner = number_of(map)
+  proof if @is_sound() { @look_at_entries() }
   tree = @tree(map)
   before = tree.at_or_before(@forest.nodes, key)
   if before?.key(@forest.nodes) == key { fail KeyTaken { key } }
 
-  entry = @forest.nodes.slots.add()
-  @set_tree(number_of(map), @forest.insert(tree, before, key, Item { entry, value }))
+  prove if @is_sound() {
+    not @has_key(map, key) and precedes(before, tree, @forest.nodes, key)
+  }
+
+  entry = @forest.nodes.add_entry(proof_only(Label { owner, key, is_guest: true }))
+  spec added = self
+  prove if (old self).is_sound() {
+    @has_sound_trees()
+      and @forest.can_insert(tree, key, entry)
+      and precedes(before, tree, @forest.nodes, key)
+  }
+
+  grown = @forest.insert(tree, before, key, Item { entry, value })
+  proof if (old self).is_sound() { @others_are_kept(added, owner, owner) }
+  @set_tree(number_of(map), grown)
   @forest.nodes.slots.handle_of(entry)
 }
 
 // Returns a handle of the entry at a key.
 pub fn ShiftMaps.find(self, map: MapId, key: Int) -> Handle<V>? {
   require @has_map(map)
+  claim if @is_sound() {
+    match result {
+      some(handle) => @place(handle) == Location { map, key }
+      none => not @has_key(map, key)
+    }
+  }
 
+  proof if @is_sound() { @look_at_entries() }
   at = try @tree(map).at_or_before(@forest.nodes, key)
   if at.key(@forest.nodes) != key { return none }
   @forest.nodes.slots.handle_of(@forest.nodes.item(at.cell).entry)
@@ -114,14 +202,30 @@ pub fn ShiftMaps.find(self, map: MapId, key: Int) -> Handle<V>? {
 // Returns the first entry whose key is `key` or higher.
 pub fn ShiftMaps.at_or_after(self, map: MapId, key: Int) -> Entry<V>? {
   require @has_map(map)
+  claim if @is_sound() {
+    match result {
+      some(entry) =>
+        @has_entry(map, entry) and entry.key >= key and @is_clear(map, key, entry.key - 1)
+      none => @is_clear(map, key, Int.max_value())
+    }
+  }
 
+  proof if @is_sound() { @look_at_entries() }
   @entry_at(try @tree(map).at_or_after(@forest.nodes, key))
 }
 
 // Returns the last entry whose key is `key` or lower.
 pub fn ShiftMaps.at_or_before(self, map: MapId, key: Int) -> Entry<V>? {
   require @has_map(map)
+  claim if @is_sound() {
+    match result {
+      some(entry) =>
+        @has_entry(map, entry) and entry.key <= key and @is_clear(map, entry.key + 1, key)
+      none => @is_clear(map, Int.min_value(), key)
+    }
+  }
 
+  proof if @is_sound() { @look_at_entries() }
   @entry_at(try @tree(map).at_or_before(@forest.nodes, key))
 }
 
@@ -183,6 +287,10 @@ pub fn ShiftMaps.get(self, handle: Handle<V>) -> edit V? {
 
 // Returns the map that an entry is in now, and its key there.
 pub fn ShiftMaps.locate(self, handle: Handle<V>) -> Location? {
+  claim if @is_sound() { result == @place(handle) }
+  claim if @is_sound() and result is some(place) { @has_map(place.map) }
+
+  proof if @is_sound() { @look_at_entries() }
   (owner, offset) =
     @forest.nodes.locate(@forest.nodes.cell_of(try @forest.nodes.slots.entry_of(handle)))
   Location { map: @maps.id_of(owner), key: @maps.tree(owner).first +% offset }
@@ -190,30 +298,88 @@ pub fn ShiftMaps.locate(self, handle: Handle<V>) -> Location? {
 
 // Whether two handles lead to one entry, as they do once their entries have collided.
 pub fn ShiftMaps.is_same_entry(self, a: Handle<V>, b: Handle<V>) -> Bool {
+  claim if @is_sound() { result == (@place(a) is not none and @place(a) == @place(b)) }
+
+  proof if @is_sound() { @look_at_entries() }
   @forest.nodes.slots.entry_of(a) is some(entry) and @forest.nodes.slots.entry_of(b) == entry
 }
 
 // Removes an entry and returns its value, or returns none if it had been removed already. A
 // combined entry takes one more step for each of its handles.
 pub fn ShiftMaps.remove(edit self, handle: Handle<V>) -> V? {
+  spec place = (old self).place(handle)
+
+  claim if (old self).is_sound() {
+    identical(result, (old self).value(handle))
+      and @keeps_maps(old self)
+      and every other: Handle<V> {
+        if place is not none and (old self).place(other) == place {
+          @fate(other) is :expired
+        } else {
+          @keeps(old self, other)
+        }
+      }
+  }
+
+  proof if @is_sound() { @look_at_entries() }
   entry = try @forest.nodes.slots.entry_of(handle)
   cell = @forest.nodes.cell_of(entry)
   (owner, offset) = @forest.nodes.locate(cell)
   tree = @maps.tree(owner)
+  prove if @is_sound() { @forest.can_remove(tree, tree.first +% offset, cell) }
   (rest, value) = @forest.remove(tree, tree.first +% offset, cell)
+  proof if (old self).is_sound() { @others_are_kept(old self, owner, owner) }
   @set_tree(owner, rest)
-  @forest.nodes.slots.remove(entry)
+  prove if (old self).is_sound() {
+    @has_sound_trees()
+      and @forest.nodes.keeps_others(old @forest.nodes, entry)
+      and @forest.nodes.can_place(entry)
+  }
+
+  @forest.nodes.remove_entry(entry)
   value
 }
 
 // Moves the entries at `key` and above into a new map, and returns that. They keep their keys.
 pub fn ShiftMaps.split(edit self, map: MapId, key: Int) -> MapId {
   require @has_map(map)
+  claim if (old self).is_sound() {
+    @has_added_map(old self, result) and every handle: Handle<V> {
+      if (old self).place(handle) is some(place) and place.map == map and place.key >= key {
+        @has_moved(old self, handle, Location { ..place, map: result })
+      } else {
+        @keeps(old self, handle)
+      }
+    }
+  }
 
+  spec owner = number_of(map)
+  proof if @is_sound() { @look_at_entries() }
   (below, rest) = @forest.split(@tree(map), key)
   lifted = @maps.add()
+  spec divided = @forest.nodes
+  prove if (old self).is_sound() {
+    lifted != owner and every node: Node {
+      mark = divided.mark(node)
+      if mark.is_loose() {
+        mark.owner != lifted
+          and (mark.owner == owner) == (below.has_root(node) or rest.has_root(node))
+      }
+    }
+  }
+
+  @forest.nodes.note_transfer(proof_only(Transfer { from: owner, to: lifted, key }))
+  proof if (old self).is_sound() {
+    prove is_all_of(below, @forest.nodes, owner) and is_all_of(rest, @forest.nodes, lifted)
+    @others_are_kept(old self, owner, lifted)
+  }
+
   @set_tree(lifted, rest)
   @set_tree(number_of(map), below)
+  prove if (old self).is_sound() {
+    every entry: EntryId { @forest.nodes.keeps_item(old @forest.nodes, entry) }
+  }
+
   @maps.id_of(lifted)
 }
 
@@ -224,12 +390,32 @@ pub fn ShiftMaps.shift(edit self, map: MapId, delta: Int) fails Overflow {
   claim fails == ((old self).span(map) is some(span) and not has_room(span, delta))
   claim if fails { identical(self, old self) }
 
-  // No entry and no node is touched.
-  claim identical(@forest, old @forest)
+  // Each of the map's entries moves by exactly `delta`, so every gap is kept, and no other moves.
+  claim if (old self).is_sound() and succeeds {
+    @keeps_maps(old self) and every handle: Handle<V> {
+      if (old self).place(handle) is some(place) and place.map == map {
+        @place(handle) is some(now)
+          and now.map == map
+          and now.key == place.key + delta
+          and @has_moved(old self, handle, now)
+      } else {
+        @keeps(old self, handle)
+      }
+    }
+  }
+
+  // No entry, no node and no other map is touched.
+  claim @forest.differs_only_in_chart(old @forest) and @maps.keeps_others(old @maps, number_of(map))
+
+  proof if @is_sound() {
+    @look_at_entries()
+    span_is_exact(@tree(map), @forest.nodes, number_of(map))
+  }
 
   edit tree = @maps.tree(number_of(map))
   if tree.is_empty() { return }
   (tree.first, tree.last) = (shifted(tree.first, delta), shifted(tree.last, delta))
+  @forest.nodes.note_shift(number_of(map), delta)
 }
 
 fn shifted(key: Int, delta: Int) -> Int { key.checked_add(delta) else fail Overflow { key, delta } }
@@ -247,18 +433,145 @@ pub fn ShiftMaps.merge(
 ) -> MergeReport {
   require @has_map(target), @has_map(source), target != source
 
-  merged = @forest.merge(@tree(target), @maps.remove(number_of(source)))
-  @set_tree(number_of(target), merged.tree)
+  // Every handle keeps its key, and the source's are now in the target. Only where both maps had
+  // the key does an entry change, and then the handles of both have one place, so one entry.
+  claim if (old self).is_sound() {
+    @has_removed_map(old self, source) and every handle: Handle<V> {
+      if (old self).place(handle) is some(place) and (place.map == source or place.map == target) {
+        @place(handle) == Location { ..place, map: target }
+          and (((old self).has_key(source, place.key) and (old self).has_key(target, place.key))
+            or identical(@value(handle), (old self).value(handle)))
+      } else {
+        @keeps(old self, handle)
+      }
+    }
+  }
+
+  claim if (old self).is_sound() {
+    every staying: Handle<V> {
+      every arriving: Handle<V> {
+        if (old self).place(staying) is some(place)
+            and place.map == target
+            and (old self).place(arriving) == Location { ..place, map: source }
+            and (old self).value(staying) is some(ours)
+            and (old self).value(arriving) is some(theirs) {
+          identical(@value(staying), some(combine(place.key, ours, theirs)))
+        }
+      }
+    }
+  }
+
+  proof if @is_sound() { @look_at_entries() }
+  merged = @merge_trees(number_of(target), number_of(source))
   report = MergeReport { runs: merged.runs, collisions: merged.collisions.size }
-  for collision in take merged.collisions { @forest.settle(collision, combine) }
+  spec (joined, collisions) = (self, merged.collisions)
+  @settle_all(take merged.collisions, combine)
+  proof if (old self).is_sound() {
+    @collisions_are_ties(old self, joined, collisions, number_of(target), number_of(source))
+  }
+
   report
+}
+
+// Makes one tree of two maps' trees, and removes the source.
+fn ShiftMaps.merge_trees(edit self, target: u32, source: u32) -> Merged<V> {
+  spec is_valid = (old self).is_sound()
+    and target != source
+    and (old @maps).has((old @maps).id_at(target))
+    and (old @maps).has((old @maps).id_at(source))
+
+  claim if is_valid {
+    @has_joined(old self, result.collisions, target, source)
+      and @has_removed_map(old self, (old @maps).id_at(source))
+  }
+
+  proof if is_valid { @look_at_entries() }
+  (ours, theirs) = (@maps.tree(target), @maps.remove(source))
+  @forest.nodes.note_transfer(
+    proof_only(Transfer { from: source, to: target, key: Int.min_value() })
+  )
+  spec start = @forest.nodes
+  prove if is_valid { can_merge(start, ours, theirs) }
+  prove if is_valid {
+    every node: Node {
+      if start.mark(node).is_loose() {
+        start.mark(node).owner != source
+          and (start.mark(node).owner == target) == (ours.has_root(node) or theirs.has_root(node))
+      }
+    }
+  }
+
+  merged = @forest.merge(ours, theirs)
+  proof if is_valid {
+    prove is_all_of(merged.tree, @forest.nodes, target)
+      and is_all_of(Tree {}, @forest.nodes, source)
+    @others_are_kept(old self, target, source)
+    prove @is_sound_apart_from(target, target)
+    prove every collision in merged.collisions {
+      start.is_placed(collision.ours)
+        and start.is_placed(collision.theirs.entry)
+        and start.label(collision.theirs.entry).owner == target
+        and start.label(collision.theirs.entry).is_guest
+    }
+  }
+
+  @set_tree(target, merged.tree)
+  merged
+}
+
+fn ShiftMaps.settle_all(
+  edit self,
+  take collisions: List<Collision<V>>,
+  combine: fn(Int, take V, take V) -> V,
+) {
+  spec is_valid = (old self).can_settle(old collisions)
+
+  claim if is_valid {
+    @has_settled_up_to(old self, collisions, collisions.size) and @is_sound()
+  }
+
+  claim if is_valid {
+    every collision in collisions { @has_combined(old self, collision, combine) }
+  }
+
+  for done, collision in take collisions {
+    invariant if is_valid { @has_settled_up_to(old self, old collisions, done) }
+    invariant if is_valid {
+      every i in 0..done { @has_combined(old self, (old collisions)[i], combine) }
+    }
+
+    @forest.settle(collision, combine)
+  }
 }
 
 fn ShiftMaps.tree(self, map: MapId) -> Tree { @maps.tree(number_of(map)) }
 
 fn ShiftMaps.set_tree(edit self, owner: u32, tree: Tree) {
+  spec is_valid =
+    is_all_of(tree, old @forest.nodes, owner) and (old @maps).has((old @maps).id_at(owner))
+
+  claim @keeps_maps(old self)
+    and every number: u32 { @maps.id_at(number) == (old @maps).id_at(number) }
+  claim if is_valid and (old self).is_sound_apart_from(owner, owner) { @has_sound_trees() }
+
+  // After a split, another map is still waiting for its tree.
+  claim every other: u32 {
+    if is_valid and other != owner and (old self).is_sound_apart_from(owner, other) {
+      @is_sound_apart_from(other, other) and every each: Tree {
+        not is_all_of(each, old @forest.nodes, other) or is_all_of(each, @forest.nodes, other)
+      }
+    }
+  }
+
   @maps.tree(owner) = tree
   @forest.set_owner(tree, owner)
+  proof if is_valid and (old self).is_sound_apart_from(owner, owner) {
+    prove every number: u32 { is_all_of(@maps.tree_at(number), @forest.nodes, number) }
+    prove every node: Node {
+      mark = @forest.nodes.mark(node)
+      if mark.is_loose() { @maps.tree_at(mark.owner).has_root(node) }
+    }
+  }
 }
 
 // The rest of this file is only for proofs. Arithmetic is exact there, and never wraps.
@@ -267,30 +580,99 @@ spec fn has_room(span: Span, delta: Int) -> Bool {
   every key in [span.first, span.last] { Int.min_value() <= key + delta <= Int.max_value() }
 }
 
-// What the law of shifting takes as given, and the model's tests check: the entry's key is within
-// the span of its map.
-spec fn ShiftMaps.is_consistent(self, handle: Handle<V>) -> Bool {
-  @locate(handle) is some(place)
-    and @span(place.map) is some(span)
-    and span.first <= place.key <= span.last
+// Whether the trees are sound and balanced, and have every live entry.
+spec fn ShiftMaps.is_sound(self) -> Bool {
+  @has_sound_trees() and every entry: EntryId { not @forest.nodes.can_place(entry) }
 }
 
-// A shift moves each entry of its map by exactly `delta`, which keeps every gap, and moves no entry
-// of another map. Nothing calls this. It states that law in terms of the calls that a user makes.
-fn follow_shift(
-  edit maps: ShiftMaps<Int>,
-  map: MapId,
-  delta: Int,
-  handle: Handle<Int>,
-) -> (Location?, Location?) {
-  require maps.has_map(map)
-  claim if succeeds and (old maps).is_consistent(handle) {
-    result is (some(before), some(after))
-      and after.map == before.map
-      and after.key == before.key + (if before.map == map { delta } else { 0 })
+// Whether a handle has yet to be given out, leads to an entry or has expired.
+spec fn ShiftMaps.fate(self, handle: Handle<V>) -> Fate {
+  @forest.nodes.slots.fate(ticket_of(handle))
+}
+
+spec fn ShiftMaps.has_expired(self, ticket: Ticket) -> Bool {
+  @forest.nodes.slots.fate(ticket) is :expired
+}
+
+// Where a handle's entry really is. In sound maps, its key is the sum of the offsets from its map's
+// root down to its cell.
+spec fn ShiftMaps.place(self, handle: Handle<V>) -> Location? {
+  :leads_to(entry) = @fate(handle) else return none
+  label = @forest.nodes.label(entry)
+  Location { map: @maps.id_at(label.owner), key: label.key }
+}
+
+spec fn ShiftMaps.value(self, handle: Handle<V>) -> V? {
+  :leads_to(entry) = @fate(handle) else return none
+  @forest.nodes.value_of(try EntryId.of(entry))
+}
+
+// Whether a map has no key from `low` to `high`.
+spec fn ShiftMaps.is_clear(self, map: MapId, low: Int, high: Int) -> Bool {
+  @forest.nodes.is_clear(number_of(map), low, high)
+}
+
+spec fn ShiftMaps.has_key(self, map: MapId, key: Int) -> Bool { not @is_clear(map, key, key) }
+
+// Whether an Entry has the key and the value of the entry that its handle leads to, in this map.
+spec fn ShiftMaps.has_entry(self, map: MapId, entry: Entry<V>) -> Bool {
+  @place(entry.handle) == Location { map, key: entry.key }
+    and @value(entry.handle) is some(value)
+    and identical(value, entry.value)
+}
+
+// Whether nothing has happened to a handle or its entry.
+spec fn ShiftMaps.keeps(self, before: ShiftMaps<V>, handle: Handle<V>) -> Bool {
+  @fate(handle) == before.fate(handle)
+    and @place(handle) == before.place(handle)
+    and identical(@value(handle), before.value(handle))
+}
+
+// Whether a handle's entry is now at a place, with the value that it had.
+spec fn ShiftMaps.has_moved(
+  self,
+  before: ShiftMaps<V>,
+  handle: Handle<V>,
+  place: Location,
+) -> Bool {
+  @fate(handle) == before.fate(handle)
+    and @place(handle) == place
+    and identical(@value(handle), before.value(handle))
+}
+
+spec fn ShiftMaps.keeps_maps(self, before: ShiftMaps<V>) -> Bool {
+  every map: MapId { @has_map(map) == before.has_map(map) }
+}
+
+// Whether there's one more map, with an id that no other has had.
+spec fn ShiftMaps.has_added_map(self, before: ShiftMaps<V>, added: MapId) -> Bool {
+  before.maps.is_unissued(added)
+    and every map: MapId { @has_map(map) == (map == added or before.has_map(map)) }
+}
+
+spec fn ShiftMaps.has_removed_map(self, before: ShiftMaps<V>, removed: MapId) -> Bool {
+  every map: MapId { @has_map(map) == (map != removed and before.has_map(map)) }
+}
+
+// `get` lends a place, so it can have no claims of its own. Nothing calls this. It says that `get`
+// finds a handle's value, and that writing there changes that entry's value and nothing else.
+fn write_through_get(edit maps: ShiftMaps<Int>, handle: Handle<Int>, value: Int) -> Int? {
+  spec place = (old maps).place(handle)
+
+  claim if (old maps).is_sound() {
+    maps.is_sound()
+      and result == (old maps).value(handle)
+      and (result is none) == (place is none)
+      and every other: Handle<Int> {
+        if place is not none and (old maps).place(other) == place {
+          maps.place(other) == place and maps.value(other) == value
+        } else {
+          maps.keeps(old maps, other)
+        }
+      }
   }
 
-  start = maps.locate(handle)
-  maps.shift(map, delta)
-  (start, maps.locate(handle))
+  proof if maps.is_sound() { maps.look_at_entries() }
+  edit found = try maps.get(handle)
+  replace(edit found, value)
 }

@@ -52,20 +52,7 @@ pub fn Slots.new() -> Slots {
 
 // Returns the number for a new entry, which has yet to be given its home.
 pub fn Slots.add(edit self) -> EntryId {
-  // The entry has a handle that was never given out before, and no other handle is affected.
-  claim if (old self).is_sound() {
-    @is_sound()
-      and @has_homes_of(old self)
-      and not (old self).is_live(result)
-      and (every other: EntryId {
-        @is_live(other) == (other == result or (old self).is_live(other))
-      })
-      and (old self).fate(@ticket(result)) is :unissued
-      and every ticket: Ticket {
-        @fate(ticket)
-          == if ticket == @ticket(result) { :leads_to(result) } else { (old self).fate(ticket) }
-      }
-  }
+  claim if (old self).is_sound() { @has_added(old self, result) }
 
   entry = @first_vacant
   if entry == nil { return @add_slot() }

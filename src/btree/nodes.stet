@@ -8,7 +8,14 @@
 // exact.
 import ../slots { EntryId, Slots }
 
-part leaves, branches, proofs/chart, proofs/soundness, proofs/nesting, proofs/edits, proofs/in_place
+part leaves
+part branches
+part proofs/chart
+part proofs/soundness
+part proofs/nesting
+part proofs/edits
+part proofs/in_place
+part proofs/labels
 
 pub type NodeId = u32
 
@@ -58,6 +65,22 @@ pub fn Nodes.new() -> Nodes<V, width, fanout> {
   claim every entry: EntryId { not result.slots.is_live(entry) }
 
   Nodes {}
+}
+
+// Returns a new entry, which has yet to be put in a cell of its owner's tree.
+pub inline fn Nodes.add_entry(edit self, label: ProofOnly<Label>) -> EntryId {
+  claim if (old self).is_sound() {
+    @is_sound()
+      and @slots.has_added(old @slots, result)
+      and not @is_placed(result)
+      and every entry: EntryId {
+        @label(entry) == if entry == result { label } else { (old self).label(entry) }
+      }
+  }
+
+  entry = @slots.add()
+  @labels = proof_only(@labels.with_label(entry, label))
+  entry
 }
 
 // Removes an entry that's in no cell, so that its handles find nothing.

@@ -110,6 +110,18 @@ pub spec fn Slots.has_homes_of(self, before: Slots) -> Bool {
   }
 }
 
+// Whether a new entry has a handle that was never given out before, and no other is affected.
+pub spec fn Slots.has_added(self, before: Slots, entry: EntryId) -> Bool {
+  @is_sound()
+    and @has_homes_of(before)
+    and not before.is_live(entry)
+    and (every other: EntryId { @is_live(other) == (other == entry or before.is_live(other)) })
+    and before.fate(@ticket(entry)) is :unissued
+    and every ticket: Ticket {
+      @fate(ticket) == if ticket == @ticket(entry) { :leads_to(entry) } else { before.fate(ticket) }
+    }
+}
+
 // Whether an entry's handles have all expired, and nothing has happened to any others.
 pub spec fn Slots.has_removed(self, before: Slots, entry: EntryId) -> Bool {
   @is_sound()

@@ -9,6 +9,10 @@ pub spec fn Forest.is_idle(self) -> Bool {
   }
 }
 
+pub spec fn Forest.differs_only_in_chart(self, before: Forest<V, width, fanout>) -> Bool {
+  @nodes.differs_only_in_chart(before.nodes) and identical(@merger, before.merger)
+}
+
 // Whether a tree has all that an owner has.
 pub spec fn is_all_of<V: Owned, width, fanout>(
   tree: Tree,
