@@ -8,7 +8,7 @@ pub module
 
 import ./src/btree/forest { Forest, is_all_of, precedes, span_is_exact }
 import ./src/btree/merge { Collision, Merged, can_merge }
-import ./src/btree/nodes { Item, Label, Mark, Node, Stretch, Transfer }
+import ./src/btree/nodes { Item, Label, Mark, Node, Stretch, Transfer, least_size }
 import ./src/btree/tree { Position, Tree }
 import ./src/roster { Roster, number_of }
 import ./src/slots { EntryId, Fate, Ticket, ticket_of }
@@ -65,6 +65,9 @@ pub type ShiftMaps<V: Owned> { forest: Forest<V, width, fanout>, maps: Roster }
     if (old self).is_sound() { @is_sound() }
   }
 
+  // No map is given an id that another has had.
+  claim every pub method except [get] { @maps.only_ages(old @maps) }
+
   // Once an entry has been removed, its handles never find anything again.
   claim every pub method except [get] {
     if (old self).is_sound() {
@@ -119,7 +122,9 @@ pub fn ShiftMaps.has_map(self, map: MapId) -> Bool { @maps.has(map) }
 // Returns how many entries a map has, in constant time.
 pub fn ShiftMaps.size(self, map: MapId) -> Size {
   require @has_map(map)
+  claim if @is_sound() { result == @key_count(map) }
 
+  proof if @is_sound() { @size_is_count(map) }
   @tree(map).size
 }
 
@@ -389,6 +394,11 @@ pub fn ShiftMaps.shift(edit self, map: MapId, delta: Int) fails Overflow {
   require @has_map(map)
   claim fails == ((old self).span(map) is some(span) and not has_room(span, delta))
   claim if fails { identical(self, old self) }
+  claim if fails Overflow(error) {
+    (old self).span(map) is some(span)
+      and error.delta == delta
+      and error.key == if fits(span.first + delta) { span.last } else { span.first }
+  }
 
   // Each of the map's entries moves by exactly `delta`, so every gap is kept, and no other moves.
   claim if (old self).is_sound() and succeeds {
@@ -577,8 +587,10 @@ fn ShiftMaps.set_tree(edit self, owner: u32, tree: Tree) {
 // The rest of this file is only for proofs. Arithmetic is exact there, and never wraps.
 
 spec fn has_room(span: Span, delta: Int) -> Bool {
-  every key in [span.first, span.last] { Int.min_value() <= key + delta <= Int.max_value() }
+  fits(span.first + delta) and fits(span.last + delta)
 }
+
+spec fn fits(key: Int) -> Bool { Int.min_value() <= key <= Int.max_value() }
 
 // Whether the trees are sound and balanced, and have every live entry.
 spec fn ShiftMaps.is_sound(self) -> Bool {
@@ -613,6 +625,10 @@ spec fn ShiftMaps.is_clear(self, map: MapId, low: Int, high: Int) -> Bool {
 }
 
 spec fn ShiftMaps.has_key(self, map: MapId, key: Int) -> Bool { not @is_clear(map, key, key) }
+
+spec fn ShiftMaps.key_count(self, map: MapId) -> Int {
+  @forest.nodes.key_count(number_of(map), Int.min_value(), Int.max_value())
+}
 
 // Whether an Entry has the key and the value of the entry that its handle leads to, in this map.
 spec fn ShiftMaps.has_entry(self, map: MapId, entry: Entry<V>) -> Bool {
@@ -675,4 +691,26 @@ fn write_through_get(edit maps: ShiftMaps<Int>, handle: Handle<Int>, value: Int)
   proof if maps.is_sound() { maps.look_at_entries() }
   edit found = try maps.get(handle)
   replace(edit found, value)
+}
+
+// Every tree is balanced: a thin node has its map's first or last entry under it, and a tree with
+// two or more levels of branches has at least 24 * 12^(height - 2) entries.
+proof fn trees_are_balanced(maps: ShiftMaps<Int>, map: MapId, node: Node) {
+  spec nodes = maps.forest.nodes
+  spec tree = maps.maps.tree_at(number_of(map))
+  spec mark = nodes.mark(node)
+
+  require maps.is_sound()
+
+  claim if mark.role != :free and mark.owner == number_of(map) and nodes.is_thin(node) {
+    mark.first == tree.first or mark.last == tree.last
+  }
+
+  claim if tree.size > 0 and tree.height >= 2 { tree.size >= 24 * 12.power(tree.height - 2) }
+
+  if mark.role != :free { nodes.edge_is_shared(node) }
+  if tree.size > 0 and tree.height >= 2 {
+    nodes.tall_tree_is_large(tree.top())
+    least_size_is_a_power(tree.height - 2)
+  }
 }

@@ -254,7 +254,8 @@ inline fn Nodes.shorten(edit self, branch: NodeId, height: Size, index: Size, lo
   }
 
   spec is_valid = (old self).is_sound()
-    and (old self).is_being_edited(node)
+    and was.role == :cut
+    and was.is_open
     and (old self).can_end_at(node, index, loss)
 
   claim if is_valid {
@@ -291,8 +292,11 @@ inline fn Nodes.shorten(edit self, branch: NodeId, height: Size, index: Size, lo
 pub fn Nodes.lower_root(edit self, root: NodeId, height: Size) -> NodeId? {
   spec node = Node { height, id: root }
   spec was = (old self).mark(node)
-  spec is_valid =
-    (old self).is_sound() and (old self).has_no_open_nodes() and was.is_loose() and height > 0
+  spec is_valid = (old self).is_sound()
+    and (old self).has_no_open_nodes()
+    and was.is_loose()
+    and was.role != :root
+    and height > 0
 
   claim if result is none { identical(self, old self) }
   claim if is_valid {
@@ -300,7 +304,8 @@ pub fn Nodes.lower_root(edit self, root: NodeId, height: Size) -> NodeId? {
       some(id) => @is_sound()
         and @has_no_open_nodes()
         and @replaces(old self, node, Node { height: height - 1, id })
-      none => @count(node) >= 2
+        and @mark(Node { height: height - 1, id }).role == was.role
+      none => @can_be_root(node)
     }
   }
 
@@ -341,6 +346,7 @@ fn Nodes.skip_child(edit self, branch: NodeId, height: Size, index: Size) {
     and (old self).is_being_edited(node)
     and height > 1
     and was.is_loose()
+    and was.role != :root
     and not was.is_open
     and (old self).count(middle) == 1
 

@@ -15,7 +15,7 @@ part proofs/soundness
 part proofs/nesting
 part proofs/edits
 part proofs/in_place
-part proofs/labels
+part proofs/labels, proofs/sizes
 
 pub type NodeId = u32
 

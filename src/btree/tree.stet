@@ -31,6 +31,7 @@ pub fn tree_of<V: Owned, width, fanout>(
     and (old nodes).has_no_open_nodes()
     and (old nodes).has_subtree(top, top_height)
     and (old nodes).mark(start).last == last
+    and (old nodes).mark(start).role != :root
 
   claim result.first == top.key and result.last == last and result.size == top.size
   claim if is_valid {
@@ -47,6 +48,7 @@ pub fn tree_of<V: Owned, width, fanout>(
       nodes.is_sound()
         and nodes.has_no_open_nodes()
         and nodes.replaces(old nodes, start, Node { height, id: root })
+        and nodes.mark(Node { height, id: root }).role != :root
     }
 
     root = nodes.lower_root(root, height) else break

@@ -70,6 +70,32 @@ proof fn ShiftMaps.look_at_entries(self) {
   nodes.all_are_under_tops()
 }
 
+proof fn ShiftMaps.size_is_count(self, map: MapId) {
+  spec nodes = @forest.nodes
+  spec owner = number_of(map)
+  spec tree = @maps.tree_at(owner)
+
+  require @is_sound()
+
+  claim tree.size == @key_count(map)
+
+  (low, high) = (Int.min_value(), Int.max_value())
+  span_is_exact(tree, nodes, owner)
+  prove nodes.key_count(owner, low, low - 1) == 0 and nodes.key_count(owner, high + 1, high) == 0
+  if tree.size == 0 {
+    nodes.counts_add_up(owner, low, low, high + 1, high)
+  } else {
+    nodes.size_counts_keys(tree.top())
+    nodes.counts_add_up(owner, low, tree.last + 1, high + 1, high)
+    nodes.counts_add_up(owner, low, low, tree.first, tree.last)
+  }
+}
+
+proof fn least_size_is_a_power(height: Int) {
+  require height >= 0
+  claim least_size<width, fanout>(height) == 24 * 12.power(height)
+}
+
 // Whether the collisions before `done` have been settled since `merged`, and no others.
 spec fn ShiftMaps.has_settled_up_to(
   self,

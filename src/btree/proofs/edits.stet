@@ -174,7 +174,11 @@ pub fn Nodes.note_open(edit self, id: NodeId, height: Size, role: ProofOnly<Role
   spec node = Node { height, id }
   spec was = (old self).mark(node)
 
-  claim if (old self).is_sound() and was.is_whole() and role != :free and role != :hung {
+  claim if (old self).is_sound()
+      and was.is_whole()
+      and role != :free
+      and role != :hung
+      and (role != :root or height == 0) {
     @is_sound() and (height == 0 or @suits_children(node, was, 0))
   }
 
@@ -203,6 +207,7 @@ fn Nodes.note_branch(edit self, id: NodeId, height: Size, mark: ProofOnly<Mark>)
     and (old self).is_spare(id)
     and (old self).suits_children(node, mark, 0)
     and mark.is_loose()
+    and mark.role != :root
     and not mark.is_open
     and (mark.is_left or mark.is_right or not (old self).is_thin(node))
     and every i in 0..(old self).count(node) {
@@ -263,6 +268,7 @@ pub spec fn Nodes.can_adopt(self, children: [Subtree], height: Int) -> Bool {
     and (every i, child in children {
       mark = @mark(Node { height, id: child.node })
       @has_subtree(child, height)
+        and mark.role != :root
         and mark.owner == @mark(Node { height, id: children[0].node }).owner
         and (not mark.is_left or i == 0)
         and (not mark.is_right or i == children.size - 1)
@@ -333,6 +339,7 @@ pub fn Nodes.note_role(edit self, id: NodeId, height: Size, mark: ProofOnly<Mark
   spec is_valid = (old self).is_sound()
     and was.is_loose()
     and mark.is_loose()
+    and (mark.role != :root or (old self).can_be_root(node))
     and mark == Mark {
       ..was,
       role: mark.role,

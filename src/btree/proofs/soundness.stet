@@ -16,6 +16,7 @@ pub spec fn Nodes.is_sound_but(self, leaf: Int) -> Bool {
     and @has_sound_offsets()
     and @has_sound_sizes()
     and @has_sound_balance()
+    and @has_low_roots()
 }
 
 // No node has two uses, or is both in use and free.
@@ -222,6 +223,22 @@ spec fn Nodes.has_sound_balance(self) -> Bool {
       }
     }
   }
+}
+
+// No tree has a level at its top that it could do without.
+spec fn Nodes.has_low_roots(self) -> Bool {
+  opaque
+  every node: Node {
+    if @mark(node).role == :root and not @mark(node).is_open { @can_be_root(node) }
+  }
+}
+
+pub spec fn Nodes.can_be_root(self, node: Node) -> Bool {
+  node.height == 0 or (@count(node) >= 2 and (node.height == 1 or @has_three_grandchildren(node)))
+}
+
+spec fn Nodes.has_three_grandchildren(self, node: Node) -> Bool {
+  @count(node) > 2 or @count(@child_of(node, 0)) > 1 or @count(@child_of(node, 1)) > 1
 }
 
 // Whether an entry is in some cell with the value that it had, or else is still in none.

@@ -8,7 +8,7 @@ pub spec fn Tree.owner<V: Owned, width, fanout>(self, nodes: Nodes<V, width, fan
   nodes.mark(@top()).owner
 }
 
-// Whether a tree is empty, or has the root, span and size that it says. A root has two children.
+// Whether a tree is empty, or has the root, span and size that it says.
 pub spec fn Tree.is_in<V: Owned, width, fanout>(self, nodes: Nodes<V, width, fanout>) -> Bool {
   mark = nodes.mark(@top())
   @size == 0
@@ -16,8 +16,7 @@ pub spec fn Tree.is_in<V: Owned, width, fanout>(self, nodes: Nodes<V, width, fan
       and not mark.is_open
       and mark.first == @first
       and mark.last == @last
-      and mark.size == @size
-      and (@height == 0 or nodes.count(@top()) >= 2))
+      and mark.size == @size)
 }
 
 // Whether a node is in use, and has a tree's owner and part of its span.
