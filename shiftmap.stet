@@ -9,7 +9,7 @@ pub module
 import ./src/btree/forest { Forest, is_all_of, precedes, span_is_exact }
 import ./src/btree/merge { Collision, Merged, can_merge }
 import ./src/btree/nodes { Item, Label, Mark, Node, Stretch, Transfer, least_size }
-import ./src/btree/tree { Position, Tree }
+import ./src/btree/tree { Position, Tree, is_next }
 import ./src/roster { Roster, number_of }
 import ./src/slots { EntryId, Fate, Ticket, ticket_of }
 
@@ -243,9 +243,20 @@ pub fn ShiftMaps.entries(
   last: Int = Int.max_value(),
 ) -> Entries<V> {
   require @has_map(map)
+  claim identical(result.maps, self)
+    and result.rest == Rest { map, from: first }
+    and result.last_key == last
+  claim if @is_sound() { result.is_sound() }
 
+  proof if @is_sound() { @look_at_entries() }
   next_leaf = @tree(map).at_or_after(@forest.nodes, first)
-  Entries { maps: self, last_key: last, stretch: Stretch.empty(), next_leaf }
+  Entries {
+    maps: self,
+    last_key: last,
+    stretch: Stretch.empty(),
+    next_leaf,
+    rest: proof_only(Rest { map, from: first }),
+  }
 }
 
 // The iterator that `entries` returns.
@@ -258,21 +269,56 @@ pub type Entries<V: Owned> {
   read_count: Size = 0,
 
   next_leaf: Position?,
+  rest: ProofOnly<Rest>,
 }
 
 pub Entries<V> is Iterator {
   inline fn next(edit self) -> Entry<V>? {
+    spec rest = old @rest
+
+    // It gives the lowest key that's left in its range, and ends only when there's none.
+    claim identical(@maps, old @maps) and @last_key == old @last_key
+    claim if (old self).is_sound() {
+      @is_sound() and match result {
+        some(entry) => @maps.has_entry(rest.map, entry)
+          and rest.from <= entry.key <= @last_key
+          and @maps.is_clear(rest.map, rest.from, entry.key - 1)
+          and @rest == Rest { ..rest, from: entry.key + 1 }
+        none => @maps.is_clear(rest.map, rest.from, @last_key) and @rest == rest
+      }
+    }
+
     if @read_count >= @stretch.size() {
-      start = try @next_leaf
-      (end, next_leaf) = start.read_ahead(@maps.forest.nodes, @last_key)
-      @stretch = @maps.forest.nodes.stretch(start.cell, end, start.leaf_key)
-      (@read_count, @next_leaf) = (0, next_leaf)
+      @read_leaf(try @next_leaf)
       if @stretch.size() == 0 { return none }
     }
 
     index = @read_count
     @read_count += 1
+    @rest = proof_only(Rest { ..rest, from: @stretch.key_at(index) + 1 })
+    proof if (old self).is_sound() { @maps.look_at_entries() }
     @maps.entry_of(@stretch.key(index), @stretch.item(index))
+  }
+}
+
+inline fn Entries.read_leaf(edit self, start: Position) {
+  spec is_valid =
+    (old self).is_sound() and old @read_count >= (old @stretch).size() and old @next_leaf == start
+
+  claim @read_count == 0
+  claim if is_valid { @is_sound() and (@stretch.size() > 0 or @next_leaf is none) }
+
+  (end, next_leaf) = start.read_ahead(@maps.forest.nodes, @last_key)
+  @stretch = @maps.forest.nodes.stretch(start.cell, end, start.leaf_key)
+  (@read_count, @next_leaf) = (0, next_leaf)
+  proof if is_valid {
+    nodes = @maps.forest.nodes
+    nodes.look_at_leaf(nodes.leaf_at(start.cell), -1)
+    nodes.cells_are_neighbors(nodes.leaf_at(start.cell))
+    prove every i in 0..@stretch.size() { @stretch.key_at(i) == nodes.key_at(start.cell + i) }
+    prove every i in 0..@stretch.size() {
+      nodes.label(@stretch.entry_at(i) else 0).owner == number_of(@rest.map)
+    }
   }
 }
 
@@ -636,6 +682,9 @@ spec fn ShiftMaps.has_entry(self, map: MapId, entry: Entry<V>) -> Bool {
     and @value(entry.handle) is some(value)
     and identical(value, entry.value)
 }
+
+// What an iterator has yet to give: a map's entries from a key on.
+spec data Rest { map: MapId, from: Int }
 
 // Whether nothing has happened to a handle or its entry.
 spec fn ShiftMaps.keeps(self, before: ShiftMaps<V>, handle: Handle<V>) -> Bool {

@@ -105,6 +105,16 @@ pub type Stretch<V: Owned> { leaf_key: Int, lows: [u32], highs: [u32], items: [I
 pub fn Stretch.empty() -> Stretch<V> { Stretch { leaf_key: 0, lows: [], highs: [], items: [] } }
 
 pub inline fn Nodes.stretch(self, start: Size, end: Size, leaf_key: Int) -> Stretch<V> {
+  claim result.size() == end - start
+  claim if @is_sound()
+      and @mark(@leaf_at(start)).is_whole()
+      and @mark(@leaf_at(start)).first == leaf_key
+      and end <= start / width * width + @count(@leaf_at(start)) {
+    every i in 0..result.size() {
+      result.entry_at(i) == @entry_at(start + i) and result.is_true_at(self, i)
+    }
+  }
+
   highs = if @leaf_links[start / width].is_wide { @highs[start..end] } else { @highs[..0] }
   Stretch { leaf_key, lows: @lows[start..end], highs, items: @items[start..end] }
 }
@@ -112,6 +122,8 @@ pub inline fn Nodes.stretch(self, start: Size, end: Size, leaf_key: Int) -> Stre
 pub fn Stretch.size(self) -> Size { @lows.size }
 
 pub inline fn Stretch.key(self, index: Size) -> Int {
+  claim result == @key_at(index)
+
   key = @leaf_key +% Int(@lows[index])
   if index < @highs.size { key +% (Int(@highs[index]) <<% 32) } else { key }
 }

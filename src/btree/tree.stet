@@ -126,16 +126,7 @@ pub fn Tree.at_or_after<V: Owned, width, fanout>(
   spec is_valid = nodes.is_settled() and @is_in(nodes) and not @is_empty()
 
   claim if @is_empty() { result is none }
-  claim if is_valid {
-    match result {
-      some(at) => at.is_in(nodes)
-        and at.owner(nodes) == owner
-        and nodes.key_at(at.cell) >= key
-        and nodes.is_clear(owner, key, nodes.key_at(at.cell) - 1)
-      none => nodes.is_clear(owner, key, Int.max_value())
-    }
-  }
-
+  claim if is_valid { is_next(result, nodes, owner, key, Int.max_value()) }
   claim if is_valid and key <= @first {
     result is some(at) and at.starts_leaf(nodes) and at.leaf_key == @first
   }
@@ -257,7 +248,26 @@ pub fn Position.read_ahead<V: Owned, width, fanout>(
   nodes: Nodes<V, width, fanout>,
   last_key: Int,
 ) -> (Size, Position?) {
+  spec node = nodes.leaf_at(@cell)
+  spec is_valid = nodes.is_settled() and @is_in(nodes)
+
+  claim if is_valid {
+    (end, next) = result
+    @cell <= end <= node.id * width + nodes.count(node)
+      and if end == @cell {
+        next is none and nodes.key_at(@cell) > last_key
+      } else {
+        (every cell in @cell..end { nodes.key_at(cell) <= last_key })
+          and is_next(next, nodes, @owner(nodes), nodes.key_at(end - 1) + 1, last_key)
+      }
+  }
+
   leaf = nodes.leaf_of(@cell)
+  proof if is_valid {
+    nodes.look_at_leaf(node, -1)
+    nodes.cells_are_neighbors(node)
+  }
+
   if @next_leaf(nodes) is some(next) and next.leaf_key <= last_key {
     nodes.prefetch_leaf(nodes.leaf_of(next.cell))
     return (nodes.end_cell(leaf), next)

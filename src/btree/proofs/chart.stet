@@ -159,3 +159,20 @@ pub spec fn Nodes.is_placed(self, entry: EntryId) -> Bool { @entry_at(@cell(entr
 pub spec fn Nodes.value_of(self, entry: EntryId) -> V? {
   if @is_placed(entry) { (try @items.get(@cell(entry)))?.value } else { none }
 }
+
+pub spec fn Stretch.entry_at(self, index: Int) -> EntryId? { (try @items.get(index))?.entry }
+
+pub spec fn Stretch.key_at(self, index: Int) -> Int {
+  wrapped(@leaf_key + Int(@highs.get(index) else 0) * (1 << 32) + (@lows.get(index) else 0))
+}
+
+// Whether it has an entry's real key and value at this index.
+pub spec fn Stretch.is_true_at<V: Owned, width, fanout>(
+  self,
+  nodes: Nodes<V, width, fanout>,
+  index: Int,
+) -> Bool {
+  @items.get(index) is some(some(item))
+    and nodes.holds(item)
+    and nodes.label(item.entry).key == @key_at(index)
+}

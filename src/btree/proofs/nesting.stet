@@ -249,3 +249,20 @@ pub proof fn Nodes.keys_are_unique(self) {
     @leaf_has_its_span(@cell(a))
   }
 }
+
+// No key falls between two neighboring cells of a leaf.
+pub proof fn Nodes.cells_are_neighbors(self, leaf: Node) {
+  require @is_sound(), @is_at_rest(), leaf.height == 0, @mark(leaf).role != :free
+  claim every cell in leaf.id * width + 1..leaf.id * width + @count(leaf) {
+    @key_at(cell - 1) < @key_at(cell)
+      and @is_clear(@mark(leaf).owner, @key_at(cell - 1) + 1, @key_at(cell) - 1)
+  }
+
+  @look_at_leaf(leaf, -1)
+  prove every cell in leaf.id * width + 1..leaf.id * width + @count(leaf) {
+    @is_clear(@mark(leaf).owner, @key_at(cell - 1) + 1, @key_at(cell) - 1)
+  } by {
+    @leaf_has_its_span(cell - 1)
+    @leaf_has_its_span(cell)
+  }
+}

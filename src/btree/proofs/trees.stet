@@ -101,3 +101,20 @@ pub spec fn Tree.is_divided<V: Owned, width, fanout>(
     and (below.size > 0 or above.size == 0 or above.first == @first)
     and (above.size > 0 or below.size == 0 or below.last == @last)
 }
+
+// Whether a position has an owner's first key from `from` on. None says that there's none up to
+// `last`.
+pub spec fn is_next<V: Owned, width, fanout>(
+  position: Position?,
+  nodes: Nodes<V, width, fanout>,
+  owner: u32,
+  from: Int,
+  last: Int,
+) -> Bool {
+  at = position else return nodes.is_clear(owner, from, last)
+  key = nodes.key_at(at.cell)
+  at.is_in(nodes)
+    and at.owner(nodes) == owner
+    and key >= from
+    and nodes.is_clear(owner, from, key - 1)
+}
