@@ -101,7 +101,8 @@ fn World.shift(edit self, map: MapId, delta: Int) {
 type Origin = target | source | both
 
 fn World.merge(edit self, target: MapId, source: MapId) {
-  var origins = List<Origin>()
+  var origins = List<Origin>(), combined = List<Int>()
+  shared_keys = @keys(target).filter(key => @row_at(source, key) is not none)
   for key in Set.of(@keys(target) + @keys(source)).keys().sorted() {
     origins.push(@merge_key(target, source, key))
   }
@@ -109,7 +110,12 @@ fn World.merge(edit self, target: MapId, source: MapId) {
   collisions = origins.count(origin => origin is :both)
   origins.dedup()
   runs = origins.count(origin => origin is not :both)
-  report = @real.merge(target, source, (key, a, b) => "({a} {b} at {key})")
+  report = @real.merge(target, source, (key, a, b) => {
+    combined.push(key)
+    "({a} {b} at {key})"
+  })
+
+  expect combined == shared_keys
   expect report == MergeReport { runs, collisions } and not @real.has_map(source)
 }
 
