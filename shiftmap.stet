@@ -111,7 +111,6 @@ pub fn ShiftMaps.remove_map(edit self, map: MapId) {
   @forest.clear(@maps.remove(number_of(map)))
   proof if (old self).is_sound() {
     @others_are_kept(old self, number_of(map), number_of(map))
-    prove @has_sound_trees()
     span_is_exact(Tree {}, @forest.nodes, number_of(map))
   }
 }
@@ -341,7 +340,6 @@ pub fn ShiftMaps.locate(self, handle: Handle<V>) -> Location? {
   claim if @is_sound() { result == @place(handle) }
   claim if @is_sound() and result is some(place) { @has_map(place.map) }
 
-  proof if @is_sound() { @look_at_entries() }
   (owner, offset) =
     @forest.nodes.locate(@forest.nodes.cell_of(try @forest.nodes.slots.entry_of(handle)))
   Location { map: @maps.id_of(owner), key: @maps.tree(owner).first +% offset }

@@ -278,7 +278,6 @@ inline fn Nodes.shorten(edit self, branch: NodeId, height: Size, index: Size, lo
   }
 
   prove if is_valid { @is_sound() }
-  prove if is_valid { @total(node) == mark.size }
   prove if is_valid {
     every i in 0..index + 1 { @suits_child(node, mark, i) }
   }
@@ -313,7 +312,6 @@ pub fn Nodes.lower_root(edit self, root: NodeId, height: Size) -> NodeId? {
   left = @child(root, 0)
   if count == 1 {
     @note_open(root, height, proof_only(was.role))
-    prove if is_valid { @suits_child(node, was, 0) }
     @free_branch(root, height)
     return left.node
   }
@@ -442,7 +440,6 @@ pub fn Nodes.rebase(edit self, leaf: NodeId, delta: Int) {
   claim every node: Node { @mark(node) == with_first((old self).mark(node), was, first) }
 
   @add_to_offsets(leaf, 0 -% delta)
-  spec moved = self
   proof if is_valid { (old self).nodes_nest() }
   prove if is_valid {
     every cell in 0..@lows.size {
@@ -479,10 +476,6 @@ pub fn Nodes.rebase(edit self, leaf: NodeId, delta: Int) {
 
   prove if is_valid {
     overlap(@mark(node), was) and (@mark(node).is_loose() or @mark(node).first < was.first)
-  }
-
-  prove if is_valid {
-    every cell: Int { @distance(cell) == moved.distance(cell) }
   }
 
   @marks = proof_only(@marks.changed((_, mark) => with_first(mark, was, first)))

@@ -75,8 +75,6 @@ fn Builder.free_spent_leaves(edit self, edit nodes: Nodes<V, width, fanout>, sta
 
   var at = 0
   while at < @spent_leaves.size {
-    invariant if is_valid { @tidies(nodes, old self, old nodes) }
-
     if @spent_leaves[at].end <= start { @free_spent_leaf(edit nodes, at) } else { at += 1 }
   }
 }
@@ -108,10 +106,6 @@ inline fn Builder.drop_packed(edit self, nodes: ProofOnly<Nodes<V, width, fanout
     every i in 0..@count {
       @sources[i] == (old self).sources[i + start] and @keys[i] == (old self).keys[i + start]
     }
-  }
-
-  prove if is_valid {
-    every i in start..old @count { (old self).sources[i] == @sources[i - start] }
   }
 
   prove if is_valid {
@@ -159,24 +153,6 @@ fn Builder.add_leaf(edit self, edit nodes: Nodes<V, width, fanout>, start: Size,
       and nodes.is_being_edited(node)
       and not is_bystander((old nodes).mark(node), :built)
       and ((old nodes).mark(node).role == :free or (old nodes).mark(node).is_open)
-  }
-
-  prove if is_valid {
-    every spent in @spent_leaves { spent.leaf != leaf }
-  }
-
-  prove if is_valid {
-    every spent in old @spent_leaves { spent.leaf == leaf or @spent_leaves.has(spent) }
-  }
-
-  prove if is_valid {
-    every i in start..@count {
-      if @sources[i] / width == leaf { i < end and @sources[i] % width <= i - start }
-    }
-  }
-
-  prove if is_valid {
-    every i in start..end { @sources[start..end][i - start] == @sources[i] }
   }
 
   prove if is_valid {
@@ -468,12 +444,6 @@ inline fn Builder.add_parent(
   }
 
   children = @subtrees[start..end]
-  prove if is_valid {
-    every i in start..end {
-      children[i - start] == @subtrees[i]
-        and @node(i) == Node { height, id: children[i - start].node }
-    }
-  }
 
   prove if is_valid {
     every i in 0..end - start { @node(start + i) == Node { height, id: children[i].node } }
@@ -484,9 +454,6 @@ inline fn Builder.add_parent(
   @subtrees[to] = parent
   @heights =
     proof_only(if to < @heights.size { @heights.with_item_at(to, height + 1) } else { @heights })
-  prove if is_valid {
-    every i in start..end { nodes.mark((old self).node(i)).role == :hung }
-  }
 
   prove if is_valid {
     every node: Node {

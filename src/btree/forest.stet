@@ -57,7 +57,6 @@ pub fn Forest.insert(
   if before is none and tree.at_or_after(@nodes, key) is some(first) {
     leaf = @nodes.leaf_of(first.cell)
     last = Position { ..first, cell: @nodes.end_cell(leaf) - 1 }
-    proof if is_valid { @nodes.look_at_leaf(leaf_node(leaf), -1) }
     if @nodes.has_room(leaf, last.key(@nodes) -% key) {
       return @insert_first(tree, leaf, key, item)
     }
@@ -111,8 +110,6 @@ inline fn Forest.insert_after(
       if mark.role != :free and mark.owner == was.owner {
         not (@nodes.key_at(at.cell) < mark.first <= key)
       }
-    } by {
-      if @nodes.mark(other).role != :free { @nodes.ends_are_keys(other) }
     }
 
     prove at.cell + 1 == node.id * width + @nodes.count(node)
@@ -174,9 +171,6 @@ inline fn Forest.insert_first(
   proof if is_valid {
     @nodes.look_at_leaf(node, -1)
     span_is_exact(tree, @nodes, was.owner)
-    prove every cell in leaf * width..leaf * width + @nodes.count(node) {
-      0 <= @nodes.distance(cell) <= was.last - was.first
-    }
 
     prove @nodes.can_rebase(leaf, key)
       and @nodes.is_editing(leaf)

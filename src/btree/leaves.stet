@@ -44,7 +44,6 @@ fn Nodes.add_to_offsets(edit self, leaf: NodeId, delta: Int) {
   (start, end) = (@first_cell(leaf), @end_cell(leaf))
   if @leaf_links[leaf].is_wide {
     for cell in start..end {
-      invariant @lows.size == old @lows.size
       invariant if end <= start + width {
         every other in 0..@lows.size {
           was = (old self).distance(other)
@@ -387,7 +386,6 @@ pub fn Nodes.insert_cell(edit self, cell: Size, offset: Int, take item: Item<V>)
   proof if is_valid { @look_at_leaf(leaf_node(id), id) }
   if cell < end { @move_offsets(cell, cell + 1, end - cell) }
   for from in reverse cell..end {
-    invariant @items.size == old @items.size
     invariant if is_valid {
       @has_sound_homes() and @keeps_entries(old self) and every at: Int {
         @entry_at(at)
@@ -439,7 +437,6 @@ pub fn Nodes.remove_cell(edit self, cell: Size) -> Item<V> {
   spec taken = self
   @move_offsets(cell + 1, cell, end - cell - 1)
   for from in cell + 1..end {
-    invariant @items.size == old @items.size
     invariant if is_valid {
       @has_sound_homes() and @keeps_entries(taken) and every at: Int {
         @entry_at(at)

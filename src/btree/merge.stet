@@ -176,7 +176,6 @@ inline fn Merger.refill(edit self, edit nodes: Nodes<V, width, fanout>, before: 
   @output.make_room(edit nodes)
   proof if is_valid {
     @ours.look_ahead(middle, filled)
-    @theirs.look_ahead(middle, filled)
     @ours.stays_ready(nodes, @output, middle, filled, :built)
     @theirs.stays_ready(nodes, @output, middle, filled, :built)
   }
@@ -210,15 +209,9 @@ inline fn Merger.drain(edit self, edit nodes: Nodes<V, width, fanout>, before: T
   }
 
   tally.note(from_theirs, @theirs.finish(edit nodes, edit @output, proof_only(@ours)))
-  prove if is_valid {
-    @follows(nodes, old self, old nodes) and nodes.keeps_entries(old nodes)
-  }
 
   tally.note(from_ours, @ours.finish(edit nodes, edit @output, proof_only(@theirs)))
-  proof if is_valid {
-    @ours.look_ahead(nodes, @output)
-    @theirs.look_ahead(nodes, @output)
-  }
+  proof if is_valid { @ours.look_ahead(nodes, @output) }
 
   tally
 }
@@ -276,10 +269,7 @@ simd fn Merger.interleave(
     if @ours.keys[ours] == key { break }
 
     spec start = @at(ours, theirs, count)
-    proof if is_valid {
-      start.ours.look_ahead(nodes, start.output)
-      start.theirs.look_ahead(nodes, start.output)
-    }
+    proof if is_valid { start.theirs.look_ahead(nodes, start.output) }
 
     our_run = copy_run(@ours, ours, key, edit @output, count)
     (ours, count) = (ours + our_run, count + our_run)

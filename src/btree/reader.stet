@@ -244,12 +244,6 @@ inline fn Reader.close_frame(
   }
 
   @frames.pop()
-  prove if is_valid {
-    every each in -1..depth {
-      @frame(each) == (old self).frame(each)
-        and @key_after(nodes, each) == (old self).key_after(nodes, each)
-    }
-  }
 }
 
 inline fn Reader.open_child(
@@ -445,7 +439,6 @@ fn Reader.retire_leaf(
   }
 
   if @count > 0 {
-    prove if is_valid { @has_sound_leaf(nodes) }
     output.retire(@leaf)
     nodes.note_role(@leaf, 0, proof_only(Mark { ..nodes.mark(leaf_node(@leaf)), role: :built }))
     proof if is_valid {
@@ -482,7 +475,6 @@ pub fn Reader.finish(
 
   has_more = @next_key() is not none
   while @count > 0 or not @frames.is_empty() {
-    invariant @whole == old @whole and @last_key() == (old self).last_key()
     invariant if is_valid {
       @is_ready(nodes, output)
         and @has_fed(nodes, output, old nodes, old output, none)
@@ -494,7 +486,6 @@ pub fn Reader.finish(
   }
 
   proof if is_valid {
-    other.look_ahead(old nodes, old output)
     other.stays_ready(nodes, output, old nodes, old output, @whole.role)
   }
 
@@ -515,7 +506,6 @@ inline fn Reader.drain(
     @is_ready(nodes, output) and @has_fed(nodes, output, old nodes, old output, none)
   }
 
-  proof if is_valid { @look_ahead(nodes, output) }
   output.make_room(edit nodes)
   proof if is_valid { @stays_ready(nodes, output, old nodes, old output, :built) }
   spec before = output

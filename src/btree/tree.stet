@@ -342,15 +342,6 @@ pub fn Tree.split<V: Owned, width, fanout>(
       and whole.first <= left.last < right.first <= right.last == whole.last
   }
 
-  prove if is_valid {
-    every other: Node {
-      if nodes.mark(other).is_loose() and other != parts.0.top() and other != parts.1.top() {
-        nodes.mark(other) == (old nodes).mark(other)
-          and not overlap(nodes.mark(other), (old nodes).mark(@top()))
-      }
-    }
-  }
-
   prove if is_valid { nodes.is_at_rest() }
   proof if is_valid { nodes.ends_are_keys(parts.1.top()) }
   parts
@@ -424,7 +415,6 @@ inline fn Tree.cut_branch<V: Owned, width, fanout>(
 
   proof if is_valid {
     start.nodes_nest()
-    start.hangs_within(child)
     prove overlap(start.mark(node), start.mark(@top()))
     if height + 1 < @height { start.hangs_within(node) } else { prove node == @top() }
   }

@@ -79,16 +79,8 @@ proof fn ShiftMaps.size_is_count(self, map: MapId) {
 
   claim tree.size == @key_count(map)
 
-  (low, high) = (Int.min_value(), Int.max_value())
   span_is_exact(tree, nodes, owner)
-  prove nodes.key_count(owner, low, low - 1) == 0 and nodes.key_count(owner, high + 1, high) == 0
-  if tree.size == 0 {
-    nodes.counts_add_up(owner, low, low, high + 1, high)
-  } else {
-    nodes.size_counts_keys(tree.top())
-    nodes.counts_add_up(owner, low, tree.last + 1, high + 1, high)
-    nodes.counts_add_up(owner, low, low, tree.first, tree.last)
-  }
+  if tree.size == 0 {} else { nodes.size_counts_keys(tree.top()) }
 }
 
 proof fn least_size_is_a_power(height: Int) {

@@ -263,13 +263,6 @@ proof fn lowest_were_raised(before: [Int], after: [Int], lowest: Int, parents: I
   }
 
   prove before == before[..kept] + before[kept..] and after == before[..kept] + after[kept..]
-  prove every height: Int {
-    before[kept..].count_of(height) == if height == lowest { before.size - kept } else { 0 }
-  }
-
-  prove every height: Int {
-    after[kept..].count_of(height) == if height == lowest + 1 { parents } else { 0 }
-  }
 }
 
 // The last of the subtrees, apart from those in a gap.
@@ -337,11 +330,7 @@ pub proof fn Builder.is_undisturbed(
     if @has_read(start, cursor) { @has_read(nodes, cursor) }
   }
 
-  prove every i in 0..@subtrees.size { nodes.mark(@node(i)) == start.mark(@node(i)) }
-  prove every i in 0..@count { @keys[i] <= @reach(start) }
   prove @has_sound_subtrees(nodes, 0, 0)
-  prove @has_sound_entries(nodes)
-  prove @has_sound_spent_leaves(nodes)
 }
 
 // A leaf that has only just been opened has no entries waiting.
@@ -411,20 +400,11 @@ pub proof fn Builder.entries_were_added(
   claim @is_sealed(nodes) == before.is_sealed(nodes)
     and @reach(nodes) == (keys.last() else before.reach(nodes))
 
-  prove every i in 0..before.count { before.keys[i] <= before.reach(nodes) }
-  prove every i in before.count..@count { @sources[i] / width == cursor.leaf }
   prove every cell: Int {
     if before.is_waiting(cell) { @is_waiting(cell) }
   }
 
-  prove every cell in first_cell..first_cell + keys.size {
-    @sources[before.count + cell - first_cell] == cell
-  }
-
-  prove every cell in first_cell..first_cell + keys.size { @is_waiting(cell) }
   prove @has_sound_subtrees(nodes, 0, 0) and @has_sound_heights()
-  prove @has_sound_entries(nodes)
-  prove @has_sound_spent_leaves(nodes)
 }
 
 // Where one more entry has been added, the cursor of any other leaf can skip a cell that's been
@@ -443,10 +423,6 @@ pub proof fn Builder.cell_was_skipped(
     source / width != cursor.leaf
   require nodes.entry_at(cursor.leaf * width + cursor.at) is none
   claim @has_read(nodes, Cursor { ..cursor, at: cursor.at + 1 })
-
-  prove every cell: Int {
-    if before.is_waiting(cell) { @is_waiting(cell) }
-  }
 }
 
 pub spec fn Builder.has_retired(self, before: Builder<V, width, fanout>, leaf: NodeId) -> Bool {
@@ -479,9 +455,6 @@ pub proof fn Builder.leaf_was_retired(
   prove every i in 0..@subtrees.size { nodes.mark(@node(i)) == start.mark(@node(i)) }
   prove @has_sound_subtrees(nodes, 0, 0) and @has_sound_heights()
   prove @has_sound_entries(nodes)
-  prove @spent_leaves[@spent_leaves.size - 1].leaf == leaf
-  prove every i, spent in before.spent_leaves { @spent_leaves[i] == spent }
-  prove @has_sound_spent_leaves(nodes)
 }
 
 pub spec fn Builder.has_gained(

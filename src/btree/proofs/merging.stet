@@ -132,9 +132,7 @@ proof fn run_was_copied<V: Owned, width, fanout>(
   claim reader.with_at(end).is_ready(nodes, output) and other.is_ready(nodes, output)
   claim reader.has_fed(nodes, output, nodes, before, none)
 
-  other.look_ahead(nodes, before)
   reader.entries_were_read(nodes, output, before, end)
-  other.stays_ready(nodes, output, nodes, before, reader.whole.role)
 }
 
 spec fn Merger.is_at_tie_or_end(self) -> Bool {

@@ -142,8 +142,6 @@ pub proof fn Nodes.all_are_under_tops(self) {
         and top.first <= @label(entry).key <= top.last
     }
   }
-
-  @entries_are_in_leaves()
 }
 
 // A node's first and last keys are those of entries.
@@ -156,14 +154,6 @@ pub proof fn Nodes.ends_are_keys(self, node: Node) {
   if node.height > 0 {
     @ends_are_keys(@child_of(node, 0))
     @ends_are_keys(@child_of(node, @count(node) - 1))
-  } else {
-    start = node.id * width
-    prove @entry_at(start) is some(entry)
-      and @is_placed(entry)
-      and @label(entry).key == @mark(node).first
-    prove @entry_at(start + @count(node) - 1) is some(entry)
-      and @is_placed(entry)
-      and @label(entry).key == @mark(node).last
   }
 }
 
@@ -221,7 +211,6 @@ pub proof fn Nodes.leaf_has_its_span(self, cell: Int) {
     }
   }
 
-  @entries_are_in_leaves()
   @nodes_nest()
 }
 
@@ -239,7 +228,6 @@ pub proof fn Nodes.keys_are_unique(self) {
   require @is_sound(), @is_at_rest()
   claim @has_unique_keys()
 
-  @entries_are_in_leaves()
   prove every a: EntryId {
     every b: EntryId {
       is_tie = @label(a).owner == @label(b).owner and @label(a).key == @label(b).key
@@ -263,6 +251,5 @@ pub proof fn Nodes.cells_are_neighbors(self, leaf: Node) {
     @is_clear(@mark(leaf).owner, @key_at(cell - 1) + 1, @key_at(cell) - 1)
   } by {
     @leaf_has_its_span(cell - 1)
-    @leaf_has_its_span(cell)
   }
 }

@@ -152,11 +152,6 @@ proof fn nothing_collides<V: Owned, width, fanout>(
 ) {
   require merged.is_of(before, ours, theirs, after), before.has_unique_keys()
   claim after.keeps_entries(before)
-
-  if merged.collisions.size > 0 {
-    prove before.is_placed(merged.collisions[0].ours)
-      and before.is_placed(merged.collisions[0].theirs.entry)
-  }
 }
 
 // A tree whose span is one key is a leaf with one entry.
@@ -167,12 +162,7 @@ proof fn is_one_entry<V: Owned, width, fanout>(tree: Tree, nodes: Nodes<V, width
     and nodes.has_cells_for(tree.top(), nodes.mark(tree.top()))
   claim nodes.distance(tree.root * width) == 0
 
-  if tree.height > 0 {
-    prove nodes.mark(nodes.child_of(tree.top(), 0)).last
-      < nodes.mark(nodes.child_of(tree.top(), 1)).first
-  } else {
-    nodes.look_at_leaf(tree.top(), -1)
-  }
+  if tree.height > 0 {} else { nodes.look_at_leaf(tree.top(), -1) }
 }
 
 // Whether some of an owner's entries have been removed with their handles, and no others.

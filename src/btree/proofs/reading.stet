@@ -197,12 +197,6 @@ proof fn Reader.frame_has_advanced(
 
   claim every each in 0..depth + 1 { @has_sound_frame(nodes, each) }
 
-  prove every each in -1..depth {
-    @frame(each) == before.frame(each) and @key_after(start, each) == before.key_after(start, each)
-  }
-
-  prove before.has_sound_frame(start, depth)
-  prove every each in 0..depth + 1 { @has_sound_frame(start, each) }
   @frames_are_kept(nodes, start, depth + 1)
 }
 
@@ -257,7 +251,6 @@ proof fn Reader.stays_sound(
   claim every depth in -1..@frames.size { @key_after(nodes, depth) == @key_after(start, depth) }
 
   @frames_are_kept(nodes, start, @frames.size)
-  prove @count == 0 or (output.has_read(nodes, @cursor()) and @has_sound_leaf(nodes))
 }
 
 // The first few frames stay sound if their branches and their remaining children are left alone.
@@ -337,8 +330,6 @@ pub proof fn Reader.entries_were_read(
   claim output.reach(nodes) == if end == @at { before.reach(nodes) } else { @keys[end - 1] }
 
   prove @has_sound_leaf(nodes)
-  prove every i in 0..@count { @keys[i] == @keys[..@count][i] }
-  prove are_rising(@keys[@at..end])
 
   output.entries_were_added(before, nodes, @cursor(), @keys[@at..end])
   prove @with_at(end).has_sound_leaf(nodes)
@@ -387,10 +378,8 @@ pub proof fn Reader.has_collided(
   theirs.frames_are_kept(nodes, start, theirs.frames.size)
   prove @has_sound_leaf(nodes)
   prove @is_ready(nodes, before)
-  prove @keys[@at..@at + 1] == [@keys[@at]]
   @entries_were_read(nodes, output, before, @at + 1)
   output.cell_was_skipped(before, nodes, theirs.cursor(), @keys[@at], @cell(@at))
   prove next.has_sound_leaf(nodes)
-  prove every i in 0..theirs.count { theirs.keys[i] == theirs.keys[..theirs.count][i] }
   prove next.is_ahead_of(nodes, output)
 }

@@ -22,13 +22,10 @@ pub proof fn Nodes.counts_add_up(self, owner: u32, low: Int, gap_low: Int, next:
   claim @key_count(owner, low, high)
     == @key_count(owner, low, gap_low - 1) + @key_count(owner, next, high)
 
-  unfold @key_count(owner, low, high)
-  unfold @key_count(owner, next, high)
   if high >= next {
     @counts_add_up(owner, low, gap_low, next, high - 1)
   } else if high >= gap_low {
     @counts_add_up(owner, low, gap_low, next - 1, high - 1)
-    unfold @key_count(owner, next - 1, high - 1)
   }
 }
 
@@ -38,7 +35,6 @@ pub proof fn Nodes.size_counts_keys(self, node: Node) {
   claim @mark(node).size == @key_count(@mark(node).owner, @mark(node).first, @mark(node).last)
 
   if node.height == 0 {
-    @look_at_leaf(node, -1)
     @cells_count_keys(node, @count(node) - 1)
   } else {
     @children_count_keys(node, @count(node) - 1)
@@ -60,12 +56,9 @@ proof fn Nodes.cells_count_keys(self, leaf: Node, index: Int) {
 
   key = @key_at(cell)
   @look_at_leaf(leaf, -1)
-  prove @entry_at(cell) is some(entry) and @is_placed(entry) and @has_key(mark.owner, key)
-  prove @key_count(mark.owner, key, key) == 1 by { unfold @key_count(mark.owner, key, key) 2 }
   if index > 0 {
     @cells_count_keys(leaf, index - 1)
     @leaf_has_its_span(cell)
-    @leaf_has_its_span(cell - 1)
     @counts_add_up(mark.owner, mark.first, @key_at(cell - 1) + 1, key, key)
   }
 }
@@ -139,8 +132,6 @@ proof fn Nodes.inner_children_are_large(self, node: Node, count: Int) {
   if count > 0 {
     @inner_node_is_large(@child_of(node, count - 1))
     @inner_children_are_large(node, count - 1)
-    prove @total_of_first(node, count)
-      == @total_of_first(node, count - 1) + @record(node, count - 1).size
   }
 }
 
@@ -168,7 +159,6 @@ pub proof fn Nodes.edge_is_shared(self, node: Node) {
   claim (not mark.is_left or mark.first == top.first)
     and (not mark.is_right or mark.last == top.last)
 
-  unfold @top_of(node)
   if mark.role == :hung {
     @hangs_within(node)
     @edge_is_shared(@parent_of(node))
