@@ -131,15 +131,14 @@ inline fn Forest.insert_after(
 
   @nodes.insert_cell(at.cell + 1, key -% at.leaf_key, item)
   prove if is_valid {
-    @nodes.is_editing(leaf)
-      and @nodes.keeps_shape(old @nodes, leaf)
+    @nodes.is_editing_since(old @nodes, leaf)
       and @nodes.holds(old item)
       and @nodes.keeps_others(old @nodes, old item.entry)
   }
 
   @nodes.resize_path(leaf, 1)
   proof if is_valid {
-    prove @nodes.is_editing(leaf) and @nodes.keeps_shape(old @nodes, leaf)
+    prove @nodes.is_editing_since(old @nodes, leaf)
     @nodes.edit_is_done(leaf)
     prove @nodes.holds(old item) and @nodes.keeps_others(old @nodes, old item.entry)
     prove keeps_other_roots(old @nodes, @nodes, was.owner, was.owner)
@@ -192,15 +191,14 @@ inline fn Forest.insert_first(
   prove if is_valid { @nodes.can_insert(leaf * width, 0, @nodes.label(item.entry)) }
   @nodes.insert_cell(@nodes.first_cell(leaf), 0, item)
   prove if is_valid {
-    @nodes.is_editing(leaf)
-      and @nodes.keeps_shape(old @nodes, leaf)
+    @nodes.is_editing_since(old @nodes, leaf)
       and @nodes.holds(old item)
       and @nodes.keeps_others(old @nodes, old item.entry)
   }
 
   @nodes.resize_path(leaf, 1)
   proof if is_valid {
-    prove @nodes.is_editing(leaf) and @nodes.keeps_shape(old @nodes, leaf)
+    prove @nodes.is_editing_since(old @nodes, leaf)
     @nodes.edit_is_done(leaf)
     prove @nodes.holds(old item) and @nodes.keeps_others(old @nodes, old item.entry)
     prove keeps_other_roots(old @nodes, @nodes, was.owner, was.owner)
@@ -236,15 +234,9 @@ pub fn Forest.remove(edit self, tree: Tree, key: Int, cell: Size) -> (Tree, V) {
   @nodes.note_edges(leaf, proof_only(tree.top()))
   prove if is_valid { @nodes.is_editing(leaf) and @nodes.keeps_entries(old @nodes) }
   item = @nodes.remove_cell(cell)
-  prove if is_valid {
-    @nodes.is_editing(leaf) and @nodes.keeps_shape(old @nodes, leaf)
-  }
-
+  prove if is_valid { @nodes.is_editing_since(old @nodes, leaf) }
   @nodes.resize_path(leaf, -1)
-  prove if is_valid {
-    @nodes.is_editing(leaf) and @nodes.keeps_shape(old @nodes, leaf)
-  }
-
+  prove if is_valid { @nodes.is_editing_since(old @nodes, leaf) }
   spec end = leaf * width + @nodes.count(node)
   spec (first_key, last_key) =
     (was.first + @nodes.distance(leaf * width), was.first + @nodes.distance(end - 1))
@@ -257,16 +249,13 @@ pub fn Forest.remove(edit self, tree: Tree, key: Int, cell: Size) -> (Tree, V) {
   }
 
   @nodes.note_last(leaf, proof_only(@nodes.key_at(end - 1)))
-  prove if is_valid {
-    @nodes.is_editing(leaf) and @nodes.keeps_shape(old @nodes, leaf)
-  }
-
+  prove if is_valid { @nodes.is_editing_since(old @nodes, leaf) }
   if key == tree.last { rest.last = leaf_key +% @nodes.offset(cell - 1) }
   if key == tree.first { rest.first = key +% @nodes.offset(cell) }
   prove if is_valid { @nodes.can_rebase(leaf, first_key) }
   if key == leaf_key { @nodes.rebase(leaf, @nodes.offset(cell)) }
   proof if is_valid {
-    prove @nodes.is_editing(leaf) and @nodes.keeps_shape(old @nodes, leaf)
+    prove @nodes.is_editing_since(old @nodes, leaf)
     @nodes.edit_is_done(leaf)
     @nodes.size_is_positive(tree.top())
     prove keeps_other_roots(old @nodes, @nodes, was.owner, was.owner)
@@ -369,6 +358,7 @@ pub fn Forest.clear(edit self, tree: Tree) {
   if not tree.is_empty() { clear_under(edit @nodes, tree.root, tree.height) }
 }
 
+// allow(deep-input): it goes one call deeper for each level of a balanced tree.
 fn clear_under<V: Owned, width, fanout>(
   edit nodes: Nodes<V, width, fanout>,
   top: NodeId,

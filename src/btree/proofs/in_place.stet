@@ -19,6 +19,10 @@ pub spec fn Nodes.keeps_shape(self, before: Nodes<V, width, fanout>, leaf: Int) 
   }
 }
 
+pub spec fn Nodes.is_editing_since(self, before: Nodes<V, width, fanout>, leaf: Int) -> Bool {
+  @is_editing(leaf) and @keeps_shape(before, leaf)
+}
+
 // Whether only a leaf's count has changed, among all the links.
 pub spec fn Nodes.recounts(self, before: Nodes<V, width, fanout>, leaf: Int, growth: Int) -> Bool {
   every node: Node {
