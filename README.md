@@ -60,18 +60,26 @@ test/session.stet is a long session in an editor of a million cues, with 200,000
 test/large.stet times single calls on a million entries. On the same machine, an insert at a random key took 0.35 µs, a `locate` under 0.1 µs, a shift about 1 ns, and a split with the merge that undoes it 2 µs. Merging took 0.1 ms for 32 runs, and 10 ms when every key alternated.
 
 ## What's proved, and what's tested
-Proved, for calls that return, and for the types of value that this package's own code uses:
-- A shift is refused exactly when the first or last key that `span` reports would overflow. A refused shift or insert changes nothing.
-- A shift changes no value, and no node of any tree.
-- A shift moves each of its map's entries by exactly `delta`, so every gap is kept, and it moves no entry of another map. This takes as given that the key which `locate` reports for the entry is within its map's span, which is only tested.
-- The step that combines two entries leads all the handles of both to the combined one, and leaves every other live handle with its entry. That a merge takes this step for just the right pairs, that it stores the combined value, and that the other calls leave handles sound, is only tested.
+These are proved for every sequence of calls that starts from `ShiftMaps.new()`:
+- **Handles.** `locate` reports the map that an entry is really in, and the key that the offsets above it add up to. `get` finds its value, and a write there changes only that value. An insert never returns a handle that was given out before. Once an entry is removed, by itself or with its map, none of its handles ever finds anything again.
+- **Inserting and removing** add or take away just that entry, and every other keeps its map, key and value. An insert is refused exactly when its key is taken, and then changes nothing.
+- **A split** moves exactly the entries at its key and above to a new map. No map gets an id that another has had.
+- **A shift** moves each of its map's entries by exactly `delta`, so every gap is kept. It changes no node, no value and no other map. It's refused exactly when one of the map's keys would overflow, and then changes nothing, and names the first key if that would overflow and otherwise the last.
+- **A merge** leaves every handle of both maps in the target, at the key that it had, and changes no other map. Where both had a key, the handles of both lead to one entry, whose value is `combine(key, target's value, source's value)`. Every other value is as it was.
+- **Reading.** `find`, `at_or_after` and `at_or_before` return the right entry, or none only if there isn't one. `entries` gives each entry in its range once, in order. `size` is the number of keys, and `span` the lowest and the highest.
+- **The trees** stay sound: their links, offsets, sizes, spans and owners agree. They stay balanced too. All of a tree's leaves are at one depth, a node that's under three eighths full is on one of its two edges, and a tree with h levels of branches has at least 24 × 12^(h - 2) entries if h is 2 or more.
+
+Where the proofs stop:
+- They're about calls that return. That a valid call doesn't panic or run forever is only tested. The indexes and counts inside the trees are checked at run time, and those are most of the 150 unproved guards that `stet add` reports.
+- They're checked for values of Int, and for Text in the calls that the demo makes. The one about a write through `get` is only for Int. The combined value is proved for a `combine` that edits nothing and uses no port.
+- They don't cover a handle or a MapId from another ShiftMaps, which may name something else.
 
 Only tested:
-- Inserts, removals, lookups, splits and merges give the right entries, values and locations, and a removed entry's handles find nothing. tests/model.tests compares them with a plain list of rows after every step, and tests/long_maps.tests with sorted lists of a few thousand entries. The trees' own tests use small nodes, to reach many levels. test/session.stet checks a digest of its answers against the first version's.
-- The trees stay balanced, and lose no node.
-- A merge moves each run once, and only changes the nodes along the edges of its runs. None of the times in the table is proved.
+- That `combine` is called once for each key that's in both maps, lowest first, and that a merge's `runs` and `collisions` are right. tests/model.tests compares these, and all else that a caller can see, with a plain list of rows after every step. tests/long_maps.tests does much the same with a few thousand entries, and test/session.stet checks a digest of its answers against the first version's.
+- The times in the table. src/btree/merge.tests measures a merge's work from outside, reads included, and holds it to a bound that comes from the lengths of its runs. tests/costs.tests compares the other calls' work on a short map and a long one. `remove_map`, `add_map` and a whole pass of `entries` aren't measured.
+- That no node is lost, and that a removed entry's slots are used again.
 
-Checked at run time: that a MapId names a map, that a merge's two maps differ, and the indexes and counts inside the trees.
+Checked at run time: that a MapId names a map, and that a merge's two maps differ. tests/mistakes.tests runs both panics.
 
 ## The code
 | File | What it holds |
@@ -83,3 +91,6 @@ Checked at run time: that a MapId names a map, that a merge's two maps differ, a
 | src/btree/tree.stet | A tree's root, span and size, with searching and splitting |
 | src/btree/merge.stet, reader.stet, builder.stet | Merging a run at a time: two readers take trees apart, and a builder makes the new one |
 | src/btree/forest.stet | Inserting and removing, and settling collisions |
+| src/proofs/, src/btree/proofs/ | The definitions and lemmas that the claims use |
+
+The claims that a user relies on are in shiftmap.stet. To follow their proofs, start with src/btree/proofs/chart.stet and soundness.stet. The *chart* gives each node its span and owner, and each entry its key, in proof-only fields that a build drops. A function whose name starts with `note_` changes only the chart. Each helper's claims start with `if`, and not with a `proved require`, which would make every program that imports the package prove them all again.
