@@ -173,10 +173,7 @@ pub fn Slots.remove(edit self, entry: EntryId) {
 
     next = replace(edit @next_in_ring[slot], slot)
     @vacate(slot)
-    prove if is_valid and next == entry {
-      @is_vacated_up_to(old self, entry, (old self).seat(entry).turn + 1)
-    }
-
+    proof if is_valid and next == entry { @ring_was_vacated(old self, entry) }
     if next == entry { return }
     slot = next
   }

@@ -327,6 +327,10 @@ fn Forest.cut_out(edit self, tree: Tree, key: Int, cell: ProofOnly<Int>) -> (Tre
 
   @nodes.note_open(single.root, 0, proof_only(:cut))
   item = @nodes.take_item(@nodes.first_cell(single.root))
+  prove if is_valid {
+    @nodes.is_sound() and @nodes.is_emptied(single.root) and item.entry == entry
+  }
+
   @nodes.free_leaf(single.root)
   spec emptied = @nodes
   prove if is_valid {

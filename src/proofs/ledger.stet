@@ -157,6 +157,16 @@ spec fn Slots.is_vacated_up_to(self, start: Slots, entry: Int, turn: Int) -> Boo
     }
 }
 
+// Vacating a whole ring removes its entry.
+proof fn Slots.ring_was_vacated(self, start: Slots, entry: EntryId) {
+  require start.is_sound(), start.is_live(entry), @has_sound_vacancies()
+  require @is_vacated_up_to(start, entry, start.seat(entry).turn + 1)
+  claim @has_removed(start, entry)
+
+  prove @has_sound_chains()
+  prove @has_sound_rings()
+}
+
 spec fn Ledger.with_new_slot(self) -> Ledger {
   Ledger { ..self, seats: @seats + [Seat { leader: @seats.size, turn: 1 }] }
 }
