@@ -71,7 +71,7 @@ These are proved for every sequence of calls that starts from `ShiftMaps.new()`:
 
 Where the proofs stop:
 - They're about calls that return. That a valid call doesn't panic or run forever is only tested. The indexes and counts inside the trees are checked at run time, and those are most of the 150 unproved guards that `stet add` reports.
-- They're checked for values of Int, and for Text in the calls that the demo makes. The one about a write through `get` is only for Int. The combined value is proved for a `combine` that edits nothing and uses no port.
+- They're checked for values of Int, and for Text in the calls that the demo makes. Those about balance and a write through `get` are only for Int. Those about a merge are for a `combine` that edits nothing and uses no port.
 - They don't cover a handle or a MapId from another ShiftMaps, which may name something else.
 
 Only tested:
