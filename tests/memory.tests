@@ -1,0 +1,55 @@
+// An editor stays open for days, so edits that leave its maps no larger mustn't use up memory. This
+// measures that from outside, so it covers every list that the package keeps.
+import random
+import shiftmap { MapId, ShiftMaps }
+import sim
+import tasks
+
+const size = 3000
+
+fn join(edit maps: ShiftMaps<Int>, target: MapId, source: MapId) {
+  _ = maps.merge(target, source, (_, staying, _) => staying)
+}
+
+// Makes every kind of edit near a key. The map has all the keys below `size`, before and after.
+fn edit_and_restore(edit maps: ShiftMaps<Int>, map: MapId, key: Int) {
+  passage = maps.split(map, key)
+  join(edit maps, map, maps.split(passage, key + 300))
+
+  single = maps.add_map()
+  handle = maps.insert(single, 0, 0)
+  maps.shift(single, key)
+  join(edit maps, passage, single)
+  _ = maps.remove(handle)
+  _ = maps.insert(passage, key, key)
+
+  join(edit maps, map, maps.split(passage, key + 1))
+  maps.remove_map(passage)
+  _ = maps.insert(map, key, key)
+}
+
+// Whether 20,000 rounds of edits fit in 400 KB, if the caller keeps this many bytes from each. The
+// maps need under 300 KB.
+fn session_fits(kept_bytes: Size) -> Bool {
+  tasks.isolated(limits: tasks.Limits { memory: 400_000 }, () => {
+    var maps = ShiftMaps<Int>.new(), rng = random.new(1), kept = List<u8>()
+    map = maps.add_map()
+    for key in 0..size { _ = maps.insert(map, key, key) }
+    for _ in 0..20_000 {
+      edit_and_restore(edit maps, map, rng.below(size))
+      kept.grow_by(kept_bytes, 0)
+    }
+
+    maps.size(map) == size
+  }) catch tasks.StopReport(stop) {
+    expect stop.reason is :memory
+    false
+  }
+}
+
+test "a long session uses its maps, nodes and handles again" { expect session_fits(0) }
+
+test "losing ten bytes a round would be more than a session is allowed" {
+  sim.allow_panics(1)
+  expect not session_fits(10)
+}
