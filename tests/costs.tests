@@ -1,8 +1,8 @@
-// The public calls that are meant to take O(log n) time or less, measured on maps of two sizes.
+// The work that the public calls do, compared between maps of two sizes.
 import shiftmap { MapId, ShiftMaps }
 import ./meter { cost_of }
 
-type Call = insert | look | locate | remove | shift | split_and_merge | drop_one_in
+type Call = insert | look | locate | remove | shift | split_and_merge | drop_one_in | discard
 
 // Makes a call at 64 keys that are spread over a map, which has the even keys below `2 * size`.
 fn repeat(call: Call, edit maps: ShiftMaps<Int>, map: MapId, size: Size) {
@@ -21,23 +21,59 @@ fn repeat(call: Call, edit maps: ShiftMaps<Int>, map: MapId, size: Size) {
         maps.shift(map, delta) catch _ { panic("keys are small") }
       }
       :split_and_merge => _ = maps.merge(map, maps.split(map, key), (_, staying, _) => staying)
-      :drop_one_in => {
-        single = maps.add_map()
-        _ = maps.insert(single, key, 0) catch _ { panic("the map is empty") }
-        _ = maps.merge(map, single, (_, staying, _) => staying)
-      }
+      :drop_one_in => _ = maps.merge(map, add_single(edit maps, key), (_, staying, _) => staying)
+      :discard => maps.remove_map(add_single(edit maps, key))
     }
   }
 }
 
-fn cost_at(call: Call, size: Size) -> Int {
-  var maps = ShiftMaps<Int>.new()
+fn add_single(edit maps: ShiftMaps<Int>, key: Int) -> MapId {
+  single = maps.add_map()
+  _ = maps.insert(single, key, 0) catch _ { panic("the map is empty") }
+  single
+}
+
+fn add_evens(edit maps: ShiftMaps<Int>, size: Size) -> MapId {
   map = maps.add_map()
   for i in 0..size { _ = maps.insert(map, 2 * i, i) }
+  map
+}
+
+fn cost_at(call: Call, size: Size, other_maps: Size = 0) -> Int {
+  var maps = ShiftMaps<Int>.new()
+  for key in 0..other_maps { _ = add_single(edit maps, key) }
+  map = add_evens(edit maps, size)
   cost_of(maps, (edit scratch) => repeat(call, edit scratch, map, size))
 }
 
 test "a call costs at most twice as much in a map that's 50 times as long" {
   call = each(Call.all)
   expect cost_at(call, 200_000) <= 2 * cost_at(call, 4000)
+}
+
+// Each cost is the difference of two rounded times, so either can be off by one.
+test "a call costs no more beside a thousand other maps" {
+  call = each(Call.all)
+  expect cost_at(call, 4000, other_maps: 1000) <= cost_at(call, 4000) + 2
+}
+
+// The calls that have to visit every entry.
+type Pass = entries | remove_map | merge_alternating | merge_colliding
+
+fn pass_cost(pass: Pass, size: Size) -> Int {
+  var maps = ShiftMaps<Int>.new()
+  map = add_evens(edit maps, size)
+  other = add_evens(edit maps, size)
+  if pass is :merge_alternating { maps.shift(other, 1) }
+  cost_of(maps, (edit scratch) => match pass {
+    :entries => _ = scratch.entries(map).count()
+    :remove_map => scratch.remove_map(map)
+    :merge_alternating | :merge_colliding =>
+      _ = scratch.merge(map, other, (_, staying, _) => staying)
+  })
+}
+
+test "a pass over 20 times as many entries costs under 22 times as much" {
+  pass = each(Pass.all)
+  expect pass_cost(pass, 60_000) < 22 * pass_cost(pass, 3000)
 }
