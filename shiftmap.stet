@@ -154,6 +154,7 @@ pub fn ShiftMaps.insert(edit self, map: MapId, key: Int, take value: V) -> Handl
     fails KeyTaken {
   require @has_map(map)
   claim if fails { identical(self, old self) }
+  claim if fails KeyTaken(error) { error.key == key }
   claim if (old self).is_sound() { fails == (old self).has_key(map, key) }
   claim if (old self).is_sound() and succeeds {
     (old self).fate(result) is :unissued
@@ -444,6 +445,13 @@ pub fn ShiftMaps.shift(edit self, map: MapId, delta: Int) fails Overflow {
       and error.key == if fits(span.first + delta) { span.last } else { span.first }
   }
 
+  // It's only refused if one of the map's entries would overflow.
+  claim if (old self).is_sound() and fails {
+    any handle: Handle<V> {
+      (old self).place(handle) is some(place) and place.map == map and not fits(place.key + delta)
+    }
+  }
+
   // Each of the map's entries moves by exactly `delta`, so every gap is kept, and no other moves.
   claim if (old self).is_sound() and succeeds {
     @keeps_maps(old self) and every handle: Handle<V> {
@@ -464,6 +472,8 @@ pub fn ShiftMaps.shift(edit self, map: MapId, delta: Int) fails Overflow {
   proof if @is_sound() {
     @look_at_entries()
     span_is_exact(@tree(map), @forest.nodes, number_of(map))
+    @key_has_handle(map, @tree(map).first)
+    @key_has_handle(map, @tree(map).last)
   }
 
   edit tree = @maps.tree(number_of(map))
@@ -501,6 +511,7 @@ pub fn ShiftMaps.merge(
     }
   }
 
+  // Both handles of a collision lead to the combined entry.
   claim if (old self).is_sound() {
     every staying: Handle<V> {
       every arriving: Handle<V> {
@@ -510,6 +521,7 @@ pub fn ShiftMaps.merge(
             and (old self).value(staying) is some(ours)
             and (old self).value(arriving) is some(theirs) {
           identical(@value(staying), some(combine(place.key, ours, theirs)))
+            and @fate(arriving) == @fate(staying)
         }
       }
     }
@@ -522,6 +534,7 @@ pub fn ShiftMaps.merge(
   @settle_all(take merged.collisions, combine)
   proof if (old self).is_sound() {
     @collisions_are_ties(old self, joined, collisions, number_of(target), number_of(source))
+    @one_place_is_one_entry()
   }
 
   report
@@ -636,8 +649,9 @@ spec fn has_room(span: Span, delta: Int) -> Bool {
 
 spec fn fits(key: Int) -> Bool { Int.min_value() <= key <= Int.max_value() }
 
-// Whether the trees are sound and balanced, and have every live entry.
-spec fn ShiftMaps.is_sound(self) -> Bool {
+// Whether the trees are sound and balanced, and have every live entry. The claims take this as
+// given, so a caller's own claims have to as well.
+pub spec fn ShiftMaps.is_sound(self) -> Bool {
   @has_sound_trees() and every entry: EntryId { not @forest.nodes.can_place(entry) }
 }
 
@@ -652,13 +666,13 @@ spec fn ShiftMaps.has_expired(self, ticket: Ticket) -> Bool {
 
 // Where a handle's entry really is. In sound maps, its key is the sum of the offsets from its map's
 // root down to its cell.
-spec fn ShiftMaps.place(self, handle: Handle<V>) -> Location? {
+pub spec fn ShiftMaps.place(self, handle: Handle<V>) -> Location? {
   :leads_to(entry) = @fate(handle) else return none
   label = @forest.nodes.label(entry)
   Location { map: @maps.id_at(label.owner), key: label.key }
 }
 
-spec fn ShiftMaps.value(self, handle: Handle<V>) -> V? {
+pub spec fn ShiftMaps.value(self, handle: Handle<V>) -> V? {
   :leads_to(entry) = @fate(handle) else return none
   @forest.nodes.value_of(try EntryId.of(entry))
 }

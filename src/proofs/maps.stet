@@ -70,6 +70,32 @@ proof fn ShiftMaps.look_at_entries(self) {
   nodes.all_are_under_tops()
 }
 
+proof fn ShiftMaps.one_place_is_one_entry(self) {
+  require @is_sound()
+
+  claim every a: Handle<V> {
+    every b: Handle<V> {
+      if @place(a) is not none and @place(a) == @place(b) { @fate(a) == @fate(b) }
+    }
+  }
+
+  @look_at_entries()
+}
+
+proof fn ShiftMaps.key_has_handle(self, map: MapId, key: Int) {
+  spec nodes = @forest.nodes
+
+  require @is_sound(), @has_map(map), fits(key)
+
+  claim if @has_key(map, key) {
+    any handle: Handle<V> { @place(handle) == Location { map, key } }
+  }
+
+  prove every entry: EntryId {
+    if nodes.is_placed(entry) { @fate(nodes.slots.handle_of<V>(entry)) == :leads_to(entry) }
+  }
+}
+
 proof fn ShiftMaps.size_is_count(self, map: MapId) {
   spec nodes = @forest.nodes
   spec owner = number_of(map)

@@ -1,0 +1,52 @@
+// Nothing runs this. It sees only what an importing program does, and shows that the package's
+// claims are enough to prove what an editor relies on.
+import shiftmap { Handle, Location, MapId, Overflow, ShiftMaps }
+
+// Lifts out the cues from a moment on, slides them and drops them among the rest. No cue is lost or
+// left in another map, and each is just where it was sent. If the slide is refused, none has moved.
+pub fn slide(edit cues: ShiftMaps<Int>, track: MapId, from: Int, delta: Int) -> Bool {
+  require cues.has_map(track)
+  claim if (old cues).is_sound() {
+    cues.is_sound() and every cue: Handle<Int> {
+      if result and (old cues).place(cue) is some(was) and was.map == track and was.key >= from {
+        cues.place(cue) is some(now) and now.map == track and now.key == was.key + delta
+      } else {
+        cues.place(cue) == (old cues).place(cue)
+      }
+    }
+  }
+
+  // It's only refused if a cue would overflow.
+  claim if (old cues).is_sound() and not result {
+    any cue: Handle<Int> {
+      (old cues).place(cue) is some(was)
+        and was.map == track
+        and was.key >= from
+        and not (Int.min_value() <= was.key + delta <= Int.max_value())
+    }
+  }
+
+  lifted = cues.split(track, from)
+  var has_slid = true
+  cues.shift(lifted, delta) catch Overflow(_) { has_slid = false }
+  _ = cues.merge(track, lifted, (_, staying, _) => staying)
+  has_slid
+}
+
+// Drops a new cue on one that's there. Both handles lead to one entry, with the combined value.
+pub fn drop_on(edit cues: ShiftMaps<Int>, cue: Handle<Int>, level: Int) -> Handle<Int>? {
+  claim if (old cues).is_sound() and (old cues).value(cue) is some(was) {
+    succeeds
+      and result is some(dropped)
+      and cues.place(cue) == (old cues).place(cue)
+      and cues.place(dropped) == (old cues).place(cue)
+      and cues.value(dropped) == max(was, level)
+      and cues.value(cue) == max(was, level)
+  }
+
+  Location { map, key } = try cues.locate(cue)
+  single = cues.add_map()
+  dropped = cues.insert(single, key, level)
+  _ = cues.merge(map, single, (_, staying, arriving) => max(staying, arriving))
+  dropped
+}
