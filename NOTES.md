@@ -5,6 +5,8 @@ SPEC.md leaves these open. Each is followed by what the package does today.
 - Does a split at a key take the entry that's exactly at it? Yes: that key and all above it go to the new map.
 - Does the map that's merged into another live on? No, it's removed, so that splitting and merging over and over leaves no empty maps behind.
 - Is an insert at a key that's in use a collision? No, it's refused. Only a merge combines entries.
+- Should a handle or a MapId from another ShiftMaps be refused? It isn't: it may read or remove an unrelated entry there. So may one that was given out after a copy was saved, once an undo has gone back to that copy. Refusing both would take a random tag in each handle, and so larger handles and the Random port.
+- Should a refused insert give its value back? It's dropped, even if it can't be copied. `KeyTaken` could hold it, but would then be generic.
 
 ## Rules that must always hold
 1. No entry is lost, doubled or put out of order by a split, a shift or a merge.

@@ -26,7 +26,7 @@ test "a storm moves a minute earlier" {
 demo/main.stet is a whole program to start from. `stet run demo/main.stet` builds and runs it.
 
 ## Calls
-Maps that exchange entries live in one `ShiftMaps<V>`, and each is named by a `MapId`. Below, n is the number of entries in the maps that a call works on.
+Maps that exchange entries live in one `ShiftMaps<V>`, and each is named by a `MapId`. Below, n is the number of entries in the maps that a call works on. The times of edits are amortized, since the lists that hold the nodes sometimes have to grow.
 
 | Call | What it does | Time |
 |-|-|-|
@@ -48,9 +48,10 @@ Maps that exchange entries live in one `ShiftMaps<V>`, and each is named by a `M
 A merge moves whole *runs*: the entries of one map that fall between two neighboring keys of the other. Where both maps have a key, it calls `combine(key, target's value, source's value)`, lowest key first. That function can't fail. The merge returns its counts of `runs` and `collisions`, and k is their sum.
 
 - Passing a map that has been removed or merged away, or merging a map with itself, is a caller's mistake, and panics.
-- Use a handle or a MapId only with the ShiftMaps that it came from, or a later copy of that. In another it may name something else.
+- Use a handle or a MapId only with the ShiftMaps that it came from, or a later copy of that. In another it may name something else, and nothing detects that. So if you undo by going back to a saved copy, forget the handles and MapIds that you've been given since: later calls give them out again.
+- An insert that's refused drops its value. If yours can't be copied, ask `find` first.
 - An entry that was combined from h inserts keeps the memory of all h until it's removed. Following its handles takes O(log h) more, and removing it O(h) more.
-- With Int values, an entry takes about 37 bytes. Memory is reused, but not given back until the ShiftMaps is dropped. One ShiftMaps has room for 2^32 - 1 live handles, and panics beyond that.
+- With Int values, an entry takes about 37 bytes if keys were inserted in rising order, 40 in random order and 50 in falling order. Keys that are billions apart add up to 10. Memory is reused, but not given back until the ShiftMaps is dropped. One ShiftMaps has room for 2^32 - 1 live handles, and panics beyond that.
 - Entries are stored in leaves with room for 64, so even a map of one entry takes a leaf, which is 1.1 KB with Int values.
 - An edit moves the values in the leaves that it changes. If yours take more than a few words, put each in a Box.
 
@@ -62,12 +63,15 @@ test/large.stet times single calls on a million entries. On the same machine, an
 ## What's proved, and what's tested
 These are proved for every sequence of calls that starts from `ShiftMaps.new()`:
 - **Handles.** `locate` reports the map that an entry is really in, and the key that the offsets above it add up to. `get` finds its value, and a write there changes only that value. An insert never returns a handle that was given out before. Once an entry is removed, by itself or with its map, none of its handles ever finds anything again.
-- **Inserting and removing** add or take away just that entry, and every other keeps its map, key and value. An insert is refused exactly when its key is taken, and then changes nothing.
+- **Inserting and removing** add or take away just that entry, and every other keeps its map, key and value. An insert is refused exactly when its key is taken, and then changes nothing, and names that key.
 - **A split** moves exactly the entries at its key and above to a new map. No map gets an id that another has had.
 - **A shift** moves each of its map's entries by exactly `delta`, so every gap is kept. It changes no node, no value and no other map. It's refused exactly when one of the map's keys would overflow, and then changes nothing, and names the first key if that would overflow and otherwise the last.
 - **A merge** leaves every handle of both maps in the target, at the key that it had, and changes no other map. Where both had a key, the handles of both lead to one entry, whose value is `combine(key, target's value, source's value)`. Every other value is as it was.
 - **Reading.** `find`, `at_or_after` and `at_or_before` return the right entry, or none only if there isn't one. `entries` gives each entry in its range once, in order. `size` is the number of keys, and `span` the lowest and the highest.
 - **The trees** stay sound: their links, offsets, sizes, spans and owners agree. They stay balanced too. All of a tree's leaves are at one depth, a node that's under three eighths full is on one of its two edges, and a tree with h levels of branches has at least 24 × 12^(h - 2) entries if h is 2 or more.
+- **Lifting, sliding and dropping,** as a split, a shift and a merge, leaves every cue just where it was sent. If the shift is refused, merging the lifted map back leaves every cue where it was.
+
+tests/importer.stet proves the last as your own program could. Start your claim with `if (old maps).is_sound()`, and write `maps.place(handle)` and `maps.value(handle)` in it for what `locate` and `get` would return. Your program then proves the package's claims again for its own type of value, which takes some minutes.
 
 Where the proofs stop:
 - They're about calls that return. That a valid call doesn't panic or run forever is only tested. The indexes and counts inside the trees are checked at run time, and those are most of the 150 unproved guards that `stet add` reports.
@@ -76,8 +80,8 @@ Where the proofs stop:
 
 Only tested:
 - That `combine` is called once for each key that's in both maps, lowest first, and that a merge's `runs` and `collisions` are right. tests/model.tests compares these, and all else that a caller can see, with a plain list of rows after every step. tests/long_maps.tests does much the same with a few thousand entries, and test/session.stet checks a digest of its answers against the first version's.
-- The times in the table. src/btree/merge.tests measures a merge's work from outside, reads included, and holds it to a bound that comes from the lengths of its runs. tests/costs.tests compares the other calls' work on a short map and a long one. `remove_map`, `add_map` and a whole pass of `entries` aren't measured.
-- That no node is lost, and that a removed entry's slots are used again.
+- The times in the table. src/btree/merge.tests measures a merge's work from outside, reads included, and holds it to a bound that comes from the lengths of its runs. tests/costs.tests compares the calls' work on a short map and a long one, and beside a thousand other maps.
+- That no node is lost, and that freed nodes, slots and maps are used again. tests/memory.tests runs a long session under a limit on memory.
 
 Checked at run time: that a MapId names a map, and that a merge's two maps differ. tests/mistakes.tests runs both panics.
 

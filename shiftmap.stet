@@ -33,7 +33,7 @@ pub data Entry<V: Owned> { key: Int, value: read V, handle: Handle<V> }
 
 // What a merge did.
 pub data MergeReport {
-  // How many runs of entries were moved. Each took at most one split and one join.
+  // How many runs of entries were moved. Only the nodes near their ends were taken apart.
   runs: Size = 0,
   // How many keys were in both maps.
   collisions: Size = 0,
@@ -149,7 +149,8 @@ pub fn ShiftMaps.span(self, map: MapId) -> Span? {
   if tree.is_empty() { none } else { Span { first: tree.first, last: tree.last } }
 }
 
-// Adds an entry and returns its handle. If the key is taken, it fails and changes nothing.
+// Adds an entry and returns its handle. If the key is taken, it fails, changes nothing and drops
+// the value.
 pub fn ShiftMaps.insert(edit self, map: MapId, key: Int, take value: V) -> Handle<V>
     fails KeyTaken {
   require @has_map(map)
