@@ -471,7 +471,6 @@ pub fn ShiftMaps.shift(edit self, map: MapId, delta: Int) fails Overflow {
   claim @forest.differs_only_in_chart(old @forest) and @maps.keeps_others(old @maps, number_of(map))
 
   proof if @is_sound() {
-    @look_at_entries()
     span_is_exact(@tree(map), @forest.nodes, number_of(map))
     @key_has_handle(map, @tree(map).first)
     @key_has_handle(map, @tree(map).last)

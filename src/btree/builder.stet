@@ -159,22 +159,10 @@ fn Builder.add_leaf(edit self, edit nodes: Nodes<V, width, fanout>, start: Size,
     nodes.can_pack(leaf, @keys[start..end], @sources[start..end])
   }
 
-  prove if is_valid {
-    every i in 0..@subtrees.size {
-      (old nodes).mark(@node(i)).last < @keys[start] and not (old nodes).mark(@node(i)).is_right
-    }
-  }
-
   @subtrees.push(nodes.pack_leaf(leaf, @keys[start..end], @sources[start..end]))
   @counts_by_height[0] += 1
   @heights = proof_only(@heights + [0])
   @packed = proof_only(end)
-  prove if is_valid {
-    every i in end..@count {
-      not @sources[start..end].has(@sources[i])
-        and nodes.entry_at(@sources[i]) == (old nodes).entry_at(@sources[i])
-    }
-  }
 
   prove if is_valid {
     every cell: Int {

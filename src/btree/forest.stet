@@ -104,7 +104,6 @@ inline fn Forest.insert_after(
     @nodes.look_at_leaf(node, -1)
     @nodes.nodes_nest()
     @nodes.ends_are_keys(tree.top())
-    @nodes.ends_are_keys(node)
     prove every other: Node {
       mark = @nodes.mark(other)
       if mark.role != :free and mark.owner == was.owner {
@@ -184,10 +183,6 @@ inline fn Forest.insert_first(
       and @nodes.count(node) == (old @nodes).count(node)
   }
 
-  prove if is_valid {
-    @nodes.distance(leaf * width + @nodes.count(node) - 1) == was.last - key
-  }
-
   prove if is_valid { @nodes.can_insert(leaf * width, 0, @nodes.label(item.entry)) }
   @nodes.insert_cell(@nodes.first_cell(leaf), 0, item)
   prove if is_valid {
@@ -230,7 +225,6 @@ pub fn Forest.remove(edit self, tree: Tree, key: Int, cell: Size) -> (Tree, V) {
   }
 
   var rest = Tree { ..tree, size: tree.size - 1 }
-  proof if is_valid { @nodes.nodes_nest() }
   @nodes.note_edges(leaf, proof_only(tree.top()))
   prove if is_valid { @nodes.is_editing(leaf) and @nodes.keeps_entries(old @nodes) }
   item = @nodes.remove_cell(cell)

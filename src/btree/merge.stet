@@ -211,7 +211,6 @@ inline fn Merger.drain(edit self, edit nodes: Nodes<V, width, fanout>, before: T
   tally.note(from_theirs, @theirs.finish(edit nodes, edit @output, proof_only(@ours)))
 
   tally.note(from_ours, @ours.finish(edit nodes, edit @output, proof_only(@theirs)))
-  proof if is_valid { @ours.look_ahead(nodes, @output) }
 
   tally
 }

@@ -159,8 +159,5 @@ pub proof fn Nodes.edge_is_shared(self, node: Node) {
   claim (not mark.is_left or mark.first == top.first)
     and (not mark.is_right or mark.last == top.last)
 
-  if mark.role == :hung {
-    @hangs_within(node)
-    @edge_is_shared(@parent_of(node))
-  }
+  if mark.role == :hung { @edge_is_shared(@parent_of(node)) }
 }
