@@ -7,7 +7,11 @@ pub type MapId { number: u32, generation: Int }
 
 MapId is Equal
 
-// The generation counts both the adds and the removals, so it's odd while the place is in use.
+// A generation is three times the number of the place's earlier uses, plus one of these states.
+const unused = 0
+const in_use = 1
+const shelved = 2  // Its map is gone, but a history may bring it back.
+
 type Place { tree: Tree = Tree {}, generation: Int = 0 }
 
 pub type Roster { places: List<Place> = [], vacant: List<u32> = [] }
@@ -40,7 +44,7 @@ pub fn Roster.add(edit self) -> u32 {
     u32(@places.size - 1)
   }
 
-  @places[number].generation += 1
+  @places[number].generation += in_use
   number
 }
 
@@ -54,13 +58,27 @@ pub fn Roster.remove(edit self, number: u32) -> Tree {
 
   claim @only_ages(old self)
 
-  @places[number].generation += 1
+  @places[number].generation += 3 - in_use
   @vacant.push(number)
   replace(edit @places[number].tree, Tree {})
 }
 
+// Makes an empty map's id name nothing until it's restored.
+pub fn Roster.shelve(edit self, map: MapId) {
+  require @has(map), @tree(map.number).is_empty()
+
+  @places[map.number].generation += shelved - in_use
+}
+
+pub fn Roster.restore(edit self, map: MapId) {
+  require map.generation % 3 == in_use,
+    @places[map.number].generation == map.generation + shelved - in_use
+
+  @places[map.number].generation = map.generation
+}
+
 pub fn Roster.has(self, map: MapId) -> Bool {
-  @places.get(map.number)?.generation == map.generation and map.generation % 2 == 1
+  @places.get(map.number)?.generation == map.generation and map.generation % 3 == in_use
 }
 
 pub fn Roster.id_of(self, number: u32) -> MapId {
@@ -101,10 +119,10 @@ pub spec fn Roster.keeps_others(self, before: Roster, changed: u32) -> Bool {
 pub spec fn Roster.is_sound(self) -> Bool {
   @places.size <= 1 << 32
     and (every place in @places {
-      place.generation >= 0 and (place.generation % 2 == 1 or place.tree.size == 0)
+      place.generation >= 0 and (place.generation % 3 == in_use or place.tree.size == 0)
     })
     and (every number in @vacant {
-      number < @places.size and @places[number].generation % 2 == 0
+      number < @places.size and @places[number].generation % 3 == unused
     })
     and every j in 0..@vacant.size {
       every i in 0..j { @vacant[i] != @vacant[j] }

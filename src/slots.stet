@@ -4,6 +4,9 @@
 // When entries are combined, their slots form a set, as in union-find: the set's leader has the
 // home, and the others forward to it. They are also linked in a ring, so that removing the entry
 // can vacate them all.
+//
+// An entry that a history may bring back is *shelved*. Its handles find nothing, but it keeps its
+// slots.
 
 part proofs/ledger
 
@@ -23,6 +26,7 @@ Handle is Equal
 const leading: u32 = 0    // The link is the entry's home.
 const following: u32 = 1  // The link is the next slot on the way to the leader.
 const vacant: u32 = 2     // The link is the next vacant slot, or nil.
+const shelved: u32 = 3    // It's a leader with no home.
 
 type Slot { stamp: u32, link: u32 }
 
@@ -112,7 +116,29 @@ pub inline fn Slots.entry_of<V>(self, handle: Handle<V>) -> EntryId? {
     at = @slots[at].link
   }
 
-  at
+  if @slots[at].role() == shelved { none } else { at }
+}
+
+// Returns the entry of a leader's handle.
+pub fn Slots.led_by<V>(self, handle: Handle<V>) -> EntryId {
+  require @slots[handle.slot].stamp == handle.stamp
+
+  handle.slot
+}
+
+// Makes an entry's handles find nothing until it's restored.
+pub fn Slots.shelve(edit self, entry: EntryId) {
+  require @slots[entry].role() == leading
+
+  @slots[entry].stamp += shelved
+}
+
+// Brings back a shelved entry, given its leader's handle. It has yet to be given its home.
+pub fn Slots.restore<V>(edit self, handle: Handle<V>) -> EntryId {
+  require @slots[handle.slot].stamp == handle.stamp + shelved
+
+  @slots[handle.slot].stamp = handle.stamp
+  handle.slot
 }
 
 // Starts to load what `combine` will need.

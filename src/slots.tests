@@ -18,6 +18,16 @@ test "a slot isn't used again once its stamps have run out" {
   expect slots.add() != worn
 }
 
+test "a shelved entry keeps its slots, and comes back with all its handles" {
+  var slots = Slots.new()
+  (a, b) = (slots.add(), slots.add())
+  handles = [slots.handle_of<Int>(a), slots.handle_of<Int>(b)]
+  expect slots.combine(a, b) == a
+  slots.shelve(a)
+  expect handles.all(handle => slots.entry_of(handle) is none) and not [a, b].has(slots.add())
+  expect slots.restore(handles[0]) == a and handles.all(handle => slots.entry_of(handle) == a)
+}
+
 // This also expects the ranks to rise along the chain, which the claims take as given.
 fn Slots.chain_length(self, slot: EntryId) -> Int {
   if @slots[slot].role() == leading { return 0 }
