@@ -42,7 +42,10 @@ pub type Slots {
 
   // Only combining and removing need these, so they're kept out of the slots' cache lines.
   next_in_ring: List<EntryId>,
-  ranks: List<u8>,  // The length of the longest chain of forwards that ends at each slot.
+
+  // Twice the length of the longest chain of forwards that ends at each slot. A follower has one
+  // more if it raised its leader's rank, so that `separate` can lower that again.
+  ranks: List<u8>,
 
   ledger: ProofOnly<Ledger> = proof_only(Ledger {}),
 }
@@ -148,6 +151,9 @@ pub fn Slots.prefetch(self, entry: EntryId) {
   @ranks.prefetch(entry)
 }
 
+// The deeper set's leader stays, so a chain is never longer than the logarithm of its set's size.
+pub fn Slots.can_lead(self, a: EntryId, b: EntryId) -> Bool { @ranks[a] >= @ranks[b] }
+
 // Makes two entries into one, which the handles of both lead to, and returns it. That's one of the
 // two, and it keeps its home.
 pub fn Slots.combine(edit self, a: EntryId, b: EntryId) -> EntryId {
@@ -167,15 +173,39 @@ pub fn Slots.combine(edit self, a: EntryId, b: EntryId) -> EntryId {
       }
   }
 
-  // The deeper set's leader stays, so a chain is never longer than the logarithm of its set's size.
-  (leader, follower) = if @ranks[a] >= @ranks[b] { (a, b) } else { (b, a) }
+  (leader, follower) = if @can_lead(a, b) { (a, b) } else { (b, a) }
   @slots[follower] = Slot { stamp: @slots[follower].stamp + following, link: leader }
-  @ranks[leader] = max(@ranks[leader], @ranks[follower] + 1)
+  if @ranks[leader] == @ranks[follower] {
+    @ranks[leader] += 2
+    @ranks[follower] += 1
+  }
 
   // Exchanging one link from each of two rings makes them one ring.
   @next_in_ring.swap(a, b)
   @ledger = proof_only(@ledger.joined(leader, follower))
   leader
+}
+
+// Takes back the latest `combine` that an entry led. The follower has yet to be given its home.
+pub fn Slots.separate(edit self, leader: EntryId, follower: EntryId) {
+  require @slots[leader].role() == leading, @latest_follower(leader) == follower
+
+  @slots[follower].stamp -= following
+  if @ranks[follower] % 2 == 1 {
+    @ranks[follower] -= 1
+    @ranks[leader] = @ranks[follower]
+  }
+
+  @next_in_ring.swap(leader, follower)
+}
+
+// The set that joined last comes first in the ring, so this goes up from there.
+fn Slots.latest_follower(self, leader: EntryId) -> EntryId? {
+  var at = @next_in_ring[leader]
+  if at == leader { return none }
+  while @slots[at].link != leader { at = @slots[at].link }
+
+  at
 }
 
 // Removes an entry, so that all its handles find nothing from now on.

@@ -60,6 +60,23 @@ test "combined entries share short chains, and give back every slot" {
   expect handles.all(handle => slots.entry_of(handle) is none)
 }
 
+test "separating entries, latest first, puts back every ring and rank" (pairs: List<(u8, u8)>) {
+  var slots = Slots.new(), joins = List<(EntryId, EntryId, Slots)>()
+  handles = List.filled_by(16, _ => slots.add()).map(entry => slots.handle_of<Int>(entry))
+  for (i, j) in pairs {
+    (a, b) = (try slots.entry_of(handles[i % 16]), try slots.entry_of(handles[j % 16]))
+    if a == b { continue }
+    before = slots
+    joins.push(if slots.combine(a, b) == a { (a, b, before) } else { (b, a, before) })
+  }
+
+  for (leader, follower, before) in reverse joins {
+    slots.separate(leader, follower)
+    expect slots.ranks == before.ranks and slots.next_in_ring == before.next_in_ring
+    expect handles.all(handle => slots.entry_of(handle) == before.entry_of(handle))
+  }
+}
+
 // A step with no second entry adds two, and a step that picks one entry twice removes it.
 test "each handle leads to its entry by rising ranks, whatever is combined" (
   steps: List<(u8, u8?)>,
