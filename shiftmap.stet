@@ -2,7 +2,8 @@
 // when their keys interleave. A handle follows its entry through all of that.
 //
 // Maps that exchange entries live in one ShiftMaps, and are named by MapIds. A call takes O(log n)
-// time for a map of n entries, unless its comment says otherwise.
+// time for a map of n entries, unless its comment says otherwise. UndoableMaps, in src/history, has
+// the same calls with undo and redo.
 
 pub module
 
@@ -13,6 +14,7 @@ import ./src/btree/tree { Position, Tree, is_next }
 import ./src/roster { Roster, number_of }
 import ./src/slots { EntryId, Fate, Ticket, ticket_of }
 
+part src/changes, src/history
 part src/proofs/maps
 
 // Follows one entry wherever it goes, and finds nothing once that's removed. A combined entry has
@@ -176,17 +178,36 @@ pub fn ShiftMaps.insert(edit self, map: MapId, key: Int, take value: V) -> Handl
   }
 
   entry = @forest.nodes.add_entry(proof_only(Label { owner, key, is_guest: true }))
-  spec added = self
   prove if (old self).is_sound() {
     @has_sound_trees()
       and @forest.can_insert(tree, key, entry)
       and precedes(before, tree, @forest.nodes, key)
   }
 
-  grown = @forest.insert(tree, before, key, Item { entry, value })
-  proof if (old self).is_sound() { @others_are_kept(added, owner, owner) }
-  @set_tree(number_of(map), grown)
+  @put_in(map, before, key, Item { entry, value })
   @forest.nodes.slots.handle_of(entry)
+}
+
+// Gives a live entry its place in a map. `before` is the entry that will precede it.
+inline fn ShiftMaps.put_in(edit self, map: MapId, before: Position?, key: Int, take item: Item<V>) {
+  spec owner = number_of(map)
+  spec is_valid = (old self).has_sound_trees()
+    and (old self).has_map(map)
+    and (old @forest.nodes).label(old item.entry).owner == owner
+    and (old @forest).can_insert((old @maps).tree_at(owner), key, old item.entry)
+    and precedes(before, (old @maps).tree_at(owner), old @forest.nodes, key)
+
+  claim @keeps_maps(old self)
+    and every number: u32 { @maps.id_at(number) == (old @maps).id_at(number) }
+  claim if is_valid {
+    @has_sound_trees()
+      and @forest.nodes.holds(item)
+      and @forest.nodes.keeps_others(old @forest.nodes, item.entry)
+  }
+
+  grown = @forest.insert(@tree(map), before, key, item)
+  proof if is_valid { @others_are_kept(old self, owner, owner) }
+  @set_tree(number_of(map), grown)
 }
 
 // Returns a handle of the entry at a key.
@@ -374,20 +395,32 @@ pub fn ShiftMaps.remove(edit self, handle: Handle<V>) -> V? {
 
   proof if @is_sound() { @look_at_entries() }
   entry = try @forest.nodes.slots.entry_of(handle)
-  cell = @forest.nodes.cell_of(entry)
-  (owner, offset) = @forest.nodes.locate(cell)
-  tree = @maps.tree(owner)
-  prove if @is_sound() { @forest.can_remove(tree, tree.first +% offset, cell) }
-  (rest, value) = @forest.remove(tree, tree.first +% offset, cell)
-  proof if (old self).is_sound() { @others_are_kept(old self, owner, owner) }
-  @set_tree(owner, rest)
-  prove if (old self).is_sound() {
+  value = @take_out(entry)
+  @forest.nodes.remove_entry(entry)
+  value
+}
+
+// Takes an entry out of its map, and returns its value. The entry is still live.
+inline fn ShiftMaps.take_out(edit self, entry: EntryId) -> V {
+  spec is_valid = (old self).is_sound() and (old @forest.nodes).is_placed(entry)
+
+  claim @keeps_maps(old self)
+    and every number: u32 { @maps.id_at(number) == (old @maps).id_at(number) }
+  claim if is_valid {
     @has_sound_trees()
       and @forest.nodes.keeps_others(old @forest.nodes, entry)
       and @forest.nodes.can_place(entry)
+      and identical((old @forest.nodes).value_of(entry), some(result))
   }
 
-  @forest.nodes.remove_entry(entry)
+  proof if is_valid { @look_at_entries() }
+  cell = @forest.nodes.cell_of(entry)
+  (owner, offset) = @forest.nodes.locate(cell)
+  tree = @maps.tree(owner)
+  prove if is_valid { @forest.can_remove(tree, tree.first +% offset, cell) }
+  (rest, value) = @forest.remove(tree, tree.first +% offset, cell)
+  proof if is_valid { @others_are_kept(old self, owner, owner) }
+  @set_tree(owner, rest)
   value
 }
 

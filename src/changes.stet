@@ -1,0 +1,68 @@
+// The small changes that a history makes its edits of. Applying one returns the change that takes
+// it back, so the same code does an edit, undoes it and redoes it.
+//
+// A change names keys, ids and handles, and never nodes, so a tree needn't come back in the shape
+// that it had. What a change takes away is only shelved, until the change that would bring it back
+// is released.
+
+part of shiftmap
+
+// Each handle here is its entry's leader's.
+type Change<V: Owned> =
+  | shelve_map(MapId)
+  | restore_map(MapId)
+  | shelve(Handle<V>)
+  | restore(Handle<V>, Location, V)
+  | set(Handle<V>, V)
+
+// Makes a change, and returns the one that takes it back.
+fn ShiftMaps.apply(edit self, take change: Change<V>) -> Change<V> {
+  match take change {
+    :shelve_map(map) => {
+      @maps.shelve(map)
+      :restore_map(map)
+    }
+    :restore_map(map) => {
+      @maps.restore(map)
+      :shelve_map(map)
+    }
+    :shelve(handle) => @shelve(handle)
+    :restore(handle, place, value) => @restore(handle, place, value)
+    :set(handle, value) => @set(handle, value)
+  }
+}
+
+// Frees what only this change could have brought back, now that it will never be applied.
+fn ShiftMaps.release(edit self, change: Change<V>) {
+  match change {
+    :restore_map(map) => {
+      @maps.restore(map)
+      @remove_map(map)
+    }
+    :restore(handle, _, _) => @forest.nodes.remove_entry(@forest.nodes.slots.restore(handle))
+    else => {}
+  }
+}
+
+fn ShiftMaps.shelve(edit self, handle: Handle<V>) -> Change<V> {
+  entry = @forest.nodes.slots.led_by(handle)
+  place = @locate(handle) else panic("the entry is live")
+  value = @take_out(entry)
+  @forest.nodes.slots.shelve(entry)
+  :restore(handle, place, value)
+}
+
+fn ShiftMaps.restore(edit self, handle: Handle<V>, place: Location, take value: V) -> Change<V> {
+  require @has_map(place.map)
+
+  before = @tree(place.map).at_or_before(@forest.nodes, place.key)
+  if before?.key(@forest.nodes) == place.key { panic("the entry's old key is free") }
+  entry = @forest.nodes.slots.restore(handle)
+  @put_in(place.map, before, place.key, Item { entry, value })
+  :shelve(handle)
+}
+
+fn ShiftMaps.set(edit self, handle: Handle<V>, take value: V) -> Change<V> {
+  edit found = @get(handle) else panic("the entry is live")
+  :set(handle, replace(edit found, value))
+}
