@@ -14,6 +14,12 @@ type Change<V: Owned> =
   | shelve(Handle<V>)
   | restore(Handle<V>, Location, V)
   | set(Handle<V>, V)
+  | shift(MapId, Int)
+  | shift_back(MapId, Int)
+  | move(Run)
+
+// The entries of one map from `first` to `last`, on their way to a map that has none there.
+data Run { from: MapId, to: MapId, first: Int, last: Int }
 
 // Makes a change, and returns the one that takes it back.
 fn ShiftMaps.apply(edit self, take change: Change<V>) -> Change<V> {
@@ -29,6 +35,17 @@ fn ShiftMaps.apply(edit self, take change: Change<V>) -> Change<V> {
     :shelve(handle) => @shelve(handle)
     :restore(handle, place, value) => @restore(handle, place, value)
     :set(handle, value) => @set(handle, value)
+    :shift(map, delta) => {
+      @shift_again(map, delta)
+      :shift_back(map, delta)
+    }
+    :shift_back(map, delta) => {
+      // It goes in two halves, since the lowest Int can't be negated.
+      @shift_again(map, -(delta / 2))
+      @shift_again(map, delta / 2 - delta)
+      :shift(map, delta)
+    }
+    :move(run) => @move(run)
   }
 }
 
@@ -65,4 +82,30 @@ fn ShiftMaps.restore(edit self, handle: Handle<V>, place: Location, take value: 
 fn ShiftMaps.set(edit self, handle: Handle<V>, take value: V) -> Change<V> {
   edit found = @get(handle) else panic("the entry is live")
   :set(handle, replace(edit found, value))
+}
+
+fn ShiftMaps.shift_again(edit self, map: MapId, delta: Int) {
+  @shift(map, delta) catch _ { panic("the keys have been at least this far") }
+}
+
+fn ShiftMaps.move(edit self, run: Run) -> Change<V> {
+  require @has_map(run.from), @has_map(run.to), run.from != run.to
+
+  if @at_or_after(run.to, run.first) is some(next) and next.key <= run.last {
+    panic("the run's keys are free where it's going")
+  }
+
+  @move_whole(run)
+  :move(Run { ..run, from: run.to, to: run.from })
+}
+
+fn ShiftMaps.move_whole(edit self, run: Run) {
+  lifted = @split(run.from, run.first)
+  if run.last < Int.max_value() { @pour(run.from, @split(lifted, run.last + 1)) }
+  @pour(run.to, lifted)
+}
+
+// Merges two maps that have no key in common.
+fn ShiftMaps.pour(edit self, target: MapId, source: MapId) {
+  _ = @merge_trees(number_of(target), number_of(source))
 }

@@ -127,6 +127,21 @@ fn ShiftMaps.leader(self, handle: Handle<V>) -> Handle<V>? {
   @forest.nodes.slots.handle_of(try @forest.nodes.slots.entry_of(handle))
 }
 
+pub fn UndoableMaps.split(edit self, map: MapId, key: Int) -> MapId {
+  require @has_map(map)
+
+  lifted = @add_map()
+  @perform(:move(Run { from: map, to: lifted, first: key, last: Int.max_value() }))
+  lifted
+}
+
+pub fn UndoableMaps.shift(edit self, map: MapId, delta: Int) fails Overflow {
+  require @has_map(map)
+
+  @now.shift(map, delta)
+  @open.changes.push(:shift_back(map, delta))
+}
+
 // The calls that only read.
 
 pub fn UndoableMaps.has_map(self, map: MapId) -> Bool { @now.has_map(map) }

@@ -1,7 +1,11 @@
 // Undo and redo, by example.
-import shiftmap { KeyTaken, Location, UndoableMaps }
+import shiftmap { KeyTaken, Location, MapId, Overflow, UndoableMaps }
 
 fn counts(maps: UndoableMaps<Text>) -> (Int, Int) { (maps.undo_count(), maps.redo_count()) }
+
+fn keys(maps: UndoableMaps<Text>, map: MapId) -> List<Int> {
+  maps.entries(map).map(entry => entry.key)
+}
 
 test "what a discarded step made never names anything else" {
   var maps = UndoableMaps<Text>.new(10)
@@ -56,4 +60,67 @@ test "an entry whose value is none is still an entry" {
   expect maps.remove(handle) is some(none) and maps.get(handle) is none
   maps.cancel()
   expect maps.get(handle) is some(none)
+}
+
+// Makes a map with these keys, and finishes the step.
+fn finished_map(edit maps: UndoableMaps<Text>, with_keys: [Int]) -> MapId {
+  map = maps.add_map()
+  for key in with_keys { _ = maps.insert(map, key, "cue") }
+  maps.finish()
+  map
+}
+
+test "a cancel, or a finish with no edits, keeps the steps to redo" {
+  var maps = UndoableMaps<Text>.new(10)
+  map = finished_map(edit maps, [10, Int.max_value()])
+  late = maps.insert(map, 20, "late")
+  maps.finish()
+  expect maps.undo()
+
+  lifted = maps.split(map, 15)
+  expect maps.shift(lifted, 1) fails Overflow { .. }
+  maps.cancel()
+  expect keys(maps, map) == [10, Int.max_value()] and not maps.has_map(lifted)
+  expect counts(maps) == (1, 1)
+
+  expect maps.insert(map, 10, "again") fails KeyTaken { key: 10 }
+  maps.finish()
+  expect counts(maps) == (1, 1)
+  expect maps.redo() and maps.locate(late) == Location { map, key: 20 } and maps.get(late) == "late"
+}
+
+fn shift_three_times(edit maps: UndoableMaps<Text>) -> MapId {
+  map = finished_map(edit maps, [0])
+  for delta in [1, 10, 100] {
+    maps.shift(map, delta)
+    maps.finish()
+  }
+
+  map
+}
+
+test "the oldest step is forgotten once the limit is passed" {
+  var maps = UndoableMaps<Text>.new(2)
+  map = shift_three_times(edit maps)
+  expect maps.undo() and maps.undo() and keys(maps, map) == [1]
+  expect not maps.undo() and keys(maps, map) == [1]
+  expect maps.redo() and maps.redo() and keys(maps, map) == [111]
+}
+
+test "with a limit of 0 there's nothing to undo, but a cancel works" {
+  var maps = UndoableMaps<Text>.new(0)
+  map = shift_three_times(edit maps)
+  expect not maps.undo() and counts(maps) == (0, 0)
+  maps.shift(map, 5)
+  maps.cancel()
+  expect keys(maps, map) == [111]
+}
+
+test "a shift by the lowest Int can be undone" {
+  var maps = UndoableMaps<Text>.new(10)
+  map = finished_map(edit maps, [0, 5])
+  maps.shift(map, Int.min_value())
+  maps.finish()
+  expect maps.undo() and keys(maps, map) == [0, 5]
+  expect maps.redo() and keys(maps, map) == [Int.min_value(), Int.min_value() + 5]
 }
