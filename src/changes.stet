@@ -17,6 +17,8 @@ type Change<V: Owned> =
   | shift(MapId, Int)
   | shift_back(MapId, Int)
   | move(Run)
+  | attach(Handle<V>, Handle<V>)  // The second entry is shelved, and its handles join the first's.
+  | detach(Handle<V>, Handle<V>)
 
 // The entries of one map from `first` to `last`, on their way to a map that has none there.
 data Run { from: MapId, to: MapId, first: Int, last: Int }
@@ -46,6 +48,8 @@ fn ShiftMaps.apply(edit self, take change: Change<V>) -> Change<V> {
       :shift(map, delta)
     }
     :move(run) => @move(run)
+    :attach(leader, follower) => @attach(leader, follower)
+    :detach(leader, follower) => @detach(leader, follower)
   }
 }
 
@@ -108,4 +112,20 @@ fn ShiftMaps.move_whole(edit self, run: Run) {
 // Merges two maps that have no key in common.
 fn ShiftMaps.pour(edit self, target: MapId, source: MapId) {
   _ = @merge_trees(number_of(target), number_of(source))
+}
+
+fn ShiftMaps.attach(edit self, leader: Handle<V>, follower: Handle<V>) -> Change<V> {
+  edit slots = @forest.nodes.slots
+  kept = slots.led_by(leader)
+  gone = slots.restore(follower)
+  if slots.combine(kept, gone) != kept { panic("the first entry can lead") }
+  :detach(leader, follower)
+}
+
+fn ShiftMaps.detach(edit self, leader: Handle<V>, follower: Handle<V>) -> Change<V> {
+  edit slots = @forest.nodes.slots
+  gone = slots.separate(slots.led_by(leader))
+  if slots.handle_of<V>(gone) != follower { panic("the second entry was the last to join") }
+  slots.shelve(gone)
+  :attach(leader, follower)
 }

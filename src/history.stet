@@ -142,6 +142,66 @@ pub fn UndoableMaps.shift(edit self, map: MapId, delta: Int) fails Overflow {
   @open.changes.push(:shift_back(map, delta))
 }
 
+// Merges one run or collision at a time, so k of those take O(k log n) time. `combine` is given
+// copies of the values.
+pub fn UndoableMaps.merge(
+  edit self,
+  target: MapId,
+  source: MapId,
+  combine: fn(Int, take V, take V) -> V,
+) -> MergeReport {
+  require @has_map(target), @has_map(source), target != source
+
+  var report = MergeReport {}
+  var ours = @span(target)?.first  // The first of the target's own keys that hasn't been passed.
+  while @span(source)?.first is some(key) {
+    if ours is some(passed) and passed < key {
+      report.runs += 1
+      ours = @at_or_after(target, key)?.key
+    }
+
+    if ours == key {
+      @collide(target, source, key, combine)
+      report.collisions += 1
+      ours = if key == Int.max_value() { none } else { @at_or_after(target, key + 1)?.key }
+    } else {
+      last = if ours is some(next) { next - 1 } else { Int.max_value() }
+      @perform(:move(Run { from: source, to: target, first: key, last }))
+      report.runs += 1
+    }
+  }
+
+  if ours is not none { report.runs += 1 }
+  @perform(:shelve_map(source))
+  report
+}
+
+// Makes one entry in the target of the two that have a key.
+fn UndoableMaps.collide(
+  edit self,
+  target: MapId,
+  source: MapId,
+  key: Int,
+  combine: fn(Int, take V, take V) -> V,
+) {
+  staying = @at_or_before(target, key) else panic("both maps have the key")
+  arriving = @at_or_after(source, key) else panic("both maps have the key")
+  value = combine(key, staying.value, arriving.value)
+  (ours, theirs) = (staying.handle, arriving.handle)
+  (kept, gone) = if @now.can_lead(ours, theirs) { (ours, theirs) } else { (theirs, ours) }
+  @perform(:shelve(gone))
+  @perform(:attach(kept, gone))
+  @perform(:set(kept, value))
+  if kept == theirs {
+    @perform(:move(Run { from: source, to: target, first: key, last: key }))
+  }
+}
+
+fn ShiftMaps.can_lead(self, a: Handle<V>, b: Handle<V>) -> Bool {
+  slots = @forest.nodes.slots
+  slots.can_lead(slots.led_by(a), slots.led_by(b))
+}
+
 // The calls that only read.
 
 pub fn UndoableMaps.has_map(self, map: MapId) -> Bool { @now.has_map(map) }

@@ -186,10 +186,12 @@ pub fn Slots.combine(edit self, a: EntryId, b: EntryId) -> EntryId {
   leader
 }
 
-// Takes back the latest `combine` that an entry led. The follower has yet to be given its home.
-pub fn Slots.separate(edit self, leader: EntryId, follower: EntryId) {
-  require @slots[leader].role() == leading, @latest_follower(leader) == follower
+// Takes back the latest `combine` that an entry led, and returns the other entry, which has yet to
+// be given its home.
+pub fn Slots.separate(edit self, leader: EntryId) -> EntryId {
+  require @slots[leader].role() == leading, @next_in_ring[leader] != leader
 
+  follower = @latest_follower(leader)
   @slots[follower].stamp -= following
   if @ranks[follower] % 2 == 1 {
     @ranks[follower] -= 1
@@ -197,12 +199,12 @@ pub fn Slots.separate(edit self, leader: EntryId, follower: EntryId) {
   }
 
   @next_in_ring.swap(leader, follower)
+  follower
 }
 
 // The set that joined last comes first in the ring, so this goes up from there.
-fn Slots.latest_follower(self, leader: EntryId) -> EntryId? {
+fn Slots.latest_follower(self, leader: EntryId) -> EntryId {
   var at = @next_in_ring[leader]
-  if at == leader { return none }
   while @slots[at].link != leader { at = @slots[at].link }
 
   at

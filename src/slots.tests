@@ -71,7 +71,7 @@ test "separating entries, latest first, puts back every ring and rank" (pairs: L
   }
 
   for (leader, follower, before) in reverse joins {
-    slots.separate(leader, follower)
+    expect slots.separate(leader) == follower
     expect slots.ranks == before.ranks and slots.next_in_ring == before.next_in_ring
     expect handles.all(handle => slots.entry_of(handle) == before.entry_of(handle))
   }

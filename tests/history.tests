@@ -1,5 +1,5 @@
 // Undo and redo, by example.
-import shiftmap { KeyTaken, Location, MapId, Overflow, UndoableMaps }
+import shiftmap { Handle, KeyTaken, Location, MapId, Overflow, UndoableMaps }
 
 fn counts(maps: UndoableMaps<Text>) -> (Int, Int) { (maps.undo_count(), maps.redo_count()) }
 
@@ -123,4 +123,64 @@ test "a shift by the lowest Int can be undone" {
   maps.finish()
   expect maps.undo() and keys(maps, map) == [0, 5]
   expect maps.redo() and keys(maps, map) == [Int.min_value(), Int.min_value() + 5]
+}
+
+test "entries that collided come apart, and a redo doesn't combine them again" {
+  var maps = UndoableMaps<Text>.new(10), calls = 0
+  map = maps.add_map()
+  lightning = maps.insert(map, 30, "lightning")
+  wind = maps.insert(map, 80, "wind")
+  thunder = maps.insert(map, 90, "thunder")
+  cues = [lightning, wind, thunder]
+  maps.finish()
+
+  storm = maps.split(map, 60)
+  maps.shift(storm, -60)
+  _ = maps.merge(map, storm, (_, staying, arriving) => {
+    calls += 1
+    "{staying} and {arriving}"
+  })
+
+  maps.finish()
+  merged: List<Text> = ["lightning and thunder at 30", "wind at 20", "lightning and thunder at 30"]
+  expect cues.map(cue => shown(maps, map, cue)) == merged
+
+  expect maps.undo() and counts(maps) == (1, 1)
+  expect cues.map(cue => shown(maps, map, cue))
+    == ["lightning at 30", "wind at 80", "thunder at 90"]
+  expect not maps.is_same_entry(lightning, thunder) and not maps.has_map(storm)
+
+  expect maps.redo() and cues.map(cue => shown(maps, map, cue)) == merged and calls == 1
+}
+
+// Says what a handle finds in a map.
+fn shown(maps: UndoableMaps<Text>, map: MapId, handle: Handle<Text>) -> Text {
+  place = maps.locate(handle) else return "nothing"
+  if place.map == map { "{maps.get(handle) else "no value"} at {place.key}" } else { "elsewhere" }
+}
+
+test "an entry that was combined twice and removed comes apart a step at a time" {
+  var maps = UndoableMaps<Text>.new(10)
+  (a, b, c) = (maps.add_map(), maps.add_map(), maps.add_map())
+  handles = [maps.insert(a, 5, "a"), maps.insert(b, 5, "b"), maps.insert(c, 5, "c")]
+  maps.finish()
+  for (target, source) in [(a, b), (c, a)] {
+    _ = maps.merge(target, source, (_, staying, arriving) => staying + arriving)
+    maps.finish()
+  }
+
+  expect maps.remove(handles[1]) == "cab"
+  maps.finish()
+
+  expect maps.undo() and handles.all(handle => shown(maps, c, handle) == "cab at 5")
+  expect maps.undo() and maps.has_map(a) and shown(maps, c, handles[2]) == "c at 5"
+  expect handles[..2].all(handle => shown(maps, a, handle) == "ab at 5")
+  expect maps.undo() and counts(maps) == (1, 3)
+  for i, (map, letter) in [(a, "a"), (b, "b"), (c, "c")] {
+    expect shown(maps, map, handles[i]) == "{letter} at 5"
+  }
+
+  for _ in 0..3 { expect maps.redo() }
+  expect handles.all(handle => maps.locate(handle) is none and maps.get(handle) is none)
+  expect [a, b, c].filter(map => maps.has_map(map)) == [c]
 }
