@@ -17,8 +17,8 @@ type Change<V: Owned> =
   | shift(MapId, Int)
   | shift_back(MapId, Int)
   | move(Run)
-  | attach(Handle<V>, Handle<V>)  // The second entry is shelved, and its handles join the first's.
-  | detach(Handle<V>, Handle<V>)
+  | attach(Handle<V>, Handle<V>)  // The second entry goes, and its handles join the first's.
+  | detach(Handle<V>, Handle<V>, Location, V)
 
 // The entries of one map from `first` to `last`, on their way to a map that has none there.
 data Run { from: MapId, to: MapId, first: Int, last: Int }
@@ -49,7 +49,7 @@ fn ShiftMaps.apply(edit self, take change: Change<V>) -> Change<V> {
     }
     :move(run) => @move(run)
     :attach(leader, follower) => @attach(leader, follower)
-    :detach(leader, follower) => @detach(leader, follower)
+    :detach(leader, follower, place, value) => @detach(leader, follower, place, value)
   }
 }
 
@@ -74,13 +74,38 @@ fn ShiftMaps.shelve(edit self, handle: Handle<V>) -> Change<V> {
 }
 
 fn ShiftMaps.restore(edit self, handle: Handle<V>, place: Location, take value: V) -> Change<V> {
+  entry = @forest.nodes.slots.restore(handle)
+  @put_back(place, Item { entry, value })
+  :shelve(handle)
+}
+
+fn ShiftMaps.attach(edit self, leader: Handle<V>, follower: Handle<V>) -> Change<V> {
+  (kept, gone) = (@forest.nodes.slots.led_by(leader), @forest.nodes.slots.led_by(follower))
+  place = @locate(follower) else panic("the entry is live")
+  value = @take_out(gone)
+  if @forest.nodes.slots.combine(kept, gone) != kept { panic("the first entry can lead") }
+  :detach(leader, follower, place, value)
+}
+
+fn ShiftMaps.detach(
+  edit self,
+  leader: Handle<V>,
+  follower: Handle<V>,
+  place: Location,
+  take value: V,
+) -> Change<V> {
+  entry = @forest.nodes.slots.separate(@forest.nodes.slots.led_by(leader))
+  if entry != @forest.nodes.slots.led_by(follower) { panic("it was the last to join") }
+  @put_back(place, Item { entry, value })
+  :attach(leader, follower)
+}
+
+fn ShiftMaps.put_back(edit self, place: Location, take item: Item<V>) {
   require @has_map(place.map)
 
   before = @tree(place.map).at_or_before(@forest.nodes, place.key)
-  if before?.key(@forest.nodes) == place.key { panic("the entry's old key is free") }
-  entry = @forest.nodes.slots.restore(handle)
-  @put_in(place.map, before, place.key, Item { entry, value })
-  :shelve(handle)
+  if before?.key(@forest.nodes) == place.key { panic("the entry's key is free") }
+  @put_in(place.map, before, place.key, item)
 }
 
 fn ShiftMaps.set(edit self, handle: Handle<V>, take value: V) -> Change<V> {
@@ -112,20 +137,4 @@ fn ShiftMaps.move_whole(edit self, run: Run) {
 // Merges two maps that have no key in common.
 fn ShiftMaps.pour(edit self, target: MapId, source: MapId) {
   _ = @merge_trees(number_of(target), number_of(source))
-}
-
-fn ShiftMaps.attach(edit self, leader: Handle<V>, follower: Handle<V>) -> Change<V> {
-  edit slots = @forest.nodes.slots
-  kept = slots.led_by(leader)
-  gone = slots.restore(follower)
-  if slots.combine(kept, gone) != kept { panic("the first entry can lead") }
-  :detach(leader, follower)
-}
-
-fn ShiftMaps.detach(edit self, leader: Handle<V>, follower: Handle<V>) -> Change<V> {
-  edit slots = @forest.nodes.slots
-  gone = slots.separate(slots.led_by(leader))
-  if slots.handle_of<V>(gone) != follower { panic("the second entry was the last to join") }
-  slots.shelve(gone)
-  :attach(leader, follower)
 }

@@ -189,7 +189,6 @@ fn UndoableMaps.collide(
   value = combine(key, staying.value, arriving.value)
   (ours, theirs) = (staying.handle, arriving.handle)
   (kept, gone) = if @now.can_lead(ours, theirs) { (ours, theirs) } else { (theirs, ours) }
-  @perform(:shelve(gone))
   @perform(:attach(kept, gone))
   @perform(:set(kept, value))
   if kept == theirs {

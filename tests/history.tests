@@ -184,3 +184,12 @@ test "an entry that was combined twice and removed comes apart a step at a time"
   expect handles.all(handle => maps.locate(handle) is none and maps.get(handle) is none)
   expect [a, b, c].filter(map => maps.has_map(map)) == [c]
 }
+
+test "forgetting a merge leaves both handles of its collision alone" {
+  var maps = UndoableMaps<Text>.new(0)
+  (a, b) = (maps.add_map(), maps.add_map())
+  handles = [maps.insert(a, 0, "a"), maps.insert(b, 0, "b")]
+  _ = maps.merge(a, b, (_, staying, arriving) => staying + arriving)
+  maps.finish()
+  expect handles.all(handle => shown(maps, a, handle) == "ab at 0")
+}
