@@ -2,7 +2,7 @@
 // that should be cheap are repeated so often that this would take hours if they visited every
 // entry.
 import random
-import shiftmap { Handle, Location, MapId, MergeReport, ShiftMaps }
+import shiftmap { Handle, Location, MapId, MergeReport, ShiftMaps, UndoableMaps }
 
 const size = 1 << 20
 const repeats = 100_000
@@ -87,8 +87,73 @@ fn run_collisions() {
   verify(pairs.all(((a, b)) => maps.get(a) is none and maps.get(b) is none), "remove_map")
 }
 
+// Lifts out the later half of a map, slides it and drops it back, with a history that's soon full.
+fn run_long_history() {
+  var maps = UndoableMaps<Int>.new(1000)
+  map = maps.add_map()
+  timed("insert", 1_000_000, i => _ = maps.insert(map, 1000 * i, i))
+  maps.finish()
+  timed("split, shift, merge and finish", 200_000, _ => {
+    lifted = maps.split(map, 500_000_000)
+    maps.shift(lifted, 1)
+    _ = maps.merge(map, lifted, (_, staying, _) => staying)
+    maps.finish()
+  })
+
+  verify(maps.span(map)?.last == 1_000_199_000, "the last key")
+  timed("  undo", 1000, _ => verify(maps.undo(), "undo"))
+  verify(maps.span(map)?.last == 1_000_198_000 and not maps.undo(), "the last key after undoing")
+  timed("  redo", 1000, _ => verify(maps.redo(), "redo"))
+  verify(maps.span(map)?.last == 1_000_199_000, "the last key after redoing")
+}
+
+// Undoes and redoes the open step, before which each of these maps had this many entries.
+fn undo_and_redo(edit maps: UndoableMaps<Int>, earlier: [MapId], each_size: Size) {
+  maps.finish()
+  timed("  undo", 1, _ => verify(maps.undo(), "undo"))
+  verify(earlier.all(map => maps.size(map) == each_size), "the sizes after undoing")
+  timed("  redo", 1, _ => verify(maps.redo(), "redo"))
+}
+
+fn run_undoable_merge(runs: Size) {
+  var maps = UndoableMaps<Int>.new(2)
+  pair = [maps.add_map(), maps.add_map()]
+  for key in 0..size { _ = maps.insert(pair[key * runs / size % 2], key, key) }
+  maps.finish()
+  timed("merge {runs.with_commas()} runs", 1, _ => {
+    report = maps.merge(pair[0], pair[1], (_, staying, _) => staying)
+    verify(report == MergeReport { runs }, "the runs")
+  })
+
+  undo_and_redo(edit maps, pair, size / 2)
+  verify_keys(maps.now, pair[0])
+}
+
+fn run_undoable_collisions() {
+  var maps = UndoableMaps<Int>.new(2)
+  target = maps.add_map()
+  source = maps.add_map()
+  pairs = List.filled_by(size, key => (maps.insert(target, key, 1), maps.insert(source, key, 2)))
+  maps.finish()
+  timed("merge {size.with_commas()} collisions", 1, _ => {
+    report = maps.merge(target, source, (_, staying, arriving) => staying + arriving)
+    verify(report == MergeReport { collisions: size }, "the collisions")
+  })
+
+  undo_and_redo(edit maps, [target, source], size)
+  timed("remove_map", 1, _ => maps.remove_map(target))
+  undo_and_redo(edit maps, [target], size)
+  verify(maps.undo() and pairs.all(((a, b)) => maps.get(a) == 3 and maps.get(b) == 3), "restoring")
+  verify(maps.undo() and pairs.all(((a, b)) => maps.get(a) == 1 and maps.get(b) == 2), "separating")
+}
+
 fn main() {
   run_single_calls()
   for runs in [2, 32, 1024, 32_768, size] { run_merge(runs) }
   run_collisions()
+
+  Console.print("With a history:")
+  run_long_history()
+  for runs in [2, 1024, 32_768, 65_536, 131_072, size] { run_undoable_merge(runs) }
+  run_undoable_collisions()
 }
