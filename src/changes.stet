@@ -117,6 +117,9 @@ fn ShiftMaps.shift_again(edit self, map: MapId, delta: Int) {
   @shift(map, delta) catch _ { panic("the keys have been at least this far") }
 }
 
+// Up to this many entries are quicker to move one at a time than by splits and merges.
+const short_run = 4
+
 fn ShiftMaps.move(edit self, run: Run) -> Change<V> {
   require @has_map(run.from), @has_map(run.to), run.from != run.to
 
@@ -124,8 +127,17 @@ fn ShiftMaps.move(edit self, run: Run) -> Change<V> {
     panic("the run's keys are free where it's going")
   }
 
-  @move_whole(run)
+  is_short = @entries(run.from, run.first, run.last).get(short_run) is none
+  if is_short { @move_singly(run) } else { @move_whole(run) }
   :move(Run { ..run, from: run.to, to: run.from })
+}
+
+fn ShiftMaps.move_singly(edit self, run: Run) {
+  while @at_or_after(run.from, run.first) is some(next) and next.key <= run.last {
+    (key, entry) = (Int(next.key), @forest.nodes.slots.led_by(next.handle))
+    value = @take_out(entry)
+    @put_back(Location { map: run.to, key }, Item { entry, value })
+  }
 }
 
 fn ShiftMaps.move_whole(edit self, run: Run) {
