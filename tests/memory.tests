@@ -1,7 +1,7 @@
 // An editor stays open for days, so edits that leave its maps no larger mustn't use up memory. This
 // measures that from outside, so it covers every list that the package keeps.
 import random
-import shiftmap { MapId, ShiftMaps }
+import shiftmap { MapId, ShiftMaps, UndoableMaps }
 import sim
 import tasks
 
@@ -52,4 +52,66 @@ test "a long session uses its maps, nodes and handles again" { expect session_fi
 test "losing ten bytes a round would be more than a session is allowed" {
   sim.allow_panics(1)
   expect not session_fits(10)
+}
+
+// The same edits as `edit_and_restore`, except that few entries are removed.
+fn edit_with_history(edit maps: UndoableMaps<Int>, map: MapId, key: Int) {
+  passage = maps.split(map, key)
+  _ = maps.merge(map, maps.split(passage, key + 1), (_, staying, _) => staying)
+
+  single = maps.add_map()
+  handle = maps.insert(single, 0, 0)
+  maps.shift(single, key)
+  _ = maps.merge(passage, single, (_, staying, _) => staying)
+  _ = (maps.set(handle, 1), maps.remove(handle), maps.insert(passage, key, key))
+  maps.remove_map(passage)
+  _ = maps.insert(map, key, key)
+}
+
+type Ending = forgotten | discarded | cancelled | redone
+
+test "the memory of steps is used again, however they end" {
+  ending = each(Ending.all)
+  final_size = tasks.isolated(limits: tasks.Limits { memory: 400_000 }, () => {
+    var maps = UndoableMaps<Int>.new(10), rng = random.new(1)
+    map = maps.add_map()
+    for key in 0..size {
+      _ = maps.insert(map, key, key)
+      maps.finish()
+    }
+
+    for _ in 0..20_000 {
+      edit_with_history(edit maps, map, rng.below(size))
+      match ending {
+        :forgotten => maps.finish()
+        :discarded => _ = maps.undo()
+        :cancelled => maps.cancel()
+        :redone => _ = (maps.undo(), maps.redo())
+      }
+    }
+
+    maps.size(map)
+  })
+
+  expect final_size == size
+}
+
+// A byte for each entry that a step moves would come to 1.5 MB.
+test "a thousand steps that each move half a map fit in a megabyte" {
+  last_key = tasks.isolated(limits: tasks.Limits { memory: 1_000_000 }, () => {
+    var maps = UndoableMaps<Int>.new(1000)
+    map = maps.add_map()
+    for i in 0..size { _ = maps.insert(map, 1000 * i, i) }
+    for _ in 0..20_000 {
+      lifted = maps.split(map, 500 * size)
+      maps.shift(lifted, 1)
+      _ = maps.merge(map, lifted, (_, staying, _) => staying)
+      maps.finish()
+    }
+
+    while maps.undo() {}
+    maps.span(map)?.last
+  })
+
+  expect last_key == 1000 * (size - 1) + 19_000
 }
