@@ -66,6 +66,7 @@ pub fn Roster.remove(edit self, number: u32) -> Tree {
 // Makes an empty map's id name nothing until it's restored.
 pub fn Roster.shelve(edit self, map: MapId) {
   require @has(map), @tree(map.number).is_empty()
+  claim @differs_only_in(old self, map) and (old self).has(map) and not @has(map)
 
   @places[map.number].generation += shelved - in_use
 }
@@ -73,6 +74,8 @@ pub fn Roster.shelve(edit self, map: MapId) {
 pub fn Roster.restore(edit self, map: MapId) {
   require map.generation % 3 == in_use,
     @places[map.number].generation == map.generation + shelved - in_use
+  claim @differs_only_in(old self, map) and not (old self).has(map) and @has(map)
+  claim if (old self).is_sound() { @tree_at(map.number).size == 0 }
 
   @places[map.number].generation = map.generation
 }
@@ -94,8 +97,19 @@ pub fn Roster.tree(self, number: u32) -> edit Tree { @places[number].tree }
 
 pub spec fn Roster.tree_at(self, number: u32) -> Tree { @places.get(number)?.tree else Tree {} }
 
+// A shelved map keeps its id.
 pub spec fn Roster.id_at(self, number: u32) -> MapId {
-  MapId { number, generation: @places.get(number)?.generation else 0 }
+  generation = @places.get(number)?.generation else 0
+  MapId { number, generation: if generation % 3 == shelved { generation - 1 } else { generation } }
+}
+
+// Whether all that has changed is whether one map exists.
+pub spec fn Roster.differs_only_in(self, before: Roster, changed: MapId) -> Bool {
+  (@is_sound() or not before.is_sound())
+    and (every map: MapId { map == changed or @has(map) == before.has(map) })
+    and every number: u32 {
+      @id_at(number) == before.id_at(number) and @tree_at(number) == before.tree_at(number)
+    }
 }
 
 // Whether no map has had this id yet.

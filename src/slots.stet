@@ -103,7 +103,7 @@ pub inline fn Slots.entry_of<V>(self, handle: Handle<V>) -> EntryId? {
   claim if @is_sound() {
     match @fate(ticket_of(handle)) {
       :leads_to(entry) => result == entry and @is_live(entry)
-      :unissued | :expired => result is none
+      :unissued | :on_shelf | :expired => result is none
     }
   }
 
@@ -125,6 +125,8 @@ pub inline fn Slots.entry_of<V>(self, handle: Handle<V>) -> EntryId? {
 // Returns the entry of a leader's handle.
 pub fn Slots.led_by<V>(self, handle: Handle<V>) -> EntryId {
   require @slots[handle.slot].stamp == handle.stamp
+  claim @is_live(result) and @ticket(result) == ticket_of(handle)
+  claim if @is_sound() { @fate(ticket_of(handle)) == :leads_to(result) }
 
   handle.slot
 }
@@ -132,6 +134,12 @@ pub fn Slots.led_by<V>(self, handle: Handle<V>) -> EntryId {
 // Makes an entry's handles find nothing until it's restored.
 pub fn Slots.shelve(edit self, entry: EntryId) {
   require @slots[entry].role() == leading
+  claim if (old self).is_sound() {
+    @is_sound()
+      and @has_homes_of(old self)
+      and @has_bonds_of(old self)
+      and @has_shelved(old self, entry)
+  }
 
   @slots[entry].stamp += shelved
 }
@@ -139,6 +147,14 @@ pub fn Slots.shelve(edit self, entry: EntryId) {
 // Brings back a shelved entry, given its leader's handle. It has yet to be given its home.
 pub fn Slots.restore<V>(edit self, handle: Handle<V>) -> EntryId {
   require @slots[handle.slot].stamp == handle.stamp + shelved
+  claim @ticket(result) == ticket_of(handle)
+  claim if (old self).is_sound() {
+    @is_sound()
+      and @has_homes_of(old self)
+      and @has_bonds_of(old self)
+      and (old self).has_shelved(self, result)
+      and @fate(ticket_of(handle)) == :leads_to(result)
+  }
 
   @slots[handle.slot].stamp = handle.stamp
   handle.slot
@@ -164,13 +180,8 @@ pub fn Slots.combine(edit self, a: EntryId, b: EntryId) -> EntryId {
     gone = if result == a { b } else { a }
     @is_sound()
       and @has_homes_of(old self)
-      and (every other: EntryId {
-        @is_live(other) == (other != gone and (old self).is_live(other))
-      })
-      and every ticket: Ticket {
-        fate = (old self).fate(ticket)
-        @fate(ticket) == if fate == :leads_to(gone) { :leads_to(result) } else { fate }
-      }
+      and @has_combined(old self, result, gone)
+      and @joins(old self, result, gone)
   }
 
   (leader, follower) = if @can_lead(a, b) { (a, b) } else { (b, a) }
@@ -183,6 +194,13 @@ pub fn Slots.combine(edit self, a: EntryId, b: EntryId) -> EntryId {
   // Exchanging one link from each of two rings makes them one ring.
   @next_in_ring.swap(a, b)
   @ledger = proof_only(@ledger.joined(leader, follower))
+  proof if (old self).is_sound() {
+    prove @has_sound_chains()
+    prove @has_sound_rings()
+    prove @has_sound_joins()
+    prove @is_sound()
+  }
+
   leader
 }
 
@@ -190,6 +208,13 @@ pub fn Slots.combine(edit self, a: EntryId, b: EntryId) -> EntryId {
 // be given its home.
 pub fn Slots.separate(edit self, leader: EntryId) -> EntryId {
   require @slots[leader].role() == leading, @next_in_ring[leader] != leader
+  claim if (old self).is_sound() {
+    @is_sound()
+      and result != leader
+      and @has_homes_of(old self)
+      and (old self).has_combined(self, leader, result)
+      and (old self).joins(self, leader, result)
+  }
 
   follower = @latest_follower(leader)
   @slots[follower].stamp -= following
@@ -199,13 +224,31 @@ pub fn Slots.separate(edit self, leader: EntryId) -> EntryId {
   }
 
   @next_in_ring.swap(leader, follower)
+  @ledger = proof_only(@ledger.parted(leader, follower))
+  proof if (old self).is_sound() {
+    prove @has_sound_chains()
+    prove @has_sound_rings()
+    prove @has_sound_joins()
+    prove @is_sound()
+    prove @is_live(follower) and not (old self).is_live(follower)
+    prove (old self).has_combined(self, leader, follower)
+  }
+
   follower
 }
 
 // The set that joined last comes first in the ring, so this goes up from there.
 fn Slots.latest_follower(self, leader: EntryId) -> EntryId {
+  spec is_valid = @is_sound() and @is_live(leader) and @next_in_ring.get(leader) != leader
+
+  claim if is_valid { @heads_ring(leader, result) and @home_of(result) == leader }
+
   var at = @next_in_ring[leader]
-  while @slots[at].link != leader { at = @slots[at].link }
+  while @slots[at].link != leader {
+    invariant if is_valid { @heads_ring(leader, at) }
+
+    at = @slots[at].link
+  }
 
   at
 }

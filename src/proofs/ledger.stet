@@ -10,7 +10,7 @@ pub spec fn ticket_of<V>(handle: Handle<V>) -> Ticket {
 }
 
 // What has become of a handle.
-pub spec type Fate = unissued | leads_to(Int) | expired
+pub spec type Fate = unissued | leads_to(Int) | on_shelf | expired
 
 pub spec fn Slots.fate(self, ticket: Ticket) -> Fate {
   opaque
@@ -20,7 +20,71 @@ pub spec fn Slots.fate(self, ticket: Ticket) -> Fate {
   slot = @slots.get(ticket.slot) else return :unissued
   if ticket.uses > slot.stamp / 4 { return :unissued }
   if ticket.uses < slot.stamp / 4 or slot.role() == vacant { return :expired }
-  :leads_to(@seat(ticket.slot).leader)
+  leader = @seat(ticket.slot).leader
+  if @is_live(leader) { :leads_to(leader) } else { :on_shelf }
+}
+
+// The handle that leads a handle's set, and its turn in that. A history needs these to say which
+// handles part when an entry is separated. A handle with no slot is alone, like a new one.
+pub spec data Bond { leader: Ticket, turn: Int }
+
+pub spec fn Slots.bond(self, ticket: Ticket) -> Bond {
+  opaque
+
+  claim if @is_sound() {
+    result.turn >= 1
+      and @fate(result.leader) == @fate(ticket)
+      and if @fate(ticket) is :leads_to(entry) {
+        result.leader.slot == entry and result.leader == @ticket(result.leader.slot)
+      }
+  }
+
+  if @fate(ticket) is :unissued | :expired { return Bond { leader: ticket, turn: 1 } }
+  seat = @seat(ticket.slot)
+  Bond { leader: @ticket(EntryId.of(seat.leader) else nil), turn: seat.turn }
+}
+
+// A bond after `follower`'s set, which has `count` handles, has joined `leader`'s.
+pub spec fn Bond.joined(self, leader: Ticket, follower: Ticket, count: Int) -> Bond {
+  if @leader == leader { return Bond { leader, turn: @turn + count } }
+  if @leader == follower { Bond { leader, turn: @turn } } else { self }
+}
+
+pub spec fn Bond.parted(self, leader: Ticket, follower: Ticket, count: Int) -> Bond {
+  if @leader != leader { return self }
+  if @turn <= count {
+    Bond { ..self, leader: follower }
+  } else {
+    Bond { leader, turn: @turn - count }
+  }
+}
+
+pub spec fn Slots.has_bonds_of(self, before: Slots) -> Bool {
+  every ticket: Ticket { @bond(ticket) == before.bond(ticket) }
+}
+
+// Whether these are the bonds of `apart`, with two sets joined.
+pub spec fn Slots.joins(self, apart: Slots, kept: EntryId, gone: EntryId) -> Bool {
+  (leader, follower) = (@ticket(kept), @ticket(gone))
+  count = @bond(follower).turn
+  leader == apart.ticket(kept)
+    and follower == apart.ticket(gone)
+    and count == apart.bond(follower).turn
+    and every ticket: Ticket {
+      @bond(ticket) == apart.bond(ticket).joined(leader, follower, count)
+        and apart.bond(ticket) == @bond(ticket).parted(leader, follower, count)
+    }
+}
+
+pub spec fn Slots.has_seats_of(self, before: Slots) -> Bool {
+  identical(@ledger.seats, before.ledger.seats)
+}
+
+// Moving entries from home to home changes no bond.
+pub proof fn Slots.bonds_are_kept(self, before: Slots) {
+  require @is_sound(), before.is_sound(), @has_seats_of(before)
+  require every ticket: Ticket { @fate(ticket) == before.fate(ticket) }
+  claim @has_bonds_of(before)
 }
 
 // The ticket of a slot's latest use.
@@ -46,10 +110,10 @@ spec fn Slots.seat(self, slot: Int) -> Seat {
 
 pub spec fn Slots.is_sound(self) -> Bool {
   opaque
-  @has_sound_chains() and @has_sound_rings() and @has_sound_vacancies()
+  @has_sound_chains() and @has_sound_rings() and @has_sound_joins() and @has_sound_vacancies()
 }
 
-// A follower forwards to a slot of its own set, with a higher rank.
+// A follower forwards to a slot of its own set, with a higher rank and a later turn.
 spec fn Slots.has_sound_chains(self) -> Bool {
   0 < @slots.size <= 1 << 32
     and @slots[nil].stamp == retired
@@ -58,11 +122,44 @@ spec fn Slots.has_sound_chains(self) -> Bool {
     and every i, slot in @slots {
       if slot.role() == following {
         slot.link < @slots.size
-          and @ranks[slot.link] > @ranks[i]
+          and @ranks[slot.link] / 2 > @ranks[i] / 2
+          and @seat(slot.link).turn > @seat(i).turn
           and @seat(slot.link).leader == @seat(i).leader
-          and @is_live(@seat(i).leader)
+          and @is_leader(@seat(i).leader)
       } else {
-        slot.role() <= vacant and @seat(i).leader == i
+        @ranks[i] % 2 == 0 and @seat(i).leader == i
+      }
+    }
+}
+
+spec fn Slots.is_leader(self, entry: Int) -> Bool {
+  @is_live(entry) or (0 <= entry < @slots.size and @slots[entry].role() == shelved)
+}
+
+// A ring records the order in which its sets joined. Those that forward through a slot come just
+// before it, and one that raised its leader's rank outranks all that had joined that leader.
+spec fn Slots.has_sound_joins(self) -> Bool {
+  @ranks.size == @slots.size and every i, early in @slots {
+    every j, late in @slots {
+      if early.role() == following
+          and late.role() == following
+          and @seat(i).leader == @seat(j).leader
+          and @seat(i).turn < @seat(j).turn < @seat(early.link).turn {
+        @seat(late.link).turn <= @seat(early.link).turn
+          and (late.link != early.link or @ranks[i] % 2 == 0 or @ranks[j] / 2 < @ranks[i] / 2)
+      }
+    }
+  }
+}
+
+// Whether a follower is in a set, and all that come before it in the ring forward through it.
+spec fn Slots.heads_ring(self, leader: Int, follower: Int) -> Bool {
+  0 <= follower < @slots.size
+    and @slots[follower].role() == following
+    and @seat(follower).leader == leader
+    and every i, slot in @slots {
+      if @seat(i).leader == leader and @seat(i).turn < @seat(follower).turn {
+        @seat(slot.link).turn <= @seat(follower).turn
       }
     }
 }
@@ -114,6 +211,7 @@ pub spec fn Slots.has_homes_of(self, before: Slots) -> Bool {
 pub spec fn Slots.has_added(self, before: Slots, entry: EntryId) -> Bool {
   @is_sound()
     and @has_homes_of(before)
+    and @has_bonds_of(before)
     and not before.is_live(entry)
     and (every other: EntryId { @is_live(other) == (other == entry or before.is_live(other)) })
     and before.fate(@ticket(entry)) is :unissued
@@ -131,7 +229,29 @@ pub spec fn Slots.has_removed(self, before: Slots, entry: EntryId) -> Bool {
     })
     and every ticket: Ticket {
       fate = before.fate(ticket)
-      @fate(ticket) == if fate == :leads_to(entry) { :expired } else { fate }
+      @fate(ticket) == (if fate == :leads_to(entry) { :expired } else { fate })
+        and (fate == :leads_to(entry) or @bond(ticket) == before.bond(ticket))
+    }
+}
+
+// Whether a live entry's handles have all been shelved, and nothing has happened to any others.
+pub spec fn Slots.has_shelved(self, before: Slots, entry: EntryId) -> Bool {
+  @has_lost(before, entry, :on_shelf)
+}
+
+pub spec fn Slots.has_combined(self, before: Slots, kept: EntryId, gone: EntryId) -> Bool {
+  @has_lost(before, gone, :leads_to(kept))
+}
+
+// Whether just one entry is no longer live, and just its handles have a new fate.
+spec fn Slots.has_lost(self, before: Slots, entry: EntryId, new_fate: Fate) -> Bool {
+  before.is_live(entry)
+    and (every other: EntryId {
+      @is_live(other) == (other != entry and before.is_live(other))
+    })
+    and every ticket: Ticket {
+      fate = before.fate(ticket)
+      @fate(ticket) == if fate == :leads_to(entry) { new_fate } else { fate }
     }
 }
 
@@ -147,6 +267,7 @@ spec fn Slots.is_vacated_up_to(self, start: Slots, entry: Int, turn: Int) -> Boo
       if turn > 0 and start.seat(i).leader == entry and is_early {
         @slots[i].stamp == start.slots[i].stamp - start.slots[i].role() + vacant
           and @next_in_ring[i] == i
+          and @ranks[i] == 0
           and @seat(i) == Seat { leader: i, turn: 1 }
       } else {
         @slots[i] == start.slots[i]
@@ -165,6 +286,7 @@ proof fn Slots.ring_was_vacated(self, start: Slots, entry: EntryId) {
 
   prove @has_sound_chains()
   prove @has_sound_rings()
+  prove @has_sound_joins()
 }
 
 spec fn Ledger.with_new_slot(self) -> Ledger {
@@ -181,6 +303,17 @@ spec fn Ledger.joined(self, leader: Int, follower: Int) -> Ledger {
   seats = @seats.map(seat => {
     if seat.leader == leader { return Seat { leader, turn: seat.turn + delay } }
     if seat.leader == follower { Seat { ..seat, leader } } else { seat }
+  })
+
+  Ledger { ..self, seats }
+}
+
+spec fn Ledger.parted(self, leader: Int, follower: Int) -> Ledger {
+  delay = @seats.get(follower)?.turn else 0
+  seats = @seats.map(seat => {
+    if seat.leader != leader { return seat }
+    if seat.turn > delay { return Seat { leader, turn: seat.turn - delay } }
+    Seat { ..seat, leader: follower }
   })
 
   Ledger { ..self, seats }
