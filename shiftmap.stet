@@ -9,13 +9,13 @@ pub module
 
 import ./src/btree/forest { Forest, is_all_of, precedes, span_is_exact }
 import ./src/btree/merge { Collision, Merged, can_merge }
-import ./src/btree/nodes { Item, Label, Mark, Node, Stretch, Transfer, least_size }
+import ./src/btree/nodes { Item, Label, Mark, Node, Stretch, Transfer, least_size, wrapped }
 import ./src/btree/tree { Position, Tree, is_next }
 import ./src/roster { Roster, number_of }
-import ./src/slots { EntryId, Fate, Ticket, ticket_of }
+import ./src/slots { Bond, EntryId, Fate, Ticket, ticket_of }
 
 part src/changes, src/history
-part src/proofs/maps
+part src/proofs/maps, src/proofs/changes
 
 // Follows one entry wherever it goes, and finds nothing once that's removed. A combined entry has
 // several handles, which aren't `==`, so compare them with `is_same_entry`.
@@ -69,6 +69,11 @@ pub type ShiftMaps<V: Owned> { forest: Forest<V, width, fanout>, maps: Roster }
 
   // No map is given an id that another has had.
   claim every pub method except [get] { @maps.only_ages(old @maps) }
+
+  // A handle that has been given out never counts as new again.
+  claim every pub method except [get] {
+    if (old self).is_sound() { @remembers_handles(old self) }
+  }
 
   // Once an entry has been removed, its handles never find anything again.
   claim every pub method except [get] {
@@ -164,6 +169,7 @@ pub fn ShiftMaps.insert(edit self, map: MapId, key: Int, take value: V) -> Handl
       and @place(result) == Location { map, key }
       and identical(@value(result), some(value))
       and @keeps_maps(old self)
+      and @keeps_bonds(old self)
       and every other: Handle<V> { other == result or @keeps(old self, other) }
   }
 
@@ -201,6 +207,7 @@ inline fn ShiftMaps.put_in(edit self, map: MapId, before: Position?, key: Int, t
     and every number: u32 { @maps.id_at(number) == (old @maps).id_at(number) }
   claim if is_valid {
     @has_sound_trees()
+      and @forest.nodes.slots.has_bonds_of(old @forest.nodes.slots)
       and @forest.nodes.holds(item)
       and @forest.nodes.keeps_others(old @forest.nodes, item.entry)
   }
@@ -208,6 +215,7 @@ inline fn ShiftMaps.put_in(edit self, map: MapId, before: Position?, key: Int, t
   grown = @forest.insert(@tree(map), before, key, item)
   proof if is_valid { @others_are_kept(old self, owner, owner) }
   @set_tree(number_of(map), grown)
+  proof if is_valid { @forest.nodes.slots.bonds_are_kept(old @forest.nodes.slots) }
 }
 
 // Returns a handle of the entry at a key.
@@ -408,6 +416,7 @@ inline fn ShiftMaps.take_out(edit self, entry: EntryId) -> V {
     and every number: u32 { @maps.id_at(number) == (old @maps).id_at(number) }
   claim if is_valid {
     @has_sound_trees()
+      and @forest.nodes.slots.has_bonds_of(old @forest.nodes.slots)
       and @forest.nodes.keeps_others(old @forest.nodes, entry)
       and @forest.nodes.can_place(entry)
       and identical((old @forest.nodes).value_of(entry), some(result))
@@ -421,6 +430,7 @@ inline fn ShiftMaps.take_out(edit self, entry: EntryId) -> V {
   (rest, value) = @forest.remove(tree, tree.first +% offset, cell)
   proof if is_valid { @others_are_kept(old self, owner, owner) }
   @set_tree(owner, rest)
+  proof if is_valid { @forest.nodes.slots.bonds_are_kept(old @forest.nodes.slots) }
   value
 }
 
@@ -436,6 +446,8 @@ pub fn ShiftMaps.split(edit self, map: MapId, key: Int) -> MapId {
       }
     }
   }
+
+  claim if (old self).is_sound() { @forest.nodes.slots.has_handles_of(old @forest.nodes.slots) }
 
   spec owner = number_of(map)
   proof if @is_sound() { @look_at_entries() }
@@ -585,6 +597,8 @@ fn ShiftMaps.merge_trees(edit self, target: u32, source: u32) -> Merged<V> {
       and @has_removed_map(old self, (old @maps).id_at(source))
   }
 
+  claim @maps.only_ages(old @maps)
+
   proof if is_valid { @look_at_entries() }
   (ours, theirs) = (@maps.tree(target), @maps.remove(source))
   @forest.nodes.note_transfer(
@@ -695,6 +709,14 @@ spec fn ShiftMaps.fate(self, handle: Handle<V>) -> Fate {
 
 spec fn ShiftMaps.has_expired(self, ticket: Ticket) -> Bool {
   @forest.nodes.slots.fate(ticket) is :expired
+}
+
+spec fn ShiftMaps.remembers_handles(self, before: ShiftMaps<V>) -> Bool {
+  every ticket: Ticket {
+    if @forest.nodes.slots.fate(ticket) is :unissued {
+      before.forest.nodes.slots.fate(ticket) is :unissued
+    }
+  }
 }
 
 // Where a handle's entry really is. In sound maps, its key is the sum of the offsets from its map's

@@ -25,28 +25,16 @@ data Run { from: MapId, to: MapId, first: Int, last: Int }
 
 // Makes a change, and returns the one that takes it back.
 fn ShiftMaps.apply(edit self, take change: Change<V>) -> Change<V> {
+  claim if (old self).is_sound() { @has_applied(old self, change, result) }
+
   match take change {
-    :shelve_map(map) => {
-      @maps.shelve(map)
-      :restore_map(map)
-    }
-    :restore_map(map) => {
-      @maps.restore(map)
-      :shelve_map(map)
-    }
+    :shelve_map(map) => @shelve_map(map)
+    :restore_map(map) => @restore_map(map)
     :shelve(handle) => @shelve(handle)
     :restore(handle, place, value) => @restore(handle, place, value)
     :set(handle, value) => @set(handle, value)
-    :shift(map, delta) => {
-      @shift_again(map, delta)
-      :shift_back(map, delta)
-    }
-    :shift_back(map, delta) => {
-      // It goes in two halves, since the lowest Int can't be negated.
-      @shift_again(map, -(delta / 2))
-      @shift_again(map, delta / 2 - delta)
-      :shift(map, delta)
-    }
+    :shift(map, delta) => @shift_again(map, delta)
+    :shift_back(map, delta) => @shift_back(map, delta)
     :move(run) => @move(run)
     :attach(leader, follower) => @attach(leader, follower)
     :detach(leader, follower, place, value) => @detach(leader, follower, place, value)
@@ -55,35 +43,92 @@ fn ShiftMaps.apply(edit self, take change: Change<V>) -> Change<V> {
 
 // Frees what only this change could have brought back, now that it will never be applied.
 fn ShiftMaps.release(edit self, change: Change<V>) {
+  claim if (old self).is_sound() { @follows(old self) and @shows(old self) }
+
+  proof if @is_sound() { @look_at_entries() }
   match change {
     :restore_map(map) => {
       @maps.restore(map)
-      @remove_map(map)
+      _ = @maps.remove(number_of(map))
     }
-    :restore(handle, _, _) => @forest.nodes.remove_entry(@forest.nodes.slots.restore(handle))
+    :restore(handle, _, _) => {
+      entry = @forest.nodes.slots.restore(handle)
+      @forest.nodes.slots.remove(entry)
+      proof if (old self).is_sound() {
+        @slots_were_edited(old self)
+        prove @is_sound()
+        prove @answers_like(old self)
+      }
+    }
     else => {}
   }
 }
 
+fn ShiftMaps.shelve_map(edit self, map: MapId) -> Change<V> {
+  claim if (old self).is_sound() { @has_applied(old self, :shelve_map(map), result) }
+
+  @maps.shelve(map)
+  :restore_map(map)
+}
+
+fn ShiftMaps.restore_map(edit self, map: MapId) -> Change<V> {
+  claim if (old self).is_sound() { @has_applied(old self, :restore_map(map), result) }
+
+  @maps.restore(map)
+  :shelve_map(map)
+}
+
 fn ShiftMaps.shelve(edit self, handle: Handle<V>) -> Change<V> {
+  claim if (old self).is_sound() { @has_applied(old self, :shelve(handle), result) }
+
   entry = @forest.nodes.slots.led_by(handle)
   place = @locate(handle) else panic("the entry is live")
   value = @take_out(entry)
+  spec emptied = self
   @forest.nodes.slots.shelve(entry)
+  proof if (old self).is_sound() {
+    @slots_were_edited(emptied)
+    prove @is_sound()
+    @shelving_is_reversible(old self, handle, place, value)
+  }
+
   :restore(handle, place, value)
 }
 
 fn ShiftMaps.restore(edit self, handle: Handle<V>, place: Location, take value: V) -> Change<V> {
+  claim if (old self).is_sound() {
+    @has_applied(old self, :restore(handle, place, value), result)
+  }
+
   entry = @forest.nodes.slots.restore(handle)
+  proof if (old self).is_sound() { @slots_were_edited(old self) }
+  prove if (old self).is_sound() { @lacks_only(entry) }
   @put_back(place, Item { entry, value })
+  proof if (old self).is_sound() {
+    (old self).shelving_is_reversible(self, handle, place, old value)
+  }
+
   :shelve(handle)
 }
 
 fn ShiftMaps.attach(edit self, leader: Handle<V>, follower: Handle<V>) -> Change<V> {
+  claim if (old self).is_sound() { @has_applied(old self, :attach(leader, follower), result) }
+
   (kept, gone) = (@forest.nodes.slots.led_by(leader), @forest.nodes.slots.led_by(follower))
   place = @locate(follower) else panic("the entry is live")
   value = @take_out(gone)
+  spec emptied = self
   if @forest.nodes.slots.combine(kept, gone) != kept { panic("the first entry can lead") }
+  proof if (old self).is_sound() {
+    @slots_were_edited(emptied)
+    prove @is_sound()
+    prove ticket_of(leader).slot == kept and ticket_of(follower).slot == gone
+    prove emptied.forest.nodes.slots.has_handles_of(old @forest.nodes.slots)
+    prove @forest.nodes.slots.has_combined(emptied.forest.nodes.slots, kept, gone)
+    prove @forest.nodes.slots.has_combined(old @forest.nodes.slots, kept, gone)
+    @attaching_is_reversible(old self, leader, follower, place, value)
+  }
+
   :detach(leader, follower, place, value)
 }
 
@@ -94,27 +139,74 @@ fn ShiftMaps.detach(
   place: Location,
   take value: V,
 ) -> Change<V> {
+  claim if (old self).is_sound() {
+    @has_applied(old self, :detach(leader, follower, place, value), result)
+  }
+
   entry = @forest.nodes.slots.separate(@forest.nodes.slots.led_by(leader))
   if entry != @forest.nodes.slots.led_by(follower) { panic("it was the last to join") }
+  prove if (old self).is_sound() { @is_leader(leader) and @is_leader(follower) }
+  proof if (old self).is_sound() { @slots_were_edited(old self) }
+  prove if (old self).is_sound() { @lacks_only(entry) }
   @put_back(place, Item { entry, value })
+  proof if (old self).is_sound() {
+    prove @fate(leader) == (old self).fate(leader) and @bond(leader).leader == ticket_of(leader)
+    (old self).attaching_is_reversible(self, leader, follower, place, old value)
+  }
+
   :attach(leader, follower)
 }
 
 fn ShiftMaps.put_back(edit self, place: Location, take item: Item<V>) {
   require @has_map(place.map)
 
-  before = @tree(place.map).at_or_before(@forest.nodes, place.key)
-  if before?.key(@forest.nodes) == place.key { panic("the entry's key is free") }
-  @put_in(place.map, before, place.key, item)
+  spec label = Label { owner: number_of(place.map), key: place.key, is_guest: true }
+  spec is_valid = (old self).lacks_only(old item.entry)
+
+  claim if is_valid { @has_put_back(old self, item, label) }
+
+  Location { map, key } = place
+  tree = @tree(map)
+  proof if is_valid { span_is_exact(tree, @forest.nodes, label.owner) }
+  before = tree.at_or_before(@forest.nodes, key)
+  if before?.key(@forest.nodes) == key { panic("the entry's key is free") }
+  prove if is_valid {
+    not @has_key(map, key) and precedes(before, tree, @forest.nodes, key)
+  }
+
+  @forest.nodes.note_label(item.entry, proof_only(label))
+  prove if is_valid {
+    @has_sound_trees()
+      and @forest.can_insert(tree, key, item.entry)
+      and precedes(before, tree, @forest.nodes, key)
+  }
+
+  @put_in(map, before, key, item)
 }
 
 fn ShiftMaps.set(edit self, handle: Handle<V>, take value: V) -> Change<V> {
-  edit found = @get(handle) else panic("the entry is live")
-  :set(handle, replace(edit found, value))
+  claim if (old self).is_sound() { @has_applied(old self, :set(handle, value), result) }
+
+  cell = @forest.nodes.cell_of(@forest.nodes.slots.led_by(handle))
+  previous = replace(edit @forest.nodes.item(cell).value, value)
+  prove if (old self).is_sound() { @is_sound() }
+  :set(handle, previous)
 }
 
-fn ShiftMaps.shift_again(edit self, map: MapId, delta: Int) {
-  @shift(map, delta) catch _ { panic("the keys have been at least this far") }
+fn ShiftMaps.shift_again(edit self, map: MapId, delta: Int) -> Change<V> {
+  claim if (old self).is_sound() { @has_applied(old self, :shift(map, delta), result) }
+
+  @shift(map, delta) catch _ { panic("the keys have been this far") }
+  :shift_back(map, delta)
+}
+
+fn ShiftMaps.shift_back(edit self, map: MapId, delta: Int) -> Change<V> {
+  claim if (old self).is_sound() { @has_applied(old self, :shift_back(map, delta), result) }
+
+  // It goes in two halves, since the lowest Int can't be negated.
+  @shift(map, -(delta / 2)) catch _ { panic("the keys have been this far") }
+  @shift(map, delta / 2 - delta) catch _ { panic("the keys have been this far") }
+  :shift(map, delta)
 }
 
 // Up to this many entries are quicker to move one at a time than by splits and merges.
@@ -122,25 +214,63 @@ const short_run = 4
 
 fn ShiftMaps.move(edit self, run: Run) -> Change<V> {
   require @has_map(run.from), @has_map(run.to), run.from != run.to
+  claim if (old self).is_sound() { @has_applied(old self, :move(run), result) }
 
   if @at_or_after(run.to, run.first) is some(next) and next.key <= run.last {
     panic("the run's keys are free where it's going")
   }
 
+  prove if @is_sound() { @can_carry(run) }
   is_short = @entries(run.from, run.first, run.last).get(short_run) is none
   if is_short { @move_singly(run) } else { @move_whole(run) }
+  proof if (old self).is_sound() { @forest.nodes.slots.bonds_are_kept(old @forest.nodes.slots) }
   :move(Run { ..run, from: run.to, to: run.from })
 }
 
 fn ShiftMaps.move_singly(edit self, run: Run) {
-  while @at_or_after(run.from, run.first) is some(next) and next.key <= run.last {
+  claim if (old self).can_carry(run) { @has_carried(old self, run) }
+
+  loop {
+    invariant if (old self).can_carry(run) {
+      @keeps_handles(old self) and @keeps_maps(old self) and every handle: Handle<V> {
+        was = (old self).place(handle)
+        @place(handle) == was or @place(handle) == run.carry(was)
+      }
+    }
+
+    next = @at_or_after(run.from, run.first) else return
+    if next.key > run.last { return }
     (key, entry) = (Int(next.key), @forest.nodes.slots.led_by(next.handle))
-    value = @take_out(entry)
-    @put_back(Location { map: run.to, key }, Item { entry, value })
+    spec start = self
+    prove if (old self).can_carry(run) {
+      every handle: Handle<V> {
+        if @fate(handle) == :leads_to(entry) { @place(handle) == Location { map: run.from, key } }
+      }
+    }
+
+    @move_entry(entry, Location { map: run.to, key })
   }
 }
 
+fn ShiftMaps.move_entry(edit self, entry: EntryId, place: Location) {
+  claim if (old self).is_sound() and (old @forest.nodes).slots.is_live(entry) {
+    @keeps_handles(old self) and @keeps_maps(old self) and every handle: Handle<V> {
+      @place(handle)
+        == if (old self).fate(handle) == :leads_to(entry) {
+          place
+        } else {
+          (old self).place(handle)
+        }
+    }
+  }
+
+  value = @take_out(entry)
+  @put_back(place, Item { entry, value })
+}
+
 fn ShiftMaps.move_whole(edit self, run: Run) {
+  claim if (old self).can_carry(run) { @has_carried(old self, run) }
+
   lifted = @split(run.from, run.first)
   if run.last < Int.max_value() { @pour(run.from, @split(lifted, run.last + 1)) }
   @pour(run.to, lifted)
@@ -148,5 +278,42 @@ fn ShiftMaps.move_whole(edit self, run: Run) {
 
 // Merges two maps that have no key in common.
 fn ShiftMaps.pour(edit self, target: MapId, source: MapId) {
-  _ = @merge_trees(number_of(target), number_of(source))
+  spec run = Run { from: source, to: target, first: Int.min_value(), last: Int.max_value() }
+  spec is_valid = (old self).can_pour(target, source)
+
+  claim if is_valid {
+    @keeps_handles(old self)
+      and @has_removed_map(old self, source)
+      and every handle: Handle<V> { @place(handle) == run.carry((old self).place(handle)) }
+  }
+
+  proof if is_valid {
+    @look_at_entries()
+    @entries_have_handles()
+  }
+
+  merged = @merge_trees(number_of(target), number_of(source))
+  prove if is_valid { merged.collisions.size == 0 }
+  prove if is_valid { @keeps_handles(old self) }
+  prove if is_valid {
+    @maps.id_at(number_of(target)) == target and (old @maps).id_at(number_of(source)) == source
+  }
+
+  prove if is_valid {
+    every handle: Handle<V> { @fate(handle) == (old self).fate(handle) }
+  }
+
+  prove if is_valid {
+    every handle: Handle<V> {
+      if (old self).place(handle) is some(at) and at.map == source {
+        @place(handle) == Location { ..at, map: target }
+      }
+    }
+  }
+
+  prove if is_valid {
+    every handle: Handle<V> {
+      if (old self).place(handle) is some(at) and at.map != source { @place(handle) == at }
+    }
+  }
 }

@@ -83,6 +83,16 @@ pub inline fn Nodes.add_entry(edit self, label: ProofOnly<Label>) -> EntryId {
   entry
 }
 
+// Notes where an entry that's in no cell is going.
+pub fn Nodes.note_label(edit self, entry: EntryId, label: ProofOnly<Label>) {
+  claim if (old self).is_sound() and not (old self).is_placed(entry) { @is_sound() }
+  claim every other: EntryId {
+    @label(other) == if other == entry { label } else { (old self).label(other) }
+  }
+
+  @labels = proof_only(@labels.with_label(entry, label))
+}
+
 // Removes an entry that's in no cell, so that its handles find nothing.
 pub inline fn Nodes.remove_entry(edit self, entry: EntryId) {
   claim if (old self).is_sound() and (old self).can_place(entry) {

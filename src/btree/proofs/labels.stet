@@ -8,6 +8,10 @@ pub spec fn Nodes.differs_only_in_chart(self, before: Nodes<V, width, fanout>) -
   identical(self, Nodes { ..before, marks: @marks, labels: @labels })
 }
 
+pub spec fn Nodes.differs_only_in_slots(self, before: Nodes<V, width, fanout>) -> Bool {
+  identical(self, Nodes { ..before, slots: @slots })
+}
+
 pub spec fn Mark.shifted(self, owner: u32, delta: Int) -> Mark {
   if @role != :free and @owner == owner {
     Mark { ..self, first: @first + delta, last: @last + delta }
