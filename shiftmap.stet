@@ -14,8 +14,8 @@ import ./src/btree/tree { Position, Tree, is_next }
 import ./src/roster { Roster, number_of }
 import ./src/slots { Bond, EntryId, Fate, Ticket, ticket_of }
 
-part src/changes, src/history
-part src/proofs/maps, src/proofs/changes
+part src/changes, src/history, src/edits
+part src/proofs/maps, src/proofs/changes, src/proofs/history
 
 // Follows one entry wherever it goes, and finds nothing once that's removed. A combined entry has
 // several handles, which aren't `==`, so compare them with `is_same_entry`.
@@ -165,12 +165,7 @@ pub fn ShiftMaps.insert(edit self, map: MapId, key: Int, take value: V) -> Handl
   claim if fails KeyTaken(error) { error.key == key }
   claim if (old self).is_sound() { fails == (old self).has_key(map, key) }
   claim if (old self).is_sound() and succeeds {
-    (old self).fate(result) is :unissued
-      and @place(result) == Location { map, key }
-      and identical(@value(result), some(value))
-      and @keeps_maps(old self)
-      and @keeps_bonds(old self)
-      and every other: Handle<V> { other == result or @keeps(old self, other) }
+    @has_inserted(old self, result, Location { map, key }, value) and @keeps_bonds(old self)
   }
 
   spec owner = number_of(map)
@@ -770,6 +765,21 @@ spec fn ShiftMaps.has_moved(
   @fate(handle) == before.fate(handle)
     and @place(handle) == place
     and identical(@value(handle), before.value(handle))
+}
+
+// Whether there's one more entry, with a handle that no other has had.
+spec fn ShiftMaps.has_inserted(
+  self,
+  before: ShiftMaps<V>,
+  handle: Handle<V>,
+  place: Location,
+  value: V,
+) -> Bool {
+  before.fate(handle) is :unissued
+    and @place(handle) == place
+    and identical(@value(handle), some(value))
+    and @keeps_maps(before)
+    and every other: Handle<V> { other == handle or @keeps(before, other) }
 }
 
 spec fn ShiftMaps.keeps_maps(self, before: ShiftMaps<V>) -> Bool {

@@ -14,5 +14,6 @@ test "the storm lands among the other cues" {
     The thunder is now at 30s.
     It's one cue with the lightning.
     Refused: shifting the key 10 by 9223372036854775807 would overflow.
+    After an undo, the thunder is back at 90s.
     """)
 }

@@ -26,6 +26,7 @@ data Run { from: MapId, to: MapId, first: Int, last: Int }
 // Makes a change, and returns the one that takes it back.
 fn ShiftMaps.apply(edit self, take change: Change<V>) -> Change<V> {
   claim if (old self).is_sound() { @has_applied(old self, change, result) }
+  claim if (old self).is_sound() and change is :move(run) { (old self).can_carry(run) }
 
   match take change {
     :shelve_map(map) => @shelve_map(map)
@@ -214,7 +215,9 @@ const short_run = 4
 
 fn ShiftMaps.move(edit self, run: Run) -> Change<V> {
   require @has_map(run.from), @has_map(run.to), run.from != run.to
-  claim if (old self).is_sound() { @has_applied(old self, :move(run), result) }
+  claim if (old self).is_sound() {
+    (old self).can_carry(run) and @has_applied(old self, :move(run), result)
+  }
 
   if @at_or_after(run.to, run.first) is some(next) and next.key <= run.last {
     panic("the run's keys are free where it's going")

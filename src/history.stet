@@ -1,5 +1,5 @@
 // Undo and redo. A history is stacks of steps, and a step is a stack of the changes in
-// changes.stet.
+// changes.stet. The calls that add to a step are in edits.stet.
 
 part of shiftmap
 
@@ -11,35 +11,101 @@ pub type UndoableMaps<V: Owned + Copy> {
   // The maps as they are now, for code that reads a ShiftMaps.
   pub readonly now: ShiftMaps<V>,
 
-  limit: Int,
-  open: Step<V> = Step {},
+  pub readonly limit: Int,
+  open: Step<V>,
 
   // The next step to undo is the last of `past`, and the next to redo is the last of `future`.
   past: Deque<Step<V>> = Deque(),
   future: List<Step<V>> = [],
 }
+  // Every call keeps it sound. And no undo, redo or forgetting makes a handle or an id count as new
+  // again, so none is given out twice.
+  claim every pub method {
+    if (old self).is_sound() { @is_sound() and @now.follows(old @now) }
+  }
+
+  // A step starts from the maps as they are before its first edit.
+  claim every pub method {
+    if (old self).is_sound() and not @has_edits() { @now.answers_like(@step_start()) }
+  }
+
+// A change that's waiting. For proofs, it has two states that it's known to lead between.
+type Record<V: Owned> {
+  change: Change<V>,
+  from: ProofOnly<ShiftMaps<V>>,
+  to: ProofOnly<ShiftMaps<V>>,
+}
 
 // The changes that lead to the other end of a step, if the last is applied first.
-type Step<V: Owned> { changes: List<Change<V>> = [] }
+type Step<V: Owned> { records: List<Record<V>> = [], to: ProofOnly<ShiftMaps<V>> }
+
+// Adds the change that leads back from `maps` to `before`.
+fn Step.record(
+  edit self,
+  take change: Change<V>,
+  maps: ProofOnly<ShiftMaps<V>>,
+  before: ProofOnly<ShiftMaps<V>>,
+) {
+  claim not @records.is_empty() and identical(@to, old @to)
+  claim if (old self).starts_at(before) and change.leads(maps, before) { @starts_at(maps) }
+
+  @records.push(Record { change, from: maps, to: before })
+  proof maps.shows_itself()
+}
 
 // Applies a step, and returns the one that leads back.
 fn ShiftMaps.apply_step(edit self, take step: Step<V>) -> Step<V> {
-  var back = Step<V> {}
-  back.changes.reserve(step.changes.size)
-  while step.changes.pop() is some(change) { back.changes.push(@apply(change)) }
+  spec is_valid = (old self).is_sound() and (old step).starts_at(old self)
+
+  claim identical(result.to, old self)
+  claim if is_valid {
+    @follows(old self) and @shows(step.to) and result.starts_at(self)
+  }
+
+  var back = Step<V> { to: proof_only(self) }
+  back.records.reserve(step.records.size)
+  proof @shows_itself()
+  while not step.records.is_empty() {
+    invariant identical(back.to, old self) and identical(step.to, old step.to)
+    invariant if is_valid {
+      @follows(old self) and step.starts_at(self) and back.starts_at(self)
+    }
+
+    spec (before, last) = (self, step.records[step.records.size - 1])
+    Record { change, .. } = step.records.remove(step.records.size - 1)
+    undone = @apply(change)
+    back.record(undone, proof_only(self), proof_only(before))
+    proof if is_valid {
+      last.repeats(before, self)
+      @shows_through(last.to, step.start(step.records.size))
+    }
+  }
 
   back
 }
 
 fn ShiftMaps.release_step(edit self, step: Step<V>) {
-  for change in step.changes { @release(change) }
+  claim if (old self).is_sound() { @follows(old self) and @shows(old self) }
+
+  proof @shows_itself()
+  for record in step.records {
+    invariant if (old self).is_sound() { @follows(old self) and @shows(old self) }
+
+    spec before = self
+    @release(record.change)
+    proof if (old self).is_sound() { @shows_through(before, old self) }
+  }
 }
 
 // Makes a family that can undo its latest `limit` steps.
 pub fn UndoableMaps.new(limit: Int) -> UndoableMaps<V> {
   require limit >= 0
+  claim result.is_sound() and result.limit == limit
+  claim result.undo_count() == 0 and result.redo_count() == 0 and not result.has_edits()
 
-  UndoableMaps { now: ShiftMaps.new(), limit }
+  now = ShiftMaps<V>.new()
+  proof now.shows_itself()
+  UndoableMaps { open: Step { to: proof_only(now) }, now, limit }
 }
 
 // How many finished steps there are to undo.
@@ -48,157 +114,112 @@ pub fn UndoableMaps.undo_count(self) -> Size { @past.size }
 pub fn UndoableMaps.redo_count(self) -> Size { @future.size }
 
 // Whether the open step has edits.
-pub fn UndoableMaps.has_edits(self) -> Bool { not @open.changes.is_empty() }
+pub fn UndoableMaps.has_edits(self) -> Bool { not @open.records.is_empty() }
 
 // Makes the open step the latest to undo, discards the steps to redo, and forgets the oldest step
 // if the limit is passed. With no edits, it does nothing.
 pub fn UndoableMaps.finish(edit self) {
+  claim if not (old self).has_edits() { identical(self, old self) }
+  claim if (old self).is_sound() {
+    not @has_edits() and @now.answers_like(old @now) and every steps: Size {
+      identical(@undo_goal(steps), (old self).undo_goal(steps))
+        and identical(@redo_goal(steps), (old self).redo_goal(steps))
+    }
+  }
+
+  claim if (old self).is_sound() and (old self).has_edits() {
+    @undo_count() == min((old self).undo_count() + 1, @limit) and @redo_count() == 0
+  }
+
   if not @has_edits() { return }
-  @past.push_back(replace(edit @open, Step {}))
-  while @future.pop() is some(step) { @now.release_step(step) }
-  if @past.size > @limit and @past.pop_front() is some(step) { @now.release_step(step) }
+  @past.push_back(replace(edit @open, Step { to: proof_only(@now) }))
+  proof @now.shows_itself()
+  for step in @future.take() {
+    invariant if (old self).is_sound() { @now.follows(old @now) and @now.shows(old @now) }
+
+    spec before = @now
+    @now.release_step(step)
+    proof if (old self).is_sound() { @now.shows_through(before, old @now) }
+  }
+
+  if @past.size > @limit and @past.pop_front() is some(step) {
+    spec before = @now
+    @now.release_step(step)
+    proof if (old self).is_sound() { @now.shows_through(before, old @now) }
+  }
 }
 
 // Takes back the open step's edits for good. The steps to undo and redo stay.
 pub fn UndoableMaps.cancel(edit self) {
-  cancelled = @now.apply_step(replace(edit @open, Step {}))
+  claim not @has_edits() and @keeps_steps(old self)
+  claim if (old self).is_sound() { @now.answers_like(@step_start()) }
+
+  cancelled = @now.apply_step(replace(edit @open, Step { to: @open.to }))
+  spec before = @now
   @now.release_step(cancelled)
+  proof if (old self).is_sound() { @now.shows_through(before, @open.to) }
 }
 
 // Finishes, and then takes back the latest step. It returns whether there was one.
 pub fn UndoableMaps.undo(edit self) -> Bool {
+  claim if (old self).is_sound() {
+    not @has_edits()
+      and result == ((old self).undo_goal(0) is not none)
+      and @now.answers_like((old self).undo_goal(0) else old @now)
+  }
+
+  claim if (old self).is_sound() and result { @is_just_before(old self) }
+
   @finish()
   step = @past.pop_back() else return false
-  @future.push(@now.apply_step(step))
+  spec (finished, goal) = (self, step.to)
+  @future.push(@cross(step))
+  proof if (old self).is_sound() {
+    if @past.size > 0 { @past[@past.size - 1].also_starts_at(@now, goal) }
+    if @future.size > 1 {
+      @future[@future.size - 2].also_starts_at(finished.now, finished.open.to)
+    }
+  }
+
   true
 }
 
 // Restores the step last undone, unless the open step has edits. It returns whether it did.
 pub fn UndoableMaps.redo(edit self) -> Bool {
+  claim result == ((old self).redo_goal(0) is not none)
+  claim if not result { identical(self, old self) }
+  claim if (old self).is_sound() and result { not @has_edits() and (old self).is_just_before(self) }
+
   if @has_edits() { return false }
   step = @future.pop() else return false
-  @past.push_back(@now.apply_step(step))
+  spec goal = step.to
+  @past.push_back(@cross(step))
+  proof if (old self).is_sound() {
+    if @future.size > 0 { @future[@future.size - 1].also_starts_at(@now, goal) }
+    if @past.size > 1 { @past[@past.size - 2].also_starts_at(old @now, old @open.to) }
+  }
+
   true
 }
 
-// Makes a change as part of the open step.
-fn UndoableMaps.perform(edit self, take change: Change<V>) {
-  @open.changes.push(@now.apply(change))
-}
+// Goes to the other end of a finished step, and returns the step that leads back.
+fn UndoableMaps.cross(edit self, take step: Step<V>) -> Step<V> {
+  spec is_valid =
+    (old @now).is_sound() and (old @now).shows(old @open.to) and (old step).starts_at(old @open.to)
 
-pub fn UndoableMaps.add_map(edit self) -> MapId {
-  map = @now.add_map()
-  @open.changes.push(:shelve_map(map))
-  map
-}
-
-// Removes a map and all its entries, in O(n log n) time.
-pub fn UndoableMaps.remove_map(edit self, map: MapId) {
-  require @has_map(map)
-
-  while @at_or_before(map, Int.max_value())?.handle is some(last) { @perform(:shelve(last)) }
-  @perform(:shelve_map(map))
-}
-
-pub fn UndoableMaps.insert(edit self, map: MapId, key: Int, take value: V) -> Handle<V>
-    fails KeyTaken {
-  require @has_map(map)
-
-  handle = @now.insert(map, key, value)
-  @open.changes.push(:shelve(handle))
-  handle
-}
-
-pub fn UndoableMaps.remove(edit self, handle: Handle<V>) -> V? {
-  value = copy try @get(handle)
-  @perform(:shelve(try @now.leader(handle)))
-  value
-}
-
-// Gives an entry a new value, and returns whether the handle found one.
-pub fn UndoableMaps.set(edit self, handle: Handle<V>, take value: V) -> Bool {
-  leader = @now.leader(handle) else return false
-  @perform(:set(leader, value))
-  true
-}
-
-// Returns the handle by which a change names an entry.
-fn ShiftMaps.leader(self, handle: Handle<V>) -> Handle<V>? {
-  @forest.nodes.slots.handle_of(try @forest.nodes.slots.entry_of(handle))
-}
-
-pub fn UndoableMaps.split(edit self, map: MapId, key: Int) -> MapId {
-  require @has_map(map)
-
-  lifted = @add_map()
-  @perform(:move(Run { from: map, to: lifted, first: key, last: Int.max_value() }))
-  lifted
-}
-
-pub fn UndoableMaps.shift(edit self, map: MapId, delta: Int) fails Overflow {
-  require @has_map(map)
-
-  @now.shift(map, delta)
-  @open.changes.push(:shift_back(map, delta))
-}
-
-// Merges one run or collision at a time, so k of those take O(k log n) time. `combine` is given
-// copies of the values.
-pub fn UndoableMaps.merge(
-  edit self,
-  target: MapId,
-  source: MapId,
-  combine: fn(Int, take V, take V) -> V,
-) -> MergeReport {
-  require @has_map(target), @has_map(source), target != source
-
-  var report = MergeReport {}
-  var ours = @span(target)?.first  // The first of the target's own keys that hasn't been passed.
-  while @span(source)?.first is some(key) {
-    if ours is some(passed) and passed < key {
-      report.runs += 1
-      ours = @at_or_after(target, key)?.key
-    }
-
-    if ours == key {
-      @collide(target, source, key, combine)
-      report.collisions += 1
-      ours = if key == Int.max_value() { none } else { @at_or_after(target, key + 1)?.key }
-    } else {
-      last = if ours is some(next) { next - 1 } else { Int.max_value() }
-      @perform(:move(Run { from: source, to: target, first: key, last }))
-      report.runs += 1
-    }
+  claim not @has_edits() and identical(result.to, old @now) and identical(@open.to, @now)
+  claim if is_valid {
+    @now.follows(old @now)
+      and @now.shows(step.to)
+      and result.starts_at(@now)
+      and @open.starts_at(@now)
   }
 
-  if ours is not none { report.runs += 1 }
-  @perform(:shelve_map(source))
-  report
-}
-
-// Makes one entry in the target of the two that have a key.
-fn UndoableMaps.collide(
-  edit self,
-  target: MapId,
-  source: MapId,
-  key: Int,
-  combine: fn(Int, take V, take V) -> V,
-) {
-  staying = @at_or_before(target, key) else panic("both maps have the key")
-  arriving = @at_or_after(source, key) else panic("both maps have the key")
-  value = combine(key, staying.value, arriving.value)
-  (ours, theirs) = (staying.handle, arriving.handle)
-  (kept, gone) = if @now.can_lead(ours, theirs) { (ours, theirs) } else { (theirs, ours) }
-  @perform(:attach(kept, gone))
-  @perform(:set(kept, value))
-  if kept == theirs {
-    @perform(:move(Run { from: source, to: target, first: key, last: key }))
-  }
-}
-
-fn ShiftMaps.can_lead(self, a: Handle<V>, b: Handle<V>) -> Bool {
-  slots = @forest.nodes.slots
-  slots.can_lead(slots.led_by(a), slots.led_by(b))
+  proof if is_valid { step.also_starts_at(@now, @open.to) }
+  back = @now.apply_step(step)
+  @open = Step { to: proof_only(@now) }
+  proof @now.shows_itself()
+  back
 }
 
 // The calls that only read.
@@ -252,4 +273,57 @@ pub fn UndoableMaps.locate(self, handle: Handle<V>) -> Location? { @now.locate(h
 
 pub fn UndoableMaps.is_same_entry(self, a: Handle<V>, b: Handle<V>) -> Bool {
   @now.is_same_entry(a, b)
+}
+
+// The rest of this file is only for proofs. They keep a copy of the maps from the far end of each
+// step, which a build drops.
+
+// The maps as they were before the open step's edits.
+pub spec fn UndoableMaps.step_start(self) -> ShiftMaps<V> { @open.to }
+
+// The maps that an undo should bring back, after this many other undos.
+pub spec fn UndoableMaps.undo_goal(self, steps: Int) -> ShiftMaps<V>? {
+  if steps >= @limit { return none }
+  if @has_edits() and steps == 0 { return @step_start() }
+  (try @past.get(@past.size - steps - if @has_edits() { 0 } else { 1 })).to
+}
+
+pub spec fn UndoableMaps.redo_goal(self, steps: Int) -> ShiftMaps<V>? {
+  if @has_edits() { return none }
+  (try @future.get(@future.size - steps - 1)).to
+}
+
+// Whether two histories have the same states in the same order, and this is one step behind.
+spec fn UndoableMaps.is_just_before(self, later: UndoableMaps<V>) -> Bool {
+  later.undo_goal(0) is some(behind)
+    and @now.answers_like(behind)
+    and @redo_goal(0) is some(ahead)
+    and later.now.answers_like(ahead)
+    and @undo_count() + 1 == min(later.undo_count() + Int(later.has_edits()), @limit)
+    and @redo_count() - 1 == (if later.has_edits() { 0 } else { later.redo_count() })
+    and every steps: Size {
+      identical(@undo_goal(steps), later.undo_goal(steps + 1))
+        and identical(@redo_goal(steps + 1), later.redo_goal(steps))
+    }
+}
+
+spec fn UndoableMaps.keeps_steps(self, before: UndoableMaps<V>) -> Bool {
+  identical(@past, before.past)
+    and identical(@future, before.future)
+    and identical(@step_start(), before.step_start())
+    and @limit == before.limit
+}
+
+// Whether the maps are sound, and each step leads on from where the one before it ends. The claims
+// take this as given, so a caller's own claims have to as well.
+pub spec fn UndoableMaps.is_sound(self) -> Bool {
+  @now.is_sound()
+    and @open.starts_at(@now)
+    and @past.size + @future.size <= @limit
+    and (every i in 0..@past.size {
+      @past[i].starts_at(if i + 1 < @past.size { @past[i + 1].to } else { @open.to })
+    })
+    and every i in 0..@future.size {
+      @future[i].starts_at(if i + 1 < @future.size { @future[i + 1].to } else { @open.to })
+    }
 }

@@ -1,6 +1,6 @@
 // Nothing runs this. It sees only what an importing program does, and shows that the package's
 // claims are enough to prove what an editor relies on.
-import shiftmap { Handle, Location, MapId, Overflow, ShiftMaps }
+import shiftmap { Handle, Location, MapId, Overflow, ShiftMaps, UndoableMaps }
 
 // Lifts out the cues from a moment on, slides them and drops them among the rest. No cue is lost or
 // left in another map, and each is just where it was sent. If the slide is refused, none has moved.
@@ -49,4 +49,42 @@ pub fn drop_on(edit cues: ShiftMaps<Int>, cue: Handle<Int>, level: Int) -> Handl
   dropped = cues.insert(single, key, level)
   _ = cues.merge(map, single, (_, staying, arriving) => max(staying, arriving))
   dropped
+}
+
+// Slides some cues as one step, and takes it back. All is as it was, even if cues collided or the
+// slide was refused, and whatever the finish has forgotten or discarded.
+pub fn try_slide(edit cues: UndoableMaps<Int>, track: MapId, from: Int, delta: Int) {
+  require cues.has_map(track), cues.limit > 0
+  claim if (old cues).is_sound() {
+    cues.is_sound() and cues.now.answers_like(old cues.now) and cues.redo_count() == 1
+  }
+
+  cues.finish()
+  lifted = cues.split(track, from)
+  cues.shift(lifted, delta) catch Overflow(_) {}
+  _ = cues.merge(track, lifted, (_, staying, arriving) => max(staying, arriving))
+  _ = cues.undo()
+}
+
+// Looking two steps back and returning loses nothing, not even edits that weren't finished.
+pub fn look_back(edit cues: UndoableMaps<Int>) {
+  claim if (old cues).is_sound() { cues.now.answers_like(old cues.now) }
+
+  if not cues.undo() { return }
+  if cues.undo() { _ = cues.redo() }
+  _ = cues.redo()
+}
+
+// A cancelled cue's handle and map don't name the ones that take their memory.
+pub fn start_again(edit cues: UndoableMaps<Int>) -> (MapId, Handle<Int>) {
+  claim if (old cues).is_sound() {
+    succeeds and not cues.has_map(result.0) and cues.now.place(result.1) is none
+  }
+
+  cues.finish()
+  track = cues.add_map()
+  cue = cues.insert(track, 0, 1)
+  cues.cancel()
+  _ = cues.insert(cues.add_map(), 0, 2)
+  (track, cue)
 }

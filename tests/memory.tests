@@ -101,7 +101,11 @@ test "a thousand steps that each move half a map fit in a megabyte" {
   last_key = tasks.isolated(limits: tasks.Limits { memory: 1_000_000 }, () => {
     var maps = UndoableMaps<Int>.new(1000)
     map = maps.add_map()
-    for i in 0..size { _ = maps.insert(map, 1000 * i, i) }
+    for i in 0..size {
+      _ = maps.insert(map, 1000 * i, i)
+      maps.finish()
+    }
+
     for _ in 0..20_000 {
       lifted = maps.split(map, 500 * size)
       maps.shift(lifted, 1)

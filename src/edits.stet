@@ -1,0 +1,342 @@
+// The edits of an UndoableMaps. Each does what a ShiftMaps' does, and leaves the changes that would
+// take it back in the open step.
+
+part of shiftmap
+
+// Makes a change as part of the open step.
+fn UndoableMaps.perform(edit self, take change: Change<V>) {
+  claim if (old self).is_sound() { @has_edited(old self) and change.leads(old @now, @now) }
+  claim if (old self).is_sound() and change is :move(run) { (old @now).can_carry(run) }
+
+  back = @now.apply(change)
+  @open.record(back, proof_only(@now), proof_only(old @now))
+}
+
+pub fn UndoableMaps.add_map(edit self) -> MapId {
+  claim if (old self).is_sound() {
+    @has_edited(old self) and @now.has_added_map(old @now, result) and every handle: Handle<V> {
+      @now.agrees_on(old @now, handle) and @now.place(handle)?.map != result
+    }
+  }
+
+  map = @now.add_map()
+  prove if (old self).is_sound() { Change<V>.shelve_map(map).leads(@now, old @now) }
+  @open.record(:shelve_map(map), proof_only(@now), proof_only(old @now))
+  map
+}
+
+// Removes a map and all its entries, in O(n log n) time.
+pub fn UndoableMaps.remove_map(edit self, map: MapId) {
+  require @has_map(map)
+  claim if (old self).is_sound() {
+    @has_edited(old self) and @now.has_removed_map(old @now, map) and every handle: Handle<V> {
+      if (old @now).place(handle)?.map == map {
+        @now.place(handle) is none
+      } else {
+        @now.agrees_on(old @now, handle)
+      }
+    }
+  }
+
+  while @at_or_before(map, Int.max_value())?.handle is some(last) {
+    invariant if (old self).is_sound() {
+      @continues(old self) and @now.keeps_maps(old @now) and every handle: Handle<V> {
+        @now.agrees_on(old @now, handle)
+          or ((old @now).place(handle)?.map == map and @now.place(handle) is none)
+      }
+    }
+
+    spec before = @now
+    proof if (old self).is_sound() {
+      @now.look_at_leader(last)
+      prove @now.place(last)?.map == map
+    }
+
+    @perform(:shelve(last))
+    prove if (old self).is_sound() {
+      every handle: Handle<V> {
+        @now.agrees_on(before, handle)
+          or (before.place(handle)?.map == map and @now.place(handle) is none)
+      }
+    }
+  }
+
+  @perform(:shelve_map(map))
+  proof if (old self).is_sound() { @now.look_at_entries() }
+}
+
+pub fn UndoableMaps.insert(edit self, map: MapId, key: Int, take value: V) -> Handle<V>
+    fails KeyTaken {
+  require @has_map(map)
+  claim if fails { identical(self, old self) }
+  claim if (old self).is_sound() { fails == (old @now).has_key(map, key) }
+  claim if (old self).is_sound() and succeeds {
+    @has_edited(old self) and @now.has_inserted(old @now, result, Location { map, key }, value)
+  }
+
+  handle = @now.insert(map, key, value)
+  prove if (old self).is_sound() { Change<V>.shelve(handle).leads(@now, old @now) }
+  @open.record(:shelve(handle), proof_only(@now), proof_only(old @now))
+  handle
+}
+
+pub fn UndoableMaps.remove(edit self, handle: Handle<V>) -> V? {
+  spec place = (old @now).place(handle)
+
+  claim if result is none { identical(self, old self) }
+  claim if (old self).is_sound() { identical(result, (old @now).value(handle)) }
+  claim if (old self).is_sound() and place is not none {
+    @has_edited(old self) and @now.keeps_maps(old @now) and every other: Handle<V> {
+      if (old @now).place(other) == place {
+        @now.place(other) is none
+      } else {
+        @now.agrees_on(old @now, other)
+      }
+    }
+  }
+
+  leader = try @now.leader(handle)
+  value = copy try @get(handle)
+  @perform(:shelve(leader))
+  value
+}
+
+// Gives an entry a new value, and returns whether the handle found one.
+pub fn UndoableMaps.set(edit self, handle: Handle<V>, take value: V) -> Bool {
+  spec place = (old @now).place(handle)
+
+  claim if not result { identical(self, old self) }
+  claim if (old self).is_sound() { result == (place is not none) }
+  claim if (old self).is_sound() and result {
+    @has_edited(old self) and @now.keeps_maps(old @now) and every other: Handle<V> {
+      if (old @now).place(other) == place {
+        @now.place(other) == place and identical(@now.value(other), some(value))
+      } else {
+        @now.agrees_on(old @now, other)
+      }
+    }
+  }
+
+  leader = @now.leader(handle) else return false
+  @perform(:set(leader, value))
+  true
+}
+
+// Returns the handle by which a change names an entry.
+fn ShiftMaps.leader(self, handle: Handle<V>) -> Handle<V>? {
+  claim if @is_sound() {
+    (result is none) == (@place(handle) is none)
+      and if result is some(leader) {
+        every other: Handle<V> {
+          (@bond(other).leader == ticket_of(leader)) == (@place(other) == @place(handle))
+        }
+      }
+  }
+
+  proof if @is_sound() { @one_place_is_one_entry() }
+  @forest.nodes.slots.handle_of(try @forest.nodes.slots.entry_of(handle))
+}
+
+pub fn UndoableMaps.split(edit self, map: MapId, key: Int) -> MapId {
+  require @has_map(map)
+  claim if (old self).is_sound() {
+    @has_edited(old self) and @now.has_added_map(old @now, result) and every handle: Handle<V> {
+      identical(@now.value(handle), (old @now).value(handle)) and match (old @now).place(handle) {
+        some(was) if was.map == map and was.key >= key => @now.place(handle)
+          == Location { ..was, map: result }
+        was => @now.place(handle) == was
+      }
+    }
+  }
+
+  lifted = @add_map()
+  @perform(:move(Run { from: map, to: lifted, first: key, last: Int.max_value() }))
+  lifted
+}
+
+pub fn UndoableMaps.shift(edit self, map: MapId, delta: Int) fails Overflow {
+  require @has_map(map)
+  claim fails == ((old self).span(map) is some(span) and not has_room(span, delta))
+  claim if fails { identical(self, old self) }
+  claim if (old self).is_sound() and succeeds {
+    @has_edited(old self) and @now.keeps_maps(old @now) and every handle: Handle<V> {
+      identical(@now.value(handle), (old @now).value(handle)) and match (old @now).place(handle) {
+        some(was) if was.map == map =>
+          @now.place(handle) is some(at) and at.map == map and at.key == was.key + delta
+        was => @now.place(handle) == was
+      }
+    }
+  }
+
+  @now.shift(map, delta)
+  prove if (old self).is_sound() { Change<V>.shift_back(map, delta).leads(@now, old @now) }
+  @open.record(:shift_back(map, delta), proof_only(@now), proof_only(old @now))
+}
+
+// Merges one run or collision at a time, so k of those take O(k log n) time. `combine` is given
+// copies of the values.
+pub fn UndoableMaps.merge(
+  edit self,
+  target: MapId,
+  source: MapId,
+  combine: fn(Int, take V, take V) -> V,
+) -> MergeReport {
+  require @has_map(target), @has_map(source), target != source
+  claim if (old self).is_sound() {
+    @has_edited(old self)
+      and @now.has_removed_map(old @now, source)
+      and @now.is_merging(old @now, target, source, combine)
+      and every handle: Handle<V> { @now.place(handle)?.map != source }
+  }
+
+  var report = MergeReport {}
+  var ours = @span(target)?.first  // The first of the target's own keys that hasn't been passed.
+  while @span(source)?.first is some(key) {
+    invariant if (old self).is_sound() {
+      @continues(old self)
+        and @now.keeps_maps(old @now)
+        and @now.keeps_together(old @now)
+        and @now.is_merging(old @now, target, source, combine)
+    }
+
+    if ours is some(passed) and passed < key {
+      report.runs += 1
+      ours = @at_or_after(target, key)?.key
+    }
+
+    if ours == key {
+      @collide(target, source, key, combine)
+      report.collisions += 1
+      ours = if key == Int.max_value() { none } else { @at_or_after(target, key + 1)?.key }
+    } else {
+      last = if ours is some(next) { next - 1 } else { Int.max_value() }
+      @perform(:move(Run { from: source, to: target, first: key, last }))
+      report.runs += 1
+    }
+  }
+
+  if ours is not none { report.runs += 1 }
+  @perform(:shelve_map(source))
+  proof if (old self).is_sound() { @now.look_at_entries() }
+  report
+}
+
+// Makes one entry in the target of the two that have a key.
+fn UndoableMaps.collide(
+  edit self,
+  target: MapId,
+  source: MapId,
+  key: Int,
+  combine: fn(Int, take V, take V) -> V,
+) {
+  claim if (old self).is_sound() and target != source {
+    @has_edited(old self) and @now.has_collided(old @now, target, source, key, combine)
+  }
+
+  (ours, staying) = @copy_entry(target, key)
+  (theirs, arriving) = @copy_entry(source, key)
+  value = combine(key, staying, arriving)
+  proof if @is_sound() { @now.one_place_is_one_entry() }
+  (kept, gone) = if @now.can_lead(ours, theirs) { (ours, theirs) } else { (theirs, ours) }
+  @unite(kept, gone, value)
+  if kept == theirs {
+    @perform(:move(Run { from: source, to: target, first: key, last: key }))
+  }
+}
+
+// Makes two entries into one, which has the first's place.
+fn UndoableMaps.unite(edit self, kept: Handle<V>, gone: Handle<V>, take value: V) {
+  spec before = old @now
+  spec is_valid = (old self).is_sound() and before.is_leader(kept) and before.is_leader(gone)
+
+  claim if is_valid {
+    @has_edited(old self) and @now.keeps_maps(before) and every handle: Handle<V> {
+      if before.place(handle) == before.place(kept) or before.place(handle) == before.place(gone) {
+        @now.place(handle) == before.place(kept) and identical(@now.value(handle), some(value))
+      } else {
+        @now.agrees_on(before, handle)
+      }
+    }
+  }
+
+  proof if is_valid {
+    @now.look_at_leader(kept)
+    @now.look_at_leader(gone)
+  }
+
+  @perform(:attach(kept, gone))
+  @perform(:set(kept, value))
+}
+
+fn UndoableMaps.copy_entry(self, map: MapId, key: Int) -> (Handle<V>, V) {
+  claim if @now.is_sound() {
+    @now.place(result.0) == Location { map, key }
+      and identical(@now.value(result.0), some(result.1))
+  }
+
+  handle = @find(map, key) else panic("both maps have the key")
+  (handle, @get(handle) else panic("it has just been found"))
+}
+
+fn ShiftMaps.can_lead(self, a: Handle<V>, b: Handle<V>) -> Bool {
+  claim if @is_sound() { @is_leader(a) and @is_leader(b) }
+
+  slots = @forest.nodes.slots
+  slots.can_lead(slots.led_by(a), slots.led_by(b))
+}
+
+// The rest of this file is only for proofs.
+
+// Whether it's sound, and in the same open step.
+spec fn UndoableMaps.continues(self, before: UndoableMaps<V>) -> Bool {
+  @is_sound() and @now.follows(before.now) and @keeps_steps(before)
+}
+
+spec fn UndoableMaps.has_edited(self, before: UndoableMaps<V>) -> Bool {
+  @continues(before) and @has_edits()
+}
+
+// Whether all that has happened is that some of the source's entries are in the target, at the same
+// keys. Only a collision changes a value, and then both its handles find the combined one.
+spec fn ShiftMaps.is_merging(
+  self,
+  before: ShiftMaps<V>,
+  target: MapId,
+  source: MapId,
+  combine: fn(Int, take V, take V) -> V,
+) -> Bool {
+  (every handle: Handle<V> {
+    if before.place(handle) is some(was) and (was.map == source or was.map == target) {
+      (@place(handle) == was or @place(handle) == Location { ..was, map: target })
+        and ((before.has_key(source, was.key) and before.has_key(target, was.key))
+          or identical(@value(handle), before.value(handle)))
+    } else {
+      @agrees_on(before, handle)
+    }
+  })
+    and every staying: Handle<V> {
+      every arriving: Handle<V> {
+        if before.place(staying) is some(place)
+            and place.map == target
+            and before.place(arriving) == Location { ..place, map: source } {
+          (@agrees_on(before, staying) and @agrees_on(before, arriving))
+            or @has_combined_pair(before, staying, arriving, combine)
+        }
+      }
+    }
+}
+
+spec fn ShiftMaps.has_combined_pair(
+  self,
+  before: ShiftMaps<V>,
+  staying: Handle<V>,
+  arriving: Handle<V>,
+  combine: fn(Int, take V, take V) -> V,
+) -> Bool {
+  before.place(staying) is some(place)
+    and before.value(staying) is some(ours)
+    and before.value(arriving) is some(theirs)
+    and @place(arriving) == place
+    and identical(@value(staying), some(combine(place.key, ours, theirs)))
+    and identical(@value(arriving), @value(staying))
+}
