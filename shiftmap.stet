@@ -322,6 +322,15 @@ pub Entries<V> is Iterator {
     @read_count += 1
     @rest = proof_only(Rest { ..rest, from: @stretch.key_at(index) + 1 })
     proof if (old self).is_sound() { @maps.look_at_entries() }
+
+    // This keeps the proof of the entry's place short.
+    proof if (old self).is_sound() {
+      (nodes, entry) = (@maps.forest.nodes, @stretch.entry_at(index) else 0)
+      prove @stretch.is_true_at(nodes, index) and nodes.slots.is_live(entry)
+      prove nodes.label(entry).key == @stretch.key_at(index)
+      prove @maps.maps.id_at(nodes.label(entry).owner) == rest.map
+    }
+
     @maps.entry_of(@stretch.key(index), @stretch.item(index))
   }
 }

@@ -116,6 +116,9 @@ fn ShiftMaps.attach(edit self, leader: Handle<V>, follower: Handle<V>) -> Change
   claim if (old self).is_sound() { @has_applied(old self, :attach(leader, follower), result) }
 
   (kept, gone) = (@forest.nodes.slots.led_by(leader), @forest.nodes.slots.led_by(follower))
+
+  // This is much quicker to prove before the entry is taken out.
+  prove if @is_sound() { @is_leader(leader) and @is_leader(follower) }
   place = @locate(follower) else panic("the entry is live")
   value = @take_out(gone)
   spec emptied = self
