@@ -1,5 +1,5 @@
 # shiftmap
-Ordered maps with Int keys that can be split at a key, shifted as a whole and merged again, even when their keys interleave. Inserting an entry returns a handle, which reports the entry's current map and key after any of that. It suits an editor of timed cues, which lifts out everything after some moment, slides it, and drops it among other cues.
+Ordered maps with Int keys that can be split at a key, shifted as a whole and merged again, even when their keys interleave. Inserting an entry returns a handle, which reports the entry's current map and key after any of that. It suits an editor of timed cues, which lifts out everything after some moment, slides it, and drops it among other cues. It can also keep a history, for [undo and redo](#undo-and-redo).
 
 Add it to a Stet project with `stet add DIR local/shiftmap`, where DIR is this folder.
 
@@ -48,17 +48,78 @@ Maps that exchange entries live in one `ShiftMaps<V>`, and each is named by a `M
 A merge moves whole *runs*: the entries of one map that fall between two neighboring keys of the other. Where both maps have a key, it calls `combine(key, target's value, source's value)`, lowest key first. That function can't fail. The merge returns its counts of `runs` and `collisions`, and k is their sum.
 
 - Passing a map that has been removed or merged away, or merging a map with itself, is a caller's mistake, and panics.
-- Use a handle or a MapId only with the ShiftMaps that it came from, or a later copy of that. In another it may name something else, and nothing detects that. So if you undo by going back to a saved copy, forget the handles and MapIds that you've been given since: later calls give them out again.
+- Use a handle or a MapId only with the family that it came from, or a later copy of that. In another it may name something else, and nothing detects that. So if you go back to a saved copy, forget the handles and MapIds that you've been given since: later calls give them out again. A history has no such hazard.
 - An insert that's refused drops its value. If yours can't be copied, ask `find` first.
 - An entry that was combined from h inserts keeps the memory of all h until it's removed. Following its handles takes O(log h) more, and removing it O(h) more.
 - With Int values, an entry takes about 37 bytes if keys were inserted in rising order, 40 in random order and 50 in falling order. Keys that are billions apart add up to 10. Memory is reused, but not given back until the ShiftMaps is dropped. One ShiftMaps has room for 2^32 - 1 live handles, and panics beyond that.
 - Entries are stored in leaves with room for 64, so even a map of one entry takes a leaf, which is 1.1 KB with Int values.
 - An edit moves the values in the leaves that it changes. If yours take more than a few words, put each in a Box.
 
+## Undo and redo
+For a family with a history, make an `UndoableMaps<V>` in place of a `ShiftMaps<V>`. Its values have to be ones that can be copied.
+
+```stet
+import local/shiftmap { Location, UndoableMaps }
+
+test "a collision is undone" {
+  var cues = UndoableMaps<Text>.new(100)  // It can undo the latest 100 steps.
+  show = cues.add_map()
+  lightning = cues.insert(show, 30, "lightning")
+  thunder = cues.insert(show, 90, "thunder")
+  cues.finish()
+
+  storm = cues.split(show, 60)
+  cues.shift(storm, -60)
+  _ = cues.merge(show, storm, (_key, staying, arriving) => "{staying} and {arriving}")
+  cues.finish()
+
+  expect cues.undo()
+  expect cues.locate(thunder) == Location { map: show, key: 90 }
+  expect cues.get(lightning) == "lightning" and cues.get(thunder) == "thunder"
+
+  expect cues.redo()
+  expect cues.get(thunder) == "lightning and thunder"
+}
+```
+
+It has all the calls above, except that `get` only reads. It has these too:
+
+| Call | What it does |
+|-|-|
+| `UndoableMaps<V>.new(limit)` | Makes a family that keeps up to `limit` finished steps, which may be 0. |
+| `set(handle, value)` | Gives an entry a new value, and says whether the handle found one. |
+| `finish()` | Makes the open step the latest to undo, discards the steps to redo, and forgets the oldest step if the limit is passed. With no edits it does nothing. |
+| `cancel()` | Takes back the open step's edits for good. The steps to undo and redo stay. |
+| `undo()` | Finishes, takes back the latest step, and says whether there was one. |
+| `redo()` | Restores the step last undone, unless the open step has edits, and says whether it did. |
+| `undo_count()`, `redo_count()` | Returns how many finished steps there are each way. |
+| `has_edits()` | Says whether the open step has edits. |
+| `now`, `limit` | Fields that you can read. `now` is the maps as a ShiftMaps, for code that takes one. |
+
+*Edits* gather in the *open step*. They are adding or removing a map, inserting, removing, setting, splitting, shifting and merging, even a shift by 0. A call that's refused, or whose handle finds nothing, is no edit.
+
+After an undo or a cancel, every earlier handle and MapId answers as it did before the step. Removed entries and maps return, and entries that collided come apart, each with its own value and handles. The handles and ids of what the step made name nothing until it's redone, and are never given to anything else. So ask `has_map` before you use an id that an undo may have taken away. Undo, redo and cancel never call `combine`.
+
+| Edit | Time to make it, undo it or redo it | Changes that its step keeps |
+|-|-|-|
+| `add_map`, `shift`, `set` | O(1) | 1 |
+| `insert`, `remove` | O(log n) | 1 |
+| `split` | O(log n) | 2 |
+| `merge` | O(k log n) | 1, and 1 for each of the source's runs, and 2 or 3 for each collision |
+| `remove_map` | O(n log n) | 1, and 1 for each entry |
+
+- With Int values a change takes 56 bytes. A step's list of them grows by doubling.
+- `remove` copies the value that it returns, and a merge copies the two that it gives to `combine`. Nothing else copies one.
+- An entry with h handles adds O(log h) to these times.
+- What a step could bring back keeps its value, its handles and its id, and counts toward the 2^32 - 1 handles. The call that forgets, discards or cancels the step frees those for reuse, which takes O(1) for each change and each handle.
+- The limit counts steps and not bytes, and the open step has no limit. If you load a million cues as one step, it keeps 56 MB until it's forgotten.
+
 ## Speed
 test/session.stet is a long session in an editor of a million cues, with 200,000 edits and the reads that follow each. On one machine it took 1.5 s and 48 MB, where this package's first version, a binary tree, took 8.4 s and 68 MB. Most of what's left is waiting for memory.
 
 test/large.stet times single calls on a million entries. On the same machine, an insert at a random key took 0.35 µs, a `locate` under 0.1 µs, a shift about 1 ns, and a split with the merge that undoes it 2 µs. Merging took 0.1 ms for 32 runs, and 10 ms when every key alternated.
+
+With a history, splitting a million entries in half, shifting, merging back and finishing took about 1 µs, and so did undoing or redoing that. The worst case is a merge in which every key alternates, which took 260 ms to make, 350 ms to undo and 200 ms to redo. A million collisions took about 400 ms to make or undo, and removing a map of a million 60 ms.
 
 ## What's proved, and what's tested
 These are proved for every sequence of calls that starts from `ShiftMaps.new()`:
@@ -73,22 +134,35 @@ These are proved for every sequence of calls that starts from `ShiftMaps.new()`:
 
 tests/importer.stet proves the last as your own program could. Start your claim with `if (old maps).is_sound()`, and write `maps.place(handle)` and `maps.value(handle)` in it for what `locate` and `get` would return. Your program then proves the package's claims again for its own type of value, which takes some minutes.
 
+These are proved for every sequence of calls that starts from `UndoableMaps.new(limit)`:
+- **Undo, cancel and redo are exact.** After an undo or a cancel, the same ids name maps as before the step, and every handle has the map, key and value that it had, or finds nothing as it did. After a redo, they're all as they were when the step was undone. That holds whatever has been forgotten, discarded or cancelled in between.
+- **No handle or id is given out twice,** whatever is undone, redone or forgotten.
+- **The steps** stay in order and within the limit. A finish changes no answer, and forgets only the oldest step. A cancel and an edit leave the finished steps alone. An undo or a redo says that it moved a step exactly when there was one to move.
+- **Each edit** has the same effect on every handle's map, key and value as it does without a history, and leaves the open step with edits. `set` changes just its entry's value. A call that's refused, or whose handle finds nothing, changes nothing.
+- **`now` stays sound,** so what's proved above about reading and about the trees holds for it.
+
+tests/importer.stet uses these from outside too.
+
 Where the proofs stop:
-- They're about calls that return. That a valid call doesn't panic or run forever is only tested. The indexes and counts inside the trees are checked at run time, and those are most of the 150 unproved guards that `stet add` reports.
+- They're about calls that return. That a valid call doesn't panic or run forever is only tested. The indexes and counts inside the trees are checked at run time, and those are most of the 192 unproved guards that `stet add` reports.
+- So it's only tested that undo, redo and cancel never panic. Each change checks as it runs that what it brings back hasn't been freed, that its keys are free, and that entries join and part in the right order.
 - They're checked for values of Int, and for Text in the calls that the demo makes. Those about balance and a write through `get` are only for Int. Those about a merge are for a `combine` that edits nothing and uses no port.
 - They don't cover a handle or a MapId from another ShiftMaps, which may name something else.
 
 Only tested:
 - That `combine` is called once for each key that's in both maps, lowest first, and that a merge's `runs` and `collisions` are right. tests/model.tests compares these, and all else that a caller can see, with a plain list of rows after every step. tests/long_maps.tests does much the same with a few thousand entries, and test/session.stet checks a digest of its answers against the first version's.
 - The times in the table. src/btree/merge.tests measures a merge's work from outside, reads included, and holds it to a bound that comes from the lengths of its runs. tests/costs.tests compares the calls' work on a short map and a long one, and beside a thousand other maps.
-- That no node is lost, and that freed nodes, slots and maps are used again. tests/memory.tests runs a long session under a limit on memory.
+- With a history: those two things again, the keys that refusals name, and that the reading calls pass on what `now` says. tests/history_model.tests compares a history with copying a whole ShiftMaps at each step, and tests/history_costs.tests measures its work on short maps and long ones.
+- That no node is lost, and that freed nodes, slots, maps and steps are used again. tests/memory.tests runs long sessions under a limit on memory.
 
 Checked at run time: that a MapId names a map, and that a merge's two maps differ. tests/mistakes.tests runs both panics.
 
 ## The code
 | File | What it holds |
 |-|-|
-| shiftmap.stet | The public calls |
+| shiftmap.stet | The public calls of a ShiftMaps |
+| src/history.stet, edits.stet | Those of an UndoableMaps: its steps, and the edits that add to them |
+| src/changes.stet | The small changes that edits are made of, each of which returns its reverse |
 | src/roster.stet | The maps that exist, and the tree of each |
 | src/slots.stet | What handles lead to, with union-find for combined entries |
 | src/btree/nodes.stet, leaves.stet, branches.stet | B-tree nodes, which hold offsets from their first keys, and the values |
@@ -97,4 +171,4 @@ Checked at run time: that a MapId names a map, and that a merge's two maps diffe
 | src/btree/forest.stet | Inserting and removing, and settling collisions |
 | src/proofs/, src/btree/proofs/ | The definitions and lemmas that the claims use |
 
-The claims that a user relies on are in shiftmap.stet. To follow their proofs, start with src/btree/proofs/chart.stet and soundness.stet. The *chart* gives each node its span and owner, and each entry its key, in proof-only fields that a build drops. A function whose name starts with `note_` changes only the chart. Each helper's claims start with `if`, and not with a `proved require`, which would make every program that imports the package prove them all again.
+The claims that a user relies on are in shiftmap.stet, src/history.stet and src/edits.stet. To follow their proofs, start with src/btree/proofs/chart.stet and soundness.stet. The *chart* gives each node its span and owner, and each entry its key, in proof-only fields that a build drops. A function whose name starts with `note_` changes only the chart. Each helper's claims start with `if`, and not with a `proved require`, which would make every program that imports the package prove them all again. The history's proofs keep proof-only copies of the maps on both sides of each change, and src/proofs/changes.stet says what each change does to a handle.

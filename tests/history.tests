@@ -193,3 +193,32 @@ test "forgetting a merge leaves both handles of its collision alone" {
   maps.finish()
   expect handles.all(handle => shown(maps, a, handle) == "ab at 0")
 }
+
+// This is README.md's example.
+test "a collision is undone" {
+  var cues = UndoableMaps<Text>.new(100)  // It can undo the latest 100 steps.
+  show = cues.add_map()
+  lightning = cues.insert(show, 30, "lightning")
+  thunder = cues.insert(show, 90, "thunder")
+  cues.finish()
+
+  storm = cues.split(show, 60)
+  cues.shift(storm, -60)
+  _ = cues.merge(show, storm, (_key, staying, arriving) => "{staying} and {arriving}")
+  cues.finish()
+
+  expect cues.undo()
+  expect cues.locate(thunder) == Location { map: show, key: 90 }
+  expect cues.get(lightning) == "lightning" and cues.get(thunder) == "thunder"
+
+  expect cues.redo()
+  expect cues.get(thunder) == "lightning and thunder"
+}
+
+test "the calls that read see what an undo has brought back" {
+  var maps = UndoableMaps<Text>.new(1)
+  map = finished_map(edit maps, [10, 20, 30, 40])
+  maps.remove_map(map)
+  expect maps.undo() and maps.entries(map, 20, 30).map(entry => entry.key) == [20, 30]
+  expect maps.at_or_after(map, 15)?.key == 20 and maps.at_or_before(map, 15)?.key == 10
+}
