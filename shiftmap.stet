@@ -208,7 +208,6 @@ inline fn ShiftMaps.put_in(edit self, map: MapId, before: Position?, key: Int, t
   }
 
   grown = @forest.insert(@tree(map), before, key, item)
-  proof if is_valid { @others_are_kept(old self, owner, owner) }
   @set_tree(number_of(map), grown)
   proof if is_valid { @forest.nodes.slots.bonds_are_kept(old @forest.nodes.slots) }
 }

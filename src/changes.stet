@@ -89,7 +89,6 @@ fn ShiftMaps.shelve(edit self, handle: Handle<V>) -> Change<V> {
   @forest.nodes.slots.shelve(entry)
   proof if (old self).is_sound() {
     @slots_were_edited(emptied)
-    prove @is_sound()
     @shelving_is_reversible(old self, handle, place, value)
   }
 
@@ -125,7 +124,6 @@ fn ShiftMaps.attach(edit self, leader: Handle<V>, follower: Handle<V>) -> Change
   if @forest.nodes.slots.combine(kept, gone) != kept { panic("the first entry can lead") }
   proof if (old self).is_sound() {
     @slots_were_edited(emptied)
-    prove @is_sound()
     prove ticket_of(leader).slot == kept and ticket_of(follower).slot == gone
     prove emptied.forest.nodes.slots.has_handles_of(old @forest.nodes.slots)
     prove @forest.nodes.slots.has_combined(emptied.forest.nodes.slots, kept, gone)
@@ -154,7 +152,6 @@ fn ShiftMaps.detach(
   prove if (old self).is_sound() { @lacks_only(entry) }
   @put_back(place, Item { entry, value })
   proof if (old self).is_sound() {
-    prove @fate(leader) == (old self).fate(leader) and @bond(leader).leader == ticket_of(leader)
     (old self).attaching_is_reversible(self, leader, follower, place, old value)
   }
 
@@ -247,7 +244,6 @@ fn ShiftMaps.move_singly(edit self, run: Run) {
     next = @at_or_after(run.from, run.first) else return
     if next.key > run.last { return }
     (key, entry) = (Int(next.key), @forest.nodes.slots.led_by(next.handle))
-    spec start = self
     prove if (old self).can_carry(run) {
       every handle: Handle<V> {
         if @fate(handle) == :leads_to(entry) { @place(handle) == Location { map: run.from, key } }
@@ -301,25 +297,4 @@ fn ShiftMaps.pour(edit self, target: MapId, source: MapId) {
   merged = @merge_trees(number_of(target), number_of(source))
   prove if is_valid { merged.collisions.size == 0 }
   prove if is_valid { @keeps_handles(old self) }
-  prove if is_valid {
-    @maps.id_at(number_of(target)) == target and (old @maps).id_at(number_of(source)) == source
-  }
-
-  prove if is_valid {
-    every handle: Handle<V> { @fate(handle) == (old self).fate(handle) }
-  }
-
-  prove if is_valid {
-    every handle: Handle<V> {
-      if (old self).place(handle) is some(at) and at.map == source {
-        @place(handle) == Location { ..at, map: target }
-      }
-    }
-  }
-
-  prove if is_valid {
-    every handle: Handle<V> {
-      if (old self).place(handle) is some(at) and at.map != source { @place(handle) == at }
-    }
-  }
 }

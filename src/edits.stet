@@ -20,7 +20,6 @@ pub fn UndoableMaps.add_map(edit self) -> MapId {
   }
 
   map = @now.add_map()
-  prove if (old self).is_sound() { Change<V>.shelve_map(map).leads(@now, old @now) }
   @open.record(:shelve_map(map), proof_only(@now), proof_only(old @now))
   map
 }
@@ -46,19 +45,8 @@ pub fn UndoableMaps.remove_map(edit self, map: MapId) {
       }
     }
 
-    spec before = @now
-    proof if (old self).is_sound() {
-      @now.look_at_leader(last)
-      prove @now.place(last)?.map == map
-    }
-
+    proof if (old self).is_sound() { @now.look_at_leader(last) }
     @perform(:shelve(last))
-    prove if (old self).is_sound() {
-      every handle: Handle<V> {
-        @now.agrees_on(before, handle)
-          or (before.place(handle)?.map == map and @now.place(handle) is none)
-      }
-    }
   }
 
   @perform(:shelve_map(map))
@@ -169,7 +157,6 @@ pub fn UndoableMaps.shift(edit self, map: MapId, delta: Int) fails Overflow {
   }
 
   @now.shift(map, delta)
-  prove if (old self).is_sound() { Change<V>.shift_back(map, delta).leads(@now, old @now) }
   @open.record(:shift_back(map, delta), proof_only(@now), proof_only(old @now))
 }
 

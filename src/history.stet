@@ -50,7 +50,6 @@ fn Step.record(
   claim if (old self).starts_at(before) and change.leads(maps, before) { @starts_at(maps) }
 
   @records.push(Record { change, from: maps, to: before })
-  proof maps.shows_itself()
 }
 
 // Applies a step, and returns the one that leads back.
@@ -64,9 +63,7 @@ fn ShiftMaps.apply_step(edit self, take step: Step<V>) -> Step<V> {
 
   var back = Step<V> { to: proof_only(self) }
   back.records.reserve(step.records.size)
-  proof @shows_itself()
   while not step.records.is_empty() {
-    invariant identical(back.to, old self) and identical(step.to, old step.to)
     invariant if is_valid {
       @follows(old self) and step.starts_at(self) and back.starts_at(self)
     }
@@ -87,14 +84,7 @@ fn ShiftMaps.apply_step(edit self, take step: Step<V>) -> Step<V> {
 fn ShiftMaps.release_step(edit self, step: Step<V>) {
   claim if (old self).is_sound() { @follows(old self) and @shows(old self) }
 
-  proof @shows_itself()
-  for record in step.records {
-    invariant if (old self).is_sound() { @follows(old self) and @shows(old self) }
-
-    spec before = self
-    @release(record.change)
-    proof if (old self).is_sound() { @shows_through(before, old self) }
-  }
+  for record in step.records { @release(record.change) }
 }
 
 // Makes a family that can undo its latest `limit` steps.
@@ -104,7 +94,6 @@ pub fn UndoableMaps.new(limit: Int) -> UndoableMaps<V> {
   claim result.undo_count() == 0 and result.redo_count() == 0 and not result.has_edits()
 
   now = ShiftMaps<V>.new()
-  proof now.shows_itself()
   UndoableMaps { open: Step { to: proof_only(now) }, now, limit }
 }
 
@@ -133,13 +122,10 @@ pub fn UndoableMaps.finish(edit self) {
 
   if not @has_edits() { return }
   @past.push_back(replace(edit @open, Step { to: proof_only(@now) }))
-  proof @now.shows_itself()
   for step in @future.take() {
     invariant if (old self).is_sound() { @now.follows(old @now) and @now.shows(old @now) }
 
-    spec before = @now
     @now.release_step(step)
-    proof if (old self).is_sound() { @now.shows_through(before, old @now) }
   }
 
   if @past.size > @limit and @past.pop_front() is some(step) {
@@ -155,9 +141,7 @@ pub fn UndoableMaps.cancel(edit self) {
   claim if (old self).is_sound() { @now.answers_like(@step_start()) }
 
   cancelled = @now.apply_step(replace(edit @open, Step { to: @open.to }))
-  spec before = @now
   @now.release_step(cancelled)
-  proof if (old self).is_sound() { @now.shows_through(before, @open.to) }
 }
 
 // Finishes, and then takes back the latest step. It returns whether there was one.
@@ -172,13 +156,10 @@ pub fn UndoableMaps.undo(edit self) -> Bool {
 
   @finish()
   step = @past.pop_back() else return false
-  spec (finished, goal) = (self, step.to)
+  spec goal = step.to
   @future.push(@cross(step))
   proof if (old self).is_sound() {
     if @past.size > 0 { @past[@past.size - 1].also_starts_at(@now, goal) }
-    if @future.size > 1 {
-      @future[@future.size - 2].also_starts_at(finished.now, finished.open.to)
-    }
   }
 
   true
@@ -192,10 +173,8 @@ pub fn UndoableMaps.redo(edit self) -> Bool {
 
   if @has_edits() { return false }
   step = @future.pop() else return false
-  spec goal = step.to
   @past.push_back(@cross(step))
   proof if (old self).is_sound() {
-    if @future.size > 0 { @future[@future.size - 1].also_starts_at(@now, goal) }
     if @past.size > 1 { @past[@past.size - 2].also_starts_at(old @now, old @open.to) }
   }
 
@@ -215,10 +194,8 @@ fn UndoableMaps.cross(edit self, take step: Step<V>) -> Step<V> {
       and @open.starts_at(@now)
   }
 
-  proof if is_valid { step.also_starts_at(@now, @open.to) }
   back = @now.apply_step(step)
   @open = Step { to: proof_only(@now) }
-  proof @now.shows_itself()
   back
 }
 

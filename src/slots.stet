@@ -230,7 +230,6 @@ pub fn Slots.separate(edit self, leader: EntryId) -> EntryId {
     prove @has_sound_rings()
     prove @has_sound_joins()
     prove @is_sound()
-    prove @is_live(follower) and not (old self).is_live(follower)
     prove (old self).has_combined(self, leader, follower)
   }
 

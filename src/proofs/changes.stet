@@ -238,11 +238,6 @@ proof fn ShiftMaps.shelving_is_reversible(
 
   claim Change<V>.shelve(leader).leads(fuller, self)
   claim Change<V>.restore(leader, place, value).leads(self, fuller)
-
-  prove every handle: Handle<V> {
-    (fuller.bond(handle).leader == ticket_of(leader))
-      == (fuller.fate(handle) == fuller.fate(leader))
-  }
 }
 
 proof fn ShiftMaps.attaching_is_reversible(
@@ -261,11 +256,6 @@ proof fn ShiftMaps.attaching_is_reversible(
 
   claim Change<V>.attach(leader, follower).leads(apart, self)
   claim Change<V>.detach(leader, follower, place, value).leads(self, apart)
-
-  prove every handle: Handle<V> {
-    (apart.bond(handle).leader == ticket_of(follower))
-      == (apart.fate(handle) == apart.fate(follower))
-  }
 
   prove every handle: Handle<V> {
     if apart.fate(handle) == apart.fate(follower) {

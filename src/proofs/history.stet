@@ -17,11 +17,7 @@ spec fn Step.starts_at(self, maps: ShiftMaps<V>) -> Bool {
 proof fn Step.also_starts_at(self, maps: ShiftMaps<V>, earlier: ShiftMaps<V>) {
   require @starts_at(earlier), maps.shows(earlier)
   claim @starts_at(maps)
-
-  maps.shows_through(earlier, @start(@records.size))
 }
-
-proof fn ShiftMaps.shows_itself(self) { claim @shows(self) }
 
 proof fn ShiftMaps.shows_through(self, middle: ShiftMaps<V>, earliest: ShiftMaps<V>) {
   require @shows(middle), middle.shows(earliest)
