@@ -41,6 +41,14 @@ pub data MergeReport {
   collisions: Size = 0,
 }
 
+// What a move did.
+pub data MoveReport {
+  // How many entries the passage had.
+  entries: Size = 0,
+  // How many of them landed on an entry that stayed.
+  collisions: Size = 0,
+}
+
 pub data KeyTaken { key: Int }
 
 KeyTaken is Shown {
@@ -52,6 +60,14 @@ pub data Overflow { key: Int, delta: Int }
 
 Overflow is Shown {
   fn text(self) -> Text { "shifting the key {@key} by {@delta} would overflow" }
+}
+
+// A move would have taken the entry at `key`, its passage's last, outside Int's range. The distance
+// from a first key to a landing key needn't fit in an Int.
+pub data MoveOverflow { key: Int, delta: i128 }
+
+MoveOverflow is Shown {
+  fn text(self) -> Text { "moving the key {@key} by {@delta} would overflow" }
 }
 
 // How many entries a leaf can hold, and how many children a branch can. Halving or doubling either
@@ -660,6 +676,61 @@ fn ShiftMaps.settle_all(
     @forest.settle(collision, combine)
   }
 }
+
+// Moves a passage, which is the entries of `source` from `first` to `last` inclusive, into
+// `target`, so that `first` would fall on `landing`. The two maps may be one. Where an entry lands
+// on one that isn't moving, lowest key first, `combine` is given the key, the value that stayed and
+// the one that arrived. If any key would overflow, it fails and changes nothing.
+//
+// It takes O(log n) more time than merging the passage would.
+pub fn ShiftMaps.move_passage(
+  edit self,
+  source: MapId,
+  first: Int,
+  last: Int,
+  target: MapId,
+  landing: Int,
+  combine: fn(Int, take V, take V) -> V,
+) -> MoveReport fails MoveOverflow {
+  require @has_map(source), @has_map(target)
+
+  delta = @plan_move(source, first, last, landing) else return MoveReport {}
+  passage = @lift(source, first, last)
+  entries = @size(passage)
+  @shift_far(passage, delta)
+  MoveReport { entries, collisions: @merge(target, passage, combine).collisions }
+}
+
+// Returns how far a passage has to go, or none if it has no entries.
+fn ShiftMaps.plan_move(self, source: MapId, first: Int, last: Int, landing: Int) -> i128?
+    fails MoveOverflow {
+  key = try @at_or_before(source, last)?.key
+  if key < first { return none }
+
+  // No entry lands below `landing`, so if any overflows, the last does.
+  delta = i128(landing) - first
+  if key + delta > Int.max_value() { fail MoveOverflow { key, delta } }
+  delta
+}
+
+// Moves the entries from `first` to `last` into a new map, and returns that.
+fn ShiftMaps.lift(edit self, map: MapId, first: Int, last: Int) -> MapId {
+  lifted = @split(map, first)
+  if last < Int.max_value() { @pour(map, @split(lifted, last + 1)) }
+  lifted
+}
+
+// Shifts a map that has room for it, by a distance that may take up to three shifts.
+fn ShiftMaps.shift_far(edit self, map: MapId, delta: i128) {
+  var left = delta
+  while left != 0 {
+    @shift(map, stride(left)) catch _ { panic("there's room for the whole distance") }
+    left -= stride(left)
+  }
+}
+
+// As much of a distance as one shift can cover.
+fn stride(delta: i128) -> Int { Int(delta.clamp(Int.min_value(), Int.max_value())) }
 
 fn ShiftMaps.tree(self, map: MapId) -> Tree { @maps.tree(number_of(map)) }
 

@@ -160,3 +160,19 @@ test "a value needn't be one that can be copied" {
   expect maps.entries(target).map(entry => entry.value.cents) == [12]
   expect maps.remove(handle)?.cents == 12
 }
+
+test "nor need the values that a move carries and combines" {
+  var maps = ShiftMaps<Voucher>.new()
+  map = maps.add_map()
+  for key in [1, 2, 3] { _ = maps.insert(map, key, Voucher { cents: key }) }
+  _ = maps.move_passage(map, 1, 2, map, 2, (_, a, b) => Voucher { cents: a.cents + b.cents })
+  expect maps.entries(map).map(entry => entry.value.cents) == [1, 5]
+}
+
+test "a move leaves no map behind" {
+  var maps = ShiftMaps<Int>.new()
+  map = map_of(edit maps, [10, 20, 30])
+  _ = maps.move_passage(map, 20, 20, map, 25, (_, staying, _) => staying)
+  expect maps.maps.id_of(0) == map
+  for number in [u32(1), 2] { expect not maps.has_map(maps.maps.id_of(number)) }
+}

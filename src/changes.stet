@@ -273,9 +273,7 @@ fn ShiftMaps.move_entry(edit self, entry: EntryId, place: Location) {
 fn ShiftMaps.move_whole(edit self, run: Run) {
   claim if (old self).can_carry(run) { @has_carried(old self, run) }
 
-  lifted = @split(run.from, run.first)
-  if run.last < Int.max_value() { @pour(run.from, @split(lifted, run.last + 1)) }
-  @pour(run.to, lifted)
+  @pour(run.to, @lift(run.from, run.first, run.last))
 }
 
 // Merges two maps that have no key in common.

@@ -1,7 +1,10 @@
 // Runs the package beside a plain list of rows, through its public calls alone, and compares all
 // that a caller can see after every step.
 import random
-import shiftmap { Entry, Handle, KeyTaken, Location, MapId, MergeReport, Overflow, ShiftMaps }
+import shiftmap {
+  Entry, Handle, KeyTaken, Location, MapId, MergeReport, MoveOverflow, MoveReport, Overflow,
+  ShiftMaps,
+}
 
 data Row { map: MapId, key: Int, value: Text, handles: List<Handle<Text>> }
 
@@ -19,6 +22,7 @@ type Step =
   | split(u8, Int)
   | shift(u8, Int)
   | merge(u8, u8)
+  | move(u8, Int, Int, u8, Int)
   | remove_map(u8)
   | look(u8, Int, Int)
 
@@ -33,6 +37,8 @@ fn World.apply(edit self, step: Step) {
       removed = @pick_and_forget(source)
       @merge(@pick(target), removed)
     }
+    :move(source, first, last, target, landing) =>
+      @move(@pick(source), first, last, @pick(target), landing)
     :remove_map(map) => {
       removed = @pick_and_forget(map)
       @real.remove_map(removed)
@@ -121,14 +127,53 @@ fn World.merge(edit self, target: MapId, source: MapId) {
 
 fn World.merge_key(edit self, target: MapId, source: MapId, key: Int) -> Origin {
   arriving = @rows.remove(@row_at(source, key) else return :target)
-  staying = @row_at(target, key) else {
-    @rows.push(Row { ..arriving, map: target })
-    return :source
+  if @land(arriving, target, key) { :both } else { :source }
+}
+
+// Puts a row in a map, and returns whether it collided.
+fn World.land(edit self, arriving: Row, map: MapId, key: Int) -> Bool {
+  staying = @row_at(map, key) else {
+    @rows.push(Row { ..arriving, map, key })
+    return false
   }
 
   @rows[staying].value = "({@rows[staying].value} {arriving.value} at {key})"
   @rows[staying].handles.extend(arriving.handles)
-  :both
+  true
+}
+
+fn World.move(edit self, source: MapId, first: Int, last: Int, target: MapId, landing: Int) {
+  keys = @keys(source).filter(key => first <= key <= last)
+  delta = i128(landing) - first
+  if keys.any(key => Int.of(key + delta) is none) {
+    expect @real.move_passage(
+      source,
+      first,
+      last,
+      target,
+      landing,
+      (_, _, _) => panic("refused"),
+    ) fails MoveOverflow(error) and error == MoveOverflow { key: keys[keys.size - 1], delta }
+    return
+  }
+
+  var passage = List<Row>(), collided = List<Int>(), combined = List<Int>()
+  for key in keys {
+    passage.push(@rows.remove(@row_at(source, key) else panic("it's a key")))
+  }
+
+  for row in passage {
+    key = Int(row.key + delta)
+    if @land(row, target, key) { collided.push(key) }
+  }
+
+  report = @real.move_passage(source, first, last, target, landing, (key, a, b) => {
+    combined.push(key)
+    "({a} {b} at {key})"
+  })
+
+  expect combined == collided
+  expect report == MoveReport { entries: keys.size, collisions: collided.size }
 }
 
 fn World.look(self, map: MapId, key: Int, last: Int) {
@@ -178,14 +223,16 @@ test "any steps agree with the model" (steps: List<Step>) {
 fn crowded_step(edit rng: random.Rng, spacing: Int) -> Step {
   map = u8(rng.below(256))
   key = (rng.below(64) - 32) * spacing
-  match rng.below(100) {
+  (last, landing) = ((rng.below(64) - 32) * spacing, (rng.below(64) - 32) * spacing)
+  match rng.below(120) {
     0..=49 => :insert(map, key)
     50..=59 => :remove(u16(rng.below(65_536)))
     60..=69 => :split(map, key)
     70..=79 => :shift(map, (rng.below(17) - 8) * spacing)
     80..=91 => :merge(map, u8(rng.below(256)))
     92 => :remove_map(map)
-    else => :look(map, key, (rng.below(64) - 32) * spacing)
+    93..=99 => :look(map, key, last)
+    else => :move(map, key, last, if rng.below(2) == 0 { map } else { u8(rng.below(256)) }, landing)
   }
 }
 
@@ -194,7 +241,7 @@ test "crowded maps agree with the model, even across all of Int's range" (
   is_wide: Bool,
 ) {
   var world = World {}, rng = random.new(seed)
-  for _ in 0..150 {
+  for _ in 0..180 {
     world.apply(crowded_step(edit rng, if is_wide { 1 << 58 } else { 1 }))
   }
 }
@@ -204,4 +251,27 @@ test "an overflow names the first key if that would overflow, and otherwise the 
   sign = each(1, -1)
   for key in [10, 20, 30] { world.apply(:insert(0, sign * key)) }
   world.apply(:shift(0, sign * (Int.max_value() - each(5, 15, 25, 35))))
+}
+
+const lowest = Int.min_value()
+const highest = Int.max_value()
+const edges = [lowest, lowest + 1, -1, 0, 1, highest - 1, highest]
+
+test "every move among the keys at the ends and the middle of Int's range agrees with the model" {
+  var start = World {}
+  for key in edges {
+    for map in [u8(0), 1] { start.apply(:insert(map, key)) }
+  }
+
+  // Without its entry, the last key doesn't hold a move back.
+  if each(false, true) { start.apply(:remove(12)) }
+  target = each(u8(0), 1)
+  for first in edges {
+    for last in edges {
+      for landing in edges {
+        var world = copy start
+        world.apply(:move(0, first, last, target, landing))
+      }
+    }
+  }
 }
