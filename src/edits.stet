@@ -137,9 +137,7 @@ pub fn UndoableMaps.split(edit self, map: MapId, key: Int) -> MapId {
     }
   }
 
-  lifted = @add_map()
-  @perform(:move(Run { from: map, to: lifted, first: key, last: Int.max_value() }))
-  lifted
+  @lift(map, key, Int.max_value())
 }
 
 pub fn UndoableMaps.shift(edit self, map: MapId, delta: Int) fails Overflow {
@@ -206,6 +204,39 @@ pub fn UndoableMaps.merge(
   @perform(:shelve_map(source))
   proof if (old self).is_sound() { @now.look_at_entries() }
   report
+}
+
+// Takes O(log n) more time than merging the passage would. With no entries to move, it's no edit.
+pub fn UndoableMaps.move_passage(
+  edit self,
+  source: MapId,
+  first: Int,
+  last: Int,
+  target: MapId,
+  landing: Int,
+  combine: fn(Int, take V, take V) -> V,
+) -> MoveReport fails MoveOverflow {
+  require @has_map(source), @has_map(target)
+
+  delta = @now.plan_move(source, first, last, landing) else return MoveReport {}
+  passage = @lift(source, first, last)
+  entries = @size(passage)
+  @shift_far(passage, delta)
+  MoveReport { entries, collisions: @merge(target, passage, combine).collisions }
+}
+
+fn UndoableMaps.lift(edit self, map: MapId, first: Int, last: Int) -> MapId {
+  lifted = @add_map()
+  @perform(:move(Run { from: map, to: lifted, first, last }))
+  lifted
+}
+
+fn UndoableMaps.shift_far(edit self, map: MapId, delta: i128) {
+  var left = delta
+  while left != 0 {
+    @shift(map, stride(left)) catch _ { panic("there's room for the whole distance") }
+    left -= stride(left)
+  }
 }
 
 // Makes one entry in the target of the two that have a key.

@@ -1,7 +1,9 @@
 // Runs a history beside the plain way to undo, which copies a whole ShiftMaps for each step, and
 // compares what every handle and id that was ever given out finds.
 import random
-import shiftmap { Handle, KeyTaken, Location, MapId, Overflow, ShiftMaps, UndoableMaps }
+import shiftmap {
+  Handle, KeyTaken, Location, MapId, MoveOverflow, Overflow, ShiftMaps, UndoableMaps,
+}
 
 // Plain maps, with their own name for each id and handle that the steps in effect have given out.
 data Version {
@@ -30,6 +32,7 @@ type Call =
   | split(u8, Int)
   | shift(u8, Int)
   | merge(u8, u8)
+  | move(u8, Int, Int, u8, Int)
   | add_map
   | remove_map(u8)
   | finish
@@ -50,6 +53,8 @@ fn World.make(edit self, call: Call) {
     }
     :shift(map, delta) => @shift(@pick_map(map) else return, delta)
     :merge(target, source) => @merge(@pick_map(target) else return, @pick_map(source) else return)
+    :move(source, first, last, target, landing) =>
+      @move(@pick_map(source) else return, first, last, @pick_map(target) else return, landing)
     :add_map => @note_map(@real.add_map(), @now.plain.add_map())
     :remove_map(map) => {
       (id, plain) = @pick_map(map) else return
@@ -157,6 +162,37 @@ fn World.merge(edit self, target: (MapId, MapId), source: (MapId, MapId)) {
   @has_edits = true
 }
 
+fn World.move(
+  edit self,
+  source: (MapId, MapId),
+  first: Int,
+  last: Int,
+  target: (MapId, MapId),
+  landing: Int,
+) {
+  var calls = List<Int>(), plain_calls = List<Int>()
+  report = @now.plain.move_passage(source.1, first, last, target.1, landing, (key, a, b) => {
+    combine(edit plain_calls, key, a, b)
+  }) catch MoveOverflow(refusal) {
+    expect @real.move_passage(
+      source.0,
+      first,
+      last,
+      target.0,
+      landing,
+      (_, _, _) => panic("no"),
+    ) fails MoveOverflow(error) and error == refusal
+    return
+  }
+
+  expect report == @real.move_passage(source.0, first, last, target.0, landing, (key, a, b) => {
+    combine(edit calls, key, a, b)
+  })
+
+  expect calls == plain_calls
+  if report.entries > 0 { @has_edits = true }
+}
+
 fn World.plain_id(self, id: MapId) -> MapId? { (try @now.ids.first_where(pair => pair.0 == id)).1 }
 
 fn World.compare(self) {
@@ -215,7 +251,9 @@ test "any calls agree with copying the maps" (calls: List<Call>, limit: u8) {
 fn crowded_call(edit rng: random.Rng, reach: Int, spacing: Int) -> Call {
   (map, handle) = (u8(rng.below(256)), u16(rng.below(65_536)))
   key = (rng.below(2 * reach) - reach) * spacing
-  match rng.below(100) {
+  last = (rng.below(2 * reach) - reach) * spacing
+  landing = (rng.below(2 * reach) - reach) * spacing
+  match rng.below(120) {
     0..=29 => :insert(map, key)
     30..=33 => :remove(handle)
     34..=37 => :set(handle, "set at {key}")
@@ -227,7 +265,8 @@ fn crowded_call(edit rng: random.Rng, reach: Int, spacing: Int) -> Call {
     76..=86 => :finish
     87..=88 => :cancel
     89..=94 => :undo
-    else => :redo
+    95..=99 => :redo
+    else => :move(map, key, last, if rng.below(2) == 0 { map } else { u8(rng.below(256)) }, landing)
   }
 }
 
@@ -238,7 +277,7 @@ test "crowded maps agree with copying them, even across all of Int's range" (
   var rng = random.new(seed)
   var world = World.new([0, 1, 3, 100][rng.below(4)])
   for call in [Call.add_map, :add_map, :finish] { world.make(call) }
-  for _ in 0..200 {
+  for _ in 0..240 {
     world.make(crowded_call(edit rng, 4, if is_wide { 1 << 61 } else { 1 }))
     world.compare()
   }
@@ -258,7 +297,7 @@ test "long maps, with runs of many lengths, agree with copying them" {
   }
 
   for call in [Call.finish, :merge(0, 1), :undo, :redo] { world.make(call) }
-  for _ in 0..60 {
+  for _ in 0..72 {
     world.make(crowded_call(edit rng, 1000, 1))
     world.compare()
   }

@@ -18,6 +18,8 @@ type Call =
   | shift
   | merge_into
   | merge_from
+  | move_into
+  | move_from
 
 fn make_call(call: Call, edit maps: ShiftMaps<Int>, map: MapId, other: MapId) {
   match call {
@@ -33,6 +35,8 @@ fn make_call(call: Call, edit maps: ShiftMaps<Int>, map: MapId, other: MapId) {
     :shift => maps.shift(map, 1) catch _ {}
     :merge_into => _ = maps.merge(map, other, (_, staying, _) => staying)
     :merge_from => _ = maps.merge(other, map, (_, staying, _) => staying)
+    :move_into => _ = maps.move_passage(other, 1, 2, map, 0, (_, a, _) => a) catch _ { return }
+    :move_from => _ = maps.move_passage(map, 2, 1, other, 0, (_, a, _) => a) catch _ { return }
   }
 }
 
@@ -93,6 +97,8 @@ fn make_undoable_call(call: Call, edit maps: UndoableMaps<Int>, map: MapId, othe
     :shift => maps.shift(map, 1) catch _ {}
     :merge_into => _ = maps.merge(map, other, (_, staying, _) => staying)
     :merge_from => _ = maps.merge(other, map, (_, staying, _) => staying)
+    :move_into => _ = maps.move_passage(other, 1, 2, map, 0, (_, a, _) => a) catch _ { return }
+    :move_from => _ = maps.move_passage(map, 2, 1, other, 0, (_, a, _) => a) catch _ { return }
   }
 }
 
