@@ -2,7 +2,7 @@
 // that should be cheap are repeated so often that this would take hours if they visited every
 // entry.
 import random
-import shiftmap { Handle, Location, MapId, MergeReport, ShiftMaps, UndoableMaps }
+import shiftmap { Handle, Location, MapId, MergeReport, MoveReport, ShiftMaps, UndoableMaps }
 
 const size = 1 << 20
 const repeats = 100_000
@@ -87,6 +87,57 @@ fn run_collisions() {
   verify(pairs.all(((a, b)) => maps.get(a) is none and maps.get(b) is none), "remove_map")
 }
 
+const half = MoveReport { entries: 500_000 }
+
+// Moves the middle half of a map to another map and back.
+fn run_moves() {
+  var maps = ShiftMaps<Int>.new()
+  (a, b) = (maps.add_map(), maps.add_map())
+  handles = List.filled_by(1_000_000, i => maps.insert(a, 1000 * i, i))
+  timed("move half a map there and back", 50_000, _ => {
+    there = maps.move_passage(a, 250_000_000, 749_999_999, b, 0, (_, staying, _) => staying)
+    back = maps.move_passage(b, 0, 499_999_999, a, 250_000_000, (_, staying, _) => staying)
+    verify(there == half and back == half, "the counts of a move")
+  })
+
+  verify_unmoved(maps, a, handles)
+  timed("move it among the other half", 1, _ => {
+    report = maps.move_passage(a, 0, 499_999_999, a, 500_000_001, (_, staying, _) => staying)
+    verify(report == half and maps.size(a) == 1_000_000, "an interleaved move")
+  })
+}
+
+fn verify_unmoved(maps: ShiftMaps<Int>, map: MapId, handles: [Handle<Int>]) {
+  verify(maps.size(map) == handles.size, "the size after moving back")
+  for i, handle in handles {
+    verify(maps.locate(handle) == Location { map, key: 1000 * i }, "a place after moving back")
+    verify(maps.get(handle) == i, "a value after moving back")
+  }
+}
+
+fn run_undoable_moves() {
+  var maps = UndoableMaps<Int>.new(10)
+  (a, b) = (maps.add_map(), maps.add_map())
+  handles = List.filled_by(1_000_000, i => maps.insert(a, 1000 * i, i))
+  maps.finish()
+  timed("move half a map there and back", 50_000, _ => {
+    there = maps.move_passage(a, 250_000_000, 749_999_999, b, 0, (_, staying, _) => staying)
+    maps.finish()
+    back = maps.move_passage(b, 0, 499_999_999, a, 250_000_000, (_, staying, _) => staying)
+    maps.finish()
+    verify(there == half and back == half, "the counts of a move")
+  })
+
+  verify_unmoved(maps.now, a, handles)
+  timed("move it among the other half", 1, _ => {
+    report = maps.move_passage(a, 0, 499_999_999, a, 500_000_001, (_, staying, _) => staying)
+    verify(report == half and maps.size(a) == 1_000_000, "an interleaved move")
+  })
+
+  timed("  undo", 1, _ => verify(maps.undo(), "undo"))
+  verify_unmoved(maps.now, a, handles)
+}
+
 // Lifts out the later half of a map, slides it and drops it back, with a history that's soon full.
 fn run_long_history() {
   var maps = UndoableMaps<Int>.new(1000)
@@ -151,9 +202,11 @@ fn main() {
   run_single_calls()
   for runs in [2, 32, 1024, 32_768, size] { run_merge(runs) }
   run_collisions()
+  run_moves()
 
   Console.print("With a history:")
   run_long_history()
   for runs in [2, 1024, 32_768, 65_536, 131_072, size] { run_undoable_merge(runs) }
   run_undoable_collisions()
+  run_undoable_moves()
 }

@@ -2,7 +2,16 @@
 import shiftmap { MapId, ShiftMaps }
 import ./meter { cost_of }
 
-type Call = insert | look | locate | remove | shift | split_and_merge | drop_one_in | discard
+type Call =
+  | insert
+  | look
+  | locate
+  | remove
+  | shift
+  | split_and_merge
+  | drop_one_in
+  | discard
+  | move_half
 
 // Makes a call at 64 keys that are spread over a map, which has the even keys below `2 * size`.
 fn repeat(call: Call, edit maps: ShiftMaps<Int>, map: MapId, size: Size) {
@@ -23,6 +32,18 @@ fn repeat(call: Call, edit maps: ShiftMaps<Int>, map: MapId, size: Size) {
       :split_and_merge => _ = maps.merge(map, maps.split(map, key), (_, staying, _) => staying)
       :drop_one_in => _ = maps.merge(map, add_single(edit maps, key), (_, staying, _) => staying)
       :discard => maps.remove_map(add_single(edit maps, key))
+      :move_half => for (first, landing) in [(key / 2, 4 * size), (4 * size, key / 2)] {
+        _ = maps.move_passage(
+          map,
+          first,
+          first + size,
+          map,
+          landing,
+          (_, staying, _) => staying,
+        ) catch _ {
+          panic("keys are small")
+        }
+      }
     }
   }
 }
@@ -58,7 +79,13 @@ test "a call costs no more beside a thousand other maps" {
 }
 
 // The calls that have to visit every entry.
-type Pass = entries | remove_map | merge_alternating | merge_colliding
+type Pass =
+  | entries
+  | remove_map
+  | merge_alternating
+  | merge_colliding
+  | move_alternating
+  | move_colliding
 
 fn pass_cost(pass: Pass, size: Size) -> Int {
   var maps = ShiftMaps<Int>.new()
@@ -70,6 +97,19 @@ fn pass_cost(pass: Pass, size: Size) -> Int {
     :remove_map => scratch.remove_map(map)
     :merge_alternating | :merge_colliding =>
       _ = scratch.merge(map, other, (_, staying, _) => staying)
+    :move_alternating | :move_colliding => {
+      landing = Int(pass is :move_alternating)
+      _ = scratch.move_passage(
+        other,
+        0,
+        2 * size,
+        map,
+        landing,
+        (_, staying, _) => staying,
+      ) catch _ {
+        panic("keys are small")
+      }
+    }
   })
 }
 

@@ -12,6 +12,9 @@ type Edit =
   | remove_map
   | merge_alternating
   | merge_colliding
+  | move_half
+  | move_alternating
+  | move_colliding
 
 // Both maps have the even keys from 0 on, and the key is one of those.
 fn make(kind: Edit, edit maps: UndoableMaps<Int>, map: MapId, other: MapId, key: Int) {
@@ -29,6 +32,15 @@ fn make(kind: Edit, edit maps: UndoableMaps<Int>, map: MapId, other: MapId, key:
       join(edit maps, map, other)
     }
     :merge_colliding => join(edit maps, map, other)
+    :move_half => move(edit maps, map, key / 2, key / 2 + maps.size(map), other, -1_000_000)
+    :move_alternating => move(edit maps, other, 0, Int.max_value(), map, 1)
+    :move_colliding => move(edit maps, other, 0, Int.max_value(), map, 0)
+  }
+}
+
+fn move(edit maps: UndoableMaps<Int>, from: MapId, first: Int, last: Int, to: MapId, at: Int) {
+  _ = maps.move_passage(from, first, last, to, at, (_, staying, _) => staying) catch _ {
+    panic("keys are small")
   }
 }
 
@@ -67,13 +79,14 @@ fn cost_at(kind: Edit, size: Size, keys: Size, combined: Size = 0) -> Int {
 }
 
 test "an edit and its history cost at most twice as much in a map that's 25 times as long" {
-  kind = each(Edit.insert, :remove, :set, :shift, :split_and_merge, :drop_one_in)
+  kind = each(Edit.insert, :remove, :set, :shift, :split_and_merge, :drop_one_in, :move_half)
   expect cost_at(kind, 100_000, keys: 64) <= 2 * cost_at(kind, 4000, keys: 64)
 }
 
 // The sizes are small, since the meter stops at 65 ms.
 test "the history of a pass over 10 times as many entries costs under 15 times as much" {
-  kind = each(Edit.remove_map, :merge_alternating, :merge_colliding)
+  kind =
+    each(Edit.remove_map, :merge_alternating, :merge_colliding, :move_alternating, :move_colliding)
   expect cost_at(kind, 3000, keys: 1) < 15 * cost_at(kind, 300, keys: 1)
 }
 

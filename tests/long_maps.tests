@@ -1,7 +1,7 @@
 // Runs the package beside plain sorted lists, on maps that are long enough to need several levels
 // of nodes. model.tests checks more after each step, but its maps are short.
 import random
-import shiftmap { Entry, Handle, Location, MapId, MergeReport, ShiftMaps }
+import shiftmap { Entry, Handle, Location, MapId, MergeReport, MoveReport, ShiftMaps }
 
 data Cue { key: Int, value: Int, handles: List<Handle<Int>> }
 data Track { map: MapId, cues: List<Cue> = [] }
@@ -33,9 +33,15 @@ fn Track.shift(edit self, edit real: ShiftMaps<Int>, delta: Int) {
 }
 
 fn Track.merge(edit self, edit real: ShiftMaps<Int>, take source: Track) {
+  report = @absorb(source.cues)
+  expect real.merge(@map, source.map, (key, a, b) => combine(key, a, b)) == report
+}
+
+// Merges cues into the list alone.
+fn Track.absorb(edit self, take arriving: List<Cue>) -> MergeReport {
   var all = List<(Cue, Int)>(), origins = List<Int>()
   for cue in @cues.take() { all.push((cue, 1)) }
-  for cue in source.cues { all.push((cue, 2)) }
+  for cue in arriving { all.push((cue, 2)) }
   all.sort_by_int(((cue, _)) => cue.key)
   for (cue, origin) in take all {
     if edit @cues.last() is some(staying) and staying.key == cue.key {
@@ -51,8 +57,7 @@ fn Track.merge(edit self, edit real: ShiftMaps<Int>, take source: Track) {
   collisions = origins.count(origin => origin == 0)
   origins.dedup()
   runs = origins.count(origin => origin != 0)
-  expect real.merge(@map, source.map, (key, a, b) => combine(key, a, b))
-    == MergeReport { runs, collisions }
+  MergeReport { runs, collisions }
 }
 
 // Expects an entry to be the cue at a position, or to be none if that's past either end.
@@ -108,6 +113,43 @@ test "long maps agree with sorted lists" (seed: Int, scale: u8) {
       track.expect_entry(real.at_or_before(map, key - 1), at - 1)
       expect handles.all(handle => real.locate(handle) == Location { map, key })
       expect handles.has(try real.find(map, key))
+    }
+  }
+}
+
+test "moves in long maps agree with sorted lists" (seed: Int, scale: u8) {
+  spacing = [1, 1 << 24, 1 << 44][scale % 3]
+  var real = ShiftMaps<Int>.new(), rng = random.new(seed)
+  var tracks = [Track { map: real.add_map() }, Track { map: real.add_map() }]
+  for i in 0..2500 {
+    tracks[0].insert(edit real, (4 * i + rng.below(8)) * spacing)
+  }
+
+  for _ in 0..6 {
+    (from, to) = (Int(rng.below(4) == 0), Int(rng.below(4) == 0))
+    first = rng.below(10_000) * spacing
+    last = first + rng.below(1 << rng.below(14)) * spacing
+    delta = rng.between(-9, 9) * [1, 300][rng.below(2)] * spacing
+    passage = tracks[from].cues.filter(cue => first <= cue.key <= last)
+    tracks[from].cues.retain(cue => not (first <= cue.key <= last))
+    collisions =
+      tracks[to].absorb(passage.map(cue => Cue { ..cue, key: cue.key + delta })).collisions
+
+    (source, target) = (tracks[from].map, tracks[to].map)
+    expect real.move_passage(
+      source,
+      first,
+      last,
+      target,
+      first + delta,
+      (key, a, b) => combine(key, a, b),
+    ) == MoveReport { entries: passage.size, collisions }
+    for track in tracks { track.compare(real, first) }
+  }
+
+  for track in tracks {
+    for Cue { key, handles, .. } in track.cues {
+      expect handles.all(handle => real.locate(handle) == Location { map: track.map, key })
     }
   }
 }

@@ -13,6 +13,10 @@ fn join(edit maps: ShiftMaps<Int>, target: MapId, source: MapId) {
 
 // Makes every kind of edit near a key. The map has all the keys below `size`, before and after.
 fn edit_and_restore(edit maps: ShiftMaps<Int>, map: MapId, key: Int) {
+  for (first, landing) in [(key, -1000), (-1000, key)] {
+    _ = maps.move_passage(map, first, first + 300, map, landing, (_, staying, _) => staying)
+  }
+
   passage = maps.split(map, key)
   join(edit maps, map, maps.split(passage, key + 300))
 
@@ -56,6 +60,10 @@ test "losing ten bytes a round would be more than a session is allowed" {
 
 // The same edits as `edit_and_restore`, except that few entries are removed.
 fn edit_with_history(edit maps: UndoableMaps<Int>, map: MapId, key: Int) {
+  for (first, landing) in [(key, -1000), (-1000, key)] {
+    _ = maps.move_passage(map, first, first + 300, map, landing, (_, staying, _) => staying)
+  }
+
   passage = maps.split(map, key)
   _ = maps.merge(map, maps.split(passage, key + 1), (_, staying, _) => staying)
 
