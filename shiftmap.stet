@@ -15,7 +15,7 @@ import ./src/roster { Roster, number_of }
 import ./src/slots { Bond, EntryId, Fate, Ticket, ticket_of }
 
 part src/changes, src/history, src/edits
-part src/proofs/maps, src/proofs/changes, src/proofs/history
+part src/proofs/maps, src/proofs/changes, src/proofs/history, src/proofs/moves
 
 // Follows one entry wherever it goes, and finds nothing once that's removed. A combined entry has
 // several handles, which aren't `==`, so compare them with `is_same_entry`.
@@ -692,18 +692,53 @@ pub fn ShiftMaps.move_passage(
   landing: Int,
   combine: fn(Int, take V, take V) -> V,
 ) -> MoveReport fails MoveOverflow {
+  spec move = Move { source, first, last, target, landing }
+
   require @has_map(source), @has_map(target)
+  claim if fails { identical(self, old self) }
+  claim if (old self).is_sound() { fails == move.overflows(old self) }
+  claim if (old self).is_sound() and succeeds {
+    @keeps_maps(old self) and @has_placed(old self, move) and @has_landed(old self, move, combine)
+  }
+
+  claim if (old self).is_sound() and succeeds { result.entries == move.size(old self) }
+  claim if (old self).is_sound() and move.is_empty(old self) { identical(self, old self) }
 
   delta = @plan_move(source, first, last, landing) else return MoveReport {}
   passage = @lift(source, first, last)
+  proof if (old self).is_sound() {
+    @lift_keeps_count(old self, Run { from: source, to: passage, first, last })
+  }
+
   entries = @size(passage)
   @shift_far(passage, delta)
-  MoveReport { entries, collisions: @merge(target, passage, combine).collisions }
+  spec ready = self
+  merged = @merge(target, passage, combine)
+  proof if (old self).is_sound() {
+    @merge_completes_move(old self, ready, passage, move, combine)
+  }
+
+  MoveReport { entries, collisions: merged.collisions }
 }
 
 // Returns how far a passage has to go, or none if it has no entries.
 fn ShiftMaps.plan_move(self, source: MapId, first: Int, last: Int, landing: Int) -> i128?
     fails MoveOverflow {
+  spec move = Move { source, first, last, target: source, landing }
+
+  require @has_map(source)
+  claim if @is_sound() { fails == move.overflows(self) }
+  claim if @is_sound() and succeeds {
+    match result {
+      some(delta) => delta == landing - first and not move.is_empty(self)
+      none => move.is_empty(self) and move.size(self) == 0
+    }
+  }
+
+  proof if @is_sound() and first <= last and @is_clear(source, first, last) {
+    @forest.nodes.counts_add_up(number_of(source), first, first, last + 1, last)
+  }
+
   key = try @at_or_before(source, last)?.key
   if key < first { return none }
 
@@ -715,6 +750,11 @@ fn ShiftMaps.plan_move(self, source: MapId, first: Int, last: Int, landing: Int)
 
 // Moves the entries from `first` to `last` into a new map, and returns that.
 fn ShiftMaps.lift(edit self, map: MapId, first: Int, last: Int) -> MapId {
+  claim @maps.only_ages(old @maps)
+  claim if (old self).is_sound() {
+    @keeps_handles(old self) and @has_lifted(old self, Run { from: map, to: result, first, last })
+  }
+
   lifted = @split(map, first)
   if last < Int.max_value() { @pour(map, @split(lifted, last + 1)) }
   lifted
@@ -722,8 +762,18 @@ fn ShiftMaps.lift(edit self, map: MapId, first: Int, last: Int) -> MapId {
 
 // Shifts a map that has room for it, by a distance that may take up to three shifts.
 fn ShiftMaps.shift_far(edit self, map: MapId, delta: i128) {
+  claim @maps.only_ages(old @maps)
+  claim if (old self).is_sound() {
+    @keeps_handles(old self) and @has_shifted(old self, map, delta)
+  }
+
   var left = delta
   while left != 0 {
+    invariant @maps.only_ages(old @maps)
+    invariant if (old self).is_sound() {
+      @keeps_handles(old self) and @has_shifted(old self, map, delta - left)
+    }
+
     @shift(map, stride(left)) catch _ { panic("there's room for the whole distance") }
     left -= stride(left)
   }

@@ -281,6 +281,7 @@ fn ShiftMaps.pour(edit self, target: MapId, source: MapId) {
   spec run = Run { from: source, to: target, first: Int.min_value(), last: Int.max_value() }
   spec is_valid = (old self).can_pour(target, source)
 
+  claim @maps.only_ages(old @maps)
   claim if is_valid {
     @keeps_handles(old self)
       and @has_removed_map(old self, source)

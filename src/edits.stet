@@ -216,24 +216,60 @@ pub fn UndoableMaps.move_passage(
   landing: Int,
   combine: fn(Int, take V, take V) -> V,
 ) -> MoveReport fails MoveOverflow {
+  spec move = Move { source, first, last, target, landing }
+
   require @has_map(source), @has_map(target)
+  claim if fails { identical(self, old self) }
+  claim if (old self).is_sound() { fails == move.overflows(old @now) }
+  claim if (old self).is_sound() and succeeds {
+    @now.keeps_maps(old @now)
+      and @now.has_placed(old @now, move)
+      and @now.has_landed(old @now, move, combine)
+  }
+
+  claim if (old self).is_sound() and succeeds { result.entries == move.size(old @now) }
+  claim if (old self).is_sound() and succeeds {
+    if move.is_empty(old @now) { identical(self, old self) } else { @has_edited(old self) }
+  }
 
   delta = @now.plan_move(source, first, last, landing) else return MoveReport {}
   passage = @lift(source, first, last)
+  proof if (old self).is_sound() {
+    @now.lift_keeps_count(old @now, Run { from: source, to: passage, first, last })
+  }
+
   entries = @size(passage)
   @shift_far(passage, delta)
-  MoveReport { entries, collisions: @merge(target, passage, combine).collisions }
+  spec ready = @now
+  merged = @merge(target, passage, combine)
+  proof if (old self).is_sound() {
+    @now.merge_completes_move(old @now, ready, passage, move, combine)
+  }
+
+  MoveReport { entries, collisions: merged.collisions }
 }
 
 fn UndoableMaps.lift(edit self, map: MapId, first: Int, last: Int) -> MapId {
+  claim if (old self).is_sound() {
+    @has_edited(old self) and @now.has_lifted(old @now, Run { from: map, to: result, first, last })
+  }
+
   lifted = @add_map()
   @perform(:move(Run { from: map, to: lifted, first, last }))
   lifted
 }
 
 fn UndoableMaps.shift_far(edit self, map: MapId, delta: i128) {
+  claim if (old self).is_sound() {
+    @continues(old self) and @now.has_shifted(old @now, map, delta)
+  }
+
   var left = delta
   while left != 0 {
+    invariant if (old self).is_sound() {
+      @continues(old self) and @now.has_shifted(old @now, map, delta - left)
+    }
+
     @shift(map, stride(left)) catch _ { panic("there's room for the whole distance") }
     left -= stride(left)
   }

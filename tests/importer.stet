@@ -1,6 +1,6 @@
 // Nothing runs this. It sees only what an importing program does, and shows that the package's
 // claims are enough to prove what an editor relies on.
-import shiftmap { Handle, Location, MapId, Overflow, ShiftMaps, UndoableMaps }
+import shiftmap { Handle, Location, MapId, MoveOverflow, Overflow, ShiftMaps, UndoableMaps }
 
 // Lifts out the cues from a moment on, slides them and drops them among the rest. No cue is lost or
 // left in another map, and each is just where it was sent. If the slide is refused, none has moved.
@@ -51,6 +51,64 @@ pub fn drop_on(edit cues: ShiftMaps<Int>, cue: Handle<Int>, level: Int) -> Handl
   dropped
 }
 
+// Drags a selection along its track. Wherever it's dropped, and even if that's refused, no cue is
+// lost, no selected cues swap or run together, and no cue outside the selection is disturbed.
+pub fn drag(edit cues: ShiftMaps<Int>, track: MapId, first: Int, last: Int, playhead: Int) {
+  require cues.has_map(track)
+  claim if (old cues).is_sound() {
+    every cue: Handle<Int> {
+      cues.place(cue)?.map == (old cues).place(cue)?.map
+        and (is_selected((old cues).place(cue), track, first, last)
+          or cues.place(cue) == (old cues).place(cue))
+    }
+  }
+
+  claim if (old cues).is_sound() {
+    every a: Handle<Int> {
+      every b: Handle<Int> {
+        (was_a, was_b) = ((old cues).place(a), (old cues).place(b))
+        if is_selected(was_a, track, first, last)
+            and is_selected(was_b, track, first, last)
+            and is_earlier(was_a, was_b) {
+          is_earlier(cues.place(a), cues.place(b))
+        }
+      }
+    }
+  }
+
+  _ = cues.move_passage(
+    track,
+    first,
+    last,
+    track,
+    playhead,
+    (_, staying, _) => staying,
+  ) catch MoveOverflow(_) {
+    return
+  }
+}
+
+spec fn is_selected(place: Location?, track: MapId, first: Int, last: Int) -> Bool {
+  place is some(at) and at.map == track and first <= at.key <= last
+}
+
+spec fn is_earlier(a: Location?, b: Location?) -> Bool {
+  a is some(x) and b is some(y) and x.key < y.key
+}
+
+// Cuts a selection to a clipboard and pastes it back. Neither move is refused, and all is as it
+// was.
+pub fn cut_and_paste(edit cues: ShiftMaps<Int>, track: MapId, first: Int, last: Int) {
+  require cues.has_map(track)
+  claim if (old cues).is_sound() { succeeds and cues.answers_like(old cues) }
+
+  clipboard = cues.add_map()
+  (start, end) = (Int.min_value(), Int.max_value())
+  _ = cues.move_passage(track, first, last, clipboard, start, (_, _, _) => 0)
+  _ = cues.move_passage(clipboard, start, end, track, first, (_, _, _) => 0)
+  cues.remove_map(clipboard)
+}
+
 // Slides some cues as one step, and takes it back. All is as it was, even if cues collided or the
 // slide was refused, and whatever the finish has forgotten or discarded.
 pub fn try_slide(edit cues: UndoableMaps<Int>, track: MapId, from: Int, delta: Int) {
@@ -64,6 +122,16 @@ pub fn try_slide(edit cues: UndoableMaps<Int>, track: MapId, from: Int, delta: I
   cues.shift(lifted, delta) catch Overflow(_) {}
   _ = cues.merge(track, lifted, (_, staying, arriving) => max(staying, arriving))
   _ = cues.undo()
+}
+
+// A move that's cancelled leaves nothing behind, whatever it collided with.
+pub fn try_move(edit cues: UndoableMaps<Int>, from: MapId, first: Int, last: Int, to: MapId) {
+  require cues.has_map(from), cues.has_map(to)
+  claim if (old cues).is_sound() { cues.now.answers_like(old cues.now) }
+
+  cues.finish()
+  _ = cues.move_passage(from, first, last, to, 0, (_, staying, arriving) => max(staying, arriving))
+  cues.cancel()
 }
 
 // Looking two steps back and returning loses nothing, not even edits that weren't finished.

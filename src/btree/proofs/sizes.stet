@@ -29,6 +29,23 @@ pub proof fn Nodes.counts_add_up(self, owner: u32, low: Int, gap_low: Int, next:
   }
 }
 
+pub proof fn Nodes.same_keys_count_alike(
+  self,
+  owner: u32,
+  other: Nodes<V, width, fanout>,
+  other_owner: u32,
+  low: Int,
+  high: Int,
+) {
+  require every key in low..=high { @has_key(owner, key) == other.has_key(other_owner, key) }
+  decreases max(high - low + 1, 0)
+  claim @key_count(owner, low, high) == other.key_count(other_owner, low, high)
+
+  if high >= low {
+    @same_keys_count_alike(owner, other, other_owner, low, high - 1)
+  }
+}
+
 pub proof fn Nodes.size_counts_keys(self, node: Node) {
   require @is_sound(), @is_at_rest(), @mark(node).role != :free
   decreases (node.height, fanout + 1)

@@ -1,0 +1,145 @@
+// What moving a passage does, with a history or without. None of this is compiled.
+
+part of shiftmap
+
+// A move's arguments.
+spec data Move { source: MapId, first: Int, last: Int, target: MapId, landing: Int }
+
+spec fn Move.carries(self, place: Location?) -> Bool {
+  place is some(at) and at.map == @source and @first <= at.key <= @last
+}
+
+spec fn Move.is_empty<V: Owned>(self, maps: ShiftMaps<V>) -> Bool {
+  every handle: Handle<V> { not @carries(maps.place(handle)) }
+}
+
+// How many entries the passage has.
+spec fn Move.size<V: Owned>(self, maps: ShiftMaps<V>) -> Int {
+  maps.forest.nodes.key_count(number_of(@source), @first, @last)
+}
+
+spec fn Move.overflows<V: Owned>(self, maps: ShiftMaps<V>) -> Bool {
+  any handle: Handle<V> {
+    maps.place(handle) is some(at) and @carries(at) and not fits(@landing + at.key - @first)
+  }
+}
+
+// Whether the passage is in the target, each entry as far from the landing key as it was from the
+// first, and every other entry is where it was.
+spec fn ShiftMaps.has_placed(self, before: ShiftMaps<V>, move: Move) -> Bool {
+  every handle: Handle<V> {
+    if before.place(handle) is some(was) and move.carries(was) {
+      @place(handle) is some(at)
+        and at.map == move.target
+        and at.key - move.landing == was.key - move.first
+    } else {
+      @place(handle) == before.place(handle)
+    }
+  }
+}
+
+// Whether an entry that has landed on one that stayed has been combined with it, in that order, and
+// no other value has changed.
+spec fn ShiftMaps.has_landed(
+  self,
+  before: ShiftMaps<V>,
+  move: Move,
+  combine: fn(Int, take V, take V) -> V,
+) -> Bool {
+  (every handle: Handle<V> {
+    identical(@value(handle), before.value(handle)) or any other: Handle<V> {
+      @place(other) == @place(handle) and before.place(other) != before.place(handle)
+    }
+  })
+    and every staying: Handle<V> {
+      every arriving: Handle<V> {
+        if not move.carries(before.place(staying))
+            and move.carries(before.place(arriving))
+            and @place(staying) == @place(arriving) {
+          @has_combined_pair(before, staying, arriving, combine)
+        }
+      }
+    }
+}
+
+// Whether a map's entries from `first` to `last` are all that's in a new map, at the same keys.
+spec fn ShiftMaps.has_lifted(self, before: ShiftMaps<V>, run: Run) -> Bool {
+  @has_added_map(before, run.to) and every handle: Handle<V> {
+    before.place(handle)?.map != run.to
+      and @place(handle) == run.carry(before.place(handle))
+      and identical(@value(handle), before.value(handle))
+  }
+}
+
+// Whether all that has happened is that a map's keys have moved by `delta`.
+spec fn ShiftMaps.has_shifted(self, before: ShiftMaps<V>, map: MapId, delta: Int) -> Bool {
+  @keeps_maps(before) and every handle: Handle<V> {
+    identical(@value(handle), before.value(handle)) and match before.place(handle) {
+      some(was) if was.map == map =>
+        @place(handle) is some(at) and at.map == map and at.key == was.key + delta
+      was => @place(handle) == was
+    }
+  }
+}
+
+// A lifted map has as many keys as its run had.
+proof fn ShiftMaps.lift_keeps_count(self, before: ShiftMaps<V>, run: Run) {
+  spec (nodes, was) = (@forest.nodes, before.forest.nodes)
+  spec (to, from) = (number_of(run.to), number_of(run.from))
+
+  require @is_sound(), before.is_sound(), before.has_map(run.from), @has_lifted(before, run)
+  require run.first <= run.last
+
+  claim @key_count(run.to) == was.key_count(from, run.first, run.last)
+
+  @keys_are_places(run.to)
+  before.keys_are_places(run.from)
+  prove every key in run.first..=run.last { nodes.has_key(to, key) == was.has_key(from, key) }
+  nodes.same_keys_count_alike(to, was, from, run.first, run.last)
+  @entries_have_handles()
+  @look_at_entries()
+  prove nodes.is_clear(to, Int.min_value(), run.first - 1)
+  prove nodes.is_clear(to, run.last + 1, Int.max_value())
+  nodes.counts_add_up(to, Int.min_value(), Int.min_value(), run.first, run.last)
+  nodes.counts_add_up(to, Int.min_value(), run.last + 1, Int.max_value() + 1, Int.max_value())
+}
+
+proof fn ShiftMaps.keys_are_places(self, map: MapId) {
+  require @is_sound(), @has_map(map)
+  claim every key: Int {
+    if fits(key) {
+      @has_key(map, key) == any handle: Handle<V> { @place(handle) == Location { map, key } }
+    }
+  } by {
+    if fits(key) { @key_has_handle(map, key) }
+  }
+}
+
+// Merging a passage that has been lifted and shifted completes its move.
+proof fn ShiftMaps.merge_completes_move(
+  self,
+  before: ShiftMaps<V>,
+  ready: ShiftMaps<V>,
+  passage: MapId,
+  move: Move,
+  combine: fn(Int, take V, take V) -> V,
+) {
+  require ready.is_sound(),
+    ready.has_map(passage),
+    ready.has_map(move.target),
+    passage != move.target
+  require ready.has_placed(before, Move { ..move, target: passage })
+  require every handle: Handle<V> {
+    before.place(handle)?.map != passage
+      and @place(handle)?.map != passage
+      and identical(ready.value(handle), before.value(handle))
+  }
+
+  require @is_merging(ready, move.target, passage, combine)
+
+  claim @has_placed(before, move)
+  claim @has_landed(before, move, combine)
+
+  ready.keys_are_places(passage)
+  ready.keys_are_places(move.target)
+}
