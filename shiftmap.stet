@@ -769,7 +769,6 @@ fn ShiftMaps.shift_far(edit self, map: MapId, delta: i128) {
 
   var left = delta
   while left != 0 {
-    invariant @maps.only_ages(old @maps)
     invariant if (old self).is_sound() {
       @keeps_handles(old self) and @has_shifted(old self, map, delta - left)
     }

@@ -94,14 +94,11 @@ proof fn ShiftMaps.lift_keeps_count(self, before: ShiftMaps<V>, run: Run) {
 
   @keys_are_places(run.to)
   before.keys_are_places(run.from)
-  prove every key in run.first..=run.last { nodes.has_key(to, key) == was.has_key(from, key) }
   nodes.same_keys_count_alike(to, was, from, run.first, run.last)
   @entries_have_handles()
   @look_at_entries()
-  prove nodes.is_clear(to, Int.min_value(), run.first - 1)
   prove nodes.is_clear(to, run.last + 1, Int.max_value())
   nodes.counts_add_up(to, Int.min_value(), Int.min_value(), run.first, run.last)
-  nodes.counts_add_up(to, Int.min_value(), run.last + 1, Int.max_value() + 1, Int.max_value())
 }
 
 proof fn ShiftMaps.keys_are_places(self, map: MapId) {
