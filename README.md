@@ -1,5 +1,5 @@
 # shiftmap
-Ordered maps with Int keys that can be split at a key, shifted as a whole and merged again, even when their keys interleave. Inserting an entry returns a handle, which reports the entry's current map and key after any of that. It suits an editor of timed cues, which lifts out everything after some moment, slides it, and drops it among other cues. It can also keep a history, for [undo and redo](#undo-and-redo).
+Ordered maps with Int keys that can be split at a key, shifted as a whole and merged again, even when their keys interleave. Inserting an entry returns a handle, which reports the entry's current map and key after any of that. It suits an editor of timed cues, which lifts out everything after some moment, slides it, and drops it among other cues. It can [move a passage](#moving-a-passage) in one call, and keep a history, for [undo and redo](#undo-and-redo).
 
 Add it to a Stet project with `stet add DIR local/shiftmap`, where DIR is this folder.
 
@@ -40,6 +40,7 @@ Maps that exchange entries live in one `ShiftMaps<V>`, and each is named by a `M
 | `split(map, key)` | Moves the entries at `key` and above into a new map, and returns it. | O(log n) |
 | `shift(map, delta)` | Adds `delta` to every key, or fails with `Overflow`. | O(1) |
 | `merge(target, source, combine)` | Moves the source's entries into the target, and removes the source. | O(k + k log(n / k)) |
+| `move_passage(source, first, last, target, landing, combine)` | Moves the entries from `first` to `last` into the target, or fails with `MoveOverflow`. | O(log n + k + k log(n / k)) |
 | `locate(handle)` | Returns the entry's current map and key. | O(log n) |
 | `get(handle)` | Returns the value, which you can change in place. | O(1) |
 | `is_same_entry(a, b)` | Says whether two handles lead to one entry. | O(1) |
@@ -54,6 +55,37 @@ A merge moves whole *runs*: the entries of one map that fall between two neighbo
 - With Int values, an entry takes about 37 bytes if keys were inserted in rising order, 40 in random order and 50 in falling order. Keys that are billions apart add up to 10. Memory is reused, but not given back until the ShiftMaps is dropped. One ShiftMaps has room for 2^32 - 1 live handles, and panics beyond that.
 - Entries are stored in leaves with room for 64, so even a map of one entry takes a leaf, which is 1.1 KB with Int values.
 - An edit moves the values in the leaves that it changes. If yours take more than a few words, put each in a Box.
+
+## Moving a passage
+`move_passage` takes a stretch of one map and drops it in another, or elsewhere in the same one.
+
+```stet
+import local/shiftmap { Location, MoveReport, ShiftMaps }
+
+test "a storm is dropped at the playhead" {
+  var cues = ShiftMaps<Text>.new()
+  show = cues.add_map()
+  _ = cues.insert(show, 30, "lightning")
+  wind = cues.insert(show, 80, "wind")
+  thunder = cues.insert(show, 90, "thunder")
+  _ = cues.insert(show, 120, "curtain")
+
+  // The stretch from 75 to 90 now starts at 15.
+  report = cues.move_passage(show, 75, 90, show, 15, (_key, staying, arriving) => {
+    "{staying} and {arriving}"
+  })
+
+  expect report == MoveReport { entries: 2, collisions: 1 }
+  expect cues.locate(wind) == Location { map: show, key: 20 }
+  expect cues.get(thunder) == "lightning and thunder"
+}
+```
+
+- The *passage* is the source's entries from `first` to `last`, both included. It's shifted so that `first` would fall on `landing`, whether or not an entry is there.
+- Where it lands on an entry that isn't moving, it calls `combine(key, value that stayed, value that arrived)`, lowest key first. It may overlap its old place, and never collides with itself.
+- Both maps go on existing. If the passage has no entries, as when `last` is below `first`, nothing changes.
+- If an entry would land beyond Int's range, it fails with `MoveOverflow` and changes nothing. The distance itself may be more than an Int holds.
+- It costs O(log n) more than merging the passage with the entries that stay in the target, where k counts that merge's runs and collisions. So half a million entries that land in one gap take about as long as a few do.
 
 ## Undo and redo
 For a family with a history, make an `UndoableMaps<V>` in place of a `ShiftMaps<V>`. Its values have to be ones that can be copied.
@@ -96,7 +128,7 @@ It has all the calls above, except that `get` only reads. It has these too:
 | `has_edits()` | Says whether the open step has edits. |
 | `now`, `limit` | Fields that you can read. `now` is the maps as a ShiftMaps, for code that takes one. |
 
-*Edits* gather in the *open step*. They are adding or removing a map, inserting, removing, setting, splitting, shifting and merging, even a shift by 0. A call that's refused, or whose handle finds nothing, is no edit.
+*Edits* gather in the *open step*. They are adding or removing a map, inserting, removing, setting, splitting, shifting, merging and moving, even a shift by 0 or a move that lands where it was. A call that's refused, whose handle finds nothing or whose passage has no entries is no edit.
 
 After an undo or a cancel, every earlier handle and MapId answers as it did before the step. Removed entries and maps return, and entries that collided come apart, each with its own value and handles. The handles and ids of what the step made name nothing until it's redone, and are never given to anything else. So ask `has_map` before you use an id that an undo may have taken away. Undo, redo and cancel never call `combine`.
 
@@ -106,10 +138,11 @@ After an undo or a cancel, every earlier handle and MapId answers as it did befo
 | `insert`, `remove` | O(log n) | 1 |
 | `split` | O(log n) | 2 |
 | `merge` | O(k log n) | 1, and 1 for each of the source's runs, and 2 or 3 for each collision |
+| `move_passage` | O(k log n) | Those of its merge, and 2 to 5 more |
 | `remove_map` | O(n log n) | 1, and 1 for each entry |
 
 - With Int values a change takes 56 bytes. A step's list of them grows by doubling.
-- `remove` copies the value that it returns, and a merge copies the two that it gives to `combine`. Nothing else copies one.
+- `remove` copies the value that it returns, and a merge or a move copies the two that it gives to `combine`. Nothing else copies one.
 - An entry with h handles adds O(log h) to these times.
 - What a step could bring back keeps its value, its handles and its id, and counts toward the 2^32 - 1 handles. The call that forgets, discards or cancels the step frees those for reuse, which takes O(1) for each change and each handle.
 - The limit counts steps and not bytes, and the open step has no limit. If you load a million cues as one step, it keeps 56 MB until it's forgotten.
@@ -121,6 +154,8 @@ test/large.stet times single calls on a million entries. On the same machine, an
 
 With a history, splitting a million entries in half, shifting, merging back and finishing took about 1 µs, and so did undoing or redoing that. The worst case is a merge in which every key alternates, which took 260 ms to make, 350 ms to undo and 200 ms to redo. A million collisions took about 400 ms to make or undo, and removing a map of a million 60 ms.
 
+Moving half of a million entries to another map took about 2 µs, with a history or without. Dropping them between the keys of the other half took 11 ms, or 360 ms with a history.
+
 ## What's proved, and what's tested
 These are proved for every sequence of calls that starts from `ShiftMaps.new()`:
 - **Handles.** `locate` reports the map that an entry is really in, and the key that the offsets above it add up to. `get` finds its value, and a write there changes only that value. An insert never returns a handle that was given out before. Once an entry is removed, by itself or with its map, none of its handles ever finds anything again.
@@ -128,31 +163,32 @@ These are proved for every sequence of calls that starts from `ShiftMaps.new()`:
 - **A split** moves exactly the entries at its key and above to a new map. No map gets an id that another has had.
 - **A shift** moves each of its map's entries by exactly `delta`, so every gap is kept. It changes no node, no value and no other map. It's refused exactly when one of the map's keys would overflow, and then changes nothing, and names the first key if that would overflow and otherwise the last.
 - **A merge** leaves every handle of both maps in the target, at the key that it had, and changes no other map. Where both had a key, the handles of both lead to one entry, whose value is `combine(key, target's value, source's value)`. Every other value is as it was.
+- **A move** puts each entry of the passage in the target, as far from the landing key as it was from the first, and every other entry keeps its map and key. Where one lands on an entry that stayed, the handles of both find `combine(key, value that stayed, value that arrived)`, and every other value is as it was. The same maps exist afterward, and it returns the number of entries that the passage had. It's refused exactly when one of them would overflow. Then, or if there are none, it changes nothing.
 - **Reading.** `find`, `at_or_after` and `at_or_before` return the right entry, or none only if there isn't one. `entries` gives each entry in its range once, in order. `size` is the number of keys, and `span` the lowest and the highest.
 - **The trees** stay sound: their links, offsets, sizes, spans and owners agree. They stay balanced too. All of a tree's leaves are at one depth, a node that's under three eighths full is on one of its two edges, and a tree with h levels of branches has at least 24 × 12^(h - 2) entries if h is 2 or more.
 - **Lifting, sliding and dropping,** as a split, a shift and a merge, leaves every cue just where it was sent. If the shift is refused, merging the lifted map back leaves every cue where it was.
 
-tests/importer.stet proves the last as your own program could. Start your claim with `if (old maps).is_sound()`, and write `maps.place(handle)` and `maps.value(handle)` in it for what `locate` and `get` would return. Your program then proves the package's claims again for its own type of value, which takes some minutes.
+tests/importer.stet proves the last as your own program could, and that moving a passage to an empty map and back changes nothing. Start your claim with `if (old maps).is_sound()`, and write `maps.place(handle)` and `maps.value(handle)` in it for what `locate` and `get` would return. Your program then proves the package's claims again for its own type of value, which takes some minutes.
 
 These are proved for every sequence of calls that starts from `UndoableMaps.new(limit)`:
 - **Undo, cancel and redo are exact.** After an undo or a cancel, the same ids name maps as before the step, and every handle has the map, key and value that it had, or finds nothing as it did. After a redo, they're all as they were when the step was undone. That holds whatever has been forgotten, discarded or cancelled in between.
 - **No handle or id is given out twice,** whatever is undone, redone or forgotten.
 - **The steps** stay in order and within the limit. A finish changes no answer, and forgets only the oldest step. A cancel and an edit leave the finished steps alone. An undo or a redo says that it moved a step exactly when there was one to move.
-- **Each edit** has the same effect on every handle's map, key and value as it does without a history, and leaves the open step with edits. `set` changes just its entry's value. A call that's refused, or whose handle finds nothing, changes nothing.
+- **Each edit** has the same effect on every handle's map, key and value as it does without a history, and leaves the open step with edits. `set` changes just its entry's value. A call that's refused, whose handle finds nothing or whose passage has no entries changes nothing.
 - **`now` stays sound,** so what's proved above about reading and about the trees holds for it.
 
 tests/importer.stet uses these from outside too.
 
 Where the proofs stop:
-- They're about calls that return. That a valid call doesn't panic or run forever is only tested. The indexes and counts inside the trees are checked at run time, and those are most of the 192 unproved guards that `stet add` reports.
+- They're about calls that return. That a valid call doesn't panic or run forever is only tested. The indexes and counts inside the trees are checked at run time, and those are most of the 198 unproved guards that `stet add` reports.
 - So it's only tested that undo, redo and cancel never panic. Each change checks as it runs that what it brings back hasn't been freed, that its keys are free, and that entries join and part in the right order.
-- They're checked for values of Int, and for Text in the calls that the demo makes. Those about balance and a write through `get` are only for Int. Those about a merge are for a `combine` that edits nothing and uses no port.
+- They're checked for values of Int, and for Text in the calls that the demo makes. Those about balance and a write through `get` are only for Int. Those about a merge or a move are for a `combine` that edits nothing and uses no port.
 - They don't cover a handle or a MapId from another ShiftMaps, which may name something else.
 
 Only tested:
-- That `combine` is called once for each key that's in both maps, lowest first, and that a merge's `runs` and `collisions` are right. tests/model.tests compares these, and all else that a caller can see, with a plain list of rows after every step. tests/long_maps.tests does much the same with a few thousand entries, and test/session.stet checks a digest of its answers against the first version's.
+- That `combine` is called once for each key that's in both maps, lowest first, and likewise in a move. That a merge's `runs` and `collisions` are right, and a move's `collisions` and what its `MoveOverflow` names. tests/model.tests compares these, and all else that a caller can see, with a plain list of rows after every step. tests/long_maps.tests does much the same with a few thousand entries, and test/session.stet checks a digest of its answers against the first version's.
 - The times in the table. src/btree/merge.tests measures a merge's work from outside, reads included, and holds it to a bound that comes from the lengths of its runs. tests/costs.tests compares the calls' work on a short map and a long one, and beside a thousand other maps.
-- With a history: those two things again, the keys that refusals name, and that the reading calls pass on what `now` says. tests/history_model.tests compares a history with copying a whole ShiftMaps at each step, and tests/history_costs.tests measures its work on short maps and long ones.
+- With a history: all of those again, the keys that refusals name, and that the reading calls pass on what `now` says. tests/history_model.tests compares a history with copying a whole ShiftMaps at each step, and tests/history_costs.tests measures its work on short maps and long ones.
 - That no node is lost, and that freed nodes, slots, maps and steps are used again. tests/memory.tests runs long sessions under a limit on memory.
 
 Checked at run time: that a MapId names a map, and that a merge's two maps differ. tests/mistakes.tests runs both panics.

@@ -1,5 +1,5 @@
 // Moving a passage, by example, with a history and without.
-import shiftmap { Handle, Location, MapId, MoveOverflow, ShiftMaps, UndoableMaps }
+import shiftmap { Handle, Location, MapId, MoveOverflow, MoveReport, ShiftMaps, UndoableMaps }
 
 // It uses one of its two families, and keeps the handle of each value that was inserted and the key
 // of each call of `combine`.
@@ -162,4 +162,23 @@ test "a move across all of Int's range is undone and redone" {
   expect editor.move(map, first, first, map, landing) == (1, 0)
   expect editor.history.undo() and editor.has(map, [("a", first)])
   expect editor.history.redo() and editor.has(map, [("a", landing)])
+}
+
+// This is README.md's example.
+test "a storm is dropped at the playhead" {
+  var cues = ShiftMaps<Text>.new()
+  show = cues.add_map()
+  _ = cues.insert(show, 30, "lightning")
+  wind = cues.insert(show, 80, "wind")
+  thunder = cues.insert(show, 90, "thunder")
+  _ = cues.insert(show, 120, "curtain")
+
+  // The stretch from 75 to 90 now starts at 15.
+  report = cues.move_passage(show, 75, 90, show, 15, (_key, staying, arriving) => {
+    "{staying} and {arriving}"
+  })
+
+  expect report == MoveReport { entries: 2, collisions: 1 }
+  expect cues.locate(wind) == Location { map: show, key: 20 }
+  expect cues.get(thunder) == "lightning and thunder"
 }
