@@ -49,7 +49,7 @@ Maps that exchange entries live in one `ShiftMaps<V>`, and each is named by a `M
 A merge moves whole *runs*: the entries of one map that fall between two neighboring keys of the other. Where both maps have a key, it calls `combine(key, target's value, source's value)`, lowest key first. That function can't fail. The merge returns its counts of `runs` and `collisions`, and k is their sum.
 
 - Passing a map that has been removed or merged away, or merging a map with itself, is a caller's mistake, and panics.
-- Use a handle or a MapId only with the family that it came from, or a later copy of that. In another it may name something else, and nothing detects that. So if you go back to a saved copy, forget the handles and MapIds that you've been given since: later calls give them out again. A history has no such hazard.
+- Use a handle or a MapId only with the family that it came from, or a later copy of that. In another it may name something else, and nothing detects that. So if you go back to a saved copy, forget the handles and MapIds that you've been given since: later calls give them out again. That goes for a copy of an UndoableMaps too, but going back by undo or cancel is safe.
 - An insert that's refused drops its value. If yours can't be copied, ask `find` first.
 - An entry that was combined from h inserts keeps the memory of all h until it's removed. Following its handles takes O(log h) more, and removing it O(h) more.
 - With Int values, an entry takes about 37 bytes if keys were inserted in rising order, 40 in random order and 50 in falling order. Keys that are billions apart add up to 10. Memory is reused, but not given back until the ShiftMaps is dropped. One ShiftMaps has room for 2^32 - 1 live handles, and panics beyond that.
@@ -158,37 +158,38 @@ Moving half of a million entries to another map took about 2 µs, with a history
 
 ## What's proved, and what's tested
 These are proved for every sequence of calls that starts from `ShiftMaps.new()`:
-- **Handles.** `locate` reports the map that an entry is really in, and the key that the offsets above it add up to. `get` finds its value, and a write there changes only that value. An insert never returns a handle that was given out before. Once an entry is removed, by itself or with its map, none of its handles ever finds anything again.
+- **Handles.** `locate` reports the map that an entry is really in, and its key there. `get` finds its value, and a write there changes only that value. An insert never returns a handle that was given out before. Once an entry is removed, by itself or with its map, none of its handles ever finds anything again.
 - **Inserting and removing** add or take away just that entry, and every other keeps its map, key and value. An insert is refused exactly when its key is taken, and then changes nothing, and names that key.
 - **A split** moves exactly the entries at its key and above to a new map. No map gets an id that another has had.
 - **A shift** moves each of its map's entries by exactly `delta`, so every gap is kept. It changes no node, no value and no other map. It's refused exactly when one of the map's keys would overflow, and then changes nothing, and names the first key if that would overflow and otherwise the last.
 - **A merge** leaves every handle of both maps in the target, at the key that it had, and changes no other map. Where both had a key, the handles of both lead to one entry, whose value is `combine(key, target's value, source's value)`. Every other value is as it was.
-- **A move** puts each entry of the passage in the target, as far from the landing key as it was from the first, and every other entry keeps its map and key. Where one lands on an entry that stayed, the handles of both find `combine(key, value that stayed, value that arrived)`, and every other value is as it was. The same maps exist afterward, and it returns the number of entries that the passage had. It's refused exactly when one of them would overflow. Then, or if there are none, it changes nothing.
-- **Reading.** `find`, `at_or_after` and `at_or_before` return the right entry, or none only if there isn't one. `entries` gives each entry in its range once, in order. `size` is the number of keys, and `span` the lowest and the highest.
-- **The trees** stay sound: their links, offsets, sizes, spans and owners agree. They stay balanced too. All of a tree's leaves are at one depth, a node that's under three eighths full is on one of its two edges, and a tree with h levels of branches has at least 24 × 12^(h - 2) entries if h is 2 or more.
+- **A move** puts each entry of the passage in the target, as far from the landing key as it was from the first, and every other entry keeps its map and key. Where one lands on an entry that stayed, the handles of both find `combine(key, value that stayed, value that arrived)`, and every other value is as it was. The same maps exist afterward, and it returns the number of entries that the passage had. It's refused exactly when one of them would overflow. A move that's refused, or whose passage is empty, changes nothing.
+- **Reading.** `find`, `at_or_after` and `at_or_before` return the right entry, or none only if there isn't one. `entries(map, first, last)` gives each entry in that range once, in order. `size` is the number of keys, and `span` the lowest and the highest.
+- **The trees** stay *sound*: their links, offsets, sizes, spans and owners agree. They stay balanced too. All of a tree's leaves are at one depth, a node that's under three eighths full is on one of its two edges, and a tree with h levels of branches has at least 24 × 12^(h - 2) entries if h is 2 or more.
 - **Lifting, sliding and dropping,** as a split, a shift and a merge, leaves every cue just where it was sent. If the shift is refused, merging the lifted map back leaves every cue where it was.
-
-tests/importer.stet proves the last as your own program could, and that moving a passage to an empty map and back changes nothing. Start your claim with `if (old maps).is_sound()`, and write `maps.place(handle)` and `maps.value(handle)` in it for what `locate` and `get` would return. Your program then proves the package's claims again for its own type of value, which takes some minutes.
+- **Cutting and pasting back,** by moving a passage to a new map and back to where it was, changes nothing.
 
 These are proved for every sequence of calls that starts from `UndoableMaps.new(limit)`:
 - **Undo, cancel and redo are exact.** After an undo or a cancel, the same ids name maps as before the step, and every handle has the map, key and value that it had, or finds nothing as it did. After a redo, they're all as they were when the step was undone. That holds whatever has been forgotten, discarded or cancelled in between.
 - **No handle or id is given out twice,** whatever is undone, redone or forgotten.
-- **The steps** stay in order and within the limit. A finish changes no answer, and forgets only the oldest step. A cancel and an edit leave the finished steps alone. An undo or a redo says that it moved a step exactly when there was one to move.
+- **The steps** never number more than `limit`. A finish changes no map or entry. If there are edits, it discards the steps to redo, and forgets the oldest step only when the limit is passed. A cancel and an edit leave the finished steps alone. An undo or a redo moves a step exactly when there's one to move, and then says so and keeps the others in order.
 - **Each edit** has the same effect on every handle's map, key and value as it does without a history, and leaves the open step with edits. `set` changes just its entry's value. A call that's refused, whose handle finds nothing or whose passage has no entries changes nothing.
 - **`now` stays sound,** so what's proved above about reading and about the trees holds for it.
 
-tests/importer.stet uses these from outside too.
+Your own claims can build on all of these, as those in tests/importer.stet do. Start a claim with `if (old maps).is_sound()`, and write `maps.place(handle)` and `maps.value(handle)` in it for what `locate` and `get` would return. With a history, call those two on `maps.now`. Your program then proves the package's claims again for its own type of value, which takes some minutes.
 
 Where the proofs stop:
 - They're about calls that return. That a valid call doesn't panic or run forever is only tested. The indexes and counts inside the trees are checked at run time, and those are most of the 198 unproved guards that `stet add` reports.
-- So it's only tested that undo, redo and cancel never panic. Each change checks as it runs that what it brings back hasn't been freed, that its keys are free, and that entries join and part in the right order.
-- They're checked for values of Int, and for Text in the calls that the demo makes. Those about balance and a write through `get` are only for Int. Those about a merge or a move are for a `combine` that edits nothing and uses no port.
+- So it's only tested that undo, redo and cancel never panic. They check as they run that what they bring back hasn't been freed, that its keys are free, and that entries join and part in the right order.
+- The proofs are for Int values, and for Text values in the calls that the demo makes. Those about balance and a write through `get` are only for Int. Those about a merge or a move are for a `combine` that edits nothing and uses no port.
 - They don't cover a handle or a MapId from another ShiftMaps, which may name something else.
 
 Only tested:
 - That `combine` is called once for each key that's in both maps, lowest first, and likewise in a move. That a merge's `runs` and `collisions` are right, and a move's `collisions` and what its `MoveOverflow` names. tests/model.tests compares these, and all else that a caller can see, with a plain list of rows after every step. tests/long_maps.tests does much the same with a few thousand entries, and test/session.stet checks a digest of its answers against the first version's.
-- The times in the table. src/btree/merge.tests measures a merge's work from outside, reads included, and holds it to a bound that comes from the lengths of its runs. tests/costs.tests compares the calls' work on a short map and a long one, and beside a thousand other maps.
-- With a history: all of those again, the keys that refusals name, and that the reading calls pass on what `now` says. tests/history_model.tests compares a history with copying a whole ShiftMaps at each step, and tests/history_costs.tests measures its work on short maps and long ones.
+- That `entries(map)`, with no range, covers the whole map.
+- The times in the tables. src/btree/merge.tests measures a merge's work from outside, reads included, and holds it to a bound that comes from the lengths of its runs. tests/costs.tests compares the calls' work on a short map and a long one, and beside a thousand other maps.
+- With a history: all that's above in this list, which key a refused insert or shift names, and that the reading calls give the same answers as `now`. tests/history_model.tests compares a history with copying a whole ShiftMaps at each step, and tests/history_costs.tests measures its work on short maps and long ones.
+- That an undo with nothing to undo keeps all the steps to redo, and that `limit` stays as you set it.
 - That no node is lost, and that freed nodes, slots, maps and steps are used again. tests/memory.tests runs long sessions under a limit on memory.
 
 Checked at run time: that a MapId names a map, and that a merge's two maps differ. tests/mistakes.tests runs both panics.
