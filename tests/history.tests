@@ -116,6 +116,77 @@ test "with a limit of 0 there's nothing to undo, but a cancel works" {
   expect keys(maps, map) == [111]
 }
 
+// Puts wind at 80 and finishes, and then removes it in the open step.
+fn remove_wind(edit maps: UndoableMaps<Text>) -> (MapId, Handle<Text>) {
+  map = maps.add_map()
+  wind = maps.insert(map, 80, "wind")
+  maps.finish()
+  _ = maps.remove(wind)
+  (map, wind)
+}
+
+test "after an undo that moves no step, a cancel still brings a cue back" {
+  var maps = UndoableMaps<Text>.new(0)
+  (map, wind) = remove_wind(edit maps)
+  expect not maps.undo()
+  expect maps.get(wind) is none and maps.has_edits() and counts(maps) == (0, 0)
+  maps.cancel()
+  expect shown(maps, map, wind) == "wind at 80" and not maps.has_edits()
+}
+
+test "after an undo that moves no step, the open step can be added to" {
+  var maps = UndoableMaps<Text>.new(0), calls = 0
+  map = maps.add_map()
+  (a, b) = (maps.insert(map, 10, "a"), maps.insert(map, 20, "b"))
+  maps.finish()
+  _ = maps.move_passage(map, 20, 20, map, 10, (_, staying, arriving) => {
+    calls += 1
+    "{staying}+{arriving}"
+  })
+
+  for _ in 0..3 { expect not maps.undo() }
+  expect not maps.redo() and [a, b].all(cue => shown(maps, map, cue) == "a+b at 10")
+
+  c = maps.insert(map, 30, "c")
+  maps.cancel()
+  expect [a, b, c].map(cue => shown(maps, map, cue)) == ["a at 10", "b at 20", "nothing"]
+  expect calls == 1
+}
+
+test "after an undo that moves no step, the open step can be finished" {
+  var maps = UndoableMaps<Text>.new(0)
+  (map, wind) = remove_wind(edit maps)
+  expect not maps.undo()
+  maps.finish()
+  maps.cancel()
+  expect maps.size(map) == 0 and maps.get(wind) is none
+  expect not maps.has_edits() and counts(maps) == (0, 0)
+}
+
+test "with a limit of 1, an undo finishes the open step and takes it back" {
+  var maps = UndoableMaps<Text>.new(1)
+  (map, wind) = remove_wind(edit maps)
+  expect maps.undo() and shown(maps, map, wind) == "wind at 80"
+  expect not maps.has_edits() and counts(maps) == (0, 1)
+  expect not maps.undo() and counts(maps) == (0, 1)
+  expect maps.redo() and maps.size(map) == 0 and counts(maps) == (1, 0)
+}
+
+test "undoing past the oldest step keeps every step to redo" {
+  var maps = UndoableMaps<Text>.new(3)
+  map = finished_map(edit maps, [])
+  for key in [Int.min_value(), Int.max_value()] {
+    _ = maps.insert(map, key, "cue")
+    maps.finish()
+  }
+
+  for attempt in 1..=5 { expect maps.undo() == (attempt <= 3) }
+  expect counts(maps) == (0, 3)
+  for _ in 0..3 { expect maps.redo() }
+  expect keys(maps, map) == [Int.min_value(), Int.max_value()]
+  expect counts(maps) == (3, 0) and maps.limit == 3
+}
+
 test "a shift by the lowest Int can be undone" {
   var maps = UndoableMaps<Text>.new(10)
   map = finished_map(edit maps, [0, 5])
