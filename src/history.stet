@@ -147,12 +147,12 @@ pub fn UndoableMaps.cancel(edit self) {
 // Finishes, and then takes back the latest step. It returns whether there was one.
 pub fn UndoableMaps.undo(edit self) -> Bool {
   claim if (old self).is_sound() {
-    not @has_edits()
-      and result == ((old self).undo_goal(0) is not none)
+    result == ((old self).undo_goal(0) is not none)
       and @now.answers_like((old self).undo_goal(0) else old @now)
   }
 
-  claim if (old self).is_sound() and result { @is_just_before(old self) }
+  claim if (old self).is_sound() and not result { identical(self, old self) }
+  claim if (old self).is_sound() and result { not @has_edits() and @is_just_before(old self) }
 
   @finish()
   step = @past.pop_back() else return false

@@ -71,9 +71,13 @@ fn World.make(edit self, call: Call) {
       @go_to(@at)
     }
     :undo => {
-      @finish()
-      expect @real.undo() == (@at > 0)
-      if @at > 0 { @go_to(@at - 1) }
+      // It finishes only if that would leave a step to take back.
+      can_undo = min(@at + Int(@has_edits), @limit) > 0
+      expect @real.undo() == can_undo
+      if can_undo {
+        @finish()
+        @go_to(@at - 1)
+      }
     }
     :redo => {
       can_redo = not @has_edits and @at + 1 < @versions.size

@@ -134,6 +134,16 @@ pub fn try_move(edit cues: UndoableMaps<Int>, from: MapId, first: Int, last: Int
   cues.cancel()
 }
 
+// Whatever the limit, trying an undo never makes a removal permanent. If the undo doesn't bring the
+// cue back, a cancel does.
+pub fn regret_removal(edit cues: UndoableMaps<Int>, cue: Handle<Int>) {
+  claim if (old cues).is_sound() { cues.now.answers_like(old cues.now) }
+
+  cues.finish()
+  if cues.remove(cue) is none { return }
+  if not cues.undo() { cues.cancel() }
+}
+
 // Looking two steps back and returning loses nothing, not even edits that weren't finished.
 pub fn look_back(edit cues: UndoableMaps<Int>) {
   claim if (old cues).is_sound() { cues.now.answers_like(old cues.now) }
