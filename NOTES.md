@@ -18,6 +18,7 @@ None.
 12. A family without a history pays nothing for it, and its values needn't be ones that can be copied.
 13. After a move, the handles of the passage find their entries in the target, and every other entry has the map and key that it had. The passage never collides with itself, and no map is added or removed.
 14. A move's time grows with its runs and collisions, and not with the entries that it carries.
+15. An undo or a redo that says it moved no step has changed nothing: no map, value or handle, nor the open step, nor the steps to undo and redo.
 
 ## Other rules
 - An empty map can be shifted by any amount, and that doesn't affect what's inserted later.
@@ -26,4 +27,3 @@ None.
 - Only a passage's entries can make its move overflow, and not the empty keys up to its last. `MoveOverflow` names the key of its last entry.
 - `find` and `entries` give one of a combined entry's handles, which may be any of them.
 - Setting an entry to the value that it has is an edit, and so are shifting, splitting and merging empty maps. So is a move that lands where it was, but not one whose passage has no entries.
-- An undo finishes the open step even if it then moves none, so with a limit of 0 it makes the open edits permanent.

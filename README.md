@@ -122,7 +122,7 @@ It has all the calls above, except that `get` only reads. It has these too:
 | `set(handle, value)` | Gives an entry a new value, and says whether the handle found one. |
 | `finish()` | Makes the open step the latest to undo, discards the steps to redo, and forgets the oldest step if the limit is passed. With no edits it does nothing. |
 | `cancel()` | Takes back the open step's edits for good. The steps to undo and redo stay. |
-| `undo()` | Finishes, takes back the latest step, and says whether there was one. |
+| `undo()` | Finishes, takes back the latest step, and says whether it did. If there would be no step to take back, it changes nothing. So with a limit of 0 the open step keeps its edits. |
 | `redo()` | Restores the step last undone, unless the open step has edits, and says whether it did. |
 | `undo_count()`, `redo_count()` | Returns how many finished steps there are each way. |
 | `has_edits()` | Says whether the open step has edits. |
@@ -173,6 +173,7 @@ These are proved for every sequence of calls that starts from `UndoableMaps.new(
 - **Undo, cancel and redo are exact.** After an undo or a cancel, the same ids name maps as before the step, and every handle has the map, key and value that it had, or finds nothing as it did. After a redo, they're all as they were when the step was undone. That holds whatever has been forgotten, discarded or cancelled in between.
 - **No handle or id is given out twice,** whatever is undone, redone or forgotten.
 - **The steps** never number more than `limit`. A finish changes no map or entry. If there are edits, it discards the steps to redo, and forgets the oldest step only when the limit is passed. A cancel and an edit leave the finished steps alone. An undo or a redo moves a step exactly when there's one to move, and then says so and keeps the others in order.
+- **An undo or a redo that says it moved no step has changed nothing:** no map, value or handle, nor the open step, nor the steps to undo and redo. So under any limit, a cue that has just been removed comes back by an undo, or else by a cancel after it.
 - **Each edit** has the same effect on every handle's map, key and value as it does without a history, and leaves the open step with edits. `set` changes just its entry's value. A call that's refused, whose handle finds nothing or whose passage has no entries changes nothing.
 - **`now` stays sound,** so what's proved above about reading and about the trees holds for it.
 
@@ -189,7 +190,7 @@ Only tested:
 - That `entries(map)`, with no range, covers the whole map.
 - The times in the tables. src/btree/merge.tests measures a merge's work from outside, reads included, and holds it to a bound that comes from the lengths of its runs. tests/costs.tests compares the calls' work on a short map and a long one, and beside a thousand other maps.
 - With a history: all that's above in this list, which key a refused insert or shift names, and that the reading calls give the same answers as `now`. tests/history_model.tests compares a history with copying a whole ShiftMaps at each step, and tests/history_costs.tests measures its work on short maps and long ones.
-- That an undo with nothing to undo keeps all the steps to redo, and that `limit` stays as you set it.
+- That `limit` stays as you set it.
 - That no node is lost, and that freed nodes, slots, maps and steps are used again. tests/memory.tests runs long sessions under a limit on memory.
 
 Checked at run time: that a MapId names a map, and that a merge's two maps differ. tests/mistakes.tests runs both panics.

@@ -144,7 +144,8 @@ pub fn UndoableMaps.cancel(edit self) {
   @now.release_step(cancelled)
 }
 
-// Finishes, and then takes back the latest step. It returns whether there was one.
+// Finishes, and then takes back the latest step. If there would be none, it returns false and
+// changes nothing.
 pub fn UndoableMaps.undo(edit self) -> Bool {
   claim if (old self).is_sound() {
     result == ((old self).undo_goal(0) is not none)
@@ -154,6 +155,8 @@ pub fn UndoableMaps.undo(edit self) -> Bool {
   claim if (old self).is_sound() and not result { identical(self, old self) }
   claim if (old self).is_sound() and result { not @has_edits() and @is_just_before(old self) }
 
+  // With a limit of 0, finishing would forget the open step, and so make its edits permanent.
+  if @limit == 0 { return false }
   @finish()
   step = @past.pop_back() else return false
   spec goal = step.to
