@@ -68,7 +68,7 @@ pub fn UndoableMaps.insert(edit self, map: MapId, key: Int, take value: V) -> Ha
   handle
 }
 
-pub fn UndoableMaps.remove(edit self, handle: Handle<V>) -> V? {
+pub fn UndoableMaps.remove<V: Owned + Copy>(edit self, handle: Handle<V>) -> V? {
   spec place = (old @now).place(handle)
 
   claim if result is none { identical(self, old self) }
@@ -160,7 +160,7 @@ pub fn UndoableMaps.shift(edit self, map: MapId, delta: Int) fails Overflow {
 
 // Merges one run or collision at a time, so k of those take O(k log n) time. `combine` is given
 // copies of the values.
-pub fn UndoableMaps.merge(
+pub fn UndoableMaps.merge<V: Owned + Copy>(
   edit self,
   target: MapId,
   source: MapId,
@@ -207,7 +207,7 @@ pub fn UndoableMaps.merge(
 }
 
 // Takes O(log n) more time than merging the passage would. With no entries to move, it's no edit.
-pub fn UndoableMaps.move_passage(
+pub fn UndoableMaps.move_passage<V: Owned + Copy>(
   edit self,
   source: MapId,
   first: Int,
@@ -276,7 +276,7 @@ fn UndoableMaps.shift_far(edit self, map: MapId, delta: i128) {
 }
 
 // Makes one entry in the target of the two that have a key.
-fn UndoableMaps.collide(
+fn UndoableMaps.collide<V: Owned + Copy>(
   edit self,
   target: MapId,
   source: MapId,
@@ -322,7 +322,7 @@ fn UndoableMaps.unite(edit self, kept: Handle<V>, gone: Handle<V>, take value: V
   @perform(:set(kept, value))
 }
 
-fn UndoableMaps.copy_entry(self, map: MapId, key: Int) -> (Handle<V>, V) {
+fn UndoableMaps.copy_entry<V: Owned + Copy>(self, map: MapId, key: Int) -> (Handle<V>, V) {
   claim if @now.is_sound() {
     @now.place(result.0) == Location { map, key }
       and identical(@now.value(result.0), some(result.1))

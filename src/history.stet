@@ -7,7 +7,10 @@ part of shiftmap
 // that `set` replaces changing a value in place.
 //
 // Edits gather in the open step. A call that's refused, or whose handle finds nothing, is no edit.
-pub type UndoableMaps<V: Owned + Copy> {
+//
+// Only `remove` and a collision copy values. So `V: Copy` is asked for by those and by `new`, and
+// not by the type, and a copy in any other call wouldn't compile.
+pub type UndoableMaps<V: Owned> {
   // The maps as they are now, for code that reads a ShiftMaps.
   pub readonly now: ShiftMaps<V>,
 
@@ -88,7 +91,7 @@ fn ShiftMaps.release_step(edit self, step: Step<V>) {
 }
 
 // Makes a family that can undo its latest `limit` steps.
-pub fn UndoableMaps.new(limit: Int) -> UndoableMaps<V> {
+pub fn UndoableMaps.new<V: Owned + Copy>(limit: Int) -> UndoableMaps<V> {
   require limit >= 0
   claim result.is_sound() and result.limit == limit
   claim result.undo_count() == 0 and result.redo_count() == 0 and not result.has_edits()
