@@ -14,11 +14,13 @@ None.
 8. Undo and cancel put back exactly what was there before the step, and redo exactly what was there after it, for every map, value and handle. None of them can fail.
 9. Whatever is undone, redone or forgotten, a handle leads only to its own entry, or one that it's now combined into, and an id only to its own map.
 10. The time and memory that history adds to a split, a shift, a merge or a move grow with its runs and collisions, and not with the entries that it moves.
-11. Recording, undoing or redoing an edit takes at most a logarithmic factor more time than the edit takes without a history. The memory of steps that are forgotten, discarded or cancelled is used again.
+11. Apart from the cost of values (rule 17), recording, undoing or redoing an edit takes at most a logarithmic factor more time than the edit takes without a history. The memory of steps that are forgotten, discarded or cancelled is used again.
 12. A family without a history pays nothing for it, and its values needn't be ones that can be copied.
 13. After a move, the handles of the passage find their entries in the target, and every other entry has the map and key that it had. The passage never collides with itself, and no map is added or removed.
 14. A move's time grows with its runs and collisions, and not with the entries that it carries.
 15. An undo or a redo that says it moved no step has changed nothing: no map, value or handle, nor the open step, nor the steps to undo and redo.
+16. A history copies the two values of each collision, and the one value that removing an entry returns. Nothing else copies a value, and undo, redo and cancel never do.
+17. The times and memory that are stated here and in README.md leave out the cost of copying, keeping and dropping values. They hold as they are for everything else.
 
 ## Other rules
 - An empty map can be shifted by any amount, and that doesn't affect what's inserted later.

@@ -141,8 +141,11 @@ After an undo or a cancel, every earlier handle and MapId answers as it did befo
 | `move_passage` | O(k log n) | Those of its merge, and 2 to 5 more |
 | `remove_map` | O(n log n) | 1, and 1 for each entry |
 
+**The stated times and memory leave out the cost of copying, keeping and dropping values.** They hold as they are for everything else. A history copies the two values of each collision, which it gives to `combine`, and the one value that `remove` returns. Nothing else copies a value, and undo, redo and cancel never do.
+
+**So piling entries onto one growing value takes quadratic time, and quadratic memory while those edits are kept.** Say that each entry holds a list of one name, and you move them one at a time onto the first, with a `combine` that appends. With a limit of 10 and a finish after each move, 20,000 entries took 3 s and 40,000 took 17 s, against 0.14 s without a history. In one step, 5,000 took 0.8 GB and 10,000 took 3.2 GB.
+
 - With Int values a change takes 56 bytes. A step's list of them grows by doubling.
-- `remove` copies the value that it returns, and a merge or a move copies the two that it gives to `combine`. Nothing else copies one.
 - An entry with h handles adds O(log h) to these times.
 - What a step could bring back keeps its value, its handles and its id, and counts toward the 2^32 - 1 handles. The call that forgets, discards or cancels the step frees those for reuse, which takes O(1) for each change and each handle.
 - The limit counts steps and not bytes, and the open step has no limit. If you load a million cues as one step, it keeps 56 MB until it's forgotten.
@@ -190,6 +193,7 @@ Only tested:
 - That `entries(map)`, with no range, covers the whole map.
 - The times in the tables. src/btree/merge.tests measures a merge's work from outside, reads included, and holds it to a bound that comes from the lengths of its runs. tests/costs.tests compares the calls' work on a short map and a long one, and beside a thousand other maps.
 - With a history: all that's above in this list, which key a refused insert or shift names, and that the reading calls give the same answers as `now`. tests/history_model.tests compares a history with copying a whole ShiftMaps at each step, and tests/history_costs.tests measures its work on short maps and long ones.
+- That a history's `remove` copies just one value, and a merge or a move just two for each collision. tests/history_copies.tests counts each call's copies. In the other edits, and in finish, undo, redo and cancel, a copy wouldn't compile.
 - That `limit` stays as you set it.
 - That no node is lost, and that freed nodes, slots, maps and steps are used again. tests/memory.tests runs long sessions under a limit on memory.
 

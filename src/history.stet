@@ -9,7 +9,8 @@ part of shiftmap
 // Edits gather in the open step. A call that's refused, or whose handle finds nothing, is no edit.
 //
 // Only `remove` and a collision copy values. So `V: Copy` is asked for by those and by `new`, and
-// not by the type, and a copy in any other call wouldn't compile.
+// not by the type, and a copy in any other call wouldn't compile. The calls' times leave out the
+// cost of copying and dropping values, which is quadratic if entries pile onto one that grows.
 pub type UndoableMaps<V: Owned> {
   // The maps as they are now, for code that reads a ShiftMaps.
   pub readonly now: ShiftMaps<V>,
