@@ -145,10 +145,20 @@ After an undo or a cancel, every earlier handle and MapId answers as it did befo
 
 **So piling entries onto one growing value takes quadratic time, and quadratic memory while those edits are kept.** Say that each entry holds a list of one name, and you move them one at a time onto the first, with a `combine` that appends. With a limit of 10 and a finish after each move, 20,000 entries took 3 s and 40,000 took 17 s, against 0.14 s without a history. In one step, 5,000 took 0.8 GB and 10,000 took 3.2 GB.
 
-- With Int values a change takes 56 bytes. A step's list of them grows by doubling.
+**Every change has room for a value, even for an edit that keeps none,** such as a shift. So a change takes the value's own size and up to 48 bytes more. What a Text, a List or a Box points to doesn't count, so put large values in a Box.
+
+| Values | One change | Peak memory for 100,000 shifts of an empty map, in one step |
+|-|-|-|
+| `Int` | 56 bytes | 7 MB |
+| `Text`, `List<Int>` | 72 bytes | 9 MB |
+| `[u8; 256]` | 304 bytes | 32 MB |
+| `[u8; 4096]` | 4,144 bytes | 416 MB |
+| `Box<[u8; 4096]>` | 48 bytes | 7 MB |
+
+- A step's list of changes grows by doubling. While a step is being undone, redone or cancelled, it has a second list of the same length.
 - An entry with h handles adds O(log h) to these times.
 - What a step could bring back keeps its value, its handles and its id, and counts toward the 2^32 - 1 handles. The call that forgets, discards or cancels the step frees those for reuse, which takes O(1) for each change and each handle.
-- The limit counts steps and not bytes, and the open step has no limit. If you load a million cues as one step, it keeps 56 MB until it's forgotten.
+- The limit counts steps and not bytes, and the open step has no limit. If you load a million cues with Int values as one step, it keeps 56 MB until it's forgotten.
 
 ## Speed
 test/session.stet is a long session in an editor of a million cues, with 200,000 edits and the reads that follow each. On one machine it took 1.5 s and 48 MB, where this package's first version, a binary tree, took 8.4 s and 68 MB. Most of what's left is waiting for memory.
@@ -196,6 +206,7 @@ Only tested:
 - That a history's `remove` copies just one value, and a merge or a move just two for each collision. tests/history_copies.tests counts each call's copies. In the other edits, and in finish, undo, redo and cancel, a copy wouldn't compile.
 - That `limit` stays as you set it.
 - That no node is lost, and that freed nodes, slots, maps and steps are used again. tests/memory.tests runs long sessions under a limit on memory.
+- That boxing large values keeps a history's changes small, which tests/memory.tests tries too. The sizes of a change, and the costs of piling entries up, were measured by hand.
 
 Checked at run time: that a MapId names a map, and that a merge's two maps differ. tests/mistakes.tests runs both panics.
 

@@ -127,3 +127,16 @@ test "a thousand steps that each move half a map fit in a megabyte" {
 
   expect last_key == 1000 * (size - 1) + 19_000
 }
+
+// Every change has room for a value, so without the Box these would take over 400 MB.
+test "100,000 edits that keep no value fit in 13 MB, if large values are boxed" {
+  has_edits = tasks.isolated(limits: tasks.Limits { memory: 13_000_000 }, () => {
+    var maps = UndoableMaps<Box<[u8; 4096]>>.new(10)
+    map = maps.add_map()
+    maps.finish()
+    for _ in 0..100_000 { maps.shift(map, 1) }
+    maps.has_edits()
+  })
+
+  expect has_edits
+}
