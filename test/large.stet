@@ -198,55 +198,6 @@ fn run_undoable_collisions() {
   verify(maps.undo() and pairs.all(((a, b)) => maps.get(a) == 1 and maps.get(b) == 2), "separating")
 }
 
-fn verify_list(
-  maps: UndoableMaps<List<Int>>,
-  handle: Handle<List<Int>>,
-  place: Location,
-  length: Size,
-) {
-  verify(maps.locate(handle) == place and maps.get(handle)?.size == length, "a long list")
-}
-
-// Only the one collision may copy these lists. With a copy in either loop, it would take minutes.
-fn run_long_values() {
-  deadline = Clock.monotonic() + 5s
-  var maps = UndoableMaps<List<Int>>.new(10), calls = 0
-  map = maps.add_map()
-  handles = [0, 10].map(key => maps.insert(map, key, List.filled_by(1_000_000, i => i)))
-  maps.finish()
-  timed("slide a long list and move it back", 50_000, _ => {
-    lifted = maps.split(map, 5)
-    maps.shift(lifted, 1)
-    _ = maps.merge(map, lifted, (_, _, _) => panic("nothing collides"))
-    _ = maps.move_passage(map, 11, 11, map, 10, (_, _, _) => panic("nothing collides"))
-    maps.finish()
-    verify(Clock.monotonic() < deadline, "the time to move a long list")
-  })
-
-  _ = maps.move_passage(map, 10, 10, map, 0, (_, staying, arriving) => {
-    calls += 1
-    staying + arriving
-  })
-
-  maps.finish()
-  timed("undo, redo, remove its map and cancel", 50_000, _ => {
-    verify(maps.undo() and maps.redo(), "undo and redo")
-    maps.remove_map(map)
-    maps.cancel()
-    verify(Clock.monotonic() < deadline, "the time to undo, redo and cancel with long lists")
-  })
-
-  for handle in handles {
-    verify_list(maps, handle, Location { map, key: 0 }, 2_000_000)
-  }
-
-  verify(calls == 1, "the calls of combine")
-  verify(maps.undo(), "undo")
-  for i, handle in handles {
-    verify_list(maps, handle, Location { map, key: 10 * i }, 1_000_000)
-  }
-}
-
 fn main() {
   run_single_calls()
   for runs in [2, 32, 1024, 32_768, size] { run_merge(runs) }
@@ -258,5 +209,4 @@ fn main() {
   for runs in [2, 1024, 32_768, 65_536, 131_072, size] { run_undoable_merge(runs) }
   run_undoable_collisions()
   run_undoable_moves()
-  run_long_values()
 }

@@ -1,7 +1,7 @@
 // Counts the values that each call of a history copies. It makes the same calls on two families
 // that differ only in how long their values are, so whatever more one allocates is for copies.
 import random
-import shiftmap { Handle, KeyTaken, MapId, MoveOverflow, Overflow, UndoableMaps }
+import shiftmap { Handle, KeyTaken, Location, MapId, MoveOverflow, Overflow, UndoableMaps }
 import sim
 import ./history_calls { Call, crowded_call }
 
@@ -99,4 +99,51 @@ test "only a collision or a removal copies a value, in long maps" {
   calls.push(:finish)
   for _ in 0..120 { calls.push(crowded_call(edit rng, 1000, 1)) }
   expect_exact_copies(6, calls)
+}
+
+const million = 1_000_000
+
+// One copy of a list would allocate 8 MB, and a round has to stay under 1 MB.
+test "lists of a million are moved, undone, redone and cancelled without a copy" {
+  var maps = UndoableMaps<List<Int>>.new(10), calls = 0
+  map = maps.add_map()
+  handles = [0, 10].map(key => maps.insert(map, key, List.filled_by(million, i => i)))
+  maps.finish()
+  for _ in 0..50_000 {
+    bytes = sim.bytes_allocated(() => {
+      lifted = maps.split(map, 5)
+      maps.shift(lifted, 1)
+      _ = maps.merge(map, lifted, (_, _, _) => panic("nothing collides"))
+      _ = maps.move_passage(map, 11, 11, map, 10, (_, _, _) => panic("nothing collides"))
+      maps.finish()
+    })
+
+    expect bytes < million
+  }
+
+  _ = maps.move_passage(map, 10, 10, map, 0, (_, staying, arriving) => {
+    calls += 1
+    staying + arriving
+  })
+
+  maps.finish()
+  for _ in 0..50_000 {
+    bytes = sim.bytes_allocated(() => {
+      expect maps.undo() and maps.redo()
+      maps.remove_map(map)
+      maps.cancel()
+    })
+
+    expect bytes < million
+  }
+
+  for handle in handles {
+    expect maps.locate(handle) == Location { map, key: 0 } and maps.get(handle)?.size == 2 * million
+  }
+
+  expect calls == 1 and maps.undo()
+  for i, handle in handles {
+    expect maps.locate(handle) == Location { map, key: 10 * i }
+      and maps.get(handle)?.size == million
+  }
 }
