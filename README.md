@@ -186,7 +186,7 @@ These are proved for every sequence of calls that starts from `UndoableMaps.new(
 - **Undo, cancel and redo are exact.** After an undo or a cancel, the same ids name maps as before the step, and every handle has the map, key and value that it had, or finds nothing as it did. After a redo, they're all as they were when the step was undone. That holds whatever has been forgotten, discarded or cancelled in between.
 - **No handle or id is given out twice,** whatever is undone, redone or forgotten.
 - **The steps** never number more than `limit`. A finish changes no map or entry. If there are edits, it discards the steps to redo, and forgets the oldest step only when the limit is passed. A cancel and an edit leave the finished steps alone. An undo or a redo moves a step exactly when there's one to move, and then says so and keeps the others in order.
-- **An undo or a redo that says it moved no step has changed nothing:** no map, value or handle, nor the open step, nor the steps to undo and redo. So under any limit, a cue that has just been removed comes back by an undo, or else by a cancel after it.
+- **An undo or a redo that says it moved no step has changed nothing:** no map, value or handle, nor the open step, nor the steps to undo and redo. So under any limit, if you finish and then remove a cue, an undo brings it back, or else a cancel after that undo does.
 - **Each edit** has the same effect on every handle's map, key and value as it does without a history, and leaves the open step with edits. `set` changes just its entry's value. A call that's refused, whose handle finds nothing or whose passage has no entries changes nothing.
 - **`now` stays sound,** so what's proved above about reading and about the trees holds for it.
 
