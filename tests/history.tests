@@ -1,5 +1,5 @@
 // Undo and redo, by example.
-import shiftmap { Handle, KeyTaken, Location, MapId, Overflow, UndoableMaps }
+import shiftmap { Handle, KeyTaken, Location, MapId, MergeReport, Overflow, UndoableMaps }
 
 fn counts(maps: UndoableMaps<Text>) -> (Int, Int) { (maps.undo_count(), maps.redo_count()) }
 
@@ -292,4 +292,90 @@ test "the calls that read see what an undo has brought back" {
   maps.remove_map(map)
   expect maps.undo() and maps.entries(map, 20, 30).map(entry => entry.key) == [20, 30]
   expect maps.at_or_after(map, 15)?.key == 20 and maps.at_or_before(map, 15)?.key == 10
+}
+
+test "a copy that's made partway through a step has a history of its own" {
+  var maps = UndoableMaps<Text>.new(10)
+  map = maps.add_map()
+  wind = maps.insert(map, 80, "wind")
+  maps.finish()
+  maps.shift(map, 5)
+
+  var other = copy maps
+  other.cancel()
+  expect shown(other, map, wind) == "wind at 80"
+  expect shown(maps, map, wind) == "wind at 85" and maps.has_edits()
+
+  expect maps.undo() and shown(maps, map, wind) == "wind at 80"
+  expect counts(maps) == (1, 1) and counts(other) == (1, 0)
+}
+
+test "a merge that collides at the highest key counts its runs, and is undone" {
+  var maps = UndoableMaps<Text>.new(10), combined = List<Int>()
+  (target, source) = (maps.add_map(), maps.add_map())
+  (target_keys, source_keys) = ([1, 2, 5, Int.max_value()], [3, 5, 6, Int.max_value()])
+  for key in target_keys { _ = maps.insert(target, key, "t") }
+  for key in source_keys { _ = maps.insert(source, key, "s") }
+  maps.finish()
+
+  report = maps.merge(target, source, (key, staying, arriving) => {
+    combined.push(key)
+    "{staying}+{arriving}"
+  })
+
+  expect report == MergeReport { runs: 3, collisions: 2 } and combined == [5, Int.max_value()]
+  expect maps.entries(target).map(entry => "{entry.value}").join(" ") == "t t s t+s s t+s"
+
+  expect maps.undo() and keys(maps, target) == target_keys and keys(maps, source) == source_keys
+  expect maps.entries(target).all(entry => entry.value == "t")
+  expect maps.entries(source).all(entry => entry.value == "s")
+}
+
+test "shifting a map that a split has emptied leaves no trace, through undo and redo" {
+  var maps = UndoableMaps<Text>.new(10)
+  map = finished_map(edit maps, [Int.min_value(), 0])
+  lifted = maps.split(map, Int.min_value())
+  expect maps.size(map) == 0 and keys(maps, lifted) == [Int.min_value(), 0]
+
+  for _ in 0..2 { maps.shift(map, Int.max_value()) }
+  late = maps.insert(map, 7, "late")
+  expect shown(maps, map, late) == "late at 7"
+
+  expect maps.undo() and keys(maps, map) == [Int.min_value(), 0] and not maps.has_map(lifted)
+  expect maps.redo() and keys(maps, map) == [7] and keys(maps, lifted) == [Int.min_value(), 0]
+}
+
+test "a combined entry is set through either handle, and comes apart after that's undone" {
+  var maps = UndoableMaps<Text>.new(10)
+  map = maps.add_map()
+  cues = [maps.insert(map, 10, "a"), maps.insert(map, 20, "b")]
+  maps.finish()
+  _ = maps.move_passage(map, 20, 20, map, 10, (_, staying, arriving) => "{staying}+{arriving}")
+  maps.finish()
+
+  expect maps.set(cues[1], "c") and maps.get(cues[0]) == "c"
+  expect maps.undo() and cues.all(cue => shown(maps, map, cue) == "a+b at 10")
+  expect maps.undo() and cues.map(cue => shown(maps, map, cue)) == ["a at 10", "b at 20"]
+  expect maps.redo() and maps.redo() and cues.all(cue => shown(maps, map, cue) == "c at 10")
+}
+
+test "refused shifts keep the step to redo, and an edit that changes nothing discards it" {
+  var maps = UndoableMaps<Text>.new(10)
+  map = finished_map(edit maps, [-5, 10])
+  maps.shift(map, 1)
+  expect maps.undo()
+  expect maps.shift(map, Int.min_value()) fails Overflow { key: -5, .. }
+  expect maps.shift(map, Int.max_value()) fails Overflow { key: 10, .. }
+  maps.finish()
+  expect counts(maps) == (1, 1)
+
+  if each(true, false) {
+    maps.shift(map, 0)
+  } else {
+    expect maps.set(try maps.find(map, 10), "cue")
+  }
+
+  expect maps.has_edits() and not maps.redo()
+  maps.finish()
+  expect counts(maps) == (2, 0) and keys(maps, map) == [-5, 10]
 }

@@ -114,3 +114,8 @@ test "every call panics for a map that an undo has taken away, until it's redone
       == is_stopped(maps, (edit scratch) => make_undoable_call(call, edit scratch, map, other))
   }
 }
+
+test "a history with a negative limit panics" {
+  limit = each(-1, 0, 10)
+  expect is_stopped(limit, (edit it) => _ = UndoableMaps<Int>.new(it)) == (limit < 0)
+}

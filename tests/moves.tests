@@ -164,6 +164,20 @@ test "a move across all of Int's range is undone and redone" {
   expect editor.history.redo() and editor.has(map, [("a", landing)])
 }
 
+test "a move around an entry that stays is undone and redone" {
+  var editor = Editor { has_history: true }
+  passage = [1, 2, 3, 4, 6, 7, 8, 9, 10].map(key => ("cue {key}", key))
+  (source, target) = (editor.add(passage), editor.add([("cue 5", 105)]))
+  editor.history.finish()
+  landed = List.filled_by(10, i => ("cue {i + 1}", 101 + i))
+
+  expect editor.move(source, 1, 10, target, 101) == (9, 0)
+  expect editor.has(source, []) and editor.has(target, landed)
+  expect editor.history.undo()
+  expect editor.has(source, passage) and editor.has(target, [("cue 5", 105)])
+  expect editor.history.redo() and editor.has(target, landed)
+}
+
 // This is README.md's example.
 test "a storm is dropped at the playhead" {
   var cues = ShiftMaps<Text>.new()
