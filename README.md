@@ -214,8 +214,9 @@ Checked at run time: that a MapId names a map, and that a merge's two maps diffe
 | File | What it holds |
 |-|-|
 | shiftmap.stet | The public calls of a ShiftMaps |
-| src/history.stet, edits.stet | Those of an UndoableMaps: its steps, and the edits that add to them |
-| src/changes.stet | The small changes that edits are made of, each of which returns its reverse |
+| src/passages.stet | The stages of moving a passage |
+| src/history/history.stet, edits.stet | Those of an UndoableMaps: its steps, and the edits that add to them |
+| src/history/changes.stet | The small changes that edits are made of, each of which returns its reverse |
 | src/roster.stet | The maps that exist, and the tree of each |
 | src/slots.stet | What handles lead to, with union-find for combined entries |
 | src/btree/nodes.stet, leaves.stet, branches.stet | B-tree nodes, which hold offsets from their first keys, and the values |
@@ -224,4 +225,4 @@ Checked at run time: that a MapId names a map, and that a merge's two maps diffe
 | src/btree/forest.stet | Inserting and removing, and settling collisions |
 | src/proofs/, src/btree/proofs/ | The definitions and lemmas that the claims use |
 
-The claims that a user relies on are in shiftmap.stet, src/history.stet and src/edits.stet. To follow their proofs, start with src/btree/proofs/chart.stet and soundness.stet. The *chart* gives each node its span and owner, and each entry its key, in proof-only fields that a build drops. A function whose name starts with `note_` changes only the chart. Each helper's claims start with `if`, and not with a `proved require`, which would make every program that imports the package prove them all again. The history's proofs keep proof-only copies of the maps on both sides of each change, and src/proofs/changes.stet says what each change does to a handle.
+The claims that a user relies on are in shiftmap.stet, src/history/history.stet and src/history/edits.stet. To follow their proofs, start with src/btree/proofs/chart.stet and soundness.stet. The *chart* gives each node its span and owner, and each entry its key, in proof-only fields that a build drops. A function whose name starts with `note_` changes only the chart. Each helper's claims start with `if`, and not with a `proved require`, which would make every program that imports the package prove them all again. The history's proofs keep proof-only copies of the maps on both sides of each change, and src/history/proofs/changes.stet says what each change does to a handle.

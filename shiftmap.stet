@@ -2,8 +2,8 @@
 // when their keys interleave. A handle follows its entry through all of that.
 //
 // Maps that exchange entries live in one ShiftMaps, and are named by MapIds. A call takes O(log n)
-// time for a map of n entries, unless its comment says otherwise. UndoableMaps, in src/history, has
-// the same calls with undo and redo.
+// time for a map of n entries, unless its comment says otherwise. UndoableMaps, in src/history/,
+// has the same calls with undo and redo.
 
 pub module
 
@@ -14,8 +14,13 @@ import ./src/btree/tree { Position, Tree, is_next }
 import ./src/roster { Roster, number_of }
 import ./src/slots { Bond, EntryId, Fate, Ticket, ticket_of }
 
-part src/changes, src/history, src/edits
-part src/proofs/maps, src/proofs/changes, src/proofs/history, src/proofs/moves
+// Plain maps.
+part src/passages
+part src/proofs/maps, src/proofs/moves
+
+// The history, which is built on them.
+part src/history/history, src/history/edits, src/history/changes
+part src/history/proofs/changes, src/history/proofs/steps
 
 // Follows one entry wherever it goes, and finds nothing once that's removed. A combined entry has
 // several handles, which aren't `==`, so compare them with `is_same_entry`.
@@ -720,66 +725,6 @@ pub fn ShiftMaps.move_passage(
 
   MoveReport { entries, collisions: merged.collisions }
 }
-
-// Returns how far a passage has to go, or none if it has no entries.
-fn ShiftMaps.plan_move(self, source: MapId, first: Int, last: Int, landing: Int) -> i128?
-    fails MoveOverflow {
-  spec move = Move { source, first, last, target: source, landing }
-
-  require @has_map(source)
-  claim if @is_sound() { fails == move.overflows(self) }
-  claim if @is_sound() and succeeds {
-    match result {
-      some(delta) => delta == landing - first and not move.is_empty(self)
-      none => move.is_empty(self) and move.size(self) == 0
-    }
-  }
-
-  proof if @is_sound() and first <= last and @is_clear(source, first, last) {
-    @forest.nodes.counts_add_up(number_of(source), first, first, last + 1, last)
-  }
-
-  key = try @at_or_before(source, last)?.key
-  if key < first { return none }
-
-  // No entry lands below `landing`, so if any overflows, the last does.
-  delta = i128(landing) - first
-  if key + delta > Int.max_value() { fail MoveOverflow { key, delta } }
-  delta
-}
-
-// Moves the entries from `first` to `last` into a new map, and returns that.
-fn ShiftMaps.lift(edit self, map: MapId, first: Int, last: Int) -> MapId {
-  claim @maps.only_ages(old @maps)
-  claim if (old self).is_sound() {
-    @keeps_handles(old self) and @has_lifted(old self, Run { from: map, to: result, first, last })
-  }
-
-  lifted = @split(map, first)
-  if last < Int.max_value() { @pour(map, @split(lifted, last + 1)) }
-  lifted
-}
-
-// Shifts a map that has room for it, by a distance that may take up to three shifts.
-fn ShiftMaps.shift_far(edit self, map: MapId, delta: i128) {
-  claim @maps.only_ages(old @maps)
-  claim if (old self).is_sound() {
-    @keeps_handles(old self) and @has_shifted(old self, map, delta)
-  }
-
-  var left = delta
-  while left != 0 {
-    invariant if (old self).is_sound() {
-      @keeps_handles(old self) and @has_shifted(old self, map, delta - left)
-    }
-
-    @shift(map, stride(left)) catch _ { panic("there's room for the whole distance") }
-    left -= stride(left)
-  }
-}
-
-// As much of a distance as one shift can cover.
-fn stride(delta: i128) -> Int { Int(delta.clamp(Int.min_value(), Int.max_value())) }
 
 fn ShiftMaps.tree(self, map: MapId) -> Tree { @maps.tree(number_of(map)) }
 

@@ -82,6 +82,22 @@ proof fn ShiftMaps.one_place_is_one_entry(self) {
   @look_at_entries()
 }
 
+proof fn ShiftMaps.entries_have_handles(self) {
+  spec nodes = @forest.nodes
+
+  require @is_sound()
+
+  claim every entry: EntryId {
+    if nodes.is_placed(entry) {
+      any handle: Handle<V> { @fate(handle) == :leads_to(entry) }
+    }
+  }
+
+  prove every entry: EntryId {
+    if nodes.is_placed(entry) { @fate(nodes.slots.handle_of<V>(entry)) == :leads_to(entry) }
+  }
+}
+
 proof fn ShiftMaps.key_has_handle(self, map: MapId, key: Int) {
   spec nodes = @forest.nodes
 

@@ -62,6 +62,11 @@ spec fn ShiftMaps.has_landed(
     }
 }
 
+spec fn Run.carry(self, place: Location?) -> Location? {
+  at = try place
+  if at.map == @from and @first <= at.key <= @last { Location { ..at, map: @to } } else { at }
+}
+
 // Whether a map's entries from `first` to `last` are all that's in a new map, at the same keys.
 spec fn ShiftMaps.has_lifted(self, before: ShiftMaps<V>, run: Run) -> Bool {
   @has_added_map(before, run.to) and every handle: Handle<V> {
@@ -80,6 +85,65 @@ spec fn ShiftMaps.has_shifted(self, before: ShiftMaps<V>, map: MapId, delta: Int
       was => @place(handle) == was
     }
   }
+}
+
+// Whether all that has happened is that some of the source's entries are in the target, at the same
+// keys. Only a collision changes a value, and then both its handles find the combined one.
+spec fn ShiftMaps.is_merging(
+  self,
+  before: ShiftMaps<V>,
+  target: MapId,
+  source: MapId,
+  combine: fn(Int, take V, take V) -> V,
+) -> Bool {
+  (every handle: Handle<V> {
+    if before.place(handle) is some(was) and (was.map == source or was.map == target) {
+      (@place(handle) == was or @place(handle) == Location { ..was, map: target })
+        and ((before.has_key(source, was.key) and before.has_key(target, was.key))
+          or identical(@value(handle), before.value(handle)))
+    } else {
+      @agrees_on(before, handle)
+    }
+  })
+    and every staying: Handle<V> {
+      every arriving: Handle<V> {
+        if before.place(staying) is some(place)
+            and place.map == target
+            and before.place(arriving) == Location { ..place, map: source } {
+          (@agrees_on(before, staying) and @agrees_on(before, arriving))
+            or @has_combined_pair(before, staying, arriving, combine)
+        }
+      }
+    }
+}
+
+spec fn ShiftMaps.has_combined_pair(
+  self,
+  before: ShiftMaps<V>,
+  staying: Handle<V>,
+  arriving: Handle<V>,
+  combine: fn(Int, take V, take V) -> V,
+) -> Bool {
+  before.place(staying) is some(place)
+    and before.value(staying) is some(ours)
+    and before.value(arriving) is some(theirs)
+    and @place(arriving) == place
+    and identical(@value(staying), some(combine(place.key, ours, theirs)))
+    and identical(@value(arriving), @value(staying))
+}
+
+spec fn ShiftMaps.can_pour(self, target: MapId, source: MapId) -> Bool {
+  @is_sound()
+    and @has_map(target)
+    and @has_map(source)
+    and target != source
+    and every a: Handle<V> {
+      every b: Handle<V> {
+        if @place(a) is some(at) and at.map == target {
+          @place(b) != Location { ..at, map: source }
+        }
+      }
+    }
 }
 
 // A lifted map has as many keys as its run had.

@@ -43,11 +43,6 @@ spec fn slid(place: Location?, map: MapId, delta: Int) -> Location? {
   if at.map == map { Location { map, key: wrapped(at.key + delta) } } else { at }
 }
 
-spec fn Run.carry(self, place: Location?) -> Location? {
-  at = try place
-  if at.map == @from and @first <= at.key <= @last { Location { ..at, map: @to } } else { at }
-}
-
 // Whether a map exists after a change.
 spec fn Change.leaves(self, map: MapId, did_exist: Bool) -> Bool {
   match self {
@@ -145,36 +140,6 @@ spec fn ShiftMaps.can_carry(self, run: Run) -> Bool {
     and every handle: Handle<V> {
       if @place(handle) is some(at) and at.map == run.to { not (run.first <= at.key <= run.last) }
     }
-}
-
-spec fn ShiftMaps.can_pour(self, target: MapId, source: MapId) -> Bool {
-  @is_sound()
-    and @has_map(target)
-    and @has_map(source)
-    and target != source
-    and every a: Handle<V> {
-      every b: Handle<V> {
-        if @place(a) is some(at) and at.map == target {
-          @place(b) != Location { ..at, map: source }
-        }
-      }
-    }
-}
-
-proof fn ShiftMaps.entries_have_handles(self) {
-  spec nodes = @forest.nodes
-
-  require @is_sound()
-
-  claim every entry: EntryId {
-    if nodes.is_placed(entry) {
-      any handle: Handle<V> { @fate(handle) == :leads_to(entry) }
-    }
-  }
-
-  prove every entry: EntryId {
-    if nodes.is_placed(entry) { @fate(nodes.slots.handle_of<V>(entry)) == :leads_to(entry) }
-  }
 }
 
 // Whether the maps are sound, except that one live entry is in none of them.

@@ -20,9 +20,6 @@ type Change<V: Owned> =
   | attach(Handle<V>, Handle<V>)  // The second entry goes, and its handles join the first's.
   | detach(Handle<V>, Handle<V>, Location, V)
 
-// The entries of one map from `first` to `last`, on their way to a map that has none there.
-data Run { from: MapId, to: MapId, first: Int, last: Int }
-
 // Makes a change, and returns the one that takes it back.
 fn ShiftMaps.apply(edit self, take change: Change<V>) -> Change<V> {
   claim if (old self).is_sound() { @has_applied(old self, change, result) }
@@ -274,26 +271,4 @@ fn ShiftMaps.move_whole(edit self, run: Run) {
   claim if (old self).can_carry(run) { @has_carried(old self, run) }
 
   @pour(run.to, @lift(run.from, run.first, run.last))
-}
-
-// Merges two maps that have no key in common.
-fn ShiftMaps.pour(edit self, target: MapId, source: MapId) {
-  spec run = Run { from: source, to: target, first: Int.min_value(), last: Int.max_value() }
-  spec is_valid = (old self).can_pour(target, source)
-
-  claim @maps.only_ages(old @maps)
-  claim if is_valid {
-    @keeps_handles(old self)
-      and @has_removed_map(old self, source)
-      and every handle: Handle<V> { @place(handle) == run.carry((old self).place(handle)) }
-  }
-
-  proof if is_valid {
-    @look_at_entries()
-    @entries_have_handles()
-  }
-
-  merged = @merge_trees(number_of(target), number_of(source))
-  prove if is_valid { merged.collisions.size == 0 }
-  prove if is_valid { @keeps_handles(old self) }
 }
