@@ -214,7 +214,7 @@ Checked at run time: that a MapId names a map, and that a merge's two maps diffe
 | File | What it holds |
 |-|-|
 | shiftmap.stet | The public calls of a ShiftMaps |
-| src/passages.stet | The stages of moving a passage |
+| src/trees.stet, entries.stet, passages.stet | What those calls do to the trees, the iterator, and the stages of moving a passage |
 | src/history/history.stet, edits.stet | Those of an UndoableMaps: its steps, and the edits that add to them |
 | src/history/changes.stet | The small changes that edits are made of, each of which returns its reverse |
 | src/roster.stet | The maps that exist, and the tree of each |

@@ -15,7 +15,7 @@ import ./src/roster { Roster, number_of }
 import ./src/slots { Bond, EntryId, Fate, Ticket, ticket_of }
 
 // Plain maps.
-part src/passages
+part src/trees, src/entries, src/passages
 part src/proofs/maps, src/proofs/moves
 
 // The history, which is built on them.
@@ -210,29 +210,6 @@ pub fn ShiftMaps.insert(edit self, map: MapId, key: Int, take value: V) -> Handl
   @forest.nodes.slots.handle_of(entry)
 }
 
-// Gives a live entry its place in a map. `before` is the entry that will precede it.
-inline fn ShiftMaps.put_in(edit self, map: MapId, before: Position?, key: Int, take item: Item<V>) {
-  spec owner = number_of(map)
-  spec is_valid = (old self).has_sound_trees()
-    and (old self).has_map(map)
-    and (old @forest.nodes).label(old item.entry).owner == owner
-    and (old @forest).can_insert((old @maps).tree_at(owner), key, old item.entry)
-    and precedes(before, (old @maps).tree_at(owner), old @forest.nodes, key)
-
-  claim @keeps_maps(old self)
-    and every number: u32 { @maps.id_at(number) == (old @maps).id_at(number) }
-  claim if is_valid {
-    @has_sound_trees()
-      and @forest.nodes.slots.has_bonds_of(old @forest.nodes.slots)
-      and @forest.nodes.holds(item)
-      and @forest.nodes.keeps_others(old @forest.nodes, item.entry)
-  }
-
-  grown = @forest.insert(@tree(map), before, key, item)
-  @set_tree(number_of(map), grown)
-  proof if is_valid { @forest.nodes.slots.bonds_are_kept(old @forest.nodes.slots) }
-}
-
 // Returns a handle of the entry at a key.
 pub fn ShiftMaps.find(self, map: MapId, key: Int) -> Handle<V>? {
   require @has_map(map)
@@ -304,86 +281,6 @@ pub fn ShiftMaps.entries(
   }
 }
 
-// The iterator that `entries` returns.
-pub type Entries<V: Owned> {
-  maps: read ShiftMaps<V>,
-  last_key: Int,
-
-  // The part of the current leaf that's wanted, and how much of that has been read.
-  stretch: Stretch<V>,
-  read_count: Size = 0,
-
-  next_leaf: Position?,
-  rest: ProofOnly<Rest>,
-}
-
-pub Entries<V> is Iterator {
-  inline fn next(edit self) -> Entry<V>? {
-    spec rest = old @rest
-
-    // It gives the lowest key that's left in its range, and ends only when there's none.
-    claim identical(@maps, old @maps) and @last_key == old @last_key
-    claim if (old self).is_sound() {
-      @is_sound() and match result {
-        some(entry) => @maps.has_entry(rest.map, entry)
-          and rest.from <= entry.key <= @last_key
-          and @maps.is_clear(rest.map, rest.from, entry.key - 1)
-          and @rest == Rest { ..rest, from: entry.key + 1 }
-        none => @maps.is_clear(rest.map, rest.from, @last_key) and @rest == rest
-      }
-    }
-
-    if @read_count >= @stretch.size() {
-      @read_leaf(try @next_leaf)
-      if @stretch.size() == 0 { return none }
-    }
-
-    index = @read_count
-    @read_count += 1
-    @rest = proof_only(Rest { ..rest, from: @stretch.key_at(index) + 1 })
-    proof if (old self).is_sound() { @maps.look_at_entries() }
-
-    // This keeps the proof of the entry's place short.
-    proof if (old self).is_sound() {
-      (nodes, entry) = (@maps.forest.nodes, @stretch.entry_at(index) else 0)
-      prove @stretch.is_true_at(nodes, index) and nodes.slots.is_live(entry)
-      prove nodes.label(entry).key == @stretch.key_at(index)
-      prove @maps.maps.id_at(nodes.label(entry).owner) == rest.map
-    }
-
-    @maps.entry_of(@stretch.key(index), @stretch.item(index))
-  }
-}
-
-inline fn Entries.read_leaf(edit self, start: Position) {
-  spec is_valid =
-    (old self).is_sound() and old @read_count >= (old @stretch).size() and old @next_leaf == start
-
-  claim @read_count == 0
-  claim if is_valid { @is_sound() and (@stretch.size() > 0 or @next_leaf is none) }
-
-  (end, next_leaf) = start.read_ahead(@maps.forest.nodes, @last_key)
-  @stretch = @maps.forest.nodes.stretch(start.cell, end, start.leaf_key)
-  (@read_count, @next_leaf) = (0, next_leaf)
-  proof if is_valid {
-    nodes = @maps.forest.nodes
-    nodes.look_at_leaf(nodes.leaf_at(start.cell), -1)
-    nodes.cells_are_neighbors(nodes.leaf_at(start.cell))
-    prove every i in 0..@stretch.size() { @stretch.key_at(i) == nodes.key_at(start.cell + i) }
-    prove every i in 0..@stretch.size() {
-      nodes.label(@stretch.entry_at(i) else 0).owner == number_of(@rest.map)
-    }
-  }
-}
-
-fn ShiftMaps.entry_at(self, at: Position) -> Entry<V> {
-  @entry_of(at.key(@forest.nodes), @forest.nodes.item(at.cell))
-}
-
-inline fn ShiftMaps.entry_of(self, key: Int, item: read Item<V>) -> Entry<V> {
-  Entry { key, value: item.value, handle: @forest.nodes.slots.handle_of(item.entry) }
-}
-
 // Returns an entry's value itself, so `if edit maps.get(handle) is some(value)` can change it.
 pub fn ShiftMaps.get(self, handle: Handle<V>) -> edit V? {
   entry = try @forest.nodes.slots.entry_of(handle)
@@ -429,32 +326,6 @@ pub fn ShiftMaps.remove(edit self, handle: Handle<V>) -> V? {
   entry = try @forest.nodes.slots.entry_of(handle)
   value = @take_out(entry)
   @forest.nodes.remove_entry(entry)
-  value
-}
-
-// Takes an entry out of its map, and returns its value. The entry is still live.
-inline fn ShiftMaps.take_out(edit self, entry: EntryId) -> V {
-  spec is_valid = (old self).is_sound() and (old @forest.nodes).is_placed(entry)
-
-  claim @keeps_maps(old self)
-    and every number: u32 { @maps.id_at(number) == (old @maps).id_at(number) }
-  claim if is_valid {
-    @has_sound_trees()
-      and @forest.nodes.slots.has_bonds_of(old @forest.nodes.slots)
-      and @forest.nodes.keeps_others(old @forest.nodes, entry)
-      and @forest.nodes.can_place(entry)
-      and identical((old @forest.nodes).value_of(entry), some(result))
-  }
-
-  proof if is_valid { @look_at_entries() }
-  cell = @forest.nodes.cell_of(entry)
-  (owner, offset) = @forest.nodes.locate(cell)
-  tree = @maps.tree(owner)
-  prove if is_valid { @forest.can_remove(tree, tree.first +% offset, cell) }
-  (rest, value) = @forest.remove(tree, tree.first +% offset, cell)
-  proof if is_valid { @others_are_kept(old self, owner, owner) }
-  @set_tree(owner, rest)
-  proof if is_valid { @forest.nodes.slots.bonds_are_kept(old @forest.nodes.slots) }
   value
 }
 
@@ -609,79 +480,6 @@ pub fn ShiftMaps.merge(
   report
 }
 
-// Makes one tree of two maps' trees, and removes the source.
-fn ShiftMaps.merge_trees(edit self, target: u32, source: u32) -> Merged<V> {
-  spec is_valid = (old self).is_sound()
-    and target != source
-    and (old @maps).has((old @maps).id_at(target))
-    and (old @maps).has((old @maps).id_at(source))
-
-  claim if is_valid {
-    @has_joined(old self, result.collisions, target, source)
-      and @has_removed_map(old self, (old @maps).id_at(source))
-  }
-
-  claim @maps.only_ages(old @maps)
-
-  proof if is_valid { @look_at_entries() }
-  (ours, theirs) = (@maps.tree(target), @maps.remove(source))
-  @forest.nodes.note_transfer(
-    proof_only(Transfer { from: source, to: target, key: Int.min_value() })
-  )
-  spec start = @forest.nodes
-  prove if is_valid { can_merge(start, ours, theirs) }
-  prove if is_valid {
-    every node: Node {
-      if start.mark(node).is_loose() {
-        start.mark(node).owner != source
-          and (start.mark(node).owner == target) == (ours.has_root(node) or theirs.has_root(node))
-      }
-    }
-  }
-
-  merged = @forest.merge(ours, theirs)
-  proof if is_valid {
-    prove is_all_of(merged.tree, @forest.nodes, target)
-      and is_all_of(Tree {}, @forest.nodes, source)
-    @others_are_kept(old self, target, source)
-    prove @is_sound_apart_from(target, target)
-    prove every collision in merged.collisions {
-      start.is_placed(collision.ours)
-        and start.is_placed(collision.theirs.entry)
-        and start.label(collision.theirs.entry).owner == target
-        and start.label(collision.theirs.entry).is_guest
-    }
-  }
-
-  @set_tree(target, merged.tree)
-  merged
-}
-
-fn ShiftMaps.settle_all(
-  edit self,
-  take collisions: List<Collision<V>>,
-  combine: fn(Int, take V, take V) -> V,
-) {
-  spec is_valid = (old self).can_settle(old collisions)
-
-  claim if is_valid {
-    @has_settled_up_to(old self, collisions, collisions.size) and @is_sound()
-  }
-
-  claim if is_valid {
-    every collision in collisions { @has_combined(old self, collision, combine) }
-  }
-
-  for done, collision in take collisions {
-    invariant if is_valid { @has_settled_up_to(old self, old collisions, done) }
-    invariant if is_valid {
-      every i in 0..done { @has_combined(old self, (old collisions)[i], combine) }
-    }
-
-    @forest.settle(collision, combine)
-  }
-}
-
 // Moves a passage, which is the entries of `source` from `first` to `last` inclusive, into
 // `target`, so that `first` would fall on `landing`. The two maps may be one. Where an entry lands
 // on one that isn't moving, lowest key first, `combine` is given the key, the value that stayed and
@@ -724,36 +522,6 @@ pub fn ShiftMaps.move_passage(
   }
 
   MoveReport { entries, collisions: merged.collisions }
-}
-
-fn ShiftMaps.tree(self, map: MapId) -> Tree { @maps.tree(number_of(map)) }
-
-fn ShiftMaps.set_tree(edit self, owner: u32, tree: Tree) {
-  spec is_valid =
-    is_all_of(tree, old @forest.nodes, owner) and (old @maps).has((old @maps).id_at(owner))
-
-  claim @keeps_maps(old self)
-    and every number: u32 { @maps.id_at(number) == (old @maps).id_at(number) }
-  claim if is_valid and (old self).is_sound_apart_from(owner, owner) { @has_sound_trees() }
-
-  // After a split, another map is still waiting for its tree.
-  claim every other: u32 {
-    if is_valid and other != owner and (old self).is_sound_apart_from(owner, other) {
-      @is_sound_apart_from(other, other) and every each: Tree {
-        not is_all_of(each, old @forest.nodes, other) or is_all_of(each, @forest.nodes, other)
-      }
-    }
-  }
-
-  @maps.tree(owner) = tree
-  @forest.set_owner(tree, owner)
-  proof if is_valid and (old self).is_sound_apart_from(owner, owner) {
-    prove every number: u32 { is_all_of(@maps.tree_at(number), @forest.nodes, number) }
-    prove every node: Node {
-      mark = @forest.nodes.mark(node)
-      if mark.is_loose() { @maps.tree_at(mark.owner).has_root(node) }
-    }
-  }
 }
 
 // The rest of this file is only for proofs. Arithmetic is exact there, and never wraps.
@@ -817,9 +585,6 @@ spec fn ShiftMaps.has_entry(self, map: MapId, entry: Entry<V>) -> Bool {
     and @value(entry.handle) is some(value)
     and identical(value, entry.value)
 }
-
-// What an iterator has yet to give: a map's entries from a key on.
-spec data Rest { map: MapId, from: Int }
 
 // Whether nothing has happened to a handle or its entry.
 spec fn ShiftMaps.keeps(self, before: ShiftMaps<V>, handle: Handle<V>) -> Bool {

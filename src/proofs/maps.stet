@@ -286,23 +286,3 @@ proof fn ShiftMaps.collisions_are_ties(
     before.has_key(target, collision.key) and before.has_key(source, collision.key)
   }
 }
-
-// Whether an iterator's stretch has the next few of its entries, and it knows where to go on.
-spec fn Entries.is_sound(self) -> Bool {
-  (nodes, owner) = (@maps.forest.nodes, number_of(@rest.map))
-  @maps.is_sound()
-    and @maps.has_map(@rest.map)
-    and (every i in @read_count..@stretch.size() {
-      key = @stretch.key_at(i)
-      @stretch.is_true_at(nodes, i)
-        and nodes.label(@stretch.entry_at(i) else 0).owner == owner
-        and @key_from(i) <= key <= @last_key
-        and nodes.is_clear(owner, @key_from(i), key - 1)
-    })
-    and is_next(@next_leaf, nodes, owner, @key_from(@stretch.size()), @last_key)
-}
-
-// The lowest key that could be at an index of the stretch.
-spec fn Entries.key_from(self, index: Int) -> Int {
-  if index <= @read_count { @rest.from } else { @stretch.key_at(index - 1) + 1 }
-}
