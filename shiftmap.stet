@@ -4,6 +4,9 @@
 // Maps that exchange entries live in one ShiftMaps, and are named by MapIds. A call takes O(log n)
 // time for a map of n entries, unless its comment says otherwise. UndoableMaps, in src/history/,
 // has the same calls with undo and redo.
+//
+// This file has the public calls and their claims. The claims' words are defined in src/proofs/:
+// terms.stet for one state, comparisons.stet for two, and effects.stet for what each edit does.
 
 pub module
 
@@ -16,6 +19,7 @@ import ./src/slots { Bond, EntryId, Fate, Ticket, ticket_of }
 
 // Plain maps.
 part src/trees, src/entries, src/passages
+part src/proofs/terms, src/proofs/comparisons, src/proofs/effects
 part src/proofs/maps, src/proofs/moves
 
 // The history, which is built on them.
@@ -287,6 +291,29 @@ pub fn ShiftMaps.get(self, handle: Handle<V>) -> edit V? {
   @forest.nodes.item(@forest.nodes.cell_of(entry)).value
 }
 
+// `get` lends a place, so it can have no claims of its own. Nothing calls this. It says that `get`
+// finds a handle's value, and that writing there changes that entry's value and nothing else.
+fn write_through_get(edit maps: ShiftMaps<Int>, handle: Handle<Int>, value: Int) -> Int? {
+  spec place = (old maps).place(handle)
+
+  claim if (old maps).is_sound() {
+    maps.is_sound()
+      and result == (old maps).value(handle)
+      and (result is none) == (place is none)
+      and every other: Handle<Int> {
+        if place is not none and (old maps).place(other) == place {
+          maps.place(other) == place and maps.value(other) == value
+        } else {
+          maps.keeps(old maps, other)
+        }
+      }
+  }
+
+  proof if maps.is_sound() { maps.look_at_entries() }
+  edit found = try maps.get(handle)
+  replace(edit found, value)
+}
+
 // Returns the map that an entry is in now, and its key there.
 pub fn ShiftMaps.locate(self, handle: Handle<V>) -> Location? {
   claim if @is_sound() { result == @place(handle) }
@@ -522,162 +549,4 @@ pub fn ShiftMaps.move_passage(
   }
 
   MoveReport { entries, collisions: merged.collisions }
-}
-
-// The rest of this file is only for proofs. Arithmetic is exact there, and never wraps.
-
-spec fn has_room(span: Span, delta: Int) -> Bool {
-  fits(span.first + delta) and fits(span.last + delta)
-}
-
-spec fn fits(key: Int) -> Bool { Int.min_value() <= key <= Int.max_value() }
-
-// Whether the trees are sound and balanced, and have every live entry. The claims take this as
-// given, so a caller's own claims have to as well.
-pub spec fn ShiftMaps.is_sound(self) -> Bool {
-  @has_sound_trees() and every entry: EntryId { not @forest.nodes.can_place(entry) }
-}
-
-// Whether a handle has yet to be given out, leads to an entry or has expired.
-spec fn ShiftMaps.fate(self, handle: Handle<V>) -> Fate {
-  @forest.nodes.slots.fate(ticket_of(handle))
-}
-
-spec fn ShiftMaps.has_expired(self, ticket: Ticket) -> Bool {
-  @forest.nodes.slots.fate(ticket) is :expired
-}
-
-spec fn ShiftMaps.remembers_handles(self, before: ShiftMaps<V>) -> Bool {
-  every ticket: Ticket {
-    if @forest.nodes.slots.fate(ticket) is :unissued {
-      before.forest.nodes.slots.fate(ticket) is :unissued
-    }
-  }
-}
-
-// Where a handle's entry really is. In sound maps, its key is the sum of the offsets from its map's
-// root down to its cell.
-pub spec fn ShiftMaps.place(self, handle: Handle<V>) -> Location? {
-  :leads_to(entry) = @fate(handle) else return none
-  label = @forest.nodes.label(entry)
-  Location { map: @maps.id_at(label.owner), key: label.key }
-}
-
-pub spec fn ShiftMaps.value(self, handle: Handle<V>) -> V? {
-  :leads_to(entry) = @fate(handle) else return none
-  @forest.nodes.value_of(try EntryId.of(entry))
-}
-
-// Whether a map has no key from `low` to `high`.
-spec fn ShiftMaps.is_clear(self, map: MapId, low: Int, high: Int) -> Bool {
-  @forest.nodes.is_clear(number_of(map), low, high)
-}
-
-spec fn ShiftMaps.has_key(self, map: MapId, key: Int) -> Bool { not @is_clear(map, key, key) }
-
-spec fn ShiftMaps.key_count(self, map: MapId) -> Int {
-  @forest.nodes.key_count(number_of(map), Int.min_value(), Int.max_value())
-}
-
-// Whether an Entry has the key and the value of the entry that its handle leads to, in this map.
-spec fn ShiftMaps.has_entry(self, map: MapId, entry: Entry<V>) -> Bool {
-  @place(entry.handle) == Location { map, key: entry.key }
-    and @value(entry.handle) is some(value)
-    and identical(value, entry.value)
-}
-
-// Whether nothing has happened to a handle or its entry.
-spec fn ShiftMaps.keeps(self, before: ShiftMaps<V>, handle: Handle<V>) -> Bool {
-  @fate(handle) == before.fate(handle)
-    and @place(handle) == before.place(handle)
-    and identical(@value(handle), before.value(handle))
-}
-
-// Whether a handle's entry is now at a place, with the value that it had.
-spec fn ShiftMaps.has_moved(
-  self,
-  before: ShiftMaps<V>,
-  handle: Handle<V>,
-  place: Location,
-) -> Bool {
-  @fate(handle) == before.fate(handle)
-    and @place(handle) == place
-    and identical(@value(handle), before.value(handle))
-}
-
-// Whether there's one more entry, with a handle that no other has had.
-spec fn ShiftMaps.has_inserted(
-  self,
-  before: ShiftMaps<V>,
-  handle: Handle<V>,
-  place: Location,
-  value: V,
-) -> Bool {
-  before.fate(handle) is :unissued
-    and @place(handle) == place
-    and identical(@value(handle), some(value))
-    and @keeps_maps(before)
-    and every other: Handle<V> { other == handle or @keeps(before, other) }
-}
-
-spec fn ShiftMaps.keeps_maps(self, before: ShiftMaps<V>) -> Bool {
-  every map: MapId { @has_map(map) == before.has_map(map) }
-}
-
-// Whether there's one more map, with an id that no other has had.
-spec fn ShiftMaps.has_added_map(self, before: ShiftMaps<V>, added: MapId) -> Bool {
-  before.maps.is_unissued(added)
-    and every map: MapId { @has_map(map) == (map == added or before.has_map(map)) }
-}
-
-spec fn ShiftMaps.has_removed_map(self, before: ShiftMaps<V>, removed: MapId) -> Bool {
-  every map: MapId { @has_map(map) == (map != removed and before.has_map(map)) }
-}
-
-// `get` lends a place, so it can have no claims of its own. Nothing calls this. It says that `get`
-// finds a handle's value, and that writing there changes that entry's value and nothing else.
-fn write_through_get(edit maps: ShiftMaps<Int>, handle: Handle<Int>, value: Int) -> Int? {
-  spec place = (old maps).place(handle)
-
-  claim if (old maps).is_sound() {
-    maps.is_sound()
-      and result == (old maps).value(handle)
-      and (result is none) == (place is none)
-      and every other: Handle<Int> {
-        if place is not none and (old maps).place(other) == place {
-          maps.place(other) == place and maps.value(other) == value
-        } else {
-          maps.keeps(old maps, other)
-        }
-      }
-  }
-
-  proof if maps.is_sound() { maps.look_at_entries() }
-  edit found = try maps.get(handle)
-  replace(edit found, value)
-}
-
-// Every tree is balanced: a thin node has its map's first or last entry under it, and a tree with
-// two or more levels of branches has at least 24 * 12^(height - 2) entries.
-pub proof fn trees_are_balanced(maps: ShiftMaps<Int>, map: MapId) {
-  spec nodes = maps.forest.nodes
-  spec tree = maps.maps.tree_at(number_of(map))
-
-  require maps.is_sound()
-
-  claim every node: Node {
-    mark = nodes.mark(node)
-    if mark.role != :free and mark.owner == number_of(map) and nodes.is_thin(node) {
-      mark.first == tree.first or mark.last == tree.last
-    }
-  } by {
-    nodes.edge_is_shared(node)
-  }
-
-  claim if tree.size > 0 and tree.height >= 2 { tree.size >= 24 * 12.power(tree.height - 2) }
-
-  if tree.size > 0 and tree.height >= 2 {
-    nodes.tall_tree_is_large(tree.top())
-    least_size_is_a_power(tree.height - 2)
-  }
 }

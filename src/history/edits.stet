@@ -341,11 +341,6 @@ fn ShiftMaps.can_lead(self, a: Handle<V>, b: Handle<V>) -> Bool {
 
 // The rest of this file is only for proofs.
 
-// Whether it's sound, and in the same open step.
-spec fn UndoableMaps.continues(self, before: UndoableMaps<V>) -> Bool {
-  @is_sound() and @now.follows(before.now) and @keeps_steps(before)
-}
-
 spec fn UndoableMaps.has_edited(self, before: UndoableMaps<V>) -> Bool {
   @continues(before) and @has_edits()
 }

@@ -291,13 +291,6 @@ spec fn UndoableMaps.is_just_before(self, later: UndoableMaps<V>) -> Bool {
     }
 }
 
-spec fn UndoableMaps.keeps_steps(self, before: UndoableMaps<V>) -> Bool {
-  identical(@past, before.past)
-    and identical(@future, before.future)
-    and identical(@step_start(), before.step_start())
-    and @limit == before.limit
-}
-
 // Whether the maps are sound, and each step leads on from where the one before it ends. The claims
 // take this as given, so a caller's own claims have to as well.
 pub spec fn UndoableMaps.is_sound(self) -> Bool {

@@ -125,6 +125,31 @@ proof fn ShiftMaps.size_is_count(self, map: MapId) {
   if tree.size == 0 {} else { nodes.size_counts_keys(tree.top()) }
 }
 
+// Every tree is balanced: a thin node has its map's first or last entry under it, and a tree with
+// two or more levels of branches has at least 24 * 12^(height - 2) entries.
+pub proof fn trees_are_balanced(maps: ShiftMaps<Int>, map: MapId) {
+  spec nodes = maps.forest.nodes
+  spec tree = maps.maps.tree_at(number_of(map))
+
+  require maps.is_sound()
+
+  claim every node: Node {
+    mark = nodes.mark(node)
+    if mark.role != :free and mark.owner == number_of(map) and nodes.is_thin(node) {
+      mark.first == tree.first or mark.last == tree.last
+    }
+  } by {
+    nodes.edge_is_shared(node)
+  }
+
+  claim if tree.size > 0 and tree.height >= 2 { tree.size >= 24 * 12.power(tree.height - 2) }
+
+  if tree.size > 0 and tree.height >= 2 {
+    nodes.tall_tree_is_large(tree.top())
+    least_size_is_a_power(tree.height - 2)
+  }
+}
+
 proof fn least_size_is_a_power(height: Int) {
   require height >= 0
   claim least_size<width, fanout>(height) == 24 * 12.power(height)

@@ -9,10 +9,6 @@ spec fn ShiftMaps.sight(self, handle: Handle<V>) -> Sight<V> {
   Sight { bond: @bond(handle), place: @place(handle), value: @value(handle) }
 }
 
-spec fn ShiftMaps.bond(self, handle: Handle<V>) -> Bond {
-  @forest.nodes.slots.bond(ticket_of(handle))
-}
-
 // What a change makes of one handle's sight, when it's applied to `maps`.
 spec fn Change.effect(self, maps: ShiftMaps<V>, sight: Sight<V>) -> Sight<V> {
   match self {
@@ -73,19 +69,6 @@ spec fn Change.leads(self, from: ShiftMaps<V>, to: ShiftMaps<V>) -> Bool {
     }
 }
 
-spec fn ShiftMaps.has_same_expired(self, other: ShiftMaps<V>) -> Bool {
-  every ticket: Ticket { @has_expired(ticket) == other.has_expired(ticket) }
-}
-
-spec fn ShiftMaps.keeps_bonds(self, before: ShiftMaps<V>) -> Bool {
-  @forest.nodes.slots.has_bonds_of(before.forest.nodes.slots) and @has_same_expired(before)
-}
-
-// Whether the maps are sound, and know of each handle and id that had been given out.
-spec fn ShiftMaps.follows(self, before: ShiftMaps<V>) -> Bool {
-  @is_sound() and @remembers_handles(before) and @maps.only_ages(before.maps)
-}
-
 // Whether a change has been made, and `back` would take it back.
 spec fn ShiftMaps.has_applied(
   self,
@@ -96,40 +79,11 @@ spec fn ShiftMaps.has_applied(
   @follows(before) and change.leads(before, self) and back.leads(self, before)
 }
 
-// Whether the maps can stand in for an earlier state. They differ only in entries that were shelved
-// then, and have been released since.
-spec fn ShiftMaps.shows(self, earlier: ShiftMaps<V>) -> Bool {
-  opaque
-  @answers_like(earlier)
-    and (every ticket: Ticket { @has_expired(ticket) or not earlier.has_expired(ticket) })
-    and every handle: Handle<V> {
-      (bond, was) = (@bond(handle), earlier.bond(handle))
-      bond == was or (@has_expired(bond.leader) and @has_expired(was.leader))
-    }
-}
-
-// Whether every id and every handle finds the same in both.
-pub spec fn ShiftMaps.answers_like(self, other: ShiftMaps<V>) -> Bool {
-  @keeps_maps(other) and every handle: Handle<V> { @agrees_on(other, handle) }
-}
-
-spec fn ShiftMaps.agrees_on(self, other: ShiftMaps<V>, handle: Handle<V>) -> Bool {
-  @place(handle) == other.place(handle) and identical(@value(handle), other.value(handle))
-}
-
 // Whether just a run's entries have changed maps.
 spec fn ShiftMaps.has_carried(self, before: ShiftMaps<V>, run: Run) -> Bool {
   @keeps_handles(before)
     and @keeps_maps(before)
     and every handle: Handle<V> { @place(handle) == run.carry(before.place(handle)) }
-}
-
-// Whether every handle leads to the same entry and value, wherever that is now.
-spec fn ShiftMaps.keeps_handles(self, before: ShiftMaps<V>) -> Bool {
-  @is_sound()
-    and @maps.only_ages(before.maps)
-    and @forest.nodes.slots.has_handles_of(before.forest.nodes.slots)
-    and every handle: Handle<V> { identical(@value(handle), before.value(handle)) }
 }
 
 spec fn ShiftMaps.can_carry(self, run: Run) -> Bool {

@@ -1,0 +1,170 @@
+// What each edit does to the maps and the handles. None of this is compiled.
+
+part of shiftmap
+
+// Whether there's one more map, with an id that no other has had.
+spec fn ShiftMaps.has_added_map(self, before: ShiftMaps<V>, added: MapId) -> Bool {
+  before.maps.is_unissued(added)
+    and every map: MapId { @has_map(map) == (map == added or before.has_map(map)) }
+}
+
+spec fn ShiftMaps.has_removed_map(self, before: ShiftMaps<V>, removed: MapId) -> Bool {
+  every map: MapId { @has_map(map) == (map != removed and before.has_map(map)) }
+}
+
+// Whether there's one more entry, with a handle that no other has had.
+spec fn ShiftMaps.has_inserted(
+  self,
+  before: ShiftMaps<V>,
+  handle: Handle<V>,
+  place: Location,
+  value: V,
+) -> Bool {
+  before.fate(handle) is :unissued
+    and @place(handle) == place
+    and identical(@value(handle), some(value))
+    and @keeps_maps(before)
+    and every other: Handle<V> { other == handle or @keeps(before, other) }
+}
+
+// Whether a handle's entry is now at a place, with the value that it had.
+spec fn ShiftMaps.has_moved(
+  self,
+  before: ShiftMaps<V>,
+  handle: Handle<V>,
+  place: Location,
+) -> Bool {
+  @fate(handle) == before.fate(handle)
+    and @place(handle) == place
+    and identical(@value(handle), before.value(handle))
+}
+
+spec fn Run.carry(self, place: Location?) -> Location? {
+  at = try place
+  if at.map == @from and @first <= at.key <= @last { Location { ..at, map: @to } } else { at }
+}
+
+// Whether a map's entries from `first` to `last` are all that's in a new map, at the same keys.
+spec fn ShiftMaps.has_lifted(self, before: ShiftMaps<V>, run: Run) -> Bool {
+  @has_added_map(before, run.to) and every handle: Handle<V> {
+    before.place(handle)?.map != run.to
+      and @place(handle) == run.carry(before.place(handle))
+      and identical(@value(handle), before.value(handle))
+  }
+}
+
+// Whether all that has happened is that a map's keys have moved by `delta`.
+spec fn ShiftMaps.has_shifted(self, before: ShiftMaps<V>, map: MapId, delta: Int) -> Bool {
+  @keeps_maps(before) and every handle: Handle<V> {
+    identical(@value(handle), before.value(handle)) and match before.place(handle) {
+      some(was) if was.map == map =>
+        @place(handle) is some(at) and at.map == map and at.key == was.key + delta
+      was => @place(handle) == was
+    }
+  }
+}
+
+// Whether all that has happened is that some of the source's entries are in the target, at the same
+// keys. Only a collision changes a value, and then both its handles find the combined one.
+spec fn ShiftMaps.is_merging(
+  self,
+  before: ShiftMaps<V>,
+  target: MapId,
+  source: MapId,
+  combine: fn(Int, take V, take V) -> V,
+) -> Bool {
+  (every handle: Handle<V> {
+    if before.place(handle) is some(was) and (was.map == source or was.map == target) {
+      (@place(handle) == was or @place(handle) == Location { ..was, map: target })
+        and ((before.has_key(source, was.key) and before.has_key(target, was.key))
+          or identical(@value(handle), before.value(handle)))
+    } else {
+      @agrees_on(before, handle)
+    }
+  })
+    and every staying: Handle<V> {
+      every arriving: Handle<V> {
+        if before.place(staying) is some(place)
+            and place.map == target
+            and before.place(arriving) == Location { ..place, map: source } {
+          (@agrees_on(before, staying) and @agrees_on(before, arriving))
+            or @has_combined_pair(before, staying, arriving, combine)
+        }
+      }
+    }
+}
+
+spec fn ShiftMaps.has_combined_pair(
+  self,
+  before: ShiftMaps<V>,
+  staying: Handle<V>,
+  arriving: Handle<V>,
+  combine: fn(Int, take V, take V) -> V,
+) -> Bool {
+  before.place(staying) is some(place)
+    and before.value(staying) is some(ours)
+    and before.value(arriving) is some(theirs)
+    and @place(arriving) == place
+    and identical(@value(staying), some(combine(place.key, ours, theirs)))
+    and identical(@value(arriving), @value(staying))
+}
+
+// A move's arguments.
+spec data Move { source: MapId, first: Int, last: Int, target: MapId, landing: Int }
+
+spec fn Move.carries(self, place: Location?) -> Bool {
+  place is some(at) and at.map == @source and @first <= at.key <= @last
+}
+
+spec fn Move.is_empty<V: Owned>(self, maps: ShiftMaps<V>) -> Bool {
+  every handle: Handle<V> { not @carries(maps.place(handle)) }
+}
+
+// How many entries the passage has.
+spec fn Move.size<V: Owned>(self, maps: ShiftMaps<V>) -> Int {
+  maps.forest.nodes.key_count(number_of(@source), @first, @last)
+}
+
+spec fn Move.overflows<V: Owned>(self, maps: ShiftMaps<V>) -> Bool {
+  any handle: Handle<V> {
+    maps.place(handle) is some(at) and @carries(at) and not fits(@landing + at.key - @first)
+  }
+}
+
+// Whether the passage is in the target, each entry as far from the landing key as it was from the
+// first, and every other entry is where it was.
+spec fn ShiftMaps.has_placed(self, before: ShiftMaps<V>, move: Move) -> Bool {
+  every handle: Handle<V> {
+    if before.place(handle) is some(was) and move.carries(was) {
+      @place(handle) is some(at)
+        and at.map == move.target
+        and at.key - move.landing == was.key - move.first
+    } else {
+      @place(handle) == before.place(handle)
+    }
+  }
+}
+
+// Whether an entry that has landed on one that stayed has been combined with it, in that order, and
+// no other value has changed.
+spec fn ShiftMaps.has_landed(
+  self,
+  before: ShiftMaps<V>,
+  move: Move,
+  combine: fn(Int, take V, take V) -> V,
+) -> Bool {
+  (every handle: Handle<V> {
+    identical(@value(handle), before.value(handle)) or any other: Handle<V> {
+      @place(other) == @place(handle) and before.place(other) != before.place(handle)
+    }
+  })
+    and every staying: Handle<V> {
+      every arriving: Handle<V> {
+        if not move.carries(before.place(staying))
+            and move.carries(before.place(arriving))
+            and @place(staying) == @place(arriving) {
+          @has_combined_pair(before, staying, arriving, combine)
+        }
+      }
+    }
+}
