@@ -359,16 +359,7 @@ pub fn ShiftMaps.remove(edit self, handle: Handle<V>) -> V? {
 // Moves the entries at `key` and above into a new map, and returns that. They keep their keys.
 pub fn ShiftMaps.split(edit self, map: MapId, key: Int) -> MapId {
   require @has_map(map)
-  claim if (old self).is_sound() {
-    @has_added_map(old self, result) and every handle: Handle<V> {
-      if (old self).place(handle) is some(place) and place.map == map and place.key >= key {
-        @has_moved(old self, handle, Location { ..place, map: result })
-      } else {
-        @keeps(old self, handle)
-      }
-    }
-  }
-
+  claim if (old self).is_sound() { @has_split(old self, map, key, result) }
   claim if (old self).is_sound() { @forest.nodes.slots.has_handles_of(old @forest.nodes.slots) }
 
   spec owner = number_of(map)
@@ -420,18 +411,8 @@ pub fn ShiftMaps.shift(edit self, map: MapId, delta: Int) fails Overflow {
     }
   }
 
-  // Each of the map's entries moves by exactly `delta`, so every gap is kept, and no other moves.
   claim if (old self).is_sound() and succeeds {
-    @keeps_maps(old self) and every handle: Handle<V> {
-      if (old self).place(handle) is some(place) and place.map == map {
-        @place(handle) is some(now)
-          and now.map == map
-          and now.key == place.key + delta
-          and @has_moved(old self, handle, now)
-      } else {
-        @keeps(old self, handle)
-      }
-    }
+    @has_shifted(old self, map, delta) and @keeps_fates(old self)
   }
 
   // No entry, no node and no other map is touched.
@@ -463,32 +444,22 @@ pub fn ShiftMaps.merge(
   combine: fn(Int, take V, take V) -> V,
 ) -> MergeReport {
   require @has_map(target), @has_map(source), target != source
+  claim if (old self).is_sound() { @has_merged(old self, target, source, combine) }
 
-  // Every handle keeps its key, and the source's are now in the target. Only where both maps had
-  // the key does an entry change, and then the handles of both have one place, so one entry.
+  // A handle that's in neither map keeps its fate.
   claim if (old self).is_sound() {
-    @has_removed_map(old self, source) and every handle: Handle<V> {
-      if (old self).place(handle) is some(place) and (place.map == source or place.map == target) {
-        @place(handle) == Location { ..place, map: target }
-          and (((old self).has_key(source, place.key) and (old self).has_key(target, place.key))
-            or identical(@value(handle), (old self).value(handle)))
-      } else {
-        @keeps(old self, handle)
-      }
+    every handle: Handle<V> {
+      map = (old self).place(handle)?.map
+      map == target or map == source or @fate(handle) == (old self).fate(handle)
     }
   }
 
-  // Both handles of a collision lead to the combined entry.
+  // Both handles of a collision lead to one entry.
   claim if (old self).is_sound() {
     every staying: Handle<V> {
       every arriving: Handle<V> {
-        if (old self).place(staying) is some(place)
-            and place.map == target
-            and (old self).place(arriving) == Location { ..place, map: source }
-            and (old self).value(staying) is some(ours)
-            and (old self).value(arriving) is some(theirs) {
-          identical(@value(staying), some(combine(place.key, ours, theirs)))
-            and @fate(arriving) == @fate(staying)
+        if (old self).would_collide(staying, arriving, target, source) {
+          @fate(arriving) == @fate(staying)
         }
       }
     }
@@ -500,8 +471,7 @@ pub fn ShiftMaps.merge(
   spec (joined, collisions) = (self, merged.collisions)
   @settle_all(take merged.collisions, combine)
   proof if (old self).is_sound() {
-    @collisions_are_ties(old self, joined, collisions, number_of(target), number_of(source))
-    @one_place_is_one_entry()
+    @settling_completes_merge(old self, joined, collisions, target, source, combine)
   }
 
   report

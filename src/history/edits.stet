@@ -128,13 +128,7 @@ fn ShiftMaps.leader(self, handle: Handle<V>) -> Handle<V>? {
 pub fn UndoableMaps.split(edit self, map: MapId, key: Int) -> MapId {
   require @has_map(map)
   claim if (old self).is_sound() {
-    @has_edited(old self) and @now.has_added_map(old @now, result) and every handle: Handle<V> {
-      identical(@now.value(handle), (old @now).value(handle)) and match (old @now).place(handle) {
-        some(was) if was.map == map and was.key >= key => @now.place(handle)
-          == Location { ..was, map: result }
-        was => @now.place(handle) == was
-      }
-    }
+    @has_edited(old self) and @now.has_split(old @now, map, key, result)
   }
 
   @lift(map, key, Int.max_value())
@@ -145,13 +139,7 @@ pub fn UndoableMaps.shift(edit self, map: MapId, delta: Int) fails Overflow {
   claim fails == ((old self).span(map) is some(span) and not has_room(span, delta))
   claim if fails { identical(self, old self) }
   claim if (old self).is_sound() and succeeds {
-    @has_edited(old self) and @now.keeps_maps(old @now) and every handle: Handle<V> {
-      identical(@now.value(handle), (old @now).value(handle)) and match (old @now).place(handle) {
-        some(was) if was.map == map =>
-          @now.place(handle) is some(at) and at.map == map and at.key == was.key + delta
-        was => @now.place(handle) == was
-      }
-    }
+    @has_edited(old self) and @now.has_shifted(old @now, map, delta)
   }
 
   @now.shift(map, delta)
@@ -168,10 +156,7 @@ pub fn UndoableMaps.merge<V: Owned + Copy>(
 ) -> MergeReport {
   require @has_map(target), @has_map(source), target != source
   claim if (old self).is_sound() {
-    @has_edited(old self)
-      and @now.has_removed_map(old @now, source)
-      and @now.is_merging(old @now, target, source, combine)
-      and every handle: Handle<V> { @now.place(handle)?.map != source }
+    @has_edited(old self) and @now.has_merged(old @now, target, source, combine)
   }
 
   var report = MergeReport {}

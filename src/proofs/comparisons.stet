@@ -13,6 +13,10 @@ spec fn ShiftMaps.keeps(self, before: ShiftMaps<V>, handle: Handle<V>) -> Bool {
     and identical(@value(handle), before.value(handle))
 }
 
+spec fn ShiftMaps.keeps_fates(self, before: ShiftMaps<V>) -> Bool {
+  every handle: Handle<V> { @fate(handle) == before.fate(handle) }
+}
+
 spec fn ShiftMaps.keeps_maps(self, before: ShiftMaps<V>) -> Bool {
   every map: MapId { @has_map(map) == before.has_map(map) }
 }

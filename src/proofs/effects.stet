@@ -1,4 +1,8 @@
-// What each edit does to the maps and the handles. None of this is compiled.
+// What each edit does to the maps, and to every handle's place and value. A ShiftMaps and an
+// UndoableMaps claim the same effect, in these words. None of this is compiled.
+//
+// Beyond that, a plain call says what becomes of each handle's fate, and a history's says that the
+// open step has edits. Fates differ between the two, since a history only shelves what it removes.
 
 part of shiftmap
 
@@ -27,18 +31,6 @@ spec fn ShiftMaps.has_inserted(
     and every other: Handle<V> { other == handle or @keeps(before, other) }
 }
 
-// Whether a handle's entry is now at a place, with the value that it had.
-spec fn ShiftMaps.has_moved(
-  self,
-  before: ShiftMaps<V>,
-  handle: Handle<V>,
-  place: Location,
-) -> Bool {
-  @fate(handle) == before.fate(handle)
-    and @place(handle) == place
-    and identical(@value(handle), before.value(handle))
-}
-
 spec fn Run.carry(self, place: Location?) -> Location? {
   at = try place
   if at.map == @from and @first <= at.key <= @last { Location { ..at, map: @to } } else { at }
@@ -53,7 +45,13 @@ spec fn ShiftMaps.has_lifted(self, before: ShiftMaps<V>, run: Run) -> Bool {
   }
 }
 
-// Whether all that has happened is that a map's keys have moved by `delta`.
+// A split lifts all of a map from a key on.
+spec fn ShiftMaps.has_split(self, before: ShiftMaps<V>, map: MapId, key: Int, rest: MapId) -> Bool {
+  @has_lifted(before, Run { from: map, to: rest, first: key, last: Int.max_value() })
+}
+
+// Whether each of a map's keys has changed by exactly `delta`, so that every gap is kept, and
+// nothing else has happened.
 spec fn ShiftMaps.has_shifted(self, before: ShiftMaps<V>, map: MapId, delta: Int) -> Bool {
   @keeps_maps(before) and every handle: Handle<V> {
     identical(@value(handle), before.value(handle)) and match before.place(handle) {
@@ -62,6 +60,20 @@ spec fn ShiftMaps.has_shifted(self, before: ShiftMaps<V>, map: MapId, delta: Int
       was => @place(handle) == was
     }
   }
+}
+
+// Whether a merge is complete: the source is gone, and has no entries left. So they're all in the
+// target, and every collision has been combined.
+spec fn ShiftMaps.has_merged(
+  self,
+  before: ShiftMaps<V>,
+  target: MapId,
+  source: MapId,
+  combine: fn(Int, take V, take V) -> V,
+) -> Bool {
+  @has_removed_map(before, source)
+    and @is_merging(before, target, source, combine)
+    and every handle: Handle<V> { @place(handle)?.map != source }
 }
 
 // Whether all that has happened is that some of the source's entries are in the target, at the same
@@ -84,9 +96,7 @@ spec fn ShiftMaps.is_merging(
   })
     and every staying: Handle<V> {
       every arriving: Handle<V> {
-        if before.place(staying) is some(place)
-            and place.map == target
-            and before.place(arriving) == Location { ..place, map: source } {
+        if before.would_collide(staying, arriving, target, source) {
           (@agrees_on(before, staying) and @agrees_on(before, arriving))
             or @has_combined_pair(before, staying, arriving, combine)
         }
@@ -94,6 +104,20 @@ spec fn ShiftMaps.is_merging(
     }
 }
 
+// Whether one handle is in the target, and the other is at the same key in the source.
+spec fn ShiftMaps.would_collide(
+  self,
+  staying: Handle<V>,
+  arriving: Handle<V>,
+  target: MapId,
+  source: MapId,
+) -> Bool {
+  @place(staying) is some(place)
+    and place.map == target
+    and @place(arriving) == Location { ..place, map: source }
+}
+
+// Whether the arriving handle is at the staying one's place, and both find the combined value.
 spec fn ShiftMaps.has_combined_pair(
   self,
   before: ShiftMaps<V>,

@@ -311,3 +311,42 @@ proof fn ShiftMaps.collisions_are_ties(
     before.has_key(target, collision.key) and before.has_key(source, collision.key)
   }
 }
+
+// Settling the collisions of two trees that have been joined completes their maps' merge.
+proof fn ShiftMaps.settling_completes_merge(
+  self,
+  start: ShiftMaps<V>,
+  joined: ShiftMaps<V>,
+  collisions: [Collision<V>],
+  target: MapId,
+  source: MapId,
+  combine: fn(Int, take V, take V) -> V,
+) {
+  require start.is_sound(), start.has_map(target), start.has_map(source), target != source
+  require joined.has_joined(start, collisions, number_of(target), number_of(source))
+  require @is_sound(), @has_settled_up_to(joined, collisions, collisions.size)
+  require identical(@maps, joined.maps)
+  require every collision in collisions { @has_combined(joined, collision, combine) }
+
+  claim every handle: Handle<V> {
+    if start.place(handle) is some(was) and (was.map == source or was.map == target) {
+      @place(handle) == Location { ..was, map: target }
+    } else {
+      @keeps(start, handle)
+    }
+  }
+
+  claim every staying: Handle<V> {
+    every arriving: Handle<V> {
+      if start.would_collide(staying, arriving, target, source) {
+        @fate(arriving) == @fate(staying) and @has_combined_pair(start, staying, arriving, combine)
+      }
+    }
+  }
+
+  claim @is_merging(start, target, source, combine)
+
+  start.look_at_entries()
+  @collisions_are_ties(start, joined, collisions, number_of(target), number_of(source))
+  @one_place_is_one_entry()
+}
