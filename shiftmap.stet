@@ -118,8 +118,7 @@ pub fn ShiftMaps.new() -> ShiftMaps<V> {
 // Makes an empty map.
 pub fn ShiftMaps.add_map(edit self) -> MapId {
   claim if (old self).is_sound() {
-    @has_added_map(old self, result)
-      and every handle: Handle<V> { @keeps(old self, handle) and @place(handle)?.map != result }
+    @has_added_empty_map(old self, result) and @keeps_fates(old self)
   }
 
   proof if @is_sound() { @look_at_entries() }
@@ -130,13 +129,7 @@ pub fn ShiftMaps.add_map(edit self) -> MapId {
 pub fn ShiftMaps.remove_map(edit self, map: MapId) {
   require @has_map(map)
   claim if (old self).is_sound() {
-    @has_removed_map(old self, map) and every handle: Handle<V> {
-      if (old self).place(handle)?.map == map {
-        @fate(handle) is :expired
-      } else {
-        @keeps(old self, handle)
-      }
-    }
+    @has_removed_whole_map(old self, map) and @expires_only_removed(old self)
   }
 
   proof if @is_sound() { @look_at_entries() }
@@ -294,19 +287,12 @@ pub fn ShiftMaps.get(self, handle: Handle<V>) -> edit V? {
 // `get` lends a place, so it can have no claims of its own. Nothing calls this. It says that `get`
 // finds a handle's value, and that writing there changes that entry's value and nothing else.
 fn write_through_get(edit maps: ShiftMaps<Int>, handle: Handle<Int>, value: Int) -> Int? {
-  spec place = (old maps).place(handle)
+  claim if (old maps).is_sound() {
+    result == (old maps).value(handle) and (result is none) == ((old maps).place(handle) is none)
+  }
 
   claim if (old maps).is_sound() {
-    maps.is_sound()
-      and result == (old maps).value(handle)
-      and (result is none) == (place is none)
-      and every other: Handle<Int> {
-        if place is not none and (old maps).place(other) == place {
-          maps.place(other) == place and maps.value(other) == value
-        } else {
-          maps.keeps(old maps, other)
-        }
-      }
+    maps.is_sound() and maps.has_set_value(old maps, handle, value) and maps.keeps_fates(old maps)
   }
 
   proof if maps.is_sound() { maps.look_at_entries() }
@@ -335,18 +321,9 @@ pub fn ShiftMaps.is_same_entry(self, a: Handle<V>, b: Handle<V>) -> Bool {
 // Removes an entry and returns its value, or returns none if it had been removed already. A
 // combined entry takes one more step for each of its handles.
 pub fn ShiftMaps.remove(edit self, handle: Handle<V>) -> V? {
-  spec place = (old self).place(handle)
-
+  claim if (old self).is_sound() { identical(result, (old self).value(handle)) }
   claim if (old self).is_sound() {
-    identical(result, (old self).value(handle))
-      and @keeps_maps(old self)
-      and every other: Handle<V> {
-        if place is not none and (old self).place(other) == place {
-          @fate(other) is :expired
-        } else {
-          @keeps(old self, other)
-        }
-      }
+    @has_removed_entry(old self, handle) and @expires_only_removed(old self)
   }
 
   proof if @is_sound() { @look_at_entries() }
@@ -497,10 +474,7 @@ pub fn ShiftMaps.move_passage(
   require @has_map(source), @has_map(target)
   claim if fails { identical(self, old self) }
   claim if (old self).is_sound() { fails == move.overflows(old self) }
-  claim if (old self).is_sound() and succeeds {
-    @keeps_maps(old self) and @has_placed(old self, move) and @has_landed(old self, move, combine)
-  }
-
+  claim if (old self).is_sound() and succeeds { @has_moved(old self, move, combine) }
   claim if (old self).is_sound() and succeeds { result.entries == move.size(old self) }
   claim if (old self).is_sound() and move.is_empty(old self) { identical(self, old self) }
 

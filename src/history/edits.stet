@@ -14,9 +14,7 @@ fn UndoableMaps.perform(edit self, take change: Change<V>) {
 
 pub fn UndoableMaps.add_map(edit self) -> MapId {
   claim if (old self).is_sound() {
-    @has_edited(old self) and @now.has_added_map(old @now, result) and every handle: Handle<V> {
-      @now.agrees_on(old @now, handle) and @now.place(handle)?.map != result
-    }
+    @has_edited(old self) and @now.has_added_empty_map(old @now, result)
   }
 
   map = @now.add_map()
@@ -28,13 +26,7 @@ pub fn UndoableMaps.add_map(edit self) -> MapId {
 pub fn UndoableMaps.remove_map(edit self, map: MapId) {
   require @has_map(map)
   claim if (old self).is_sound() {
-    @has_edited(old self) and @now.has_removed_map(old @now, map) and every handle: Handle<V> {
-      if (old @now).place(handle)?.map == map {
-        @now.place(handle) is none
-      } else {
-        @now.agrees_on(old @now, handle)
-      }
-    }
+    @has_edited(old self) and @now.has_removed_whole_map(old @now, map)
   }
 
   while @at_or_before(map, Int.max_value())?.handle is some(last) {
@@ -69,18 +61,10 @@ pub fn UndoableMaps.insert(edit self, map: MapId, key: Int, take value: V) -> Ha
 }
 
 pub fn UndoableMaps.remove<V: Owned + Copy>(edit self, handle: Handle<V>) -> V? {
-  spec place = (old @now).place(handle)
-
   claim if result is none { identical(self, old self) }
   claim if (old self).is_sound() { identical(result, (old @now).value(handle)) }
-  claim if (old self).is_sound() and place is not none {
-    @has_edited(old self) and @now.keeps_maps(old @now) and every other: Handle<V> {
-      if (old @now).place(other) == place {
-        @now.place(other) is none
-      } else {
-        @now.agrees_on(old @now, other)
-      }
-    }
+  claim if (old self).is_sound() and (old @now).place(handle) is not none {
+    @has_edited(old self) and @now.has_removed_entry(old @now, handle)
   }
 
   leader = try @now.leader(handle)
@@ -91,18 +75,10 @@ pub fn UndoableMaps.remove<V: Owned + Copy>(edit self, handle: Handle<V>) -> V? 
 
 // Gives an entry a new value, and returns whether the handle found one.
 pub fn UndoableMaps.set(edit self, handle: Handle<V>, take value: V) -> Bool {
-  spec place = (old @now).place(handle)
-
   claim if not result { identical(self, old self) }
-  claim if (old self).is_sound() { result == (place is not none) }
+  claim if (old self).is_sound() { result == ((old @now).place(handle) is not none) }
   claim if (old self).is_sound() and result {
-    @has_edited(old self) and @now.keeps_maps(old @now) and every other: Handle<V> {
-      if (old @now).place(other) == place {
-        @now.place(other) == place and identical(@now.value(other), some(value))
-      } else {
-        @now.agrees_on(old @now, other)
-      }
-    }
+    @has_edited(old self) and @now.has_set_value(old @now, handle, value)
   }
 
   leader = @now.leader(handle) else return false
@@ -206,12 +182,7 @@ pub fn UndoableMaps.move_passage<V: Owned + Copy>(
   require @has_map(source), @has_map(target)
   claim if fails { identical(self, old self) }
   claim if (old self).is_sound() { fails == move.overflows(old @now) }
-  claim if (old self).is_sound() and succeeds {
-    @now.keeps_maps(old @now)
-      and @now.has_placed(old @now, move)
-      and @now.has_landed(old @now, move, combine)
-  }
-
+  claim if (old self).is_sound() and succeeds { @now.has_moved(old @now, move, combine) }
   claim if (old self).is_sound() and succeeds { result.entries == move.size(old @now) }
   claim if (old self).is_sound() and succeeds {
     if move.is_empty(old @now) { identical(self, old self) } else { @has_edited(old self) }

@@ -12,8 +12,25 @@ spec fn ShiftMaps.has_added_map(self, before: ShiftMaps<V>, added: MapId) -> Boo
     and every map: MapId { @has_map(map) == (map == added or before.has_map(map)) }
 }
 
+// Whether a new map has no entries, and nothing else has changed.
+spec fn ShiftMaps.has_added_empty_map(self, before: ShiftMaps<V>, added: MapId) -> Bool {
+  @has_added_map(before, added)
+    and every handle: Handle<V> { @agrees_on(before, handle) and @place(handle)?.map != added }
+}
+
 spec fn ShiftMaps.has_removed_map(self, before: ShiftMaps<V>, removed: MapId) -> Bool {
   every map: MapId { @has_map(map) == (map != removed and before.has_map(map)) }
+}
+
+// Whether a map has gone with all its entries, and nothing else has changed.
+spec fn ShiftMaps.has_removed_whole_map(self, before: ShiftMaps<V>, removed: MapId) -> Bool {
+  @has_removed_map(before, removed) and every handle: Handle<V> {
+    if before.place(handle)?.map == removed {
+      @place(handle) is none
+    } else {
+      @agrees_on(before, handle)
+    }
+  }
 }
 
 // Whether there's one more entry, with a handle that no other has had.
@@ -29,6 +46,37 @@ spec fn ShiftMaps.has_inserted(
     and identical(@value(handle), some(value))
     and @keeps_maps(before)
     and every other: Handle<V> { other == handle or @keeps(before, other) }
+}
+
+// Whether a handle's entry, if it had one, is gone for all its handles, and nothing else has
+// changed.
+spec fn ShiftMaps.has_removed_entry(self, before: ShiftMaps<V>, handle: Handle<V>) -> Bool {
+  place = before.place(handle)
+  @keeps_maps(before) and every other: Handle<V> {
+    if before.place(other) == place { @place(other) is none } else { @agrees_on(before, other) }
+  }
+}
+
+// Whether each handle that has lost its entry has expired, so that it never finds one again, and
+// every other has kept its fate.
+spec fn ShiftMaps.expires_only_removed(self, before: ShiftMaps<V>) -> Bool {
+  every handle: Handle<V> {
+    is_removed = before.place(handle) is not none and @place(handle) is none
+    @fate(handle) == if is_removed { :expired } else { before.fate(handle) }
+  }
+}
+
+// Whether a handle's entry, if it has one, has this value for all its handles, and nothing else has
+// changed.
+spec fn ShiftMaps.has_set_value(self, before: ShiftMaps<V>, handle: Handle<V>, value: V) -> Bool {
+  place = before.place(handle)
+  @keeps_maps(before) and every other: Handle<V> {
+    if place is not none and before.place(other) == place {
+      @place(other) == place and identical(@value(other), some(value))
+    } else {
+      @agrees_on(before, other)
+    }
+  }
 }
 
 spec fn Run.carry(self, place: Location?) -> Location? {
@@ -153,6 +201,16 @@ spec fn Move.overflows<V: Owned>(self, maps: ShiftMaps<V>) -> Bool {
   any handle: Handle<V> {
     maps.place(handle) is some(at) and @carries(at) and not fits(@landing + at.key - @first)
   }
+}
+
+// Whether a passage has been moved, and the same maps exist.
+spec fn ShiftMaps.has_moved(
+  self,
+  before: ShiftMaps<V>,
+  move: Move,
+  combine: fn(Int, take V, take V) -> V,
+) -> Bool {
+  @keeps_maps(before) and @has_placed(before, move) and @has_landed(before, move, combine)
 }
 
 // Whether the passage is in the target, each entry as far from the landing key as it was from the

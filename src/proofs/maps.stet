@@ -82,6 +82,11 @@ proof fn ShiftMaps.one_place_is_one_entry(self) {
   @look_at_entries()
 }
 
+proof fn ShiftMaps.places_have_values(self) {
+  require @is_sound()
+  claim every handle: Handle<V> { (@place(handle) is none) == (@value(handle) is none) }
+}
+
 proof fn ShiftMaps.entries_have_handles(self) {
   spec nodes = @forest.nodes
 
@@ -347,6 +352,7 @@ proof fn ShiftMaps.settling_completes_merge(
   claim @is_merging(start, target, source, combine)
 
   start.look_at_entries()
+  start.places_have_values()
   @collisions_are_ties(start, joined, collisions, number_of(target), number_of(source))
   @one_place_is_one_entry()
 }
