@@ -3,7 +3,8 @@
 
 part of shiftmap
 
-// The entries of one map from `first` to `last`, on their way to a map that has none there.
+// The entries of one map from `first` to `last`, on their way to a map that has none there. To
+// *carry* a run is to hand it over at the same keys. A *move* is of a passage, and shifts it too.
 data Run { from: MapId, to: MapId, first: Int, last: Int }
 
 // Returns how far a passage has to go, or none if it has no entries.

@@ -242,7 +242,7 @@ fn Merger.collide(edit self, edit nodes: Nodes<V, width, fanout>) -> Collision<V
   ours = nodes.item(our_cell).entry
   theirs = nodes.take_item(their_cell)
   proof if is_valid {
-    (old @ours).has_collided(old @theirs, nodes, @output, old nodes, old @output)
+    (old @ours).stays_ready_after_collision(old @theirs, nodes, @output, old nodes, old @output)
   }
 
   nodes.slots.prefetch(ours)

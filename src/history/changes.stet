@@ -14,16 +14,16 @@ type Change<V: Owned> =
   | shelve(Handle<V>)
   | restore(Handle<V>, Location, V)
   | set(Handle<V>, V)
-  | shift(MapId, Int)
-  | shift_back(MapId, Int)
-  | move(Run)
+  | redo_shift(MapId, Int)  // The first shift isn't a change, since only it can be refused.
+  | undo_shift(MapId, Int)
+  | carry(Run)  // The run's entries go to another map, at the keys that they have.
   | attach(Handle<V>, Handle<V>)  // The second entry goes, and its handles join the first's.
   | detach(Handle<V>, Handle<V>, Location, V)
 
 // Makes a change, and returns the one that takes it back.
 fn ShiftMaps.apply(edit self, take change: Change<V>) -> Change<V> {
   claim if (old self).is_sound() { @has_applied(old self, change, result) }
-  claim if (old self).is_sound() and change is :move(run) { (old self).can_carry(run) }
+  claim if (old self).is_sound() and change is :carry(run) { (old self).can_carry(run) }
 
   match take change {
     :shelve_map(map) => @shelve_map(map)
@@ -31,9 +31,9 @@ fn ShiftMaps.apply(edit self, take change: Change<V>) -> Change<V> {
     :shelve(handle) => @shelve(handle)
     :restore(handle, place, value) => @restore(handle, place, value)
     :set(handle, value) => @set(handle, value)
-    :shift(map, delta) => @shift_again(map, delta)
-    :shift_back(map, delta) => @shift_back(map, delta)
-    :move(run) => @move(run)
+    :redo_shift(map, delta) => @redo_shift(map, delta)
+    :undo_shift(map, delta) => @undo_shift(map, delta)
+    :carry(run) => @carry(run)
     :attach(leader, follower) => @attach(leader, follower)
     :detach(leader, follower, place, value) => @detach(leader, follower, place, value)
   }
@@ -191,29 +191,29 @@ fn ShiftMaps.set(edit self, handle: Handle<V>, take value: V) -> Change<V> {
   :set(handle, previous)
 }
 
-fn ShiftMaps.shift_again(edit self, map: MapId, delta: Int) -> Change<V> {
-  claim if (old self).is_sound() { @has_applied(old self, :shift(map, delta), result) }
+fn ShiftMaps.redo_shift(edit self, map: MapId, delta: Int) -> Change<V> {
+  claim if (old self).is_sound() { @has_applied(old self, :redo_shift(map, delta), result) }
 
   @shift(map, delta) catch _ { panic("the keys have been this far") }
-  :shift_back(map, delta)
+  :undo_shift(map, delta)
 }
 
-fn ShiftMaps.shift_back(edit self, map: MapId, delta: Int) -> Change<V> {
-  claim if (old self).is_sound() { @has_applied(old self, :shift_back(map, delta), result) }
+fn ShiftMaps.undo_shift(edit self, map: MapId, delta: Int) -> Change<V> {
+  claim if (old self).is_sound() { @has_applied(old self, :undo_shift(map, delta), result) }
 
   // It goes in two halves, since the lowest Int can't be negated.
   @shift(map, -(delta / 2)) catch _ { panic("the keys have been this far") }
   @shift(map, delta / 2 - delta) catch _ { panic("the keys have been this far") }
-  :shift(map, delta)
+  :redo_shift(map, delta)
 }
 
-// Up to this many entries are quicker to move one at a time than by splits and merges.
+// Up to this many entries are quicker to carry one at a time than by splits and merges.
 const short_run = 4
 
-fn ShiftMaps.move(edit self, run: Run) -> Change<V> {
+fn ShiftMaps.carry(edit self, run: Run) -> Change<V> {
   require @has_map(run.from), @has_map(run.to), run.from != run.to
   claim if (old self).is_sound() {
-    (old self).can_carry(run) and @has_applied(old self, :move(run), result)
+    (old self).can_carry(run) and @has_applied(old self, :carry(run), result)
   }
 
   if @at_or_after(run.to, run.first) is some(next) and next.key <= run.last {
@@ -222,12 +222,12 @@ fn ShiftMaps.move(edit self, run: Run) -> Change<V> {
 
   prove if @is_sound() { @can_carry(run) }
   is_short = @entries(run.from, run.first, run.last).get(short_run) is none
-  if is_short { @move_singly(run) } else { @move_whole(run) }
+  if is_short { @carry_singly(run) } else { @carry_whole(run) }
   proof if (old self).is_sound() { @forest.nodes.slots.bonds_are_kept(old @forest.nodes.slots) }
-  :move(Run { ..run, from: run.to, to: run.from })
+  :carry(Run { ..run, from: run.to, to: run.from })
 }
 
-fn ShiftMaps.move_singly(edit self, run: Run) {
+fn ShiftMaps.carry_singly(edit self, run: Run) {
   claim if (old self).can_carry(run) { @has_carried(old self, run) }
 
   loop {
@@ -247,11 +247,11 @@ fn ShiftMaps.move_singly(edit self, run: Run) {
       }
     }
 
-    @move_entry(entry, Location { map: run.to, key })
+    @carry_entry(entry, Location { map: run.to, key })
   }
 }
 
-fn ShiftMaps.move_entry(edit self, entry: EntryId, place: Location) {
+fn ShiftMaps.carry_entry(edit self, entry: EntryId, place: Location) {
   claim if (old self).is_sound() and (old @forest.nodes).slots.is_live(entry) {
     @keeps_handles(old self) and @keeps_maps(old self) and every handle: Handle<V> {
       @place(handle)
@@ -267,7 +267,7 @@ fn ShiftMaps.move_entry(edit self, entry: EntryId, place: Location) {
   @put_back(place, Item { entry, value })
 }
 
-fn ShiftMaps.move_whole(edit self, run: Run) {
+fn ShiftMaps.carry_whole(edit self, run: Run) {
   claim if (old self).can_carry(run) { @has_carried(old self, run) }
 
   @pour(run.to, @lift(run.from, run.first, run.last))

@@ -6,7 +6,7 @@ part of shiftmap
 // Makes a change as part of the open step.
 fn UndoableMaps.perform(edit self, take change: Change<V>) {
   claim if (old self).is_sound() { @has_edited(old self) and change.leads(old @now, @now) }
-  claim if (old self).is_sound() and change is :move(run) { (old @now).can_carry(run) }
+  claim if (old self).is_sound() and change is :carry(run) { (old @now).can_carry(run) }
 
   back = @now.apply(change)
   @open.record(back, proof_only(@now), proof_only(old @now))
@@ -119,7 +119,7 @@ pub fn UndoableMaps.shift(edit self, map: MapId, delta: Int) fails Overflow {
   }
 
   @now.shift(map, delta)
-  @open.record(:shift_back(map, delta), proof_only(@now), proof_only(old @now))
+  @open.record(:undo_shift(map, delta), proof_only(@now), proof_only(old @now))
 }
 
 // Merges one run or collision at a time, so k of those take O(k log n) time. `combine` is given
@@ -156,7 +156,7 @@ pub fn UndoableMaps.merge<V: Owned + Copy>(
       ours = if key == Int.max_value() { none } else { @at_or_after(target, key + 1)?.key }
     } else {
       last = if ours is some(next) { next - 1 } else { Int.max_value() }
-      @perform(:move(Run { from: source, to: target, first: key, last }))
+      @perform(:carry(Run { from: source, to: target, first: key, last }))
       report.runs += 1
     }
   }
@@ -211,7 +211,7 @@ fn UndoableMaps.lift(edit self, map: MapId, first: Int, last: Int) -> MapId {
   }
 
   lifted = @add_map()
-  @perform(:move(Run { from: map, to: lifted, first, last }))
+  @perform(:carry(Run { from: map, to: lifted, first, last }))
   lifted
 }
 
@@ -250,7 +250,7 @@ fn UndoableMaps.collide<V: Owned + Copy>(
   (kept, gone) = if @now.can_lead(ours, theirs) { (ours, theirs) } else { (theirs, ours) }
   @unite(kept, gone, value)
   if kept == theirs {
-    @perform(:move(Run { from: source, to: target, first: key, last: key }))
+    @perform(:carry(Run { from: source, to: target, first: key, last: key }))
   }
 }
 

@@ -164,7 +164,7 @@ pub fn UndoableMaps.undo(edit self) -> Bool {
   @finish()
   step = @past.pop_back() else return false
   spec goal = step.to
-  @future.push(@cross(step))
+  @future.push(@apply_finished_step(step))
   proof if (old self).is_sound() {
     if @past.size > 0 { @past[@past.size - 1].also_starts_at(@now, goal) }
   }
@@ -180,7 +180,7 @@ pub fn UndoableMaps.redo(edit self) -> Bool {
 
   if @has_edits() { return false }
   step = @future.pop() else return false
-  @past.push_back(@cross(step))
+  @past.push_back(@apply_finished_step(step))
   proof if (old self).is_sound() {
     if @past.size > 1 { @past[@past.size - 2].also_starts_at(old @now, old @open.to) }
   }
@@ -189,7 +189,7 @@ pub fn UndoableMaps.redo(edit self) -> Bool {
 }
 
 // Goes to the other end of a finished step, and returns the step that leads back.
-fn UndoableMaps.cross(edit self, take step: Step<V>) -> Step<V> {
+fn UndoableMaps.apply_finished_step(edit self, take step: Step<V>) -> Step<V> {
   spec is_valid =
     (old @now).is_sound() and (old @now).shows(old @open.to) and (old step).starts_at(old @open.to)
 

@@ -351,7 +351,7 @@ pub spec fn Reader.has_lost_next(
 }
 
 // After a collision, our entry is in the builder, and theirs is in no cell.
-pub proof fn Reader.has_collided(
+pub proof fn Reader.stays_ready_after_collision(
   self,
   theirs: Reader<V, width, fanout>,
   nodes: Nodes<V, width, fanout>,

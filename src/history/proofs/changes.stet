@@ -16,9 +16,9 @@ spec fn Change.effect(self, maps: ShiftMaps<V>, sight: Sight<V>) -> Sight<V> {
     :shelve(leader) => sight.with_entry(leader, none, none)
     :restore(leader, place, value) => sight.with_entry(leader, place, some(value))
     :set(leader, value) => sight.with_entry(leader, sight.place, some(value))
-    :shift(map, delta) => Sight { ..sight, place: slid(sight.place, map, delta) }
-    :shift_back(map, delta) => Sight { ..sight, place: slid(sight.place, map, -delta) }
-    :move(run) => Sight { ..sight, place: run.carry(sight.place) }
+    :redo_shift(map, delta) => Sight { ..sight, place: slid(sight.place, map, delta) }
+    :undo_shift(map, delta) => Sight { ..sight, place: slid(sight.place, map, -delta) }
+    :carry(run) => Sight { ..sight, place: run.carry(sight.place) }
     :attach(leader, follower) => Sight {
       ..sight.with_entry(follower, maps.place(leader), maps.value(leader)),
       bond: sight.bond.joined(ticket_of(leader), ticket_of(follower), maps.bond(follower).turn),
@@ -34,6 +34,8 @@ spec fn Sight.with_entry(self, leader: Handle<V>, place: Location?, value: V?) -
   if @bond.leader == ticket_of(leader) { Sight { ..self, place, value } } else { self }
 }
 
+// A shift as a function of one place. It has to have an answer for any key, so this wraps, where
+// the edits' `has_shifted` is exact.
 spec fn slid(place: Location?, map: MapId, delta: Int) -> Location? {
   at = try place
   if at.map == map { Location { map, key: wrapped(at.key + delta) } } else { at }
