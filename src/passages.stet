@@ -38,7 +38,8 @@ fn ShiftMaps.plan_move(self, source: MapId, first: Int, last: Int, landing: Int)
 fn ShiftMaps.lift(edit self, map: MapId, first: Int, last: Int) -> MapId {
   claim @maps.only_ages(old @maps)
   claim if (old self).is_sound() {
-    @keeps_handles(old self) and @has_lifted(old self, Run { from: map, to: result, first, last })
+    @has_only_relocated(old self)
+      and @has_lifted(old self, Run { from: map, to: result, first, last })
   }
 
   lifted = @split(map, first)
@@ -53,7 +54,7 @@ fn ShiftMaps.pour(edit self, target: MapId, source: MapId) {
 
   claim @maps.only_ages(old @maps)
   claim if is_valid {
-    @keeps_handles(old self)
+    @has_only_relocated(old self)
       and @has_removed_map(old self, source)
       and every handle: Handle<V> { @place(handle) == run.carry((old self).place(handle)) }
   }
@@ -65,20 +66,20 @@ fn ShiftMaps.pour(edit self, target: MapId, source: MapId) {
 
   merged = @merge_trees(number_of(target), number_of(source))
   prove if is_valid { merged.collisions.size == 0 }
-  prove if is_valid { @keeps_handles(old self) }
+  prove if is_valid { @has_only_relocated(old self) }
 }
 
 // Shifts a map that has room for it, by a distance that may take up to three shifts.
 fn ShiftMaps.shift_far(edit self, map: MapId, delta: i128) {
   claim @maps.only_ages(old @maps)
   claim if (old self).is_sound() {
-    @keeps_handles(old self) and @has_shifted(old self, map, delta)
+    @has_only_relocated(old self) and @has_shifted(old self, map, delta)
   }
 
   var left = delta
   while left != 0 {
     invariant if (old self).is_sound() {
-      @keeps_handles(old self) and @has_shifted(old self, map, delta - left)
+      @has_only_relocated(old self) and @has_shifted(old self, map, delta - left)
     }
 
     @shift(map, stride(left)) catch _ { panic("there's room for the whole distance") }

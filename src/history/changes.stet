@@ -41,7 +41,7 @@ fn ShiftMaps.apply(edit self, take change: Change<V>) -> Change<V> {
 
 // Frees what only this change could have brought back, now that it will never be applied.
 fn ShiftMaps.release(edit self, change: Change<V>) {
-  claim if (old self).is_sound() { @follows(old self) and @shows(old self) }
+  claim if (old self).is_sound() { @descends_from(old self) and @stands_in_for(old self) }
 
   proof if @is_sound() { @look_at_entries() }
   match change {
@@ -232,7 +232,7 @@ fn ShiftMaps.carry_singly(edit self, run: Run) {
 
   loop {
     invariant if (old self).can_carry(run) {
-      @keeps_handles(old self) and @keeps_maps(old self) and every handle: Handle<V> {
+      @has_only_relocated(old self) and @keeps_maps(old self) and every handle: Handle<V> {
         was = (old self).place(handle)
         @place(handle) == was or @place(handle) == run.carry(was)
       }
@@ -253,7 +253,7 @@ fn ShiftMaps.carry_singly(edit self, run: Run) {
 
 fn ShiftMaps.carry_entry(edit self, entry: EntryId, place: Location) {
   claim if (old self).is_sound() and (old @forest.nodes).slots.is_live(entry) {
-    @keeps_handles(old self) and @keeps_maps(old self) and every handle: Handle<V> {
+    @has_only_relocated(old self) and @keeps_maps(old self) and every handle: Handle<V> {
       @place(handle)
         == if (old self).fate(handle) == :leads_to(entry) {
           place

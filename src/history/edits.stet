@@ -31,7 +31,7 @@ pub fn UndoableMaps.remove_map(edit self, map: MapId) {
 
   while @at_or_before(map, Int.max_value())?.handle is some(last) {
     invariant if (old self).is_sound() {
-      @continues(old self) and @now.keeps_maps(old @now) and every handle: Handle<V> {
+      @continues_step(old self) and @now.keeps_maps(old @now) and every handle: Handle<V> {
         @now.agrees_on(old @now, handle)
           or ((old @now).place(handle)?.map == map and @now.place(handle) is none)
       }
@@ -139,7 +139,7 @@ pub fn UndoableMaps.merge<V: Owned + Copy>(
   var ours = @span(target)?.first  // The first of the target's own keys that hasn't been passed.
   while @span(source)?.first is some(key) {
     invariant if (old self).is_sound() {
-      @continues(old self)
+      @continues_step(old self)
         and @now.keeps_maps(old @now)
         and @now.keeps_together(old @now)
         and @now.is_merging(old @now, target, source, combine)
@@ -217,13 +217,13 @@ fn UndoableMaps.lift(edit self, map: MapId, first: Int, last: Int) -> MapId {
 
 fn UndoableMaps.shift_far(edit self, map: MapId, delta: i128) {
   claim if (old self).is_sound() {
-    @continues(old self) and @now.has_shifted(old @now, map, delta)
+    @continues_step(old self) and @now.has_shifted(old @now, map, delta)
   }
 
   var left = delta
   while left != 0 {
     invariant if (old self).is_sound() {
-      @continues(old self) and @now.has_shifted(old @now, map, delta - left)
+      @continues_step(old self) and @now.has_shifted(old @now, map, delta - left)
     }
 
     @shift(map, stride(left)) catch _ { panic("there's room for the whole distance") }
@@ -298,5 +298,5 @@ fn ShiftMaps.can_lead(self, a: Handle<V>, b: Handle<V>) -> Bool {
 // The rest of this file is only for proofs.
 
 spec fn UndoableMaps.has_edited(self, before: UndoableMaps<V>) -> Bool {
-  @continues(before) and @has_edits()
+  @continues_step(before) and @has_edits()
 }

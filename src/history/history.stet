@@ -25,7 +25,7 @@ pub type UndoableMaps<V: Owned> {
   // Every call keeps it sound. And no undo, redo or forgetting makes a handle or an id count as new
   // again, so none is given out twice.
   claim every pub method {
-    if (old self).is_sound() { @is_sound() and @now.follows(old @now) }
+    if (old self).is_sound() { @is_sound() and @now.descends_from(old @now) }
   }
 
   // A step starts from the maps as they are before its first edit.
@@ -62,14 +62,14 @@ fn ShiftMaps.apply_step(edit self, take step: Step<V>) -> Step<V> {
 
   claim identical(result.to, old self)
   claim if is_valid {
-    @follows(old self) and @shows(step.to) and result.starts_at(self)
+    @descends_from(old self) and @stands_in_for(step.to) and result.starts_at(self)
   }
 
   var back = Step<V> { to: proof_only(self) }
   back.records.reserve(step.records.size)
   while not step.records.is_empty() {
     invariant if is_valid {
-      @follows(old self) and step.starts_at(self) and back.starts_at(self)
+      @descends_from(old self) and step.starts_at(self) and back.starts_at(self)
     }
 
     spec (before, last) = (self, step.records[step.records.size - 1])
@@ -78,7 +78,7 @@ fn ShiftMaps.apply_step(edit self, take step: Step<V>) -> Step<V> {
     back.record(undone, proof_only(self), proof_only(before))
     proof if is_valid {
       last.repeats(before, self)
-      @shows_through(last.to, step.start(step.records.size))
+      @stands_in_through(last.to, step.start(step.records.size))
     }
   }
 
@@ -86,7 +86,7 @@ fn ShiftMaps.apply_step(edit self, take step: Step<V>) -> Step<V> {
 }
 
 fn ShiftMaps.release_step(edit self, step: Step<V>) {
-  claim if (old self).is_sound() { @follows(old self) and @shows(old self) }
+  claim if (old self).is_sound() { @descends_from(old self) and @stands_in_for(old self) }
 
   for record in step.records { @release(record.change) }
 }
@@ -127,7 +127,9 @@ pub fn UndoableMaps.finish(edit self) {
   if not @has_edits() { return }
   @past.push_back(replace(edit @open, Step { to: proof_only(@now) }))
   for step in @future.take() {
-    invariant if (old self).is_sound() { @now.follows(old @now) and @now.shows(old @now) }
+    invariant if (old self).is_sound() {
+      @now.descends_from(old @now) and @now.stands_in_for(old @now)
+    }
 
     @now.release_step(step)
   }
@@ -135,7 +137,7 @@ pub fn UndoableMaps.finish(edit self) {
   if @past.size > @limit and @past.pop_front() is some(step) {
     spec before = @now
     @now.release_step(step)
-    proof if (old self).is_sound() { @now.shows_through(before, old @now) }
+    proof if (old self).is_sound() { @now.stands_in_through(before, old @now) }
   }
 }
 
@@ -190,13 +192,14 @@ pub fn UndoableMaps.redo(edit self) -> Bool {
 
 // Goes to the other end of a finished step, and returns the step that leads back.
 fn UndoableMaps.apply_finished_step(edit self, take step: Step<V>) -> Step<V> {
-  spec is_valid =
-    (old @now).is_sound() and (old @now).shows(old @open.to) and (old step).starts_at(old @open.to)
+  spec is_valid = (old @now).is_sound()
+    and (old @now).stands_in_for(old @open.to)
+    and (old step).starts_at(old @open.to)
 
   claim not @has_edits() and identical(result.to, old @now) and identical(@open.to, @now)
   claim if is_valid {
-    @now.follows(old @now)
-      and @now.shows(step.to)
+    @now.descends_from(old @now)
+      and @now.stands_in_for(step.to)
       and result.starts_at(@now)
       and @open.starts_at(@now)
   }

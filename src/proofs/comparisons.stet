@@ -1,4 +1,19 @@
 // The ways to say that two states of the maps are alike. None of this is compiled.
+//
+//   Of one handle
+//     agrees_on           It has the same place and value.
+//     keeps_handle        That, and the same fate.
+//
+//   Of all the maps
+//     answers_like        The same maps exist, and they agree on every handle. A caller can see
+//                         no more than this.
+//     stands_in_for       That, and combined entries would come apart in the same way. So a
+//                         history's change does the same to either state.
+//     has_only_relocated  Places may differ, but fates and values don't.
+//     descends_from       Anything may differ, but no handle or id has become new again.
+//
+//   Of histories
+//     continues_step      The maps descend from the earlier ones, and only the open step has grown.
 
 part of shiftmap
 
@@ -7,10 +22,8 @@ spec fn ShiftMaps.agrees_on(self, other: ShiftMaps<V>, handle: Handle<V>) -> Boo
 }
 
 // Whether nothing has happened to a handle or its entry.
-spec fn ShiftMaps.keeps(self, before: ShiftMaps<V>, handle: Handle<V>) -> Bool {
-  @fate(handle) == before.fate(handle)
-    and @place(handle) == before.place(handle)
-    and identical(@value(handle), before.value(handle))
+spec fn ShiftMaps.keeps_handle(self, before: ShiftMaps<V>, handle: Handle<V>) -> Bool {
+  @fate(handle) == before.fate(handle) and @agrees_on(before, handle)
 }
 
 spec fn ShiftMaps.keeps_fates(self, before: ShiftMaps<V>) -> Bool {
@@ -27,13 +40,14 @@ pub spec fn ShiftMaps.answers_like(self, other: ShiftMaps<V>) -> Bool {
 }
 
 // Whether every handle leads to the same entry and value, wherever that is now.
-spec fn ShiftMaps.keeps_handles(self, before: ShiftMaps<V>) -> Bool {
+spec fn ShiftMaps.has_only_relocated(self, before: ShiftMaps<V>) -> Bool {
   @is_sound()
     and @maps.only_ages(before.maps)
     and @forest.nodes.slots.has_handles_of(before.forest.nodes.slots)
     and every handle: Handle<V> { identical(@value(handle), before.value(handle)) }
 }
 
+// Whether the same handles are joined in the same order, and the same ones have expired.
 spec fn ShiftMaps.keeps_bonds(self, before: ShiftMaps<V>) -> Bool {
   @forest.nodes.slots.has_bonds_of(before.forest.nodes.slots) and @has_same_expired(before)
 }
@@ -44,7 +58,7 @@ spec fn ShiftMaps.has_same_expired(self, other: ShiftMaps<V>) -> Bool {
 
 // Whether the maps can stand in for an earlier state. They differ only in entries that were shelved
 // then, and have been released since.
-spec fn ShiftMaps.shows(self, earlier: ShiftMaps<V>) -> Bool {
+spec fn ShiftMaps.stands_in_for(self, earlier: ShiftMaps<V>) -> Bool {
   opaque
   @answers_like(earlier)
     and (every ticket: Ticket { @has_expired(ticket) or not earlier.has_expired(ticket) })
@@ -55,7 +69,7 @@ spec fn ShiftMaps.shows(self, earlier: ShiftMaps<V>) -> Bool {
 }
 
 // Whether the maps are sound, and know of each handle and id that had been given out.
-spec fn ShiftMaps.follows(self, before: ShiftMaps<V>) -> Bool {
+spec fn ShiftMaps.descends_from(self, before: ShiftMaps<V>) -> Bool {
   @is_sound() and @remembers_handles(before) and @maps.only_ages(before.maps)
 }
 
@@ -68,8 +82,8 @@ spec fn ShiftMaps.remembers_handles(self, before: ShiftMaps<V>) -> Bool {
 }
 
 // Whether it's sound, and in the same open step.
-spec fn UndoableMaps.continues(self, before: UndoableMaps<V>) -> Bool {
-  @is_sound() and @now.follows(before.now) and @keeps_steps(before)
+spec fn UndoableMaps.continues_step(self, before: UndoableMaps<V>) -> Bool {
+  @is_sound() and @now.descends_from(before.now) and @keeps_steps(before)
 }
 
 spec fn UndoableMaps.keeps_steps(self, before: UndoableMaps<V>) -> Bool {

@@ -45,7 +45,7 @@ spec fn ShiftMaps.has_inserted(
     and @place(handle) == place
     and identical(@value(handle), some(value))
     and @keeps_maps(before)
-    and every other: Handle<V> { other == handle or @keeps(before, other) }
+    and every other: Handle<V> { other == handle or @keeps_handle(before, other) }
 }
 
 // Whether a handle's entry, if it had one, is gone for all its handles, and nothing else has

@@ -337,7 +337,7 @@ proof fn ShiftMaps.settling_completes_merge(
     if start.place(handle) is some(was) and (was.map == source or was.map == target) {
       @place(handle) == Location { ..was, map: target }
     } else {
-      @keeps(start, handle)
+      @keeps_handle(start, handle)
     }
   }
 

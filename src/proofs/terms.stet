@@ -22,7 +22,8 @@ pub spec fn ShiftMaps.value(self, handle: Handle<V>) -> V? {
   @forest.nodes.value_of(try EntryId.of(entry))
 }
 
-// Whether a handle has yet to be given out, leads to an entry or has expired.
+// Whether a handle has yet to be given out, leads to an entry, has been shelved by a history or has
+// expired for good.
 spec fn ShiftMaps.fate(self, handle: Handle<V>) -> Fate {
   @forest.nodes.slots.fate(ticket_of(handle))
 }
@@ -31,6 +32,7 @@ spec fn ShiftMaps.has_expired(self, ticket: Ticket) -> Bool {
   @forest.nodes.slots.fate(ticket) is :expired
 }
 
+// Which handle leads a handle's entry, and when this one joined it.
 spec fn ShiftMaps.bond(self, handle: Handle<V>) -> Bond {
   @forest.nodes.slots.bond(ticket_of(handle))
 }

@@ -78,12 +78,12 @@ spec fn ShiftMaps.has_applied(
   change: Change<V>,
   back: Change<V>,
 ) -> Bool {
-  @follows(before) and change.leads(before, self) and back.leads(self, before)
+  @descends_from(before) and change.leads(before, self) and back.leads(self, before)
 }
 
 // Whether just a run's entries have changed maps.
 spec fn ShiftMaps.has_carried(self, before: ShiftMaps<V>, run: Run) -> Bool {
-  @keeps_handles(before)
+  @has_only_relocated(before)
     and @keeps_maps(before)
     and every handle: Handle<V> { @place(handle) == run.carry(before.place(handle)) }
 }

@@ -9,26 +9,26 @@ spec fn Step.start(self, count: Int) -> ShiftMaps<V> {
 
 // Whether a step's changes lead from these maps to its other end, with no gap.
 spec fn Step.starts_at(self, maps: ShiftMaps<V>) -> Bool {
-  maps.shows(@start(@records.size)) and every i, record in @records {
-    record.change.leads(record.from, record.to) and record.to.shows(@start(i))
+  maps.stands_in_for(@start(@records.size)) and every i, record in @records {
+    record.change.leads(record.from, record.to) and record.to.stands_in_for(@start(i))
   }
 }
 
 proof fn Step.also_starts_at(self, maps: ShiftMaps<V>, earlier: ShiftMaps<V>) {
-  require @starts_at(earlier), maps.shows(earlier)
+  require @starts_at(earlier), maps.stands_in_for(earlier)
   claim @starts_at(maps)
 }
 
-proof fn ShiftMaps.shows_through(self, middle: ShiftMaps<V>, earliest: ShiftMaps<V>) {
-  require @shows(middle), middle.shows(earliest)
-  claim @shows(earliest)
+proof fn ShiftMaps.stands_in_through(self, middle: ShiftMaps<V>, earliest: ShiftMaps<V>) {
+  require @stands_in_for(middle), middle.stands_in_for(earliest)
+  claim @stands_in_for(earliest)
 }
 
 // A change does what it was recorded to do, whatever has been released since.
 proof fn Record.repeats(self, before: ShiftMaps<V>, after: ShiftMaps<V>) {
   require before.is_sound()
-  require @change.leads(@from, @to), before.shows(@from), @change.leads(before, after)
-  claim after.shows(@to)
+  require @change.leads(@from, @to), before.stands_in_for(@from), @change.leads(before, after)
+  claim after.stands_in_for(@to)
 }
 
 // Whether the two maps' entries at a key have become one in the target, and nothing else has
