@@ -339,34 +339,7 @@ pub fn ShiftMaps.split(edit self, map: MapId, key: Int) -> MapId {
   claim if (old self).is_sound() { @has_split(old self, map, key, result) }
   claim if (old self).is_sound() { @forest.nodes.slots.has_handles_of(old @forest.nodes.slots) }
 
-  spec owner = number_of(map)
-  proof if @is_sound() { @look_at_entries() }
-  (below, rest) = @forest.split(@tree(map), key)
-  lifted = @maps.add()
-  spec divided = @forest.nodes
-  prove if (old self).is_sound() {
-    lifted != owner and every node: Node {
-      mark = divided.mark(node)
-      if mark.is_loose() {
-        mark.owner != lifted
-          and (mark.owner == owner) == (below.has_root(node) or rest.has_root(node))
-      }
-    }
-  }
-
-  @forest.nodes.note_transfer(proof_only(Transfer { from: owner, to: lifted, key }))
-  proof if (old self).is_sound() {
-    prove is_all_of(below, @forest.nodes, owner) and is_all_of(rest, @forest.nodes, lifted)
-    @others_are_kept(old self, owner, lifted)
-  }
-
-  @set_tree(lifted, rest)
-  @set_tree(number_of(map), below)
-  prove if (old self).is_sound() {
-    every entry: EntryId { @forest.nodes.keeps_item(old @forest.nodes, entry) }
-  }
-
-  @maps.id_of(lifted)
+  @split_tree(map, key)
 }
 
 // Adds `delta` to every key of a map, in constant time. If any key would overflow, it fails and

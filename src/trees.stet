@@ -82,6 +82,45 @@ inline fn ShiftMaps.take_out(edit self, entry: EntryId) -> V {
   value
 }
 
+// Divides a map's tree at a key, and returns the new map that has the upper part.
+inline fn ShiftMaps.split_tree(edit self, map: MapId, key: Int) -> MapId {
+  spec owner = number_of(map)
+  spec is_valid = (old self).is_sound() and (old self).has_map(map)
+
+  claim @maps.only_ages(old @maps)
+  claim if is_valid {
+    @has_only_relocated(old self) and @has_split(old self, map, key, result)
+  }
+
+  proof if is_valid { @look_at_entries() }
+  (below, rest) = @forest.split(@tree(map), key)
+  lifted = @maps.add()
+  spec divided = @forest.nodes
+  prove if is_valid {
+    lifted != owner and every node: Node {
+      mark = divided.mark(node)
+      if mark.is_loose() {
+        mark.owner != lifted
+          and (mark.owner == owner) == (below.has_root(node) or rest.has_root(node))
+      }
+    }
+  }
+
+  @forest.nodes.note_transfer(proof_only(Transfer { from: owner, to: lifted, key }))
+  proof if is_valid {
+    prove is_all_of(below, @forest.nodes, owner) and is_all_of(rest, @forest.nodes, lifted)
+    @others_are_kept(old self, owner, lifted)
+  }
+
+  @set_tree(lifted, rest)
+  @set_tree(number_of(map), below)
+  prove if is_valid {
+    every entry: EntryId { @forest.nodes.keeps_item(old @forest.nodes, entry) }
+  }
+
+  @maps.id_of(lifted)
+}
+
 // Makes one tree of two maps' trees, and removes the source.
 fn ShiftMaps.merge_trees(edit self, target: u32, source: u32) -> Merged<V> {
   spec is_valid = (old self).is_sound()
