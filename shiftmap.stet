@@ -12,7 +12,9 @@ pub module
 
 import ./src/btree/forest { Forest, is_all_of, precedes, span_is_exact }
 import ./src/btree/merge { Collision, Merged, can_merge }
-import ./src/btree/nodes { Item, Label, Mark, Node, Stretch, Transfer, least_size, wrapped }
+import ./src/btree/nodes {
+  Item, Label, Mark, Node, Stretch, Transfer, least_size, no_leaf, wrapped,
+}
 import ./src/btree/tree { Position, Tree, is_next }
 import ./src/roster { Roster, number_of }
 import ./src/slots { Bond, EntryId, Fate, Ticket, ticket_of }
@@ -196,6 +198,7 @@ pub fn ShiftMaps.insert(edit self, map: MapId, key: Int, take value: V) -> Handl
     not @has_key(map, key) and precedes(before, tree, @forest.nodes, key)
   }
 
+  // Only a guest can go in any leaf. Label's comment says why.
   entry = @forest.nodes.add_entry(proof_only(Label { owner, key, is_guest: true }))
   prove if (old self).is_sound() {
     @has_sound_trees()

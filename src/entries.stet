@@ -73,7 +73,7 @@ inline fn Entries.read_leaf(edit self, start: Position) {
   (@read_count, @next_leaf) = (0, next_leaf)
   proof if is_valid {
     nodes = @maps.forest.nodes
-    nodes.look_at_leaf(nodes.leaf_at(start.cell), -1)
+    nodes.look_at_leaf(nodes.leaf_at(start.cell), no_leaf)
     nodes.cells_are_neighbors(nodes.leaf_at(start.cell))
     prove every i in 0..@stretch.size() { @stretch.key_at(i) == nodes.key_at(start.cell + i) }
     prove every i in 0..@stretch.size() {

@@ -8,6 +8,14 @@ part proofs/building
 // How many entries can be copied at once, whether or not they're all wanted.
 pub const block = 8
 
+// How many leaves' worth of entries may wait before `make_room` packs them. Each packing ends by
+// copying what's left over to the front, so it's done in batches. Under two leaves' worth is left
+// over, so any number from 2 on would work.
+const batch_leaves = 5
+
+// After `make_room`, a merge may add all of the open leaf from each of its two trees.
+pub const buffer_leaves = batch_leaves + 2
+
 // Even with two children to a branch, 2^32 entries need no more levels than this.
 const max_height = 34
 
@@ -15,9 +23,10 @@ const max_height = 34
 type SpentLeaf { leaf: NodeId, end: Int }
 
 pub type Builder<V: Owned, width, fanout> {
-  // The entries that aren't in a new leaf yet. Each is still in the cell that `sources` gives.
-  pub keys: [Int; 7 * width + block] = [0; 7 * width + block],
-  pub sources: [Int; 7 * width + block] = [0; 7 * width + block],
+  // The entries that aren't in a new leaf yet. Each is still in the cell that `sources` gives. A
+  // merge writes whole blocks, so there's room for one beyond the last entry.
+  pub keys: [Int; buffer_leaves * width + block] = [0; buffer_leaves * width + block],
+  pub sources: [Int; buffer_leaves * width + block] = [0; buffer_leaves * width + block],
   pub count: Size = 0,
 
   // The subtrees that come before those and have no parent yet, in key order. The tallest are
@@ -52,7 +61,7 @@ pub fn Builder.make_room(edit self, edit nodes: Nodes<V, width, fanout>) {
 
   claim if is_valid { @is_ready(nodes) and @tidies(nodes, old self, old nodes) }
 
-  if @count <= 5 * width { return }
+  if @count <= batch_leaves * width { return }
   var start = 0
   while @count - start >= roomy(width) + minimum_of(width) {
     invariant if is_valid {

@@ -5,7 +5,7 @@
 // job is done by splits and merges, so only the builder ever has to balance anything.
 import ../slots { EntryId, Ticket }
 import ./merge { Collision, Merged, Merger, can_merge }
-import ./nodes { Item, Label, Mark, Node, NodeId, Nodes, leaf_node, wrapped }
+import ./nodes { Item, Label, Mark, Node, NodeId, Nodes, leaf_node, no_leaf, wrapped }
 import ./tree { Position, Tree, exchanges, minimum_of, tree_of }
 
 part proofs/owners
@@ -101,7 +101,7 @@ inline fn Forest.insert_after(
 
   leaf = @nodes.leaf_of(at.cell)
   proof if is_valid {
-    @nodes.look_at_leaf(node, -1)
+    @nodes.look_at_leaf(node, no_leaf)
     @nodes.nodes_nest()
     @nodes.ends_are_keys(tree.top())
     prove every other: Node {
@@ -167,7 +167,7 @@ inline fn Forest.insert_first(
   claim if is_valid { @has_inserted(old @nodes, result, item) }
 
   proof if is_valid {
-    @nodes.look_at_leaf(node, -1)
+    @nodes.look_at_leaf(node, no_leaf)
     span_is_exact(tree, @nodes, was.owner)
 
     prove @nodes.can_rebase(leaf, key)
@@ -214,7 +214,7 @@ pub fn Forest.remove(edit self, tree: Tree, key: Int, cell: Size) -> (Tree, V) {
   leaf_key = key -% @nodes.offset(cell)
   last = Position { cell: @nodes.end_cell(leaf) - 1, leaf_key }
   proof if is_valid {
-    @nodes.look_at_leaf(node, -1)
+    @nodes.look_at_leaf(node, no_leaf)
     span_is_exact(tree, @nodes, was.owner)
     prove leaf_key == was.first and last.is_in(@nodes) and @nodes.key_at(last.cell) == was.last
   }
@@ -423,7 +423,7 @@ fn clear_leaf<V: Owned, width, fanout>(edit nodes: Nodes<V, width, fanout>, leaf
       and nodes.changes_only(old nodes, node)
   }
 
-  proof if is_valid { nodes.look_at_leaf(node, -1) }
+  proof if is_valid { nodes.look_at_leaf(node, no_leaf) }
   nodes.note_open(leaf, 0, proof_only(:cut))
   for cell in nodes.first_cell(leaf)..nodes.end_cell(leaf) {
     invariant if is_valid {
@@ -481,7 +481,7 @@ pub fn Forest.settle(
 
   Collision { key, ours, theirs } = take collision
   cell = @nodes.cell_of(ours)
-  proof if is_valid { @nodes.look_at_leaf(@nodes.leaf_at(cell), -1) }
+  proof if is_valid { @nodes.look_at_leaf(@nodes.leaf_at(cell), no_leaf) }
   item = @nodes.take_item(cell)
   entry = @nodes.slots.combine(ours, theirs.entry)
   prove if is_valid { @nodes.has_sound_homes() }

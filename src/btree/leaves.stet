@@ -68,11 +68,17 @@ pub fn Nodes.end_cell(self, leaf: NodeId) -> Size { @first_cell(leaf) + @leaf_li
 
 pub fn Nodes.leaf_of(self, cell: Size) -> NodeId { u32(cell / width) }
 
-// Starts to load a leaf into the cache. Its values are taken to be small.
+// A prefetch loads one cache line of 64 bytes, so a leaf needs one for each line that it covers.
+// Half an offset takes 4 bytes, and an item with an Int value takes 13. With larger values some
+// lines are missed, which only costs time.
+const offsets_per_line = 16
+const items_per_line = 5
+
+// Starts to load a leaf into the cache.
 pub inline fn Nodes.prefetch_leaf(self, leaf: NodeId) {
   start = @first_cell(leaf)
-  for index in 0..width by 16 { @lows.prefetch(start + index) }
-  for index in 0..width by 5 { @items.prefetch(start + index) }
+  for index in 0..width by offsets_per_line { @lows.prefetch(start + index) }
+  for index in 0..width by items_per_line { @items.prefetch(start + index) }
 }
 
 // Returns the cell of a leaf's last entry whose offset is at most this one.
@@ -88,7 +94,7 @@ pub fn Nodes.search_leaf(self, leaf: NodeId, offset: Int) -> Size {
   start = @first_cell(leaf)
   sought = u64.wrap(offset)
   if link.is_wide {
-    for index in 0..width by 16 { @highs.prefetch(start + index) }
+    for index in 0..width by offsets_per_line { @highs.prefetch(start + index) }
     return start + last_where<width>(link.count, i => u64.wrap(@offset(start + i)) <= sought)
   }
 
@@ -510,7 +516,7 @@ pub fn Nodes.split_leaf(edit self, cell: Size, leaf_key: Int) -> Subtree {
   leaf = @leaf_of(cell)
   kept = cell % width
   var keys = [0; width]
-  proof if is_valid { @look_at_leaf(node, -1) }
+  proof if is_valid { @look_at_leaf(node, no_leaf) }
   @unpack_keys(leaf, leaf_key, edit keys)
   prove if is_valid { are_rising(keys[kept..@count(node)]) }
   @note_open(leaf, 0, proof_only(was.role))

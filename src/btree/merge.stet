@@ -1,7 +1,7 @@
 // Merges two trees a run at a time. A run is all the entries of one tree that come before the other
 // tree's next key. Only the nodes that hold an end of a run are taken apart, and the subtrees
 // between them move whole. So k runs among n entries cost O(k + k log(n / k)).
-import ./builder { Builder, block }
+import ./builder { Builder, block, buffer_leaves }
 import ../slots { EntryId }
 import ./nodes { Item, Mark, Node, Nodes, are_rising }
 import ./reader { Reader, is_like }
@@ -310,7 +310,7 @@ inline fn copy_run<V: Owned, width, fanout>(
   edit output: Builder<V, width, fanout>,
   to: Size,
 ) -> Size {
-  require from < width, to <= 7 * width
+  require from < width, to <= buffer_leaves * width
   claim 0 <= result <= block
   claim if from < input.count <= width
       and are_rising(input.keys[..input.count])

@@ -1,7 +1,9 @@
 // Takes a tree apart from left to right. Subtrees that a merge can leave whole go straight to a
 // builder, and the other leaves are opened, one at a time.
 import ./builder { Builder, Cursor, block }
-import ./nodes { Label, Mark, Node, NodeId, Nodes, Role, Subtree, are_rising, is_within, leaf_node }
+import ./nodes {
+  Label, Mark, Node, NodeId, Nodes, Role, Subtree, are_rising, is_within, leaf_node, no_leaf,
+}
 import ./tree { Tree }
 
 part proofs/reading
@@ -407,7 +409,7 @@ fn Reader.open(
   @keys[@count..@count + block].fill(Int.max_value())
   @following = if bound == @tree.last { none } else { bound + 1 }
   proof if is_valid {
-    (old nodes).look_at_leaf(node, -1)
+    (old nodes).look_at_leaf(node, no_leaf)
     output.has_read_none(nodes, old nodes, top.node)
   }
 

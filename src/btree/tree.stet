@@ -3,7 +3,7 @@
 // All of a tree's leaves are at one depth. Each node has at least its minimum of items, except
 // those on the tree's two edges, which need only one. So a split doesn't have to rebalance
 // anything.
-import ./nodes { Link, Mark, Node, NodeId, Nodes, Subtree, leaf_node, overlap }
+import ./nodes { Link, Mark, Node, NodeId, Nodes, Subtree, leaf_node, no_leaf, overlap }
 
 part proofs/trees
 
@@ -264,7 +264,7 @@ pub fn Position.read_ahead<V: Owned, width, fanout>(
 
   leaf = nodes.leaf_of(@cell)
   proof if is_valid {
-    nodes.look_at_leaf(node, -1)
+    nodes.look_at_leaf(node, no_leaf)
     nodes.cells_are_neighbors(node)
   }
 
@@ -370,7 +370,7 @@ inline fn Tree.cut_leaf<V: Owned, width, fanout>(
 
   proof if is_valid {
     nodes.nodes_nest()
-    nodes.look_at_leaf(node, -1)
+    nodes.look_at_leaf(node, no_leaf)
   }
 
   nodes.note_role(@root, @height, proof_only(Mark { ..nodes.mark(@top()), role: :cut }))

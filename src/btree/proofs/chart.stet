@@ -20,7 +20,7 @@ pub spec data Mark {
   size: Int = 0,
   owner: u32 = 0,
 
-  // Whether everything under it came from the source of the latest merge.
+  // If this is set, every entry under it is a guest, as its Label says.
   is_guest: Bool = false,
 
   // Whether it may be thin, or have thin nodes along that side.
@@ -32,6 +32,13 @@ pub spec fn Mark.is_loose(self) -> Bool { @role != :free and @role != :hung }
 
 pub spec fn Mark.is_whole(self) -> Bool { @role != :free and not @is_open }
 
+// An entry's owner and key. A *guest* has just arrived in its owner's tree: the latest Transfer
+// brought it, or it has been put in since.
+//
+// A merge starts with a Transfer, which makes guests of just the source's entries. That's how its
+// proof tells the two sides of a collision apart, once they have one owner. The marks stay until
+// the next Transfer, so an entry that's inserted or put back may go under a node that's still
+// marked. It's labeled as a guest, since that suits any node.
 pub data Label { owner: u32 = 0, key: Int = 0, is_guest: Bool = false }
 
 // A Mark for every Node, of which all but a few are free.

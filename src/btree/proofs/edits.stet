@@ -94,6 +94,8 @@ pub spec fn Nodes.has_cells_for(self, leaf: Node, mark: Mark) -> Bool {
     }
 }
 
+// What soundness says of one leaf. `skipped` is the leaf that's partway through an edit, or
+// `no_leaf`.
 pub proof fn Nodes.look_at_leaf(self, leaf: Node, skipped: Int) {
   require @is_sound_but(skipped), leaf.height == 0, @mark(leaf).is_whole()
   claim @has_cells_for(leaf, @mark(leaf)) and (leaf.id == skipped or @is_exact(leaf))

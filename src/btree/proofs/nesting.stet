@@ -246,7 +246,7 @@ pub proof fn Nodes.cells_are_neighbors(self, leaf: Node) {
       and @is_clear(@mark(leaf).owner, @key_at(cell - 1) + 1, @key_at(cell) - 1)
   }
 
-  @look_at_leaf(leaf, -1)
+  @look_at_leaf(leaf, no_leaf)
   prove every cell in leaf.id * width + 1..leaf.id * width + @count(leaf) {
     @is_clear(@mark(leaf).owner, @key_at(cell - 1) + 1, @key_at(cell) - 1)
   } by {

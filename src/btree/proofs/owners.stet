@@ -162,7 +162,7 @@ proof fn is_one_entry<V: Owned, width, fanout>(tree: Tree, nodes: Nodes<V, width
     and nodes.has_cells_for(tree.top(), nodes.mark(tree.top()))
   claim nodes.distance(tree.root * width) == 0
 
-  if tree.height > 0 {} else { nodes.look_at_leaf(tree.top(), -1) }
+  if tree.height > 0 {} else { nodes.look_at_leaf(tree.top(), no_leaf) }
 }
 
 // Whether some of an owner's entries have been removed with their handles, and no others.

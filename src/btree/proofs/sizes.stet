@@ -72,7 +72,7 @@ proof fn Nodes.cells_count_keys(self, leaf: Node, index: Int) {
   claim @key_count(mark.owner, mark.first, @key_at(cell)) == index + 1
 
   key = @key_at(cell)
-  @look_at_leaf(leaf, -1)
+  @look_at_leaf(leaf, no_leaf)
   if index > 0 {
     @cells_count_keys(leaf, index - 1)
     @leaf_has_its_span(cell)

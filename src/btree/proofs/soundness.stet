@@ -3,7 +3,10 @@
 
 part of nodes
 
-pub spec fn Nodes.is_sound(self) -> Bool { @is_sound_but(-1) }
+// No leaf has this id, so it stands for none where one leaf may be let off a rule.
+pub const no_leaf = -1
+
+pub spec fn Nodes.is_sound(self) -> Bool { @is_sound_but(no_leaf) }
 
 // Partway through an insert or a removal, one leaf's ends and size needn't be what its mark says.
 pub spec fn Nodes.is_sound_but(self, leaf: Int) -> Bool {
