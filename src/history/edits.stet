@@ -135,8 +135,11 @@ pub fn UndoableMaps.merge<V: Owned + Copy>(
     @has_edited(old self) and @now.has_merged(old @now, target, source, combine)
   }
 
+  // The report counts both maps' runs, as a plain merge's does. The source's are counted as they're
+  // carried. The target's stay where they are, and soon have the source's among them, so each has
+  // to be counted as it's passed. `ours` is the first of the target's own keys that hasn't been.
   var report = MergeReport {}
-  var ours = @span(target)?.first  // The first of the target's own keys that hasn't been passed.
+  var ours = @span(target)?.first
   while @span(source)?.first is some(key) {
     invariant if (old self).is_sound() {
       @continues_step(old self)
@@ -145,22 +148,27 @@ pub fn UndoableMaps.merge<V: Owned + Copy>(
         and @now.is_merging(old @now, target, source, combine)
     }
 
+    // The target's keys from `ours` to just below `key` have none of the source's between them, so
+    // they're one run.
     if ours is some(passed) and passed < key {
       report.runs += 1
       ours = @at_or_after(target, key)?.key
     }
 
     if ours == key {
+      // A key that's in both maps is part of no run, so `ours` steps over it uncounted.
       @collide(target, source, key, combine)
       report.collisions += 1
       ours = if key == Int.max_value() { none } else { @at_or_after(target, key + 1)?.key }
     } else {
+      // The source's run reaches up to the target's next key.
       last = if ours is some(next) { next - 1 } else { Int.max_value() }
       @perform(:carry(Run { from: source, to: target, first: key, last }))
       report.runs += 1
     }
   }
 
+  // Any of the target's keys that are left come after all the source's, and are its last run.
   if ours is not none { report.runs += 1 }
   @perform(:shelve_map(source))
   proof if (old self).is_sound() { @now.look_at_entries() }
