@@ -14,7 +14,8 @@ const gap = 1000
 // Keys are multiples of this, which makes about one in a hundred of the cues that land collide.
 const tick = 4
 
-// What the package's first version gave, with a binary tree node for each entry.
+// The load is the same on every run, so its answers are too. This digest of them was recorded from
+// a separate implementation of the same calls, and a change to the package must leave it as it is.
 const expected_digest = 4_066_651_391_394_310_902
 
 type Editor {
@@ -76,8 +77,7 @@ fn Editor.merge(edit self, track: MapId, lifted: MapId) {
 // Slides a map so that it starts close to one of a track's cues, and merges it in.
 fn Editor.drop_among(edit self, track: MapId, lifted: MapId) {
   moment = @any_moment(track)
-  start = moment
-  if @cues.span(lifted) is some(span) { @cues.shift(lifted, start - span.first) }
+  if @cues.span(lifted) is some(span) { @cues.shift(lifted, moment - span.first) }
   @merge(track, lifted)
 }
 
@@ -98,7 +98,10 @@ fn Editor.any_route(edit self) -> (MapId, MapId) {
   if @cues.size(side) > side_cues { (side, @tracks[0]) } else { (@tracks[0], side) }
 }
 
-fn Editor.move_passage(edit self) {
+// Cuts out a passage by two splits and a merge, and drops it by a shift and another merge. It
+// doesn't call `move_passage`, since the digest includes each merge's runs, which a move doesn't
+// report.
+fn Editor.cut_and_drop(edit self) {
   (map, target) = @any_route()
   key = @any_moment(map)
   var wanted = @rng.between(10, 1000), last = key
@@ -174,7 +177,7 @@ fn run_session() {
   for number in 1..=edits {
     match editor.rng.below(10) {
       0..=3 => editor.slide_tail()
-      4..=6 => editor.move_passage()
+      4..=6 => editor.cut_and_drop()
       else => editor.insert_or_remove()
     }
 
