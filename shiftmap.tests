@@ -1,3 +1,5 @@
+import ./tests/combiners { keep_staying }
+
 test "a handle finds its entry until that's removed" {
   var maps = ShiftMaps<Text>.new()
   show = maps.add_map()
@@ -172,7 +174,7 @@ test "nor need the values that a move carries and combines" {
 test "a move leaves no map behind" {
   var maps = ShiftMaps<Int>.new()
   map = map_of(edit maps, [10, 20, 30])
-  _ = maps.move_passage(map, 20, 20, map, 25, (_, staying, _) => staying)
+  _ = maps.move_passage(map, 20, 20, map, 25, keep_staying)
   expect maps.maps.id_of(0) == map
   for number in [u32(1), 2] { expect not maps.has_map(maps.maps.id_of(number)) }
 }

@@ -3,6 +3,7 @@
 // entry.
 import random
 import shiftmap { Handle, Location, MapId, MergeReport, MoveReport, ShiftMaps, UndoableMaps }
+import /tests/combiners { keep_staying }
 
 const size = 1 << 20
 const repeats = 100_000
@@ -43,7 +44,7 @@ fn run_single_calls() {
   timed("split, and merge back", repeats, i => {
     lifted = maps.split(map, keys[i])
     verify(maps.size(lifted) == size - keys[i], "the size of a split")
-    verify(maps.merge(map, lifted, (_, staying, _) => staying).runs <= 2, "merging back")
+    verify(maps.merge(map, lifted, keep_staying).runs <= 2, "merging back")
   })
 
   timed("shift", repeats, _ => maps.shift(map, 1))
@@ -64,7 +65,7 @@ fn run_merge(runs: Size) {
   pair = [maps.add_map(), maps.add_map()]
   for key in 0..size { _ = maps.insert(pair[key * runs / size % 2], key, key) }
   timed("merge {runs.with_commas()} runs", 1, _ => {
-    report = maps.merge(pair[0], pair[1], (_, staying, _) => staying)
+    report = maps.merge(pair[0], pair[1], keep_staying)
     verify(report == MergeReport { runs }, "the runs")
   })
 
@@ -95,14 +96,14 @@ fn run_moves() {
   (a, b) = (maps.add_map(), maps.add_map())
   handles = List.filled_by(1_000_000, i => maps.insert(a, 1000 * i, i))
   timed("move half a map there and back", 50_000, _ => {
-    there = maps.move_passage(a, 250_000_000, 749_999_999, b, 0, (_, staying, _) => staying)
-    back = maps.move_passage(b, 0, 499_999_999, a, 250_000_000, (_, staying, _) => staying)
+    there = maps.move_passage(a, 250_000_000, 749_999_999, b, 0, keep_staying)
+    back = maps.move_passage(b, 0, 499_999_999, a, 250_000_000, keep_staying)
     verify(there == half and back == half, "the counts of a move")
   })
 
   verify_unmoved(maps, a, handles)
   timed("move it among the other half", 1, _ => {
-    report = maps.move_passage(a, 0, 499_999_999, a, 500_000_001, (_, staying, _) => staying)
+    report = maps.move_passage(a, 0, 499_999_999, a, 500_000_001, keep_staying)
     verify(report == half and maps.size(a) == 1_000_000, "an interleaved move")
   })
 }
@@ -121,16 +122,16 @@ fn run_undoable_moves() {
   handles = List.filled_by(1_000_000, i => maps.insert(a, 1000 * i, i))
   maps.finish()
   timed("move half a map there and back", 50_000, _ => {
-    there = maps.move_passage(a, 250_000_000, 749_999_999, b, 0, (_, staying, _) => staying)
+    there = maps.move_passage(a, 250_000_000, 749_999_999, b, 0, keep_staying)
     maps.finish()
-    back = maps.move_passage(b, 0, 499_999_999, a, 250_000_000, (_, staying, _) => staying)
+    back = maps.move_passage(b, 0, 499_999_999, a, 250_000_000, keep_staying)
     maps.finish()
     verify(there == half and back == half, "the counts of a move")
   })
 
   verify_unmoved(maps.now, a, handles)
   timed("move it among the other half", 1, _ => {
-    report = maps.move_passage(a, 0, 499_999_999, a, 500_000_001, (_, staying, _) => staying)
+    report = maps.move_passage(a, 0, 499_999_999, a, 500_000_001, keep_staying)
     verify(report == half and maps.size(a) == 1_000_000, "an interleaved move")
   })
 
@@ -147,7 +148,7 @@ fn run_long_history() {
   timed("split, shift, merge and finish", 200_000, _ => {
     lifted = maps.split(map, 500_000_000)
     maps.shift(lifted, 1)
-    _ = maps.merge(map, lifted, (_, staying, _) => staying)
+    _ = maps.merge(map, lifted, keep_staying)
     maps.finish()
   })
 
@@ -172,7 +173,7 @@ fn run_undoable_merge(runs: Size) {
   for key in 0..size { _ = maps.insert(pair[key * runs / size % 2], key, key) }
   maps.finish()
   timed("merge {runs.with_commas()} runs", 1, _ => {
-    report = maps.merge(pair[0], pair[1], (_, staying, _) => staying)
+    report = maps.merge(pair[0], pair[1], keep_staying)
     verify(report == MergeReport { runs }, "the runs")
   })
 

@@ -1,5 +1,6 @@
 // The work that the public calls do, compared between maps of two sizes.
 import shiftmap { MapId, ShiftMaps }
+import ./combiners { keep_staying }
 import ./meter { cost_of }
 
 type Call =
@@ -29,18 +30,11 @@ fn repeat(call: Call, edit maps: ShiftMaps<Int>, map: MapId, size: Size) {
       :shift => for delta in [5, -5] {
         maps.shift(map, delta) catch _ { panic("keys are small") }
       }
-      :split_and_merge => _ = maps.merge(map, maps.split(map, key), (_, staying, _) => staying)
-      :drop_one_in => _ = maps.merge(map, add_single(edit maps, key), (_, staying, _) => staying)
+      :split_and_merge => _ = maps.merge(map, maps.split(map, key), keep_staying)
+      :drop_one_in => _ = maps.merge(map, add_single(edit maps, key), keep_staying)
       :discard => maps.remove_map(add_single(edit maps, key))
       :move_half => for (first, landing) in [(key / 2, 4 * size), (4 * size, key / 2)] {
-        _ = maps.move_passage(
-          map,
-          first,
-          first + size,
-          map,
-          landing,
-          (_, staying, _) => staying,
-        ) catch _ {
+        _ = maps.move_passage(map, first, first + size, map, landing, keep_staying) catch _ {
           panic("keys are small")
         }
       }
@@ -95,18 +89,10 @@ fn pass_cost(pass: Pass, size: Size) -> Int {
   cost_of(maps, (edit scratch) => match pass {
     :entries => _ = scratch.entries(map).count()
     :remove_map => scratch.remove_map(map)
-    :merge_alternating | :merge_colliding =>
-      _ = scratch.merge(map, other, (_, staying, _) => staying)
+    :merge_alternating | :merge_colliding => _ = scratch.merge(map, other, keep_staying)
     :move_alternating | :move_colliding => {
       landing = Int(pass is :move_alternating)
-      _ = scratch.move_passage(
-        other,
-        0,
-        2 * size,
-        map,
-        landing,
-        (_, staying, _) => staying,
-      ) catch _ {
+      _ = scratch.move_passage(other, 0, 2 * size, map, landing, keep_staying) catch _ {
         panic("keys are small")
       }
     }

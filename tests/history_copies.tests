@@ -3,6 +3,7 @@
 import random
 import shiftmap { Handle, KeyTaken, Location, MapId, MoveOverflow, Overflow, UndoableMaps }
 import sim
+import ./combiners { keep_staying }
 import ./history_calls { Call, crowded_call }
 
 type Value = List<u8>
@@ -59,8 +60,6 @@ fn Family.make(edit self, call: Call, take value: Value) -> Int {
 
   0
 }
-
-fn keep_staying(_key: Int, take staying: Value, take _arriving: Value) -> Value { staying }
 
 // Returns the bytes that a call allocated, and how many values it's meant to have copied.
 fn Family.measure(edit self, call: Call) -> (Int, Int) {

@@ -1,5 +1,6 @@
 // The work of recording, undoing and redoing an edit, compared between maps of two sizes.
 import shiftmap { MapId, UndoableMaps }
+import ./combiners { keep_staying }
 import ./meter { cost_of }
 
 type Edit =
@@ -39,13 +40,11 @@ fn make(kind: Edit, edit maps: UndoableMaps<Int>, map: MapId, other: MapId, key:
 }
 
 fn move(edit maps: UndoableMaps<Int>, from: MapId, first: Int, last: Int, to: MapId, at: Int) {
-  _ = maps.move_passage(from, first, last, to, at, (_, staying, _) => staying) catch _ {
-    panic("keys are small")
-  }
+  _ = maps.move_passage(from, first, last, to, at, keep_staying) catch _ { panic("keys are small") }
 }
 
 fn join(edit maps: UndoableMaps<Int>, target: MapId, source: MapId) {
-  _ = maps.merge(target, source, (_, staying, _) => staying)
+  _ = maps.merge(target, source, keep_staying)
 }
 
 fn drop_in(edit maps: UndoableMaps<Int>, map: MapId, key: Int) {

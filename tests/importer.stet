@@ -1,6 +1,7 @@
 // Nothing runs this. It sees only what an importing program does, and shows that the package's
 // claims are enough to prove what an editor relies on.
 import shiftmap { Handle, Location, MapId, MoveOverflow, Overflow, ShiftMaps, UndoableMaps }
+import ./combiners { keep_staying }
 
 // Lifts out the cues from a moment on, slides them and drops them among the rest. No cue is lost or
 // left in another map, and each is just where it was sent. If the slide is refused, none has moved.
@@ -29,7 +30,7 @@ pub fn slide(edit cues: ShiftMaps<Int>, track: MapId, from: Int, delta: Int) -> 
   lifted = cues.split(track, from)
   var has_slid = true
   cues.shift(lifted, delta) catch Overflow(_) { has_slid = false }
-  _ = cues.merge(track, lifted, (_, staying, _) => staying)
+  _ = cues.merge(track, lifted, keep_staying)
   has_slid
 }
 
@@ -76,14 +77,7 @@ pub fn drag(edit cues: ShiftMaps<Int>, track: MapId, first: Int, last: Int, play
     }
   }
 
-  _ = cues.move_passage(
-    track,
-    first,
-    last,
-    track,
-    playhead,
-    (_, staying, _) => staying,
-  ) catch MoveOverflow(_) {
+  _ = cues.move_passage(track, first, last, track, playhead, keep_staying) catch MoveOverflow(_) {
     return
   }
 }

@@ -4,17 +4,18 @@ import random
 import shiftmap { MapId, ShiftMaps, UndoableMaps }
 import sim
 import tasks
+import ./combiners { keep_staying }
 
 const size = 3000
 
 fn join(edit maps: ShiftMaps<Int>, target: MapId, source: MapId) {
-  _ = maps.merge(target, source, (_, staying, _) => staying)
+  _ = maps.merge(target, source, keep_staying)
 }
 
 // Makes every kind of edit near a key. The map has all the keys below `size`, before and after.
 fn edit_and_restore(edit maps: ShiftMaps<Int>, map: MapId, key: Int) {
   for (first, landing) in [(key, -1000), (-1000, key)] {
-    _ = maps.move_passage(map, first, first + 300, map, landing, (_, staying, _) => staying)
+    _ = maps.move_passage(map, first, first + 300, map, landing, keep_staying)
   }
 
   passage = maps.split(map, key)
@@ -61,16 +62,16 @@ test "losing ten bytes a round would be more than a session is allowed" {
 // The same edits as `edit_and_restore`, except that few entries are removed.
 fn edit_with_history(edit maps: UndoableMaps<Int>, map: MapId, key: Int) {
   for (first, landing) in [(key, -1000), (-1000, key)] {
-    _ = maps.move_passage(map, first, first + 300, map, landing, (_, staying, _) => staying)
+    _ = maps.move_passage(map, first, first + 300, map, landing, keep_staying)
   }
 
   passage = maps.split(map, key)
-  _ = maps.merge(map, maps.split(passage, key + 1), (_, staying, _) => staying)
+  _ = maps.merge(map, maps.split(passage, key + 1), keep_staying)
 
   single = maps.add_map()
   handle = maps.insert(single, 0, 0)
   maps.shift(single, key)
-  _ = maps.merge(passage, single, (_, staying, _) => staying)
+  _ = maps.merge(passage, single, keep_staying)
   _ = (maps.set(handle, 1), maps.remove(handle), maps.insert(passage, key, key))
   maps.remove_map(passage)
   _ = maps.insert(map, key, key)
@@ -117,7 +118,7 @@ test "a thousand steps that each move half a map fit in a megabyte" {
     for _ in 0..20_000 {
       lifted = maps.split(map, 500 * size)
       maps.shift(lifted, 1)
-      _ = maps.merge(map, lifted, (_, staying, _) => staying)
+      _ = maps.merge(map, lifted, keep_staying)
       maps.finish()
     }
 

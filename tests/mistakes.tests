@@ -4,6 +4,7 @@ import runtime
 import shiftmap { MapId, ShiftMaps, UndoableMaps }
 import sim
 import tasks
+import ./combiners { keep_staying }
 
 type Call =
   | remove_map
@@ -33,10 +34,10 @@ fn make_call(call: Call, edit maps: ShiftMaps<Int>, map: MapId, other: MapId) {
     :entries => _ = maps.entries(map)
     :split => _ = maps.split(map, 1)
     :shift => maps.shift(map, 1) catch _ {}
-    :merge_into => _ = maps.merge(map, other, (_, staying, _) => staying)
-    :merge_from => _ = maps.merge(other, map, (_, staying, _) => staying)
-    :move_into => _ = maps.move_passage(other, 1, 2, map, 0, (_, a, _) => a) catch _ { return }
-    :move_from => _ = maps.move_passage(map, 2, 1, other, 0, (_, a, _) => a) catch _ { return }
+    :merge_into => _ = maps.merge(map, other, keep_staying)
+    :merge_from => _ = maps.merge(other, map, keep_staying)
+    :move_into => _ = maps.move_passage(other, 1, 2, map, 0, keep_staying) catch _ { return }
+    :move_from => _ = maps.move_passage(map, 2, 1, other, 0, keep_staying) catch _ { return }
   }
 }
 
@@ -95,10 +96,10 @@ fn make_undoable_call(call: Call, edit maps: UndoableMaps<Int>, map: MapId, othe
     :entries => _ = maps.entries(map)
     :split => _ = maps.split(map, 1)
     :shift => maps.shift(map, 1) catch _ {}
-    :merge_into => _ = maps.merge(map, other, (_, staying, _) => staying)
-    :merge_from => _ = maps.merge(other, map, (_, staying, _) => staying)
-    :move_into => _ = maps.move_passage(other, 1, 2, map, 0, (_, a, _) => a) catch _ { return }
-    :move_from => _ = maps.move_passage(map, 2, 1, other, 0, (_, a, _) => a) catch _ { return }
+    :merge_into => _ = maps.merge(map, other, keep_staying)
+    :merge_from => _ = maps.merge(other, map, keep_staying)
+    :move_into => _ = maps.move_passage(other, 1, 2, map, 0, keep_staying) catch _ { return }
+    :move_from => _ = maps.move_passage(map, 2, 1, other, 0, keep_staying) catch _ { return }
   }
 }
 
