@@ -1,4 +1,9 @@
 import ./tests/combiners { keep_staying }
+import ./tests/helpers { highest, lowest, map_of, spaced_keys }
+
+fn keys_of<V: Owned>(maps: ShiftMaps<V>, map: MapId) -> List<Int> {
+  maps.entries(map).map(entry => entry.key)
+}
 
 test "a handle finds its entry until that's removed" {
   var maps = ShiftMaps<Text>.new()
@@ -20,17 +25,6 @@ test "an insert at a key that's taken is refused" {
   expect maps.insert(show, 10, "sound") fails KeyTaken { key: 10 }
   expect maps.get(cue) == "lights" and maps.size(show) == 1
   expect "{KeyTaken { key: 10 }}" == "the map already has an entry at 10"
-}
-
-// Makes a map in which each value is the key that it started at.
-fn map_of(edit maps: ShiftMaps<Int>, keys: [Int]) -> MapId {
-  map = maps.add_map()
-  for key in keys { _ = maps.insert(map, key, key) }
-  map
-}
-
-fn keys_of<V: Owned>(maps: ShiftMaps<V>, map: MapId) -> List<Int> {
-  maps.entries(map).map(entry => entry.key)
 }
 
 test "entries come in key order, and a range includes both its ends" {
@@ -73,9 +67,6 @@ test "a split takes the entry at its key and those above, and their handles foll
   expect maps.locate(handle) == Location { map: lifted, key: -5 }
 }
 
-const lowest = Int.min_value()
-const highest = Int.max_value()
-
 test "a shift can reach either end of Int's range, and one more changes nothing" {
   var maps = ShiftMaps<Int>.new()
   map = map_of(edit maps, [-2, 0, 3])
@@ -108,7 +99,7 @@ test "only the keys that a map has now can hold back its shift" {
 
 test "a shift changes no node" {
   var maps = ShiftMaps<Int>.new()
-  map = map_of(edit maps, List.filled_by(100, i => i))
+  map = map_of(edit maps, spaced_keys(100))
   before = maps.forest.nodes
   maps.shift(map, 7)
   after = maps.forest.nodes

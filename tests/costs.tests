@@ -1,6 +1,7 @@
 // The work that the public calls do, compared between maps of two sizes.
 import shiftmap { MapId, ShiftMaps }
 import ./combiners { keep_staying }
+import ./helpers { map_of, spaced_keys }
 import ./meter { cost_of }
 
 type Call =
@@ -31,8 +32,8 @@ fn repeat(call: Call, edit maps: ShiftMaps<Int>, map: MapId, size: Size) {
         maps.shift(map, delta) catch _ { panic("keys are small") }
       }
       :split_and_merge => _ = maps.merge(map, maps.split(map, key), keep_staying)
-      :drop_one_in => _ = maps.merge(map, add_single(edit maps, key), keep_staying)
-      :discard => maps.remove_map(add_single(edit maps, key))
+      :drop_one_in => _ = maps.merge(map, map_of(edit maps, [key]), keep_staying)
+      :discard => maps.remove_map(map_of(edit maps, [key]))
       :move_half => for (first, landing) in [(key / 2, 4 * size), (4 * size, key / 2)] {
         _ = maps.move_passage(map, first, first + size, map, landing, keep_staying) catch _ {
           panic("keys are small")
@@ -42,22 +43,10 @@ fn repeat(call: Call, edit maps: ShiftMaps<Int>, map: MapId, size: Size) {
   }
 }
 
-fn add_single(edit maps: ShiftMaps<Int>, key: Int) -> MapId {
-  single = maps.add_map()
-  _ = maps.insert(single, key, 0) catch _ { panic("the map is empty") }
-  single
-}
-
-fn add_evens(edit maps: ShiftMaps<Int>, size: Size) -> MapId {
-  map = maps.add_map()
-  for i in 0..size { _ = maps.insert(map, 2 * i, i) }
-  map
-}
-
 fn cost_at(call: Call, size: Size, other_maps: Size = 0) -> Int {
   var maps = ShiftMaps<Int>.new()
-  for key in 0..other_maps { _ = add_single(edit maps, key) }
-  map = add_evens(edit maps, size)
+  for key in 0..other_maps { _ = map_of(edit maps, [key]) }
+  map = map_of(edit maps, spaced_keys(size, gap: 2))
   cost_of(maps, (edit scratch) => repeat(call, edit scratch, map, size))
 }
 
@@ -83,8 +72,8 @@ type Pass =
 
 fn pass_cost(pass: Pass, size: Size) -> Int {
   var maps = ShiftMaps<Int>.new()
-  map = add_evens(edit maps, size)
-  other = add_evens(edit maps, size)
+  map = map_of(edit maps, spaced_keys(size, gap: 2))
+  other = map_of(edit maps, spaced_keys(size, gap: 2))
   if pass is :merge_alternating { maps.shift(other, 1) }
   cost_of(maps, (edit scratch) => match pass {
     :entries => _ = scratch.entries(map).count()

@@ -1,10 +1,46 @@
 // Undo and redo, by example.
 import shiftmap { Handle, KeyTaken, Location, MapId, MergeReport, Overflow, UndoableMaps }
+import ./helpers { join_with_plus }
 
+// The steps to undo, and the steps to redo.
 fn counts(maps: UndoableMaps<Text>) -> (Int, Int) { (maps.undo_count(), maps.redo_count()) }
 
 fn keys(maps: UndoableMaps<Text>, map: MapId) -> List<Int> {
   maps.entries(map).map(entry => entry.key)
+}
+
+// Says what a handle finds in a map.
+fn shown(maps: UndoableMaps<Text>, map: MapId, handle: Handle<Text>) -> Text {
+  place = maps.locate(handle) else return "nothing"
+  if place.map == map { "{maps.get(handle) else "no value"} at {place.key}" } else { "elsewhere" }
+}
+
+// Makes a map with these keys, and finishes the step.
+fn finished_map(edit maps: UndoableMaps<Text>, with_keys: [Int]) -> MapId {
+  map = maps.add_map()
+  for key in with_keys { _ = maps.insert(map, key, "cue") }
+  maps.finish()
+  map
+}
+
+// Puts a cue at 0, and takes it to 1, 11 and 111 in three more steps.
+fn shift_three_times(edit maps: UndoableMaps<Text>) -> MapId {
+  map = finished_map(edit maps, [0])
+  for delta in [1, 10, 100] {
+    maps.shift(map, delta)
+    maps.finish()
+  }
+
+  map
+}
+
+// Puts wind at 80 and finishes, and then removes it in the open step.
+fn remove_wind(edit maps: UndoableMaps<Text>) -> (MapId, Handle<Text>) {
+  map = maps.add_map()
+  wind = maps.insert(map, 80, "wind")
+  maps.finish()
+  _ = maps.remove(wind)
+  (map, wind)
 }
 
 test "what a discarded step made never names anything else" {
@@ -62,14 +98,6 @@ test "an entry whose value is none is still an entry" {
   expect maps.get(handle) is some(none)
 }
 
-// Makes a map with these keys, and finishes the step.
-fn finished_map(edit maps: UndoableMaps<Text>, with_keys: [Int]) -> MapId {
-  map = maps.add_map()
-  for key in with_keys { _ = maps.insert(map, key, "cue") }
-  maps.finish()
-  map
-}
-
 test "a cancel, or a finish with no edits, keeps the steps to redo" {
   var maps = UndoableMaps<Text>.new(10)
   map = finished_map(edit maps, [10, Int.max_value()])
@@ -89,16 +117,6 @@ test "a cancel, or a finish with no edits, keeps the steps to redo" {
   expect maps.redo() and maps.locate(late) == Location { map, key: 20 } and maps.get(late) == "late"
 }
 
-fn shift_three_times(edit maps: UndoableMaps<Text>) -> MapId {
-  map = finished_map(edit maps, [0])
-  for delta in [1, 10, 100] {
-    maps.shift(map, delta)
-    maps.finish()
-  }
-
-  map
-}
-
 test "the oldest step is forgotten once the limit is passed" {
   var maps = UndoableMaps<Text>.new(2)
   map = shift_three_times(edit maps)
@@ -116,15 +134,6 @@ test "with a limit of 0 there's nothing to undo, but a cancel works" {
   expect keys(maps, map) == [111]
 }
 
-// Puts wind at 80 and finishes, and then removes it in the open step.
-fn remove_wind(edit maps: UndoableMaps<Text>) -> (MapId, Handle<Text>) {
-  map = maps.add_map()
-  wind = maps.insert(map, 80, "wind")
-  maps.finish()
-  _ = maps.remove(wind)
-  (map, wind)
-}
-
 test "after an undo that moves no step, a cancel still brings a cue back" {
   var maps = UndoableMaps<Text>.new(0)
   (map, wind) = remove_wind(edit maps)
@@ -135,13 +144,12 @@ test "after an undo that moves no step, a cancel still brings a cue back" {
 }
 
 test "after an undo that moves no step, the open step can be added to" {
-  var maps = UndoableMaps<Text>.new(0), calls = 0
+  var maps = UndoableMaps<Text>.new(0), combined = List<Int>()
   map = maps.add_map()
   (a, b) = (maps.insert(map, 10, "a"), maps.insert(map, 20, "b"))
   maps.finish()
-  _ = maps.move_passage(map, 20, 20, map, 10, (_, staying, arriving) => {
-    calls += 1
-    "{staying}+{arriving}"
+  _ = maps.move_passage(map, 20, 20, map, 10, (key, staying, arriving) => {
+    join_with_plus(edit combined, key, staying, arriving)
   })
 
   for _ in 0..3 { expect not maps.undo() }
@@ -150,7 +158,7 @@ test "after an undo that moves no step, the open step can be added to" {
   c = maps.insert(map, 30, "c")
   maps.cancel()
   expect [a, b, c].map(cue => shown(maps, map, cue)) == ["a at 10", "b at 20", "nothing"]
-  expect calls == 1
+  expect combined == [10]
 }
 
 test "after an undo that moves no step, the open step can be finished" {
@@ -222,12 +230,6 @@ test "entries that collided come apart, and a redo doesn't combine them again" {
   expect not maps.is_same_entry(lightning, thunder) and not maps.has_map(storm)
 
   expect maps.redo() and cues.map(cue => shown(maps, map, cue)) == merged and calls == 1
-}
-
-// Says what a handle finds in a map.
-fn shown(maps: UndoableMaps<Text>, map: MapId, handle: Handle<Text>) -> Text {
-  place = maps.locate(handle) else return "nothing"
-  if place.map == map { "{maps.get(handle) else "no value"} at {place.key}" } else { "elsewhere" }
 }
 
 test "an entry that was combined twice and removed comes apart a step at a time" {
@@ -318,11 +320,7 @@ test "a merge that collides at the highest key counts its runs, and is undone" {
   for key in source_keys { _ = maps.insert(source, key, "s") }
   maps.finish()
 
-  report = maps.merge(target, source, (key, staying, arriving) => {
-    combined.push(key)
-    "{staying}+{arriving}"
-  })
-
+  report = maps.merge(target, source, (key, a, b) => join_with_plus(edit combined, key, a, b))
   expect report == MergeReport { runs: 3, collisions: 2 } and combined == [5, Int.max_value()]
   expect maps.entries(target).map(entry => "{entry.value}").join(" ") == "t t s t+s s t+s"
 

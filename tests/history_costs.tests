@@ -25,14 +25,14 @@ fn make(kind: Edit, edit maps: UndoableMaps<Int>, map: MapId, other: MapId, key:
     :remove => _ = maps.remove(handle)
     :set => _ = maps.set(handle, 1)
     :shift => maps.shift(map, 5) catch _ { panic("keys are small") }
-    :split_and_merge => join(edit maps, map, maps.split(map, key))
+    :split_and_merge => _ = maps.merge(map, maps.split(map, key), keep_staying)
     :drop_one_in => drop_in(edit maps, map, key)
     :remove_map => maps.remove_map(map)
     :merge_alternating => {
       maps.shift(other, 1) catch _ { panic("keys are small") }
-      join(edit maps, map, other)
+      _ = maps.merge(map, other, keep_staying)
     }
-    :merge_colliding => join(edit maps, map, other)
+    :merge_colliding => _ = maps.merge(map, other, keep_staying)
     :move_half => move(edit maps, map, key / 2, key / 2 + maps.size(map), other, -1_000_000)
     :move_alternating => move(edit maps, other, 0, Int.max_value(), map, 1)
     :move_colliding => move(edit maps, other, 0, Int.max_value(), map, 0)
@@ -43,14 +43,10 @@ fn move(edit maps: UndoableMaps<Int>, from: MapId, first: Int, last: Int, to: Ma
   _ = maps.move_passage(from, first, last, to, at, keep_staying) catch _ { panic("keys are small") }
 }
 
-fn join(edit maps: UndoableMaps<Int>, target: MapId, source: MapId) {
-  _ = maps.merge(target, source, keep_staying)
-}
-
 fn drop_in(edit maps: UndoableMaps<Int>, map: MapId, key: Int) {
   single = maps.add_map()
   _ = maps.insert(single, key, 0) catch _ { panic("the map is empty") }
-  join(edit maps, map, single)
+  _ = maps.merge(map, single, keep_staying)
 }
 
 // The cost of making an edit at some keys, and undoing, redoing and undoing each. The next edit

@@ -79,14 +79,23 @@ fn Track.compare(self, real: ShiftMaps<Int>, key: Int) {
 }
 
 // The middle spacing puts a few dozen keys on either side of 2^32 apart.
-test "long maps agree with sorted lists" (seed: Int, scale: u8) {
-  spacing = [1, 1 << 24, 1 << 44][scale % 3]
-  var real = ShiftMaps<Int>.new(), rng = random.new(seed)
+fn spacing_of(scale: u8) -> Int { [1, 1 << 24, 1 << 44][scale % 3] }
+
+// Makes a track with a few thousand cues, at keys up to about 10,000 times `spacing`, and an empty
+// one.
+fn starting_tracks(edit real: ShiftMaps<Int>, edit rng: random.Rng, spacing: Int) -> [Track; 2] {
   var tracks = [Track { map: real.add_map() }, Track { map: real.add_map() }]
   for i in 0..2500 {
     tracks[0].insert(edit real, (4 * i + rng.below(8)) * spacing)
   }
 
+  tracks
+}
+
+test "long maps agree with sorted lists" (seed: Int, scale: u8) {
+  spacing = spacing_of(scale)
+  var real = ShiftMaps<Int>.new(), rng = random.new(seed)
+  var tracks = starting_tracks(edit real, edit rng, spacing)
   for _ in 0..6 {
     edit source = tracks[Int(rng.below(4) == 0)]
     key = rng.below(10_000) * spacing
@@ -118,13 +127,9 @@ test "long maps agree with sorted lists" (seed: Int, scale: u8) {
 }
 
 test "moves in long maps agree with sorted lists" (seed: Int, scale: u8) {
-  spacing = [1, 1 << 24, 1 << 44][scale % 3]
+  spacing = spacing_of(scale)
   var real = ShiftMaps<Int>.new(), rng = random.new(seed)
-  var tracks = [Track { map: real.add_map() }, Track { map: real.add_map() }]
-  for i in 0..2500 {
-    tracks[0].insert(edit real, (4 * i + rng.below(8)) * spacing)
-  }
-
+  var tracks = starting_tracks(edit real, edit rng, spacing)
   for _ in 0..6 {
     (from, to) = (Int(rng.below(4) == 0), Int(rng.below(4) == 0))
     first = rng.below(10_000) * spacing

@@ -5,12 +5,9 @@ import shiftmap { MapId, ShiftMaps, UndoableMaps }
 import sim
 import tasks
 import ./combiners { keep_staying }
+import ./helpers { map_of, spaced_keys }
 
 const size = 3000
-
-fn join(edit maps: ShiftMaps<Int>, target: MapId, source: MapId) {
-  _ = maps.merge(target, source, keep_staying)
-}
 
 // Makes every kind of edit near a key. The map has all the keys below `size`, before and after.
 fn edit_and_restore(edit maps: ShiftMaps<Int>, map: MapId, key: Int) {
@@ -19,16 +16,16 @@ fn edit_and_restore(edit maps: ShiftMaps<Int>, map: MapId, key: Int) {
   }
 
   passage = maps.split(map, key)
-  join(edit maps, map, maps.split(passage, key + 300))
+  _ = maps.merge(map, maps.split(passage, key + 300), keep_staying)
 
   single = maps.add_map()
   handle = maps.insert(single, 0, 0)
   maps.shift(single, key)
-  join(edit maps, passage, single)
+  _ = maps.merge(passage, single, keep_staying)
   _ = maps.remove(handle)
   _ = maps.insert(passage, key, key)
 
-  join(edit maps, map, maps.split(passage, key + 1))
+  _ = maps.merge(map, maps.split(passage, key + 1), keep_staying)
   maps.remove_map(passage)
   _ = maps.insert(map, key, key)
 }
@@ -38,8 +35,7 @@ fn edit_and_restore(edit maps: ShiftMaps<Int>, map: MapId, key: Int) {
 fn session_fits(kept_bytes: Size) -> Bool {
   tasks.isolated(limits: tasks.Limits { memory: 400_000 }, () => {
     var maps = ShiftMaps<Int>.new(), rng = random.new(1), kept = List<u8>()
-    map = maps.add_map()
-    for key in 0..size { _ = maps.insert(map, key, key) }
+    map = map_of(edit maps, spaced_keys(size))
     for _ in 0..20_000 {
       edit_and_restore(edit maps, map, rng.below(size))
       kept.grow_by(kept_bytes, 0)

@@ -5,6 +5,7 @@ import shiftmap { MapId, ShiftMaps, UndoableMaps }
 import sim
 import tasks
 import ./combiners { keep_staying }
+import ./helpers { map_of, spaced_keys }
 
 type Call =
   | remove_map
@@ -60,27 +61,21 @@ fn is_stopped<T: Owned + Copy>(maps: T, call: concurrent fn(edit T)) -> Bool {
   false
 }
 
-fn add_map_of(edit maps: ShiftMaps<Int>, size: Size) -> MapId {
-  map = maps.add_map()
-  for key in 0..size { _ = maps.insert(map, key, key) }
-  map
-}
-
 test "every call panics for a map that's gone, even if another has its place" {
   var maps = ShiftMaps<Int>.new()
-  other = add_map_of(edit maps, 3)
-  gone = add_map_of(edit maps, 3)
+  other = map_of(edit maps, [0, 1, 2])
+  gone = map_of(edit maps, [0, 1, 2])
   call = each(Call.all)
   expect not is_refused(call, maps, gone, other)
 
   make_call(each(Call.remove_map, :merge_from), edit maps, gone, other)
-  if each(false, true) { _ = add_map_of(edit maps, 3) }
+  if each(false, true) { _ = map_of(edit maps, [0, 1, 2]) }
   expect is_refused(call, maps, gone, other)
 }
 
 test "merging a map with itself panics, even if it's empty" {
   var maps = ShiftMaps<Int>.new()
-  map = add_map_of(edit maps, each(0, 1, 200))
+  map = map_of(edit maps, spaced_keys(each(0, 1, 200)))
   expect is_refused(:merge_into, maps, map, map)
 }
 

@@ -5,6 +5,7 @@ import shiftmap {
   Entry, Handle, KeyTaken, Location, MapId, MergeReport, MoveOverflow, MoveReport, Overflow,
   ShiftMaps,
 }
+import ./helpers { highest, lowest }
 
 data Row { map: MapId, key: Int, value: Text, handles: List<Handle<Text>> }
 
@@ -253,8 +254,6 @@ test "an overflow names the first key if that would overflow, and otherwise the 
   world.apply(:shift(0, sign * (Int.max_value() - each(5, 15, 25, 35))))
 }
 
-const lowest = Int.min_value()
-const highest = Int.max_value()
 const edges = [lowest, lowest + 1, -1, 0, 1, highest - 1, highest]
 
 test "every move among the keys at the ends and the middle of Int's range agrees with the model" {

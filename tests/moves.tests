@@ -1,5 +1,6 @@
 // Moving a passage, by example, with a history and without.
 import shiftmap { Handle, Location, MapId, MoveOverflow, MoveReport, ShiftMaps, UndoableMaps }
+import ./helpers { highest, join_with_plus, lowest }
 
 // It uses one of its two families, and keeps the handle of each value that was inserted and the key
 // of each call of `combine`.
@@ -28,16 +29,15 @@ fn Editor.add(edit self, cues: [(Text, Int)]) -> MapId {
   map
 }
 
-fn join(edit calls: List<Int>, key: Int, staying: Text, arriving: Text) -> Text {
-  calls.push(key)
-  "{staying}+{arriving}"
-}
-
 fn Editor.move(edit self, from: MapId, first: Int, last: Int, to: MapId, at: Int) -> (Int, Int) {
   report = if @has_history {
-    @history.move_passage(from, first, last, to, at, (key, a, b) => join(edit @combined, key, a, b))
+    @history.move_passage(from, first, last, to, at, (key, a, b) => {
+      join_with_plus(edit @combined, key, a, b)
+    })
   } else {
-    @plain.move_passage(from, first, last, to, at, (key, a, b) => join(edit @combined, key, a, b))
+    @plain.move_passage(from, first, last, to, at, (key, a, b) => {
+      join_with_plus(edit @combined, key, a, b)
+    })
   }
 
   (report.entries, report.collisions)
@@ -102,9 +102,6 @@ test "a passage that's empty, or lands where it was, changes nothing" {
   expect editor.move(map, 10, 50, map, 10) == (5, 0)
   expect editor.has(map, five) and editor.combined.is_empty()
 }
-
-const lowest = Int.min_value()
-const highest = Int.max_value()
 
 test "a move is refused only if an entry would overflow, and then changes nothing" {
   var editor = Editor { has_history: each(false, true) }
