@@ -199,7 +199,7 @@ Where the proofs stop:
 - They don't cover a handle or a MapId from another ShiftMaps, which may name something else.
 
 Only tested:
-- That `combine` is called once for each key that's in both maps, lowest first, and likewise in a move. That a merge's `runs` and `collisions` are right, and a move's `collisions` and what its `MoveOverflow` names. tests/model.tests compares these, and all else that a caller can see, with a plain list of rows after every step. tests/long_maps.tests does much the same with a few thousand entries, and test/session.stet checks a digest of its answers against the first version's.
+- That `combine` is called once for each key that's in both maps, lowest first, and likewise in a move. That a merge's `runs` and `collisions` are right, and a move's `collisions` and what its `MoveOverflow` names. tests/model.tests compares these, and all else that a caller can see, with a plain list of rows after every call. tests/long_maps.tests does much the same with a few thousand entries, and test/session.stet checks a digest of its answers against the first version's.
 - That `entries(map)`, with no range, covers the whole map.
 - The times in the tables. src/btree/merge.tests measures a merge's work from outside, reads included, and holds it to a bound that comes from the lengths of its runs. tests/costs.tests compares the calls' work on a short map and a long one, and beside a thousand other maps.
 - With a history: all that's above in this list, which key a refused insert or shift names, and that the reading calls give the same answers as `now`. tests/history_model.tests compares a history with copying a whole ShiftMaps at each step, and tests/history_costs.tests measures its work on short maps and long ones.

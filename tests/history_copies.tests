@@ -4,7 +4,7 @@ import random
 import shiftmap { Handle, KeyTaken, Location, MapId, MoveOverflow, Overflow, UndoableMaps }
 import sim
 import ./combiners { keep_staying }
-import ./history_calls { Call, crowded_call }
+import ./calls { Call, Mix }
 
 type Value = List<u8>
 
@@ -56,6 +56,7 @@ fn Family.make(edit self, call: Call, take value: Value) -> Int {
     :cancel => @maps.cancel()
     :undo => _ = @maps.undo()
     :redo => _ = @maps.redo()
+    :look(_, _, _) => panic("it isn't in a history's mix")
   }
 
   0
@@ -81,14 +82,15 @@ fn expect_exact_copies(limit: Size, calls: [Call]) {
 
 test "only a collision or a removal copies a value, whatever the calls" (
   calls: List<Call>,
+  more: List<Call>,
   limit: u8,
 ) {
-  expect_exact_copies(limit, [Call.add_map] + calls)
+  expect_exact_copies(limit, [Call.add_map] + Mix.history.own_calls(calls + more))
 }
 
 test "only a collision or a removal copies a value, in crowded maps" (seed: Int) {
   var rng = random.new(seed), calls: List<Call> = [:add_map, :add_map, :finish]
-  for _ in 0..240 { calls.push(crowded_call(edit rng, 4, 1)) }
+  for _ in 0..240 { calls.push(Mix.history.crowded_call(edit rng, 4, 1)) }
   expect_exact_copies([0, 1, 3, 100][rng.below(4)], calls)
 }
 
@@ -96,7 +98,7 @@ test "only a collision or a removal copies a value, in long maps" {
   var rng = random.new(each(0..4)), calls: List<Call> = [:add_map, :add_map]
   for key in -1000..1000 { calls.push(:insert(u8(rng.below(2)), key)) }
   calls.push(:finish)
-  for _ in 0..120 { calls.push(crowded_call(edit rng, 1000, 1)) }
+  for _ in 0..120 { calls.push(Mix.history.crowded_call(edit rng, 1000, 1)) }
   expect_exact_copies(6, calls)
 }
 

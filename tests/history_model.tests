@@ -4,7 +4,7 @@ import random
 import shiftmap {
   Handle, KeyTaken, Location, MapId, MoveOverflow, Overflow, ShiftMaps, UndoableMaps,
 }
-import ./history_calls { Call, crowded_call }
+import ./calls { Call, Mix }
 
 // Plain maps, with their own name for each id and handle that the steps in effect have given out.
 data Version {
@@ -69,6 +69,7 @@ fn World.make(edit self, call: Call) {
       expect @real.redo() == can_redo
       if can_redo { @go_to(@at + 1) }
     }
+    :look(_, _, _) => panic("it isn't in a history's mix")
   }
 }
 
@@ -225,10 +226,10 @@ fn World.retrace(edit self) {
   }
 }
 
-test "any calls agree with copying the maps" (calls: List<Call>, limit: u8) {
+test "any calls agree with copying the maps" (calls: List<Call>, more: List<Call>, limit: u8) {
   var world = World.new(limit)
   world.make(:add_map)
-  for call in calls {
+  for call in Mix.history.own_calls(calls + more) {
     world.make(call)
     world.compare()
   }
@@ -244,7 +245,7 @@ test "crowded maps agree with copying them, even across all of Int's range" (
   var world = World.new([0, 1, 3, 100][rng.below(4)])
   for call in [Call.add_map, :add_map, :finish] { world.make(call) }
   for _ in 0..240 {
-    world.make(crowded_call(edit rng, 4, if is_wide { 1 << 61 } else { 1 }))
+    world.make(Mix.history.crowded_call(edit rng, 4, if is_wide { 1 << 61 } else { 1 }))
     world.compare()
   }
 
@@ -264,7 +265,7 @@ test "long maps, with runs of many lengths, agree with copying them" {
 
   for call in [Call.finish, :merge(0, 1), :undo, :redo] { world.make(call) }
   for _ in 0..72 {
-    world.make(crowded_call(edit rng, 1000, 1))
+    world.make(Mix.history.crowded_call(edit rng, 1000, 1))
     world.compare()
   }
 

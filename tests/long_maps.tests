@@ -1,5 +1,5 @@
 // Runs the package beside plain sorted lists, on maps that are long enough to need several levels
-// of nodes. model.tests checks more after each step, but its maps are short.
+// of nodes. model.tests checks more after each call, but its maps are short.
 import random
 import shiftmap { Entry, Handle, Location, MapId, MergeReport, MoveReport, ShiftMaps }
 

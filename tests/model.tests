@@ -1,10 +1,11 @@
 // Runs the package beside a plain list of rows, through its public calls alone, and compares all
-// that a caller can see after every step.
+// that a caller can see after every call.
 import random
 import shiftmap {
   Entry, Handle, KeyTaken, Location, MapId, MergeReport, MoveOverflow, MoveReport, Overflow,
   ShiftMaps,
 }
+import ./calls { Call, Mix }
 import ./helpers { highest, lowest }
 
 data Row { map: MapId, key: Int, value: Text, handles: List<Handle<Text>> }
@@ -16,20 +17,9 @@ type World {
   issued: List<Handle<Text>> = [],  // Every handle so far, even of a removed entry.
 }
 
-// A u8 picks one of the maps, and a u16 one of the handles.
-type Step =
-  | insert(u8, Int)
-  | remove(u16)
-  | split(u8, Int)
-  | shift(u8, Int)
-  | merge(u8, u8)
-  | move(u8, Int, Int, u8, Int)
-  | remove_map(u8)
-  | look(u8, Int, Int)
-
-fn World.apply(edit self, step: Step) {
+fn World.make(edit self, call: Call) {
   while @maps.size < 2 { @maps.push(@real.add_map()) }
-  match step {
+  match call {
     :insert(map, key) => @insert(@pick(map), key)
     :remove(handle) => if not @issued.is_empty() { @remove(@issued[Int(handle) % @issued.size]) }
     :split(map, key) => @split(@pick(map), key)
@@ -46,6 +36,7 @@ fn World.apply(edit self, step: Step) {
       @rows.retain(row => row.map != removed)
     }
     :look(map, key, last) => @look(@pick(map), key, last)
+    :set(_, _) | :add_map | :finish | :cancel | :undo | :redo => panic("it isn't in the plain mix")
   }
 
   @compare()
@@ -215,26 +206,9 @@ fn World.compare(self) {
   expect live == @rows.sum(row => row.handles.size)
 }
 
-test "any steps agree with the model" (steps: List<Step>) {
+test "any calls agree with the model" (calls: List<Call>, more: List<Call>) {
   var world = World {}
-  for step in steps { world.apply(step) }
-}
-
-// Generated steps seldom fill a map or make keys collide, so these draw from just 64 keys.
-fn crowded_step(edit rng: random.Rng, spacing: Int) -> Step {
-  map = u8(rng.below(256))
-  key = (rng.below(64) - 32) * spacing
-  (last, landing) = ((rng.below(64) - 32) * spacing, (rng.below(64) - 32) * spacing)
-  match rng.below(120) {
-    0..=49 => :insert(map, key)
-    50..=59 => :remove(u16(rng.below(65_536)))
-    60..=69 => :split(map, key)
-    70..=79 => :shift(map, (rng.below(17) - 8) * spacing)
-    80..=91 => :merge(map, u8(rng.below(256)))
-    92 => :remove_map(map)
-    93..=99 => :look(map, key, last)
-    else => :move(map, key, last, if rng.below(2) == 0 { map } else { u8(rng.below(256)) }, landing)
-  }
+  for call in Mix.plain.own_calls(calls + more) { world.make(call) }
 }
 
 test "crowded maps agree with the model, even across all of Int's range" (
@@ -243,15 +217,15 @@ test "crowded maps agree with the model, even across all of Int's range" (
 ) {
   var world = World {}, rng = random.new(seed)
   for _ in 0..180 {
-    world.apply(crowded_step(edit rng, if is_wide { 1 << 58 } else { 1 }))
+    world.make(Mix.plain.crowded_call(edit rng, 32, if is_wide { 1 << 58 } else { 1 }))
   }
 }
 
 test "an overflow names the first key if that would overflow, and otherwise the last" {
   var world = World {}
   sign = each(1, -1)
-  for key in [10, 20, 30] { world.apply(:insert(0, sign * key)) }
-  world.apply(:shift(0, sign * (Int.max_value() - each(5, 15, 25, 35))))
+  for key in [10, 20, 30] { world.make(:insert(0, sign * key)) }
+  world.make(:shift(0, sign * (Int.max_value() - each(5, 15, 25, 35))))
 }
 
 const edges = [lowest, lowest + 1, -1, 0, 1, highest - 1, highest]
@@ -259,17 +233,17 @@ const edges = [lowest, lowest + 1, -1, 0, 1, highest - 1, highest]
 test "every move among the keys at the ends and the middle of Int's range agrees with the model" {
   var start = World {}
   for key in edges {
-    for map in [u8(0), 1] { start.apply(:insert(map, key)) }
+    for map in [u8(0), 1] { start.make(:insert(map, key)) }
   }
 
   // Without its entry, the last key doesn't hold a move back.
-  if each(false, true) { start.apply(:remove(12)) }
+  if each(false, true) { start.make(:remove(12)) }
   target = each(u8(0), 1)
   for first in edges {
     for last in edges {
       for landing in edges {
         var world = copy start
-        world.apply(:move(0, first, last, target, landing))
+        world.make(:move(0, first, last, target, landing))
       }
     }
   }
