@@ -79,6 +79,7 @@ spec fn ShiftMaps.has_set_value(self, before: ShiftMaps<V>, handle: Handle<V>, v
   }
 }
 
+// Where a place is once a run has been carried.
 spec fn Run.carry(self, place: Location?) -> Location? {
   at = try place
   if at.map == @from and @first <= at.key <= @last { Location { ..at, map: @to } } else { at }
@@ -184,12 +185,13 @@ spec fn ShiftMaps.has_combined_pair(
 // A move's arguments.
 spec data Move { source: MapId, first: Int, last: Int, target: MapId, landing: Int }
 
-spec fn Move.carries(self, place: Location?) -> Bool {
+// Whether a place is in the passage.
+spec fn Move.includes(self, place: Location?) -> Bool {
   place is some(at) and at.map == @source and @first <= at.key <= @last
 }
 
 spec fn Move.is_empty<V: Owned>(self, maps: ShiftMaps<V>) -> Bool {
-  every handle: Handle<V> { not @carries(maps.place(handle)) }
+  every handle: Handle<V> { not @includes(maps.place(handle)) }
 }
 
 // How many entries the passage has.
@@ -199,7 +201,7 @@ spec fn Move.size<V: Owned>(self, maps: ShiftMaps<V>) -> Int {
 
 spec fn Move.overflows<V: Owned>(self, maps: ShiftMaps<V>) -> Bool {
   any handle: Handle<V> {
-    maps.place(handle) is some(at) and @carries(at) and not fits(@landing + at.key - @first)
+    maps.place(handle) is some(at) and @includes(at) and not fits(@landing + at.key - @first)
   }
 }
 
@@ -217,7 +219,7 @@ spec fn ShiftMaps.has_moved(
 // first, and every other entry is where it was.
 spec fn ShiftMaps.has_placed(self, before: ShiftMaps<V>, move: Move) -> Bool {
   every handle: Handle<V> {
-    if before.place(handle) is some(was) and move.carries(was) {
+    if before.place(handle) is some(was) and move.includes(was) {
       @place(handle) is some(at)
         and at.map == move.target
         and at.key - move.landing == was.key - move.first
@@ -242,8 +244,8 @@ spec fn ShiftMaps.has_landed(
   })
     and every staying: Handle<V> {
       every arriving: Handle<V> {
-        if not move.carries(before.place(staying))
-            and move.carries(before.place(arriving))
+        if not move.includes(before.place(staying))
+            and move.includes(before.place(arriving))
             and @place(staying) == @place(arriving) {
           @has_combined_pair(before, staying, arriving, combine)
         }
