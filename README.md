@@ -1,7 +1,10 @@
 # shiftmap
-Ordered maps with Int keys that can be split at a key, shifted as a whole and merged again, even when their keys interleave. Inserting an entry returns a handle, which reports the entry's current map and key after any of that. It suits an editor of timed cues, which lifts out everything after some moment, slides it, and drops it among other cues. It can [move a passage](#moving-a-passage) in one call, and keep a history, for [undo and redo](#undo-and-redo).
+This package gives you ordered maps with Int keys. You can split a map at a key, shift all its keys at once, and merge it with another, even when their keys interleave. Inserting an entry returns a *handle*, which reports the entry's current map and key after any of that.
 
-Add it to a Stet project with `stet add DIR local/shiftmap`, where DIR is this folder.
+It suits an editor of timed cues, which lifts out everything after some moment, slides it, and drops it among other cues. It can also [move a passage](#moving-a-passage) in one call, and keep a history for [undo and redo](#undo-and-redo). Read its [limits](#limits) before you rely on it.
+
+## Getting started
+Add the package to a Stet project with `stet add DIR local/shiftmap`, where DIR is this folder. To run any example on this page, save it in that project as src/example.tests, and run `stet test`.
 
 ```stet
 import local/shiftmap { Location, ShiftMaps }
@@ -13,20 +16,24 @@ test "a storm moves a minute earlier" {
   wind = cues.insert(show, 80, "wind")
   thunder = cues.insert(show, 90, "thunder")
 
+  // Lift out everything from 60 on, and slide it a minute earlier.
   storm = cues.split(show, 60)
   cues.shift(storm, -60)
   expect cues.locate(wind) == Location { map: storm, key: 20 }
 
+  // Drop it among the cues that stayed. The thunder lands on the lightning.
   _ = cues.merge(show, storm, (_key, staying, arriving) => "{staying} and {arriving}")
   expect cues.locate(wind) == Location { map: show, key: 20 }
   expect cues.get(thunder) == "lightning and thunder" and cues.is_same_entry(thunder, lightning)
 }
 ```
 
-demo/main.stet is a whole program to start from. `stet run demo/main.stet` builds and runs it.
+Maps that exchange entries live in one *family*, which is a `ShiftMaps<V>`, and each is named by a `MapId`. The values can be of any type that holds no borrow, even one that can't be copied.
+
+demo/main.stet is a whole program to start from, and `stet run demo/main.stet` runs it.
 
 ## Calls
-Maps that exchange entries live in one `ShiftMaps<V>`, and each is named by a `MapId`. Below, n is the number of entries in the maps that a call works on. The times of edits are amortized, since the lists that hold the nodes sometimes have to grow.
+In this table, n is the number of entries in the maps that a call works on. The times of edits are amortized, since the lists that hold the nodes sometimes have to grow.
 
 | Call | What it does | Time |
 |-|-|-|
@@ -46,15 +53,7 @@ Maps that exchange entries live in one `ShiftMaps<V>`, and each is named by a `M
 | `is_same_entry(a, b)` | Says whether two handles lead to one entry. | O(1) |
 | `remove(handle)` | Removes the entry and returns its value. Its handles find nothing from then on. | O(log n) |
 
-A merge moves whole *runs*: the entries of one map that fall between two neighboring keys of the other. Where both maps have a key, it calls `combine(key, target's value, source's value)`, lowest key first. That function can't fail. The merge returns its counts of `runs` and `collisions`, and k is their sum.
-
-- Passing a map that has been removed or merged away, or merging a map with itself, is a caller's mistake, and panics.
-- Use a handle or a MapId only with the family that it came from, or a later copy of that. In another it may name something else, and nothing detects that. So if you go back to a saved copy, forget the handles and MapIds that you've been given since: later calls give them out again. That goes for a copy of an UndoableMaps too, but going back by undo or cancel is safe.
-- An insert that's refused drops its value. If yours can't be copied, ask `find` first.
-- An entry that was combined from h inserts keeps the memory of all h until it's removed. Following its handles takes O(log h) more, and removing it O(h) more.
-- With Int values, an entry takes about 37 bytes if keys were inserted in rising order, 40 in random order and 50 in falling order. Keys that are billions apart add up to 10. Memory is reused, but not given back until the ShiftMaps is dropped. One ShiftMaps has room for 2^32 - 1 live handles, and panics beyond that.
-- Entries are stored in leaves with room for 64, so even a map of one entry takes a leaf, which is 1.1 KB with Int values.
-- An edit moves the values in the leaves that it changes. If yours take more than a few words, put each in a Box.
+A merge works on whole *runs*. A run is the entries of one map that fall between two neighboring keys of the other. Where both maps have a key, the entries *collide*, and the merge calls `combine(key, target's value, source's value)`, lowest key first. That function can't fail. The merge returns its counts of `runs` and `collisions`, and k is their sum.
 
 ## Moving a passage
 `move_passage` takes a stretch of one map and drops it in another, or elsewhere in the same one.
@@ -82,10 +81,9 @@ test "a storm is dropped at the playhead" {
 ```
 
 - The *passage* is the source's entries from `first` to `last`, both included. It's shifted so that `first` would fall on `landing`, whether or not an entry is there.
-- Where it lands on an entry that isn't moving, it calls `combine(key, value that stayed, value that arrived)`, lowest key first. It may overlap its old place, and never collides with itself.
+- Where it lands on an entry that isn't moving, the move calls `combine(key, value that stayed, value that arrived)`, lowest key first. The passage may overlap its old place, and never collides with itself.
 - Both maps go on existing. If the passage has no entries, as when `last` is below `first`, nothing changes.
-- If an entry would land beyond Int's range, it fails with `MoveOverflow` and changes nothing. The distance itself may be more than an Int holds.
-- It costs O(log n) more than merging the passage with the entries that stay in the target, where k counts that merge's runs and collisions. So half a million entries that land in one gap take about as long as a few do.
+- If an entry would land beyond Int's range, the move fails with `MoveOverflow` and changes nothing. Only entries count, and not the empty keys up to `last`. The distance itself may be more than an Int holds.
 
 ## Undo and redo
 For a family with a history, make an `UndoableMaps<V>` in place of a `ShiftMaps<V>`. Its values have to be ones that can be copied.
@@ -118,7 +116,7 @@ It has all the calls above, except that `get` only reads. It has these too:
 
 | Call | What it does |
 |-|-|
-| `UndoableMaps<V>.new(limit)` | Makes a family that keeps up to `limit` finished steps, which may be 0. |
+| `UndoableMaps<V>.new(limit)` | Makes a family that keeps up to `limit` finished steps, which may be 0. A negative limit panics. |
 | `set(handle, value)` | Gives an entry a new value, and says whether the handle found one. |
 | `finish()` | Makes the open step the latest to undo, discards the steps to redo, and forgets the oldest step if the limit is passed. With no edits it does nothing. |
 | `cancel()` | Takes back the open step's edits for good. The steps to undo and redo stay. |
@@ -130,7 +128,36 @@ It has all the calls above, except that `get` only reads. It has these too:
 
 *Edits* gather in the *open step*. They are adding or removing a map, inserting, removing, setting, splitting, shifting, merging and moving, even a shift by 0 or a move that lands where it was. A call that's refused, whose handle finds nothing or whose passage has no entries is no edit.
 
-After an undo or a cancel, every earlier handle and MapId answers as it did before the step. Removed entries and maps return, and entries that collided come apart, each with its own value and handles. The handles and ids of what the step made name nothing until it's redone, and are never given to anything else. So ask `has_map` before you use an id that an undo may have taken away. Undo, redo and cancel never call `combine`.
+After an undo or a cancel, every earlier handle and MapId answers as it did before the step. Removed entries and maps return, and entries that collided come apart, each with its own value and handles. The handles and ids of what the step made name nothing until it's redone, and are never given to anything else. Undo, redo and cancel never call `combine`.
+
+## Limits
+**A call panics in these cases:**
+- You pass a map that has been removed or merged away. An undo can take a map away too, so ask `has_map` before you use an id after one.
+- You merge a map with itself.
+- You make an UndoableMaps with a negative limit.
+- You have more than 2^32 - 1 live handles in one family. Those that a step of its history could bring back count too.
+
+**Nothing detects a handle or a MapId from another family,** and there it may name something else. Use each only with the family that it came from, or a later copy of that. If you go back to a saved copy, forget the handles and MapIds that you've been given since, because later calls give them out again. That goes for a copy of an UndoableMaps too, but going back by undo or cancel is safe.
+
+**An insert that's refused drops its value.** If yours can't be copied, ask `find` first.
+
+**Large values belong in a Box.** An edit moves the values in the leaves that it changes, so box any that take more than a few words. A history also keeps room for a value in every change that it records, even for a shift.
+
+**A history's limit counts steps and not bytes,** and the open step has no limit. Whatever a step could bring back keeps its value, its handles and its id until the step is forgotten, discarded or cancelled.
+
+**A history copies some values.** It copies the two values of each collision, which it gives to `combine`, and the one value that `remove` returns. Nothing else copies a value, and undo, redo and cancel never do. So piling entries onto one growing value takes quadratic time, and quadratic memory while those edits are kept.
+
+**Memory is reused, but it isn't given back** until the family is dropped.
+
+## Time and memory
+The times and sizes that this page states for calls leave out the cost of copying, keeping and dropping values. A family without a history pays nothing for that feature.
+
+### How costs grow
+[The table of calls](#calls) has the times without a history. A move costs O(log n) more than merging its passage with the entries that stay in the target, and k counts that merge's runs and collisions. So half a million entries that land in one gap take about as long as a few do.
+
+An entry that was combined from h inserts keeps the memory of all h until it's removed. Following its handles takes O(log h) more, and removing it takes O(h) more.
+
+A history records each edit as one or more *changes*, and has these costs:
 
 | Edit | Time to make it, undo it or redo it | Changes that its step keeps |
 |-|-|-|
@@ -141,11 +168,33 @@ After an undo or a cancel, every earlier handle and MapId answers as it did befo
 | `move_passage` | O(k log n) | Those of its merge, and 2 to 5 more |
 | `remove_map` | O(n log n) | 1, and 1 for each entry |
 
-**The stated times and memory leave out the cost of copying, keeping and dropping values.** They hold as they are for everything else. A history copies the two values of each collision, which it gives to `combine`, and the one value that `remove` returns. Nothing else copies a value, and undo, redo and cancel never do.
+An entry with h handles adds O(log h) to those times. The call that forgets, discards or cancels a step frees what it kept, which takes O(1) for each change and each handle.
 
-**So piling entries onto one growing value takes quadratic time, and quadratic memory while those edits are kept.** Say that each entry holds a list of one name, and you move them one at a time onto the first, with a `combine` that appends. With a limit of 10 and a finish after each move, 20,000 entries took 3 s and 40,000 took 17 s, against 0.14 s without a history. In one step, 5,000 took 0.8 GB and 10,000 took 3.2 GB.
+### Measured times
+These were measured on one machine, with a million entries whose values are Ints. A blank cell has no figure here. test/large.stet prints the times on your machine.
 
-**Every change has room for a value, even for an edit that keeps none,** such as a shift. So a change takes the value's own size and up to 48 bytes more. What a Text, a List or a Box points to doesn't count, so put large values in a Box.
+| Job | Without a history | With one |
+|-|-|-|
+| An insert at a random key | 0.35 µs | |
+| A `locate` | Under 0.1 µs | |
+| A shift | About 1 ns | |
+| A split at a random key, and merging back | 2 µs | |
+| Splitting in half, shifting, merging back and finishing | | 1 µs to make, undo or redo |
+| A merge of 32 runs | 0.1 ms | |
+| A merge in which every key alternates | 10 ms | 260 ms to make, 350 ms to undo, 200 ms to redo |
+| A merge with a million collisions | | 400 ms to make or undo |
+| Removing the map | | 60 ms |
+| Moving half of the entries to another map | 2 µs | 2 µs |
+| Moving them between the keys of the other half | 11 ms | 360 ms |
+
+test/session.stet is a long session in an editor of a million cues, with 200,000 edits and the reads that follow each. It took 1.5 s and 48 MB on the same machine, and spent most of that time waiting for memory.
+
+Piling entries up is the slow case. Say that each entry holds a list of one name, and you move them one at a time onto the first, with a `combine` that appends. With a limit of 10 and a finish after each move, 20,000 entries took 3 s and 40,000 took 17 s, against 0.14 s without a history. In one step, 5,000 took 0.8 GB and 10,000 took 3.2 GB.
+
+### Measured memory
+With Int values, an entry takes about 37 bytes if keys were inserted in rising order, 40 in random order and 50 in falling order. Keys that are billions apart add up to 10. Entries are stored in leaves with room for 64, so even a map of one entry takes a leaf, which is 1.1 KB.
+
+A change in a history takes the value's own size and up to 48 bytes more. What a Text, a List or a Box points to doesn't count. If you load a million cues with Int values as one step, it keeps 56 MB until it's forgotten.
 
 | Values | One change | Peak memory for 100,000 shifts of an empty map, in one step |
 |-|-|-|
@@ -155,21 +204,9 @@ After an undo or a cancel, every earlier handle and MapId answers as it did befo
 | `[u8; 4096]` | 4,144 bytes | 416 MB |
 | `Box<[u8; 4096]>` | 48 bytes | 7 MB |
 
-- A step's list of changes grows by doubling. While a step is being undone, redone or cancelled, it has a second list of the same length.
-- An entry with h handles adds O(log h) to these times.
-- What a step could bring back keeps its value, its handles and its id, and counts toward the 2^32 - 1 handles. The call that forgets, discards or cancels the step frees those for reuse, which takes O(1) for each change and each handle.
-- The limit counts steps and not bytes, and the open step has no limit. If you load a million cues with Int values as one step, it keeps 56 MB until it's forgotten.
+A step's list of changes grows by doubling. While a step is being undone, redone or cancelled, it has a second list of the same length.
 
-## Speed
-test/session.stet is a long session in an editor of a million cues, with 200,000 edits and the reads that follow each. On one machine it took 1.5 s and 48 MB, where this package's first version, a binary tree, took 8.4 s and 68 MB. Most of what's left is waiting for memory.
-
-test/large.stet times single calls on a million entries. On the same machine, an insert at a random key took 0.35 µs, a `locate` under 0.1 µs, a shift about 1 ns, and a split with the merge that undoes it 2 µs. Merging took 0.1 ms for 32 runs, and 10 ms when every key alternated.
-
-With a history, splitting a million entries in half, shifting, merging back and finishing took about 1 µs, and so did undoing or redoing that. The worst case is a merge in which every key alternates, which took 260 ms to make, 350 ms to undo and 200 ms to redo. A million collisions took about 400 ms to make or undo, and removing a map of a million 60 ms.
-
-Moving half of a million entries to another map took about 2 µs, with a history or without. Dropping them between the keys of the other half took 11 ms, or 360 ms with a history.
-
-## What's proved, and what's tested
+## What's proved
 These are proved for every sequence of calls that starts from `ShiftMaps.new()`:
 - **Handles.** `locate` reports the map that an entry is really in, and its key there. `get` finds its value, and a write there changes only that value. An insert never returns a handle that was given out before. Once an entry is removed, by itself or with its map, none of its handles ever finds anything again.
 - **Inserting and removing** add or take away just that entry, and every other keeps its map, key and value. An insert is refused exactly when its key is taken, and then changes nothing, and names that key.
@@ -192,37 +229,56 @@ These are proved for every sequence of calls that starts from `UndoableMaps.new(
 
 Your own claims can build on all of these, as those in tests/importer.stet do. Start a claim with `if (old maps).is_sound()`, and write `maps.place(handle)` and `maps.value(handle)` in it for what `locate` and `get` would return. With a history, call those two on `maps.now`. Your program then proves the package's claims again for its own type of value, which takes some minutes.
 
-Where the proofs stop:
-- They're about calls that return. That a valid call doesn't panic or run forever is only tested. The indexes and counts inside the trees are checked at run time, and those are most of the 198 unproved guards that `stet add` reports.
-- So it's only tested that undo, redo and cancel never panic. They check as they run that what they bring back hasn't been freed, that its keys are free, and that entries join and part in the right order.
-- The proofs are for Int values, and for Text values in the calls that the demo makes. Those about balance and a write through `get` are only for Int. Those about a merge or a move are for a `combine` that edits nothing and uses no port.
-- They don't cover a handle or a MapId from another ShiftMaps, which may name something else.
+The proofs have these limits:
+- They're about calls that return, so they don't rule out a panic or a call that runs forever.
+- They're for Int values, and for Text values in the calls that the demo makes. Those about balance and a write through `get` are only for Int.
+- Those about a merge or a move are for a `combine` that edits nothing and uses no port.
+- They don't cover a handle or a MapId from another family.
 
-Only tested:
-- That `combine` is called once for each key that's in both maps, lowest first, and likewise in a move. That a merge's `runs` and `collisions` are right, and a move's `collisions` and what its `MoveOverflow` names. tests/model.tests compares these, and all else that a caller can see, with a plain list of rows after every call. tests/long_maps.tests does much the same with a few thousand entries, and test/session.stet checks a digest of its answers against the first version's.
-- That `entries(map)`, with no range, covers the whole map.
-- The times in the tables. src/btree/merge.tests measures a merge's work from outside, reads included, and holds it to a bound that comes from the lengths of its runs. tests/costs.tests compares the calls' work on a short map and a long one, and beside a thousand other maps.
-- With a history: all that's above in this list, which key a refused insert or shift names, and that the reading calls give the same answers as `now`. tests/history_model.tests compares a history with copying a whole ShiftMaps at each step, and tests/history_costs.tests measures its work on short maps and long ones.
-- That a history's `remove` copies just one value, and a merge or a move just two for each collision. tests/history_copies.tests counts each call's copies. In the other edits, and in finish, undo, redo and cancel, a copy wouldn't compile.
-- That `limit` stays as you set it.
-- That no node is lost, and that freed nodes, slots, maps and steps are used again. tests/memory.tests runs long sessions under a limit on memory.
-- That boxing large values keeps a history's changes small, which tests/memory.tests tries too. The sizes of a change, and the costs of piling entries up, were measured by hand.
+## What's only tested
+**A valid call doesn't panic or run forever.** The indexes and counts inside the trees are checked at run time, and those are most of the 198 unproved guards that `stet add` reports. Undo, redo and cancel also check as they run that what they bring back hasn't been freed, that its keys are free, and that entries join and part in the right order.
 
-Checked at run time: that a MapId names a map, and that a merge's two maps differ. tests/mistakes.tests runs both panics.
+**A caller's mistake panics.** Each call checks that its MapIds name maps, a merge checks that its two differ, and a new history checks its limit. tests/mistakes.tests makes each of those mistakes.
 
-## The code
+**These answers are right,** with a history and without:
+- A merge or a move calls `combine` once for each collision, lowest key first.
+- A merge's `runs` and `collisions` are right, and so are a move's `collisions` and the key that its `MoveOverflow` names.
+- `entries(map)`, with no range, covers the whole map.
+- With a history, a refused insert or shift names the right key, the reading calls give the same answers as `now`, and `limit` stays as you set it.
+
+tests/model.tests compares all that a caller can see with a plain list of rows after every call, and tests/long_maps.tests does much the same with a few thousand entries. tests/history_model.tests compares a history with copying a whole ShiftMaps at each step. test/session.stet checks a digest of a long session's answers.
+
+**The calls' work grows as the tables say.** src/btree/merge.tests measures a merge's work from outside, reads included, and holds it to a bound that comes from the lengths of its runs. tests/costs.tests and tests/history_costs.tests compare the calls' work on short maps and long ones, and the first also tries a map beside a thousand others.
+
+**Memory is used again.** The tests in src/btree/ check that no node is lost. tests/memory.tests runs long sessions under a limit on memory, to show that freed nodes, slots, maps and steps are reused, and that boxing large values keeps a history's changes small.
+
+**A history copies no more than it should.** tests/history_copies.tests counts one copy for a `remove` and two for each collision. In the other edits, and in finish, undo, redo and cancel, a copy wouldn't compile.
+
+The measured times and sizes above were taken by hand, and no test holds the package to them.
+
+## Working on the package
+`stet prove --thorough` proves the claims, and `stet test --thorough --scripts` runs every test. Prove the whole project and not just shiftmap.stet, since some lemmas are only reached through demo/ and test/.
+
+The tests that measure work or memory need the native target, which is the default. Four of them fail under `stet test --js`, since JavaScript enforces no limit on either.
+
 | File | What it holds |
 |-|-|
-| shiftmap.stet | The public calls of a ShiftMaps |
-| src/trees.stet, entries.stet, passages.stet | What those calls do to the trees, the iterator, and the stages of moving a passage |
-| src/history/history.stet, edits.stet | Those of an UndoableMaps: its steps, and the edits that add to them |
-| src/history/changes.stet | The small changes that edits are made of, each of which returns its reverse |
+| shiftmap.stet | The public calls of a ShiftMaps, with their claims |
+| src/trees.stet | What those calls do to a map's tree |
+| src/entries.stet | The iterator, with its claims |
+| src/passages.stet | The stages of moving a passage |
 | src/roster.stet | The maps that exist, and the tree of each |
 | src/slots.stet | What handles lead to, with union-find for combined entries |
+| src/proofs/terms.stet, comparisons.stet, effects.stet | The words of the claims: for one state, for two, and for what each edit does |
+| src/history/history.stet, edits.stet | The public calls of an UndoableMaps, with their claims: its steps, and the edits that add to them |
+| src/history/changes.stet | The small changes that edits are made of, each of which returns its reverse |
 | src/btree/nodes.stet, leaves.stet, branches.stet | B-tree nodes, which hold offsets from their first keys, and the values |
 | src/btree/tree.stet | A tree's root, span and size, with searching and splitting |
 | src/btree/merge.stet, reader.stet, builder.stet | Merging a run at a time: two readers take trees apart, and a builder makes the new one |
 | src/btree/forest.stet | Inserting and removing, and settling collisions |
-| src/proofs/, src/btree/proofs/ | The definitions and lemmas that the claims use |
+| The other files in the proofs/ folders under src/ | The lemmas, and the definitions that only they and the helpers use |
+| tests/helpers.tests, calls.tests, combiners.stet, meter.tests | What the tests share |
 
-The claims that a user relies on are in shiftmap.stet, src/history/history.stet and src/history/edits.stet. To follow their proofs, start with src/btree/proofs/chart.stet and soundness.stet. The *chart* gives each node its span and owner, and each entry its key, in proof-only fields that a build drops. A function whose name starts with `note_` changes only the chart. Each helper's claims start with `if`, and not with a `proved require`, which would make every program that imports the package prove them all again. The history's proofs keep proof-only copies of the maps on both sides of each change, and src/history/proofs/changes.stet says what each change does to a handle.
+Plain maps use nothing in src/history/. To follow their proofs, start with src/btree/proofs/chart.stet and soundness.stet. The *chart* gives each node its span and owner, and each entry its key, in proof-only fields that a build drops. A function whose name starts with `note_` changes only the chart.
+
+Each helper's claims start with `if`, and not with a `proved require`, which would make every program that imports the package prove them all again. The history's proofs keep proof-only copies of the maps on both sides of each change, and src/history/proofs/changes.stet says what each change does to a handle.

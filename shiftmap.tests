@@ -169,3 +169,22 @@ test "a move leaves no map behind" {
   expect maps.maps.id_of(0) == map
   for number in [u32(1), 2] { expect not maps.has_map(maps.maps.id_of(number)) }
 }
+
+// This is README.md's first example.
+test "a storm moves a minute earlier" {
+  var cues = ShiftMaps<Text>.new()
+  show = cues.add_map()
+  lightning = cues.insert(show, 30, "lightning")
+  wind = cues.insert(show, 80, "wind")
+  thunder = cues.insert(show, 90, "thunder")
+
+  // Lift out everything from 60 on, and slide it a minute earlier.
+  storm = cues.split(show, 60)
+  cues.shift(storm, -60)
+  expect cues.locate(wind) == Location { map: storm, key: 20 }
+
+  // Drop it among the cues that stayed. The thunder lands on the lightning.
+  _ = cues.merge(show, storm, (_key, staying, arriving) => "{staying} and {arriving}")
+  expect cues.locate(wind) == Location { map: show, key: 20 }
+  expect cues.get(thunder) == "lightning and thunder" and cues.is_same_entry(thunder, lightning)
+}
