@@ -418,7 +418,6 @@ pub fn ShiftMaps.merge(
     }
   }
 
-  proof if @is_sound() { @look_at_entries() }
   merged = @merge_trees(number_of(target), number_of(source))
   report = MergeReport { runs: merged.runs, collisions: merged.collisions.size }
   spec (joined, collisions) = (self, merged.collisions)

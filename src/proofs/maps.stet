@@ -351,7 +351,6 @@ proof fn ShiftMaps.settling_completes_merge(
 
   claim @is_merging(start, target, source, combine)
 
-  start.look_at_entries()
   start.places_have_values()
   @collisions_are_ties(start, joined, collisions, number_of(target), number_of(source))
   @one_place_is_one_entry()
